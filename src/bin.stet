@@ -1,0 +1,28 @@
+// A grain bin: where its sensors hang, and how much warming counts as a hotspot.
+import json { Json }
+
+pub type Name = Text
+  where not it.is_blank()
+      and it.char_count() <= 80
+      and not it.chars.any(c => c.is_unsafe_to_print()), "must be 1 to 80 printable characters"
+
+// Centimeters above the bin's floor. It's never 0, so that an empty bin buries no sensor.
+pub type Height = Int where 1 <= it <= 10_000
+
+pub type Heights = List<Height>
+  where 1 <= it.size <= 50 and Set.of(it).size == it.size, "must be 1 to 50 different heights"
+
+// The reader sends a cable's temperatures in the order of its heights.
+pub data Cable is Json { name: Name, sensor_heights_cm: Heights }
+
+pub type Cables = List<Cable>
+  where 1 <= it.size <= 50 and Set.of(it.map(cable => cable.name)).size == it.size,
+    "must be 1 to 50 cables with different names"
+
+// Two days would let a pair of readings, a minute apart, pass for a trend.
+pub type WindowDays = Int where 3 <= it <= 30
+
+// Hundredths of a degree per day.
+pub type Threshold = Int where 1 <= it <= 10_000
+
+pub data Bin { name: Name, cables: Cables, window_days: WindowDays, threshold: Threshold }

@@ -1,0 +1,23 @@
+// Steps for the tests that run the real server on a simulated network, disk and clock.
+import server/scenarios { TestClient, anonymous, as_user }
+import ./main
+
+pub fn with_server(scene: fn()) { scenarios.run(main.main, scene) }
+
+pub fn sign_up(name: Str) -> TestClient {
+  as_user(name).with_login(anonymous().post("/join", "name={name}&password={name}+password", :form))
+}
+
+pub fn log_in(name: Str) -> TestClient {
+  as_user(name)
+    .with_login(anonymous().post("/login", "name={name}&password={name}+password", :form))
+}
+
+// Adds a bin with a window of 3 days, and returns its path. Its center cable has sensors at 1 m and
+// 5 m, and its wall cable has one at 1 m.
+pub fn add_bin(farmer: TestClient, name: Str = "North") -> Text {
+  body = `{"name":"NAME","window_days":3,"cables":[`
+    + `{"name":"center","sensor_heights_cm":[100,500]},{"name":"wall","sensor_heights_cm":[100]}]}`
+
+  "/bins/{farmer.post("/bins", body.replace("NAME", name)).text_at("id")}"
+}

@@ -1,0 +1,47 @@
+// These tests break each rule in `State.rules` on purpose. The routes never do, so nothing else
+// would notice if a rule were weakened.
+import ./bin { Cable }
+
+const north: BinKey = ("ann", "north")
+
+fn small_bin() -> Bin {
+  cable = Cable { name: "center", sensor_heights_cm: [100] }
+  Bin { name: "North", cables: [cable], window_days: 3, threshold: 30 }
+}
+
+fn state_with_bin() -> State {
+  var state = State {}
+  state.bins.insert(north, small_bin())
+  state
+}
+
+// Returns whether the rules let `farm` make this edit.
+fn is_allowed(before: State, farm: Str, make_edit: fn(edit State)) -> Bool {
+  var after = copy before, tx = saved_state.fake_tx(farm, Moment.epoch())
+  make_edit(edit after)
+  saved_state.run_rules(before, after, edit tx)
+  tx.broken_rule is none
+}
+
+test "a farm can change only its own rows" {
+  before = state_with_bin()
+  expect is_allowed(before, "ann", state => state.bins.remove(north))
+  expect not is_allowed(before, each("bo", ""), state => state.bins.remove(north))
+  expect not is_allowed(before, "bo", state => state.bins.insert(("ann", "south"), small_bin()))
+}
+
+fn add_bins(edit state: State, count: Int) {
+  for i in 0..count { state.bins.insert(("ann", "{i}"), small_bin()) }
+}
+
+test "a farm has at most 200 bins" {
+  expect is_allowed(State {}, "ann", state => add_bins(edit state, 200))
+  expect not is_allowed(State {}, "ann", state => add_bins(edit state, 201))
+}
+
+test "a closed account's bins are deleted, and nobody else's are" {
+  var state = state_with_bin(), tx = saved_state.fake_tx("ann", Moment.epoch())
+  state.bins.insert(("bo", "north"), small_bin())
+  state.remove_farm(edit tx, "ann")
+  expect state.bins.all().keys() == [("bo", "north")]
+}
