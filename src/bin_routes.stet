@@ -5,7 +5,12 @@ import server/verbs { Verbs }
 import ./bin { Bin, Cable, Cables, Name, Threshold, WindowDays }
 import ./state { database }
 
-pub fn add_routes(edit router: http.Router<Text>) { router.write("POST /bins", create) }
+pub fn add_routes(edit router: http.Router<Text>) {
+  router.write("POST /bins", create)
+  router.read("GET /bins", list)
+  router.read("GET /bins/:id", show)
+  router.write("PATCH /bins/:id", adjust)
+}
 
 data NewBin is Json {
   name: Name,
@@ -44,5 +49,37 @@ fn create(caller: SignedIn<Text>, request: Request, new: NewBin) -> Response {
 
     state.bins.insert((tx.user_id, id), bin)
     Created(view(id, bin)).respond()
+  })
+}
+
+data BinName is Json { id: Text, name: Text }
+data BinList is Json { bins: List<BinName> }
+
+fn list(caller: SignedIn<Text>, request: Request) -> BinList {
+  database.read(request, state => {
+    rows = state.bins.all().under(caller.id)
+    BinList { bins: rows.map(row => BinName { id: row.key().1, name: row.value().name }) }
+  })
+}
+
+fn show(caller: SignedIn<Text>, request: Request, id: Str) -> BinView {
+  database.read(request, state => view(id, state.bin((caller.id, id))))
+}
+
+// The cables can't be changed, since they say what the saved readings mean.
+data Adjustment is Json {
+  name: Name?,
+  window_days: WindowDays?,
+  threshold_hundredths_per_day: Threshold?,
+}
+
+fn adjust(caller: SignedIn<Text>, request: Request, id: Str, wanted: Adjustment) -> Response {
+  database.write(request, caller, (state, tx) => {
+    var bin = state.bin((tx.user_id, id))
+    if wanted.name is some(name) { bin.name = name }
+    if wanted.window_days is some(days) { bin.window_days = days }
+    if wanted.threshold_hundredths_per_day is some(threshold) { bin.threshold = threshold }
+    state.bins.put((tx.user_id, id), bin)
+    http.json_of(200, view(id, bin))
   })
 }

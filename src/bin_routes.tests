@@ -1,5 +1,5 @@
 import server/scenarios { kill, start, stored_rows }
-import ./scenes { sign_up, with_server }
+import ./scenes { add_bin, sign_up, with_server }
 
 with scenarios
 
@@ -35,5 +35,21 @@ test "a bin that makes no sense is refused" {
     ] {
       expect ann.post("/bins", one_cable.replace(part, mistake)).status() == 400
     }
+  })
+}
+
+test "a farmer lists their own bins, and adjusts only what they send" {
+  with_server(() => {
+    (ann, bo) = (sign_up("ann"), sign_up("bo"))
+    north = add_bin(ann)
+    expect ann.get("/bins").text_at("bins.0.name") == "North"
+    expect bo.get("/bins").int_at("bins.size") == 0
+    expect bo.get(north).status() == 404
+
+    expect ann.patch(north, `{"threshold_hundredths_per_day":75}`).status() == 200
+    expect ann.patch(north, `{"cables":[]}`).status() == 400
+    shown = ann.get(north)
+    expect shown.int_at("threshold_hundredths_per_day") == 75 and shown.int_at("window_days") == 3
+    expect shown.json_at("cables.0.sensor_heights_cm") == "[100,500]"
   })
 }

@@ -1,4 +1,5 @@
 // The stored data, and the rules that every change has to follow.
+import error
 import server/saved_state { Tx }
 import server/store
 import ./bin { Bin }
@@ -13,6 +14,9 @@ pub State is store.Tables
 pub const database = saved_state.Database<State>.new()
 
 pub const max_bins = 200
+
+// Another farm's bin gets 404, like one that doesn't exist.
+pub fn State.bin(self, key: BinKey) -> Bin { error.found(@bins.get(key)) }
 
 // Deletes a closed account's rows. The library calls it as that farm.
 pub fn State.remove_farm(edit self, edit tx: Tx, _farm: Str) {
