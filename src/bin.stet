@@ -1,5 +1,7 @@
-// A grain bin: where its sensors hang, and how much warming counts as a hotspot.
+// A grain bin: where its sensors hang, how full it has been, and how much warming counts as a
+// hotspot.
 import json { Json }
+import ./fills
 
 pub type Name = Text
   where not it.is_blank()
@@ -25,4 +27,10 @@ pub type WindowDays = Int where 3 <= it <= 30
 // Hundredths of a degree per day.
 pub type Threshold = Int where 1 <= it <= 10_000
 
-pub data Bin { name: Name, cables: Cables, window_days: WindowDays, threshold: Threshold }
+pub data Bin {
+  name: Name,
+  cables: Cables,
+  window_days: WindowDays,
+  threshold: Threshold,
+  history: fills.History = fills.History(),
+}

@@ -11,11 +11,13 @@ import server/members
 import server/saved_state
 import ./accounts
 import ./bin_routes
+import ./fill_routes
 import ./state { database }
 
 fn add_routes(edit router: http.Router<Text>) {
   accounts.add_routes(edit router)
   bin_routes.add_routes(edit router)
+  fill_routes.add_routes(edit router)
   router.health("/healthz", () => true)
 }
 

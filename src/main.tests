@@ -2,13 +2,14 @@
 import server/access_test { Customer }
 import server/request_search
 import server/scenarios { day, wait }
-import ./scenes { add_bin, log_in, sign_up, with_server }
+import ./scenes { add_bin, ago, fill, log_in, sign_up, with_server }
 
 with scenarios
 
 fn set_up_farm(name: Str) -> Customer {
   (farmer, spare) = (sign_up(name), log_in(name))
-  _ = add_bin(farmer, "{name}'s bin")
+  bin = add_bin(farmer, "{name}'s bin")
+  fill(farmer, bin, 300, ago(240h))
   Customer { people: [farmer], leavers: [(spare, spare.new_request("POST", "/logout", ""))] }
 }
 

@@ -1,5 +1,6 @@
 // Steps for the tests that run the real server on a simulated network, disk and clock.
-import server/scenarios { TestClient, anonymous, as_user }
+import json
+import server/scenarios { TestClient, anonymous, as_user, checkpoint }
 import ./main
 
 pub fn with_server(scene: fn()) { scenarios.run(main.main, scene) }
@@ -20,4 +21,11 @@ pub fn add_bin(farmer: TestClient, name: Str = "North") -> Text {
     + `{"name":"center","sensor_heights_cm":[100,500]},{"name":"wall","sensor_heights_cm":[100]}]}`
 
   "/bins/{farmer.post("/bins", body.replace("NAME", name)).text_at("id")}"
+}
+
+pub fn ago(time: Duration) -> Moment { Moment.from_ms(checkpoint().at) - time }
+
+pub fn fill(farmer: TestClient, bin: Str, level_cm: Int, at: Moment) {
+  body = json.object().put("level_cm", level_cm).put("at", "{at}").finish()
+  expect farmer.post("{bin}/fills", body).status() == 201
 }

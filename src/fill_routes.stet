@@ -1,0 +1,38 @@
+// The routes with which a farmer records how full a bin is.
+import error
+import json { Json }
+import server/http { Created, Reply, Request, Response, SignedIn }
+import server/verbs { Verbs }
+import ./fills { Fill, Level }
+import ./state { database }
+import ./times
+
+pub fn add_routes(edit router: http.Router<Text>) {
+  router.write("POST /bins/:id/fills", record)
+  router.read("GET /bins/:id/fills", list)
+}
+
+const max_fills = 10_000
+
+data NewFill is Json { level_cm: Level, at: Moment? }
+
+fn record(caller: SignedIn<Text>, request: Request, id: Str, new: NewFill) -> Response {
+  database.write(request, caller, (state, tx) => {
+    var bin = state.bin((tx.user_id, id))
+    fill = Fill { at: new.at else tx.now, level_cm: new.level_cm }
+    times.check(fill.at, tx.now)
+    bin.history.record(fill)
+    if bin.history.fills.size > max_fills {
+      fail error.conflict("a bin can have at most 10,000 fill levels", code: "too_many_fills")
+    }
+
+    state.bins.put((tx.user_id, id), bin)
+    Created(fill).respond()
+  })
+}
+
+data FillList is Json { fills: List<Fill> }
+
+fn list(caller: SignedIn<Text>, request: Request, id: Str) -> FillList {
+  database.read(request, state => FillList { fills: state.bin((caller.id, id)).history.fills })
+}

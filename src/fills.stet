@@ -1,0 +1,49 @@
+// How full a bin has been over time. This decides which readings are of grain, and which of air.
+import json { Json }
+import server/store
+
+// Centimeters from the bin's floor to the grain's surface.
+pub type Level = Int where 0 <= it <= 10_000
+
+// The level from `at` until the next fill. Taking grain out is a fill too.
+pub data Fill is Json { at: Moment, level_cm: Level }
+
+// `revision` goes up with each fill that's recorded, so work that began earlier can tell that it's
+// out of date.
+pub type History { pub readonly fills: List<Fill> = [], pub readonly revision: Int = 0 }
+  claim every i in 1..@fills.size { @fills[i - 1].at < @fills[i].at }
+
+pub History is store.Row, Equal
+
+pub fn History.new() -> History { History {} }
+
+// Fills may be recorded in any order. A second one for the same time corrects the first.
+pub fn History.record(edit self, fill: Fill) {
+  claim @fills.has(fill) and @revision > old @revision
+  claim every kept in old @fills { kept.at == fill.at or @fills.has(kept) }
+  claim every found in @fills { found == fill or (old @fills).has(found) }
+
+  place = @fills.partition_point(earlier => earlier.at < fill.at)
+  if @fills.get(place)?.at == fill.at { @fills[place] = fill } else { @fills.insert(place, fill) }
+  @revision += 1
+}
+
+// The level of the latest fill up to `time`. Before the first one, the bin counts as empty.
+pub fn History.level_at(self, time: Moment) -> Level {
+  claim if @fills.all(fill => fill.at > time) { result == 0 }
+  claim every fill in @fills {
+    if fill.at <= time and @fills.all(other => other.at <= fill.at or other.at > time) {
+      result == fill.level_cm
+    }
+  }
+
+  count = @fills.partition_point(fill => fill.at <= time)
+  if count == 0 { 0 } else { @fills[count - 1].level_cm }
+}
+
+// Whether a sensor at this height was in the grain at `time`.
+pub fn History.buries(self, height_cm: Int, time: Moment) -> Bool {
+  claim result == not (height_cm > @level_at(time))
+
+  height_cm <= @level_at(time)
+}
