@@ -1,4 +1,4 @@
-import server/scenarios { kill, start, stored_rows }
+import server/scenarios { kill, start }
 import ./scenes { add_bin, sign_up, with_server }
 
 with scenarios
@@ -16,7 +16,7 @@ test "a bin is saved once for each idempotency key, and survives a crash" {
     kill()
     start([])
     expect ann.post("/bins", one_cable).text_at("id") == created.text_at("id")
-    expect stored_rows("bins").size == 1
+    expect ann.get("/bins").int_at("bins.size") == 1
   })
 }
 

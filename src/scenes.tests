@@ -1,7 +1,8 @@
 // Steps for the tests that run the real server on a simulated network, disk and clock.
-import json
+import json { Json }
 import server/scenarios { TestClient, anonymous, as_user, checkpoint }
 import ./main
+import ./scans { Celsius }
 
 pub fn with_server(scene: fn()) { scenarios.run(main.main, scene) }
 
@@ -28,4 +29,14 @@ pub fn ago(time: Duration) -> Moment { Moment.from_ms(checkpoint().at) - time }
 pub fn fill(farmer: TestClient, bin: Str, level_cm: Int, at: Moment) {
   body = json.object().put("level_cm", level_cm).put("at", "{at}").finish()
   expect farmer.post("{bin}/fills", body).status() == 201
+}
+
+pub data Reading is Json { cable: Text, at: Moment, celsius: List<Celsius?> }
+
+pub fn upload_body(readings: List<Reading>) -> Text {
+  json.object().put("readings", readings).finish()
+}
+
+pub fn upload(reader: TestClient, bin: Str, readings: List<Reading>) {
+  expect reader.post("{bin}/readings", upload_body(readings)).status() == 204
 }

@@ -28,6 +28,11 @@ test "a farm can change only its own rows" {
   expect is_allowed(before, "ann", state => state.bins.remove(north))
   expect not is_allowed(before, each("bo", ""), state => state.bins.remove(north))
   expect not is_allowed(before, "bo", state => state.bins.insert(("ann", "south"), small_bin()))
+
+  scan = Scan { celsius: [10] }
+  key: ScanKey = ("ann", "north", 0, Moment.epoch())
+  expect is_allowed(before, "ann", state => state.scans.insert(key, scan))
+  expect not is_allowed(before, "bo", state => state.scans.insert(key, scan))
 }
 
 fn add_bins(edit state: State, count: Int) {

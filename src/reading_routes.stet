@@ -1,0 +1,63 @@
+// The route to which a reader uploads its cables' temperatures.
+import error
+import json { Json }
+import server/http { Request, Response, SignedIn }
+import server/verbs { Verbs }
+import ./bin { Bin, Name }
+import ./scans { Celsius, Scan }
+import ./state { BinKey, State, database }
+import ./times
+
+pub fn add_routes(edit router: http.Router<Text>) {
+  router.with(http.Options { max_body: 1 << 20 }, group => {
+    group.write("POST /bins/:id/readings", upload)
+  })
+}
+
+// This bounds the work of fitting a window.
+const max_daily_scans = 100
+
+data NewScan is Json { cable: Name, at: Moment, celsius: List<Celsius?> }
+type NewScans = List<NewScan> where it.size <= 2_000, "can have at most 2,000 entries"
+data Upload is Json { readings: NewScans }
+
+fn upload(caller: SignedIn<Text>, request: Request, id: Str, given: Upload) -> Response {
+  database.write(request, caller, (state, tx) => {
+    save_scans(edit state, (tx.user_id, id), given.readings, tx.now)
+    http.empty(204)
+  })
+}
+
+fn save_scans(edit state: State, key: BinKey, uploaded: [NewScan], now: Moment) {
+  bin = state.bin(key)
+  (farm, id) = key
+  var cable_days = Set<(Int, Moment)>()
+  for new in uploaded {
+    times.check(new.at, now)
+    cable = cable_of(bin, new)
+    var scan = Scan { celsius: new.celsius }
+    if state.scans.get((farm, id, cable, new.at)) is some(saved) { scan = scans.merge(saved, scan) }
+    state.scans.put((farm, id, cable, new.at), scan)
+    cable_days.add((cable, new.at.round_down(24h)))
+  }
+
+  for (cable, midnight) in cable_days {
+    that_day =
+      state.scans.all().from((farm, id, cable, midnight)).before((farm, id, cable, midnight + 24h))
+    if that_day.count() > max_daily_scans {
+      fail error.conflict("a cable can be read at most 100 times a day", code: "too_many_readings")
+    }
+  }
+}
+
+// Returns the position of the cable that this scan is of, and fails unless it fits that cable.
+fn cable_of(bin: Bin, new: NewScan) -> Int {
+  position = bin.cables.find_where(cable => cable.name == new.cable)
+    else fail error.bad_request("the bin has no cable of that name", code: "unknown_cable")
+
+  if new.celsius.size != bin.cables[position].sensor_heights_cm.size {
+    fail error.bad_request("send a temperature or null for each sensor", code: "wrong_sensor_count")
+  }
+
+  position
+}

@@ -1,0 +1,62 @@
+import random
+import server/scenarios
+import ./bin { Cable }
+import ./scenes { add_bin, ago, sign_up, with_server }
+
+const north: BinKey = ("ann", "north")
+
+fn state_with_bin() -> State {
+  cable = Cable { name: "center", sensor_heights_cm: [100, 200] }
+  var state = State {}
+  state.bins.insert(north, Bin { name: "North", cables: [cable], window_days: 3, threshold: 30 })
+  state
+}
+
+fn scan_at(minute: Int, lower: Celsius? = 10, upper: Celsius? = 10) -> NewScan {
+  NewScan { cable: "center", at: Moment.epoch() + 1m * minute, celsius: [lower, upper] }
+}
+
+const later = Moment.epoch() + 240h
+
+// With so few minutes, uploads often disagree about the same one.
+type Minute = Int where 0 <= it <= 3
+
+test "what's saved doesn't depend on the order, grouping or repeats of uploads" (
+  sent: List<(Minute, Celsius?, Celsius?)>,
+  seed: u64,
+) {
+  in_order = sent.map(((minute, lower, upper)) => scan_at(minute, lower, upper))
+  var together = state_with_bin(), one_by_one = state_with_bin()
+  save_scans(edit together, north, in_order, later)
+
+  var shuffled = in_order + in_order, rng = random.new(seed)
+  rng.shuffle(edit shuffled)
+  for scan in shuffled { save_scans(edit one_by_one, north, [scan], later) }
+  expect one_by_one.scans.all().to_list() == together.scans.all().to_list()
+}
+
+test "a cable can be read 100 times a day, not counting repeats" {
+  var state = state_with_bin()
+  save_scans(edit state, north, List.filled_by(100, minute => scan_at(minute)), later)
+  save_scans(edit state, north, [scan_at(0), scan_at(-1), scan_at(24 * 60)], later)
+  expect save_scans(edit state, north, [scan_at(100)], later) fails error.Error { status: 409, .. }
+}
+
+test "an upload with a reading that doesn't fit is refused" with scenarios {
+  with_server(() => {
+    ann = sign_up("ann")
+    readings = "{add_bin(ann)}/readings"
+    now = "{ago(0s)}"
+    good = `{"readings":[{"cable":"center","at":"NOW","celsius":[-2.25,null]}]}`.replace("NOW", now)
+    expect ann.post(readings, good).status() == 204
+    for (part, mistake) in [
+      ("center", "centre"),
+      ("center", "wall"),
+      ("-2.25", "-127"),
+      ("-2.25", "-2.255"),
+      (now, "{ago(-2h)}"),
+    ] {
+      expect ann.post(readings, good.replace(part, mistake)).status() == 400
+    }
+  })
+}
