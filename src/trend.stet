@@ -1,0 +1,157 @@
+// Fits a trend to one sensor's readings. It's all in whole numbers, so the order in which they're
+// added up can't change the answer.
+import ./bin { Height, WindowDays }
+import ./fills { History }
+import ./scans { Celsius }
+
+const seconds_per_day = 86_400
+
+pub data Reading { at: Moment, celsius: Celsius }
+
+// Periods of 24 hours, counted back from `end`. Each has its last moment, and not its first.
+pub data Window { end: Moment, days: WindowDays }
+
+pub fn Window.start(self) -> Moment { @end - 24h * @days }
+
+// Which day of the window a time is in, where 0 is the latest.
+fn Window.day_of(self, at: Moment) -> Int { (@end - at).micros().floor_div(24h.micros()) }
+
+pub type Finding = above_grain | missing_days | trend(hundredths_per_day: Int)
+
+// What the readings say about the sensor at `height`, as of the window's end.
+pub fn assess(height: Height, history: History, readings: [Reading], window: Window) -> Finding {
+  spec counted = in_grain_and_window(height, history, readings, window)
+  claim (result is :above_grain) == (height > history.level_at(window.end))
+  claim if result is not :above_grain { (result is :trend(_)) == covers_every_day(counted, window) }
+  claim if result is :trend(rate) { rate == least_squares(counted, window.end) }
+
+  if not history.buries(height, window.end) { return :above_grain }
+  usable = readings.filter(reading => {
+    0 <= window.day_of(reading.at) < window.days and history.buries(height, reading.at)
+  })
+
+  if not has_every_day(usable, window) { return :missing_days }
+  :trend(slope(usable, window.end))
+}
+
+fn has_every_day(readings: [Reading], window: Window) -> Bool {
+  claim result == covers_every_day(readings, window)
+
+  every day in 0..window.days { readings.any(reading => window.day_of(reading.at) == day) }
+}
+
+// The least-squares slope, to the nearest hundredth of a degree per day.
+fn slope(readings: [Reading], origin: Moment) -> Int {
+  claim result == least_squares(readings, origin)
+
+  count = i128(readings.size)
+  sum_x = i128(readings.sum(reading => reading.seconds_from(origin)))
+  sum_y = i128(readings.sum(reading => reading.celsius.units))
+  sum_xx = readings.sum(reading => reading.seconds_from(origin) * reading.seconds_from(origin))
+  sum_xy = readings.sum(reading => reading.seconds_from(origin) * reading.celsius.units)
+  rise = (count * sum_xy - sum_x * sum_y) * seconds_per_day
+  run = count * sum_xx - sum_x * sum_x
+  if run <= 0 { panic("readings from three days differ in time") }
+  Int((2 * rise + run).floor_div(2 * run))
+}
+
+fn Reading.seconds_from(self, origin: Moment) -> Int { @at.seconds() - origin.seconds() }
+
+// ## What the claims mean
+
+spec fn in_grain_and_window(
+  height: Height,
+  history: History,
+  readings: [Reading],
+  window: Window,
+) -> [Reading] {
+  readings.filter(reading => {
+    height <= history.level_at(reading.at)
+      and 0 <= age(reading, window) < window.days * 24h.micros()
+  })
+}
+
+spec fn age(reading: Reading, window: Window) -> Int { window.end.micros() - reading.at.micros() }
+
+spec fn covers_every_day(readings: [Reading], window: Window) -> Bool {
+  every day in 0..window.days {
+    any reading in readings {
+      day * 24h.micros() <= age(reading, window) < (day + 1) * 24h.micros()
+    }
+  }
+}
+
+spec fn x(reading: Reading, origin: Moment) -> Int { reading.at.seconds() - origin.seconds() }
+
+spec fn least_squares(readings: [Reading], origin: Moment) -> Int {
+  sum_x = readings.sum(reading => x(reading, origin))
+  sum_y = readings.sum(reading => reading.celsius.units)
+  sum_xx = readings.sum(reading => x(reading, origin) * x(reading, origin))
+  sum_xy = readings.sum(reading => x(reading, origin) * reading.celsius.units)
+  rise = (readings.size * sum_xy - sum_x * sum_y) * 86_400
+  run = readings.size * sum_xx - sum_x * sum_x
+  if run > 0 { (2 * rise + run).floor_div(2 * run) } else { 0 }
+}
+
+// Two sets of readings that differ only in what was read in the air give the same finding.
+pub proof fn air_never_counts(
+  height: Height,
+  history: History,
+  a: [Reading],
+  b: [Reading],
+  window: Window,
+) {
+  require a.filter(reading => height <= history.level_at(reading.at))
+    == b.filter(reading => height <= history.level_at(reading.at))
+
+  claim if assess(height, history, a, window) returns first {
+    if assess(height, history, b, window) returns second { first == second }
+  }
+
+  air_is_left_out(height, history, a, window)
+  air_is_left_out(height, history, b, window)
+}
+
+proof fn air_is_left_out(height: Height, history: History, readings: [Reading], window: Window) {
+  claim in_grain_and_window(height, history, readings, window)
+    == readings
+      .filter(reading => height <= history.level_at(reading.at))
+      .filter(reading => 0 <= age(reading, window) < window.days * 24h.micros())
+}
+
+pub proof fn order_never_matters(
+  height: Height,
+  history: History,
+  a: [Reading],
+  b: [Reading],
+  window: Window,
+) {
+  require is_permutation(a, b)
+
+  claim if assess(height, history, a, window) returns first {
+    if assess(height, history, b, window) returns second { first == second }
+  }
+
+  counted_a = in_grain_and_window(height, history, a, window)
+  counted_b = in_grain_and_window(height, history, b, window)
+  prove is_permutation(counted_a, counted_b) by {
+    permutation_filter(a, b, reading => {
+      height <= history.level_at(reading.at)
+        and 0 <= age(reading, window) < window.days * 24h.micros()
+    })
+  }
+
+  fit_ignores_order(counted_a, counted_b, window)
+}
+
+proof fn fit_ignores_order(a: [Reading], b: [Reading], window: Window) {
+  require is_permutation(a, b)
+
+  claim covers_every_day(a, window) == covers_every_day(b, window)
+  claim least_squares(a, window.end) == least_squares(b, window.end)
+
+  permutation_sum(a, b, reading => x(reading, window.end))
+  permutation_sum(a, b, reading => reading.celsius.units)
+  permutation_sum(a, b, reading => x(reading, window.end) * x(reading, window.end))
+  permutation_sum(a, b, reading => x(reading, window.end) * reading.celsius.units)
+}
