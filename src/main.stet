@@ -15,12 +15,14 @@ import ./bin_routes
 import ./fill_routes
 import ./reading_routes
 import ./state { database }
+import ./trend_routes
 
 fn add_routes(edit router: http.Router<Text>) {
   accounts.add_routes(edit router)
   bin_routes.add_routes(edit router)
   fill_routes.add_routes(edit router)
   reading_routes.add_routes(edit router)
+  trend_routes.add_routes(edit router)
   router.health("/healthz", () => true)
 }
 

@@ -2,7 +2,7 @@
 import server/access_test { Customer }
 import server/request_search
 import server/scenarios { day, wait }
-import ./scenes { Reading, add_bin, ago, fill, log_in, sign_up, upload, with_server }
+import ./scenes { add_bin, ago, fill, log_in, sign_up, upload, warming, with_server }
 
 with scenarios
 
@@ -10,7 +10,7 @@ fn set_up_farm(name: Str) -> Customer {
   (farmer, spare) = (sign_up(name), log_in(name))
   bin = add_bin(farmer, "{name}'s bin")
   fill(farmer, bin, 300, ago(240h))
-  upload(farmer, bin, [Reading { cable: "wall", at: ago(1h), celsius: [12.5] }])
+  upload(farmer, bin, warming(80))
   Customer { people: [farmer], leavers: [(spare, spare.new_request("POST", "/logout", ""))] }
 }
 

@@ -40,3 +40,14 @@ pub fn upload_body(readings: List<Reading>) -> Text {
 pub fn upload(reader: TestClient, bin: Str, readings: List<Reading>) {
   expect reader.post("{bin}/readings", upload_body(readings)).status() == 204
 }
+
+// Four readings a day of the center cable, for the last three days. Both of its sensors warm by
+// `hundredths_per_day`, and have reached 20 degrees.
+pub fn warming(hundredths_per_day: Int) -> List<Reading> {
+  List.filled_by(12, i => {
+    celsius = degrees(2_000 - hundredths_per_day * i / 4)
+    Reading { cable: "center", at: ago(6h * i), celsius: [celsius, celsius] }
+  })
+}
+
+pub fn degrees(hundredths: Int) -> Celsius { Celsius.units(hundredths) }

@@ -1,6 +1,6 @@
 // Fits a trend to one sensor's readings. It's all in whole numbers, so the order in which they're
 // added up can't change the answer.
-import ./bin { Height, WindowDays }
+import ./bin { Height, Threshold, WindowDays }
 import ./fills { History }
 import ./scans { Celsius }
 
@@ -17,6 +17,10 @@ pub fn Window.start(self) -> Moment { @end - 24h * @days }
 fn Window.day_of(self, at: Moment) -> Int { (@end - at).micros().floor_div(24h.micros()) }
 
 pub type Finding = above_grain | missing_days | trend(hundredths_per_day: Int)
+
+pub fn Finding.is_flagged(self, threshold: Threshold) -> Bool {
+  self is :trend(rate) and rate >= threshold
+}
 
 // What the readings say about the sensor at `height`, as of the window's end.
 pub fn assess(height: Height, history: History, readings: [Reading], window: Window) -> Finding {

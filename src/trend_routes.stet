@@ -1,0 +1,50 @@
+// The route that shows each sensor's trend.
+import json { Json }
+import server/http { Request, SignedIn }
+import server/verbs { Verbs }
+import ./bin { Bin }
+import ./state { database }
+import ./survey
+
+pub fn add_routes(edit router: http.Router<Text>) { router.read("GET /bins/:id/trends", show) }
+
+type Status = above_grain | missing_days | below_threshold | flagged
+
+data SensorView {
+  cable: Text,
+  height_cm: Int,
+  depth_cm: Int?,
+  status: Status,
+  trend_hundredths_per_day: Int?,
+}
+
+data Trends { at: Moment, level_cm: Int, sensors: List<SensorView> }
+SensorView is Json { writes_null = true }
+Trends is Json
+
+fn show(caller: SignedIn<Text>, request: Request, id: Str) -> Trends {
+  now = Clock.now()
+  database.read(request, state => {
+    bin = state.bin((caller.id, id))
+    sensors = survey.of_bin(state, (caller.id, id), now).map(sensor => view(bin, sensor))
+    Trends { at: now, level_cm: bin.history.level_at(now), sensors }
+  })
+}
+
+fn view(bin: Bin, sensor: survey.Sensor) -> SensorView {
+  SensorView {
+    cable: bin.cables[sensor.cable].name,
+    height_cm: sensor.height_cm,
+    depth_cm: if sensor.finding is :above_grain { none } else { sensor.depth_cm },
+    status: match sensor.finding {
+      :above_grain => :above_grain
+      :missing_days => :missing_days
+      :trend(_) => if sensor.finding.is_flagged(bin.threshold) {
+        :flagged
+      } else {
+        :below_threshold
+      }
+    },
+    trend_hundredths_per_day: if sensor.finding is :trend(rate) { rate } else { none },
+  }
+}

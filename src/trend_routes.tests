@@ -1,0 +1,56 @@
+import tasks
+import server/scenarios { Reply }
+import ./scenes { add_bin, ago, fill, sign_up, upload, warming, with_server }
+
+with scenarios
+
+fn statuses(trends: Reply) -> List<Text> {
+  List.filled_by(trends.int_at("sensors.size"), i => trends.text_at("sensors.{i}.status"))
+}
+
+test "only a buried sensor with a reading on each day has a trend" {
+  with_server(() => {
+    ann = sign_up("ann")
+    north = add_bin(ann)
+    fill(ann, north, 350, ago(240h))
+    upload(ann, north, warming(80))
+
+    trends = ann.get("{north}/trends")
+    expect statuses(trends) == ["flagged", "above_grain", "missing_days"]
+    expect trends.int_at("sensors.0.trend_hundredths_per_day") == 80
+    expect trends.int_at("sensors.0.depth_cm") == 250
+    expect trends.json_at("sensors.1.trend_hundredths_per_day") == "null"
+
+    for (threshold, status) in [(80, "flagged"), (81, "below_threshold")] {
+      _ = ann.patch(north, json.object().put("threshold_hundredths_per_day", threshold).finish())
+      expect statuses(ann.get("{north}/trends"))[0] == status
+    }
+  })
+}
+
+test "a fill level that's recorded late decides which of the earlier readings count" {
+  with_server(() => {
+    ann = sign_up("ann")
+    north = add_bin(ann)
+    upload(ann, north, warming(80))
+    expect statuses(ann.get("{north}/trends")) == ["above_grain", "above_grain", "above_grain"]
+
+    fill(ann, north, 600, ago(1h))
+    expect statuses(ann.get("{north}/trends")) == ["missing_days", "missing_days", "missing_days"]
+
+    fill(ann, north, 350, ago(240h))
+    expect statuses(ann.get("{north}/trends")) == ["flagged", "missing_days", "missing_days"]
+  })
+}
+
+test "uploads that race, and disagree, give the same trend in every order" {
+  with_server(() => {
+    ann = sign_up("ann")
+    north = add_bin(ann)
+    fill(ann, north, 350, ago(240h))
+    (warmer, cooler) = (warming(80), warming(200))
+    uploads = [copy warmer[..5], cooler, copy warmer[5..]]
+    simulate(only: [], () => tasks.each_index(3, i => upload(ann, north, uploads[i])))
+    expect ann.get("{north}/trends").int_at("sensors.0.trend_hundredths_per_day") == 80
+  })
+}
