@@ -14,6 +14,7 @@ import ./accounts
 import ./bin_routes
 import ./fill_routes
 import ./reading_routes
+import ./sheet_routes
 import ./state { database }
 import ./trend_routes
 
@@ -23,6 +24,7 @@ fn add_routes(edit router: http.Router<Text>) {
   fill_routes.add_routes(edit router)
   reading_routes.add_routes(edit router)
   trend_routes.add_routes(edit router)
+  sheet_routes.add_routes(edit router)
   router.health("/healthz", () => true)
 }
 

@@ -1,0 +1,61 @@
+// The route from which a farmer downloads a bin's readings as a sheet.
+import csv
+import time
+import server/exports
+import server/http { SignedIn }
+import server/sheets
+import server/verbs { Verbs }
+import ./bin { Bin }
+import ./scans { Scan }
+import ./state { database }
+
+pub fn add_routes(edit router: http.Router<Text>) {
+  router.with(exports.long, group => group.stream("GET /bins/:id/readings.csv", download))
+}
+
+// Dates in UTC. Both are included.
+data Period is http.Query { from: time.Date?, to: time.Date? }
+
+fn download(caller: SignedIn<Text>, edit out: http.Stream, id: Str, period: Period) {
+  key = (caller.id, id)
+  var sheet = csv.Writer.for_people(',', [:general, :codes])
+  sheet.write_row(["time", "cable", "height_cm", "celsius", "fill_level_cm", "in_grain"])
+  sheets.send(
+    database.upload_folder().path,
+    caller.id,
+    exports.File { name: "readings.csv" },
+    take sheet,
+    database.state(),
+    (state, rows) => {
+      bin = state.bin(key)
+      for cable in 0..bin.cables.size {
+        var scans = state.scans.all().under((caller.id, id, cable))
+        if period.from is some(first) {
+          scans = scans.from((caller.id, id, cable, first.start_of_day()))
+        }
+
+        if period.to is some(last) {
+          scans = scans.before((caller.id, id, cable, last.start_of_day() + 24h))
+        }
+
+        rows.of(scans, ((_, _, _, at), scan, cells) => write_scan(edit cells, bin, cable, at, scan))
+      }
+    },
+    () => {
+      _ = database.state().bin(key)  // This gives 404, where false would give 403.
+      true
+    },
+    edit out,
+  )
+}
+
+// Writes a row for each sensor that gave a reading.
+fn write_scan(edit sheet: csv.Writer, bin: Bin, cable: Int, at: Moment, scan: Scan) {
+  layout = bin.cables[cable]
+  (time_text, level) = ("{at}", "{bin.history.level_at(at)}")
+  for sensor, height in layout.sensor_heights_cm {
+    celsius = scan.celsius[sensor] else continue
+    in_grain = if bin.history.buries(height, at) { "yes" } else { "no" }
+    sheet.write_row([time_text, layout.name, "{height}", "{celsius}", level, in_grain])
+  }
+}

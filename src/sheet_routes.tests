@@ -1,0 +1,60 @@
+import server/scenarios { Reply }
+import ./scenes { Reading, add_bin, fill, sign_up, upload, with_server }
+
+with scenarios
+
+const header = "time,cable,height_cm,celsius,fill_level_cm,in_grain"
+
+fn moment(text: Str) -> Moment { time.parse(text) else panic("that's a time") }
+
+// None of these tests' cells needs its quotes.
+fn lines(sheet: Reply) -> List<Text> {
+  sheet.body.trim_prefix("\u{feff}").replace(`"`, "").lines().map(line => "{line}")
+}
+
+test "the sheet has each reading once, with the fill level of its time" {
+  with_server(() => {
+    ann = sign_up("ann")
+    (north, south) = (add_bin(ann), add_bin(ann, "South"))
+    (first, second) = (moment("2027-02-01T23:59:59Z"), moment("2027-02-02T00:00:00Z"))
+    fill(ann, north, 500, first)
+    fill(ann, north, 300, second)
+    upload(ann, south, [Reading { cable: "wall", at: first, celsius: [1] }])
+    upload(ann, north, [
+      Reading { cable: "wall", at: first, celsius: [7] },
+      Reading { cable: "wall", at: second, celsius: [none] },
+      Reading { cable: "center", at: second, celsius: [12.25, -4] },
+      Reading { cable: "center", at: first, celsius: [none, 11.5] },
+    ])
+
+    rows: List<Text> = [
+      "2027-02-01T23:59:59.000Z,center,500,11.50,500,yes",
+      "2027-02-02T00:00:00.000Z,center,100,12.25,300,yes",
+      "2027-02-02T00:00:00.000Z,center,500,-4.00,300,no",
+      "2027-02-01T23:59:59.000Z,wall,100,7.00,500,yes",
+    ]
+
+    sheet = ann.get("{north}/readings.csv")
+    expect sheet.header("content-disposition").contains("readings.csv")
+    expect lines(sheet) == [header, rows[0], rows[1], rows[2], rows[3]]
+    expect lines(ann.get("{north}/readings.csv?to=2027-02-01")) == [header, rows[0], rows[3]]
+    expect lines(ann.get("{north}/readings.csv?from=2027-02-02")) == [header, rows[1], rows[2]]
+    expect lines(ann.get("{north}/readings.csv?from=2027-02-03&to=2027-02-01")) == [header]
+    expect sign_up("bo").get("{north}/readings.csv").status() == 404
+  })
+}
+
+test "a cable's name can't run as a formula, and the earliest time can be shown" {
+  with_server(() => {
+    ann = sign_up("ann")
+    added = ann.post("/bins", `{"name":"N","cables":[{"name":"=1+1","sensor_heights_cm":[1]}]}`)
+    bin = "/bins/{added.text_at("id")}"
+    body = `{"readings":[{"cable":"=1+1","at":"0000-01-01T00:00:00Z","celsius":[1]}]}`
+    expect ann.post("{bin}/readings", body).status() == 204
+    expect lines(ann.get("{bin}/readings.csv"))[1] == "0000-01-01T00:00:00.000Z,'=1+1,1,1.00,0,no"
+    expect ann.post("{bin}/readings", body.replace("Z", "+05:00")).status() == 400
+    expect ann.post("{bin}/fills", `{"level_cm":1,"at":"2027-01-01T00:00:00.123456Z"}`)
+        .text_at("at")
+      == "2027-01-01T00:00:00.123456Z"
+  })
+}
