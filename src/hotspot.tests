@@ -1,0 +1,39 @@
+// Each run is a sign and how many hourly checks find it. None is hours with no check.
+fn count_starts(runs: [(Sign?, Int)]) -> Int {
+  var open: Hotspot? = none, now = Moment.epoch(), starts = 0
+  for (found, hours) in runs {
+    for _ in 0..hours {
+      now += 1h
+      after = follow(open, found else continue, now, "alert")
+      if open is none and after is not none { starts += 1 }
+      open = after
+    }
+  }
+
+  starts
+}
+
+expect count_starts([(:calm, 50), (:unknown, 50)]) == 0
+expect count_starts([(:hot, 100)]) == 1
+
+test "it takes 24 hours from the first calm check to the last" {
+  expect count_starts([(:hot, 1), (:calm, 24), (:hot, 1)]) == 1
+  expect count_starts([(:hot, 1), (:calm, 25), (:hot, 1)]) == 2
+}
+
+test "heat, missing readings or a long gap in the checks start the day again" {
+  interruption: (Sign?, Int) = each((some(Sign.hot), 1), (some(Sign.unknown), 1), (none, 3))
+  expect count_starts([(:hot, 1), (:calm, 20), interruption, (:calm, 24), (:hot, 1)]) == 1
+  expect count_starts([(:hot, 1), (:calm, 20), interruption, (:calm, 25), (:hot, 1)]) == 2
+}
+
+test "a short gap in the checks doesn't" {
+  expect count_starts([(:hot, 1), (:calm, 20), (none, 2), (:calm, 3), (:hot, 1)]) == 2
+}
+
+test "a reader that's silent for weeks doesn't end a hotspot" {
+  expect count_starts([(:hot, 1), (:unknown, 500), (:hot, 1)]) == 1
+}
+
+expect sign_of(:trend(30), 30) == :hot and sign_of(:trend(29), 30) == :calm
+expect sign_of(:above_grain, 30) == :calm
