@@ -2,7 +2,9 @@
 import error
 import server/saved_state { Tx }
 import server/store
+import ./alert { Alert }
 import ./bin { Bin }
+import ./hotspot { Hotspot }
 import ./scans { Scan }
 
 // A farm's id, which is its account's, and the bin's. Every row's key begins with these, so a route
@@ -12,9 +14,17 @@ pub type BinKey = (Text, Text)
 // The farm, the bin, the cable's position in the bin, and the time.
 pub type ScanKey = (Text, Text, Int, Moment)
 
+// The farm, the bin, the cable's position in the bin, and the sensor's on the cable.
+pub type SensorKey = (Text, Text, Int, Int)
+
+// The farm, the bin and the alert's id. Ids are in order of time.
+pub type AlertKey = (Text, Text, Text)
+
 pub type State {
   pub bins: store.Table<BinKey, Bin> = store.Table(),
   pub scans: store.Table<ScanKey, Scan, store.OnDisk> = store.Table(),
+  pub hotspots: store.Table<SensorKey, Hotspot> = store.Table(),  // only those that are open
+  pub alerts: store.Table<AlertKey, Alert, store.OnDisk> = store.Table(),
 }
 
 pub State is store.Tables
@@ -29,20 +39,45 @@ pub fn State.bin(self, key: BinKey) -> Bin { error.found(@bins.get(key)) }
 
 // Deletes a closed account's rows. The library calls it as that farm.
 pub fn State.remove_farm(edit self, edit tx: Tx, _farm: Str) {
-  State { bins: _, scans: _ } = self  // A new table won't compile until it's listed here.
+  // A new table won't compile until it's listed here.
+  State { bins: _, scans: _, hotspots: _, alerts: _ } = self
   _ = @bins.remove_range(:under(tx.user_id))
   _ = @scans.remove_range(:under(tx.user_id))
+  _ = @hotspots.remove_range(:under(tx.user_id))
+  _ = @alerts.remove_range(:under(tx.user_id))
 }
 
 pub State is saved_state.Stored {
   keeps_members = true
 
   fn rules(before: State, after: State, edit tx: Tx) {
-    State { bins, scans } = after  // A new table won't compile until it's listed here.
+    // A new table won't compile until it's listed here.
+    State { bins, scans, hotspots, alerts } = after
 
     only_own_rows = bins.all_changes(before.bins, ((farm, _), _, _) => farm == tx.user_id)
       and scans.all_changes(before.scans, ((farm, _, _, _), _, _) => farm == tx.user_id)
+      and hotspots.all_changes(before.hotspots, ((farm, _, _, _), _, _) => farm == tx.user_id)
+      and alerts.all_changes(before.alerts, ((farm, _, _), _, _) => farm == tx.user_id)
     tx.guard_rule("a farm can change only its own rows", only_own_rows)
+
+    only_new_hotspots = alerts.all_changes(before.alerts, ((farm, bin, id), was, is_now) => {
+      alert = is_now else return true
+      if was is some(earlier) { return earlier.spots == alert.spots }
+      alert.spots.all(spot => {
+        place = (farm, bin, spot.cable, spot.sensor)
+        not before.hotspots.has(place) and hotspots.get(place)?.alert == id
+      })
+    })
+
+    tx.guard_rule("an alert is only for hotspots that start with it", only_new_hotspots)
+
+    stays_open = hotspots.all_changes(before.hotspots, ((farm, bin, _, _), was, is_now) => {
+      open = was else return true
+      if is_now is some(still_open) { return still_open.alert == open.alert }
+      not bins.has((farm, bin)) or (open.calm is some(calm) and tx.now - calm.since >= 24h)
+    })
+
+    tx.guard_rule("a hotspot stays open until it has been calm for a day", stays_open)
 
     tx.guard_rule(
       "a farm has at most 200 bins",

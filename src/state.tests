@@ -1,6 +1,8 @@
 // These tests break each rule in `State.rules` on purpose. The routes never do, so nothing else
 // would notice if a rule were weakened.
+import ./alert { Spot }
 import ./bin { Cable }
+import ./hotspot { Calm }
 
 const north: BinKey = ("ann", "north")
 
@@ -33,6 +35,40 @@ test "a farm can change only its own rows" {
   key: ScanKey = ("ann", "north", 0, Moment.epoch())
   expect is_allowed(before, "ann", state => state.scans.insert(key, scan))
   expect not is_allowed(before, "bo", state => state.scans.insert(key, scan))
+}
+
+const sensor: SensorKey = ("ann", "north", 0, 0)
+
+fn add_alert(edit state: State, id: Str) {
+  spot = Spot { cable: 0, sensor: 0, depth_cm: 100, hundredths_per_day: 50 }
+  state.alerts.insert(("ann", "north", id), Alert { at: Moment.epoch(), spots: [spot] })
+}
+
+fn start_hotspot(edit state: State, alert: Str) {
+  add_alert(edit state, alert)
+  state.hotspots.put(sensor, Hotspot { alert })
+}
+
+test "an alert is only for hotspots that start with it" {
+  var before = state_with_bin()
+  expect is_allowed(before, "ann", state => start_hotspot(edit state, "first"))
+  expect not is_allowed(before, "bo", state => start_hotspot(edit state, "first"))
+  expect not is_allowed(before, "ann", state => add_alert(edit state, "first"))
+
+  start_hotspot(edit before, "first")
+  expect not is_allowed(before, "ann", state => add_alert(edit state, "second"))
+  expect not is_allowed(before, "ann", state => start_hotspot(edit state, "second"))
+}
+
+test "a hotspot stays open until it has been calm for a day" {
+  var before = state_with_bin()
+  start_hotspot(edit before, "first")
+  expect not is_allowed(before, "ann", state => state.hotspots.remove(sensor))
+
+  calm_for = each(24h - 1ms, 24h)
+  calm = Calm { since: Moment.epoch() - calm_for, last_checked: Moment.epoch() }
+  before.hotspots.put(sensor, Hotspot { alert: "first", calm })
+  expect is_allowed(before, "ann", state => state.hotspots.remove(sensor)) == (calm_for == 24h)
 }
 
 fn add_bins(edit state: State, count: Int) {

@@ -1,0 +1,45 @@
+// One check of a bin. The slow part only reads, so it holds up no upload, and a short change then
+// starts and ends the hotspots.
+import server/saved_state { Tx }
+import ./alert { Alert, Spot }
+import ./hotspot
+import ./state { BinKey, State }
+import ./survey
+
+pub data Findings { at: Moment, fills_revision: Int, sensors: List<survey.Sensor> }
+
+// Returns none if the bin has been deleted.
+pub fn examine(state: State, key: BinKey, now: Moment) -> Findings? {
+  bin = try state.bins.get(key)
+  Findings {
+    at: now,
+    fills_revision: bin.history.revision,
+    sensors: survey.of_bin(state, key, now),
+  }
+}
+
+pub fn save(edit state: State, edit tx: Tx, key: BinKey, findings: Findings) {
+  bin = state.bins.get(key) else return
+
+  // A fill level that came in meanwhile may show that some readings were of air. Recording it asked
+  // for another check.
+  if bin.history.revision != findings.fills_revision { return }
+
+  (farm, id) = key
+  alert_id = tx.new_id()
+  var spots = List<Spot>()
+  for survey.Sensor { cable, sensor, depth_cm, finding, .. } in findings.sensors {
+    place = (farm, id, cable, sensor)
+    before = state.hotspots.get(place)
+    after = hotspot.follow(before, hotspot.sign_of(finding, bin.threshold), findings.at, alert_id)
+    if after == before { continue }
+    if after is some(open) { state.hotspots.put(place, open) } else { state.hotspots.remove(place) }
+    if before is none {
+      :trend(hundredths_per_day) = finding else panic("only a trend starts a hotspot")
+      spots.push(Spot { cable, sensor, depth_cm, hundredths_per_day })
+    }
+  }
+
+  if spots.is_empty() { return }
+  state.alerts.insert((farm, id, alert_id), Alert { at: findings.at, spots })
+}
