@@ -3,6 +3,7 @@ import json { Json }
 import server/http { Created, Reply, Request, Response, SignedIn }
 import server/verbs { Verbs }
 import ./bin { Bin, Cable, Cables, Name, Threshold, WindowDays }
+import ./check_queue
 import ./state { database }
 
 pub fn add_routes(edit router: http.Router<Text>) {
@@ -74,7 +75,7 @@ data Adjustment is Json {
 }
 
 fn adjust(caller: SignedIn<Text>, request: Request, id: Str, wanted: Adjustment) -> Response {
-  database.write(request, caller, (state, tx) => {
+  response = database.write(request, caller, (state, tx) => {
     var bin = state.bin((tx.user_id, id))
     if wanted.name is some(name) { bin.name = name }
     if wanted.window_days is some(days) { bin.window_days = days }
@@ -82,4 +83,7 @@ fn adjust(caller: SignedIn<Text>, request: Request, id: Str, wanted: Adjustment)
     state.bins.put((tx.user_id, id), bin)
     http.json_of(200, view(id, bin))
   })
+
+  check_queue.request((caller.id, id))
+  response
 }

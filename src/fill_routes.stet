@@ -4,6 +4,7 @@ import json { Json }
 import server/http { Created, Reply, Request, Response, SignedIn }
 import server/verbs { Verbs }
 import ./fills { Fill, Level }
+import ./check_queue
 import ./state { database }
 import ./times
 
@@ -17,7 +18,7 @@ const max_fills = 10_000
 data NewFill is Json { level_cm: Level, at: Moment? }
 
 fn record(caller: SignedIn<Text>, request: Request, id: Str, new: NewFill) -> Response {
-  database.write(request, caller, (state, tx) => {
+  response = database.write(request, caller, (state, tx) => {
     var bin = state.bin((tx.user_id, id))
     fill = Fill { at: new.at else tx.now, level_cm: new.level_cm }
     times.check(fill.at, tx.now)
@@ -29,6 +30,9 @@ fn record(caller: SignedIn<Text>, request: Request, id: Str, new: NewFill) -> Re
     state.bins.put((tx.user_id, id), bin)
     Created(fill).respond()
   })
+
+  check_queue.request((caller.id, id))
+  response
 }
 
 data FillList is Json { fills: List<Fill> }

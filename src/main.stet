@@ -10,8 +10,11 @@ import server/http
 import server/members
 import server/saved_state
 import server/saved_state_disk
+import server/work_queue
 import ./accounts
+import ./alert_routes
 import ./bin_routes
+import ./check_queue
 import ./fill_routes
 import ./reading_routes
 import ./sheet_routes
@@ -25,6 +28,8 @@ fn add_routes(edit router: http.Router<Text>) {
   reading_routes.add_routes(edit router)
   trend_routes.add_routes(edit router)
   sheet_routes.add_routes(edit router)
+  alert_routes.add_routes(edit router)
+  check_queue.add_background_work(edit router)
   router.health("/healthz", () => true)
 }
 
@@ -40,7 +45,9 @@ fn main() {
 
   // Check the settings first, since opening the data may upgrade it, and that can't be undone.
   http_config.validate(host)
-  with saved_state.Store = saved_state_disk.open(database) {
+  with saved_state.Store = saved_state_disk.open(database),
+      check_queue.Checks = work_queue.new(check_queue.capacity),
+      check_queue.Waiting = check_queue.WaitingBins() {
     cores.each(config.core_count(port), _ => {
       http.serve(
         host,

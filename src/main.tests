@@ -2,7 +2,7 @@
 import server/access_test { Customer }
 import server/request_search
 import server/scenarios { day, wait }
-import ./scenes { add_bin, ago, fill, log_in, sign_up, upload, warming, with_server }
+import ./scenes { add_bin, ago, count_alerts, fill, log_in, sign_up, upload, warming, with_server }
 
 with scenarios
 
@@ -11,6 +11,7 @@ fn set_up_farm(name: Str) -> Customer {
   bin = add_bin(farmer, "{name}'s bin")
   fill(farmer, bin, 300, ago(240h))
   upload(farmer, bin, warming(80))
+  expect count_alerts(farmer, bin) == 1
   Customer { people: [farmer], leavers: [(spare, spare.new_request("POST", "/logout", ""))] }
 }
 

@@ -5,6 +5,7 @@ import server/http { Request, Response, SignedIn }
 import server/verbs { Verbs }
 import ./bin { Bin, Name }
 import ./scans { Celsius, Scan }
+import ./check_queue
 import ./state { BinKey, State, database }
 import ./times
 
@@ -22,10 +23,13 @@ type NewScans = List<NewScan> where it.size <= 2_000, "can have at most 2,000 en
 data Upload is Json { readings: NewScans }
 
 fn upload(caller: SignedIn<Text>, request: Request, id: Str, given: Upload) -> Response {
-  database.write(request, caller, (state, tx) => {
+  response = database.write(request, caller, (state, tx) => {
     save_scans(edit state, (tx.user_id, id), given.readings, tx.now)
     http.empty(204)
   })
+
+  check_queue.request((caller.id, id))
+  response
 }
 
 fn save_scans(edit state: State, key: BinKey, uploaded: [NewScan], now: Moment) {

@@ -1,6 +1,6 @@
 // Steps for the tests that run the real server on a simulated network, disk and clock.
 import json { Json }
-import server/scenarios { TestClient, anonymous, as_user, checkpoint }
+import server/scenarios { TestClient, anonymous, as_user, checkpoint, wait }
 import ./main
 import ./scans { Celsius }
 
@@ -51,3 +51,16 @@ pub fn warming(hundredths_per_day: Int) -> List<Reading> {
 }
 
 pub fn degrees(hundredths: Int) -> Celsius { Celsius.units(hundredths) }
+
+// Adds a bin in which only the sensors at 1 m are buried, 2.5 m deep.
+pub fn add_filled_bin(farmer: TestClient, name: Str = "North") -> Text {
+  bin = add_bin(farmer, name)
+  fill(farmer, bin, 350, ago(240h))
+  bin
+}
+
+// Gives the background work a moment first.
+pub fn count_alerts(farmer: TestClient, bin: Str) -> Int {
+  wait(1s)
+  farmer.get("{bin}/alerts").int_at("alerts.size")
+}
