@@ -1,11 +1,22 @@
-// Signing up, logging in and leaving.
+// Signing up, logging in and leaving. An account is one farm, and is named by the address that its
+// alerts go to. That address is confirmed first, so they can't go to a stranger or a typo.
+import error
+import json { Json }
+import settings
+import smtp
 import server/account
+import server/email_codes
 import server/http { Anyone, NoLimit, Request, Response, SignedIn }
+import server/jobs
+import server/mail
 import server/members
+import server/saved_state { Draft }
 import server/verbs { Verbs }
+import ./mailer { Mailer }
 import ./state { database, State }
 
 pub fn add_routes(edit router: http.Router<Text>) {
+  router.write("POST /codes", request_code)
   router.write("POST /logout", log_out)
 
   // These hash a password, so they get a longer time limit.
@@ -15,23 +26,53 @@ pub fn add_routes(edit router: http.Router<Text>) {
     group.write("DELETE /me", leave)
   })
 
+  router.background(() => email_codes.send_codes(database, send_code))
   members.on_removed(edit router, database, State.remove_farm)
 }
 
-// server/members limits the rate of these itself.
-fn join(_: Anyone<NoLimit>, request: Request) -> Response {
-  members.sign_up_by_name(request, database)
+data CodeRequest is Json { email: Text }
+
+// The library limits the rate of this route, and of the other two that anyone may call.
+fn request_code(_: Anyone<NoLimit>, request: Request, wanted: CodeRequest) -> Response {
+  email_codes.request(request, wanted.email, database)
+  http.empty(202)
 }
 
-fn log_in(_: Anyone<NoLimit>, request: Request) -> Response {
-  members.log_in_by_name(request, database)
+fn send_code(to: smtp.Address, code: Str) {
+  mailer = settings.Given<Mailer>.get()
+  text = "Your code is {code}\n\nSign up with it within an hour, to get alerts about your bins.\n"
+  message = mailer.compose(to, "Confirm your address", text)
+  jobs.require_sent(mail.try_send_smtp(mailer.relay, "", message))
+}
+
+data Joining is Json { email: Text, password: account.Password, code: Text }
+
+fn join(_: Anyone<NoLimit>, request: Request, form: Joining) -> Response {
+  // This comes first, so that only an address's owner can learn whether it has an account.
+  if not email_codes.is_valid(form.email, form.code, database) {
+    fail error.forbidden("the code is wrong or has expired", code: "bad_code")
+  }
+
+  login = members.Login(form.email, form.password)
+  members.sign_up_and_log_in(request, login, database, (Draft { tx, .. }, member) => {
+    email_codes.confirm(edit tx, member.owner(), form.code, database)
+    http.json(201, json.object().put("id", member.id).finish())
+  })
+}
+
+data Credentials is Json { email: Text, password: account.Password }
+
+fn log_in(_: Anyone<NoLimit>, request: Request, form: Credentials) -> Response {
+  members.log_in(request, members.Login(form.email, form.password), database, (_, member) => {
+    http.json(200, json.object().put("id", member.id).finish())
+  })
 }
 
 fn log_out(caller: SignedIn<Text>, request: Request) -> Response {
   members.log_out(request, caller, database)
 }
 
-// Ten minutes after logging in, a member has to send their password to do this.
+// Ten minutes after logging in, a farmer has to send their password to do this.
 fn leave(caller: SignedIn<Text>, request: Request) -> Response {
   password = account.password_if_sent(request)
   members.delete_account(request, caller, password, database, password_grace: 600s)

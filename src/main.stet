@@ -16,6 +16,7 @@ import ./alert_routes
 import ./bin_routes
 import ./check_queue
 import ./fill_routes
+import ./mailer
 import ./reading_routes
 import ./sheet_routes
 import ./state { database }
@@ -45,19 +46,24 @@ fn main() {
 
   // Check the settings first, since opening the data may upgrade it, and that can't be undone.
   http_config.validate(host)
-  with saved_state.Store = saved_state_disk.open(database),
+  _ = mailer.from_settings()
+
+  options = saved_state.Options { members: members.Options { names: :confirmed_emails } }
+  with saved_state.Store = saved_state_disk.open(database, options),
       check_queue.Checks = work_queue.new(check_queue.capacity),
       check_queue.Waiting = check_queue.WaitingBins() {
     cores.each(config.core_count(port), _ => {
-      http.serve(
-        host,
-        port,
-        http_config,
-        sign_in,
-        http.coded_errors,
-        add_routes,
-        store: database.upkeep(),
-      )
+      with settings.Given = settings.give(mailer.from_settings()) {
+        http.serve(
+          host,
+          port,
+          http_config,
+          sign_in,
+          http.coded_errors,
+          add_routes,
+          store: database.upkeep(),
+        )
+      }
     })
   }
 }

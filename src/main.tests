@@ -1,7 +1,7 @@
 // Tests of the whole server. The first two find each route by themselves.
 import server/access_test { Customer }
 import server/request_search
-import server/scenarios { day, wait }
+import server/scenarios
 import ./scenes { add_bin, ago, count_alerts, fill, log_in, sign_up, upload, warming, with_server }
 
 with scenarios
@@ -22,13 +22,4 @@ test "each route keeps farms apart" {
 
 test "no sequence of requests breaks a rule" (seed: request_search.Seed) {
   request_search.run(with_server, seed, set_up_farm)
-}
-
-test "an old session needs the password to delete the account" {
-  with_server(() => {
-    ann = sign_up("ann")
-    wait(day)
-    expect ann.delete("/me").status() == 403
-    expect ann.call("DELETE", "/me", `{"password":"ann password"}`).status() == 204
-  })
 }

@@ -1,18 +1,37 @@
 // Steps for the tests that run the real server on a simulated network, disk and clock.
 import json { Json }
-import server/scenarios { TestClient, anonymous, as_user, checkpoint, wait }
+import server/scenarios {
+  Reply, TestClient, anonymous, as_user, checkpoint, last_as_reply, mail_relay_address, wait,
+  wait_for,
+}
 import ./main
 import ./scans { Celsius }
 
-pub fn with_server(scene: fn()) { scenarios.run(main.main, scene) }
+pub fn with_server(scene: fn()) {
+  settings: List<Text> = ["SMTP={mail_relay_address("smtp")}", "MAIL_FROM=watch@example.com"]
+  scenarios.run(main.main, settings: settings, scene)
+}
+
+pub fn mailed_code(name: Str) -> Text {
+  since = checkpoint()
+  _ = anonymous().post("/codes", json.object().put("email", "{name}@example.com").finish())
+  wait_for(20s, () => not since.outgoing_calls("MAIL {name}@example.com").is_empty())
+  mail = last_as_reply(since.outgoing_calls("MAIL {name}@example.com"))
+  mail.body.words().get(3) else panic("the code is the fourth word")
+}
+
+pub fn join_with(name: Str, code: Str) -> Reply {
+  form = json.object().put("email", "{name}@example.com").put("password", "{name} password")
+  anonymous().post("/join", form.put("code", code).finish())
+}
 
 pub fn sign_up(name: Str) -> TestClient {
-  as_user(name).with_login(anonymous().post("/join", "name={name}&password={name}+password", :form))
+  as_user(name).with_login(join_with(name, mailed_code(name)))
 }
 
 pub fn log_in(name: Str) -> TestClient {
-  as_user(name)
-    .with_login(anonymous().post("/login", "name={name}&password={name}+password", :form))
+  form = json.object().put("email", "{name}@example.com").put("password", "{name} password")
+  as_user(name).with_login(anonymous().post("/login", form.finish()))
 }
 
 // Adds a bin with a window of 3 days, and returns its path. Its center cable has sensors at 1 m and

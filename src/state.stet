@@ -49,6 +49,7 @@ pub fn State.remove_farm(edit self, edit tx: Tx, _farm: Str) {
 
 pub State is saved_state.Stored {
   keeps_members = true
+  keeps_jobs = true
 
   fn rules(before: State, after: State, edit tx: Tx) {
     // A new table won't compile until it's listed here.
