@@ -2,14 +2,14 @@
 import json { Json }
 import server/http { Request, SignedIn }
 import server/verbs { Verbs }
-import ./alert { Alert }
+import ./alert { Alert, Delivery }
 import ./bin { Bin }
 import ./state { database }
 
 pub fn add_routes(edit router: http.Router<Text>) { router.read("GET /bins/:id/alerts", list) }
 
 data SpotView { cable: Text, height_cm: Int, depth_cm: Int, trend_hundredths_per_day: Int }
-data AlertView { at: Moment, hotspots: List<SpotView> }
+data AlertView { at: Moment, hotspots: List<SpotView>, email: Delivery }
 data AlertPage { alerts: List<AlertView>, next: Text? }
 AlertPage is Json { writes_null = true }
 
@@ -32,5 +32,5 @@ fn view(bin: Bin, alert: Alert) -> AlertView {
     trend_hundredths_per_day: spot.hundredths_per_day,
   })
 
-  AlertView { at: alert.at, hotspots }
+  AlertView { at: alert.at, hotspots, email: alert.email }
 }

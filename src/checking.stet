@@ -2,6 +2,7 @@
 // starts and ends the hotspots.
 import server/saved_state { Tx }
 import ./alert { Alert, Spot }
+import ./alert_mail
 import ./hotspot
 import ./state { BinKey, State }
 import ./survey
@@ -42,4 +43,5 @@ pub fn save(edit state: State, edit tx: Tx, key: BinKey, findings: Findings) {
 
   if spots.is_empty() { return }
   state.alerts.insert((farm, id, alert_id), Alert { at: findings.at, spots })
+  alert_mail.queue(edit tx, (farm, id, alert_id))
 }

@@ -12,6 +12,7 @@ import server/saved_state
 import server/saved_state_disk
 import server/work_queue
 import ./accounts
+import ./alert_mail
 import ./alert_routes
 import ./bin_routes
 import ./check_queue
@@ -31,6 +32,7 @@ fn add_routes(edit router: http.Router<Text>) {
   sheet_routes.add_routes(edit router)
   alert_routes.add_routes(edit router)
   check_queue.add_background_work(edit router)
+  alert_mail.add_background_work(edit router)
   router.health("/healthz", () => true)
 }
 
