@@ -9,7 +9,8 @@ pub data Spot { cable: Int, sensor: Int, depth_cm: Int, hundredths_per_day: Int 
 // answer comes, it stays so, and isn't sent again.
 pub type Delivery = waiting | unconfirmed | sent
 
-pub data Alert { at: Moment, spots: List<Spot>, email: Delivery = :waiting }
+// `fills_revision` is the revision of the bin's history that the check went by.
+pub data Alert { at: Moment, fills_revision: Size, spots: List<Spot>, email: Delivery = :waiting }
 
 pub fn subject(bin: Bin) -> Text { "Hotspot in bin {bin.name}" }
 

@@ -6,10 +6,11 @@ test "the email names the bin, and each cable, depth and rate, fastest first" {
   bin = Bin { name: "North", cables: [center, wall], window_days: 5, threshold: 30 }
   slow = Spot { cable: 0, sensor: 1, depth_cm: 5, hundredths_per_day: 30 }
   fast = Spot { cable: 1, sensor: 0, depth_cm: 155, hundredths_per_day: 107 }
-  expect Alert { at: Moment.epoch(), spots: [slow, fast] }.text(bin).lines()[..4] == [
-    "Grain is warming in bin North, as of Thu, 01 Jan 1970 00:00:00 GMT.",
-    "",
-    "Cable wall, 1.55 m deep (0.50 m above the floor): +1.07 °C a day",
-    "Cable center, 0.05 m deep (2.00 m above the floor): +0.30 °C a day",
-  ]
+  expect Alert { at: Moment.epoch(), fills_revision: 0, spots: [slow, fast] }.text(bin).lines()[..4]
+    == [
+      "Grain is warming in bin North, as of Thu, 01 Jan 1970 00:00:00 GMT.",
+      "",
+      "Cable wall, 1.55 m deep (0.50 m above the floor): +1.07 °C a day",
+      "Cable center, 0.05 m deep (2.00 m above the floor): +0.30 °C a day",
+    ]
 }

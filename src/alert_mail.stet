@@ -10,8 +10,9 @@ import server/rules
 import server/saved_state { Operator, Tx }
 import server/store
 import ./alert { Delivery }
+import ./check_queue
 import ./mailer { Mailer }
-import ./state { AlertKey, database }
+import ./state { AlertKey, State, database }
 
 data Email { farm: Text, bin: Text, alert: Text }
 Email is Json { is_saved = true }
@@ -47,16 +48,19 @@ fn send(operator: Operator, job: jobs.Job<Email>) {
   key = (job.value.farm, job.value.bin, job.value.alert)
   message = compose(key) else return
   relay = settings.Given<Mailer>.get().relay
-  verdict = mail.try_send_smtp_if(relay, job.idempotency_key, message, confirm: () => {
-    advance(operator, key, :waiting, :unconfirmed)
-  })
+  verdict = mail.try_send_smtp_if(
+    relay,
+    job.idempotency_key,
+    message,
+    confirm: () => hand_over(operator, key),
+  )
 
   match verdict {
-    :done(_) => _ = tasks.uncanceled(10s, () => advance(operator, key, :unconfirmed, :sent))
+    :done(_) => settle(operator, key, :sent)
     :outcome_unknown(e) => Log.line("an alert's email may not have been sent: {e}")
     :retry(e) | :busy(e) | :give_up(e, _) => {
       // The relay doesn't have it, so another try can't make a second copy.
-      _ = tasks.uncanceled(10s, () => advance(operator, key, :unconfirmed, :waiting))
+      settle(operator, key, :waiting)
       fail e
     }
   }
@@ -75,11 +79,42 @@ fn compose(key: AlertKey) -> smtp.Mail? {
   settings.Given<Mailer>.get().compose(to, subject, text)
 }
 
-// Returns false, and changes nothing, unless the email was at `from`.
-fn advance(operator: Operator, key: AlertKey, from: Delivery, to: Delivery) -> Bool {
-  database.change(rules.no_caller(), (state, tx) => {
+// This runs at the last moment, and the relay drops the email unless it returns true.
+fn hand_over(operator: Operator, key: AlertKey) -> Bool {
+  may_send = database.change(rules.no_caller(), (state, tx) => {
     tx.act_for(operator, key.0)
-    if state.alerts.get(key)?.email != from { return false }
-    state.alerts.update(key, found => { found.email = to })
+    begin_sending(edit state, key)
   })
+
+  if not may_send { check_queue.request((key.0, key.1)) }
+  may_send
+}
+
+fn begin_sending(edit state: State, key: AlertKey) -> Bool {
+  (farm, bin_id, id) = key
+  bin = state.bins.get((farm, bin_id)) else return false
+  found = state.alerts.get(key) else return false
+  if found.email is not :waiting { return false }
+  if not bin.history.is_revised(found.fills_revision, found.at) {
+    return state.alerts.update(key, marked => { marked.email = :unconfirmed })
+  }
+
+  // The alert is withdrawn with its hotspots. Those that are real start again at the next check.
+  state.alerts.remove(key)
+  for spot in found.spots {
+    place = (farm, bin_id, spot.cable, spot.sensor)
+    if state.hotspots.get(place)?.alert == id { state.hotspots.remove(place) }
+  }
+
+  false
+}
+
+// Records the relay's answer, if the email got as far as being handed over.
+fn settle(operator: Operator, key: AlertKey, outcome: Delivery) {
+  tasks.uncanceled(10s, () => database.change(rules.no_caller(), (state, tx) => {
+    tx.act_for(operator, key.0)
+    if state.alerts.get(key)?.email == :unconfirmed {
+      _ = state.alerts.update(key, found => { found.email = outcome })
+    }
+  }))
 }

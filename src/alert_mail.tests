@@ -2,7 +2,7 @@ import server/scenarios {
   Checkpoint, OutgoingCall, TestClient, checkpoint, kill, set_peer, start, wait,
 }
 import ./scenes {
-  Reading, add_filled_bin, ago, degrees, fill, sign_up, upload, warming, with_server,
+  Reading, add_filled_bin, ago, count_alerts, degrees, fill, sign_up, upload, warming, with_server,
 }
 
 with scenarios
@@ -103,6 +103,42 @@ test "the email outlasts a relay that's down or refuses it, and a restart" {
     set_peer("smtp", :ok)
     wait(3h, jumps: 20)
     expect emails(since).size == 1 and delivery(ann, north) == "sent"
+  })
+}
+
+test "an email that's still waiting follows a fill level that's recorded late" {
+  with_server(() => {
+    ann = sign_up("ann")
+    north = add_filled_bin(ann)
+    set_peer("smtp", :down)
+    upload(ann, north, warming(80))
+    expect count_alerts(ann, north) == 1
+
+    since = checkpoint()
+    level_cm = each(50, 200)
+    fill(ann, north, level_cm, ago(100h))
+    set_peer("smtp", :ok)
+    wait(5m)
+    is_buried = level_cm == 200
+    expect emails(since).map(email => email.contains("1.00 m deep"))
+      == if is_buried { [true] } else { [] }
+    expect count_alerts(ann, north) == emails(since).size
+  })
+}
+
+test "taking grain out after a hotspot has started doesn't withdraw its email" {
+  with_server(() => {
+    ann = sign_up("ann")
+    north = add_filled_bin(ann)
+    set_peer("smtp", :down)
+    upload(ann, north, warming(80))
+    expect count_alerts(ann, north) == 1
+
+    since = checkpoint()
+    fill(ann, north, 0, ago(0s))
+    set_peer("smtp", :ok)
+    wait(5m)
+    expect emails(since).size == 1
   })
 }
 

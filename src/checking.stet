@@ -7,14 +7,14 @@ import ./hotspot
 import ./state { BinKey, State }
 import ./survey
 
-pub data Findings { at: Moment, fills_revision: Int, sensors: List<survey.Sensor> }
+pub data Findings { at: Moment, fills_revision: Size, sensors: List<survey.Sensor> }
 
 // Returns none if the bin has been deleted.
 pub fn examine(state: State, key: BinKey, now: Moment) -> Findings? {
   bin = try state.bins.get(key)
   Findings {
     at: now,
-    fills_revision: bin.history.revision,
+    fills_revision: bin.history.revision(),
     sensors: survey.of_bin(state, key, now),
   }
 }
@@ -24,7 +24,7 @@ pub fn save(edit state: State, edit tx: Tx, key: BinKey, findings: Findings) {
 
   // A fill level that came in meanwhile may show that some readings were of air. Recording it asked
   // for another check.
-  if bin.history.revision != findings.fills_revision { return }
+  if bin.history.is_revised(findings.fills_revision, findings.at) { return }
 
   (farm, id) = key
   alert_id = tx.new_id()
@@ -42,6 +42,7 @@ pub fn save(edit state: State, edit tx: Tx, key: BinKey, findings: Findings) {
   }
 
   if spots.is_empty() { return }
-  state.alerts.insert((farm, id, alert_id), Alert { at: findings.at, spots })
+  alert = Alert { at: findings.at, fills_revision: findings.fills_revision, spots }
+  state.alerts.insert((farm, id, alert_id), alert)
   alert_mail.queue(edit tx, (farm, id, alert_id))
 }

@@ -23,8 +23,11 @@ fn record(caller: SignedIn<Text>, request: Request, id: Str, new: NewFill) -> Re
     fill = Fill { at: new.at else tx.now, level_cm: new.level_cm }
     times.check(fill.at, tx.now)
     bin.history.record(fill)
-    if bin.history.fills.size > max_fills {
-      fail error.conflict("a bin can have at most 10,000 fill levels", code: "too_many_fills")
+    if bin.history.revision() > max_fills {
+      fail error.conflict(
+        "a bin's level can be recorded at most 10,000 times",
+        code: "too_many_fills",
+      )
     }
 
     state.bins.put((tx.user_id, id), bin)

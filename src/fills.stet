@@ -8,9 +8,8 @@ pub type Level = Int where 0 <= it <= 10_000
 // The level from `at` until the next fill. Taking grain out is a fill too.
 pub data Fill is Json { at: Moment, level_cm: Level }
 
-// `revision` goes up with each fill that's recorded, so work that began earlier can tell that it's
-// out of date.
-pub type History { pub readonly fills: List<Fill> = [], pub readonly revision: Int = 0 }
+// `recorded` has each fill's time, in the order that the farmer sent them, including corrections.
+pub type History { pub readonly fills: List<Fill> = [], recorded: List<Moment> = [] }
   claim every i in 1..@fills.size { @fills[i - 1].at < @fills[i].at }
 
 pub History is store.Row, Equal
@@ -19,13 +18,24 @@ pub fn History.new() -> History { History {} }
 
 // Fills may be recorded in any order. A second one for the same time corrects the first.
 pub fn History.record(edit self, fill: Fill) {
-  claim @fills.has(fill) and @revision > old @revision
+  claim @fills.has(fill)
+  claim @recorded == old @recorded + [fill.at]
   claim every kept in old @fills { kept.at == fill.at or @fills.has(kept) }
   claim every found in @fills { found == fill or (old @fills).has(found) }
 
   place = @fills.partition_point(earlier => earlier.at < fill.at)
   if @fills.get(place)?.at == fill.at { @fills[place] = fill } else { @fills.insert(place, fill) }
-  @revision += 1
+  @recorded.push(fill.at)
+}
+
+pub fn History.revision(self) -> Size { @recorded.size }
+
+// Whether a fill that was recorded after `revision` took effect by `time`. If so, what was worked
+// out for that time may have counted readings of air.
+pub fn History.is_revised(self, revision: Size, time: Moment) -> Bool {
+  require revision <= @revision()
+
+  @recorded[revision..].any(at => at <= time)
 }
 
 // The level of the latest fill up to `time`. Before the first one, the bin counts as empty.

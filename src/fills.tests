@@ -23,3 +23,22 @@ test "the level agrees with a search of all that was recorded" (
 
   expect history.level_at(hour(asked)) == expected
 }
+
+test "earlier levels stand unless the history says that it's been revised" (
+  before: List<(Hour, Level)>,
+  after: List<(Hour, Level)>,
+  asked: Hour,
+) {
+  var history = History {}
+  for (at, level_cm) in before { history.record(Fill { at: hour(at), level_cm }) }
+  original = copy history
+  for (at, level_cm) in after { history.record(Fill { at: hour(at), level_cm }) }
+
+  is_revised = history.is_revised(original.revision(), hour(asked))
+  expect is_revised == after.any(((at, _)) => at <= asked)
+  if not is_revised {
+    for at in 0..=asked {
+      expect history.level_at(hour(at)) == original.level_at(hour(at))
+    }
+  }
+}

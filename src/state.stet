@@ -72,10 +72,22 @@ pub State is saved_state.Stored {
 
     tx.guard_rule("an alert is only for hotspots that start with it", only_new_hotspots)
 
+    stays_sent = alerts.all_changes(before.alerts, ((farm, bin, _), was, is_now) => {
+      match (was?.email, is_now?.email) {
+        (none, _) | (some(:waiting), _) | (some(:unconfirmed), some(_)) | (_, some(:sent)) => true
+        _ => not bins.has((farm, bin))
+      }
+    })
+
+    tx.guard_rule("an alert that was sent isn't withdrawn or sent again", stays_sent)
+
     stays_open = hotspots.all_changes(before.hotspots, ((farm, bin, _, _), was, is_now) => {
       open = was else return true
       if is_now is some(still_open) { return still_open.alert == open.alert }
-      not bins.has((farm, bin)) or (open.calm is some(calm) and tx.now - calm.since >= 24h)
+      is_withdrawn = not alerts.has((farm, bin, open.alert))
+      is_withdrawn
+        or not bins.has((farm, bin))
+        or (open.calm is some(calm) and tx.now - calm.since >= 24h)
     })
 
     tx.guard_rule("a hotspot stays open until it has been calm for a day", stays_open)

@@ -1,6 +1,6 @@
 // These tests break each rule in `State.rules` on purpose. The routes never do, so nothing else
 // would notice if a rule were weakened.
-import ./alert { Spot }
+import ./alert { Delivery, Spot }
 import ./bin { Cable }
 import ./hotspot { Calm }
 
@@ -41,7 +41,11 @@ const sensor: SensorKey = ("ann", "north", 0, 0)
 
 fn add_alert(edit state: State, id: Str) {
   spot = Spot { cable: 0, sensor: 0, depth_cm: 100, hundredths_per_day: 50 }
-  state.alerts.insert(("ann", "north", id), Alert { at: Moment.epoch(), spots: [spot] })
+  state.alerts.insert(("ann", "north", id), Alert {
+    at: Moment.epoch(),
+    fills_revision: 0,
+    spots: [spot],
+  })
 }
 
 fn start_hotspot(edit state: State, alert: Str) {
@@ -69,6 +73,25 @@ test "a hotspot stays open until it has been calm for a day" {
   calm = Calm { since: Moment.epoch() - calm_for, last_checked: Moment.epoch() }
   before.hotspots.put(sensor, Hotspot { alert: "first", calm })
   expect is_allowed(before, "ann", state => state.hotspots.remove(sensor)) == (calm_for == 24h)
+}
+
+fn set_email(edit state: State, email: Delivery) {
+  _ = state.alerts.update(("ann", "north", "first"), alert => { alert.email = email })
+}
+
+test "an alert that was sent isn't withdrawn or sent again" {
+  var before = state_with_bin()
+  start_hotspot(edit before, "first")
+  email = each(Delivery.all)
+  set_email(edit before, email)
+  expect is_allowed(before, "ann", state => set_email(edit state, :waiting)) == (email != :sent)
+
+  may_withdraw = is_allowed(before, "ann", state => {
+    state.alerts.remove(("ann", "north", "first"))
+    state.hotspots.remove(sensor)
+  })
+
+  expect may_withdraw == (email == :waiting)
 }
 
 fn add_bins(edit state: State, count: Int) {
