@@ -17,6 +17,7 @@ import ./alert_routes
 import ./bin_routes
 import ./check_queue
 import ./fill_routes
+import ./key_routes
 import ./mailer
 import ./reading_routes
 import ./sheet_routes
@@ -25,6 +26,7 @@ import ./trend_routes
 
 fn add_routes(edit router: http.Router<Text>) {
   accounts.add_routes(edit router)
+  key_routes.add_routes(edit router)
   bin_routes.add_routes(edit router)
   fill_routes.add_routes(edit router)
   reading_routes.add_routes(edit router)

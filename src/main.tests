@@ -1,18 +1,24 @@
 // Tests of the whole server. The first two find each route by themselves.
 import server/access_test { Customer }
 import server/request_search
-import server/scenarios
-import ./scenes { add_bin, ago, count_alerts, fill, log_in, sign_up, upload, warming, with_server }
+import server/scenarios { as_user }
+import ./scenes {
+  add_filled_bin, add_key, count_alerts, log_in, sign_up, upload, warming, with_server,
+}
 
 with scenarios
 
 fn set_up_farm(name: Str) -> Customer {
   (farmer, spare) = (sign_up(name), log_in(name))
-  bin = add_bin(farmer, "{name}'s bin")
-  fill(farmer, bin, 300, ago(240h))
-  upload(farmer, bin, warming(80))
+  reader = as_user("{name}_reader").with_login(add_key(farmer, name), token_at: "key")
+  bin = add_filled_bin(farmer, "{name}'s bin")
+  upload(reader, bin, warming(80))
   expect count_alerts(farmer, bin) == 1
-  Customer { people: [farmer], leavers: [(spare, spare.new_request("POST", "/logout", ""))] }
+  Customer {
+    people: [farmer, reader],
+    refused: [(reader, "/* except /bins/:id/readings /codes /join /login /healthz")],
+    leavers: [(spare, spare.new_request("POST", "/logout", ""))],
+  }
 }
 
 test "each route keeps farms apart" {

@@ -10,7 +10,8 @@ import ./state { BinKey, State, database }
 import ./times
 
 pub fn add_routes(edit router: http.Router<Text>) {
-  router.with(http.Options { max_body: 1 << 20 }, group => {
+  // This is the only route that takes a reader's key. "_" lets the farmer use it too.
+  router.with(http.Options { max_body: 1 << 20, caller_kinds: ["_", "key"] }, group => {
     group.write("POST /bins/:id/readings", upload)
   })
 }

@@ -34,6 +34,11 @@ pub fn log_in(name: Str) -> TestClient {
   as_user(name).with_login(anonymous().post("/login", form.finish()))
 }
 
+pub fn add_key(farmer: TestClient, name: Str) -> Reply {
+  form = json.object().put("label", "{name}'s reader").put("password", "{name} password")
+  farmer.post("/keys", form.finish())
+}
+
 // Adds a bin with a window of 3 days, and returns its path. Its center cable has sensors at 1 m and
 // 5 m, and its wall cable has one at 1 m.
 pub fn add_bin(farmer: TestClient, name: Str = "North") -> Text {
