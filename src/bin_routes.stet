@@ -11,6 +11,7 @@ pub fn add_routes(edit router: http.Router<Text>) {
   router.read("GET /bins", list)
   router.read("GET /bins/:id", show)
   router.write("PATCH /bins/:id", adjust)
+  router.write("DELETE /bins/:id", delete)
 }
 
 data NewBin is Json {
@@ -86,4 +87,12 @@ fn adjust(caller: SignedIn<Text>, request: Request, id: Str, wanted: Adjustment)
 
   check_queue.request((caller.id, id))
   response
+}
+
+fn delete(caller: SignedIn<Text>, request: Request, id: Str) -> Response {
+  database.write(request, caller, (state, tx) => {
+    _ = state.bin((tx.user_id, id))
+    state.delete_bin((tx.user_id, id), tx.now)
+    http.empty(204)
+  })
 }

@@ -19,6 +19,7 @@ import ./check_queue
 import ./fill_routes
 import ./key_routes
 import ./mailer
+import ./purging
 import ./reading_routes
 import ./sheet_routes
 import ./state { database }
@@ -35,6 +36,7 @@ fn add_routes(edit router: http.Router<Text>) {
   alert_routes.add_routes(edit router)
   check_queue.add_background_work(edit router)
   alert_mail.add_background_work(edit router)
+  purging.add_background_work(edit router)
   router.health("/healthz", () => true)
 }
 

@@ -20,8 +20,15 @@ pub type SensorKey = (Text, Text, Int, Int)
 // The farm, the bin and the alert's id. Ids are in order of time.
 pub type AlertKey = (Text, Text, Text)
 
+pub data DeletedIndexes { purge: store.Due }
+
+pub DeletedIndexes is store.Indexes<BinKey, Moment> {
+  fn add_keys(edit self, _key: BinKey, due: Moment) { @purge.add(due) }
+}
+
 pub type State {
   pub bins: store.Table<BinKey, Bin> = store.Table(),
+  pub deleted_bins: store.Table<BinKey, Moment, store.InMemory, DeletedIndexes> = store.Table(),
   pub scans: store.Table<ScanKey, Scan, store.OnDisk> = store.Table(),
   pub hotspots: store.Table<SensorKey, Hotspot> = store.Table(),  // only those that are open
   pub alerts: store.Table<AlertKey, Alert, store.OnDisk> = store.Table(),
@@ -37,14 +44,15 @@ const max_scans = 10_000_000
 // Another farm's bin gets 404, like one that doesn't exist.
 pub fn State.bin(self, key: BinKey) -> Bin { error.found(@bins.get(key)) }
 
-// Deletes a closed account's rows. The library calls it as that farm.
+// The bin is gone at once, and purging.stet removes its other rows.
+pub fn State.delete_bin(edit self, key: BinKey, now: Moment) {
+  @bins.remove(key)
+  @deleted_bins.insert(key, now)
+}
+
+// Deletes a closed account's bins. The library calls it as that farm.
 pub fn State.remove_farm(edit self, edit tx: Tx, _farm: Str) {
-  // A new table won't compile until it's listed here.
-  State { bins: _, scans: _, hotspots: _, alerts: _ } = self
-  _ = @bins.remove_range(:under(tx.user_id))
-  _ = @scans.remove_range(:under(tx.user_id))
-  _ = @hotspots.remove_range(:under(tx.user_id))
-  _ = @alerts.remove_range(:under(tx.user_id))
+  for key in @bins.all().under(tx.user_id).keys() { @delete_bin(key, tx.now) }
 }
 
 pub State is saved_state.Stored {
@@ -53,9 +61,10 @@ pub State is saved_state.Stored {
 
   fn rules(before: State, after: State, edit tx: Tx) {
     // A new table won't compile until it's listed here.
-    State { bins, scans, hotspots, alerts } = after
+    State { bins, deleted_bins, scans, hotspots, alerts } = after
 
     only_own_rows = bins.all_changes(before.bins, ((farm, _), _, _) => farm == tx.user_id)
+      and deleted_bins.all_changes(before.deleted_bins, ((farm, _), _, _) => farm == tx.user_id)
       and scans.all_changes(before.scans, ((farm, _, _, _), _, _) => farm == tx.user_id)
       and hotspots.all_changes(before.hotspots, ((farm, _, _, _), _, _) => farm == tx.user_id)
       and alerts.all_changes(before.alerts, ((farm, _, _), _, _) => farm == tx.user_id)
