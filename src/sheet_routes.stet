@@ -1,17 +1,27 @@
 // The route from which a farmer downloads a bin's readings as a sheet.
 import csv
+import error
 import time
 import server/exports
 import server/http { SignedIn }
 import server/sheets
+import server/store
 import server/verbs { Verbs }
 import ./bin { Bin }
 import ./scans { Scan }
-import ./state { database }
+import ./state { BinKey, ScanKey, State, database }
 
 pub fn add_routes(edit router: http.Router<Text>) {
-  router.with(exports.long, group => group.stream("GET /bins/:id/readings.csv", download))
+  router.with(exports.long, long => {
+    long.with(
+      http.Options { cpu: 60s },
+      group => group.stream("GET /bins/:id/readings.csv", download),
+    )
+  })
 }
+
+// This is about a gigabyte, which is written to disk before it's sent.
+const max_rows = 20_000_000
 
 // Dates in UTC. Both are included.
 data Period is http.Query { from: time.Date?, to: time.Date? }
@@ -28,16 +38,9 @@ fn download(caller: SignedIn<Text>, edit out: http.Stream, id: Str, period: Peri
     database.state(),
     (state, rows) => {
       bin = state.bin(key)
+      check_size(state, key, period, max_rows)
       for cable in 0..bin.cables.size {
-        var scans = state.scans.all().under((caller.id, id, cable))
-        if period.from is some(first) {
-          scans = scans.from((caller.id, id, cable, first.start_of_day()))
-        }
-
-        if period.to is some(last) {
-          scans = scans.before((caller.id, id, cable, last.start_of_day() + 24h))
-        }
-
+        scans = scans_in(state, key, cable, period)
         rows.of(scans, ((_, _, _, at), scan, cells) => write_scan(edit cells, bin, cable, at, scan))
       }
     },
@@ -47,6 +50,33 @@ fn download(caller: SignedIn<Text>, edit out: http.Stream, id: Str, period: Peri
     },
     edit out,
   )
+}
+
+fn scans_in(
+  state: State,
+  key: BinKey,
+  cable: Int,
+  period: Period,
+) -> store.Iter<ScanKey, Scan, store.OnDisk> {
+  (farm, id) = key
+  var scans = state.scans.all().under((farm, id, cable))
+  if period.from is some(first) { scans = scans.from((farm, id, cable, first.start_of_day())) }
+  if period.to is some(last) {
+    scans = scans.before((farm, id, cable, last.start_of_day() + 24h))
+  }
+
+  scans
+}
+
+fn check_size(state: State, key: BinKey, period: Period, limit: Int) {
+  var rows = 0
+  for cable, layout in state.bin(key).cables {
+    rows += scans_in(state, key, cable, period).count() * layout.sensor_heights_cm.size
+  }
+
+  if rows > limit {
+    fail error.bad_request("ask for fewer days, with from and to", code: "sheet_too_large")
+  }
 }
 
 // Writes a row for each sensor that gave a reading.

@@ -1,7 +1,7 @@
+import error
 import server/scenarios { Reply }
+import ./bin { Cable }
 import ./scenes { Reading, add_bin, fill, sign_up, upload, with_server }
-
-with scenarios
 
 const header = "time,cable,height_cm,celsius,fill_level_cm,in_grain"
 
@@ -12,7 +12,7 @@ fn lines(sheet: Reply) -> List<Text> {
   sheet.body.trim_prefix("\u{feff}").replace(`"`, "").lines().map(line => "{line}")
 }
 
-test "the sheet has each reading once, with the fill level of its time" {
+test "the sheet has each reading once, with the fill level of its time" with scenarios {
   with_server(() => {
     ann = sign_up("ann")
     (north, south) = (add_bin(ann), add_bin(ann, "South"))
@@ -44,7 +44,7 @@ test "the sheet has each reading once, with the fill level of its time" {
   })
 }
 
-test "a cable's name can't run as a formula, and the earliest time can be shown" {
+test "a cable's name can't run as a formula, and the earliest time can be shown" with scenarios {
   with_server(() => {
     ann = sign_up("ann")
     added = ann.post("/bins", `{"name":"N","cables":[{"name":"=1+1","sensor_heights_cm":[1]}]}`)
@@ -57,4 +57,24 @@ test "a cable's name can't run as a formula, and the earliest time can be shown"
         .text_at("at")
       == "2027-01-01T00:00:00.123456Z"
   })
+}
+
+test "a sheet that's too large is refused, and part of it isn't" {
+  var state = State {}
+  cable = Cable { name: "center", sensor_heights_cm: [100, 200] }
+  state.bins.insert(("ann", "north"), Bin {
+    name: "N",
+    cables: [cable],
+    window_days: 3,
+    threshold: 1,
+  })
+
+  for day in 0..3 {
+    state.scans.insert(("ann", "north", 0, Moment.epoch() + 24h * day), Scan { celsius: [1, 2] })
+  }
+
+  whole = Period { from: none, to: none }
+  check_size(state, ("ann", "north"), whole, 6)
+  expect check_size(state, ("ann", "north"), whole, 5) fails error.Error { status: 400, .. }
+  check_size(state, ("ann", "north"), Period { from: none, to: time.Date.of(1970, 1, 2) }, 5)
 }
