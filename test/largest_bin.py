@@ -1,0 +1,105 @@
+#!/usr/bin/env python3
+"""Takes the largest bin, with a full window of readings, through the built server."""
+import datetime, json, os, re, subprocess, time, urllib.error, urllib.request
+
+CABLES, SENSORS, DAYS, DAILY_SCANS, UPLOAD_SIZE = 50, 50, 30, 100, 2000
+
+
+def start():
+    settings = dict(os.environ, SMTP="log", MAIL_FROM="watch@example.com")
+    with open("log", "ab") as log:
+        server = subprocess.Popen([os.environ["PROGRAM"]], env=settings, stdout=subprocess.PIPE, stderr=log)
+    assert server.stdout.readline(), "the server didn't start"
+    return server
+
+
+def request(path, body=None, token=None, method=None):
+    headers = {"content-type": "application/json"}
+    if token:
+        headers["authorization"] = f"Bearer {token}"
+    data = None if body is None else json.dumps(body).encode()
+    try:
+        return urllib.request.urlopen(urllib.request.Request(os.environ["URL"] + path, data, headers, method=method))
+    except urllib.error.HTTPError as e:
+        raise AssertionError(f"{path}: {e.code} {e.read()}") from None
+
+
+def call(*args, **options):
+    return json.loads(request(*args, **options).read() or "null")
+
+
+def wait_for(what, find):
+    deadline = time.monotonic() + 120
+    while not (found := find()):
+        assert time.monotonic() < deadline, f"gave up waiting for {what}"
+        time.sleep(0.1)
+    return found
+
+
+def logged(pattern):
+    with open("log") as log:
+        return re.findall(pattern, log.read())
+
+
+def report(what):
+    global last_report
+    print(f"{what}: {time.monotonic() - last_report:.1f} s", flush=True)
+    last_report = time.monotonic()
+
+
+def sign_up():
+    call("/codes", {"email": "ann@example.com"})
+    [code] = wait_for("the code", lambda: logged(r"Your code is ([\w-]+)"))
+    return call("/join", {"email": "ann@example.com", "password": "a long password", "code": code})["token"]
+
+
+def scans(now):
+    """Every sensor warms by a degree a day."""
+    for step in range(DAYS * DAILY_SCANS):
+        at = (now - datetime.timedelta(days=step / DAILY_SCANS)).isoformat()
+        for cable in range(CABLES):
+            yield {"cable": f"cable {cable}", "at": at, "celsius": [(4000 - step) / 100] * SENSORS}
+
+
+last_report = time.monotonic()
+server = start()
+try:
+    token = sign_up()
+    heights = [100 * (i + 1) for i in range(SENSORS)]
+    cables = [{"name": f"cable {i}", "sensor_heights_cm": heights} for i in range(CABLES)]
+    path = "/bins/" + call("/bins", {"name": "Largest", "cables": cables, "window_days": DAYS}, token)["id"]
+
+    now = datetime.datetime.now(datetime.timezone.utc).replace(microsecond=0)
+    readings = list(scans(now))
+    report("set up")
+    for first in range(0, len(readings), UPLOAD_SIZE):
+        call(f"{path}/readings", {"readings": readings[first:first + UPLOAD_SIZE]}, token)
+    report("uploads")
+
+    server.kill()
+    server.wait()
+    server = start()
+    report("restart")
+
+    # This buries all but the top sensor of each cable.
+    call(f"{path}/fills", {"level_cm": 4950, "at": "2020-01-01T00:00:00Z"}, token)
+    wait_for("the email", lambda: logged("Hotspot in bin Largest"))
+    report("email")
+    [alert] = call(f"{path}/alerts", token=token)["alerts"]
+    assert len(alert["hotspots"]) == CABLES * (SENSORS - 1)
+
+    trends = [sensor["trend_hundredths_per_day"] for sensor in call(f"{path}/trends", token=token)["sensors"]]
+    assert trends == ([100] * (SENSORS - 1) + [None]) * CABLES
+    report("trends")
+
+    sheet = request(f"{path}/readings.csv", token=token)
+    lines = sum(chunk.count(b"\n") for chunk in iter(lambda: sheet.read(1 << 20), b""))
+    assert lines == 1 + len(readings) * SENSORS
+    report("sheet")
+
+    call(path, token=token, method="DELETE")
+    assert len(logged("Hotspot in bin Largest")) == 1
+    server.terminate()
+    assert server.wait(30) == 0
+finally:
+    server.kill()
