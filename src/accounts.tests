@@ -1,4 +1,4 @@
-import server/scenarios { anonymous, day, wait }
+import server/scenarios { anonymous, day, kill, mail_relay_address, start, wait }
 import ./scenes { join_with, mailed_code, sign_up, with_server }
 
 with scenarios
@@ -18,5 +18,14 @@ test "an old session needs the password to delete the account" {
     wait(day)
     expect ann.delete("/me").status() == 403
     expect ann.call("DELETE", "/me", `{"password":"ann password"}`).status() == 204
+  })
+}
+
+test "mail goes out through a relay that needs a login" {
+  with_server(() => {
+    (host, _) = mail_relay_address("smtp").cut_last(':')
+    kill()
+    start(["SMTP_LOGIN=user:secret@{host}"])
+    expect join_with("ann", mailed_code("ann")).status() == 201
   })
 }

@@ -5,7 +5,7 @@ import server/http { Created, Reply, Request, Response, SignedIn }
 import server/verbs { Verbs }
 import ./fills { Fill, Level }
 import ./check_queue
-import ./state { database }
+import ./state { BinKey, State, database }
 import ./times
 
 pub fn add_routes(edit router: http.Router<Text>) {
@@ -19,23 +19,24 @@ data NewFill is Json { level_cm: Level, at: Moment? }
 
 fn record(caller: SignedIn<Text>, request: Request, id: Str, new: NewFill) -> Response {
   response = database.write(request, caller, (state, tx) => {
-    var bin = state.bin((tx.user_id, id))
     fill = Fill { at: new.at else tx.now, level_cm: new.level_cm }
-    times.check(fill.at, tx.now)
-    bin.history.record(fill)
-    if bin.history.revision() > max_fills {
-      fail error.conflict(
-        "a bin's level can be recorded at most 10,000 times",
-        code: "too_many_fills",
-      )
-    }
-
-    state.bins.put((tx.user_id, id), bin)
+    save_fill(edit state, (tx.user_id, id), fill, tx.now)
     Created(fill).respond()
   })
 
   check_queue.request((caller.id, id))
   response
+}
+
+fn save_fill(edit state: State, key: BinKey, fill: Fill, now: Moment) {
+  var bin = state.bin(key)
+  times.check(fill.at, now)
+  if bin.history.revision() >= max_fills {
+    fail error.conflict("a bin can have at most 10,000 fill records", code: "too_many_fills")
+  }
+
+  bin.history.record(fill)
+  state.bins.put(key, bin)
 }
 
 data FillList is Json { fills: List<Fill> }
