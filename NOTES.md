@@ -21,3 +21,23 @@
 5. When buried grain warms at the threshold or faster, I'm told which bin, cable and depth, and how
    fast, even if the server restarts or the mail relay is down for a while.
 6. Nobody else can see or change my bins, and their backlog doesn't hold up my checks.
+
+## Other rules
+- A sensor exactly at the fill level is buried. Until a bin's first fill level, it counts as empty.
+- Depth is measured down from the grain's surface, at the time of the check.
+- A second fill level for the same time corrects the first.
+- If two uploads disagree about a sensor at the same time, the warmer reading is kept.
+- A temperature is -100 to 300 °C, with at most two decimals. One bad entry refuses its whole upload,
+  so a reader should send `null` for a faulty sensor.
+- A time may be up to an hour ahead of the server's, and counts once it has come.
+- A bin is checked after each upload, fill level or adjustment, at startup, and hourly. Only the
+  window that ends now is judged, so uploading old readings doesn't email about old hotspots.
+- A gap of over three hours between checks, as when the server is down, starts a calm day again.
+- An email is retried, at least hourly, until the relay takes it or the bin is deleted.
+- If a fill level is recorded for a time up to an alert's, and the email hasn't gone yet, the alert is
+  withdrawn in place of being sent. The bin is then checked again.
+- Nobody is emailed when a hotspot ends, or when a reader goes silent.
+- A bin's cables can't be changed. Deleting a bin or an account deletes its readings.
+- A farm may have 200 bins, 400 keys and 10 million cable readings. A bin may have 50 cables of 50
+  sensors, up to 100 m high, and 10,000 fill records. A cable may be read 100 times in a UTC day, and
+  a sheet may have 20 million rows.
