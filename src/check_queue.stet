@@ -21,8 +21,9 @@ pub type WaitingBins { keys: Set<BinKey> = Set() }
 pub fn WaitingBins.new() -> WaitingBins { WaitingBins {} }
 fn WaitingBins.add(edit self, key: BinKey) -> Bool { @keys.add(key) }
 fn WaitingBins.remove(edit self, key: BinKey) { _ = @keys.swap_remove(key) }
+fn WaitingBins.clear(edit self) { @keys = Set() }
 
-pub locked port Waiting = WaitingBins { add, remove }
+pub locked port Waiting = WaitingBins { add, remove, clear }
 
 // No bin takes two places, so this is more than the store has room for.
 pub const capacity = 100_000_000
@@ -56,6 +57,9 @@ fn tenant_of(farm: Str) -> Int {
 
 fn request_all_hourly() {
   loop {
+    // A job that failed before it began, as when memory was short, would have left its bin here,
+    // and that bin would never be checked again.
+    if Checks.waiting() == 0 { Waiting.clear() }
     for key in store.read_state(database.state(), state => state.bins.all().keys()) {
       request(key)
       if not tasks.yield_now() { return }

@@ -60,3 +60,17 @@ test "every bin is checked at startup, and a farm with many doesn't hold up one 
     expect others.count(at => at <= its_turn) <= 3
   })
 }
+
+test "a check that couldn't be saved is made again within the hour" {
+  with_server(() => {
+    ann = sign_up("ann")
+    north = add_bin_about_to_warm(ann)
+    set_disk_fault(:full)
+    wait(90m, jumps: 10)
+    expect count_alerts(ann, north) == 0
+
+    set_disk_fault(:ok)
+    wait(1h, jumps: 10)
+    expect count_alerts(ann, north) == 1
+  })
+}
