@@ -40,4 +40,4 @@
 - A bin's cables can't be changed. Deleting a bin or an account deletes its readings.
 - A farm may have 200 bins, 400 keys and 10 million cable readings. A bin may have 50 cables of 50
   sensors, up to 100 m high, and 10,000 fill records. A cable may be read 100 times in a UTC day, and
-  a sheet may have 20 million rows.
+  a sheet may have a million rows. A longer history is downloaded in parts, by date.

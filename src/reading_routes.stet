@@ -11,7 +11,7 @@ import ./times
 
 pub fn add_routes(edit router: http.Router<Text>) {
   // This is the only route that takes a reader's key. "_" lets the farmer use it too.
-  router.with(http.Options { max_body: 2 << 20, caller_kinds: ["_", "key"] }, group => {
+  router.with(http.Options { max_body: 4 << 20, caller_kinds: ["_", "key"] }, group => {
     group.write("POST /bins/:id/readings", upload)
   })
 }

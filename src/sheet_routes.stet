@@ -2,8 +2,7 @@
 import csv
 import error
 import time
-import server/exports
-import server/http { SignedIn }
+import server/http { Request, Response, SignedIn }
 import server/sheets
 import server/store
 import server/verbs { Verbs }
@@ -12,44 +11,33 @@ import ./scans { Scan }
 import ./state { BinKey, ScanKey, State, database }
 
 pub fn add_routes(edit router: http.Router<Text>) {
-  router.with(exports.long, long => {
-    long.with(
-      http.Options { cpu: 60s },
-      group => group.stream("GET /bins/:id/readings.csv", download),
-    )
+  // A sheet is built in memory. The largest takes 50 MB, or 400 MB with the longest cable names.
+  router.with(http.Options { memory: 1 << 30, slow: :finish }, group => {
+    group.read("GET /bins/:id/readings.csv", download)
   })
 }
 
-// This is about a gigabyte, which is written to disk before it's sent.
-const max_rows = 20_000_000
+// Spreadsheets can't open many more.
+const max_rows = 1_000_000
 
 // Dates in UTC. Both are included.
 data Period is http.Query { from: time.Date?, to: time.Date? }
 
-fn download(caller: SignedIn<Text>, edit out: http.Stream, id: Str, period: Period) {
-  key = (caller.id, id)
-  var sheet = csv.Writer.for_people(',', [:general, :codes])
-  sheet.write_row(["time", "cable", "height_cm", "celsius", "fill_level_cm", "in_grain"])
-  sheets.send(
-    database.upload_folder().path,
-    caller.id,
-    exports.File { name: "readings.csv" },
-    take sheet,
-    database.state(),
-    (state, rows) => {
-      bin = state.bin(key)
-      check_size(state, key, period, max_rows)
-      for cable in 0..bin.cables.size {
-        scans = scans_in(state, key, cable, period)
-        rows.of(scans, ((_, _, _, at), scan, cells) => write_scan(edit cells, bin, cable, at, scan))
+fn download(caller: SignedIn<Text>, request: Request, id: Str, period: Period) -> Response {
+  database.read(request, state => {
+    key = (caller.id, id)
+    bin = state.bin(key)
+    check_size(state, key, period, max_rows)
+    var sheet = csv.Writer.for_people(',', [:general, :codes])
+    sheet.write_row(["time", "cable", "height_cm", "celsius", "fill_level_cm", "in_grain"])
+    for cable in 0..bin.cables.size {
+      for row in scans_in(state, key, cable, period) {
+        write_scan(edit sheet, bin, cable, row.key().3, row.value())
       }
-    },
-    () => {
-      _ = database.state().bin(key)  // This gives 404, where false would give 403.
-      true
-    },
-    edit out,
-  )
+    }
+
+    sheets.download("readings.csv", sheet)
+  })
 }
 
 fn scans_in(

@@ -6,7 +6,10 @@ import ./bin { Bin }
 import ./state { database }
 import ./survey
 
-pub fn add_routes(edit router: http.Router<Text>) { router.read("GET /bins/:id/trends", show) }
+pub fn add_routes(edit router: http.Router<Text>) {
+  // The largest bin takes longer than a request usually may.
+  router.with(http.Options { slow: :finish }, group => group.read("GET /bins/:id/trends", show))
+}
 
 type Status = above_grain | missing_days | below_threshold | flagged
 

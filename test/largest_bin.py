@@ -92,10 +92,14 @@ try:
     assert trends == ([100] * (SENSORS - 1) + [None]) * CABLES
     report("trends")
 
-    sheet = request(f"{path}/readings.csv", token=token)
-    lines = sum(chunk.count(b"\n") for chunk in iter(lambda: sheet.read(1 << 20), b""))
-    assert lines == 1 + len(readings) * SENSORS
-    report("sheet")
+    # Four days make a sheet of a million rows, which is the most.
+    rows = 0
+    for days_ago in range(0, DAYS + 1, 4):
+        last = now.date() - datetime.timedelta(days=days_ago)
+        first = last - datetime.timedelta(days=3)
+        rows += request(f"{path}/readings.csv?from={first}&to={last}", token=token).read().count(b"\n") - 1
+    assert rows == len(readings) * SENSORS
+    report("sheets")
 
     call(path, token=token, method="DELETE")
     assert len(logged("Hotspot in bin Largest")) == 1
