@@ -30,6 +30,7 @@ fn purge_batch(edit state: State, edit tx: Tx, key: BinKey) {
 
   if removed == 0 {
     state.deleted_bins.remove(key)
+    tx.log_after_commit("purged a deleted bin")
   } else {
     _ = state.deleted_bins.update(key, due => { due += 1ms })
   }
