@@ -1,3 +1,4 @@
+import json
 import server/scenarios {
   Checkpoint, OutgoingCall, TestClient, checkpoint, kill, set_peer, start, wait,
 }
@@ -161,5 +162,155 @@ test "whatever fails, the email is sent at most once, and one that's lost is sho
       "sent" => expect emails(since).size == 1
       else => expect delivery(ann, north) == "unconfirmed" and emails(since).size <= 1
     }
+  })
+}
+
+// ## Fill levels that are recorded late
+
+// A bin whose first hotspot was emailed at `start`. Its sensors all read alike.
+data Story { farmer: TestClient, bin: Text, sensor_count: Size, start: Moment, since: Checkpoint }
+
+fn begin_story(heights_cm: List<Int> = [100]) -> Story {
+  farmer = sign_up("ann")
+  body = `{"name":"North","window_days":3,"cables":[{"name":"center","sensor_heights_cm":HEIGHTS}]}`
+  added = farmer.post("/bins", body.replace("HEIGHTS", json.encode(heights_cm)))
+  bin = "/bins/{added.text_at("id")}"
+  story = Story { farmer, bin, sensor_count: heights_cm.size, start: ago(0s), since: checkpoint() }
+  story.record(350, -240h)
+  upload(farmer, bin, List.filled_by(12, i => story.reading(-6h * i, 2_000 - 20 * i)))
+  expect story.count_emails() == 1
+  story
+}
+
+fn Story.reading(self, time: Duration, hundredths: Int) -> Reading {
+  celsius = List.filled(@sensor_count, some(degrees(hundredths)))
+  Reading { cable: "center", at: @start + time, celsius }
+}
+
+fn Story.record(self, level_cm: Int, time: Duration) {
+  fill(@farmer, @bin, level_cm, @start + time)
+}
+
+fn Story.wait_until(self, time: Duration) {
+  left = @start + time - ago(0s)
+  if left > 0s { wait(left, jumps: left.seconds() / 3_600 + 1) }
+}
+
+// Uploads the new grain's readings as they're taken, up to `time`. It's read every six hours from
+// 80h on, and warms by a degree a day.
+fn Story.follow_until(self, time: Duration) {
+  elapsed = ago(0s) - @start
+  for i in 0..24 {
+    due = 80h + 6h * i
+    if elapsed < due <= time {
+      @wait_until(due)
+      upload(@farmer, @bin, [@reading(due, 1_025 + 25 * i)])
+    }
+  }
+
+  @wait_until(time)
+}
+
+// Every alert that's listed has had its email.
+fn Story.count_emails(self) -> Int {
+  alerts = count_alerts(@farmer, @bin)
+  expect emails(@since).size == alerts
+  alerts
+}
+
+test "new grain gets its own email when the levels are recorded late, in either order" {
+  set_time_limit(120s)
+  with_server(() => {
+    story = begin_story()
+    story.follow_until(74h)
+    for (level_cm, time) in each([(0, 2h), (350, 74h)], [(350, 74h), (0, 2h)]) {
+      story.record(level_cm, time)
+      wait(1m)
+    }
+
+    story.follow_until(127h)
+    expect story.count_emails() == 1
+    story.follow_until(128h)
+    expect story.count_emails() == 2
+    expect emails(story.since)[1]
+      .contains("Cable center, 2.50 m deep (1.00 m above the floor): +1.00 °C a day")
+    story.follow_until(218h)
+    expect story.count_emails() == 2
+
+    // Neither the same spell nor one before the alert counts for a third.
+    for (level_cm, time) in [(0, 2h), (350, 74h), (0, -200h), (350, -150h)] {
+      story.record(level_cm, time)
+      wait(1m)
+    }
+
+    kill()
+    start([])
+    wait(2h)
+    expect story.count_emails() == 2
+  })
+}
+
+test "new grain that's already flagged is emailed as soon as the levels are recorded" {
+  set_time_limit(120s)
+  with_server(() => {
+    story = begin_story()
+    story.follow_until(200h)
+    story.record(0, 2h)
+    wait(1m)
+    expect story.count_emails() == 1
+    story.record(350, 74h)
+    expect story.count_emails() == 2
+    story.follow_until(218h)
+    expect story.count_emails() == 2
+  })
+}
+
+test "a spell above the grain has to last a full day, even if the server was down for it" {
+  set_time_limit(120s)
+  with_server(() => {
+    story = begin_story()
+    is_down = each(false, true)
+    if is_down { kill() }
+    story.follow_until(74h)
+    if is_down { start([]) }
+    (refilled, expected) = each((26h, 2), (26h - 1m, 1))
+    story.record(0, 2h)
+    wait(1m)
+    story.record(350, refilled)
+    story.follow_until(218h)
+    expect story.count_emails() == expected
+  })
+}
+
+test "an emptying that's corrected doesn't end a hotspot" {
+  set_time_limit(120s)
+  with_server(() => {
+    story = begin_story()
+    story.follow_until(74h)
+    story.record(0, 2h)
+    wait(1m)
+    story.record(350, 74h)
+    story.follow_until(75h)
+    story.record(350, 2h)
+    story.follow_until(218h)
+    expect story.count_emails() == 1
+  })
+}
+
+test "a sensor that stayed buried keeps its hotspot" {
+  set_time_limit(120s)
+  with_server(() => {
+    story = begin_story([100, 300])
+    story.follow_until(74h)
+    story.record(200, 2h)
+    wait(1m)
+    story.record(350, 74h)
+    story.follow_until(218h)
+    expect story.count_emails() == 2
+
+    [first, second] = emails(story.since) else panic("there are two")
+    expect first.contains("2.50 m deep") and first.contains("0.50 m deep")
+    expect second.contains("0.50 m deep (3.00 m above the floor)")
+    expect not second.contains("2.50 m deep")
   })
 }
