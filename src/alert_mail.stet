@@ -91,7 +91,7 @@ fn hand_over(operator: Operator, key: AlertKey) -> Bool {
 }
 
 fn begin_sending(edit state: State, key: AlertKey) -> Bool {
-  (farm, bin_id, id) = key
+  (farm, bin_id, _) = key
   bin = state.bins.get((farm, bin_id)) else return false
   found = state.alerts.get(key) else return false
   if found.email is not :waiting { return false }
@@ -99,13 +99,8 @@ fn begin_sending(edit state: State, key: AlertKey) -> Bool {
     return state.alerts.update(key, marked => { marked.email = :unconfirmed })
   }
 
-  // The alert is withdrawn with its hotspots. Those that are real start again at the next check.
-  state.alerts.remove(key)
-  for spot in found.spots {
-    place = (farm, bin_id, spot.cable, spot.sensor)
-    if state.hotspots.get(place)?.alert == id { state.hotspots.remove(place) }
-  }
-
+  // The hotspots that are real start again at the next check.
+  state.withdraw_alert(key)
   false
 }
 

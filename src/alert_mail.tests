@@ -314,3 +314,21 @@ test "a sensor that stayed buried keeps its hotspot" {
     expect not second.contains("2.50 m deep")
   })
 }
+
+test "new grain's email waits for the relay, and is withdrawn if the emptying is corrected" {
+  set_time_limit(120s)
+  with_server(() => {
+    story = begin_story()
+    story.follow_until(128h)
+    set_peer("smtp", :down)
+    story.record(0, 2h)
+    story.record(350, 74h)
+    expect count_alerts(story.farmer, story.bin) == 2
+
+    (level_cm, expected) = each((350, 1), (50, 2))
+    story.record(level_cm, 2h)
+    set_peer("smtp", :ok)
+    story.follow_until(134h)
+    expect story.count_emails() == expected
+  })
+}

@@ -32,10 +32,16 @@ pub fn save(edit state: State, edit tx: Tx, key: BinKey, findings: Findings) {
   for survey.Sensor { cable, sensor, depth_cm, finding, .. } in findings.sensors {
     place = (farm, id, cable, sensor)
     before = state.hotspots.get(place)
-    after = hotspot.follow(before, hotspot.sign_of(finding, bin.threshold), findings.at, alert_id)
+    sign = hotspot.sign_of(finding, bin.threshold)
+    after = if sign is :hot and state.is_hotspot_over(place, findings.at) {
+      before.map(ended => ended.replaced_by(alert_id))
+    } else {
+      hotspot.follow(before, sign, findings.at, alert_id)
+    }
+
     if after == before { continue }
     if after is some(open) { state.hotspots.put(place, open) } else { state.hotspots.remove(place) }
-    if before is none {
+    if after?.alert == alert_id {
       :trend(hundredths_per_day) = finding else panic("only a trend starts a hotspot")
       spots.push(Spot { cable, sensor, depth_cm, hundredths_per_day })
     }

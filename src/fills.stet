@@ -1,6 +1,7 @@
 // How full a bin has been over time. This decides which readings are of grain, and which of air.
 import json { Json }
 import server/store
+import ./bin { Height }
 
 // Centimeters from the bin's floor to the grain's surface.
 pub type Level = Int where 0 <= it <= 10_000
@@ -56,4 +57,55 @@ pub fn History.buries(self, height_cm: Int, time: Moment) -> Bool {
   claim result == not (height_cm > @level_at(time))
 
   height_cm <= @level_at(time)
+}
+
+// Whether a sensor at this height came back into the grain after `time`, and by `now`, from an
+// unbroken day or more above it.
+pub fn History.has_new_grain(self, height_cm: Height, time: Moment, now: Moment) -> Bool {
+  claim result == any refill in @fills {
+    time < refill.at <= now
+      and height_cm <= refill.level_cm
+      and @is_in_air_for_a_day_before(height_cm, refill.at)
+  }
+
+  var spell_start = 0  // The fills from here to the current one left the sensor in the air.
+  for i, fill in @fills {
+    invariant @is_spell(height_cm, spell_start, i)
+    invariant every refill in @fills[..i] {
+      not (time < refill.at <= now
+        and height_cm <= refill.level_cm
+        and @is_in_air_for_a_day_before(height_cm, refill.at))
+    }
+
+    if height_cm > fill.level_cm { continue }
+    proof spell_lasts_a_day(self, height_cm, spell_start, i)
+    is_long = spell_start == 0 or fill.at - @fills[spell_start].at >= 24h
+    if is_long and time < fill.at <= now { return true }
+    spell_start = i + 1
+  }
+
+  false
+}
+
+spec fn History.is_in_air_for_a_day_before(self, height_cm: Int, end: Moment) -> Bool {
+  every time: Moment {
+    if time < end and end - time <= 24h { height_cm > @level_at(time) }
+  }
+}
+
+spec fn History.is_spell(self, height_cm: Int, start: Int, end: Int) -> Bool {
+  0 <= start <= end <= @fills.size
+    and (start == 0 or height_cm <= @fills[start - 1].level_cm)
+    and every i in start..end { height_cm > @fills[i].level_cm }
+}
+
+proof fn spell_lasts_a_day(history: History, height_cm: Height, start: Int, end: Int) {
+  require history.is_spell(height_cm, start, end), end < history.fills.size
+
+  claim history.is_in_air_for_a_day_before(height_cm, history.fills[end].at)
+    == (start == 0 or history.fills[end].at - history.fills[start].at >= 24h)
+
+  if start > 0 {
+    prove height_cm <= history.level_at(history.fills[start].at - 1us)
+  }
 }

@@ -21,8 +21,21 @@ const max_gap = 3h
 // An unbroken run of checks that found the sensor calm.
 pub data Calm { since: Moment, last_checked: Moment }
 
-// `alert` is the id of the alert that announced it.
-pub data Hotspot { alert: Text, calm: Calm? = none }
+// `alert` is the id of the alert that announced it. `replaced` has those of the hotspots whose
+// place it took, oldest first, since one of them is open again if the later alerts are withdrawn.
+pub data Hotspot { alert: Text, calm: Calm? = none, replaced: List<Text> = [] }
+
+// The hotspot that starts when the sensor is flagged, and this one turns out to be over.
+pub fn Hotspot.replaced_by(self, new_alert: Str) -> Hotspot {
+  Hotspot { alert: new_alert, replaced: @replaced + [@alert] }
+}
+
+// What's open once this alert has been withdrawn.
+pub fn Hotspot.without(self, withdrawn: Str) -> Hotspot? {
+  var replaced = @replaced.filter(id => id != withdrawn)
+  alert = if @alert == withdrawn { try replaced.pop() } else { @alert }
+  Hotspot { ..self, alert, replaced }
+}
 
 // Returns the sensor's open hotspot after a check. One that starts now belongs to `new_alert`.
 pub fn follow(open: Hotspot?, sign: Sign, now: Moment, new_alert: Str) -> Hotspot? {
@@ -36,14 +49,19 @@ pub fn follow(open: Hotspot?, sign: Sign, now: Moment, new_alert: Str) -> Hotspo
         and now - calm.last_checked <= 3h)
   }
 
-  Hotspot { alert, calm } = open else {
+  hotspot = open else {
     return if sign is :hot { Hotspot { alert: new_alert } } else { none }
   }
 
-  if sign is not :calm { return Hotspot { alert } }
-  since = if calm is some(run) and now - run.last_checked <= max_gap { run.since } else { now }
+  if sign is not :calm { return Hotspot { ..hotspot, calm: none } }
+  since = if hotspot.calm is some(run) and now - run.last_checked <= max_gap {
+    run.since
+  } else {
+    now
+  }
+
   if now - since >= 24h { return none }
-  Hotspot { alert, calm: Calm { since, last_checked: now } }
+  Hotspot { ..hotspot, calm: Calm { since, last_checked: now } }
 }
 
 pub data Check { at: Moment, sign: Sign }

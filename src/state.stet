@@ -44,6 +44,31 @@ const max_scans = 10_000_000
 // Another farm's bin gets 404, like one that doesn't exist.
 pub fn State.bin(self, key: BinKey) -> Bin { error.found(@bins.get(key)) }
 
+// Whether the fill levels on record show that the sensor's open hotspot has ended by `now`.
+pub fn State.is_hotspot_over(self, place: SensorKey, now: Moment) -> Bool {
+  (farm, id, cable, sensor) = place
+  open = @hotspots.get(place) else return false
+  bin = @bins.get((farm, id)) else return false
+  alert = @alerts.get((farm, id, open.alert)) else panic("an open hotspot has its alert")
+  bin.history.has_new_grain(bin.cables[cable].sensor_heights_cm[sensor], alert.at, now)
+}
+
+// Its hotspots go with it, and any that they replaced are open again.
+pub fn State.withdraw_alert(edit self, key: AlertKey) {
+  (farm, bin, id) = key
+  alert = @alerts.get(key) else return
+  @alerts.remove(key)
+  for spot in alert.spots {
+    place = (farm, bin, spot.cable, spot.sensor)
+    open = @hotspots.get(place) else continue
+    if open.without(id) is some(left) {
+      @hotspots.put(place, left)
+    } else {
+      @hotspots.remove(place)
+    }
+  }
+}
+
 // The bin is gone at once, and purging.stet removes its other rows.
 pub fn State.delete_bin(edit self, key: BinKey, now: Moment) {
   @bins.remove(key)
@@ -75,7 +100,7 @@ pub State is saved_state.Stored {
       if was is some(earlier) { return earlier.spots == alert.spots }
       alert.spots.all(spot => {
         place = (farm, bin, spot.cable, spot.sensor)
-        not before.hotspots.has(place) and hotspots.get(place)?.alert == id
+        before.hotspots.get(place)?.alert != id and hotspots.get(place)?.alert == id
       })
     })
 
@@ -90,16 +115,17 @@ pub State is saved_state.Stored {
 
     tx.guard_rule("an alert that was sent isn't withdrawn or sent again", stays_sent)
 
-    stays_open = hotspots.all_changes(before.hotspots, ((farm, bin, _, _), was, is_now) => {
+    stays_open = hotspots.all_changes(before.hotspots, (place, was, is_now) => {
+      (farm, bin, _, _) = place
       open = was else return true
-      if is_now is some(still_open) { return still_open.alert == open.alert }
+      if is_now?.alert == open.alert or not bins.has((farm, bin)) { return true }
       is_withdrawn = not alerts.has((farm, bin, open.alert))
-      is_withdrawn
-        or not bins.has((farm, bin))
-        or (open.calm is some(calm) and tx.now - calm.since >= 24h)
+      if is_withdrawn { return is_now?.alert == open.replaced.last() }
+      if is_now is not none { return before.is_hotspot_over(place, tx.now) }
+      open.calm is some(calm) and tx.now - calm.since >= 24h
     })
 
-    tx.guard_rule("a hotspot stays open until it has been calm for a day", stays_open)
+    tx.guard_rule("a hotspot stays open until it has been calm or in the air for a day", stays_open)
 
     tx.guard_rule(
       "a farm has at most 200 bins",

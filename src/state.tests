@@ -2,6 +2,7 @@
 // would notice if a rule were weakened.
 import ./alert { Delivery, Spot }
 import ./bin { Cable }
+import ./fills { Fill }
 import ./hotspot { Calm }
 
 const north: BinKey = ("ann", "north")
@@ -73,6 +74,42 @@ test "a hotspot stays open until it has been calm for a day" {
   calm = Calm { since: Moment.epoch() - calm_for, last_checked: Moment.epoch() }
   before.hotspots.put(sensor, Hotspot { alert: "first", calm })
   expect is_allowed(before, "ann", state => state.hotspots.remove(sensor)) == (calm_for == 24h)
+}
+
+// The first alert is from `ago`, and the bin has just been refilled after being empty for so long.
+fn refilled_after(empty_for: Duration, ago: Duration = 48h) -> State {
+  var state = state_with_bin()
+  start_hotspot(edit state, "first")
+  _ = state.alerts.update(("ann", "north", "first"), alert => { alert.at -= ago })
+  for (level_cm, age) in [(350, 240h), (0, empty_for), (350, 0s)] {
+    _ = state.bins.update(north, bin => bin.history.record(Fill {
+      at: Moment.epoch() - age,
+      level_cm,
+    }))
+  }
+
+  state
+}
+
+fn replace_hotspot(edit state: State) {
+  add_alert(edit state, "second")
+  state.hotspots.put(sensor, Hotspot { alert: "first" }.replaced_by("second"))
+}
+
+test "a hotspot is replaced only after a day in the air, which ended after its alert" {
+  expect is_allowed(refilled_after(24h, ago: 1ms), "ann", replace_hotspot)
+  expect not is_allowed(refilled_after(24h, ago: 0s), "ann", replace_hotspot)
+  expect not is_allowed(refilled_after(24h - 1ms), "ann", replace_hotspot)
+}
+
+test "withdrawing an alert has to reopen the hotspot that it replaced" {
+  var before = refilled_after(24h)
+  replace_hotspot(edit before)
+  expect is_allowed(before, "ann", state => state.withdraw_alert(("ann", "north", "second")))
+  expect not is_allowed(before, "ann", state => {
+    state.alerts.remove(("ann", "north", "second"))
+    state.hotspots.remove(sensor)
+  })
 }
 
 fn set_email(edit state: State, email: Delivery) {
