@@ -332,3 +332,32 @@ test "new grain's email waits for the relay, and is withdrawn if the emptying is
     expect story.count_emails() == expected
   })
 }
+
+test "a spell that only seemed long to the checks doesn't end a hotspot" {
+  set_time_limit(120s)
+  with_server(() => {
+    story = begin_story()
+    story.follow_until(2h)
+    story.record(0, 2h)
+    story.follow_until(28h)
+    (refilled, expected) = each((26h, 2), (26h - 1m, 1), (2h, 1))
+    story.record(350, refilled)
+    story.follow_until(134h)
+    expect story.count_emails() == expected
+  })
+}
+
+test "time in the air completes a calm day, unless it turns out not to have been" {
+  set_time_limit(120s)
+  with_server(() => {
+    story = begin_story()
+    _ = story.farmer.patch(story.bin, `{"threshold_hundredths_per_day":90}`)
+    story.follow_until(14h)
+    story.record(0, 14h)
+    story.follow_until(28h)
+    (refilled, expected) = each((26h, 2), (22h, 1))
+    story.record(350, refilled)
+    story.follow_until(134h)
+    expect story.count_emails() == expected
+  })
+}
