@@ -67,12 +67,20 @@ table Surface | level_cm: Level {
   full        | 400
 }
 
-type Step = run(Ticks, Grain) | stay_down(Ticks) | record(ticks_ago: Ticks, surface: Surface)
+type Step =
+  | run(Ticks, Grain)
+  | stay_down(Ticks)
+  | record(ticks_ago: Ticks, surface: Surface)
+  | withdraw(alerts_ago: Ticks)
 
 const heights: List<Height> = [100, 300]
 
-// `levels` has the level that was last recorded for each tick.
-data Season { state: State, tick: Int = 0, levels: Map<Int, Level> = Map() }
+data Season {
+  state: State,
+  tick: Int = 0,
+  levels: Map<Int, Level> = Map(),          // what was last recorded for each tick
+  found: Map<(Int, Int), Finding> = Map(),  // by sensor and tick
+}
 
 fn time_of(tick: Int) -> Moment { now + 3h * tick }
 
@@ -105,11 +113,38 @@ fn Season.last_alert(self, sensor: Int) -> Int? {
     .max()
 }
 
-fn Season.is_new_grain(self, sensor: Int) -> Bool {
+fn Season.has_no_hotspot(self, sensor: Int) -> Bool {
   alerted = @last_alert(sensor) else return true
-  any end in alerted + 1..=@tick {
-    every tick in end - day..end { @is_in_air(sensor, tick) }
+  any end in alerted + 1..=@tick { @is_day_in_air(sensor, end) or @is_calm_day(sensor, end) }
+}
+
+fn Season.is_day_in_air(self, sensor: Int, end: Int) -> Bool {
+  every tick in end - day..end { @is_in_air(sensor, tick) }
+}
+
+// Each check found it steady or in the air, and the levels still agree about its time in the air.
+fn Season.is_calm_day(self, sensor: Int, end: Int) -> Bool {
+  every tick in end - day..end {
+    match (@found.get((sensor, tick)), @found.get((sensor, tick + 1))) {
+      (some(:above_grain), some(:above_grain)) => @is_in_air(sensor, tick)
+      (some(:above_grain | :trend(0)), some(:above_grain | :trend(0))) => true
+      _ => false
+    }
   }
+}
+
+// Makes a change, which the store's rules have to allow.
+fn Season.change(edit self, make_edit: fn(edit State, edit Tx)) {
+  before = copy @state
+  var tx = saved_state.fake_tx("ann", time_of(@tick))
+  make_edit(edit @state, edit tx)
+  saved_state.run_rules(before, @state, edit tx)
+  expect tx.broken_rule is none
+}
+
+fn Season.withdraw(edit self, alerts_ago: Int) {
+  key = @state.alerts.all().keys().reversed().get(alerts_ago) else return
+  @change((state, _) => state.withdraw_alert(key))
 }
 
 fn Season.check(edit self, grain: Grain) {
@@ -122,16 +157,12 @@ fn Season.check(edit self, grain: Grain) {
     finding: if @is_in_air(sensor, @tick) { :above_grain } else { grain.finding },
   })
 
-  is_due = sensors.map(it => it.finding.is_flagged(30) and @is_new_grain(it.sensor))
+  for it in sensors { @found[(it.sensor, @tick)] = it.finding }
+  is_due = sensors.map(it => it.finding.is_flagged(30) and @has_no_hotspot(it.sensor))
   fills_revision = @state.bin(north).history.revision()
-  before = copy @state
-  var tx = saved_state.fake_tx("ann", time_of(@tick))
-  save(edit @state, edit tx, north, Findings { at: time_of(@tick), fills_revision, sensors })
-  saved_state.run_rules(before, @state, edit tx)
-  expect tx.broken_rule is none
-  for sensor in 0..heights.size {
-    if is_due[sensor] { expect @last_alert(sensor) == @tick }
-  }
+  findings = Findings { at: time_of(@tick), fills_revision, sensors }
+  @change((state, tx) => save(edit state, edit tx, north, findings))
+  expect sensors.map(it => @last_alert(it.sensor) == @tick) == is_due
 }
 
 fn play(steps: [Step]) {
@@ -141,6 +172,7 @@ fn play(steps: [Step]) {
       :run(ticks, grain) => for _ in 0..ticks { season.check(grain) }
       :stay_down(ticks) => season.tick += ticks
       :record(ticks_ago, surface) => season.record(season.tick - ticks_ago, surface.level_cm)
+      :withdraw(alerts_ago) => season.withdraw(alerts_ago)
     }
   }
 
@@ -148,4 +180,22 @@ fn play(steps: [Step]) {
   season.check(:warming)
 }
 
-test "new grain gets an alert, however its levels are recorded" (steps: List<Step>) { play(steps) }
+test "a second alert comes exactly after a day in the air or a calm day" (steps: List<Step>) {
+  play(steps)
+}
+
+// Few drawn seasons are calm for long, so this tries each place for a late level in one that is.
+test "so it does when a level is recorded under a day of calm checks" {
+  set_time_limit(120s)
+  var steps: List<Step> = [:run(each(0, 5), :steady)]
+  spells: List<Ticks> = each([3, 4], [9])
+  for ticks in spells {
+    steps += [Step.record(0, :half), Step.run(ticks, :steady)]
+    steps += [Step.record(0, :full), Step.run(2, :steady)]
+  }
+
+  steps.push(
+    each(Step.run(0, :steady), Step.run(6, :steady), Step.run(1, :unread), Step.stay_down(1))
+  )
+  for ticks_ago in 0..=12 { play(steps + [Step.record(ticks_ago, :full)]) }
+}
