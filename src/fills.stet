@@ -9,6 +9,9 @@ pub type Level = Int where 0 <= it <= 10_000
 // The level from `at` until the next fill. Taking grain out is a fill too.
 pub data Fill is Json { at: Moment, level_cm: Level }
 
+// It has its first moment, and not its last.
+pub data Span { from: Moment, until: Moment }
+
 // `recorded` has each fill's time, in the order that the farmer sent them, including corrections.
 pub type History { pub readonly fills: List<Fill> = [], recorded: List<Moment> = [] }
   claim every i in 1..@fills.size { @fills[i - 1].at < @fills[i].at }
@@ -57,6 +60,19 @@ pub fn History.buries(self, height_cm: Int, time: Moment) -> Bool {
   claim result == not (height_cm > @level_at(time))
 
   height_cm <= @level_at(time)
+}
+
+// The parts of `span` for which a sensor at this height was in the grain, in order.
+pub fn History.burials(self, height_cm: Height, span: Span) -> List<Span> {
+  var parts = List<Span>(), from = span.from
+  for fill in @fills[@fills.partition_point(fill => fill.at <= span.from)..] {
+    if fill.at >= span.until { break }
+    parts.push(Span { from, until: fill.at })
+    from = fill.at
+  }
+
+  if from < span.until { parts.push(Span { from, until: span.until }) }
+  parts.filter(part => @buries(height_cm, part.from))
 }
 
 // Whether a sensor at this height came back into the grain after `time`, and by `now`, from an

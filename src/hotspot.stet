@@ -1,33 +1,96 @@
 // When one sensor's hotspot starts and ends. Only a start leads to an email.
-import ./bin { Threshold }
+import ./bin { Height, Threshold }
+import ./fills { History, Span }
 import ./trend { Finding }
 
 // What one check made of a sensor.
-pub type Sign = hot | calm | unknown
+pub type Sign = hot | calm | in_air | unknown
 
-// A sensor in the air is calm, since the grain that was warming has gone.
 pub fn sign_of(finding: Finding, threshold: Threshold) -> Sign {
   claim (result is :hot) == (finding is :trend(rate) and rate >= threshold)
+  claim (result is :in_air) == (finding is :above_grain)
   claim (result is :unknown) == (finding is :missing_days)
 
-  if finding is :missing_days { return :unknown }
-  if finding.is_flagged(threshold) { :hot } else { :calm }
+  match finding {
+    :above_grain => :in_air
+    :missing_days => :unknown
+    :trend(_) => if finding.is_flagged(threshold) { :hot } else { :calm }
+  }
 }
 
 // Every bin is checked hourly. After a longer gap than this, as when the server was down, nobody
 // knows that a sensor stayed calm.
 const max_gap = 3h
 
-// An unbroken run of checks that found the sensor calm.
-pub data Calm { since: Moment, last_checked: Moment }
+// An unbroken run of checks that found the sensor calm or in the air. `in_air` has the first and
+// last check of each spell in the air, since a fill level may yet show that it was buried then.
+pub data Calm { since: Moment, last_checked: Moment, in_air: List<Span> = [] }
 
-// `alert` is the id of the alert that announced it. `replaced` has those of the hotspots whose
-// place it took, oldest first, since one of them is open again if the later alerts are withdrawn.
-pub data Hotspot { alert: Text, calm: Calm? = none, replaced: List<Text> = [] }
+// The start of the last part of the run, which doesn't rest on time in the air.
+pub fn Calm.buried_since(self) -> Moment { max(@since, @in_air.last()?.until else @since) }
+
+fn Calm.add_check(edit self, sign: Sign, now: Moment) {
+  if sign is :in_air {
+    if edit @in_air.last() is some(spell) and spell.until == @last_checked {
+      spell.until = now
+    } else {
+      @in_air.push(Span { from: now, until: now })
+    }
+  }
+
+  @last_checked = now
+}
+
+// Whether it has an unbroken day without the time in the air that `history` doesn't bear out.
+fn Calm.has_full_day(self, history: History, height_cm: Height) -> Bool {
+  var since = @since
+  for spell in @in_air {
+    for burial in history.burials(height_cm, spell) {
+      if burial.from - since >= 24h { return true }
+      since = burial.until
+    }
+  }
+
+  @last_checked - since >= 24h
+}
+
+pub data Hotspot {
+  // The id of the alert that announced it.
+  alert: Text,
+  calm: Calm? = none,
+  // Earlier runs that lasted a day, but only with their time in the air.
+  long_calms: List<Calm> = [],
+  // The alerts of the hotspots whose place it took, oldest first. One of those is open again if the
+  // later alerts are withdrawn.
+  replaced: List<Text> = [],
+}
+
+// The same hotspot, once its run of calm checks has been broken.
+fn Hotspot.interrupted(self) -> Hotspot {
+  var long_calms = copy @long_calms
+  if @calm is some(run) and run.last_checked - run.since >= 24h { long_calms.push(run) }
+  Hotspot { ..self, calm: none, long_calms }
+}
+
+// Whether the fill levels show that it has ended since its alert. A day that rests on time in the
+// air is only judged when the sensor is flagged again, so that late levels count.
+pub fn Hotspot.is_over(
+  self,
+  history: History,
+  height_cm: Height,
+  alerted: Moment,
+  now: Moment,
+) -> Bool {
+  claim if history.has_new_grain(height_cm, alerted, now) { result }
+
+  history.has_new_grain(height_cm, alerted, now) or @interrupted().long_calms.any(run => {
+    run.last_checked > alerted and run.has_full_day(history, height_cm)
+  })
+}
 
 // The hotspot that starts when the sensor is flagged, and this one turns out to be over.
 pub fn Hotspot.replaced_by(self, new_alert: Str) -> Hotspot {
-  Hotspot { alert: new_alert, replaced: @replaced + [@alert] }
+  Hotspot { ..@interrupted(), alert: new_alert, replaced: @replaced + [@alert] }
 }
 
 // What's open once this alert has been withdrawn.
@@ -45,7 +108,7 @@ pub fn follow(open: Hotspot?, sign: Sign, now: Moment, new_alert: Str) -> Hotspo
     (result is none)
       == (sign is :calm
         and before.calm is some(calm)
-        and now - calm.since >= 24h
+        and now - calm.buried_since() >= 24h
         and now - calm.last_checked <= 3h)
   }
 
@@ -53,36 +116,66 @@ pub fn follow(open: Hotspot?, sign: Sign, now: Moment, new_alert: Str) -> Hotspo
     return if sign is :hot { Hotspot { alert: new_alert } } else { none }
   }
 
-  if sign is not :calm { return Hotspot { ..hotspot, calm: none } }
-  since = if hotspot.calm is some(run) and now - run.last_checked <= max_gap {
-    run.since
-  } else {
-    now
-  }
-
-  if now - since >= 24h { return none }
-  Hotspot { ..hotspot, calm: Calm { since, last_checked: now } }
+  if sign is :hot | :unknown { return hotspot.interrupted() }
+  is_unbroken = hotspot.calm is some(run) and now - run.last_checked <= max_gap
+  var next = if is_unbroken { copy hotspot } else { hotspot.interrupted() }
+  var calm = next.calm.take() else Calm { since: now, last_checked: now }
+  calm.add_check(sign, now)
+  if now - calm.buried_since() >= 24h { return none }
+  Hotspot { ..next, calm }
 }
 
 pub data Check { at: Moment, sign: Sign }
 
 spec fn all_calm_after(time: Moment, checks: [Check]) -> Bool {
-  every check in checks { check.at <= time or check.sign is :calm }
+  every check in checks { check.at <= time or check.sign is :calm | :in_air }
 }
 
-// This is true of a sensor that has no hotspot yet, and the lemma shows that each check keeps it
+spec fn is_calm_day(run: Calm, checks: [Check]) -> Bool {
+  run.last_checked - run.since >= 24h and every check in checks {
+    if run.since < check.at < run.last_checked { check.sign is :calm | :in_air }
+  }
+}
+
+// This is true of a sensor that has no hotspot yet, and the lemmas show that each check keeps it
 // so.
-pub spec fn agrees_with(open: Hotspot?, checks: [Check]) -> Bool {
-  if open?.calm is some(calm) { all_calm_after(calm.since, checks) } else { true }
+pub spec fn agrees_with(open: Hotspot?, checks: [Check], now: Moment) -> Bool {
+  hotspot = open else return true
+  (every run in hotspot.long_calms { run.last_checked <= now and is_calm_day(run, checks) })
+    and if hotspot.calm is some(run) {
+      run.last_checked <= now and all_calm_after(run.since, checks)
+    } else {
+      true
+    }
 }
 
-// A hotspot never ends, and so never leads to a second email, within a day of a check that found it
-// hot or couldn't tell.
+// A check never removes a hotspot within a day of one that found it hot or couldn't tell.
 pub proof fn ends_only_after_a_calm_day(open: Hotspot?, past: [Check], check: Check, alert: Str) {
-  require agrees_with(open, past), every earlier in past { earlier.at <= check.at }
+  require agrees_with(open, past, check.at), every earlier in past { earlier.at <= check.at }
 
-  claim agrees_with(follow(open, check.sign, check.at, alert), past + [check])
+  claim agrees_with(follow(open, check.sign, check.at, alert), past + [check], check.at)
   claim if open is not none and follow(open, check.sign, check.at, alert) is none {
     all_calm_after(check.at - 24h, past + [check])
+  }
+}
+
+// Nor does it replace one, unless there's new grain, or a whole day without such a check.
+pub proof fn is_replaced_only_after_a_day(
+  open: Hotspot,
+  past: [Check],
+  check: Check,
+  history: History,
+  height_cm: Height,
+  alerted: Moment,
+  alert: Str,
+) {
+  require agrees_with(open, past, check.at)
+
+  claim agrees_with(open.replaced_by(alert), past + [check], check.at)
+  claim if open.is_over(history, height_cm, alerted, check.at) {
+    history.has_new_grain(height_cm, alerted, check.at)
+      or any run in open.interrupted().long_calms {
+        run.last_checked > alerted and is_calm_day(run, past)
+      }
   }
 }

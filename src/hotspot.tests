@@ -36,4 +36,4 @@ test "a reader that's silent for weeks doesn't end a hotspot" {
 }
 
 expect sign_of(:trend(30), 30) == :hot and sign_of(:trend(29), 30) == :calm
-expect sign_of(:above_grain, 30) == :calm
+expect sign_of(:above_grain, 30) == :in_air

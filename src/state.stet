@@ -50,7 +50,7 @@ pub fn State.is_hotspot_over(self, place: SensorKey, now: Moment) -> Bool {
   open = @hotspots.get(place) else return false
   bin = @bins.get((farm, id)) else return false
   alert = @alerts.get((farm, id, open.alert)) else panic("an open hotspot has its alert")
-  bin.history.has_new_grain(bin.cables[cable].sensor_heights_cm[sensor], alert.at, now)
+  open.is_over(bin.history, bin.cables[cable].sensor_heights_cm[sensor], alert.at, now)
 }
 
 // Its hotspots go with it, and any that they replaced are open again.
@@ -122,7 +122,7 @@ pub State is saved_state.Stored {
       is_withdrawn = not alerts.has((farm, bin, open.alert))
       if is_withdrawn { return is_now?.alert == open.replaced.last() }
       if is_now is not none { return before.is_hotspot_over(place, tx.now) }
-      open.calm is some(calm) and tx.now - calm.since >= 24h
+      open.calm is some(calm) and tx.now - calm.buried_since() >= 24h
     })
 
     tx.guard_rule("a hotspot stays open until it has been calm or in the air for a day", stays_open)

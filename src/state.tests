@@ -2,7 +2,7 @@
 // would notice if a rule were weakened.
 import ./alert { Delivery, Spot }
 import ./bin { Cable }
-import ./fills { Fill }
+import ./fills { Fill, Span }
 import ./hotspot { Calm }
 
 const north: BinKey = ("ann", "north")
@@ -74,6 +74,15 @@ test "a hotspot stays open until it has been calm for a day" {
   calm = Calm { since: Moment.epoch() - calm_for, last_checked: Moment.epoch() }
   before.hotspots.put(sensor, Hotspot { alert: "first", calm })
   expect is_allowed(before, "ann", state => state.hotspots.remove(sensor)) == (calm_for == 24h)
+}
+
+test "a day that rests on time in the air doesn't remove a hotspot" {
+  var before = state_with_bin()
+  start_hotspot(edit before, "first")
+  spell = Span { from: Moment.epoch() - 30h, until: Moment.epoch() - 23h }
+  calm = Calm { since: spell.from, last_checked: Moment.epoch(), in_air: [spell] }
+  before.hotspots.put(sensor, Hotspot { alert: "first", calm })
+  expect not is_allowed(before, "ann", state => state.hotspots.remove(sensor))
 }
 
 // The first alert is from `ago`, and the bin has just been refilled after being empty for so long.
