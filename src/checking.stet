@@ -4,10 +4,15 @@ import server/saved_state { Tx }
 import ./alert { Alert, Spot }
 import ./alert_mail
 import ./hotspot
-import ./state { BinKey, State }
+import ./state { BinKey, SensorKey, State }
 import ./survey
 
-pub data Findings { at: Moment, fills_revision: Size, sensors: List<survey.Sensor> }
+pub data Findings {
+  at: Moment,
+  fills_revision: Size,
+  sensors: List<survey.Sensor>,
+  ended: Set<SensorKey>,  // the open hotspots that the fill levels show to be over
+}
 
 // Returns none if the bin has been deleted.
 pub fn examine(state: State, key: BinKey, now: Moment) -> Findings? {
@@ -16,6 +21,7 @@ pub fn examine(state: State, key: BinKey, now: Moment) -> Findings? {
     at: now,
     fills_revision: bin.history.revision(),
     sensors: survey.of_bin(state, key, now),
+    ended: state.ended_hotspots(key, now),
   }
 }
 
@@ -33,8 +39,8 @@ pub fn save(edit state: State, edit tx: Tx, key: BinKey, findings: Findings) {
     place = (farm, id, cable, sensor)
     before = state.hotspots.get(place)
     sign = hotspot.sign_of(finding, bin.threshold)
-    after = if sign is :hot and state.is_hotspot_over(place, findings.at) {
-      before.map(ended => ended.replaced_by(alert_id))
+    after = if sign is :hot and before is some(open) and findings.ended.has(place) {
+      some(open.replaced_by(alert_id))
     } else {
       hotspot.follow(before, sign, findings.at, alert_id)
     }

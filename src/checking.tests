@@ -26,7 +26,9 @@ fn warming_bin() -> State {
   state
 }
 
-fn findings_of(state: State) -> Findings { examine(state, north, now) else panic("it's there") }
+fn findings_of(state: State, at: Moment = now) -> Findings {
+  examine(state, north, at) else panic("it's there")
+}
 
 test "hotspots that start together share an alert, and checking again adds none" {
   var state = warming_bin(), tx = saved_state.fake_tx("ann", now)
@@ -159,8 +161,7 @@ fn Season.check(edit self, grain: Grain) {
 
   for it in sensors { @found[(it.sensor, @tick)] = it.finding }
   is_due = sensors.map(it => it.finding.is_flagged(30) and @has_no_hotspot(it.sensor))
-  fills_revision = @state.bin(north).history.revision()
-  findings = Findings { at: time_of(@tick), fills_revision, sensors }
+  findings = Findings { ..findings_of(@state, time_of(@tick)), sensors }
   @change((state, tx) => save(edit state, edit tx, north, findings))
   expect sensors.map(it => @last_alert(it.sensor) == @tick) == is_due
 }

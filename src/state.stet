@@ -44,13 +44,22 @@ const max_scans = 10_000_000
 // Another farm's bin gets 404, like one that doesn't exist.
 pub fn State.bin(self, key: BinKey) -> Bin { error.found(@bins.get(key)) }
 
-// Whether the fill levels on record show that the sensor's open hotspot has ended by `now`.
-pub fn State.is_hotspot_over(self, place: SensorKey, now: Moment) -> Bool {
-  (farm, id, cable, sensor) = place
-  open = @hotspots.get(place) else return false
-  bin = @bins.get((farm, id)) else return false
-  alert = @alerts.get((farm, id, open.alert)) else panic("an open hotspot has its alert")
-  open.is_over(bin.history, bin.cables[cable].sensor_heights_cm[sensor], alert.at, now)
+// The sensors whose open hotspots are over by `now`, going by the fill levels on record.
+pub fn State.ended_hotspots(self, key: BinKey, now: Moment) -> Set<SensorKey> {
+  bin = @bins.get(key) else return Set()
+  var ended = Set<SensorKey>()
+  var alert_times = Map<Text, Moment>()  // An alert is on disk, and may name every sensor.
+  for row in @hotspots.all().under(key) {
+    ((farm, id, cable, sensor), open) = (row.key(), row.value())
+    alerted = alert_times.get_or_insert_by(open.alert, () => {
+      @alerts.get((farm, id, open.alert))?.at else panic("an open hotspot has its alert")
+    })
+
+    height_cm = bin.cables[cable].sensor_heights_cm[sensor]
+    if open.is_over(bin.history, height_cm, alerted, now) { ended.add(row.key()) }
+  }
+
+  ended
 }
 
 // Its hotspots go with it, and any that they replaced are open again.
@@ -115,14 +124,20 @@ pub State is saved_state.Stored {
 
     tx.guard_rule("an alert that was sent isn't withdrawn or sent again", stays_sent)
 
+    var ended = Map<BinKey, Set<SensorKey>>()
     stays_open = hotspots.all_changes(before.hotspots, (place, was, is_now) => {
       (farm, bin, _, _) = place
       open = was else return true
       if is_now?.alert == open.alert or not bins.has((farm, bin)) { return true }
       is_withdrawn = not alerts.has((farm, bin, open.alert))
       if is_withdrawn { return is_now?.alert == open.replaced.last() }
-      if is_now is not none { return before.is_hotspot_over(place, tx.now) }
-      open.calm is some(calm) and tx.now - calm.buried_since() >= 24h
+      if is_now is none {
+        return open.calm is some(calm) and tx.now - calm.buried_since() >= 24h
+      }
+
+      ended
+        .get_or_insert_by((farm, bin), () => before.ended_hotspots((farm, bin), tx.now))
+        .has(place)
     })
 
     tx.guard_rule("a hotspot stays open until it has been calm or in the air for a day", stays_open)
