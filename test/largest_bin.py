@@ -2,7 +2,7 @@
 """Takes the largest bin, with a full window of readings, through the built server."""
 import datetime, json, os, re, subprocess, time, urllib.error, urllib.request
 
-CABLES, SENSORS, DAYS, DAILY_SCANS, UPLOAD_SIZE = 50, 50, 30, 100, 2000
+CABLES, SENSORS, DAYS, DAILY_SCANS, UPLOAD_SIZE, FILLS = 50, 50, 30, 100, 2000, 10_000
 
 
 def start():
@@ -69,7 +69,8 @@ try:
     cables = [{"name": f"cable {i}", "sensor_heights_cm": heights} for i in range(CABLES)]
     path = "/bins/" + call("/bins", {"name": "Largest", "cables": cables, "window_days": DAYS}, token)["id"]
 
-    now = datetime.datetime.now(datetime.timezone.utc).replace(microsecond=0)
+    # The readings stop a little early, so that today always has room for one more.
+    now = datetime.datetime.now(datetime.timezone.utc).replace(microsecond=0) - datetime.timedelta(minutes=15)
     readings = list(scans(now))
     report("set up")
     for first in range(0, len(readings), UPLOAD_SIZE):
@@ -101,8 +102,25 @@ try:
     assert rows == len(readings) * SENSORS
     report("sheets")
 
-    call(path, token=token, method="DELETE")
+    # The bin is emptied for a day and refilled, and those are the last fill records it has room for.
     assert len(logged("Hotspot in bin Largest")) == 1
+    for second in range(FILLS - 3):
+        at = now - datetime.timedelta(days=2, seconds=second)
+        call(f"{path}/fills", {"level_cm": 4950, "at": at.isoformat()}, token)
+    report("fills")
+
+    refilled = datetime.datetime.now(datetime.timezone.utc)
+    call(f"{path}/fills", {"level_cm": 0, "at": (refilled - datetime.timedelta(days=1)).isoformat()}, token)
+    call(f"{path}/fills", {"level_cm": 4950, "at": refilled.isoformat()}, token)
+    latest = [dict(scan, at=refilled.isoformat()) for scan in readings[:CABLES]]
+    call(f"{path}/readings", {"readings": latest}, token)
+    wait_for("new grain's email", lambda: len(logged("Hotspot in bin Largest")) > 1)
+    report("new grain's email")
+    alerts = call(f"{path}/alerts", token=token)["alerts"]
+    assert [len(alert["hotspots"]) for alert in alerts] == [CABLES * (SENSORS - 1)] * 2
+
+    call(path, token=token, method="DELETE")
+    assert len(logged("Hotspot in bin Largest")) == 2
     server.terminate()
     assert server.wait(30) == 0
 finally:
