@@ -1,5 +1,6 @@
 import error
-import server/scenarios { Reply }
+import json
+import server/scenarios { Reply, TestClient }
 import ./bin { Cable }
 import ./scenes { Reading, add_bin, fill, sign_up, upload, with_server }
 
@@ -56,6 +57,24 @@ test "a cable's name can't run as a formula, and the earliest time can be shown"
     expect ann.post("{bin}/fills", `{"level_cm":1,"at":"2027-01-01T00:00:00.123456Z"}`)
         .text_at("at")
       == "2027-01-01T00:00:00.123456Z"
+  })
+}
+
+// The sheet's cable column, for a bin with these cables and a reading of each.
+fn cable_column(farmer: TestClient, names: [Text]) -> List<Text> {
+  cables = names.map(name => Cable { name, sensor_heights_cm: [100] })
+  added = farmer.post("/bins", json.object().put("name", "N").put("cables", cables).finish())
+  bin = "/bins/{added.text_at("id")}"
+  upload(farmer, bin, names.map(cable => Reading { cable, at: Moment.epoch(), celsius: [-1] }))
+  rows = csv.rows(farmer.get("{bin}/readings.csv").body, ',')
+  for row in rows[1..] { expect row[2..] == ["100", "-1.00", "0", "no"] }
+  rows[1..].map(row => row[1])
+}
+
+test "only a name that a spreadsheet would change gets an apostrophe" with scenarios {
+  with_server(() => {
+    expect cable_column(sign_up("ann"), ["Cable 1", "C1", "2", "007", "3-4", "=1+1"])
+      == ["Cable 1", "C1", "2", "'007", "'3-4", "'=1+1"]
   })
 }
 
