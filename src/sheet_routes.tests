@@ -78,6 +78,29 @@ test "only a name that a spreadsheet would change gets an apostrophe" with scena
   })
 }
 
+test "a name with any letter beside its number is left alone" with scenarios {
+  with_server(() => {
+    ann = sign_up("ann")
+    for pattern in ["?1", "?12", "? 1", "?-1", "?1-2", "?07", "1?", "Cable 3-4 ?"] {
+      for letters in ["ABCDEFGHIJKLMNOPQRSTUVWXYZ", "abcdefghijklmnopqrstuvwxyzøя"] {
+        names = letters.char_list().map(letter => pattern.replace("?", "{letter}"))
+        expect cable_column(ann, names) == names
+      }
+    }
+  })
+}
+
+test "a name that could be a formula or become a number is marked" with scenarios {
+  with_server(() => {
+    var names: List<Text> = ["007", "3-4", "1.50", "1/2", "1E5", "2e-3", "123456789012", "TRUE"]
+    for start in ["=", "+", "-", "@", " =", " -"] {
+      names += ["1+1", "E1", "SUM(C1)", "1+e"].map(rest => start + rest)
+    }
+
+    expect cable_column(sign_up("ann"), names) == names.map(name => "'{name}")
+  })
+}
+
 test "a sheet that's too large is refused, and part of it isn't" {
   var state = State {}
   cable = Cable { name: "center", sensor_heights_cm: [100, 200] }
