@@ -2,6 +2,7 @@
 import csv
 import error
 import time
+import unicode
 import server/http { Request, Response, SignedIn }
 import server/sheets
 import server/store
@@ -28,7 +29,7 @@ fn download(caller: SignedIn<Text>, request: Request, id: Str, period: Period) -
     key = (caller.id, id)
     bin = state.bin(key)
     check_size(state, key, period, max_rows)
-    var sheet = csv.Writer.for_people(',', [:general, :codes])
+    var sheet = csv.Writer.for_people(',')
     sheet.write_row(["time", "cable", "height_cm", "celsius", "fill_level_cm", "in_grain"])
     for cable in 0..bin.cables.size {
       for row in scans_in(state, key, cable, period) {
@@ -71,9 +72,24 @@ fn check_size(state: State, key: BinKey, period: Period, limit: Int) {
 fn write_scan(edit sheet: csv.Writer, bin: Bin, cable: Int, at: Moment, scan: Scan) {
   layout = bin.cables[cable]
   (time_text, level) = ("{at}", "{bin.history.level_at(at)}")
+  formats: [csv.ColumnFormat; 2] = [:general, name_format(layout.name)]
   for sensor, height in layout.sensor_heights_cm {
     celsius = scan.celsius[sensor] else continue
     in_grain = if bin.history.buries(height, at) { "yes" } else { "no" }
-    sheet.write_row([time_text, layout.name, "{height}", "{celsius}", level, in_grain])
+    cells = [time_text, layout.name, "{height}", "{celsius}", level, in_grain]
+    sheet.write_row_with_nulls(cells, nulls: [], kinds: formats)
   }
+}
+
+// Every format marks a formula. :words also marks what would become a number, and :codes marks any
+// name with a digit.
+fn name_format(name: Str) -> csv.ColumnFormat {
+  bare = unicode.trim(name).lower_ascii()
+
+  // Some spreadsheets drop the spaces before a formula.
+  if bare.get(0) is some('=' | '+' | '-' | '@') { return :codes }
+
+  // :words takes any E for an exponent, even in E1 or 1E.
+  is_lettered = bare.starts_with("e") or bare.ends_with("e")
+  if is_lettered and bare.bytes.any(byte => byte.is_digit()) { :general } else { :words }
 }
