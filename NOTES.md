@@ -1,28 +1,35 @@
 # Notes
 
 ## Open questions
-- **Does taking the grain away end a hotspot?** The spec only ends one that has stayed below the
-  threshold for a full day. Here, time above the grain counts as time below the threshold.
-  Otherwise last year's hotspot could silence the email for this year's grain. Missing readings
-  don't count, and start the day again.
-- **Is a lost email better than a second one?** The spec says at most one, so an email isn't sent
-  again if the relay may have taken it. The bin's alerts show it as `unconfirmed`.
-- **Is a hotspot one sensor, or a patch of them?** Here it's one sensor. Those that start in the
-  same check share an email, and a neighbor that starts later gets its own.
-- **What's a day of the window?** Here it's 24 hours, counted back from now, so no time zone is
-  needed and a window never ends in a day that has only just begun.
+- **Should a late level undo a calm day that was spent buried?** Here it doesn't. If the checks found
+  the trend below the threshold for a full day, the hotspot has ended, even if a level that I record
+  later shows that some of those readings were of air. Old trends aren't worked out again.
 
 ## Rules that must always hold
 1. Air never counts. A reading taken above the fill level of its time is in no trend and no alert,
    even if I record that level late.
 2. A sensor's trend is the same whatever order its readings arrive in, and however often.
 3. A sensor is flagged only if every day of the window has a reading from under the grain.
-4. I get at most one email for a hotspot, until it has stayed below the threshold for a full day.
+4. I get no second email for a hotspot unless it has been below the threshold, or out of the grain,
+   for a full day.
 5. When buried grain warms at the threshold or faster, I'm told which bin, cable and depth, and how
    fast, even if the server restarts or the mail relay is down for a while.
 6. Nobody else can see or change my bins, and their backlog doesn't hold up my checks.
+7. Once a sensor has been out of the grain for a full day, warming in the grain that next buries it
+   is emailed, however late I record the levels.
+8. No cable's name runs as a formula in the sheet.
 
 ## Other rules
+- A hotspot is one sensor. Those that start in the same check share an email, and a neighbor that
+  starts later gets its own.
+- A window's days are 24-hour periods, counted back from now.
+- When a sensor with an open hotspot is flagged, the fill levels then on record decide whether it's a
+  new one. It is if they put that sensor above the grain for an unbroken 24 hours, in a spell that
+  ended after the hotspot's alert. Readings, checks and downtime during the spell make no difference.
+- A hotspot also ends after a calm day, in which every check finds it below the threshold or above
+  the grain. Missing readings start the day again. Its time above the grain counts only as far as the
+  levels on record still show it when the sensor is next flagged.
+- An email that the relay may have taken isn't sent again. The bin's alerts show it as `unconfirmed`.
 - A sensor exactly at the fill level is buried. Until a bin's first fill level, it counts as empty.
 - Depth is measured down from the grain's surface, at the time of the check.
 - A second fill level for the same time corrects the first.
@@ -35,7 +42,8 @@
 - A gap of over three hours between checks, as when the server is down, starts a calm day again.
 - An email is retried, at least hourly, until the relay takes it or the bin is deleted.
 - If a fill level is recorded for a time up to an alert's, and the email hasn't gone yet, the alert is
-  withdrawn in place of being sent. The bin is then checked again.
+  withdrawn in place of being sent. Any hotspot that it replaced is open again, and the bin is then
+  checked again.
 - Nobody is emailed when a hotspot ends, or when a reader goes silent.
 - A bin's cables can't be changed. Deleting a bin or an account deletes its readings.
 - A farm may have 200 bins, 400 keys and 10 million cable readings. A bin may have 50 cables of 50
