@@ -84,14 +84,10 @@ pub fn History.has_new_grain(self, height_cm: Height, time: Moment, now: Moment)
       and @is_in_air_for_a_day_before(height_cm, refill.at)
   }
 
-  var spell_start = 0  // The fills from here to the current one left the sensor in the air.
+  var spell_start = 0
   for i, fill in @fills {
+    // The fills from `spell_start` to this one left the sensor in the air.
     invariant @is_spell(height_cm, spell_start, i)
-    invariant every refill in @fills[..i] {
-      not (time < refill.at <= now
-        and height_cm <= refill.level_cm
-        and @is_in_air_for_a_day_before(height_cm, refill.at))
-    }
 
     if height_cm > fill.level_cm { continue }
     proof spell_lasts_a_day(self, height_cm, spell_start, i)
