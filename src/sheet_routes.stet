@@ -72,24 +72,51 @@ fn check_size(state: State, key: BinKey, period: Period, limit: Int) {
 fn write_scan(edit sheet: csv.Writer, bin: Bin, cable: Int, at: Moment, scan: Scan) {
   layout = bin.cables[cable]
   (time_text, level) = ("{at}", "{bin.history.level_at(at)}")
+  name = mark_spaced_formulas(layout.name)
   formats: [csv.ColumnFormat; 2] = [:general, name_format(layout.name)]
   for sensor, height in layout.sensor_heights_cm {
     celsius = scan.celsius[sensor] else continue
     in_grain = if bin.history.buries(height, at) { "yes" } else { "no" }
-    cells = [time_text, layout.name, "{height}", "{celsius}", level, in_grain]
+    cells = [time_text, name, "{height}", "{celsius}", level, in_grain]
     sheet.write_row_with_nulls(cells, nulls: [], kinds: formats)
   }
+}
+
+// The library doesn't mark a formula that follows spaces, which some spreadsheets drop. One that's
+// set to semicolons starts a cell after each of those too.
+fn mark_spaced_formulas(name: Str) -> Text {
+  var cells = name.split(';').map(cell => "{cell}")
+  for i, edit cell in cells {
+    // :codes marks the start of such a name, and would double a mark that was there already.
+    if i == 0 and has_digit(name) { continue }
+    if is_spaced_formula(cell) { cell.insert(0, "'") }
+  }
+
+  cells.join(";")
+}
+
+fn is_spaced_formula(cell: Str) -> Bool {
+  var is_spaced = false
+  for c in cell.chars {
+    if c.is_space() {
+      is_spaced = true
+    } else if c != '"' {
+      return is_spaced and c is '=' | '+' | '-' | '@' | '＝' | '＋' | '－' | '＠'
+    }
+  }
+
+  false
 }
 
 // Every format marks a formula. :words also marks what would become a number, and :codes marks any
 // name with a digit.
 fn name_format(name: Str) -> csv.ColumnFormat {
   bare = unicode.trim(name).lower_ascii()
-
-  // Some spreadsheets drop the spaces before a formula.
-  if bare.get(0) is some('=' | '+' | '-' | '@') { return :codes }
+  if bare.get(0) is some('=' | '+' | '-' | '@') or is_spaced_formula(name) { return :codes }
 
   // :words takes any E for an exponent, even in E1 or 1E.
   is_lettered = bare.starts_with("e") or bare.ends_with("e")
-  if is_lettered and bare.bytes.any(byte => byte.is_digit()) { :general } else { :words }
+  if is_lettered and has_digit(name) { :general } else { :words }
 }
+
+fn has_digit(name: Str) -> Bool { name.bytes.any(byte => byte.is_digit()) }

@@ -101,6 +101,47 @@ test "a name that could be a formula or become a number is marked" with scenario
   })
 }
 
+test "spaces don't hide a formula, at the start of a name or after a semicolon" with scenarios {
+  with_server(() => {
+    ann = sign_up("ann")
+    for lead in [" ", "   ", "\u{a0}", "\u{3000}", ` "`, `" `] {
+      formulas = signs.char_list().flat_map(sign => ["{lead}{sign}SUM(A:A)", "{lead}{sign}A1"])
+      expect cable_column(ann, formulas) == formulas.map(formula => "'{formula}")
+      expect cable_column(ann, formulas.map(formula => "Wall;{formula}"))
+        == formulas.map(formula => "Wall;'{formula}")
+    }
+
+    ordinary: List<Text> = [" Wall", "Wall - east", "Wall, +2 m", "Wall; east = low", `"Old" one`]
+    expect cable_column(ann, ordinary) == ordinary
+  })
+}
+
+const signs = "=+-@＝＋－＠"
+
+// Whether a spreadsheet that drops spaces would run any cell of this text.
+fn has_formula(sheet: Str, separator: csv.Separator) -> Bool {
+  cells = if separator == ',' {
+    csv.rows(sheet, ',').flat_map(row => row)
+  } else {
+    sheet.replace(`"`, "").split(';').map(cell => "{cell}")
+  }
+
+  cells.any(cell => unicode.trim(cell).char_list().first() is some(c) and signs.contains("{c}"))
+}
+
+test "no short name runs as a formula, whichever separator the spreadsheet expects" {
+  pieces: List<Text> = ["", " ", "\u{a0}", ";", ",", `"`, "'", "e", "1", "=", "-", "@", "＋"]
+  first = each(pieces)
+  for rest in pieces.flat_map(a => pieces.flat_map(b => pieces.map(c => a + b + c))) {
+    cable = Cable { name: "{first}{rest}SUM(A:A)", sensor_heights_cm: [100] }
+    bin = Bin { name: "N", cables: [cable], window_days: 3, threshold: 1 }
+    var sheet = csv.Writer.for_people(',')
+    write_scan(edit sheet, bin, 0, Moment.epoch(), Scan { celsius: [1] })
+    text = sheet.take_text()
+    expect not has_formula(text, ',') and not has_formula(text, ';')
+  }
+}
+
 test "a sheet that's too large is refused, and part of it isn't" {
   var state = State {}
   cable = Cable { name: "center", sensor_heights_cm: [100, 200] }
