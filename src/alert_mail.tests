@@ -315,6 +315,59 @@ test "a sensor that stayed buried keeps its hotspot" {
   })
 }
 
+// Only the second cable is read. Its sensor is at 3 m, and the first cable's is at 1 m.
+fn add_two_cable_bin(farmer: TestClient, name: Str) -> Text {
+  body = `{"name":"NAME","window_days":3,"cables":[`
+    + `{"name":"center","sensor_heights_cm":[100]},{"name":"wall","sensor_heights_cm":[300]}]}`
+
+  bin = "/bins/{farmer.post("/bins", body.replace("NAME", name)).text_at("id")}"
+  fill(farmer, bin, 350, ago(240h))
+  bin
+}
+
+fn warm_wall(farmer: TestClient, bin: Str) {
+  upload(farmer, bin, List.filled_by(3, day => {
+    Reading { cable: "wall", at: ago(24h * day), celsius: [degrees(2_000 - 100 * day)] }
+  }))
+}
+
+test "new grain on a second cable is emailed, and the next bin's old hotspot isn't" {
+  set_time_limit(120s)
+  with_server(() => {
+    ann = sign_up("ann")
+    (north, south) = (add_two_cable_bin(ann, "North"), add_two_cable_bin(ann, "South"))
+    for bin in [north, south] { warm_wall(ann, bin) }
+    wait(80h, jumps: 81)
+
+    since = checkpoint()
+    fill(ann, north, 200, ago(78h))
+    fill(ann, north, 350, ago(54h))
+    for bin in [north, south] { warm_wall(ann, bin) }
+    expect [north, south].map(bin => count_alerts(ann, bin)) == [2, 1]
+
+    [email] = emails(since) else panic("there should be one email")
+    expect email.header("subject") == "Hotspot in bin North"
+    expect email.contains("Cable wall, 0.50 m deep (3.00 m above the floor): +1.00 °C a day")
+  })
+}
+
+test "a hotspot on a second cable starts again when its alert is withdrawn" {
+  with_server(() => {
+    ann = sign_up("ann")
+    north = add_two_cable_bin(ann, "North")
+    set_peer("smtp", :down)
+    warm_wall(ann, north)
+    expect count_alerts(ann, north) == 1
+
+    since = checkpoint()
+    fill(ann, north, 500, ago(100h))
+    set_peer("smtp", :ok)
+    wait(5m)
+    expect emails(since).map(email => email.contains("Cable wall, 2.00 m deep")) == [true]
+    expect count_alerts(ann, north) == 1
+  })
+}
+
 test "new grain's email waits for the relay, and is withdrawn if the emptying is corrected" {
   set_time_limit(120s)
   with_server(() => {

@@ -1,5 +1,6 @@
 import ./bin { Bin, Cable, Height }
 import ./fills { Fill, Level }
+import ./hotspot { Hotspot }
 import ./scans { Celsius, Scan }
 import ./trend { Finding }
 
@@ -75,7 +76,37 @@ type Step =
   | record(ticks_ago: Ticks, surface: Surface)
   | withdraw(alerts_ago: Ticks)
 
-const heights: List<Height> = [100, 300]
+// Half a bin buries the first sensor of one cable, and the second of the other.
+const cables: List<Cable> = [
+  Cable { name: "center", sensor_heights_cm: [100, 300] },
+  Cable { name: "wall", sensor_heights_cm: [300, 100] },
+]
+
+// Each sensor's cable, and its position on that. The model numbers them in this order.
+const places: List<(Int, Int)> = [(0, 0), (0, 1), (1, 0), (1, 1)]
+const heights: List<Height> = [100, 300, 300, 100]
+
+const south: BinKey = ("ann", "south")
+
+// It has a cable that the season's bin doesn't, and hotspots that nothing there may touch.
+fn add_second_bin(edit state: State) {
+  extra = Cable { name: "door", sensor_heights_cm: [50] }
+  state.bins.insert(south, Bin {
+    name: "South",
+    cables: cables + [extra],
+    window_days: 3,
+    threshold: 30,
+  })
+
+  spots = (places + [(2, 0)]).map(((cable, sensor)) => {
+    Spot { cable, sensor, depth_cm: 0, hundredths_per_day: 100 }
+  })
+
+  state.alerts.insert(("ann", "south", "first"), Alert { at: now - 240h, fills_revision: 0, spots })
+  for spot in spots {
+    state.hotspots.insert(("ann", "south", spot.cable, spot.sensor), Hotspot { alert: "first" })
+  }
+}
 
 data Season {
   state: State,
@@ -88,9 +119,8 @@ fn time_of(tick: Int) -> Moment { now + 3h * tick }
 
 fn Season.new() -> Season {
   var season = Season { state: State {} }
-  cable = Cable { name: "center", sensor_heights_cm: heights }
-  bin = Bin { name: "North", cables: [cable], window_days: 3, threshold: 30 }
-  season.state.bins.insert(north, bin)
+  season.state.bins.insert(north, Bin { name: "North", cables, window_days: 3, threshold: 30 })
+  add_second_bin(edit season.state)
   season.record(-day, 400)
   season.check(:warming)
   season
@@ -108,9 +138,9 @@ fn Season.is_in_air(self, sensor: Int, tick: Int) -> Bool {
 
 // The tick of the latest alert that's listed for the sensor.
 fn Season.last_alert(self, sensor: Int) -> Int? {
-  alerts = @state.alerts.all().values()
+  alerts = @state.alerts.all().under(north).values()
   alerts
-    .filter(alert => alert.spots.any(spot => spot.sensor == sensor))
+    .filter(alert => alert.spots.any(spot => (spot.cable, spot.sensor) == places[sensor]))
     .map(alert => (alert.at - now).seconds() / 3h.seconds())
     .max()
 }
@@ -142,28 +172,33 @@ fn Season.change(edit self, make_edit: fn(edit State, edit Tx)) {
   make_edit(edit @state, edit tx)
   saved_state.run_rules(before, @state, edit tx)
   expect tx.broken_rule is none
+  expect @state.hotspots.all().under(south).to_list()
+    == before.hotspots.all().under(south).to_list()
 }
 
 fn Season.withdraw(edit self, alerts_ago: Int) {
-  key = @state.alerts.all().keys().reversed().get(alerts_ago) else return
+  key = @state.alerts.all().under(north).keys().reversed().get(alerts_ago) else return
   @change((state, _) => state.withdraw_alert(key))
 }
 
 fn Season.check(edit self, grain: Grain) {
   @tick += 1
   sensors = List.filled_by(heights.size, sensor => survey.Sensor {
-    cable: 0,
-    sensor,
+    cable: places[sensor].0,
+    sensor: places[sensor].1,
     height_cm: heights[sensor],
     depth_cm: 0,
     finding: if @is_in_air(sensor, @tick) { :above_grain } else { grain.finding },
   })
 
-  for it in sensors { @found[(it.sensor, @tick)] = it.finding }
-  is_due = sensors.map(it => it.finding.is_flagged(30) and @has_no_hotspot(it.sensor))
+  for sensor, it in sensors { @found[(sensor, @tick)] = it.finding }
+  is_due = List.filled_by(sensors.size, sensor => {
+    sensors[sensor].finding.is_flagged(30) and @has_no_hotspot(sensor)
+  })
+
   findings = Findings { ..findings_of(@state, time_of(@tick)), sensors }
   @change((state, tx) => save(edit state, edit tx, north, findings))
-  expect sensors.map(it => @last_alert(it.sensor) == @tick) == is_due
+  expect List.filled_by(sensors.size, sensor => @last_alert(sensor) == @tick) == is_due
 }
 
 fn play(steps: [Step]) {
