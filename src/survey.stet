@@ -1,7 +1,9 @@
 // Assesses every sensor of a bin from its saved readings. Trends aren't stored, so none can outlast
 // the readings and fill levels that it came from.
-import ./bin { Height }
-import ./state { BinKey, State }
+import server/store
+import ./bin { Bin, Height }
+import ./scans { Scan }
+import ./state { BinKey, ScanKey, State }
 import ./trend { Finding, Reading, Window }
 
 // `cable` and `sensor` are positions in the bin and on the cable. The depth is below the grain's
@@ -9,39 +11,146 @@ import ./trend { Finding, Reading, Window }
 pub data Sensor { cable: Int, sensor: Int, height_cm: Height, depth_cm: Int, finding: Finding }
 
 pub fn of_bin(state: State, key: BinKey, now: Moment) -> List<Sensor> {
+  claim succeeds == (state.bins.row(key) is not none)
+  claim if succeeds { is_survey(result, state, key, now) and is_in_order(result) }
+
   bin = state.bin(key)
   window = Window { end: now, days: bin.window_days }
-  level = bin.history.level_at(now)
   var sensors = List<Sensor>()
-  for cable, layout in bin.cables {
-    readings = readings_by_sensor(state, key, cable, layout.sensor_heights_cm.size, window)
-    for sensor, height_cm in layout.sensor_heights_cm {
-      finding = trend.assess(height_cm, bin.history, readings[sensor], window)
-      sensors.push(Sensor { cable, sensor, height_cm, depth_cm: level - height_cm, finding })
+  for cable in 0..bin.cables.size {
+    invariant every found in sensors {
+      found.cable < cable and is_judged(found, state, key, bin, now)
     }
+
+    invariant is_in_order(sensors)
+    invariant every c in 0..cable { has_cable(sensors, bin, c) }
+
+    sensors.append(of_cable(bin, cable, scans_in(state, key, cable, window), window))
   }
 
   sensors
 }
 
-fn readings_by_sensor(
-  state: State,
-  key: BinKey,
-  cable: Int,
-  sensor_count: Size,
-  window: Window,
-) -> List<List<Reading>> {
+fn scans_in(state: State, key: BinKey, cable: Int, window: Window) -> List<(ScanKey, Scan)> {
+  claim identical(result, saved_scans(state, key, cable, window))
+
   (farm, id) = key
-  var readings = List.filled(sensor_count, List<Reading>())
-  scans = state.scans.all()
+  rows = state.scans.all()
+    .under((farm, id, cable))
     .after((farm, id, cable, window.start()))
     .through((farm, id, cable, window.end))
-  for row in scans {
-    at = row.key().3
-    for sensor, given in row.value().celsius {
-      if given is some(celsius) { readings[sensor].push(Reading { at, celsius }) }
-    }
+    .to_list()
+  spec saved = saved_scans(state, key, cable, window)
+  prove every row in rows { is_wanted(row.0, key, cable, window) }
+  prove every row in rows { state.scans.entries().has(row) }
+  prove every row in rows { saved.has(row) }
+  prove every row in saved {
+    is_wanted(row.0, key, cable, window) and state.scans.row(row.0) == row.1
+  }
+
+  prove every row in saved {
+    any other in rows { other.0 == row.0 }
+  }
+
+  prove every row in saved { rows.has(row) }
+  proof same_members_sorted(rows, saved, (a, b) => a.0 < b.0)
+  rows
+}
+
+fn of_cable(bin: Bin, cable: Int, scans: [(ScanKey, Scan)], window: Window) -> List<Sensor> {
+  require 0 <= cable < bin.cables.size
+
+  claim result.size == bin.cables[cable].sensor_heights_cm.size
+  claim every sensor, found in result {
+    found.cable == cable and found.sensor == sensor and is_judged_by(found, bin, scans, window)
+  }
+
+  level = bin.history.level_at(window.end)
+  var sensors = List<Sensor>()
+  for sensor, height_cm in bin.cables[cable].sensor_heights_cm {
+    finding = trend.assess(height_cm, bin.history, readings_of(scans, sensor), window)
+    sensors.push(Sensor { cable, sensor, height_cm, depth_cm: level - height_cm, finding })
+  }
+
+  sensors
+}
+
+fn readings_of(scans: [(ScanKey, Scan)], sensor: Size) -> List<Reading> {
+  claim result == given_by(scans, sensor)
+
+  var readings = List<Reading>()
+  for ((_, _, _, at), scan) in scans {
+    if scan.celsius[sensor] is some(celsius) { readings.push(Reading { at, celsius }) }
   }
 
   readings
+}
+
+// ## What the claims mean
+
+// Every sensor of the bin is listed, with what its own saved readings say about it.
+pub spec fn is_survey(sensors: [Sensor], state: State, key: BinKey, now: Moment) -> Bool {
+  bin = state.bins.row(key) else return false
+  (every found in sensors { is_judged(found, state, key, bin, now) })
+    and every cable in 0..bin.cables.size { has_cable(sensors, bin, cable) }
+}
+
+// By cable and then by sensor, so that none is listed twice.
+pub spec fn is_in_order(sensors: [Sensor]) -> Bool {
+  every j in 0..sensors.size {
+    every i in 0..j {
+      (sensors[i].cable, sensors[i].sensor) < (sensors[j].cable, sensors[j].sensor)
+    }
+  }
+}
+
+spec fn has_cable(sensors: [Sensor], bin: Bin, cable: Int) -> Bool {
+  0 <= cable < bin.cables.size and every sensor in 0..bin.cables[cable].sensor_heights_cm.size {
+    any found in sensors { found.cable == cable and found.sensor == sensor }
+  }
+}
+
+spec fn is_judged(found: Sensor, state: State, key: BinKey, bin: Bin, now: Moment) -> Bool {
+  window = Window { end: now, days: bin.window_days }
+  is_judged_by(found, bin, saved_scans(state, key, found.cable, window), window)
+}
+
+spec fn is_judged_by(found: Sensor, bin: Bin, scans: [(ScanKey, Scan)], window: Window) -> Bool {
+  bin.cables.get(found.cable) is some(cable)
+    and cable.sensor_heights_cm.get(found.sensor) == found.height_cm
+    and found.depth_cm == bin.history.level_at(window.end) - found.height_cm
+    and trend.is_finding(
+      found.finding,
+      found.height_cm,
+      bin.history,
+      given_by(scans, found.sensor),
+      window,
+    )
+}
+
+// A sensor that sent null has no reading in that scan.
+spec fn given_by(scans: [(ScanKey, Scan)], sensor: Int) -> [Reading] {
+  scans.filter_map(((key, scan)) => {
+    if scan.celsius.get(sensor) is some(some(celsius)) {
+      some(Reading { at: key.3, celsius })
+    } else {
+      none
+    }
+  })
+}
+
+spec fn saved_scans(state: State, key: BinKey, cable: Int, window: Window) -> [(ScanKey, Scan)] {
+  state.scans.entries().filter(row => is_wanted(row.0, key, cable, window))
+}
+
+spec fn is_wanted(found: ScanKey, key: BinKey, cable: Int, window: Window) -> Bool {
+  (found.0, found.1) == key
+    and found.2 == cable
+    and not is_through(found, (key.0, key.1, cable, window.end - 24h * window.days))
+    and is_through(found, (key.0, key.1, cable, window.end))
+}
+
+// This is the store's own order of keys. A proof can't see that it goes by time, so that's tested.
+spec fn is_through(key: ScanKey, last: store.Prefix<ScanKey>) -> Bool {
+  last.follows(key) or last.covers(key)
 }

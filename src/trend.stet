@@ -28,6 +28,7 @@ pub fn assess(height: Height, history: History, readings: [Reading], window: Win
   claim (result is :above_grain) == (height > history.level_at(window.end))
   claim if result is not :above_grain { (result is :trend(_)) == covers_every_day(counted, window) }
   claim if result is :trend(rate) { rate == least_squares(counted, window.end) }
+  claim is_finding(result, height, history, readings, window)
 
   if not history.buries(height, window.end) { return :above_grain }
   usable = readings.filter(reading => {
@@ -62,6 +63,26 @@ fn slope(readings: [Reading], origin: Moment) -> Int {
 fn Reading.seconds_from(self, origin: Moment) -> Int { @at.seconds() - origin.seconds() }
 
 // ## What the claims mean
+
+// All that `assess` claims of a finding, for its callers' claims to use.
+pub spec fn is_finding(
+  finding: Finding,
+  height: Height,
+  history: History,
+  readings: [Reading],
+  window: Window,
+) -> Bool {
+  opaque
+  counted = in_grain_and_window(height, history, readings, window)
+  is_buried = height <= history.level_at(window.end)
+  match finding {
+    :above_grain => not is_buried
+    :missing_days => is_buried and not covers_every_day(counted, window)
+    :trend(rate) => {
+      is_buried and covers_every_day(counted, window) and rate == least_squares(counted, window.end)
+    }
+  }
+}
 
 spec fn in_grain_and_window(
   height: Height,
