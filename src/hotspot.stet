@@ -82,10 +82,29 @@ pub fn Hotspot.is_over(
   now: Moment,
 ) -> Bool {
   claim if history.has_new_grain(height_cm, alerted, now) { result }
+  claim result == @has_ended(history, height_cm, alerted, now)
 
   history.has_new_grain(height_cm, alerted, now) or @interrupted().long_calms.any(run => {
     run.last_checked > alerted and run.has_full_day(history, height_cm)
   })
+}
+
+pub spec fn Hotspot.has_ended(
+  self,
+  history: History,
+  height_cm: Height,
+  alerted: Moment,
+  now: Moment,
+) -> Bool {
+  history.has_new_grain(height_cm, alerted, now)
+    or (any run in @long_calms { ends_hotspot(run, history, height_cm, alerted) })
+    or (@calm is some(run)
+      and run.last_checked - run.since >= 24h
+      and ends_hotspot(run, history, height_cm, alerted))
+}
+
+spec fn ends_hotspot(run: Calm, history: History, height_cm: Height, alerted: Moment) -> Bool {
+  run.last_checked > alerted and run.has_full_day(history, height_cm)
 }
 
 // The hotspot that starts when the sensor is flagged, and this one turns out to be over.
@@ -95,9 +114,26 @@ pub fn Hotspot.replaced_by(self, new_alert: Str) -> Hotspot {
 
 // What's open once this alert has been withdrawn.
 pub fn Hotspot.without(self, withdrawn: Str) -> Hotspot? {
+  claim is_withdrawn(result, self, withdrawn)
+
   var replaced = @replaced.filter(id => id != withdrawn)
   alert = if @alert == withdrawn { try replaced.pop() } else { @alert }
   Hotspot { ..self, alert, replaced }
+}
+
+// Whether `after` has all of the alerts that `before` had, in the same order, except this one.
+pub spec fn is_withdrawn(after: Hotspot?, before: Hotspot?, alert: Str) -> Bool {
+  opaque
+  was = before else return after is none
+  kept = (was.replaced + [was.alert]).filter(id => id != alert)
+  open = after else return kept.is_empty()
+  open.replaced + [open.alert] == kept
+    and open.calm == was.calm
+    and open.long_calms == was.long_calms
+}
+
+pub proof fn withdrawing_again_changes_nothing(a: Hotspot?, b: Hotspot?, c: Hotspot?, alert: Str) {
+  claim if is_withdrawn(b, a, alert) and is_withdrawn(c, b, alert) { is_withdrawn(c, a, alert) }
 }
 
 // Returns the sensor's open hotspot after a check. One that starts now belongs to `new_alert`.

@@ -2,9 +2,9 @@
 import error
 import server/saved_state { Tx }
 import server/store
-import ./alert { Alert }
+import ./alert { Alert, Spot }
 import ./bin { Bin }
-import ./hotspot { Hotspot }
+import ./hotspot { Hotspot, is_withdrawn }
 import ./scans { Scan }
 
 // A farm's id, which is its account's, and the bin's. Every row's key begins with these, so a route
@@ -46,10 +46,22 @@ pub fn State.bin(self, key: BinKey) -> Bin { error.found(@bins.get(key)) }
 
 // The sensors whose open hotspots are over by `now`, going by the fill levels on record.
 pub fn State.ended_hotspots(self, key: BinKey, now: Moment) -> Set<SensorKey> {
+  claim every place: SensorKey {
+    result.has(place) == ((place.0, place.1) == key and @has_ended(place, now))
+  }
+
   bin = @bins.get(key) else return Set()
   var ended = Set<SensorKey>()
   var alert_times = Map<Text, Moment>()  // An alert is on disk, and may name every sensor.
   for row in @hotspots.all().under(key) {
+    invariant every id, at in alert_times { @alerts.row((key.0, key.1, id))?.at == at }
+    invariant every place: SensorKey {
+      ended.has(place)
+        == ((place.0, place.1) == key
+          and not _rest.rows_left().has(place)
+          and @has_ended(place, now))
+    }
+
     ((farm, id, cable, sensor), open) = (row.key(), row.value())
     alerted = alert_times.get_or_insert_by(open.alert, () => {
       @alerts.get((farm, id, open.alert))?.at else panic("an open hotspot has its alert")
@@ -62,12 +74,46 @@ pub fn State.ended_hotspots(self, key: BinKey, now: Moment) -> Set<SensorKey> {
   ended
 }
 
+// Each hotspot goes by its own bin's levels, its own sensor's height and its own alert's time.
+pub spec fn State.has_ended(self, place: SensorKey, now: Moment) -> Bool {
+  (farm, id, cable, sensor) = place
+  @hotspots.row(place) is some(open)
+    and @bins.row((farm, id)) is some(bin)
+    and bin.cables.get(cable) is some(layout)
+    and layout.sensor_heights_cm.get(sensor) is some(height_cm)
+    and @alerts.row((farm, id, open.alert)) is some(alert)
+    and open.has_ended(bin.history, height_cm, alert.at, now)
+}
+
 // Its hotspots go with it, and any that they replaced are open again.
 pub fn State.withdraw_alert(edit self, key: AlertKey) {
+  claim @alerts.row(key) is none
+  claim every other: AlertKey {
+    other == key or @alerts.row(other) == (old @alerts).row(other)
+  }
+
+  claim every place: SensorKey {
+    was = (old @hotspots).row(place)
+    if (old self).names(key, place) {
+      is_withdrawn(@hotspots.row(place), was, key.2)
+    } else {
+      @hotspots.row(place) == was
+    }
+  }
+
   (farm, bin, id) = key
   alert = @alerts.get(key) else return
   @alerts.remove(key)
-  for spot in alert.spots {
+  for done, spot in alert.spots {
+    invariant every place: SensorKey {
+      was = (old @hotspots).row(place)
+      if (place.0, place.1) == (farm, bin) and has_spot(alert.spots[..done], place) {
+        is_withdrawn(@hotspots.row(place), was, id)
+      } else {
+        @hotspots.row(place) == was
+      }
+    }
+
     place = (farm, bin, spot.cable, spot.sensor)
     open = @hotspots.get(place) else continue
     if open.without(id) is some(left) {
@@ -75,7 +121,24 @@ pub fn State.withdraw_alert(edit self, key: AlertKey) {
     } else {
       @hotspots.remove(place)
     }
+
+    proof hotspot.withdrawing_again_changes_nothing(
+      (old @hotspots).row(place),
+      open,
+      @hotspots.row(place),
+      id,
+    )
   }
+}
+
+pub spec fn State.names(self, alert: AlertKey, place: SensorKey) -> Bool {
+  (place.0, place.1) == (alert.0, alert.1)
+    and @alerts.row(alert) is some(found)
+    and has_spot(found.spots, place)
+}
+
+pub spec fn has_spot(spots: [Spot], place: SensorKey) -> Bool {
+  any spot in spots { spot.cable == place.2 and spot.sensor == place.3 }
 }
 
 // The bin is gone at once, and purging.stet removes its other rows.
@@ -129,8 +192,8 @@ pub State is saved_state.Stored {
       (farm, bin, _, _) = place
       open = was else return true
       if is_now?.alert == open.alert or not bins.has((farm, bin)) { return true }
-      is_withdrawn = not alerts.has((farm, bin, open.alert))
-      if is_withdrawn { return is_now?.alert == open.replaced.last() }
+      was_withdrawn = not alerts.has((farm, bin, open.alert))
+      if was_withdrawn { return is_now?.alert == open.replaced.last() }
       if is_now is none {
         return open.calm is some(calm) and tx.now - calm.buried_since() >= 24h
       }
