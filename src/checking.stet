@@ -1,21 +1,34 @@
 // One check of a bin. The slow part only reads, so it holds up no upload, and a short change then
 // starts and ends the hotspots.
 import server/saved_state { Tx }
+import server/store
 import ./alert { Alert, Spot }
 import ./alert_mail
-import ./hotspot
-import ./state { BinKey, SensorKey, State }
-import ./survey
+import ./bin { Threshold }
+import ./hotspot { Hotspot }
+import ./state { AlertKey, BinKey, SensorKey, State }
+import ./survey { Sensor }
 
-pub data Findings {
+pub type Findings {
   at: Moment,
   fills_revision: Size,
-  sensors: List<survey.Sensor>,
+  sensors: List<Sensor>,
   ended: Set<SensorKey>,  // the open hotspots that the fill levels show to be over
 }
+  claim survey.is_in_order(@sensors)
 
 // Returns none if the bin has been deleted.
 pub fn examine(state: State, key: BinKey, now: Moment) -> Findings? {
+  claim succeeds and (result is none) == (state.bins.row(key) is none)
+  claim if succeeds and result is some(findings) {
+    findings.at == now
+      and findings.fills_revision == state.bins.row(key)?.history.revision()
+      and survey.is_survey(findings.sensors, state, key, now)
+      and every place: SensorKey {
+        findings.ended.has(place) == ((place.0, place.1) == key and state.has_ended(place, now))
+      }
+  }
+
   bin = try state.bins.get(key)
   Findings {
     at: now,
@@ -26,35 +39,218 @@ pub fn examine(state: State, key: BinKey, now: Moment) -> Findings? {
 }
 
 pub fn save(edit state: State, edit tx: Tx, key: BinKey, findings: Findings) {
+  spec was = old state
+  spec is_current = was.bins.row(key) is some(bin)
+    and not bin.history.is_revised(findings.fills_revision, findings.at)
+  spec threshold = was.bins.row(key)?.threshold else 1
+  claim if not is_current { identical(state, was) and alert_mail.queue never called }
+
+  // Each hotspot that starts is in an alert, whose email is queued.
+  claim if succeeds and is_current {
+    every found in findings.sensors {
+      place = place_of(key, found)
+      is_free = was.hotspots.row(place) is none
+        or (findings.ended.has(place) and was.has_ended(place, tx.now))
+      if is_flagged(found, threshold) and is_free {
+        any alert_mail.queue(_, queued) returned _ {
+          (queued.0, queued.1) == key
+            and state.hotspots.row(place)?.alert == queued.2
+            and state.alerts.row(queued) is some(alert)
+            and alert.email is :waiting
+            and (alert.at, alert.fills_revision) == (findings.at, findings.fills_revision)
+            and any spot in alert.spots { describes(spot, found) }
+        }
+      }
+    }
+  }
+
+  // No alert names any other sensor.
+  claim every new: AlertKey {
+    if was.alerts.row(new) is none and state.alerts.row(new) is some(alert) {
+      (new.0, new.1) == key and every spot in alert.spots {
+        any found in findings.sensors {
+          place = place_of(key, found)
+          describes(spot, found)
+            and is_flagged(found, threshold)
+            and (was.hotspots.row(place) is none or was.has_ended(place, tx.now))
+        }
+      }
+    }
+  }
+
+  // Any other sensor's hotspot takes one step, by that sensor's own finding.
+  claim if is_current {
+    every found in findings.sensors {
+      (before, after) =
+        (was.hotspots.row(place_of(key, found)), state.hotspots.row(place_of(key, found)))
+      is_flagged(found, threshold)
+          and (before is none or was.has_ended(place_of(key, found), tx.now))
+        or is_followed(after, before, found, threshold, min(findings.at, tx.now))
+    }
+  }
+
+  // No other bin's hotspot is touched.
+  claim every place: SensorKey {
+    if (place.0, place.1) != key {
+      identical(state.hotspots.row(place), was.hotspots.row(place))
+    }
+  }
+
   bin = state.bins.get(key) else return
 
   // A fill level that came in meanwhile may show that some readings were of air. Recording it asked
   // for another check.
   if bin.history.is_revised(findings.fills_revision, findings.at) { return }
 
-  (farm, id) = key
   alert_id = tx.new_id()
-  var spots = List<Spot>()
-  for survey.Sensor { cable, sensor, depth_cm, finding, .. } in findings.sensors {
-    place = (farm, id, cable, sensor)
-    before = state.hotspots.get(place)
-    sign = hotspot.sign_of(finding, bin.threshold)
-    after = if sign is :hot and before is some(open) and findings.ended.has(place) {
-      some(open.replaced_by(alert_id))
-    } else {
-      hotspot.follow(before, sign, findings.at, alert_id)
-    }
+  round = Round {
+    bin: key,
+    at: min(findings.at, tx.now),  // The clock may have been set back.
+    threshold: bin.threshold,
+    ended: still_ended(state, key, findings, bin.threshold, tx.now),
+    alert: alert_id,
+  }
 
-    if after == before { continue }
-    if after is some(open) { state.hotspots.put(place, open) } else { state.hotspots.remove(place) }
-    if after?.alert == alert_id {
-      :trend(hundredths_per_day) = finding else panic("only a trend starts a hotspot")
-      spots.push(Spot { cable, sensor, depth_cm, hundredths_per_day })
+  spots = round.follow_all(edit state.hotspots, findings.sensors)
+  if spots.is_empty() { return }
+  alert = Alert { at: findings.at, fills_revision: findings.fills_revision, spots }
+  state.alerts.insert((key.0, key.1, alert_id), alert)
+  alert_mail.queue(edit tx, (key.0, key.1, alert_id))
+}
+
+// An alert may have been withdrawn since the bin was examined, so the search is made again before
+// any hotspot is replaced.
+fn still_ended(
+  state: State,
+  key: BinKey,
+  findings: Findings,
+  threshold: Threshold,
+  now: Moment,
+) -> Set<SensorKey> {
+  claim every place in result { state.has_ended(place, now) }
+  claim every found in findings.sensors {
+    place = place_of(key, found)
+    if found.finding.is_flagged(threshold)
+        and findings.ended.has(place)
+        and state.has_ended(place, now) {
+      result.has(place)
     }
   }
 
-  if spots.is_empty() { return }
-  alert = Alert { at: findings.at, fills_revision: findings.fills_revision, spots }
-  state.alerts.insert((farm, id, alert_id), alert)
-  alert_mail.queue(edit tx, (farm, id, alert_id))
+  may_replace = findings.sensors.any(found => {
+    found.finding.is_flagged(threshold) and findings.ended.has(place_of(key, found))
+  })
+
+  if may_replace { state.ended_hotspots(key, now) } else { Set() }
+}
+
+fn place_of(key: BinKey, found: Sensor) -> SensorKey { (key.0, key.1, found.cable, found.sensor) }
+
+// What a check applies to all of a bin's sensors. `alert` is for any hotspots that start.
+data Round { bin: BinKey, at: Moment, threshold: Threshold, ended: Set<SensorKey>, alert: Text }
+
+type Hotspots = store.Table<SensorKey, Hotspot>
+
+// Returns the hotspots that start.
+fn Round.follow_all(self, edit hotspots: Hotspots, sensors: [Sensor]) -> List<Spot> {
+  proved require survey.is_in_order(sensors)
+
+  claim @has_followed(hotspots, old hotspots, sensors)
+  claim @lists_starts(result, old hotspots, sensors)
+
+  var spots = List<Spot>()
+  for done, found in sensors {
+    invariant @has_followed(hotspots, old hotspots, sensors[..done])
+    invariant @lists_starts(spots, old hotspots, sensors[..done])
+
+    place = place_of(@bin, found)
+    before = hotspots.get(place)
+    if @starts(before, found) and found.finding is :trend(hundredths_per_day) {
+      spots.push(Spot {
+        cable: found.cable,
+        sensor: found.sensor,
+        depth_cm: found.depth_cm,
+        hundredths_per_day,
+      })
+    }
+
+    after = @follow(before, found)
+    if after == before { continue }
+    if after is some(open) { hotspots.put(place, open) } else { hotspots.remove(place) }
+  }
+
+  spots
+}
+
+fn Round.starts(self, before: Hotspot?, found: Sensor) -> Bool {
+  found.finding.is_flagged(@threshold) and (before is none or @ended.has(place_of(@bin, found)))
+}
+
+fn Round.follow(self, before: Hotspot?, found: Sensor) -> Hotspot? {
+  claim @is_next(result, before, found)
+
+  if @starts(before, found) and before is some(open) { return open.replaced_by(@alert) }
+  hotspot.follow(before, hotspot.sign_of(found.finding, @threshold), @at, @alert)
+}
+
+// ## What the claims mean
+
+spec fn Round.has_followed(self, after: Hotspots, before: Hotspots, sensors: [Sensor]) -> Bool {
+  after.has_same_origin(before)
+    and (every found in sensors {
+      @is_next(after.row(place_of(@bin, found)), before.row(place_of(@bin, found)), found)
+    })
+    and every place: SensorKey {
+      identical(after.row(place), before.row(place))
+        or any found in sensors { place == place_of(@bin, found) }
+    }
+}
+
+spec fn Round.is_next(self, after: Hotspot?, before: Hotspot?, found: Sensor) -> Bool {
+  if @starts(before, found) { return after?.alert == @alert }
+  is_calm_day = before?.calm is some(calm)
+    and found.finding is :trend(rate)
+    and rate < @threshold
+    and @at - calm.buried_since() >= 24h
+    and @at - calm.last_checked <= 3h
+  (if is_calm_day { after is none } else { after?.alert == before?.alert })
+    and is_followed(after, before, found, @threshold, @at)
+}
+
+// This is the step that the lemmas on a calm day are about.
+spec fn is_followed(
+  after: Hotspot?,
+  before: Hotspot?,
+  found: Sensor,
+  threshold: Threshold,
+  at: Moment,
+) -> Bool {
+  opaque
+  if hotspot.follow(before, hotspot.sign_of(found.finding, threshold), at, "") returns next {
+    after == next
+  }
+}
+
+spec fn Round.lists_starts(self, spots: [Spot], before: Hotspots, sensors: [Sensor]) -> Bool {
+  (every spot in spots {
+    any found in sensors {
+      describes(spot, found) and @starts(before.row(place_of(@bin, found)), found)
+    }
+  })
+    and every found in sensors {
+      if @starts(before.row(place_of(@bin, found)), found) {
+        any spot in spots { describes(spot, found) }
+      }
+    }
+}
+
+spec fn is_flagged(found: Sensor, threshold: Int) -> Bool {
+  found.finding is :trend(rate) and rate >= threshold
+}
+
+spec fn describes(spot: Spot, found: Sensor) -> Bool {
+  spot.cable == found.cable
+    and spot.sensor == found.sensor
+    and spot.depth_cm == found.depth_cm
+    and found.finding == :trend(spot.hundredths_per_day)
 }

@@ -51,6 +51,26 @@ test "findings are dropped if a fill level is recorded, or the bin deleted, befo
   expect state.alerts.size() == 0 and state.hotspots.size() == 0
 }
 
+test "a hotspot is replaced only if it's still over when the check is saved" {
+  var state = warming_bin(), tx = saved_state.fake_tx("ann", now)
+  earlier = Alert { at: now - 200h, fills_revision: 1, spots: [] }
+  state.alerts.insert(("ann", "north", "earlier"), earlier)
+  state.hotspots.insert(("ann", "north", 0, 0), Hotspot { alert: "earlier" })
+  record_fill(edit state, 0, now - 150h)
+  record_fill(edit state, 400, now - 100h)
+
+  findings = findings_of(state)
+  for _ in 0..2 { save(edit state, edit tx, north, findings) }
+  expect state.alerts.size() == 2
+  expect state.hotspots.get(("ann", "north", 0, 0))?.replaced == ["earlier"]
+}
+
+test "a hotspot starts even if the clock is set back before its check is saved" {
+  var state = warming_bin(), tx = saved_state.fake_tx("ann", now - 1h)
+  save(edit state, edit tx, north, findings_of(state))
+  expect state.alerts.size() == 1
+}
+
 // ## A season, drawn at random
 
 // Time passes in ticks of three hours, and a check ends each tick that the server is up for.
