@@ -187,21 +187,48 @@ pub State is saved_state.Stored {
 
     tx.guard_rule("an alert that was sent isn't withdrawn or sent again", stays_sent)
 
-    var ended = Map<BinKey, Set<SensorKey>>()
-    stays_open = hotspots.all_changes(before.hotspots, (place, was, is_now) => {
-      (farm, bin, _, _) = place
-      open = was else return true
-      if is_now?.alert == open.alert or not bins.has((farm, bin)) { return true }
-      was_withdrawn = not alerts.has((farm, bin, open.alert))
-      if was_withdrawn { return is_now?.alert == open.replaced.last() }
-      if is_now is none {
-        return open.calm is some(calm) and tx.now - calm.buried_since() >= 24h
+    are_announced = hotspots.all_changes(before.hotspots, (place, was, is_now) => {
+      open = is_now else return true
+      if was is some(earlier) {
+        if earlier.alert == open.alert or after.has_withdrawn(before, place, earlier) {
+          return true
+        }
       }
 
-      ended
-        .get_or_insert_by((farm, bin), () => before.ended_hotspots((farm, bin), tx.now))
-        .has(place)
+      (farm, bin, cable, sensor) = place
+      is_named = alerts.read((farm, bin, open.alert), alert => {
+        alert.spots.any(spot => spot.cable == cable and spot.sensor == sensor)
+      })
+
+      is_named == true and not before.alerts.has((farm, bin, open.alert))
     })
+
+    tx.guard_rule("a hotspot starts only with a new alert that names it", are_announced)
+
+    leaves_none = alerts.all_changes(before.alerts, ((farm, bin, id), was, is_now) => {
+      withdrawn = was else return true
+      is_now is not none or not bins.has((farm, bin)) or withdrawn.spots.all(spot => {
+        open = hotspots.get((farm, bin, spot.cable, spot.sensor)) else return true
+        open.alert != id and not open.replaced.has(id)
+      })
+    })
+
+    tx.guard_rule("a withdrawn alert leaves none of its hotspots open", leaves_none)
+
+    stays_open = hotspots.all_changes(before.hotspots, (place, was, is_now) => {
+      open = was else return true
+      if is_now?.alert == open.alert or not bins.has((place.0, place.1)) { return true }
+      if after.has_withdrawn(before, place, open) {
+        return is_now?.alert == open.replaced.last_where(id => id != open.alert)
+      }
+
+      // One that's replaced has a new alert, which the second half of this rule looks at.
+      is_now is not none or (open.calm is some(calm) and tx.now - calm.buried_since() >= 24h)
+    })
+      and alerts.all_changes(before.alerts, ((farm, bin, _), was, is_now) => {
+        alert = is_now else return true
+        was is not none or before.may_start((farm, bin), alert.spots, tx.now)
+      })
 
     tx.guard_rule("a hotspot stays open until it has been calm or in the air for a day", stays_open)
 
@@ -217,4 +244,40 @@ pub State is saved_state.Stored {
       message: "You have too many readings.",
     )
   }
+}
+
+// ## What only the rules use
+
+// Whether this hotspot's alert has been removed since `before`.
+fn State.has_withdrawn(self, before: State, place: SensorKey, open: Hotspot) -> Bool {
+  key = (place.0, place.1, open.alert)
+  not @alerts.has(key) and before.alerts.has(key)
+}
+
+// Whether each of these sensors has no hotspot, or one that's over. This guards the code that calls
+// `ended_hotspots`, so it does its own looking up.
+fn State.may_start(self, key: BinKey, spots: [Spot], now: Moment) -> Bool {
+  claim result == every spot in spots { @is_free((key.0, key.1, spot.cable, spot.sensor), now) }
+
+  bin = @bins.get(key)
+  var alert_times = Map<Text, Moment?>()
+  for done, spot in spots {
+    invariant every id, at in alert_times { @alerts.row((key.0, key.1, id))?.at == at }
+    invariant every earlier in spots[..done] {
+      @is_free((key.0, key.1, earlier.cable, earlier.sensor), now)
+    }
+
+    open = @hotspots.get((key.0, key.1, spot.cable, spot.sensor)) else continue
+    some(Bin { cables, history, .. }) = bin else return false
+    height_cm = cables.get(spot.cable)?.sensor_heights_cm.get(spot.sensor) else return false
+    alerted =
+      alert_times.get_or_insert_by(open.alert, () => @alerts.get((key.0, key.1, open.alert))?.at)
+    if not (alerted is some(at) and open.is_over(history, height_cm, at, now)) { return false }
+  }
+
+  true
+}
+
+spec fn State.is_free(self, place: SensorKey, now: Moment) -> Bool {
+  @hotspots.row(place) is none or @has_ended(place, now)
 }

@@ -121,6 +121,71 @@ test "withdrawing an alert has to reopen the hotspot that it replaced" {
   })
 }
 
+// ## On a second cable
+
+const wall: SensorKey = ("ann", "north", 1, 0)
+
+fn add_wall_alert(edit state: State, id: Str, at: Moment) {
+  spot = Spot { cable: 1, sensor: 0, depth_cm: 50, hundredths_per_day: 50 }
+  state.alerts.insert(("ann", "north", id), Alert { at, fills_revision: 0, spots: [spot] })
+}
+
+// The center's sensor is at 1 m, and the wall's at 3 m. For the last day the grain was at 2 m.
+fn half_emptied() -> State {
+  var bin = small_bin(), state = State {}
+  bin.cables = bin.cables + [Cable { name: "wall", sensor_heights_cm: [300] }]
+  for (level_cm, age) in [(350, 240h), (200, 24h), (350, 0s)] {
+    bin.history.record(Fill { at: Moment.epoch() - age, level_cm })
+  }
+
+  state.bins.insert(north, bin)
+  start_hotspot(edit state, "first")
+  _ = state.alerts.update(("ann", "north", "first"), alert => { alert.at -= 48h })
+  state
+}
+
+fn start_on_wall(edit state: State, id: Str, at: Moment = Moment.epoch()) {
+  add_wall_alert(edit state, id, at)
+  state.hotspots.put(wall, state.hotspots.get(wall)?.replaced_by(id) else Hotspot { alert: id })
+}
+
+test "a hotspot starts only with a new alert that names its own cable" {
+  before = half_emptied()
+  expect is_allowed(before, "ann", state => start_on_wall(edit state, "wall"))
+  alert = each("first", "none")
+  expect not is_allowed(before, "ann", state => state.hotspots.put(wall, Hotspot { alert }))
+  expect not is_allowed(before, "ann", state => {
+    state.alerts.insert(("ann", "north", "empty"), Alert {
+      at: Moment.epoch(),
+      fills_revision: 0,
+      spots: [],
+    })
+
+    state.hotspots.put(wall, Hotspot { alert: "empty" })
+  })
+
+  var ended = copy before
+  add_wall_alert(edit ended, "wall", Moment.epoch())
+  expect not is_allowed(ended, "ann", state => state.hotspots.put(wall, Hotspot { alert: "wall" }))
+}
+
+test "a hotspot is replaced by the height of its own sensor" {
+  var before = half_emptied()
+  start_on_wall(edit before, "wall", Moment.epoch() - 48h)
+  expect is_allowed(before, "ann", state => start_on_wall(edit state, "second"))
+  expect not is_allowed(before, "ann", replace_hotspot)
+}
+
+test "a withdrawn alert leaves none of its hotspots open" {
+  var before = half_emptied()
+  start_on_wall(edit before, "wall", Moment.epoch() - 48h)
+  if each(false, true) { start_on_wall(edit before, "second") }
+  expect is_allowed(before, "ann", state => state.withdraw_alert(("ann", "north", "wall")))
+  expect not is_allowed(before, "ann", state => state.alerts.remove(("ann", "north", "wall")))
+}
+
+// ## Emails and limits
+
 fn set_email(edit state: State, email: Delivery) {
   _ = state.alerts.update(("ann", "north", "first"), alert => { alert.email = email })
 }
