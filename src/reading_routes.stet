@@ -6,7 +6,7 @@ import server/verbs { Verbs }
 import ./bin { Bin, Name }
 import ./scans { Celsius, Scan }
 import ./check_queue
-import ./state { BinKey, State, database }
+import ./state { BinKey, ScanKey, State, database }
 import ./times
 
 pub fn add_routes(edit router: http.Router<Text>) {
@@ -34,6 +34,10 @@ fn upload(caller: SignedIn<Text>, request: Request, id: Str, given: Upload) -> R
 }
 
 fn save_scans(edit state: State, key: BinKey, uploaded: [NewScan], now: Moment) {
+  claim every other: ScanKey {
+    (other.0, other.1) == key or identical(state.scans.row(other), (old state.scans).row(other))
+  }
+
   bin = state.bin(key)
   (farm, id) = key
   var cable_days = Set<(Int, Moment)>()

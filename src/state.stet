@@ -165,7 +165,8 @@ pub State is saved_state.Stored {
       and scans.all_changes(before.scans, ((farm, _, _, _), _, _) => farm == tx.user_id)
       and hotspots.all_changes(before.hotspots, ((farm, _, _, _), _, _) => farm == tx.user_id)
       and alerts.all_changes(before.alerts, ((farm, _, _), _, _) => farm == tx.user_id)
-    tx.guard_rule("a farm can change only its own rows", only_own_rows)
+    kept_only_own_rows = tx.keeps_rule("a farm can change only its own rows", only_own_rows)
+    proved require kept_only_own_rows
 
     only_new_hotspots = alerts.all_changes(before.alerts, ((farm, bin, id), was, is_now) => {
       alert = is_now else return true
@@ -176,7 +177,9 @@ pub State is saved_state.Stored {
       })
     })
 
-    tx.guard_rule("an alert is only for hotspots that start with it", only_new_hotspots)
+    kept_only_new_hotspots =
+      tx.keeps_rule("an alert is only for hotspots that start with it", only_new_hotspots)
+    proved require kept_only_new_hotspots
 
     stays_sent = alerts.all_changes(before.alerts, ((farm, bin, _), was, is_now) => {
       match (was?.email, is_now?.email) {
@@ -185,7 +188,9 @@ pub State is saved_state.Stored {
       }
     })
 
-    tx.guard_rule("an alert that was sent isn't withdrawn or sent again", stays_sent)
+    kept_stays_sent =
+      tx.keeps_rule("an alert that was sent isn't withdrawn or sent again", stays_sent)
+    proved require kept_stays_sent
 
     are_announced = hotspots.all_changes(before.hotspots, (place, was, is_now) => {
       open = is_now else return true
@@ -203,7 +208,9 @@ pub State is saved_state.Stored {
       is_named == true and not before.alerts.has((farm, bin, open.alert))
     })
 
-    tx.guard_rule("a hotspot starts only with a new alert that names it", are_announced)
+    kept_are_announced =
+      tx.keeps_rule("a hotspot starts only with a new alert that names it", are_announced)
+    proved require kept_are_announced
 
     leaves_none = alerts.all_changes(before.alerts, ((farm, bin, id), was, is_now) => {
       withdrawn = was else return true
@@ -213,7 +220,9 @@ pub State is saved_state.Stored {
       })
     })
 
-    tx.guard_rule("a withdrawn alert leaves none of its hotspots open", leaves_none)
+    kept_leaves_none =
+      tx.keeps_rule("a withdrawn alert leaves none of its hotspots open", leaves_none)
+    proved require kept_leaves_none
 
     stays_open = hotspots.all_changes(before.hotspots, (place, was, is_now) => {
       open = was else return true
@@ -230,7 +239,11 @@ pub State is saved_state.Stored {
         was is not none or before.may_start((farm, bin), alert.spots, tx.now)
       })
 
-    tx.guard_rule("a hotspot stays open until it has been calm or in the air for a day", stays_open)
+    kept_stays_open = tx.keeps_rule(
+      "a hotspot stays open until it has been calm or in the air for a day",
+      stays_open,
+    )
+    proved require kept_stays_open
 
     tx.guard_rule(
       "a farm has at most 200 bins",
