@@ -26,6 +26,9 @@ pub fn History.record(edit self, fill: Fill) {
   claim @recorded == old @recorded + [fill.at]
   claim every kept in old @fills { kept.at == fill.at or @fills.has(kept) }
   claim every found in @fills { found == fill or (old @fills).has(found) }
+  claim every time: Moment {
+    time >= fill.at or @level_at(time) == (old self).level_at(time)
+  }
 
   place = @fills.partition_point(earlier => earlier.at < fill.at)
   if @fills.get(place)?.at == fill.at { @fills[place] = fill } else { @fills.insert(place, fill) }
@@ -38,6 +41,8 @@ pub fn History.revision(self) -> Size { @recorded.size }
 // out for that time may have counted readings of air.
 pub fn History.is_revised(self, revision: Size, time: Moment) -> Bool {
   require revision <= @revision()
+
+  claim result == any i in revision..@recorded.size { @recorded[i] <= time }
 
   @recorded[revision..].any(at => at <= time)
 }

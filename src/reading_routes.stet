@@ -38,6 +38,12 @@ fn save_scans(edit state: State, key: BinKey, uploaded: [NewScan], now: Moment) 
     (other.0, other.1) == key or identical(state.scans.row(other), (old state.scans).row(other))
   }
 
+  claim every at: ScanKey {
+    if (old state.scans).row(at) is some(saved) {
+      state.scans.row(at) is some(kept) and kept.keeps(saved)
+    }
+  }
+
   bin = state.bin(key)
   (farm, id) = key
   var cable_days = Set<(Int, Moment)>()

@@ -16,6 +16,13 @@ pub fn merge(a: Scan, b: Scan) -> Scan {
   Scan { celsius: List.filled_by(a.celsius.size, i => warmer(a.celsius[i], b.celsius[i])) }
 }
 
+// Whether it has each of the earlier scan's readings, or a warmer one in its place.
+pub fn Scan.keeps(self, earlier: Scan) -> Bool {
+  @celsius.size == earlier.celsius.size and every i, given in earlier.celsius {
+    if given is some(was) { @celsius[i] is some(kept) and kept >= was } else { true }
+  }
+}
+
 fn warmer(a: Celsius?, b: Celsius?) -> Celsius? {
   claim result == a or result == b
   claim (result is none) == (a is none and b is none)

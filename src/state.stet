@@ -157,6 +157,9 @@ pub State is saved_state.Stored {
   keeps_jobs = true
 
   fn rules(before: State, after: State, edit tx: Tx) {
+    // The limits are too large for a test to reach quickly.
+    claim if after.scans.count_in(:under(tx.user_id)) > 10_000_000 { tx.broken_rule is not none }
+
     // A new table won't compile until it's listed here.
     State { bins, deleted_bins, scans, hotspots, alerts } = after
 
@@ -167,6 +170,21 @@ pub State is saved_state.Stored {
       and alerts.all_changes(before.alerts, ((farm, _, _), _, _) => farm == tx.user_id)
     kept_only_own_rows = tx.keeps_rule("a farm can change only its own rows", only_own_rows)
     proved require kept_only_own_rows
+
+    same_cables = bins.all_changes(before.bins, (_, was, is_now) => {
+      was is none or is_now is none or was?.cables == is_now?.cables
+    })
+
+    kept_same_cables = tx.keeps_rule("a bin's cables can't be changed", same_cables)
+    proved require kept_same_cables
+
+    stay_saved = scans.all_changes(before.scans, ((farm, bin, _, _), was, is_now) => {
+      saved = was else return true
+      if is_now is some(scan) { scan.keeps(saved) } else { not bins.has((farm, bin)) }
+    })
+
+    kept_stay_saved = tx.keeps_rule("a reading only gives way to a warmer one", stay_saved)
+    proved require kept_stay_saved
 
     only_new_hotspots = alerts.all_changes(before.alerts, ((farm, bin, id), was, is_now) => {
       alert = is_now else return true
@@ -191,6 +209,19 @@ pub State is saved_state.Stored {
     kept_stays_sent =
       tx.keeps_rule("an alert that was sent isn't withdrawn or sent again", stays_sent)
     proved require kept_stays_sent
+
+    goes_by_levels = alerts.all_changes(before.alerts, ((farm, bin, _), was, is_now) => {
+      alert = is_now else return true
+      was?.email != :waiting
+        or alert.email is :waiting
+        or bins.read((farm, bin), found => {
+          not found.history.is_revised(alert.fills_revision, alert.at)
+        }) == true
+    })
+
+    kept_goes_by_levels =
+      tx.keeps_rule("an alert isn't emailed if a late level may undo it", goes_by_levels)
+    proved require kept_goes_by_levels
 
     are_announced = hotspots.all_changes(before.hotspots, (place, was, is_now) => {
       open = is_now else return true

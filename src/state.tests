@@ -205,6 +205,42 @@ test "an alert that was sent isn't withdrawn or sent again" {
   expect may_withdraw == (email == :waiting)
 }
 
+test "an alert isn't emailed once a level is recorded for a time up to its own" {
+  var before = state_with_bin()
+  start_hotspot(edit before, "first")
+  lead = each(-1ms, 0s, 1ms)
+  _ = before.bins.update(north, bin => bin.history.record(Fill {
+    at: Moment.epoch() + lead,
+    level_cm: 0,
+  }))
+
+  email = each(Delivery.unconfirmed, Delivery.sent)
+  expect is_allowed(before, "ann", state => set_email(edit state, email)) == (lead > 0s)
+}
+
+test "a bin's cables can't be changed" {
+  before = state_with_bin()
+  expect is_allowed(before, "ann", state => state.bins.put(north, Bin { ..small_bin(), name: "N" }))
+  moved = Cable { name: "center", sensor_heights_cm: [200] }
+  expect not is_allowed(before, "ann", state => state.bins.put(north, Bin {
+    ..small_bin(),
+    cables: [moved],
+  }))
+}
+
+test "a reading only gives way to a warmer one, until its bin is deleted" {
+  key: ScanKey = ("ann", "north", 0, Moment.epoch())
+  var before = state_with_bin()
+  before.scans.insert(key, Scan { celsius: [none, 10] })
+  expect is_allowed(before, "ann", state => state.scans.put(key, Scan { celsius: [-5, 10.01] }))
+  lost = each(Scan { celsius: [20, 9.99] }, Scan { celsius: [20, none] }, Scan { celsius: [20] })
+  expect not is_allowed(before, "ann", state => state.scans.put(key, lost))
+  expect not is_allowed(before, "ann", state => state.scans.remove(key))
+
+  before.delete_bin(north, Moment.epoch())
+  expect is_allowed(before, "ann", state => state.scans.remove(key))
+}
+
 fn add_bins(edit state: State, count: Int) {
   for i in 0..count { state.bins.insert(("ann", "{i}"), small_bin()) }
 }
