@@ -1,4 +1,5 @@
-import server/scenarios { kill, start }
+import tasks
+import server/scenarios { TestClient, kill, start }
 import ./scenes { add_bin, sign_up, with_server }
 
 with scenarios
@@ -35,6 +36,40 @@ test "a bin that makes no sense is refused" {
     ] {
       expect ann.post("/bins", one_cable.replace(part, mistake)).status() == 400
     }
+  })
+}
+
+// The status for a bin with so many cables, whose sensors go down from `top_cm`.
+fn status_for(farmer: TestClient, cable_count: Size, sensor_count: Size, top_cm: Int) -> Int {
+  heights = json.encode(List.filled_by(sensor_count, i => top_cm - i))
+  cables = List.filled_by(cable_count, i => {
+    `{"name":"NAME","sensor_heights_cm":HEIGHTS}`.replace("NAME", "{i}").replace("HEIGHTS", heights)
+  })
+
+  farmer.post("/bins", `{"name":"North","cables":[` + cables.join(",") + "]}").status()
+}
+
+test "a bin may have 50 cables of 50 sensors, up to 100 m high, and a window of 30 days" {
+  with_server(() => {
+    ann = sign_up("ann")
+    expect status_for(ann, 50, 50, 10_000) == 201
+    expect status_for(ann, 51, 1, 100) == 400
+    expect status_for(ann, 1, 51, 100) == 400
+    expect status_for(ann, 1, 1, 10_001) == 400
+
+    north = add_bin(ann)
+    expect ann.patch(north, `{"window_days":30}`).int_at("window_days") == 30
+    expect ann.patch(north, `{"window_days":31}`).status() == 400
+  })
+}
+
+test "a farm's last place for a bin goes to one of the requests that race for it" {
+  with_server(() => {
+    (ann, bo) = (sign_up("ann"), sign_up("bo"))
+    for _ in 0..199 { _ = add_bin(ann) }
+    expect tasks.map([1, 2, 3], _ => ann.post("/bins", one_cable).status()).sorted()
+      == [201, 409, 409]
+    expect bo.post("/bins", one_cable).status() == 201
   })
 }
 

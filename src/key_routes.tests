@@ -22,3 +22,14 @@ test "a reader's key can only upload to its own farm's bins, until it's revoked"
     expect reader.post("{anns_bin}/readings", upload_body(warming(80))).status() == 401
   })
 }
+
+test "a farm may have 400 keys" {
+  set_time_limit(120s)
+  with_server(() => {
+    ann = sign_up("ann")
+    for _ in 0..400 { expect add_key(ann, "ann").status() == 201 }
+
+    expect add_key(ann, "ann").status() == 409
+    expect ann.get("/keys").int_at("keys.size") == 400
+  })
+}

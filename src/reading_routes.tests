@@ -1,7 +1,7 @@
 import random
 import server/scenarios
 import ./bin { Cable }
-import ./scenes { add_bin, ago, sign_up, with_server }
+import ./scenes { Reading, add_bin, ago, sign_up, upload_body, with_server }
 
 const north: BinKey = ("ann", "north")
 
@@ -59,4 +59,27 @@ test "an upload with a reading that doesn't fit is refused" with scenarios {
       expect ann.post(readings, good.replace(part, mistake)).status() == 400
     }
   })
+}
+
+test "an upload may have 2,000 entries, of -100 to 300 degrees" with scenarios {
+  with_server(() => {
+    ann = sign_up("ann")
+    readings = "{add_bin(ann)}/readings"
+    many =
+      List.filled_by(2_001, i => Reading { cable: "center", at: ago(1h * i), celsius: [-100, 300] })
+    expect ann.post(readings, upload_body(many)).status() == 400
+    expect ann.post(readings, upload_body(copy many[1..])).status() == 204
+
+    (limit, beyond) = each(("-100.00", "-100.01"), ("300.00", "300.01"))
+    expect ann.post(readings, upload_body([many[0]]).replace(limit, beyond)).status() == 400
+  })
+}
+
+test "a time may be up to an hour ahead" {
+  var state = state_with_bin()
+  save_scans(edit state, north, [scan_at(60)], Moment.epoch())
+  expect save_scans(edit state, north, [scan_at(60)], Moment.epoch() - 1ms) fails error.Error {
+    status: 400,
+    ..,
+  }
 }
