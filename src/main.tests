@@ -1,7 +1,8 @@
-// Tests of the whole server. The first two find each route by themselves.
+// Tests of the whole server. They find each route by themselves.
 import server/access_test { Customer }
 import server/request_search
-import server/scenarios { as_user }
+import server/scenarios { anonymous, as_user }
+import server/two_worlds
 import ./scenes {
   add_filled_bin, add_key, count_alerts, log_in, sign_up, upload, warming, with_server,
 }
@@ -29,4 +30,25 @@ test "each route keeps farms apart" {
 test "no sequence of requests breaks a rule" (seed: request_search.Seed) {
   set_time_limit(120s)
   request_search.run(with_server, seed, set_up_farm)
+}
+
+test "no reply to Bo, his reader or a stranger depends on what Ann has" {
+  set_time_limit(5m)
+  two_worlds.run(with_server, worlds => {
+    (ann, bo) = (sign_up("ann"), sign_up("bo"))
+    reader = as_user("bo_reader").with_login(add_key(bo, "bo"), token_at: "key")
+    bos_bin = add_filled_bin(bo)
+    upload(bo, bos_bin, warming(80))
+    expect count_alerts(bo, bos_bin) == 1
+
+    _ = worlds.secretly(owner: ann, outsiders: [bo, reader, anonymous()], () => {
+      anns_bin = add_filled_bin(ann, "Secret")
+      upload(ann, anns_bin, warming(120))
+      expect count_alerts(ann, anns_bin) == 1
+      _ = add_key(ann, "ann")
+      ann.get(anns_bin)
+    })
+
+    worlds.also_get(["{bos_bin}/readings.csv?from=2027-02-28"])
+  })
 }
