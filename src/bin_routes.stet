@@ -4,7 +4,7 @@ import server/http { Created, Reply, Request, Response, SignedIn }
 import server/verbs { Verbs }
 import ./bin { Bin, Cable, Cables, Name, Threshold, WindowDays }
 import ./check_queue
-import ./state { database }
+import ./state { BinKey, State, database }
 
 pub fn add_routes(edit router: http.Router<Text>) {
   router.write("POST /bins", create)
@@ -21,7 +21,7 @@ data NewBin is Json {
   threshold_hundredths_per_day: Threshold = 30,
 }
 
-data BinView is Json {
+pub data BinView is Json {
   id: Text,
   name: Text,
   cables: List<Cable>,
@@ -54,19 +54,22 @@ fn create(caller: SignedIn<Text>, request: Request, new: NewBin) -> Response {
   })
 }
 
-data BinName is Json { id: Text, name: Text }
-data BinList is Json { bins: List<BinName> }
+pub data BinName is Json { id: Text, name: Text }
+pub data BinList is Json { bins: List<BinName> }
 
 fn list(caller: SignedIn<Text>, request: Request) -> BinList {
-  database.read(request, state => {
-    rows = state.bins.all().under(caller.id)
-    BinList { bins: rows.map(row => BinName { id: row.key().1, name: row.value().name }) }
-  })
+  database.read(request, state => list_of(state, caller.id))
+}
+
+pub fn list_of(state: State, farm: Str) -> BinList {
+  BinList { bins: state.bins_of(farm).map(((key, bin)) => BinName { id: key.1, name: bin.name }) }
 }
 
 fn show(caller: SignedIn<Text>, request: Request, id: Str) -> BinView {
-  database.read(request, state => view(id, state.bin((caller.id, id))))
+  database.read(request, state => view_of(state, (caller.id, id)))
 }
+
+pub fn view_of(state: State, key: BinKey) -> BinView { view(key.1, state.bin(key)) }
 
 // The cables can't be changed, since they say what the saved readings mean.
 data Adjustment is Json {

@@ -39,8 +39,12 @@ fn save_fill(edit state: State, key: BinKey, fill: Fill, now: Moment) {
   state.bins.put(key, bin)
 }
 
-data FillList is Json { fills: List<Fill> }
+pub data FillList is Json { fills: List<Fill> }
 
 fn list(caller: SignedIn<Text>, request: Request, id: Str) -> FillList {
-  database.read(request, state => FillList { fills: state.bin((caller.id, id)).history.fills })
+  database.read(request, state => list_of(state, (caller.id, id)))
+}
+
+pub fn list_of(state: State, key: BinKey) -> FillList {
+  FillList { fills: state.bin(key).history.fills }
 }

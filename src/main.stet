@@ -19,6 +19,7 @@ import ./check_queue
 import ./fill_routes
 import ./key_routes
 import ./mailer
+import ./privacy
 import ./purging
 import ./reading_routes
 import ./sheet_routes

@@ -44,6 +44,32 @@ const max_scans = 10_000_000
 // Another farm's bin gets 404, like one that doesn't exist.
 pub fn State.bin(self, key: BinKey) -> Bin { error.found(@bins.get(key)) }
 
+pub fn State.bins_of(self, farm: Str) -> List<(BinKey, Bin)> {
+  claim identical(result, @bins.entries().filter(row => row.0.0 == farm))
+
+  rows = @bins.all().under(farm).to_list()
+  spec own = @bins.entries().filter(row => row.0.0 == farm)
+  prove every row in rows { @bins.entries().has(row) }
+  prove every row in rows { own.has(row) }
+  prove every row in own {
+    any other in rows { other.0 == row.0 }
+  }
+
+  prove every row in own { rows.has(row) }
+  proof same_members_sorted(rows, own, (a, b) => a.0 < b.0)
+  rows
+}
+
+// Whether the two have the same bins and readings for this farm, whatever else they have.
+pub spec fn State.agrees_on(self, other: State, farm: Str) -> Bool {
+  (every key: BinKey {
+    key.0 != farm or identical(@bins.row(key), other.bins.row(key))
+  })
+    and every key: ScanKey {
+      key.0 != farm or identical(@scans.row(key), other.scans.row(key))
+    }
+}
+
 // The sensors whose open hotspots are over by `now`, going by the fill levels on record.
 pub fn State.ended_hotspots(self, key: BinKey, now: Moment) -> Set<SensorKey> {
   claim every place: SensorKey {

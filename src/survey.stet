@@ -12,7 +12,7 @@ pub data Sensor { cable: Int, sensor: Int, height_cm: Height, depth_cm: Int, fin
 
 pub fn of_bin(state: State, key: BinKey, now: Moment) -> List<Sensor> {
   claim succeeds == (state.bins.row(key) is not none)
-  claim if succeeds { is_survey(result, state, key, now) and is_in_order(result) }
+  claim if succeeds { is_survey(result, state, key, now) }
 
   bin = state.bin(key)
   window = Window { end: now, days: bin.window_days }
@@ -88,10 +88,11 @@ fn readings_of(scans: [(ScanKey, Scan)], sensor: Size) -> List<Reading> {
 
 // ## What the claims mean
 
-// Every sensor of the bin is listed, with what its own saved readings say about it.
+// Every sensor of the bin is listed once, with what its own saved readings say about it.
 pub spec fn is_survey(sensors: [Sensor], state: State, key: BinKey, now: Moment) -> Bool {
   bin = state.bins.row(key) else return false
-  (every found in sensors { is_judged(found, state, key, bin, now) })
+  is_in_order(sensors)
+    and (every found in sensors { is_judged(found, state, key, bin, now) })
     and every cable in 0..bin.cables.size { has_cable(sensors, bin, cable) }
 }
 
@@ -153,4 +154,62 @@ spec fn is_wanted(found: ScanKey, key: BinKey, cable: Int, window: Window) -> Bo
 // This is the store's own order of keys. A proof can't see that it goes by time, so that's tested.
 spec fn is_through(key: ScanKey, last: store.Prefix<ScanKey>) -> Bool {
   last.follows(key) or last.covers(key)
+}
+
+// ## A survey is the same whatever other farms have saved
+
+pub proof fn ignores_other_farms(
+  a: State,
+  b: State,
+  key: BinKey,
+  now: Moment,
+  from_a: [Sensor],
+  from_b: [Sensor],
+) {
+  require a.agrees_on(b, key.0)
+  require is_survey(from_a, a, key, now), is_survey(from_b, b, key, now)
+
+  claim identical(from_a, from_b)
+
+  prove every found in from_a { from_b.has(found) } by { is_in_both(a, b, key, now, found, from_b) }
+  prove every found in from_b { from_a.has(found) } by { is_in_both(b, a, key, now, found, from_a) }
+
+  same_members_sorted(from_a, from_b, (x, y) => (x.cable, x.sensor) < (y.cable, y.sensor))
+}
+
+proof fn is_in_both(a: State, b: State, key: BinKey, now: Moment, found: Sensor, from_b: [Sensor]) {
+  require a.agrees_on(b, key.0), is_survey(from_b, b, key, now)
+  require a.bins.row(key) is some(bin) and is_judged(found, a, key, bin, now)
+
+  claim from_b.has(found)
+
+  if a.bins.row(key) is some(bin) {
+    same_scans(a, b, key, found.cable, Window { end: now, days: bin.window_days })
+    prove has_cable(from_b, bin, found.cable)
+    prove any other in from_b { other.cable == found.cable and other.sensor == found.sensor }
+    prove every other in from_b {
+      if other.cable == found.cable and other.sensor == found.sensor { other == found }
+    }
+  }
+}
+
+proof fn same_scans(a: State, b: State, key: BinKey, cable: Int, window: Window) {
+  require a.agrees_on(b, key.0)
+
+  claim identical(saved_scans(a, key, cable, window), saved_scans(b, key, cable, window))
+
+  (in_a, in_b) = (saved_scans(a, key, cable, window), saved_scans(b, key, cable, window))
+  prove every row in in_a {
+    is_wanted(row.0, key, cable, window) and b.scans.row(row.0) == row.1
+  }
+
+  prove every row in in_a { b.scans.entries().has(row) }
+  prove every row in in_a { in_b.has(row) }
+  prove every row in in_b {
+    is_wanted(row.0, key, cable, window) and a.scans.row(row.0) == row.1
+  }
+
+  prove every row in in_b { a.scans.entries().has(row) }
+  prove every row in in_b { in_a.has(row) }
+  same_members_sorted(in_a, in_b, (x, y) => x.0 < y.0)
 }

@@ -3,7 +3,7 @@ import json { Json }
 import server/http { Request, SignedIn }
 import server/verbs { Verbs }
 import ./bin { Bin }
-import ./state { database }
+import ./state { BinKey, State, database }
 import ./survey
 
 pub fn add_routes(edit router: http.Router<Text>) {
@@ -11,9 +11,9 @@ pub fn add_routes(edit router: http.Router<Text>) {
   router.with(http.Options { slow: :finish }, group => group.read("GET /bins/:id/trends", show))
 }
 
-type Status = above_grain | missing_days | below_threshold | flagged
+pub type Status = above_grain | missing_days | below_threshold | flagged
 
-data SensorView {
+pub data SensorView {
   cable: Text,
   height_cm: Int,
   depth_cm: Int?,
@@ -21,17 +21,22 @@ data SensorView {
   trend_hundredths_per_day: Int?,
 }
 
-data Trends { at: Moment, level_cm: Int, sensors: List<SensorView> }
+pub data Trends { at: Moment, level_cm: Int, sensors: List<SensorView> }
 SensorView is Json { writes_null = true }
 Trends is Json
 
 fn show(caller: SignedIn<Text>, request: Request, id: Str) -> Trends {
   now = Clock.now()
-  database.read(request, state => {
-    bin = state.bin((caller.id, id))
-    sensors = survey.of_bin(state, (caller.id, id), now).map(sensor => view(bin, sensor))
-    Trends { at: now, level_cm: bin.history.level_at(now), sensors }
-  })
+  database.read(request, state => trends_of(state, (caller.id, id), now))
+}
+
+pub fn trends_of(state: State, key: BinKey, now: Moment) -> Trends {
+  bin = state.bin(key)
+  view_all(bin, survey.of_bin(state, key, now), now)
+}
+
+fn view_all(bin: Bin, sensors: List<survey.Sensor>, now: Moment) -> Trends {
+  Trends { at: now, level_cm: bin.history.level_at(now), sensors: sensors.map(it => view(bin, it)) }
 }
 
 fn view(bin: Bin, sensor: survey.Sensor) -> SensorView {
