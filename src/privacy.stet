@@ -1,6 +1,7 @@
 // Proves that these replies, and their refusals, don't depend on any other farm's data. Each
 // function makes one reply from two states, which may differ in everything but the caller's rows.
-// Nothing calls them. Give a new GET route one too.
+// Nothing calls them. A proof can't compare two long walks, so the sheet and the alerts have claims
+// of their own, on `sheet_of` and `page_of`.
 import error
 import ./bin_routes
 import ./fill_routes

@@ -25,30 +25,51 @@ const max_rows = 1_000_000
 data Period is http.Query { from: time.Date?, to: time.Date? }
 
 fn download(caller: SignedIn<Text>, request: Request, id: Str, period: Period) -> Response {
-  database.read(request, state => {
-    key = (caller.id, id)
-    bin = state.bin(key)
-    check_size(state, key, period, max_rows)
-    var sheet = csv.Writer.for_people(',')
-    sheet.write_row(["time", "cable", "height_cm", "celsius", "fill_level_cm", "in_grain"])
-    for cable in 0..bin.cables.size {
-      for row in scans_in(state, key, cable, period) {
-        write_scan(edit sheet, bin, cable, row.key().3, row.value())
-      }
-    }
-
-    sheets.download("readings.csv", sheet)
-  })
+  database.read(request, state => sheet_of(state, (caller.id, id), period))
 }
 
-fn scans_in(
-  state: State,
-  key: BinKey,
-  cable: Int,
-  period: Period,
-) -> store.Iter<ScanKey, Scan, store.OnDisk> {
+// The reply is a plain 404, or what `build` makes of this bin's rows and no others.
+fn sheet_of(state: State, key: BinKey, period: Period) -> Response {
+  claim before build(bin, scans, bin_key, dates) {
+    bin_key == key
+      and dates == period
+      and identical(state.bins.row(key), some(bin))
+      and every found: ScanKey {
+        scans.plan.rows.get(found)
+          == if (found.0, found.1) == key { state.scans.row(found) } else { none }
+      }
+  }
+
+  claim if state.bins.row(key) is none {
+    fails e and identical(e, error.not_found())
+  } else if succeeds {
+    any build(_, _, _, _) returned sheet { identical(sheet, result) }
+  } else {
+    fails e and any build(_, _, _, _) failed refusal { identical(refusal, e) }
+  }
+
+  build(state.bin(key), state.scans.all().under(key), key, period)
+}
+
+type Scans = store.Iter<ScanKey, Scan, store.OnDisk>
+
+// This isn't given the State, and a walk can only be narrowed, so it can't reach any other bin.
+fn build(bin: Bin, scans: Scans, key: BinKey, period: Period) -> Response {
+  check_size(bin, scans, key, period, max_rows)
+  var sheet = csv.Writer.for_people(',')
+  sheet.write_row(["time", "cable", "height_cm", "celsius", "fill_level_cm", "in_grain"])
+  for cable in 0..bin.cables.size {
+    for row in narrowed(copy scans, key, cable, period) {
+      write_scan(edit sheet, bin, cable, row.key().3, row.value())
+    }
+  }
+
+  sheets.download("readings.csv", sheet)
+}
+
+fn narrowed(take whole: Scans, key: BinKey, cable: Int, period: Period) -> Scans {
   (farm, id) = key
-  var scans = state.scans.all().under((farm, id, cable))
+  var scans = whole.under((farm, id, cable))
   if period.from is some(first) { scans = scans.from((farm, id, cable, first.start_of_day())) }
   if period.to is some(last) {
     scans = scans.before((farm, id, cable, last.start_of_day() + 24h))
@@ -57,10 +78,10 @@ fn scans_in(
   scans
 }
 
-fn check_size(state: State, key: BinKey, period: Period, limit: Int) {
+fn check_size(bin: Bin, scans: Scans, key: BinKey, period: Period, limit: Int) {
   var rows = 0
-  for cable, layout in state.bin(key).cables {
-    rows += scans_in(state, key, cable, period).count() * layout.sensor_heights_cm.size
+  for cable, layout in bin.cables {
+    rows += narrowed(copy scans, key, cable, period).count() * layout.sensor_heights_cm.size
   }
 
   if rows > limit {

@@ -157,9 +157,10 @@ test "a sheet that's too large is refused, and part of it isn't" {
   }
 
   whole = Period { from: none, to: none }
-  check_size(state, ("ann", "north"), whole, 6)
-  expect check_size(state, ("ann", "north"), whole, 5) fails error.Error { status: 400, .. }
-  check_size(state, ("ann", "north"), Period { from: none, to: time.Date.of(1970, 1, 2) }, 5)
+  (bin, scans) = (state.bin(("ann", "north")), state.scans.all())
+  check_size(bin, scans, ("ann", "north"), whole, 6)
+  expect check_size(bin, scans, ("ann", "north"), whole, 5) fails error.Error { status: 400, .. }
+  check_size(bin, scans, ("ann", "north"), Period { from: none, to: time.Date.of(1970, 1, 2) }, 5)
 }
 
 // The test above has a smaller limit, and test/largest_bin.py downloads a sheet of just this size.
