@@ -91,6 +91,14 @@ fn hand_over(operator: Operator, key: AlertKey) -> Bool {
 }
 
 fn begin_sending(edit state: State, key: AlertKey) -> Bool {
+  // It goes exactly when it's waiting and no late level may undo it, and is then no longer waiting.
+  claim result
+    == ((old state.alerts).row(key) is some(was)
+      and was.email is :waiting
+      and (old state.bins).row((key.0, key.1)) is some(bin)
+      and not bin.history.is_revised(was.fills_revision, was.at))
+  claim if result { state.alerts.row(key)?.email == :unconfirmed }
+
   (farm, bin_id, _) = key
   bin = state.bins.get((farm, bin_id)) else return false
   found = state.alerts.get(key) else return false
