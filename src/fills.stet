@@ -69,13 +69,32 @@ pub fn History.buries(self, height_cm: Int, time: Moment) -> Bool {
 
 // The parts of `span` for which a sensor at this height was in the grain, in order.
 pub fn History.burials(self, height_cm: Height, span: Span) -> List<Span> {
+  claim every part in result { span.from <= part.from < part.until <= span.until }
+  claim every j in 0..result.size {
+    every i in 0..j { result[i].until <= result[j].from }
+  }
+
+  claim every time: Moment {
+    (any part in result { part.from <= time < part.until })
+      == (span.from <= time < span.until and height_cm <= @level_at(time))
+  }
+
   var parts = List<Span>(), from = span.from
-  for fill in @fills[@fills.partition_point(fill => fill.at <= span.from)..] {
+  first = @fills.partition_point(fill => fill.at <= span.from)
+  for i in first..@fills.size {
+    invariant span.from <= from and (i == 0 or @fills[i - 1].at <= from)
+    invariant i == @fills.size or from < @fills[i].at
+    invariant from == span.from or from < span.until
+    invariant @is_cut_up(parts, span.from, from)
+
+    fill = @fills[i]
     if fill.at >= span.until { break }
+    prove @is_steady(Span { from, until: fill.at })
     parts.push(Span { from, until: fill.at })
     from = fill.at
   }
 
+  prove @is_steady(Span { from, until: span.until })
   if from < span.until { parts.push(Span { from, until: span.until }) }
   parts.filter(part => @buries(height_cm, part.from))
 }
@@ -102,6 +121,25 @@ pub fn History.has_new_grain(self, height_cm: Height, time: Moment, now: Moment)
   }
 
   false
+}
+
+// Whether the parts cover this time in order, and the level doesn't change in any of them.
+spec fn History.is_cut_up(self, parts: [Span], from: Moment, until: Moment) -> Bool {
+  (every part in parts { from <= part.from < part.until <= until and @is_steady(part) })
+    and (every j in 0..parts.size {
+      every i in 0..j { parts[i].until <= parts[j].from }
+    })
+    and every time: Moment {
+      if from <= time < until {
+        any part in parts { part.from <= time < part.until }
+      }
+    }
+}
+
+spec fn History.is_steady(self, span: Span) -> Bool {
+  every time: Moment {
+    if span.from <= time < span.until { @level_at(time) == @level_at(span.from) }
+  }
 }
 
 spec fn History.is_in_air_for_a_day_before(self, height_cm: Int, end: Moment) -> Bool {

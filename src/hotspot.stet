@@ -27,7 +27,15 @@ const max_gap = 3h
 pub data Calm { since: Moment, last_checked: Moment, in_air: List<Span> = [] }
 
 // The start of the last part of the run, which doesn't rest on time in the air.
-pub fn Calm.buried_since(self) -> Moment { max(@since, @in_air.last()?.until else @since) }
+pub fn Calm.buried_since(self) -> Moment {
+  claim result == @since or any spell in @in_air { result == spell.until }
+  claim result >= @since
+    and if @is_in_order() {
+      every spell in @in_air { spell.until <= result }
+    }
+
+  max(@since, @in_air.last()?.until else @since)
+}
 
 fn Calm.add_check(edit self, sign: Sign, now: Moment) {
   if sign is :in_air {
@@ -43,12 +51,51 @@ fn Calm.add_check(edit self, sign: Sign, now: Moment) {
 
 // Whether it has an unbroken day without the time in the air that `history` doesn't bear out.
 fn Calm.has_full_day(self, history: History, height_cm: Height) -> Bool {
+  claim if @is_in_order() {
+    result == any start: Moment { @has_day_from(start, history, height_cm) }
+  }
+
   var since = @since
-  for spell in @in_air {
-    for burial in history.burials(height_cm, spell) {
+  for i, spell in @in_air {
+    invariant if @is_in_order() {
+      reached = if i == 0 { @since } else { @in_air[i - 1].until }
+      @since <= since <= reached and @is_first_try(since, reached, history, height_cm)
+    }
+
+    burials = history.burials(height_cm, spell)
+    for j, burial in burials {
+      invariant if @is_in_order() {
+        reached = if j == 0 { spell.from } else { burials[j - 1].until }
+        @since <= since <= reached and @is_first_try(since, reached, history, height_cm)
+      }
+
+      prove if @is_in_order() { @is_clear(since, burial.from, history, height_cm) }
+      prove if @is_in_order() and burial.from - since >= 24h {
+        @has_day_from(since, history, height_cm)
+      }
+
       if burial.from - since >= 24h { return true }
+      prove every time: Moment {
+        if burial.from <= time < burial.until { @is_undone(time, history, height_cm) }
+      }
+
+      prove every start: Moment {
+        if @is_in_order() and since <= start < burial.until {
+          not @has_day_from(start, history, height_cm)
+        }
+      } by {
+        prove @is_undone(max(start, burial.from), history, height_cm)
+      }
+
       since = burial.until
     }
+
+    prove if @is_in_order() { @is_clear(since, spell.until, history, height_cm) }
+  }
+
+  prove if @is_in_order() { @is_clear(since, @last_checked, history, height_cm) }
+  prove if @is_in_order() and @last_checked - since >= 24h {
+    @has_day_from(since, history, height_cm)
   }
 
   @last_checked - since >= 24h
@@ -89,24 +136,6 @@ pub fn Hotspot.is_over(
   })
 }
 
-pub spec fn Hotspot.has_ended(
-  self,
-  history: History,
-  height_cm: Height,
-  alerted: Moment,
-  now: Moment,
-) -> Bool {
-  history.has_new_grain(height_cm, alerted, now)
-    or (any run in @long_calms { ends_hotspot(run, history, height_cm, alerted) })
-    or (@calm is some(run)
-      and run.last_checked - run.since >= 24h
-      and ends_hotspot(run, history, height_cm, alerted))
-}
-
-spec fn ends_hotspot(run: Calm, history: History, height_cm: Height, alerted: Moment) -> Bool {
-  run.last_checked > alerted and run.has_full_day(history, height_cm)
-}
-
 // The hotspot that starts when the sensor is flagged, and this one turns out to be over.
 pub fn Hotspot.replaced_by(self, new_alert: Str) -> Hotspot {
   Hotspot { ..@interrupted(), alert: new_alert, replaced: @replaced + [@alert] }
@@ -119,21 +148,6 @@ pub fn Hotspot.without(self, withdrawn: Str) -> Hotspot? {
   var replaced = @replaced.filter(id => id != withdrawn)
   alert = if @alert == withdrawn { try replaced.pop() } else { @alert }
   Hotspot { ..self, alert, replaced }
-}
-
-// Whether `after` has all of the alerts that `before` had, in the same order, except this one.
-pub spec fn is_withdrawn(after: Hotspot?, before: Hotspot?, alert: Str) -> Bool {
-  opaque
-  was = before else return after is none
-  kept = (was.replaced + [was.alert]).filter(id => id != alert)
-  open = after else return kept.is_empty()
-  open.replaced + [open.alert] == kept
-    and open.calm == was.calm
-    and open.long_calms == was.long_calms
-}
-
-pub proof fn withdrawing_again_changes_nothing(a: Hotspot?, b: Hotspot?, c: Hotspot?, alert: Str) {
-  claim if is_withdrawn(b, a, alert) and is_withdrawn(c, b, alert) { is_withdrawn(c, a, alert) }
 }
 
 // Returns the sensor's open hotspot after a check. One that starts now belongs to `new_alert`.
@@ -161,6 +175,89 @@ pub fn follow(open: Hotspot?, sign: Sign, now: Moment, new_alert: Str) -> Hotspo
   Hotspot { ..next, calm }
 }
 
+// ## What the claims mean
+
+// This is so unless the clock was set back during the run.
+spec fn Calm.is_in_order(self) -> Bool {
+  @since <= @last_checked
+    and (every spell in @in_air { @since <= spell.from <= spell.until <= @last_checked })
+    and every j in 0..@in_air.size {
+      every i in 0..j { @in_air[i].until <= @in_air[j].from }
+    }
+}
+
+// Whether the checks took the sensor to be in the air at this time, and the levels now bury it.
+spec fn Calm.is_undone(self, time: Moment, history: History, height_cm: Height) -> Bool {
+  height_cm <= history.level_at(time) and any spell in @in_air { spell.from <= time < spell.until }
+}
+
+spec fn Calm.has_day_from(self, start: Moment, history: History, height_cm: Height) -> Bool {
+  @since <= start and @last_checked - start >= 24h and every time: Moment {
+    if start <= time and time - start < 24h { not @is_undone(time, history, height_cm) }
+  }
+}
+
+spec fn Calm.is_clear(
+  self,
+  from: Moment,
+  until: Moment,
+  history: History,
+  height_cm: Height,
+) -> Bool {
+  every time: Moment {
+    if from <= time < until { not @is_undone(time, history, height_cm) }
+  }
+}
+
+// No day starts before `since`, and nothing is undone from then to `until`.
+spec fn Calm.is_first_try(
+  self,
+  since: Moment,
+  until: Moment,
+  history: History,
+  height_cm: Height,
+) -> Bool {
+  @is_clear(since, until, history, height_cm) and every start: Moment {
+    start >= since or not @has_day_from(start, history, height_cm)
+  }
+}
+
+// What `is_over` decides.
+pub spec fn Hotspot.has_ended(
+  self,
+  history: History,
+  height_cm: Height,
+  alerted: Moment,
+  now: Moment,
+) -> Bool {
+  history.has_new_grain(height_cm, alerted, now)
+    or (any run in @long_calms { ends_hotspot(run, history, height_cm, alerted) })
+    or (@calm is some(run)
+      and run.last_checked - run.since >= 24h
+      and ends_hotspot(run, history, height_cm, alerted))
+}
+
+spec fn ends_hotspot(run: Calm, history: History, height_cm: Height, alerted: Moment) -> Bool {
+  run.last_checked > alerted and run.has_full_day(history, height_cm)
+}
+
+// Whether `after` has all of the alerts that `before` had, in the same order, except this one.
+pub spec fn is_withdrawn(after: Hotspot?, before: Hotspot?, alert: Str) -> Bool {
+  opaque
+  was = before else return after is none
+  kept = (was.replaced + [was.alert]).filter(id => id != alert)
+  open = after else return kept.is_empty()
+  open.replaced + [open.alert] == kept
+    and open.calm == was.calm
+    and open.long_calms == was.long_calms
+}
+
+pub proof fn withdrawing_again_changes_nothing(a: Hotspot?, b: Hotspot?, c: Hotspot?, alert: Str) {
+  claim if is_withdrawn(b, a, alert) and is_withdrawn(c, b, alert) { is_withdrawn(c, a, alert) }
+}
+
+// ## A hotspot through many checks
+
 pub data Check { at: Moment, sign: Sign }
 
 spec fn all_calm_after(time: Moment, checks: [Check]) -> Bool {
@@ -177,9 +274,11 @@ spec fn is_calm_day(run: Calm, checks: [Check]) -> Bool {
 // so.
 pub spec fn agrees_with(open: Hotspot?, checks: [Check], now: Moment) -> Bool {
   hotspot = open else return true
-  (every run in hotspot.long_calms { run.last_checked <= now and is_calm_day(run, checks) })
+  (every run in hotspot.long_calms {
+    run.is_in_order() and run.last_checked <= now and is_calm_day(run, checks)
+  })
     and if hotspot.calm is some(run) {
-      run.last_checked <= now and all_calm_after(run.since, checks)
+      run.is_in_order() and run.last_checked <= now and all_calm_after(run.since, checks)
     } else {
       true
     }
@@ -195,7 +294,8 @@ pub proof fn ends_only_after_a_calm_day(open: Hotspot?, past: [Check], check: Ch
   }
 }
 
-// Nor does it replace one, unless there's new grain, or a whole day without such a check.
+// Nor does it replace one, unless there's new grain, or a whole day without such a check, whose
+// time in the air the levels still show.
 pub proof fn is_replaced_only_after_a_day(
   open: Hotspot,
   past: [Check],
@@ -211,7 +311,9 @@ pub proof fn is_replaced_only_after_a_day(
   claim if open.is_over(history, height_cm, alerted, check.at) {
     history.has_new_grain(height_cm, alerted, check.at)
       or any run in open.interrupted().long_calms {
-        run.last_checked > alerted and is_calm_day(run, past)
+        run.last_checked > alerted
+          and is_calm_day(run, past)
+          and any start: Moment { run.has_day_from(start, history, height_cm) }
       }
   }
 }
