@@ -69,33 +69,9 @@ fn Calm.has_full_day(self, history: History, height_cm: Height) -> Bool {
         @since <= since <= reached and @is_first_try(since, reached, history, height_cm)
       }
 
-      prove if @is_in_order() { @is_clear(since, burial.from, history, height_cm) }
-      prove if @is_in_order() and burial.from - since >= 24h {
-        @has_day_from(since, history, height_cm)
-      }
-
       if burial.from - since >= 24h { return true }
-      prove every time: Moment {
-        if burial.from <= time < burial.until { @is_undone(time, history, height_cm) }
-      }
-
-      prove every start: Moment {
-        if @is_in_order() and since <= start < burial.until {
-          not @has_day_from(start, history, height_cm)
-        }
-      } by {
-        prove @is_undone(max(start, burial.from), history, height_cm)
-      }
-
       since = burial.until
     }
-
-    prove if @is_in_order() { @is_clear(since, spell.until, history, height_cm) }
-  }
-
-  prove if @is_in_order() { @is_clear(since, @last_checked, history, height_cm) }
-  prove if @is_in_order() and @last_checked - since >= 24h {
-    @has_day_from(since, history, height_cm)
   }
 
   @last_checked - since >= 24h

@@ -25,7 +25,11 @@ pub fn of_bin(state: State, key: BinKey, now: Moment) -> List<Sensor> {
     invariant is_in_order(sensors)
     invariant every c in 0..cable { has_cable(sensors, bin, c) }
 
-    sensors.append(of_cable(bin, cable, scans_in(state, key, cable, window), window))
+    judged = of_cable(bin, cable, scans_in(state, key, cable, window), window)
+
+    // This spares the prover a long search.
+    proof appending_keeps_cables(sensors, judged, bin, cable)
+    sensors.append(judged)
   }
 
   sensors
@@ -111,6 +115,20 @@ spec fn has_cable(sensors: [Sensor], bin: Bin, cable: Int) -> Bool {
   }
 }
 
+proof fn appending_keeps_cables(earlier: [Sensor], judged: [Sensor], bin: Bin, cable: Int) {
+  require 0 <= cable < bin.cables.size, judged.size == bin.cables[cable].sensor_heights_cm.size
+  require every c in 0..cable { has_cable(earlier, bin, c) }
+  require every sensor, found in judged { found.cable == cable and found.sensor == sensor }
+
+  claim every c in 0..=cable { has_cable(earlier + judged, bin, c) }
+
+  prove every sensor in 0..judged.size {
+    (earlier + judged)[earlier.size + sensor] == judged[sensor]
+  }
+
+  prove has_cable(earlier + judged, bin, cable)
+}
+
 spec fn is_judged(found: Sensor, state: State, key: BinKey, bin: Bin, now: Moment) -> Bool {
   window = Window { end: now, days: bin.window_days }
   is_judged_by(found, bin, saved_scans(state, key, found.cable, window), window)
@@ -185,11 +203,7 @@ proof fn is_in_both(a: State, b: State, key: BinKey, now: Moment, found: Sensor,
 
   if a.bins.row(key) is some(bin) {
     same_scans(a, b, key, found.cable, Window { end: now, days: bin.window_days })
-    prove has_cable(from_b, bin, found.cable)
     prove any other in from_b { other.cable == found.cable and other.sensor == found.sensor }
-    prove every other in from_b {
-      if other.cable == found.cable and other.sensor == found.sensor { other == found }
-    }
   }
 }
 
