@@ -58,9 +58,10 @@ fn build(bin: Bin, scans: Scans, key: BinKey, period: Period) -> Response {
   check_size(bin, scans, key, period, max_rows)
   var sheet = csv.Writer.for_people(',')
   sheet.write_row(["time", "cable", "height_cm", "celsius", "fill_level_cm", "in_grain"])
-  for cable in 0..bin.cables.size {
+  for cable, layout in bin.cables {
+    label = label_of(layout.name)
     for row in narrowed(copy scans, key, cable, period) {
-      write_scan(edit sheet, bin, cable, row.key().3, row.value())
+      write_scan(edit sheet, bin, cable, label, row.key().3, row.value())
     }
   }
 
@@ -90,17 +91,23 @@ fn check_size(bin: Bin, scans: Scans, key: BinKey, period: Period, limit: Int) {
 }
 
 // Writes a row for each sensor that gave a reading.
-fn write_scan(edit sheet: csv.Writer, bin: Bin, cable: Int, at: Moment, scan: Scan) {
+fn write_scan(edit sheet: csv.Writer, bin: Bin, cable: Int, label: Label, at: Moment, scan: Scan) {
   layout = bin.cables[cable]
   (time_text, level) = ("{at}", "{bin.history.level_at(at)}")
-  name = mark_spaced_formulas(layout.name)
-  formats: [csv.ColumnFormat; 2] = [:general, name_format(layout.name)]
+  formats: [csv.ColumnFormat; 2] = [:general, label.format]
   for sensor, height in layout.sensor_heights_cm {
     celsius = scan.celsius[sensor] else continue
     in_grain = if bin.history.buries(height, at) { "yes" } else { "no" }
-    cells = [time_text, name, "{height}", "{celsius}", level, in_grain]
+    cells = [time_text, label.text, "{height}", "{celsius}", level, in_grain]
     sheet.write_row_with_nulls(cells, nulls: [], kinds: formats)
   }
+}
+
+// How a cable's name is written.
+data Label { text: Text, format: csv.ColumnFormat }
+
+fn label_of(name: Str) -> Label {
+  Label { text: mark_spaced_formulas(name), format: name_format(name) }
 }
 
 // The library doesn't mark a formula that follows spaces, which some spreadsheets drop. One that's

@@ -136,7 +136,7 @@ test "no short name runs as a formula, whichever separator the spreadsheet expec
     cable = Cable { name: "{first}{rest}SUM(A:A)", sensor_heights_cm: [100] }
     bin = Bin { name: "N", cables: [cable], window_days: 3, threshold: 1 }
     var sheet = csv.Writer.for_people(',')
-    write_scan(edit sheet, bin, 0, Moment.epoch(), Scan { celsius: [1] })
+    write_scan(edit sheet, bin, 0, label_of(cable.name), Moment.epoch(), Scan { celsius: [1] })
     text = sheet.take_text()
     expect not has_formula(text, ',') and not has_formula(text, ';')
   }
