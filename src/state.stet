@@ -183,7 +183,7 @@ pub State is saved_state.Stored {
   keeps_jobs = true
 
   fn rules(before: State, after: State, edit tx: Tx) {
-    // The limits are too large for a test to reach quickly.
+    // This limit is too large for a test to reach quickly.
     claim if after.scans.count_in(:under(tx.user_id)) > 10_000_000 { tx.broken_rule is not none }
 
     // A new table won't compile until it's listed here.

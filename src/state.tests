@@ -250,6 +250,9 @@ test "a farm has at most 200 bins" {
   expect not is_allowed(State {}, "ann", state => add_bins(edit state, 201))
 }
 
+// A claim on `rules` says that the limit is enforced, and slow/fullest_farm.py reaches it.
+expect max_scans == 10_000_000
+
 test "a closed account's bins are deleted, and nobody else's are" {
   var state = state_with_bin(), tx = saved_state.fake_tx("ann", Moment.epoch())
   state.bins.insert(("bo", "north"), small_bin())
