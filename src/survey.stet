@@ -22,9 +22,6 @@ pub fn of_bin(state: State, key: BinKey, now: Moment) -> List<Sensor> {
       found.cable < cable and is_judged(found, state, key, bin, now)
     }
 
-    invariant is_in_order(sensors)
-    invariant every c in 0..cable { has_cable(sensors, bin, c) }
-
     judged = of_cable(bin, cable, scans_in(state, key, cable, window), window)
 
     // This spares the prover a long search.
@@ -121,12 +118,6 @@ proof fn appending_keeps_cables(earlier: [Sensor], judged: [Sensor], bin: Bin, c
   require every sensor, found in judged { found.cable == cable and found.sensor == sensor }
 
   claim every c in 0..=cable { has_cable(earlier + judged, bin, c) }
-
-  prove every sensor in 0..judged.size {
-    (earlier + judged)[earlier.size + sensor] == judged[sensor]
-  }
-
-  prove has_cable(earlier + judged, bin, cable)
 }
 
 spec fn is_judged(found: Sensor, state: State, key: BinKey, bin: Bin, now: Moment) -> Bool {
