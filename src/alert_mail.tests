@@ -127,6 +127,25 @@ test "an email that's still waiting follows a fill level that's recorded late" {
   })
 }
 
+test "a late level doesn't lose a waiting email, though the reader has since gone silent" {
+  set_time_limit(120s)
+  with_server(() => {
+    ann = sign_up("ann")
+    north = add_filled_bin(ann)
+    set_peer("smtp", :down)
+    upload(ann, north, warming(80))
+    expect count_alerts(ann, north) == 1
+
+    since = checkpoint()
+    fill(ann, north, 200, ago(100h))
+    wait(25h, jumps: 26)
+    set_peer("smtp", :ok)
+    wait(2h, jumps: 10)
+    expect emails(since).map(email => email.contains("Cable center, 1.00 m deep")) == [true]
+    expect count_alerts(ann, north) == 1 and delivery(ann, north) == "sent"
+  })
+}
+
 test "taking grain out after a hotspot has started doesn't withdraw its email" {
   with_server(() => {
     ann = sign_up("ann")
