@@ -433,3 +433,60 @@ test "time in the air completes a calm day, unless it turns out not to have been
     expect story.count_emails() == expected
   })
 }
+
+// ## Levels that are recorded while an email waits
+
+type HoursAgo = Int where 0 <= it <= 80
+type LevelStep = Int where 0 <= it <= 4
+type LateLevels = List<(HoursAgo, LevelStep)> where it.size <= 4
+type Sequel = nothing | reader_stops | grain_cools | bin_is_emptied
+
+// What the emails about this bin have said of each sensor.
+fn sensor_lines(since: Checkpoint, name: Str) -> List<Text> {
+  emails(since)
+    .filter(email => email.header("subject") == "Hotspot in bin {name}")
+    .flat_map(email => email.body.lines().map(line => "{line}"))
+    .filter(line => line.starts_with("Cable"))
+    .sorted()
+}
+
+// Both cables warm ever faster, so each reading that's left out changes the rate.
+fn quickening(end: Moment) -> List<Reading> {
+  List.filled_by(12, i => i).flat_map(i => {
+    celsius = degrees(1_000 + 5 * (11 - i) * (11 - i))
+    ["center", "wall"].map(cable => Reading { cable, at: end - 6h * i, celsius: [celsius] })
+  })
+}
+
+test "an email that waited says what it would have, had the levels been recorded on time" (
+  levels: LateLevels,
+  sequel: Sequel,
+) {
+  set_time_limit(120s)
+  with_server(() => {
+    ann = sign_up("ann")
+    (timely, late) = (add_two_cable_bin(ann, "Timely"), add_two_cable_bin(ann, "Late"))
+    (since, end) = (checkpoint(), ago(0s))
+    for (hours, step) in levels { fill(ann, timely, 100 * step, end - 1h * hours) }
+    upload(ann, timely, quickening(end))
+    wait(5s)
+
+    set_peer("smtp", :down)
+    upload(ann, late, quickening(end))
+    expect count_alerts(ann, late) == 1
+    wait(2h, jumps: 3)
+    match sequel {
+      :nothing => {}
+      :reader_stops => wait(24h, jumps: 3)
+      :grain_cools => upload(ann, late, ["center", "wall"].map(cable => {
+        Reading { cable, at: ago(0s), celsius: [-30] }
+      }))
+      :bin_is_emptied => fill(ann, late, 0, ago(0s))
+    }
+
+    for (hours, step) in levels { fill(ann, late, 100 * step, end - 1h * hours) }
+    set_peer("smtp", :ok)
+    wait(2h, jumps: 3)
+    expect sensor_lines(since, "Late") == sensor_lines(since, "Timely")
+  })
+}
