@@ -42,8 +42,10 @@
 - A gap of over three hours between checks, as when the server is down, starts a calm day again.
 - An email is retried, at least hourly, until the relay takes it or the bin is deleted.
 - If a fill level is recorded for a time up to an alert's, and the email hasn't gone yet, the alert is
-  withdrawn in place of being sent. Any hotspot that it replaced is open again, and the bin is then
-  checked again.
+  judged again before the next try. That's as of its own time, by the levels, readings and settings
+  now on record. It keeps the sensors that still start a hotspot, with their true depths and rates.
+  It's withdrawn from the others, where any hotspot that it replaced is open again, and it's removed
+  if none is left. The bin is then checked again.
 - Nobody is emailed when a hotspot ends, or when a reader goes silent.
 - A bin's cables can't be changed. Deleting a bin or an account deletes its readings.
 - A farm may have 200 bins, 400 keys and 10 million cable readings. A bin may have 50 cables of 50

@@ -11,6 +11,7 @@ import server/saved_state { Operator, Tx }
 import server/store
 import ./alert { Delivery }
 import ./check_queue
+import ./correcting
 import ./mailer { Mailer }
 import ./state { AlertKey, State, database }
 
@@ -46,6 +47,7 @@ pub fn queue(edit tx: Tx, key: AlertKey) {
 
 fn send(operator: Operator, job: jobs.Job<Email>) {
   key = (job.value.farm, job.value.bin, job.value.alert)
+  correct(operator, key)
   message = compose(key) else return
   relay = settings.Given<Mailer>.get().relay
   verdict = mail.try_send_smtp_if(
@@ -66,6 +68,19 @@ fn send(operator: Operator, job: jobs.Job<Email>) {
   }
 }
 
+// Brings the alert into line with any levels that were recorded late.
+fn correct(operator: Operator, key: AlertKey) {
+  correction =
+    store.read_state(database.state(), state => correcting.examine(state, key)) else return
+  database.change(rules.no_caller(), (state, tx) => {
+    tx.act_for(operator, key.0)
+    if state.alerts.get(key)?.email == :waiting { state.correct_alert(key, correction) }
+  })
+
+  // A sensor that the alert no longer names may have begun to warm since.
+  check_queue.request((key.0, key.1))
+}
+
 // Returns none if the email is no longer wanted.
 fn compose(key: AlertKey) -> smtp.Mail? {
   (farm, bin_id, _) = key
@@ -79,15 +94,13 @@ fn compose(key: AlertKey) -> smtp.Mail? {
   settings.Given<Mailer>.get().compose(to, subject, text)
 }
 
-// This runs at the last moment, and the relay drops the email unless it returns true.
+// This runs at the last moment, and the relay drops the email unless it returns true. If a late
+// level has only just come in, the next try corrects the alert.
 fn hand_over(operator: Operator, key: AlertKey) -> Bool {
-  may_send = database.change(rules.no_caller(), (state, tx) => {
+  database.change(rules.no_caller(), (state, tx) => {
     tx.act_for(operator, key.0)
     begin_sending(edit state, key)
   })
-
-  if not may_send { check_queue.request((key.0, key.1)) }
-  may_send
 }
 
 fn begin_sending(edit state: State, key: AlertKey) -> Bool {
@@ -98,18 +111,14 @@ fn begin_sending(edit state: State, key: AlertKey) -> Bool {
       and (old state.bins).row((key.0, key.1)) is some(bin)
       and not bin.history.is_revised(was.fills_revision, was.at))
   claim if result { state.alerts.row(key)?.email == :unconfirmed }
+  claim if not result { identical(state, old state) }
 
   (farm, bin_id, _) = key
   bin = state.bins.get((farm, bin_id)) else return false
   found = state.alerts.get(key) else return false
   if found.email is not :waiting { return false }
-  if not bin.history.is_revised(found.fills_revision, found.at) {
-    return state.alerts.update(key, marked => { marked.email = :unconfirmed })
-  }
-
-  // The hotspots that are real start again at the next check.
-  state.withdraw_alert(key)
-  false
+  if bin.history.is_revised(found.fills_revision, found.at) { return false }
+  state.alerts.update(key, marked => { marked.email = :unconfirmed })
 }
 
 // Records the relay's answer, if the email got as far as being handed over.

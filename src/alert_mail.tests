@@ -490,3 +490,26 @@ test "an email that waited says what it would have, had the levels been recorded
     expect sensor_lines(since, "Late") == sensor_lines(since, "Timely")
   })
 }
+
+test "a sensor that's taken out of an alert gets its own email later, and the other gets no second" {
+  set_time_limit(120s)
+  with_server(() => {
+    ann = sign_up("ann")
+    north = add_two_cable_bin(ann, "North")
+    (since, end) = (checkpoint(), ago(0s))
+    set_peer("smtp", :down)
+    upload(ann, north, quickening(end))
+    expect count_alerts(ann, north) == 1
+
+    fill(ann, north, 200, end - 100h)
+    set_peer("smtp", :ok)
+    wait(5m)
+    center: Text = "Cable center, 1.00 m deep (1.00 m above the floor): +2.20 °C a day"
+    expect sensor_lines(since, "North") == [center]
+
+    fill(ann, north, 350, end - 100h)
+    expect count_alerts(ann, north) == 2
+    expect sensor_lines(since, "North")
+      == [center, "Cable wall, 0.50 m deep (3.00 m above the floor): +2.20 °C a day"]
+  })
+}

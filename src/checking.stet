@@ -58,7 +58,7 @@ pub fn save(edit state: State, edit tx: Tx, key: BinKey, findings: Findings) {
             and state.alerts.row(queued) is some(alert)
             and alert.email is :waiting
             and (alert.at, alert.fills_revision) == (findings.at, findings.fills_revision)
-            and any spot in alert.spots { describes(spot, found) }
+            and any spot in alert.spots { found.is_described_by(spot) }
         }
       }
     }
@@ -70,7 +70,7 @@ pub fn save(edit state: State, edit tx: Tx, key: BinKey, findings: Findings) {
       (new.0, new.1) == key and every spot in alert.spots {
         any found in findings.sensors {
           place = place_of(key, found)
-          describes(spot, found)
+          found.is_described_by(spot)
             and is_flagged(found, threshold)
             and (was.hotspots.row(place) is none or was.has_ended(place, tx.now))
         }
@@ -234,23 +234,16 @@ spec fn is_followed(
 spec fn Round.lists_starts(self, spots: [Spot], before: Hotspots, sensors: [Sensor]) -> Bool {
   (every spot in spots {
     any found in sensors {
-      describes(spot, found) and @starts(before.row(place_of(@bin, found)), found)
+      found.is_described_by(spot) and @starts(before.row(place_of(@bin, found)), found)
     }
   })
     and every found in sensors {
       if @starts(before.row(place_of(@bin, found)), found) {
-        any spot in spots { describes(spot, found) }
+        any spot in spots { found.is_described_by(spot) }
       }
     }
 }
 
 spec fn is_flagged(found: Sensor, threshold: Int) -> Bool {
   found.finding is :trend(rate) and rate >= threshold
-}
-
-spec fn describes(spot: Spot, found: Sensor) -> Bool {
-  spot.cable == found.cable
-    and spot.sensor == found.sensor
-    and spot.depth_cm == found.depth_cm
-    and found.finding == :trend(spot.hundredths_per_day)
 }

@@ -2,6 +2,7 @@ import ./bin { Bin, Cable, Height }
 import ./fills { Fill, Level }
 import ./hotspot { Hotspot }
 import ./scans { Celsius, Scan }
+import ./state { Correction }
 import ./trend { Finding }
 
 const north: BinKey = ("ann", "north")
@@ -198,7 +199,7 @@ fn Season.change(edit self, make_edit: fn(edit State, edit Tx)) {
 
 fn Season.withdraw(edit self, alerts_ago: Int) {
   key = @state.alerts.all().under(north).keys().reversed().get(alerts_ago) else return
-  @change((state, _) => state.withdraw_alert(key))
+  @change((state, _) => state.correct_alert(key, Correction { fills_revision: 0, spots: [] }))
 }
 
 fn Season.check(edit self, grain: Grain) {

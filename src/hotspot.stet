@@ -117,6 +117,19 @@ pub fn Hotspot.replaced_by(self, new_alert: Str) -> Hotspot {
   Hotspot { ..@interrupted(), alert: new_alert, replaced: @replaced + [@alert] }
 }
 
+// The alert of the hotspot whose place this alert's took, if it took any.
+pub fn Hotspot.alert_before(self, alert: Str) -> Text? {
+  spec all = @replaced + [@alert]
+  claim (result is none) == (all[0] == alert or all.all(id => id != alert))
+  claim if result is some(earlier) {
+    any i in 1..all.size { all[i] == alert and all[i - 1] == earlier }
+  }
+
+  alerts = @replaced + [@alert]
+  position = try alerts.find_where(id => id == alert)
+  alerts.get(position - 1)
+}
+
 // What's open once this alert has been withdrawn.
 pub fn Hotspot.without(self, withdrawn: Str) -> Hotspot? {
   claim is_withdrawn(result, self, withdrawn)

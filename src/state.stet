@@ -111,16 +111,27 @@ pub spec fn State.has_ended(self, place: SensorKey, now: Moment) -> Bool {
     and open.has_ended(bin.history, height_cm, alert.at, now)
 }
 
-// Its hotspots go with it, and any that they replaced are open again.
-pub fn State.withdraw_alert(edit self, key: AlertKey) {
-  claim @alerts.row(key) is none
+// What's left of an alert, once it has been judged again by this revision of its bin's history.
+pub data Correction { fills_revision: Size, spots: List<Spot> }
+
+// The alert is withdrawn from each sensor that's left out, and any hotspot that it replaced there
+// is open again. An alert that has no sensor left is removed.
+pub fn State.correct_alert(edit self, key: AlertKey, correction: Correction) {
+  claim @alerts.row(key)
+    == if (old @alerts).row(key) is some(was) and not correction.spots.is_empty() {
+      some(Alert { ..was, fills_revision: correction.fills_revision, spots: correction.spots })
+    } else {
+      none
+    }
+
+  claim if (old @alerts).row(key) is some(was) { names_only(correction.spots, was.spots) }
   claim every other: AlertKey {
     other == key or @alerts.row(other) == (old @alerts).row(other)
   }
 
   claim every place: SensorKey {
     was = (old @hotspots).row(place)
-    if (old self).names(key, place) {
+    if (old self).names(key, place) and not has_spot(correction.spots, place) {
       is_withdrawn(@hotspots.row(place), was, key.2)
     } else {
       @hotspots.row(place) == was
@@ -128,12 +139,21 @@ pub fn State.withdraw_alert(edit self, key: AlertKey) {
   }
 
   (farm, bin, id) = key
+  Correction { fills_revision, spots } = correction
   alert = @alerts.get(key) else return
-  @alerts.remove(key)
+  if not names_only(spots, alert.spots) { panic("a correction adds no sensor") }
+  if spots.is_empty() {
+    @alerts.remove(key)
+  } else {
+    @alerts.put(key, Alert { ..alert, fills_revision, spots })
+  }
+
   for done, spot in alert.spots {
     invariant every place: SensorKey {
       was = (old @hotspots).row(place)
-      if (place.0, place.1) == (farm, bin) and has_spot(alert.spots[..done], place) {
+      if (place.0, place.1) == (farm, bin)
+          and has_spot(alert.spots[..done], place)
+          and not has_spot(spots, place) {
         is_withdrawn(@hotspots.row(place), was, id)
       } else {
         @hotspots.row(place) == was
@@ -141,6 +161,7 @@ pub fn State.withdraw_alert(edit self, key: AlertKey) {
     }
 
     place = (farm, bin, spot.cable, spot.sensor)
+    if has_spot(spots, place) { continue }
     open = @hotspots.get(place) else continue
     if open.without(id) is some(left) {
       @hotspots.put(place, left)
@@ -163,8 +184,15 @@ pub spec fn State.names(self, alert: AlertKey, place: SensorKey) -> Bool {
     and has_spot(found.spots, place)
 }
 
-pub spec fn has_spot(spots: [Spot], place: SensorKey) -> Bool {
-  any spot in spots { spot.cable == place.2 and spot.sensor == place.3 }
+pub fn has_spot(spots: [Spot], place: SensorKey) -> Bool {
+  spots.any(spot => spot.cable == place.2 and spot.sensor == place.3)
+}
+
+// Whether each of these spots is at a sensor that's among the earlier ones.
+pub fn names_only(spots: [Spot], earlier: [Spot]) -> Bool {
+  spots.all(spot => {
+    earlier.any(other => other.cable == spot.cable and other.sensor == spot.sensor)
+  })
 }
 
 // The bin is gone at once, and purging.stet removes its other rows.
@@ -214,7 +242,11 @@ pub State is saved_state.Stored {
 
     only_new_hotspots = alerts.all_changes(before.alerts, ((farm, bin, id), was, is_now) => {
       alert = is_now else return true
-      if was is some(earlier) { return earlier.spots == alert.spots }
+      if was is some(earlier) {
+        return earlier.spots == alert.spots
+          or (earlier.email is :waiting and names_only(alert.spots, earlier.spots))
+      }
+
       alert.spots.all(spot => {
         place = (farm, bin, spot.cable, spot.sensor)
         before.hotspots.get(place)?.alert != id and hotspots.get(place)?.alert == id
@@ -251,18 +283,12 @@ pub State is saved_state.Stored {
 
     are_announced = hotspots.all_changes(before.hotspots, (place, was, is_now) => {
       open = is_now else return true
-      if was is some(earlier) {
-        if earlier.alert == open.alert or after.has_withdrawn(before, place, earlier) {
-          return true
-        }
+      if was?.alert == open.alert { return true }
+      if not before.alerts.has((place.0, place.1, open.alert)) {
+        if after.is_named(place, open.alert) { return true }
       }
 
-      (farm, bin, cable, sensor) = place
-      is_named = alerts.read((farm, bin, open.alert), alert => {
-        alert.spots.any(spot => spot.cable == cable and spot.sensor == sensor)
-      })
-
-      is_named == true and not before.alerts.has((farm, bin, open.alert))
+      was is some(earlier) and after.has_withdrawn(before, place, earlier)
     })
 
     kept_are_announced =
@@ -270,9 +296,11 @@ pub State is saved_state.Stored {
     proved require kept_are_announced
 
     leaves_none = alerts.all_changes(before.alerts, ((farm, bin, id), was, is_now) => {
-      withdrawn = was else return true
-      is_now is not none or not bins.has((farm, bin)) or withdrawn.spots.all(spot => {
-        open = hotspots.get((farm, bin, spot.cable, spot.sensor)) else return true
+      earlier = was else return true
+      is_now?.spots == earlier.spots or not bins.has((farm, bin)) or earlier.spots.all(spot => {
+        place = (farm, bin, spot.cable, spot.sensor)
+        if is_now is some(alert) and has_spot(alert.spots, place) { return true }
+        open = hotspots.get(place) else return true
         open.alert != id and not open.replaced.has(id)
       })
     })
@@ -284,12 +312,18 @@ pub State is saved_state.Stored {
     stays_open = hotspots.all_changes(before.hotspots, (place, was, is_now) => {
       open = was else return true
       if is_now?.alert == open.alert or not bins.has((place.0, place.1)) { return true }
-      if after.has_withdrawn(before, place, open) {
-        return is_now?.alert == open.replaced.last_where(id => id != open.alert)
+      if is_now is some(next) {
+        // One that's replaced has a new alert, which the second half of this rule looks at.
+        if not before.alerts.has((place.0, place.1, next.alert))
+            and alerts.has((place.0, place.1, next.alert)) {
+          return true
+        }
+      } else if open.calm is some(calm) and tx.now - calm.buried_since() >= 24h {
+        return true
       }
 
-      // One that's replaced has a new alert, which the second half of this rule looks at.
-      is_now is not none or (open.calm is some(calm) and tx.now - calm.buried_since() >= 24h)
+      after.has_withdrawn(before, place, open)
+        and is_now?.alert == open.replaced.last_where(id => id != open.alert)
     })
       and alerts.all_changes(before.alerts, ((farm, bin, _), was, is_now) => {
         alert = is_now else return true
@@ -318,10 +352,14 @@ pub State is saved_state.Stored {
 
 // ## What only the rules use
 
-// Whether this hotspot's alert has been removed since `before`.
+// This reads the whole alert from disk, so the rules ask it last.
+fn State.is_named(self, place: SensorKey, alert: Str) -> Bool {
+  @alerts.read((place.0, place.1, alert), found => has_spot(found.spots, place)) == true
+}
+
+// Whether this hotspot's alert was there `before`, and is now gone or leaves its sensor out.
 fn State.has_withdrawn(self, before: State, place: SensorKey, open: Hotspot) -> Bool {
-  key = (place.0, place.1, open.alert)
-  not @alerts.has(key) and before.alerts.has(key)
+  before.alerts.has((place.0, place.1, open.alert)) and not @is_named(place, open.alert)
 }
 
 // Whether each of these sensors has no hotspot, or one that's over. This guards the code that calls

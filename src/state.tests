@@ -111,10 +111,14 @@ test "a hotspot is replaced only after a day in the air, which ended after its a
   expect not is_allowed(refilled_after(24h - 1ms), "ann", replace_hotspot)
 }
 
+fn withdraw(edit state: State, id: Str) {
+  state.correct_alert(("ann", "north", id), Correction { fills_revision: 0, spots: [] })
+}
+
 test "withdrawing an alert has to reopen the hotspot that it replaced" {
   var before = refilled_after(24h)
   replace_hotspot(edit before)
-  expect is_allowed(before, "ann", state => state.withdraw_alert(("ann", "north", "second")))
+  expect is_allowed(before, "ann", state => withdraw(edit state, "second"))
   expect not is_allowed(before, "ann", state => {
     state.alerts.remove(("ann", "north", "second"))
     state.hotspots.remove(sensor)
@@ -180,8 +184,49 @@ test "a withdrawn alert leaves none of its hotspots open" {
   var before = half_emptied()
   start_on_wall(edit before, "wall", Moment.epoch() - 48h)
   if each(false, true) { start_on_wall(edit before, "second") }
-  expect is_allowed(before, "ann", state => state.withdraw_alert(("ann", "north", "wall")))
+  expect is_allowed(before, "ann", state => withdraw(edit state, "wall"))
   expect not is_allowed(before, "ann", state => state.alerts.remove(("ann", "north", "wall")))
+}
+
+const both: AlertKey = ("ann", "north", "both")
+
+fn spots_on(cables: [Int]) -> List<Spot> {
+  cables.map(cable => Spot { cable, sensor: 0, depth_cm: 50, hundredths_per_day: 50 })
+}
+
+// Its one alert has an open hotspot on each of these cables.
+fn alerted_on(cables: [Int], email: Delivery = :waiting) -> State {
+  var state = State { bins: half_emptied().bins }
+  alert = Alert { at: Moment.epoch(), fills_revision: 3, spots: spots_on(cables), email }
+  state.alerts.insert(both, alert)
+  for cable in cables {
+    state.hotspots.put(("ann", "north", cable, 0), Hotspot { alert: "both" })
+  }
+
+  state
+}
+
+fn set_spots(edit state: State, cables: [Int]) {
+  _ = state.alerts.update(both, alert => { alert.spots = spots_on(cables) })
+}
+
+test "an alert is corrected only while it waits, and never gains a sensor" {
+  email = each(Delivery.all)
+  correction = Correction { fills_revision: 3, spots: spots_on([0]) }
+  before = alerted_on([0, 1], email)
+  expect is_allowed(before, "ann", state => state.correct_alert(both, correction))
+    == (email == :waiting)
+  expect not is_allowed(alerted_on([0]), "ann", state => set_spots(edit state, [0, 1]))
+}
+
+test "a corrected alert gives up the hotspots that it leaves out, and no others" {
+  closed: List<SensorKey> = each([], [sensor], [wall], [sensor, wall])
+  is_kept = is_allowed(alerted_on([0, 1]), "ann", state => {
+    set_spots(edit state, [0])
+    for place in closed { state.hotspots.remove(place) }
+  })
+
+  expect is_kept == (closed == [wall])
 }
 
 // ## Emails and limits

@@ -1,6 +1,7 @@
 // Assesses every sensor of a bin from its saved readings. Trends aren't stored, so none can outlast
 // the readings and fill levels that it came from.
 import server/store
+import ./alert { Spot }
 import ./bin { Bin, Height }
 import ./scans { Scan }
 import ./state { BinKey, ScanKey, State }
@@ -95,6 +96,13 @@ pub spec fn is_survey(sensors: [Sensor], state: State, key: BinKey, now: Moment)
   is_in_order(sensors)
     and (every found in sensors { is_judged(found, state, key, bin, now) })
     and every cable in 0..bin.cables.size { has_cable(sensors, bin, cable) }
+}
+
+pub spec fn Sensor.is_described_by(self, spot: Spot) -> Bool {
+  spot.cable == @cable
+    and spot.sensor == @sensor
+    and spot.depth_cm == @depth_cm
+    and @finding == :trend(spot.hundredths_per_day)
 }
 
 // By cable and then by sensor, so that none is listed twice.

@@ -1,0 +1,112 @@
+// A level that's recorded late may show that an unsent alert counted readings of air. So the alert
+// is judged again, as of its own time. A check of the present wouldn't do, since the reader may
+// have stopped since then, or the grain have cooled or been taken out.
+import ./alert { Alert, Spot }
+import ./bin { Bin }
+import ./state { AlertKey, Correction, SensorKey, State, has_spot }
+import ./survey { Sensor }
+
+// Returns none unless the alert is waiting, and a late level may have changed it.
+pub fn examine(state: State, key: AlertKey) -> Correction? {
+  claim succeeds
+  claim if succeeds {
+    (result is not none)
+      == (state.bins.row((key.0, key.1)) is some(bin)
+        and state.alerts.row(key) is some(alert)
+        and alert.email is :waiting
+        and bin.history.is_revised(alert.fills_revision, alert.at))
+  }
+
+  claim if succeeds
+      and result is some(correction)
+      and state.bins.row((key.0, key.1)) is some(bin)
+      and state.alerts.row(key) is some(alert) {
+    correction.fills_revision == bin.history.revision() and any sensors: List<Sensor> {
+      survey.is_survey(sensors, state, (key.0, key.1), alert.at)
+        and is_corrected(correction.spots, state, key, bin, alert, sensors)
+    }
+  }
+
+  bin = try state.bins.get((key.0, key.1))
+  alert = try state.alerts.get(key)
+  if alert.email is not :waiting { return none }
+  if not bin.history.is_revised(alert.fills_revision, alert.at) { return none }
+
+  sensors = survey.of_bin(state, (key.0, key.1), alert.at)
+  Correction {
+    fills_revision: bin.history.revision(),
+    spots: standing_spots(state, key, bin, alert, sensors),
+  }
+}
+
+fn standing_spots(
+  state: State,
+  key: AlertKey,
+  bin: Bin,
+  alert: Alert,
+  sensors: [Sensor],
+) -> List<Spot> {
+  claim is_corrected(result, state, key, bin, alert, sensors)
+
+  (farm, bin_id, id) = key
+  var spots = List<Spot>()
+  var alert_times = Map<Text, Moment>()  // An alert is on disk, and may name every sensor.
+  for done, found in sensors {
+    invariant every known, at in alert_times { state.alerts.row((farm, bin_id, known))?.at == at }
+    invariant is_corrected(spots, state, key, bin, alert, sensors[..done])
+
+    Sensor { cable, sensor, height_cm, depth_cm, finding } = found
+    place = (farm, bin_id, cable, sensor)
+    :trend(hundredths_per_day) = finding else continue
+    if not (finding.is_flagged(bin.threshold) and has_spot(alert.spots, place)) { continue }
+
+    // The level may also have undone the day in the air that made this a new hotspot.
+    if state.hotspots.get(place) is some(open) and open.alert_before(id) is some(earlier) {
+      alerted = alert_times.get_or_insert_by(earlier, () => {
+        state.alerts.get((farm, bin_id, earlier))?.at else panic("a hotspot has its alerts")
+      })
+
+      if not open.is_over(bin.history, height_cm, alerted, alert.at) { continue }
+    }
+
+    spots.push(Spot { cable, sensor, depth_cm, hundredths_per_day })
+  }
+
+  spots
+}
+
+// ## What the claims mean
+
+// The alert keeps each of its sensors that was warming, with that sensor's true depth and rate,
+// unless that would be a second email for an earlier hotspot. It keeps no other.
+spec fn is_corrected(
+  spots: [Spot],
+  state: State,
+  key: AlertKey,
+  bin: Bin,
+  alert: Alert,
+  sensors: [Sensor],
+) -> Bool {
+  (every spot in spots {
+    any found in sensors {
+      found.is_described_by(spot) and stands(found, state, key, bin, alert)
+    }
+  })
+    and every found in sensors {
+      if stands(found, state, key, bin, alert) {
+        any spot in spots { found.is_described_by(spot) }
+      }
+    }
+}
+
+spec fn stands(found: Sensor, state: State, key: AlertKey, bin: Bin, alert: Alert) -> Bool {
+  place: SensorKey = (key.0, key.1, found.cable, found.sensor)
+  is_repeat = state.hotspots.row(place) is some(open)
+    and open.alert_before(key.2) is some(id)
+    and state.alerts.row((key.0, key.1, id)) is some(earlier)
+    and not open.has_ended(bin.history, found.height_cm, earlier.at, alert.at)
+  has_spot(alert.spots, place)
+    and found.finding is :trend(rate)
+    and rate >= bin.threshold
+    and not is_repeat
+}
