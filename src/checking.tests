@@ -52,6 +52,17 @@ test "findings are dropped if a fill level is recorded, or the bin deleted, befo
   expect state.alerts.size() == 0 and state.hotspots.size() == 0
 }
 
+test "a check isn't judged by a threshold that came with a longer window" {
+  var state = warming_bin(), tx = saved_state.fake_tx("ann", now)
+  _ = state.bins.update(north, bin => { bin.threshold = 150 })
+  findings = findings_of(state)
+
+  // Before this the trend is below the threshold, and after it two days have no reading.
+  _ = state.bins.update(north, bin => { bin = Bin { ..bin, window_days: 5, threshold: 50 } })
+  save(edit state, edit tx, north, findings)
+  expect state.alerts.size() == 0
+}
+
 test "a hotspot is replaced only if it's still over when the check is saved" {
   var state = warming_bin(), tx = saved_state.fake_tx("ann", now)
   earlier = Alert { at: now - 200h, fills_revision: 1, spots: [] }
