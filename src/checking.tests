@@ -1,6 +1,6 @@
 import ./bin { Bin, Cable, Height }
 import ./fills { Fill, Level }
-import ./hotspot { Hotspot }
+import ./hotspot { Calm, Hotspot }
 import ./scans { Celsius, Scan }
 import ./state { Correction }
 import ./trend { Finding }
@@ -61,6 +61,47 @@ test "a check isn't judged by a threshold that came with a longer window" {
   _ = state.bins.update(north, bin => { bin = Bin { ..bin, window_days: 5, threshold: 50 } })
   save(edit state, edit tx, north, findings)
   expect state.alerts.size() == 0
+}
+
+type FewDays = Int where 3 <= it <= 5
+type NearRate = Int where 98 <= it <= 102
+type Settings { window_days: FewDays, threshold: NearRate }
+type Interruption = adjust(Settings) | record(Ticks, Surface)
+
+fn interrupt(edit state: State, interruption: Interruption) {
+  match interruption {
+    :adjust(Settings { window_days, threshold }) => {
+      _ = state.bins.update(north, bin => { bin = Bin { ..bin, window_days, threshold } })
+    }
+    :record(ticks_ago, surface) => record_fill(edit state, surface.level_cm, now - 3h * ticks_ago)
+  }
+}
+
+// Each sensor's alert, and how calm each open hotspot is, once these findings have been saved.
+fn outcome(before: State, findings: Findings?) -> (List<List<Spot>>, List<Calm?>) {
+  var state = copy before, tx = saved_state.fake_tx("ann", now)
+  if findings is some(found) { save(edit state, edit tx, north, found) }
+  (
+    state.alerts.all().values().map(alert => alert.spots),
+    state.hotspots.all().values().map(open => open.calm),
+  )
+}
+
+// Each of these changes asks for another check, so saving nothing loses nothing.
+test "whatever the farmer changes during a check, it saves what a fresh one would, or nothing" (
+  settings: Settings,
+  interruptions: List<Interruption>,
+) {
+  var state = warming_bin()
+  state.alerts.insert(("ann", "north", "old"), Alert { at: now - 9h, fills_revision: 1, spots: [] })
+  state.hotspots.insert(("ann", "north", 0, 1), Hotspot { alert: "old" })
+  interrupt(edit state, :adjust(settings))
+
+  stale = findings_of(state)
+  for interruption in interruptions {
+    interrupt(edit state, interruption)
+    expect [outcome(state, findings_of(state)), outcome(state, none)].has(outcome(state, stale))
+  }
 }
 
 test "a hotspot is replaced only if it's still over when the check is saved" {
