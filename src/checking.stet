@@ -4,7 +4,7 @@ import server/saved_state { Tx }
 import server/store
 import ./alert { Alert, Spot }
 import ./alert_mail
-import ./bin { Threshold }
+import ./bin { Threshold, WindowDays }
 import ./hotspot { Hotspot }
 import ./state { AlertKey, BinKey, SensorKey, State }
 import ./survey { Sensor }
@@ -12,6 +12,7 @@ import ./survey { Sensor }
 pub type Findings {
   at: Moment,
   fills_revision: Size,
+  window_days: WindowDays,
   sensors: List<Sensor>,
   ended: Set<SensorKey>,  // the open hotspots that the fill levels show to be over
 }
@@ -23,6 +24,7 @@ pub fn examine(state: State, key: BinKey, now: Moment) -> Findings? {
   claim if succeeds and result is some(findings) {
     findings.at == now
       and findings.fills_revision == state.bins.row(key)?.history.revision()
+      and findings.window_days == state.bins.row(key)?.window_days
       and survey.is_survey(findings.sensors, state, key, now)
       and every place: SensorKey {
         findings.ended.has(place) == ((place.0, place.1) == key and state.has_ended(place, now))
@@ -33,6 +35,7 @@ pub fn examine(state: State, key: BinKey, now: Moment) -> Findings? {
   Findings {
     at: now,
     fills_revision: bin.history.revision(),
+    window_days: bin.window_days,
     sensors: survey.of_bin(state, key, now),
     ended: state.ended_hotspots(key, now),
   }
@@ -42,6 +45,7 @@ pub fn save(edit state: State, edit tx: Tx, key: BinKey, findings: Findings) {
   spec was = old state
   spec is_current = was.bins.row(key) is some(bin)
     and not bin.history.is_revised(findings.fills_revision, findings.at)
+    and bin.window_days == findings.window_days
   spec threshold = was.bins.row(key)?.threshold else 1
   claim if not is_current { identical(state, was) and alert_mail.queue never called }
 
@@ -98,9 +102,10 @@ pub fn save(edit state: State, edit tx: Tx, key: BinKey, findings: Findings) {
 
   bin = state.bins.get(key) else return
 
-  // A fill level that came in meanwhile may show that some readings were of air. Recording it asked
-  // for another check.
+  // A fill level that came in meanwhile may show that some readings were of air, and a new window
+  // has other trends. Either change asked for another check.
   if bin.history.is_revised(findings.fills_revision, findings.at) { return }
+  if bin.window_days != findings.window_days { return }
 
   alert_id = tx.new_id()
   round = Round {
