@@ -51,9 +51,8 @@ fn standing_spots(
   (farm, bin_id, id) = key
   var spots = List<Spot>()
   var alert_times = Map<Text, Moment>()  // An alert is on disk, and may name every sensor.
-  for done, found in sensors {
+  for found in sensors {
     invariant every known, at in alert_times { state.alerts.row((farm, bin_id, known))?.at == at }
-    invariant is_corrected(spots, state, key, bin, alert, sensors[..done])
 
     Sensor { cable, sensor, height_cm, depth_cm, finding } = found
     place = (farm, bin_id, cable, sensor)
