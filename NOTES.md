@@ -1,9 +1,29 @@
 # Notes
 
 ## Open questions
+- **Should an email that turns out to be about air silence the new grain?** Here it can. I empty a bin
+  and refill it four days later with warmer grain, and record neither. The jump from air to grain is
+  emailed as a hotspot. I then record both levels, and the new grain really warms by 1 °C a day for six
+  days. No email comes, since the spell ended before that alert. With the levels on time, one does.
+  Rules 4 and 7 pull apart here. The alternative is that an alert which late levels disprove holds no
+  hotspot open, so that the sensor can get a second email with no calm day between.
 - **Should a late level undo a calm day that was spent buried?** Here it doesn't. If the checks found
   the trend below the threshold for a full day, the hotspot has ended, even if a level that I record
-  later shows that some of those readings were of air. Old trends aren't worked out again.
+  later shows that some of those readings were of air. So 15 hours in cold air, recorded the next day,
+  can bring a second email for grain that never stopped warming. The alternative is to work out that
+  day's trends again.
+- **Should a trend start afresh with new grain?** Here it doesn't, if each day still has a buried
+  reading. Steady grain at 10 °C, replaced 26 hours later by steady grain at 20 °C, is emailed as
+  warming by 4.55 °C a day. Starting afresh would leave the new grain unwatched for most of a window.
+- **Should I be told when a bin can't be watched?** Here I'm not. A day with no reading stops a sensor's
+  alerts until that day has left the window, and warming that's uploaded over a day late isn't emailed.
+  A farm that reaches 10 million readings has its new ones refused until it deletes a bin, with all of
+  that bin's history. The alternatives are an email about a silent reader, and dropping old readings.
+- **May anyone sign up?** Here anyone with an email address may, and all farms share the server's
+  memory. Five accounts at their limits fill a server of 256 MB in half a minute, and it then refuses
+  new bins and levels. The alternative is a list of allowed addresses, or a cap on accounts.
+- **Should a forgotten password be recoverable?** Here it isn't. A login lasts 30 days, and after that
+  I couldn't record levels, though my reader would go on uploading.
 
 ## Rules that must always hold
 1. Air never counts. A reading taken above the fill level of its time is in no trend and no alert,
@@ -50,4 +70,5 @@
 - A bin's cables can't be changed. Deleting a bin or an account deletes its readings.
 - A farm may have 200 bins, 400 keys and 10 million cable readings. A bin may have 50 cables of 50
   sensors, up to 100 m high, and 10,000 fill records. A cable may be read 100 times in a UTC day, and
-  a sheet may have a million rows. A longer history is downloaded in parts, by date.
+  a sheet may have a million rows, counting a `null` as one. A longer history is downloaded in parts,
+  by date.
