@@ -12,6 +12,10 @@
   later shows that some of those readings were of air. So 15 hours in cold air, recorded the next day,
   can bring a second email for grain that never stopped warming. The alternative is to work out that
   day's trends again.
+- **Should a late level bring an email about warming that can no longer be seen?** Here it doesn't,
+  unless an alert for it is still waiting. If I record a refill only after the reader has been silent
+  for a day, the present window is short of readings, and I'm told nothing. Rule 7 could be read to ask
+  for that email. The alternative is to judge the past windows that the level changes.
 - **Should a trend start afresh with new grain?** Here it doesn't, if each day still has a buried
   reading. Steady grain at 10 °C, replaced 26 hours later by steady grain at 20 °C, is emailed as
   warming by 4.55 °C a day. Starting afresh would leave the new grain unwatched for most of a window.

@@ -470,6 +470,7 @@ test "an email that waited says what it would have, had the levels been recorded
     for (hours, step) in levels { fill(ann, timely, 100 * step, end - 1h * hours) }
     upload(ann, timely, quickening(end))
     wait(5s)
+    expected = sensor_lines(since, "Timely")
 
     set_peer("smtp", :down)
     upload(ann, late, quickening(end))
@@ -487,7 +488,27 @@ test "an email that waited says what it would have, had the levels been recorded
     for (hours, step) in levels { fill(ann, late, 100 * step, end - 1h * hours) }
     set_peer("smtp", :ok)
     wait(2h, jumps: 3)
-    expect sensor_lines(since, "Late") == sensor_lines(since, "Timely")
+    expect sensor_lines(since, "Late") == expected
+  })
+}
+
+// With these levels, only the windows that end 18 to 24 hours after the alert have every day.
+test "a late level has an alert's own window judged again, and not those that followed it" {
+  set_time_limit(120s)
+  with_server(() => {
+    ann = sign_up("ann")
+    north = add_two_cable_bin(ann, "North")
+    (since, end) = (checkpoint(), ago(0s))
+    set_peer("smtp", :down)
+    upload(ann, north, quickening(end))
+    expect count_alerts(ann, north) == 1
+
+    wait(26h, jumps: 6)
+    fill(ann, north, 0, end - 66h)
+    fill(ann, north, 100, end - 30h)
+    set_peer("smtp", :ok)
+    wait(2h, jumps: 3)
+    expect emails(since).is_empty() and count_alerts(ann, north) == 0
   })
 }
 
