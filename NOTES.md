@@ -1,47 +1,26 @@
 # Notes
 
 ## Open questions
-- **Should an email that turns out to be about air silence the new grain?** Here it can. I empty a bin
-  and refill it four days later with warmer grain, and record neither. The jump from air to grain is
-  emailed as a hotspot. I then record both levels, and the new grain really warms by 1 °C a day for six
-  days. No email comes, since the spell ended before that alert. With the levels on time, one does.
-  Rules 4 and 7 pull apart here. The alternative is that an alert which late levels disprove holds no
-  hotspot open, so that the sensor can get a second email with no calm day between.
-- **Should a late level undo a calm day that was spent buried?** Here it doesn't. If the checks found
-  the trend below the threshold for a full day, the hotspot has ended, even if a level that I record
-  later shows that some of those readings were of air. So 15 hours in cold air, recorded the next day,
-  can bring a second email for grain that never stopped warming. The alternative is to work out that
-  day's trends again.
-- **Should a late level bring an email about warming that can no longer be seen?** Here it doesn't,
-  unless an alert for it is still waiting. If I record a refill only after the reader has been silent
-  for a day, the present window is short of readings, and I'm told nothing. Rule 7 could be read to ask
-  for that email. The alternative is to judge the past windows that the level changes.
-- **Should a trend start afresh with new grain?** Here it doesn't, if each day still has a buried
-  reading. Steady grain at 10 °C, replaced 26 hours later by steady grain at 20 °C, is emailed as
-  warming by 4.55 °C a day. Starting afresh would leave the new grain unwatched for most of a window.
-- **Should I be told when a bin can't be watched?** Here I'm not. A day with no reading stops a sensor's
-  alerts until that day has left the window, and warming that's uploaded over a day late isn't emailed.
-  A farm that reaches 10 million readings has its new ones refused until it deletes a bin, with all of
-  that bin's history. The alternatives are an email about a silent reader, and dropping old readings.
-- **May anyone sign up?** Here anyone with an email address may, and all farms share the server's
-  memory. Five accounts at their limits fill a server of 256 MB in half a minute, and it then refuses
-  new bins and levels. The alternative is a list of allowed addresses, or a cap on accounts.
-- **Should a forgotten password be recoverable?** Here it isn't. A login lasts 30 days, and after that
-  I couldn't record levels, though my reader would go on uploading.
+None.
 
 ## Rules that must always hold
 1. Air never counts. A reading taken above the fill level of its time is in no trend and no alert,
    even if I record that level late.
 2. A sensor's trend is the same whatever order its readings arrive in, and however often.
 3. A sensor is flagged only if every day of the window has a reading from under the grain.
-4. I get no second email for a hotspot unless it has been below the threshold, or out of the grain,
-   for a full day.
+4. I get no second email for a true hotspot unless it has been below the threshold, or out of the
+   grain, for a full day.
 5. When buried grain warms at the threshold or faster, I'm told which bin, cable and depth, and how
    fast, even if the server restarts or the mail relay is down for a while.
 6. Nobody else can see or change my bins, and their backlog doesn't hold up my checks.
 7. Once a sensor has been out of the grain for a full day, warming in the grain that next buries it
    is emailed, however late I record the levels.
 8. No cable's name runs as a formula in the sheet.
+9. An email that was about air never silences real warming.
+10. Unless its bin is deleted, a waiting alert loses sensors or changes its figures only if a level has
+    been recorded since it was last judged, for a time up to its own.
+11. Only someone who can read my email can reset my password.
+12. While `ALLOWED_EMAILS` is set, no other address gets a sign-up code or a new account.
 
 ## Other rules
 - A hotspot is one sensor. Those that start in the same check share an email, and a neighbor that
