@@ -1,6 +1,7 @@
 import json
+import time
 import server/scenarios {
-  Checkpoint, OutgoingCall, TestClient, checkpoint, kill, set_peer, start, wait,
+  Checkpoint, OutgoingCall, Reply, TestClient, checkpoint, kill, set_peer, start, wait,
 }
 import ./scenes {
   Reading, add_filled_bin, ago, count_alerts, degrees, fill, sign_up, upload, warming, with_server,
@@ -189,14 +190,19 @@ test "whatever fails, the email is sent at most once, and one that's lost is sho
 // A bin whose first hotspot was emailed at `start`. Its sensors all read alike.
 data Story { farmer: TestClient, bin: Text, sensor_count: Size, start: Moment, since: Checkpoint }
 
-fn begin_story(heights_cm: List<Int> = [100]) -> Story {
+fn set_up_story(heights_cm: List<Int>) -> Story {
   farmer = sign_up("ann")
   body = `{"name":"North","window_days":3,"cables":[{"name":"center","sensor_heights_cm":HEIGHTS}]}`
   added = farmer.post("/bins", body.replace("HEIGHTS", json.encode(heights_cm)))
   bin = "/bins/{added.text_at("id")}"
   story = Story { farmer, bin, sensor_count: heights_cm.size, start: ago(0s), since: checkpoint() }
   story.record(350, -240h)
-  upload(farmer, bin, List.filled_by(12, i => story.reading(-6h * i, 2_000 - 20 * i)))
+  story
+}
+
+fn begin_story(heights_cm: List<Int> = [100]) -> Story {
+  story = set_up_story(heights_cm)
+  upload(story.farmer, story.bin, List.filled_by(12, i => story.reading(-6h * i, 2_000 - 20 * i)))
   expect story.count_emails() == 1
   story
 }
@@ -532,5 +538,146 @@ test "a sensor that's taken out of an alert gets its own email later, and the ot
     expect count_alerts(ann, north) == 2
     expect sensor_lines(since, "North")
       == [center, "Cable wall, 0.50 m deep (3.00 m above the floor): +2.20 °C a day"]
+  })
+}
+
+// ## Emails that turn out to be about air
+
+// What a bin's sensors read at each hour, in hundredths of a degree.
+type Temperatures = fn(Int) -> List<Int>
+
+// A bin that's read every six hours. The readings up to hour 0 are uploaded together, at `start`.
+data Diary { story: Story, temperatures: Temperatures }
+
+fn begin_diary(
+  take temperatures: Temperatures,
+  first_hour: Int = -96,
+  heights_cm: List<Int> = [100],
+) -> Diary {
+  diary = Diary { story: set_up_story(heights_cm), temperatures }
+  readings = List.filled_by(1 - first_hour / 6, i => diary.reading(-6 * i))
+  upload(diary.story.farmer, diary.story.bin, readings)
+  expect count_alerts(diary.story.farmer, diary.story.bin) == 1
+  diary
+}
+
+fn Diary.reading(self, hour: Int) -> Reading {
+  celsius = @temperatures(hour).map(hundredths => some(degrees(hundredths)))
+  Reading { cable: "center", at: @story.start + 1h * hour, celsius }
+}
+
+// Uploads the readings as they're taken.
+fn Diary.follow_until(self, last_hour: Int) {
+  elapsed = ago(0s) - @story.start
+  for hour in 6..=last_hour by 6 {
+    if 1h * hour <= elapsed { continue }
+    @story.wait_until(1h * hour)
+    upload(@story.farmer, @story.bin, [@reading(hour)])
+  }
+
+  @story.wait_until(1h * last_hour)
+}
+
+// Each level is in centimeters, and from an hour.
+fn Diary.record(self, levels: [(Int, Int)]) {
+  for (level_cm, hour) in levels { @story.record(level_cm, 1h * hour) }
+}
+
+fn Diary.alerts(self) -> Reply { @story.farmer.get("{@story.bin}/alerts") }
+
+// The hour of each email, and what it said of each sensor.
+fn Diary.emailed(self) -> List<(Int, Text)> {
+  count = @story.count_emails()
+  alerts = @alerts()
+  List.filled_by(count, i => {
+    at = time.parse_moment(alerts.text_at("alerts.{count - 1 - i}.at")) else panic("it's a time")
+    lines = emails(@story.since)[i].body.lines().filter(line => line.starts_with("Cable"))
+    ((at - @story.start).seconds() / 3_600, lines.join("\n"))
+  })
+}
+
+fn lower(rate: Str) -> Text {
+  "Cable center, 2.50 m deep (1.00 m above the floor): {rate} °C a day"
+}
+
+fn upper(rate: Str) -> Text {
+  "Cable center, 0.50 m deep (3.00 m above the floor): {rate} °C a day"
+}
+
+fn air_then_warming(hour: Int) -> List<Int> {
+  [if hour < 0 { 200 } else { 1_500 + 25 * hour / 6 }]
+}
+
+fn always_warming(hour: Int) -> List<Int> { [1_500 + 25 * hour / 6] }
+
+test "an email about the jump from air to grain doesn't silence the new grain" {
+  set_time_limit(120s)
+  with_server(() => {
+    diary = begin_diary(air_then_warming)
+    first = diary.alerts().json_at("alerts.0")
+    diary.follow_until(1)
+    diary.record([(0, -96), (350, 0)])
+    diary.follow_until(24)
+    if each(false, true) {
+      kill()
+      start([])
+    }
+
+    diary.follow_until(144)
+    expect diary.emailed() == [(0, lower("+2.00")), (48, lower("+1.00"))]
+    expect diary.alerts().json_at("alerts.1") == first
+  })
+}
+
+fn warm_air_then_warming(hour: Int) -> List<Int> {
+  [if hour < -6 { 1_000 } else if hour <= 0 { 2_300 } else { 1_000 + 100 * hour / 6 }]
+}
+
+test "nor does an email about a few hours in warm air" {
+  set_time_limit(120s)
+  with_server(() => {
+    diary = begin_diary(warm_air_then_warming)
+    diary.follow_until(2)
+    diary.record([(0, -8), (350, 1)])
+    diary.follow_until(144)
+    expect diary.emailed() == [(0, lower("+3.64")), (12, lower("+0.57"))]
+  })
+}
+
+test "an email that was true even without the air gets no second, though the window has changed" {
+  set_time_limit(120s)
+  with_server(() => {
+    diary = begin_diary(always_warming, first_hour: -66)
+    diary.follow_until(1)
+    expect diary.story.farmer.patch(diary.story.bin, `{"window_days":5}`).status() == 200
+    diary.record([(0, -8), (350, -4)])
+    diary.follow_until(144)
+    expect diary.emailed() == [(0, lower("+1.00"))]
+  })
+}
+
+test "an email wasn't about air if the level that said so has been corrected" {
+  set_time_limit(120s)
+  with_server(() => {
+    diary = begin_diary(air_then_warming)
+    diary.follow_until(1)
+    diary.record([(0, -96), (350, 0)])
+    diary.follow_until(2)
+    diary.record([(350, -96)])
+    diary.follow_until(144)
+    expect diary.emailed() == [(0, lower("+2.00"))]
+  })
+}
+
+fn air_above_warming(hour: Int) -> List<Int> { always_warming(hour) + air_then_warming(hour) }
+
+test "an email can be about air for one of its sensors, and true of another" {
+  set_time_limit(120s)
+  with_server(() => {
+    diary = begin_diary(air_above_warming, heights_cm: [100, 300])
+    diary.follow_until(1)
+    diary.record([(200, -96), (350, 0)])
+    diary.follow_until(144)
+    expect diary.emailed() == [(0, "{upper("+2.00")}\n{lower("+1.00")}"), (48, upper("+1.00"))]
   })
 }
