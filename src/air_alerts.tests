@@ -1,0 +1,262 @@
+// Compares the alerts with a plain model, over seasons in which levels are recorded late. Time
+// passes in ticks of six hours. That's too long between checks for a calm day, which checking.tests
+// covers.
+import server/saved_state { Tx }
+import ./alert { Delivery }
+import ./bin { Bin, Cable, Height }
+import ./checking
+import ./correcting
+import ./fills { Fill, History, Level }
+import ./scans { Celsius, Scan }
+import ./state { AlertKey, BinKey, State }
+import ./trend { Reading, Window }
+
+const north: BinKey = ("ann", "north")
+const day = 4
+
+fn time_of(tick: Int) -> Moment { Moment.from_seconds(1_800_000_000) + 6h * tick }
+
+const cables: List<Cable> = [
+  Cable { name: "center", sensor_heights_cm: [100, 300] },
+  Cable { name: "wall", sensor_heights_cm: [300, 100] },
+]
+
+// Each sensor's cable, and its position on that. The model numbers them in this order.
+const places: List<(Int, Int)> = [(0, 0), (0, 1), (1, 0), (1, 1)]
+const heights: List<Height> = [100, 300, 300, 100]
+
+// How much a cable's temperature changes in a tick.
+table Grain | hundredths: Int {
+  warming   | 25
+  steady    | 0
+  jumping   | 300
+  cooling   | -25
+  unread    | 0
+}
+
+table Surface | level_cm: Level {
+  empty       | 0
+  half        | 100
+  full        | 300
+}
+
+table Settings | window_days: Int | threshold: Int {
+  usual        | 3                | 30
+  longer       | 4                | 30
+  higher       | 3                | 100
+}
+
+type Ticks = Int where 0 <= it <= 14
+type Few = Int where 0 <= it <= 3
+
+type Step =
+  | run(Ticks, center: Grain, wall: Grain, email: Delivery)
+  | record(ticks_ago: Ticks, surface: Surface)
+  | record_spell(ticks_ago: Ticks, length: Few, surface: Surface)
+  | adjust(Settings)
+  | retry(alerts_ago: Few, email: Delivery)
+
+// An alert as it was last judged, when the farmer had recorded so many levels.
+data Told {
+  key: AlertKey,
+  tick: Int,
+  level_count: Int,
+  settings: Settings,
+  sensors: List<Int>,
+  email: Delivery = :waiting,
+}
+
+data Season {
+  state: State,
+  tick: Int = 0,
+  settings: Settings = :usual,
+  levels: List<(Int, Level)> = [],  // by when they were recorded, each with its tick
+  temperatures: [Int; 2] = [1_000, 1_000],
+  readings: Map<(Int, Int), Int> = Map(),  // by cable and tick
+  told: List<Told> = [],
+}
+
+// ## The model
+
+// The position in `levels` of the one that's in effect.
+fn Season.level_for(self, tick: Int) -> Int {
+  var found = 0
+  for i, (at, _) in @levels {
+    if @levels[found].0 <= at <= tick { found = i }
+  }
+
+  found
+}
+
+fn Season.is_in_air(self, sensor: Int, tick: Int) -> Bool {
+  heights[sensor] > @levels[@level_for(tick)].1
+}
+
+fn Season.ticks_read(self, sensor: Int, end: Int, settings: Settings) -> List<Int> {
+  List
+    .filled_by(day * settings.window_days, i => end - i)
+    .filter(tick => @readings.has((places[sensor].0, tick)))
+}
+
+// Whether the readings of grain have every day of the window, and reach the threshold.
+fn Season.was_warming(self, sensor: Int, end: Int, settings: Settings) -> Bool {
+  readings = @ticks_read(sensor, end, settings)
+    .filter(tick => not @is_in_air(sensor, tick))
+    .map(tick => {
+      Reading { at: time_of(tick), celsius: Celsius.units(@readings[(places[sensor].0, tick)]) }
+    })
+
+  var always_full = History()
+  always_full.record(Fill { at: Moment.epoch(), level_cm: 1 })
+  window = Window { end: time_of(end), days: settings.window_days }
+  trend.assess(1, always_full, readings, window).is_flagged(settings.threshold)
+}
+
+fn Season.is_flagged(self, sensor: Int, tick: Int) -> Bool {
+  not @is_in_air(sensor, tick) and @was_warming(sensor, tick, @settings)
+}
+
+fn Season.was_about_air(self, alert: Told, sensor: Int) -> Bool {
+  not @was_warming(sensor, alert.tick, alert.settings)
+    and @ticks_read(sensor, alert.tick, alert.settings).any(tick => {
+      @is_in_air(sensor, tick) and @level_for(tick) >= alert.level_count
+    })
+}
+
+fn Season.is_over(self, alert: Told, sensor: Int, now: Int) -> Bool {
+  any end in alert.tick + 1..=now {
+    every tick in end - day..end { @is_in_air(sensor, tick) }
+  }
+}
+
+fn Season.leave_free(self, alerts: [Told], sensor: Int, now: Int) -> Bool {
+  alerts.all(alert => {
+    not alert.sensors.has(sensor) or @is_over(alert, sensor, now) or @was_about_air(alert, sensor)
+  })
+}
+
+// An alert that's still waiting is left to be corrected.
+fn Season.is_due(self, sensor: Int) -> Bool {
+  is_awaited = @told.last_where(alert => alert.sensors.has(sensor)) is some(latest)
+    and latest.email is :waiting
+    and not @is_over(latest, sensor, @tick)
+  @is_flagged(sensor, @tick) and not is_awaited and @leave_free(@told, sensor, @tick)
+}
+
+// ## The steps, which change both the State and the model
+
+// Makes a change, which the store's rules have to allow.
+fn Season.change(edit self, make_edit: fn(edit State, edit Tx)) {
+  before = copy @state
+  var tx = saved_state.fake_tx("ann", time_of(@tick))
+  make_edit(edit @state, edit tx)
+  saved_state.run_rules(before, @state, edit tx)
+  expect tx.broken_rule is none
+}
+
+fn Season.expect_same_alerts(self) {
+  listed = @state.alerts.all().values().map(alert => {
+    (alert.at, alert.spots.map(spot => (spot.cable, spot.sensor)), alert.email)
+  })
+
+  expect listed == @told.map(alert => {
+    (time_of(alert.tick), alert.sensors.map(sensor => places[sensor]), alert.email)
+  })
+}
+
+fn Season.record(edit self, tick: Int, level_cm: Level) {
+  @levels.push((tick, level_cm))
+  _ = @state.bins.update(north, bin => bin.history.record(Fill { at: time_of(tick), level_cm }))
+}
+
+fn Season.adjust(edit self, settings: Settings) {
+  @settings = settings
+  _ = @state.bins.update(north, bin => {
+    bin = Bin { ..bin, window_days: settings.window_days, threshold: settings.threshold }
+  })
+}
+
+fn Season.read(edit self, grains: [Grain]) {
+  @tick += 1
+  for cable, grain in grains {
+    @temperatures[cable] = (@temperatures[cable] + grain.hundredths).clamp(-10_000, 30_000)
+    var celsius: Celsius? = none
+    if grain is not :unread {
+      @readings[(cable, @tick)] = @temperatures[cable]
+      celsius = Celsius.units(@temperatures[cable])
+    }
+
+    @state.scans.put(("ann", "north", cable, time_of(@tick)), Scan { celsius: [celsius, celsius] })
+  }
+}
+
+fn Season.check(edit self, email: Delivery) {
+  sensors = List.filled_by(places.size, sensor => sensor).filter(sensor => @is_due(sensor))
+  findings = checking.examine(@state, north, time_of(@tick)) else panic("it's there")
+  @change((state, tx) => checking.save(edit state, edit tx, north, findings))
+  if not sensors.is_empty() {
+    key = @state.alerts.all().keys().last() else panic("there should be an alert")
+    @told.push(Told { key, tick: @tick, level_count: @levels.size, settings: @settings, sensors })
+  }
+
+  @expect_same_alerts()
+  if not sensors.is_empty() { @try_email(@told.size - 1, email) }
+}
+
+fn Season.try_email(edit self, position: Int, email: Delivery) {
+  var alert = copy @told.get(position) else return
+  if alert.email is not :waiting { return }
+  if @levels[alert.level_count..].any(((tick, _)) => tick <= alert.tick) {
+    sensors = alert.sensors.filter(sensor => {
+      @is_flagged(sensor, alert.tick) and @leave_free(@told[..position], sensor, alert.tick)
+    })
+
+    alert = Told { ..alert, level_count: @levels.size, settings: @settings, sensors }
+  }
+
+  if correcting.examine(@state, alert.key) is some(correction) {
+    @change((state, _) => state.correct_alert(alert.key, correction))
+  }
+
+  @change((state, _) => {
+    _ = state.alerts.update(alert.key, found => { found.email = email })
+  })
+
+  @told[position] = Told { ..alert, email }
+  @told.retain(it => not it.sensors.is_empty())
+  @expect_same_alerts()
+}
+
+// It begins with a sent alert for a jump on the center cable, and for steady warming on the wall.
+fn play(steps: [Step]) {
+  var season = Season { state: State {} }
+  season.state.bins.insert(north, Bin { name: "North", cables, window_days: 3, threshold: 30 })
+  season.record(-100, 300)
+  for _ in 0..4 * day { season.read([:steady, :warming]) }
+  season.read([:jumping, :warming])
+  season.read([:jumping, :warming])
+  season.check(:sent)
+
+  for step in steps + [Step.run(14, :warming, :warming, :sent)] {
+    match step {
+      :run(ticks, center, wall, email) => for _ in 0..ticks {
+        season.read([center, wall])
+        season.check(email)
+      }
+      :record(ticks_ago, surface) => season.record(season.tick - ticks_ago, surface.level_cm)
+      :record_spell(ticks_ago, length, surface) => {
+        season.record(season.tick - ticks_ago, surface.level_cm)
+        season.record(season.tick - ticks_ago + length + 1, 300)
+      }
+      :adjust(settings) => season.adjust(settings)
+      :retry(alerts_ago, email) => season.try_email(season.told.size - 1 - alerts_ago, email)
+    }
+  }
+}
+
+test "warming is alerted exactly if each earlier email there is over, or was about air" (
+  steps: List<Step>,
+) {
+  set_time_limit(120s)
+  play(steps)
+}
