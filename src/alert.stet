@@ -1,6 +1,6 @@
 // An alert announces the hotspots that started in one check of a bin.
 import time
-import ./bin { Bin }
+import ./bin { Bin, Criteria }
 
 // `cable` and `sensor` are positions in the bin and on the cable.
 pub data Spot { cable: Int, sensor: Int, depth_cm: Int, hundredths_per_day: Int }
@@ -9,8 +9,15 @@ pub data Spot { cable: Int, sensor: Int, depth_cm: Int, hundredths_per_day: Int 
 // answer comes, it stays so, and isn't sent again.
 pub type Delivery = waiting | unconfirmed | sent
 
-// `fills_revision` is the revision of the bin's history that the check went by.
-pub data Alert { at: Moment, fills_revision: Size, spots: List<Spot>, email: Delivery = :waiting }
+// It was last judged by these criteria, and by this revision of its bin's history. An alert has no
+// criteria if it was saved before they were kept.
+pub data Alert {
+  at: Moment,
+  fills_revision: Size,
+  spots: List<Spot>,
+  email: Delivery = :waiting,
+  criteria: Criteria? = none,
+}
 
 pub fn subject(bin: Bin) -> Text { "Hotspot in bin {bin.name}" }
 

@@ -27,6 +27,9 @@ pub type WindowDays = Int where 3 <= it <= 30
 // Hundredths of a degree per day.
 pub type Threshold = Int where 1 <= it <= 10_000
 
+// What a sensor's trend is judged by.
+pub data Criteria { window_days: WindowDays, threshold: Threshold }
+
 pub data Bin {
   name: Name,
   cables: Cables,
@@ -34,3 +37,5 @@ pub data Bin {
   threshold: Threshold,
   history: fills.History = fills.History(),
 }
+
+pub fn Bin.criteria(self) -> Criteria { Criteria { window_days: @window_days, threshold: @threshold } }

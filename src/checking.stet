@@ -4,7 +4,7 @@ import server/saved_state { Tx }
 import server/store
 import ./alert { Alert, Spot }
 import ./alert_mail
-import ./bin { Threshold, WindowDays }
+import ./bin { Criteria, Threshold }
 import ./hotspot { Hotspot }
 import ./state { AlertKey, BinKey, SensorKey, State }
 import ./survey { Sensor }
@@ -12,7 +12,7 @@ import ./survey { Sensor }
 pub type Findings {
   at: Moment,
   fills_revision: Size,
-  window_days: WindowDays,
+  criteria: Criteria,
   sensors: List<Sensor>,
   ended: Set<SensorKey>,  // the open hotspots that the fill levels show to be over
 }
@@ -24,7 +24,7 @@ pub fn examine(state: State, key: BinKey, now: Moment) -> Findings? {
   claim if succeeds and result is some(findings) {
     findings.at == now
       and findings.fills_revision == state.bins.row(key)?.history.revision()
-      and findings.window_days == state.bins.row(key)?.window_days
+      and findings.criteria == state.bins.row(key)?.criteria()
       and survey.is_survey(findings.sensors, state, key, now)
       and every place: SensorKey {
         findings.ended.has(place) == ((place.0, place.1) == key and state.has_ended(place, now))
@@ -35,7 +35,7 @@ pub fn examine(state: State, key: BinKey, now: Moment) -> Findings? {
   Findings {
     at: now,
     fills_revision: bin.history.revision(),
-    window_days: bin.window_days,
+    criteria: bin.criteria(),
     sensors: survey.of_bin(state, key, now),
     ended: state.ended_hotspots(key, now),
   }
@@ -45,7 +45,7 @@ pub fn save(edit state: State, edit tx: Tx, key: BinKey, findings: Findings) {
   spec was = old state
   spec is_current = was.bins.row(key) is some(bin)
     and not bin.history.is_revised(findings.fills_revision, findings.at)
-    and bin.window_days == findings.window_days
+    and bin.criteria() == findings.criteria
   spec threshold = was.bins.row(key)?.threshold else 1
   claim if not is_current { identical(state, was) and alert_mail.queue never called }
 
@@ -62,6 +62,7 @@ pub fn save(edit state: State, edit tx: Tx, key: BinKey, findings: Findings) {
             and state.alerts.row(queued) is some(alert)
             and alert.email is :waiting
             and (alert.at, alert.fills_revision) == (findings.at, findings.fills_revision)
+            and alert.criteria == findings.criteria
             and any spot in alert.spots { found.is_described_by(spot) }
         }
       }
@@ -102,10 +103,10 @@ pub fn save(edit state: State, edit tx: Tx, key: BinKey, findings: Findings) {
 
   bin = state.bins.get(key) else return
 
-  // A fill level that came in meanwhile may show that some readings were of air, and a new window
-  // has other trends. Either change asked for another check.
+  // A fill level that came in meanwhile may show that some readings were of air, and new criteria
+  // flag other sensors. Either change asked for another check.
   if bin.history.is_revised(findings.fills_revision, findings.at) { return }
-  if bin.window_days != findings.window_days { return }
+  if bin.criteria() != findings.criteria { return }
 
   alert_id = tx.new_id()
   round = Round {
@@ -118,7 +119,13 @@ pub fn save(edit state: State, edit tx: Tx, key: BinKey, findings: Findings) {
 
   spots = round.follow_all(edit state.hotspots, findings.sensors)
   if spots.is_empty() { return }
-  alert = Alert { at: findings.at, fills_revision: findings.fills_revision, spots }
+  alert = Alert {
+    at: findings.at,
+    fills_revision: findings.fills_revision,
+    spots,
+    criteria: findings.criteria,
+  }
+
   state.alerts.insert((key.0, key.1, alert_id), alert)
   alert_mail.queue(edit tx, (key.0, key.1, alert_id))
 }

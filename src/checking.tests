@@ -4,6 +4,7 @@ import ./hotspot { Calm, Hotspot }
 import ./scans { Celsius, Scan }
 import ./state { Correction }
 import ./trend { Finding }
+import ./correcting
 
 const north: BinKey = ("ann", "north")
 const now = Moment.from_seconds(1_800_000_000)
@@ -61,6 +62,18 @@ test "a check isn't judged by a threshold that came with a longer window" {
   _ = state.bins.update(north, bin => { bin = Bin { ..bin, window_days: 5, threshold: 50 } })
   save(edit state, edit tx, north, findings)
   expect state.alerts.size() == 0
+}
+
+test "an alert keeps the criteria that it was last judged by" {
+  var state = warming_bin(), tx = saved_state.fake_tx("ann", now)
+  save(edit state, edit tx, north, findings_of(state))
+  [key] = state.alerts.all().keys() else panic("there should be one alert")
+  _ = state.bins.update(north, bin => { bin.threshold = 50 })
+  expect state.alerts.get(key)?.criteria == Criteria { window_days: 3, threshold: 30 }
+
+  record_fill(edit state, 350, now - 100h)
+  state.correct_alert(key, correcting.examine(state, key) else panic("the level is late"))
+  expect state.alerts.get(key)?.criteria == Criteria { window_days: 3, threshold: 50 }
 }
 
 type FewDays = Int where 3 <= it <= 5
@@ -251,7 +264,8 @@ fn Season.change(edit self, make_edit: fn(edit State, edit Tx)) {
 
 fn Season.withdraw(edit self, alerts_ago: Int) {
   key = @state.alerts.all().under(north).keys().reversed().get(alerts_ago) else return
-  @change((state, _) => state.correct_alert(key, Correction { fills_revision: 0, spots: [] }))
+  correction = Correction { fills_revision: 0, criteria: @state.bin(north).criteria(), spots: [] }
+  @change((state, _) => state.correct_alert(key, correction))
 }
 
 fn Season.check(edit self, grain: Grain) {

@@ -21,7 +21,7 @@ pub fn examine(state: State, key: AlertKey) -> Correction? {
       and result is some(correction)
       and state.bins.row((key.0, key.1)) is some(bin)
       and state.alerts.row(key) is some(alert) {
-    correction.fills_revision == bin.history.revision() and any sensors: List<Sensor> {
+    correction.fills_revision == bin.history.revision() and correction.criteria == bin.criteria() and any sensors: List<Sensor> {
       survey.is_survey(sensors, state, (key.0, key.1), alert.at)
         and is_corrected(correction.spots, state, key, bin, alert, sensors)
     }
@@ -35,6 +35,7 @@ pub fn examine(state: State, key: AlertKey) -> Correction? {
   sensors = survey.of_bin(state, (key.0, key.1), alert.at)
   Correction {
     fills_revision: bin.history.revision(),
+    criteria: bin.criteria(),
     spots: standing_spots(state, key, bin, alert, sensors),
   }
 }

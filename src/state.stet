@@ -3,7 +3,7 @@ import error
 import server/saved_state { Tx }
 import server/store
 import ./alert { Alert, Spot }
-import ./bin { Bin }
+import ./bin { Bin, Criteria }
 import ./hotspot { Hotspot, is_withdrawn }
 import ./scans { Scan }
 
@@ -111,15 +111,21 @@ pub spec fn State.has_ended(self, place: SensorKey, now: Moment) -> Bool {
     and open.has_ended(bin.history, height_cm, alert.at, now)
 }
 
-// What's left of an alert, once it has been judged again by this revision of its bin's history.
-pub data Correction { fills_revision: Size, spots: List<Spot> }
+// What's left of an alert, once it has been judged again by this revision of its bin's history, and
+// by these criteria.
+pub data Correction { fills_revision: Size, criteria: Criteria, spots: List<Spot> }
 
 // The alert is withdrawn from each sensor that's left out, and any hotspot that it replaced there
 // is open again. An alert that has no sensor left is removed.
 pub fn State.correct_alert(edit self, key: AlertKey, correction: Correction) {
   claim @alerts.row(key)
     == if (old @alerts).row(key) is some(was) and not correction.spots.is_empty() {
-      some(Alert { ..was, fills_revision: correction.fills_revision, spots: correction.spots })
+      some(Alert {
+        ..was,
+        fills_revision: correction.fills_revision,
+        criteria: correction.criteria,
+        spots: correction.spots,
+      })
     } else {
       none
     }
@@ -139,13 +145,13 @@ pub fn State.correct_alert(edit self, key: AlertKey, correction: Correction) {
   }
 
   (farm, bin, id) = key
-  Correction { fills_revision, spots } = correction
+  Correction { fills_revision, criteria, spots } = correction
   alert = @alerts.get(key) else return
   if not names_only(spots, alert.spots) { panic("a correction adds no sensor") }
   if spots.is_empty() {
     @alerts.remove(key)
   } else {
-    @alerts.put(key, Alert { ..alert, fills_revision, spots })
+    @alerts.put(key, Alert { ..alert, fills_revision, criteria, spots })
   }
 
   for done, spot in alert.spots {

@@ -6,6 +6,7 @@ import ./fills { Fill, Span }
 import ./hotspot { Calm }
 
 const north: BinKey = ("ann", "north")
+const criteria = Criteria { window_days: 3, threshold: 30 }
 
 fn small_bin() -> Bin {
   cable = Cable { name: "center", sensor_heights_cm: [100] }
@@ -112,7 +113,7 @@ test "a hotspot is replaced only after a day in the air, which ended after its a
 }
 
 fn withdraw(edit state: State, id: Str) {
-  state.correct_alert(("ann", "north", id), Correction { fills_revision: 0, spots: [] })
+  state.correct_alert(("ann", "north", id), Correction { fills_revision: 0, criteria, spots: [] })
 }
 
 test "withdrawing an alert has to reopen the hotspot that it replaced" {
@@ -212,7 +213,7 @@ fn set_spots(edit state: State, cables: [Int]) {
 
 test "an alert is corrected only while it waits, and never gains a sensor" {
   email = each(Delivery.all)
-  correction = Correction { fills_revision: 3, spots: spots_on([0]) }
+  correction = Correction { fills_revision: 3, criteria, spots: spots_on([0]) }
   before = alerted_on([0, 1], email)
   expect is_allowed(before, "ann", state => state.correct_alert(both, correction))
     == (email == :waiting)
