@@ -32,6 +32,13 @@ None.
 - A hotspot also ends after a calm day, in which every check finds it below the threshold or above
   the grain. Missing readings start the day again. Its time above the grain counts only as far as the
   levels on record still show it when the sensor is next flagged.
+- An email was about air, for one of its sensors, if the level now in effect for one of that sensor's
+  readings in its window was recorded after the alert was last judged and is below the sensor, and the
+  window's readings of grain miss a day or fall under the threshold. That goes by the window and
+  threshold that the alert was judged by, or the bin's present ones if it was saved without them.
+- The levels and readings on record when that sensor is next flagged decide. It then starts a new
+  hotspot, unless an earlier one there is neither over nor about air. The old alert stays as it was.
+  That goes for an `unconfirmed` email too. One that's still waiting is judged again instead.
 - An email that the relay may have taken isn't sent again. The bin's alerts show it as `unconfirmed`.
 - A sensor exactly at the fill level is buried. Until a bin's first fill level, it counts as empty.
 - Depth is measured down from the grain's surface, at the time of the check.

@@ -8,7 +8,7 @@ import ./checking
 import ./correcting
 import ./fills { Fill, History, Level }
 import ./scans { Celsius, Scan }
-import ./state { AlertKey, BinKey, State }
+import ./state { AlertKey, BinKey, ScanKey, State }
 import ./trend { Reading, Window }
 
 const north: BinKey = ("ann", "north")
@@ -227,29 +227,32 @@ fn Season.try_email(edit self, position: Int, email: Delivery) {
   @expect_same_alerts()
 }
 
-// It begins with a sent alert for a jump on the center cable, and for steady warming on the wall.
-fn play(steps: [Step]) {
+// It begins with an alert for a jump on the center cable, and for steady warming on the wall.
+fn Season.new(email: Delivery = :sent) -> Season {
   var season = Season { state: State {} }
   season.state.bins.insert(north, Bin { name: "North", cables, window_days: 3, threshold: 30 })
   season.record(-100, 300)
   for _ in 0..4 * day { season.read([:steady, :warming]) }
   season.read([:jumping, :warming])
   season.read([:jumping, :warming])
-  season.check(:sent)
+  season.check(email)
+  season
+}
 
-  for step in steps + [Step.run(14, :warming, :warming, :sent)] {
+fn Season.play(edit self, steps: [Step]) {
+  for step in steps {
     match step {
       :run(ticks, center, wall, email) => for _ in 0..ticks {
-        season.read([center, wall])
-        season.check(email)
+        @read([center, wall])
+        @check(email)
       }
-      :record(ticks_ago, surface) => season.record(season.tick - ticks_ago, surface.level_cm)
+      :record(ticks_ago, surface) => @record(@tick - ticks_ago, surface.level_cm)
       :record_spell(ticks_ago, length, surface) => {
-        season.record(season.tick - ticks_ago, surface.level_cm)
-        season.record(season.tick - ticks_ago + length + 1, 300)
+        @record(@tick - ticks_ago, surface.level_cm)
+        @record(@tick - ticks_ago + length + 1, 300)
       }
-      :adjust(settings) => season.adjust(settings)
-      :retry(alerts_ago, email) => season.try_email(season.told.size - 1 - alerts_ago, email)
+      :adjust(settings) => @adjust(settings)
+      :retry(alerts_ago, email) => @try_email(@told.size - 1 - alerts_ago, email)
     }
   }
 }
@@ -258,5 +261,74 @@ test "warming is alerted exactly if each earlier email there is over, or was abo
   steps: List<Step>,
 ) {
   set_time_limit(120s)
-  play(steps)
+  var season = Season()
+  season.play(steps + [Step.run(14, :warming, :warming, :sent)])
+}
+
+// ## Seasons that are seldom drawn
+
+// The last two readings were of air, for the sensors at 3 m.
+const late_spell = Step.record_spell(1, 1, :half)
+
+fn jump(email: Delivery) -> Step { :run(1, :jumping, :warming, email) }
+
+fn Season.alerted(self) -> List<List<Int>> { @told.map(alert => alert.sensors) }
+
+test "an unconfirmed email about air holds nothing open, but a waiting one is left to be corrected" {
+  email = each(Delivery.all)
+  var season = Season(email)
+  season.play([late_spell, jump(:sent)])
+  expect season.told.size == if email is :waiting { 1 } else { 2 }
+
+  // A correction takes out both upper sensors, since they were in the air at the alert's time.
+  season.play([:retry(0, :sent), jump(:sent)])
+  expect season.alerted() == if email is :waiting { [[0, 3], [1, 2]] } else { [[0, 1, 2, 3], [1]] }
+}
+
+test "a second email about air leaves an earlier hotspot open, if that turns out to be true" {
+  var season = Season()
+  season.play([late_spell, :adjust(:higher), jump(:sent), :record_spell(0, 0, :half)])
+  is_first_true = each(false, true)
+  if is_first_true { season.play([:record(2, :full), :record(1, :half)]) }
+  expect season.told.map(alert => season.was_about_air(alert, 1)) == [not is_first_true, true]
+
+  season.play([jump(:sent)])
+  expect season.told.size == if is_first_true { 2 } else { 3 }
+}
+
+test "the alert that follows an email about air outlasts a late level, unless that email was true" {
+  var season = Season()
+  surface = each(Surface.half, Surface.full)
+  season.play([late_spell, jump(:waiting), :record(2, surface), :retry(0, :sent)])
+  expect season.told.size == if surface is :half { 2 } else { 1 }
+}
+
+test "an email isn't about air just because of a reading that came late" {
+  var season = Season()
+  key: ScanKey = ("ann", "north", 0, time_of(season.tick - 10))
+  season.state.scans.put(key, Scan { celsius: [40, 40] })
+  season.readings[(0, season.tick - 10)] = 4_000
+  expect not season.was_warming(1, season.tick, :usual)
+
+  // This spell in the air falls between two readings.
+  for (level_cm, ago) in [(0, 2h), (300, 1h)] {
+    fill = Fill { at: time_of(season.tick) - ago, level_cm }
+    _ = season.state.bins.update(north, bin => bin.history.record(fill))
+  }
+
+  season.play([:run(14, :jumping, :warming, :sent)])
+  expect season.told.size == 1
+}
+
+test "an alert that was saved without its criteria goes by the bin's present ones" {
+  var season = Season()
+  is_old = each(false, true)
+  if is_old {
+    _ = season.state.alerts.update(season.told[0].key, alert => { alert.criteria = none })
+    season.told[0].settings = :higher
+  }
+
+  // Without its last reading, the center's trend is between the two thresholds.
+  season.play([:adjust(:higher), :record_spell(0, 0, :half), jump(:sent)])
+  expect season.told.size == if is_old { 2 } else { 1 }
 }

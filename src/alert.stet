@@ -1,6 +1,8 @@
 // An alert announces the hotspots that started in one check of a bin.
 import time
 import ./bin { Bin, Criteria }
+import ./fills { Level }
+import ./trend { Window }
 
 // `cable` and `sensor` are positions in the bin and on the cable.
 pub data Spot { cable: Int, sensor: Int, depth_cm: Int, hundredths_per_day: Int }
@@ -17,6 +19,28 @@ pub data Alert {
   spots: List<Spot>,
   email: Delivery = :waiting,
   criteria: Criteria? = none,
+}
+
+// For an alert that has no criteria, the bin's present ones stand in.
+pub fn Alert.criteria_in(self, bin: Bin) -> Criteria { @criteria else bin.criteria() }
+
+pub fn Alert.window(self, bin: Bin) -> Window {
+  Window { end: @at, days: @criteria_in(bin).window_days }
+}
+
+// The lowest level in its window that has been recorded since it was last judged. It can only have
+// been about air for a sensor above that.
+pub fn Alert.lowest_late_level(self, bin: Bin) -> Level? {
+  claim every height_cm: Int {
+    (result is some(level) and level < height_cm) == @is_in_doubt(bin, height_cm)
+  }
+
+  bin.history.lowest_late_level(@fills_revision, @window(bin).start(), @at)
+}
+
+pub spec fn Alert.is_in_doubt(self, bin: Bin, height_cm: Int) -> Bool {
+  opaque
+  bin.history.has_late_air_between(@fills_revision, height_cm, @window(bin).start(), @at)
 }
 
 pub fn subject(bin: Bin) -> Text { "Hotspot in bin {bin.name}" }

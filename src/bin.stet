@@ -38,4 +38,6 @@ pub data Bin {
   history: fills.History = fills.History(),
 }
 
-pub fn Bin.criteria(self) -> Criteria { Criteria { window_days: @window_days, threshold: @threshold } }
+pub fn Bin.criteria(self) -> Criteria {
+  Criteria { window_days: @window_days, threshold: @threshold }
+}

@@ -8,13 +8,15 @@ import ./bin { Criteria, Threshold }
 import ./hotspot { Hotspot }
 import ./state { AlertKey, BinKey, SensorKey, State }
 import ./survey { Sensor }
+import ./air_alerts
 
 pub type Findings {
   at: Moment,
   fills_revision: Size,
   criteria: Criteria,
   sensors: List<Sensor>,
-  ended: Set<SensorKey>,  // the open hotspots that the fill levels show to be over
+  ended: Set<SensorKey>,      // the open hotspots that the fill levels show to be over
+  disproved: Set<SensorKey>,  // those that only emails about air hold open
 }
   claim survey.is_in_order(@sensors)
 
@@ -31,12 +33,22 @@ pub fn examine(state: State, key: BinKey, now: Moment) -> Findings? {
       }
   }
 
+  claim if succeeds and result is some(findings) and state.bins.row(key) is some(bin) {
+    every place: SensorKey {
+      findings.disproved.has(place)
+        == (air_alerts.is_flagged_in(findings.sensors, key, bin, place)
+          and air_alerts.is_disproved(state, place, now))
+    }
+  }
+
   bin = try state.bins.get(key)
+  sensors = survey.of_bin(state, key, now)
   Findings {
     at: now,
     fills_revision: bin.history.revision(),
     criteria: bin.criteria(),
-    sensors: survey.of_bin(state, key, now),
+    disproved: air_alerts.disproved_hotspots(state, key, bin, sensors, now),
+    sensors,
     ended: state.ended_hotspots(key, now),
   }
 }
@@ -55,6 +67,7 @@ pub fn save(edit state: State, edit tx: Tx, key: BinKey, findings: Findings) {
       place = place_of(key, found)
       is_free = was.hotspots.row(place) is none
         or (findings.ended.has(place) and was.has_ended(place, tx.now))
+        or findings.disproves(place, was, tx.now)
       if is_flagged(found, threshold) and is_free {
         any alert_mail.queue(_, queued) returned _ {
           (queued.0, queued.1) == key
@@ -77,7 +90,9 @@ pub fn save(edit state: State, edit tx: Tx, key: BinKey, findings: Findings) {
           place = place_of(key, found)
           found.is_described_by(spot)
             and is_flagged(found, threshold)
-            and (was.hotspots.row(place) is none or was.has_ended(place, tx.now))
+            and (was.hotspots.row(place) is none
+              or was.has_ended(place, tx.now)
+              or findings.disproves(place, was, tx.now))
         }
       }
     }
@@ -89,7 +104,9 @@ pub fn save(edit state: State, edit tx: Tx, key: BinKey, findings: Findings) {
       (before, after) =
         (was.hotspots.row(place_of(key, found)), state.hotspots.row(place_of(key, found)))
       is_flagged(found, threshold)
-          and (before is none or was.has_ended(place_of(key, found), tx.now))
+          and (before is none
+            or was.has_ended(place_of(key, found), tx.now)
+            or findings.disproves(place_of(key, found), was, tx.now))
         or is_followed(after, before, found, threshold, min(findings.at, tx.now))
     }
   }
@@ -113,7 +130,8 @@ pub fn save(edit state: State, edit tx: Tx, key: BinKey, findings: Findings) {
     bin: key,
     at: min(findings.at, tx.now),  // The clock may have been set back.
     threshold: bin.threshold,
-    ended: still_ended(state, key, findings, bin.threshold, tx.now),
+    ended: still_ended(state, key, findings, bin.threshold, tx.now)
+      .union(still_disproved(state, key, findings, tx.now)),
     alert: alert_id,
   }
 
@@ -154,6 +172,16 @@ fn still_ended(
   })
 
   if may_replace { state.ended_hotspots(key, now) } else { Set() }
+}
+
+// Likewise, an alert may have been judged again.
+fn still_disproved(state: State, key: BinKey, findings: Findings, now: Moment) -> Set<SensorKey> {
+  claim every place: SensorKey {
+    result.has(place) == ((place.0, place.1) == key and findings.disproves(place, state, now))
+  }
+
+  if findings.disproved.is_empty() { return Set() }
+  findings.disproved.intersection(state.doubted_hotspots(key, now))
 }
 
 fn place_of(key: BinKey, found: Sensor) -> SensorKey { (key.0, key.1, found.cable, found.sensor) }
@@ -206,6 +234,10 @@ fn Round.follow(self, before: Hotspot?, found: Sensor) -> Hotspot? {
 }
 
 // ## What the claims mean
+
+spec fn Findings.disproves(self, place: SensorKey, state: State, now: Moment) -> Bool {
+  @disproved.has(place) and state.is_doubted(place, now)
+}
 
 spec fn Round.has_followed(self, after: Hotspots, before: Hotspots, sensors: [Sensor]) -> Bool {
   after.has_same_origin(before)

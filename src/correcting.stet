@@ -1,6 +1,7 @@
 // A level that's recorded late may show that an unsent alert counted readings of air. So the alert
 // is judged again, as of its own time. A check of the present wouldn't do, since the reader may
 // have stopped since then, or the grain have cooled or been taken out.
+import ./air_alerts { Verdicts }
 import ./alert { Alert, Spot }
 import ./bin { Bin }
 import ./state { AlertKey, Correction, SensorKey, State, has_spot }
@@ -21,10 +22,12 @@ pub fn examine(state: State, key: AlertKey) -> Correction? {
       and result is some(correction)
       and state.bins.row((key.0, key.1)) is some(bin)
       and state.alerts.row(key) is some(alert) {
-    correction.fills_revision == bin.history.revision() and correction.criteria == bin.criteria() and any sensors: List<Sensor> {
-      survey.is_survey(sensors, state, (key.0, key.1), alert.at)
-        and is_corrected(correction.spots, state, key, bin, alert, sensors)
-    }
+    correction.fills_revision == bin.history.revision()
+      and correction.criteria == bin.criteria()
+      and any sensors: List<Sensor> {
+        survey.is_survey(sensors, state, (key.0, key.1), alert.at)
+          and is_corrected(correction.spots, state, key, bin, alert, sensors)
+      }
   }
 
   bin = try state.bins.get((key.0, key.1))
@@ -47,26 +50,25 @@ fn standing_spots(
   alert: Alert,
   sensors: [Sensor],
 ) -> List<Spot> {
+  proved require identical(state.bins.row((key.0, key.1)), some(bin))
+
   claim is_corrected(result, state, key, bin, alert, sensors)
 
   (farm, bin_id, id) = key
-  var spots = List<Spot>()
-  var alert_times = Map<Text, Moment>()  // An alert is on disk, and may name every sensor.
+  var spots = List<Spot>(), verdicts = Verdicts()
   for found in sensors {
-    invariant every known, at in alert_times { state.alerts.row((farm, bin_id, known))?.at == at }
+    invariant verdicts.are_true(state)
 
-    Sensor { cable, sensor, height_cm, depth_cm, finding } = found
+    Sensor { cable, sensor, depth_cm, finding, .. } = found
     place = (farm, bin_id, cable, sensor)
     :trend(hundredths_per_day) = finding else continue
     if not (finding.is_flagged(bin.threshold) and has_spot(alert.spots, place)) { continue }
 
-    // The level may also have undone the day in the air that made this a new hotspot.
-    if state.hotspots.get(place) is some(open) and open.alert_before(id) is some(earlier) {
-      alerted = alert_times.get_or_insert_by(earlier, () => {
-        state.alerts.get((farm, bin_id, earlier))?.at else panic("a hotspot has its alerts")
-      })
-
-      if not open.is_over(bin.history, height_cm, alerted, alert.at) { continue }
+    // The level may also have undone what made this a new hotspot.
+    if state.hotspots.get(place) is some(open) {
+      if not verdicts.leave_free(state, bin, place, open, open.alerts_before(id), alert.at) {
+        continue
+      }
     }
 
     spots.push(Spot { cable, sensor, depth_cm, hundredths_per_day })
@@ -102,9 +104,7 @@ spec fn is_corrected(
 spec fn stands(found: Sensor, state: State, key: AlertKey, bin: Bin, alert: Alert) -> Bool {
   place: SensorKey = (key.0, key.1, found.cable, found.sensor)
   is_repeat = state.hotspots.row(place) is some(open)
-    and open.alert_before(key.2) is some(id)
-    and state.alerts.row((key.0, key.1, id)) is some(earlier)
-    and not open.has_ended(bin.history, found.height_cm, earlier.at, alert.at)
+    and not air_alerts.leave_free(state, place, open.alerts_before(key.2), alert.at)
   has_spot(alert.spots, place)
     and found.finding is :trend(rate)
     and rate >= bin.threshold

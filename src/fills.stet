@@ -67,6 +67,52 @@ pub fn History.buries(self, height_cm: Int, time: Moment) -> Bool {
   height_cm <= @level_at(time)
 }
 
+// The fill whose level is in effect at `time`.
+fn History.fill_at(self, time: Moment) -> Fill? {
+  claim (result is none) == @fills.all(fill => fill.at > time)
+  claim if result is some(fill) { @fills.has(fill) and @is_in_effect(fill, time) }
+
+  @fills.get(@fills.partition_point(fill => fill.at <= time) - 1)
+}
+
+// Whether a level that was recorded after `revision` puts this height in the air at any of the
+// times.
+pub fn History.has_late_air(self, revision: Size, height_cm: Height, times: [Moment]) -> Bool {
+  require revision <= @revision()
+
+  claim result == any time in times { @is_late_air(revision, height_cm, time) }
+
+  late = Set.of(@recorded[revision..])
+  times.any(
+    time => @fill_at(time) is some(fill) and height_cm > fill.level_cm and late.has(fill.at)
+  )
+}
+
+// The lowest level that was recorded after `revision`, of those in effect from `first` to `last`.
+pub fn History.lowest_late_level(self, revision: Size, first: Moment, last: Moment) -> Level? {
+  require revision <= @revision(), first <= last
+
+  claim if result is some(level) { @has_late_air_between(revision, level + 1, first, last) }
+  claim every height_cm: Int {
+    if @has_late_air_between(revision, height_cm, first, last) {
+      result is some(level) and level < height_cm
+    }
+  }
+
+  earliest = @fill_at(first)?.at else first
+  late = Set.of(@recorded[revision..].filter(at => earliest <= at <= last))
+  if late.is_empty() { return none }
+
+  // Each of those is in effect at its own time, or else at `first`.
+  prove every fill in @fills {
+    if late.has(fill.at) {
+      @is_late_air(revision, fill.level_cm + 1, max(fill.at, first))
+    }
+  }
+
+  @fills.filter(fill => late.has(fill.at)).map(fill => fill.level_cm).min()
+}
+
 // The parts of `span` for which a sensor at this height was in the grain, in order.
 pub fn History.burials(self, height_cm: Height, span: Span) -> List<Span> {
   claim every part in result { span.from <= part.from < part.until <= span.until }
@@ -121,6 +167,31 @@ pub fn History.has_new_grain(self, height_cm: Height, time: Moment, now: Moment)
   }
 
   false
+}
+
+spec fn History.is_in_effect(self, fill: Fill, time: Moment) -> Bool {
+  fill.at <= time and every other in @fills { other.at <= fill.at or other.at > time }
+}
+
+// Whether the level in effect at `time` was recorded after `revision`, and is below this height.
+pub spec fn History.is_late_air(self, revision: Size, height_cm: Int, time: Moment) -> Bool {
+  any fill in @fills {
+    @is_in_effect(fill, time)
+      and height_cm > fill.level_cm
+      and any i in revision..@recorded.size { @recorded[i] == fill.at }
+  }
+}
+
+pub spec fn History.has_late_air_between(
+  self,
+  revision: Size,
+  height_cm: Int,
+  first: Moment,
+  last: Moment,
+) -> Bool {
+  any time: Moment {
+    first <= time <= last and @is_late_air(revision, height_cm, time)
+  }
 }
 
 // Whether the parts cover this time in order, and the level doesn't change in any of them.

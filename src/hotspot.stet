@@ -117,17 +117,21 @@ pub fn Hotspot.replaced_by(self, new_alert: Str) -> Hotspot {
   Hotspot { ..@interrupted(), alert: new_alert, replaced: @replaced + [@alert] }
 }
 
-// The alert of the hotspot whose place this alert's took, if it took any.
-pub fn Hotspot.alert_before(self, alert: Str) -> Text? {
+// The alerts of the hotspots that came before this alert's, oldest first.
+pub fn Hotspot.alerts_before(self, alert: Str) -> List<Text> {
   spec all = @replaced + [@alert]
-  claim (result is none) == (all[0] == alert or all.all(id => id != alert))
-  claim if result is some(earlier) {
-    any i in 1..all.size { all[i] == alert and all[i - 1] == earlier }
+  claim if all.has(alert) {
+    result.size < all.size
+      and all[result.size] == alert
+      and result == all[..result.size]
+      and not result.has(alert)
+  } else {
+    result.is_empty()
   }
 
   alerts = @replaced + [@alert]
-  position = try alerts.find_where(id => id == alert)
-  alerts.get(position - 1)
+  position = alerts.find_where(id => id == alert) else return []
+  copy alerts[..position]
 }
 
 // What's open once this alert has been withdrawn.

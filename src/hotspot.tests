@@ -38,8 +38,7 @@ test "a reader that's silent for weeks doesn't end a hotspot" {
 expect sign_of(:trend(30), 30) == :hot and sign_of(:trend(29), 30) == :calm
 expect sign_of(:above_grain, 30) == :in_air
 
-test "an alert's hotspot took the place of the one before it" {
+test "an alert's hotspot took the place of those before it" {
   open = Hotspot { alert: "a" }.replaced_by("b").replaced_by("c")
-  expect ["a", "b", "c", "d"].map(id => open.alert_before(id) else "none")
-    == ["none", "a", "b", "none"]
+  expect ["a", "b", "c", "d"].map(id => open.alerts_before(id).join(" ")) == ["", "a", "a b", ""]
 }

@@ -1,9 +1,12 @@
 // The stored data, and the rules that every change has to follow.
+part doubts
+
 import error
 import server/saved_state { Tx }
 import server/store
 import ./alert { Alert, Spot }
-import ./bin { Bin, Criteria }
+import ./bin { Bin, Criteria, Height }
+import ./fills { Level }
 import ./hotspot { Hotspot, is_withdrawn }
 import ./scans { Scan }
 
@@ -337,7 +340,7 @@ pub State is saved_state.Stored {
       })
 
     kept_stays_open = tx.keeps_rule(
-      "a hotspot stays open until it has been calm or in the air for a day",
+      "a hotspot stays open until a day calm or in the air, or until a late level shows air",
       stays_open,
     )
     proved require kept_stays_open
@@ -368,12 +371,12 @@ fn State.has_withdrawn(self, before: State, place: SensorKey, open: Hotspot) -> 
   before.alerts.has((place.0, place.1, open.alert)) and not @is_named(place, open.alert)
 }
 
-// Whether each of these sensors has no hotspot, or one that's over. This guards the code that calls
-// `ended_hotspots`, so it does its own looking up.
+// Whether each of these sensors has no hotspot, or one that's over or in doubt. This guards the
+// code that calls `ended_hotspots`, so it does its own looking up.
 fn State.may_start(self, key: BinKey, spots: [Spot], now: Moment) -> Bool {
   claim result == every spot in spots { @is_free((key.0, key.1, spot.cable, spot.sensor), now) }
 
-  bin = @bins.get(key)
+  (bin, doubted) = (@bins.get(key), @doubted_hotspots(key, now))
   var alert_times = Map<Text, Moment?>()
   for done, spot in spots {
     invariant every id, at in alert_times { @alerts.row((key.0, key.1, id))?.at == at }
@@ -381,7 +384,9 @@ fn State.may_start(self, key: BinKey, spots: [Spot], now: Moment) -> Bool {
       @is_free((key.0, key.1, earlier.cable, earlier.sensor), now)
     }
 
-    open = @hotspots.get((key.0, key.1, spot.cable, spot.sensor)) else continue
+    place = (key.0, key.1, spot.cable, spot.sensor)
+    open = @hotspots.get(place) else continue
+    if doubted.has(place) { continue }
     some(Bin { cables, history, .. }) = bin else return false
     height_cm = cables.get(spot.cable)?.sensor_heights_cm.get(spot.sensor) else return false
     alerted =
@@ -393,5 +398,5 @@ fn State.may_start(self, key: BinKey, spots: [Spot], now: Moment) -> Bool {
 }
 
 spec fn State.is_free(self, place: SensorKey, now: Moment) -> Bool {
-  @hotspots.row(place) is none or @has_ended(place, now)
+  @hotspots.row(place) is none or @has_ended(place, now) or @is_doubted(place, now)
 }

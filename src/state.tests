@@ -19,6 +19,11 @@ fn state_with_bin() -> State {
   state
 }
 
+fn record_fill(edit state: State, level_cm: Level, time: Duration) {
+  fill = Fill { at: Moment.epoch() + time, level_cm }
+  _ = state.bins.update(north, bin => bin.history.record(fill))
+}
+
 // Returns whether the rules let `farm` make this edit.
 fn is_allowed(before: State, farm: Str, make_edit: fn(edit State)) -> Bool {
   var after = copy before, tx = saved_state.fake_tx(farm, Moment.epoch())
@@ -106,10 +111,27 @@ fn replace_hotspot(edit state: State) {
   state.hotspots.put(sensor, Hotspot { alert: "first" }.replaced_by("second"))
 }
 
-test "a hotspot is replaced only after a day in the air, which ended after its alert" {
+test "a hotspot is replaced after a day in the air, which ended after its alert" {
   expect is_allowed(refilled_after(24h, ago: 1ms), "ann", replace_hotspot)
   expect not is_allowed(refilled_after(24h, ago: 0s), "ann", replace_hotspot)
   expect not is_allowed(refilled_after(24h - 1ms), "ann", replace_hotspot)
+}
+
+test "or after a level that's recorded late puts its sensor in the air, in its sent alert's window" {
+  var before = state_with_bin()
+  record_fill(edit before, 350, -240h)
+  start_hotspot(edit before, "first")
+  email = each(Delivery.all)
+  revision = each(1, 3)
+  _ = before.alerts.update(("ann", "north", "first"), alert => {
+    alert = Alert { ..alert, email, fills_revision: revision }
+  })
+
+  (level_cm, refilled) = each((99, -71h), (100, -71h), (99, -73h))
+  record_fill(edit before, level_cm, refilled - 1h)
+  record_fill(edit before, 350, refilled)
+  expect is_allowed(before, "ann", replace_hotspot)
+    == (email != :waiting and revision == 1 and level_cm == 99 and refilled == -71h)
 }
 
 fn withdraw(edit state: State, id: Str) {

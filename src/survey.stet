@@ -33,7 +33,7 @@ pub fn of_bin(state: State, key: BinKey, now: Moment) -> List<Sensor> {
   sensors
 }
 
-fn scans_in(state: State, key: BinKey, cable: Int, window: Window) -> List<(ScanKey, Scan)> {
+pub fn scans_in(state: State, key: BinKey, cable: Int, window: Window) -> List<(ScanKey, Scan)> {
   claim identical(result, saved_scans(state, key, cable, window))
 
   (farm, id) = key
@@ -77,7 +77,7 @@ fn of_cable(bin: Bin, cable: Int, scans: [(ScanKey, Scan)], window: Window) -> L
   sensors
 }
 
-fn readings_of(scans: [(ScanKey, Scan)], sensor: Size) -> List<Reading> {
+pub fn readings_of(scans: [(ScanKey, Scan)], sensor: Size) -> List<Reading> {
   claim result == given_by(scans, sensor)
 
   var readings = List<Reading>()
@@ -147,7 +147,7 @@ spec fn is_judged_by(found: Sensor, bin: Bin, scans: [(ScanKey, Scan)], window: 
 }
 
 // A sensor that sent null has no reading in that scan.
-spec fn given_by(scans: [(ScanKey, Scan)], sensor: Int) -> [Reading] {
+pub spec fn given_by(scans: [(ScanKey, Scan)], sensor: Int) -> [Reading] {
   scans.filter_map(((key, scan)) => {
     if scan.celsius.get(sensor) is some(some(celsius)) {
       some(Reading { at: key.3, celsius })
@@ -157,7 +157,12 @@ spec fn given_by(scans: [(ScanKey, Scan)], sensor: Int) -> [Reading] {
   })
 }
 
-spec fn saved_scans(state: State, key: BinKey, cable: Int, window: Window) -> [(ScanKey, Scan)] {
+pub spec fn saved_scans(
+  state: State,
+  key: BinKey,
+  cable: Int,
+  window: Window,
+) -> [(ScanKey, Scan)] {
   state.scans.entries().filter(row => is_wanted(row.0, key, cable, window))
 }
 

@@ -31,12 +31,22 @@ pub fn assess(height: Height, history: History, readings: [Reading], window: Win
   claim is_finding(result, height, history, readings, window)
 
   if not history.buries(height, window.end) { return :above_grain }
+  :trend(of_grain(height, history, readings, window) else return :missing_days)
+}
+
+// The trend of the window's readings of grain, even if the sensor is in the air at its end. Returns
+// none if a day has no such reading.
+pub fn of_grain(height: Height, history: History, readings: [Reading], window: Window) -> Int? {
+  spec counted = in_grain_and_window(height, history, readings, window)
+  claim (result is not none) == covers_every_day(counted, window)
+  claim if result is some(rate) { rate == least_squares(counted, window.end) }
+
   usable = readings.filter(reading => {
     0 <= window.day_of(reading.at) < window.days and history.buries(height, reading.at)
   })
 
-  if not has_every_day(usable, window) { return :missing_days }
-  :trend(slope(usable, window.end))
+  if not has_every_day(usable, window) { return none }
+  slope(usable, window.end)
 }
 
 fn has_every_day(readings: [Reading], window: Window) -> Bool {
@@ -82,6 +92,19 @@ pub spec fn is_finding(
       is_buried and covers_every_day(counted, window) and rate == least_squares(counted, window.end)
     }
   }
+}
+
+// Whether the readings of grain have every day of the window, and a trend that reaches the
+// threshold.
+pub spec fn is_warming(
+  height: Height,
+  history: History,
+  readings: [Reading],
+  window: Window,
+  threshold: Int,
+) -> Bool {
+  counted = in_grain_and_window(height, history, readings, window)
+  covers_every_day(counted, window) and least_squares(counted, window.end) >= threshold
 }
 
 spec fn in_grain_and_window(
