@@ -553,8 +553,10 @@ fn begin_diary(
   take temperatures: Temperatures,
   first_hour: Int = -96,
   heights_cm: List<Int> = [100],
+  is_relay_down: Bool = false,
 ) -> Diary {
   diary = Diary { story: set_up_story(heights_cm), temperatures }
+  if is_relay_down { set_peer("smtp", :down) }
   readings = List.filled_by(1 - first_hour / 6, i => diary.reading(-6 * i))
   upload(diary.story.farmer, diary.story.bin, readings)
   expect count_alerts(diary.story.farmer, diary.story.bin) == 1
@@ -679,5 +681,20 @@ test "an email can be about air for one of its sensors, and true of another" {
     diary.record([(200, -96), (350, 0)])
     diary.follow_until(144)
     expect diary.emailed() == [(0, "{upper("+2.00")}\n{lower("+1.00")}"), (48, upper("+1.00"))]
+  })
+}
+
+// ## A long wait for the relay
+
+test "an email waits over a week for the relay, though the reader has stopped" {
+  set_time_limit(120s)
+  with_server(() => {
+    diary = begin_diary(always_warming, first_hour: -66, is_relay_down: true)
+    diary.story.wait_until(200h)
+    expect emails(diary.story.since).is_empty()
+
+    set_peer("smtp", :ok)
+    diary.story.wait_until(202h)
+    expect diary.emailed() == [(0, lower("+1.00"))]
   })
 }

@@ -242,6 +242,12 @@ test "an alert is corrected only while it waits, and never gains a sensor" {
   expect not is_allowed(alerted_on([0]), "ann", state => set_spots(edit state, [0, 1]))
 }
 
+test "a waiting alert isn't dropped when no level has been recorded" {
+  before = alerted_on([0])
+  correction = Correction { fills_revision: 3, criteria, spots: [] }
+  expect not is_allowed(before, "ann", state => state.correct_alert(both, correction))
+}
+
 test "a corrected alert gives up the hotspots that it leaves out, and no others" {
   closed: List<SensorKey> = each([], [sensor], [wall], [sensor, wall])
   is_kept = is_allowed(alerted_on([0, 1]), "ann", state => {
