@@ -264,6 +264,7 @@ fn Season.change(edit self, make_edit: fn(edit State, edit Tx)) {
 
 fn Season.withdraw(edit self, alerts_ago: Int) {
   key = @state.alerts.all().under(north).keys().reversed().get(alerts_ago) else return
+  @record(-day, @levels[-day])  // The rules ask for a late level, and this one changes nothing.
   correction = Correction { fills_revision: 0, criteria: @state.bin(north).criteria(), spots: [] }
   @change((state, _) => state.correct_alert(key, correction))
 }

@@ -266,6 +266,25 @@ pub State is saved_state.Stored {
       tx.keeps_rule("an alert is only for hotspots that start with it", only_new_hotspots)
     proved require kept_only_new_hotspots
 
+    stays_as_judged = alerts.all_changes(before.alerts, ((farm, bin, _), was, is_now) => {
+      earlier = was else return true
+      if is_now is some(alert) {
+        if (Alert { ..alert, email: earlier.email }) == earlier { return true }
+
+        // Otherwise a later change could pass off an old level as a late one.
+        if alert.at != earlier.at or alert.fills_revision <= earlier.fills_revision { return false }
+      }
+
+      not bins.has((farm, bin))
+        or bins.read((farm, bin), found => {
+          earlier.email is :waiting and found.history.is_revised(earlier.fills_revision, earlier.at)
+        }) == true
+    })
+
+    kept_stays_as_judged =
+      tx.keeps_rule("an alert is changed or withdrawn only for a late level", stays_as_judged)
+    proved require kept_stays_as_judged
+
     stays_sent = alerts.all_changes(before.alerts, ((farm, bin, _), was, is_now) => {
       match (was?.email, is_now?.email) {
         (none, _) | (some(:waiting), _) | (some(:unconfirmed), some(_)) | (_, some(:sent)) => true

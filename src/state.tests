@@ -134,6 +134,9 @@ test "or after a level that's recorded late puts its sensor in the air, in its s
     == (email != :waiting and revision == 1 and level_cm == 99 and refilled == -71h)
 }
 
+// It changes nothing, but the rules take any alert since then to need judging again.
+fn record_late_level(edit state: State) { record_fill(edit state, 350, -240h) }
+
 fn withdraw(edit state: State, id: Str) {
   state.correct_alert(("ann", "north", id), Correction { fills_revision: 0, criteria, spots: [] })
 }
@@ -141,6 +144,7 @@ fn withdraw(edit state: State, id: Str) {
 test "withdrawing an alert has to reopen the hotspot that it replaced" {
   var before = refilled_after(24h)
   replace_hotspot(edit before)
+  record_late_level(edit before)
   expect is_allowed(before, "ann", state => withdraw(edit state, "second"))
   expect not is_allowed(before, "ann", state => {
     state.alerts.remove(("ann", "north", "second"))
@@ -207,6 +211,7 @@ test "a withdrawn alert leaves none of its hotspots open" {
   var before = half_emptied()
   start_on_wall(edit before, "wall", Moment.epoch() - 48h)
   if each(false, true) { start_on_wall(edit before, "second") }
+  record_late_level(edit before)
   expect is_allowed(before, "ann", state => withdraw(edit state, "wall"))
   expect not is_allowed(before, "ann", state => state.alerts.remove(("ann", "north", "wall")))
 }
@@ -229,14 +234,19 @@ fn alerted_on(cables: [Int], email: Delivery = :waiting) -> State {
   state
 }
 
+// Judges it again, by a level that comes late.
 fn set_spots(edit state: State, cables: [Int]) {
-  _ = state.alerts.update(both, alert => { alert.spots = spots_on(cables) })
+  record_late_level(edit state)
+  _ = state.alerts.update(both, alert => {
+    alert = Alert { ..alert, fills_revision: 4, spots: spots_on(cables) }
+  })
 }
 
 test "an alert is corrected only while it waits, and never gains a sensor" {
   email = each(Delivery.all)
-  correction = Correction { fills_revision: 3, criteria, spots: spots_on([0]) }
-  before = alerted_on([0, 1], email)
+  correction = Correction { fills_revision: 4, criteria, spots: spots_on([0]) }
+  var before = alerted_on([0, 1], email)
+  record_late_level(edit before)
   expect is_allowed(before, "ann", state => state.correct_alert(both, correction))
     == (email == :waiting)
   expect not is_allowed(alerted_on([0]), "ann", state => set_spots(edit state, [0, 1]))
@@ -246,6 +256,29 @@ test "a waiting alert isn't dropped when no level has been recorded" {
   before = alerted_on([0])
   correction = Correction { fills_revision: 3, criteria, spots: [] }
   expect not is_allowed(before, "ann", state => state.correct_alert(both, correction))
+}
+
+test "it takes a level for a time up to the alert's to change it, unless its bin is deleted" {
+  var before = alerted_on([0, 1])
+  lead = each(-1ms, 0s, 1ms)
+  record_fill(edit before, 350, lead)
+  slower = spots_on([0, 1]).map(spot => Spot { ..spot, hundredths_per_day: 49 })
+  correction = Correction { fills_revision: 4, criteria, spots: each([], spots_on([0]), slower) }
+  expect is_allowed(before, "ann", state => state.correct_alert(both, correction)) == (lead <= 0s)
+
+  before.delete_bin(north, Moment.epoch())
+  expect is_allowed(before, "ann", state => state.alerts.remove(both))
+}
+
+test "an alert can't be made to look as if a level were late" {
+  var before = alerted_on([0], each(Delivery.all))
+  if each(false, true) { record_late_level(edit before) }
+  (fills_revision, time) = each((2, 0s), (3, 1h), (4, 1h))
+  expect not is_allowed(before, "ann", state => {
+    _ = state.alerts.update(both, alert => {
+      alert = Alert { ..alert, fills_revision, at: alert.at + time }
+    })
+  })
 }
 
 test "a corrected alert gives up the hotspots that it leaves out, and no others" {
@@ -271,6 +304,7 @@ test "an alert that was sent isn't withdrawn or sent again" {
   set_email(edit before, email)
   expect is_allowed(before, "ann", state => set_email(edit state, :waiting)) == (email != :sent)
 
+  record_late_level(edit before)
   may_withdraw = is_allowed(before, "ann", state => {
     state.alerts.remove(("ann", "north", "first"))
     state.hotspots.remove(sensor)
