@@ -215,7 +215,7 @@ fn Season.try_email(edit self, position: Int, email: Delivery) {
   }
 
   if correcting.examine(@state, alert.key) is some(correction) {
-    @change((state, _) => state.correct_alert(alert.key, correction))
+    @change((state, _) => correcting.save(edit state, alert.key, correction))
   }
 
   @change((state, _) => {

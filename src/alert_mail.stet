@@ -74,7 +74,7 @@ fn correct(operator: Operator, key: AlertKey) {
     store.read_state(database.state(), state => correcting.examine(state, key)) else return
   database.change(rules.no_caller(), (state, tx) => {
     tx.act_for(operator, key.0)
-    if state.alerts.get(key)?.email == :waiting { state.correct_alert(key, correction) }
+    correcting.save(edit state, key, correction)
   })
 
   // A sensor that the alert no longer names may have begun to warm since.

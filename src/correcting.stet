@@ -32,8 +32,7 @@ pub fn examine(state: State, key: AlertKey) -> Correction? {
 
   bin = try state.bins.get((key.0, key.1))
   alert = try state.alerts.get(key)
-  if alert.email is not :waiting { return none }
-  if not bin.history.is_revised(alert.fills_revision, alert.at) { return none }
+  if not is_due(alert, bin) { return none }
 
   sensors = survey.of_bin(state, (key.0, key.1), alert.at)
   Correction {
@@ -41,6 +40,19 @@ pub fn examine(state: State, key: AlertKey) -> Correction? {
     criteria: bin.criteria(),
     spots: standing_spots(state, key, bin, alert, sensors),
   }
+}
+
+// The alert was examined outside this change, so it may no longer need the correction.
+pub fn save(edit state: State, key: AlertKey, correction: Correction) {
+  bin = state.bins.get((key.0, key.1)) else return
+  alert = state.alerts.get(key) else return
+  if is_due(alert, bin) and correction.fills_revision > alert.fills_revision {
+    state.correct_alert(key, correction)
+  }
+}
+
+fn is_due(alert: Alert, bin: Bin) -> Bool {
+  alert.email is :waiting and bin.history.is_revised(alert.fills_revision, alert.at)
 }
 
 fn standing_spots(
