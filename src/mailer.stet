@@ -3,7 +3,7 @@ import settings
 import smtp
 import server/mail
 
-pub type Mailer { pub readonly relay: mail.Relay, sender: smtp.Address }
+pub type Mailer { pub readonly relay: mail.Relay, pub readonly sender: smtp.Address }
 
 pub fn from_settings() -> Mailer {
   sender = settings.parsed("MAIL_FROM", text => smtp.Address.parse(text), "an email address")

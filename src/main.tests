@@ -4,20 +4,23 @@ import server/request_search
 import server/scenarios { anonymous, as_user }
 import server/two_worlds
 import ./scenes {
-  add_filled_bin, add_key, count_alerts, log_in, sign_up, upload, warming, with_server,
+  add_filled_bin, add_key, count_alerts, log_in, mailed_code, reset_with, sign_up, upload, warming,
+  with_server,
 }
 
 with scenarios
 
 fn set_up_farm(name: Str) -> Customer {
-  (farmer, spare) = (sign_up(name), log_in(name))
+  _ = sign_up(name)
+  expect reset_with(mailed_code(name, "/forgot"), "{name} password").status() == 204
+  (farmer, spare) = (log_in(name), log_in(name))
   reader = as_user("{name}_reader").with_login(add_key(farmer, name), token_at: "key")
   bin = add_filled_bin(farmer, "{name}'s bin")
   upload(reader, bin, warming(80))
   expect count_alerts(farmer, bin) == 1
   Customer {
     people: [farmer, reader],
-    refused: [(reader, "/* except /bins/:id/readings /codes /join /login /healthz")],
+    refused: [(reader, "/* except /bins/:id/readings /codes /join /login /forgot /reset /healthz")],
     leavers: [(spare, spare.new_request("POST", "/logout", ""))],
   }
 }

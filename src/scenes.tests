@@ -12,9 +12,13 @@ pub fn with_server(scene: fn()) {
   scenarios.run(main.main, settings: settings, scene)
 }
 
-pub fn mailed_code(name: Str) -> Text {
+pub fn ask_for_code(name: Str, route: Str = "/codes") -> Reply {
+  anonymous().post(route, json.object().put("email", "{name}@example.com").finish())
+}
+
+pub fn mailed_code(name: Str, route: Str = "/codes") -> Text {
   since = checkpoint()
-  _ = anonymous().post("/codes", json.object().put("email", "{name}@example.com").finish())
+  _ = ask_for_code(name, route)
   wait_for(20s, () => not since.outgoing_calls("MAIL {name}@example.com").is_empty())
   mail = last_as_reply(since.outgoing_calls("MAIL {name}@example.com"))
   mail.body.words().get(3) else panic("the code is the fourth word")
@@ -32,6 +36,10 @@ pub fn sign_up(name: Str) -> TestClient {
 pub fn log_in(name: Str) -> TestClient {
   form = json.object().put("email", "{name}@example.com").put("password", "{name} password")
   as_user(name).with_login(anonymous().post("/login", form.finish()))
+}
+
+pub fn reset_with(code: Str, password: Str) -> Reply {
+  anonymous().post("/reset", json.object().put("code", code).put("password", password).finish())
 }
 
 pub fn add_key(farmer: TestClient, name: Str) -> Reply {
