@@ -14,6 +14,7 @@ import server/members
 import server/password_reset
 import server/saved_state { Draft }
 import server/verbs { Verbs }
+import ./allowed_emails { AllowedEmails }
 import ./mailer { Mailer }
 import ./state { database, State }
 
@@ -43,7 +44,11 @@ fn request_code(_: Anyone<NoLimit>, request: Request, wanted: CodeRequest) -> Re
   http.empty(202)
 }
 
+fn may_sign_up(email: Str) -> Bool { settings.Given<AllowedEmails>.get().has(email) }
+
+// The list is applied here, so that no reply to a request for a code shows who's on it.
 fn send_code(to: smtp.Address, code: Str) {
+  if not may_sign_up(to.as_str()) { return }
   mailer = settings.Given<Mailer>.get()
   text = "Your code is {code}\n\nSign up with it within an hour, to get alerts about your bins.\n"
   message = mailer.compose(to, "Confirm your address", text)
@@ -54,7 +59,7 @@ data Joining is Json { email: Text, password: account.Password, code: Text }
 
 fn join(_: Anyone<NoLimit>, request: Request, form: Joining) -> Response {
   // This comes first, so that only an address's owner can learn whether it has an account.
-  if not email_codes.is_valid(form.email, form.code, database) {
+  if not (email_codes.is_valid(form.email, form.code, database) and may_sign_up(form.email)) {
     fail error.forbidden("the code is wrong or has expired", code: "bad_code")
   }
 

@@ -125,3 +125,36 @@ test "of several resets at once with the same code, only one works" {
     }
   })
 }
+
+// ## ALLOWED_EMAILS
+
+test "only the allowed addresses can sign up, and existing accounts work as before" {
+  with_server(() => {
+    bo = sign_up("bo")
+    cys_code = mailed_code("cy")
+    start(["ALLOWED_EMAILS=Ann@example.com, di@example.com"])
+    for name in ["ann", "di"] { expect join_with(name, mailed_code(name)).status() == 201 }
+
+    since = checkpoint()
+    expect is_bad_code(join_with("cy", cys_code))
+    for name in ["cy", "bo"] { expect ask_for_code(name).status() == 202 }
+    wait(10m)
+    expect since.outgoing_calls("MAIL").is_empty()
+
+    expect bo.get("/bins").status() == 200 and log_in_with("bo", "bo password").status() == 200
+    expect reset_with(mailed_code("bo", "/forgot"), "a new password").status() == 204
+
+    // So it was the list that refused this code.
+    start(["ALLOWED_EMAILS="])
+    expect join_with("cy", cys_code).status() == 201
+  })
+}
+
+test "an entry that isn't an address stops the server from starting" {
+  with_server(() => {
+    kill()
+    since = checkpoint()
+    start(["ALLOWED_EMAILS=ann"])
+    expect since.exit_codes() == [2] and since.was_logged("ALLOWED_EMAILS")
+  })
+}

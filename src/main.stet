@@ -14,6 +14,7 @@ import server/work_queue
 import ./accounts
 import ./alert_mail
 import ./alert_routes
+import ./allowed_emails
 import ./bin_routes
 import ./check_queue
 import ./fill_routes
@@ -54,13 +55,15 @@ fn main() {
   // Check the settings first, since opening the data may upgrade it, and that can't be undone.
   http_config.validate(host)
   _ = mailer.from_settings()
+  allowed = allowed_emails.from_settings()
 
   options = saved_state.Options { members: members.Options { names: :confirmed_emails } }
   with saved_state.Store = saved_state_disk.open(database, options),
       check_queue.Checks = work_queue.new(check_queue.capacity),
       check_queue.Waiting = check_queue.WaitingBins() {
     cores.each(config.core_count(port), _ => {
-      with settings.Given = settings.give(mailer.from_settings()) {
+      with settings.Given = settings.give(mailer.from_settings()),
+          settings.Given = settings.give(allowed) {
         http.serve(
           host,
           port,
