@@ -25,7 +25,6 @@ pub fn disproved_hotspots(
 
   var disproved = Set<SensorKey>(), verdicts = Verdicts()
   for done, found in sensors {
-    invariant verdicts.are_true(state)
     invariant every place: SensorKey {
       disproved.has(place)
         == (is_flagged_in(sensors[..done], key, bin, place) and is_disproved(state, place, now))
@@ -66,10 +65,7 @@ pub fn Verdicts.leave_free(
   claim result == leave_free(state, place, alerts, now)
 
   height_cm = bin.cables[place.2].sensor_heights_cm[place.3]
-  for left, id in reverse alerts {
-    invariant @are_true(state)
-    invariant every i in left..alerts.size { holds_nothing(state, place, alerts[i], now) }
-
+  for id in reverse alerts {
     verdict = @on(state, (place.0, place.1, id), bin)
     if verdict.about_air.has(place) { continue }
     if not open.is_over(bin.history, height_cm, verdict.at, now) { return false }

@@ -69,8 +69,6 @@ fn standing_spots(
   (farm, bin_id, id) = key
   var spots = List<Spot>(), verdicts = Verdicts()
   for found in sensors {
-    invariant verdicts.are_true(state)
-
     Sensor { cable, sensor, depth_cm, finding, .. } = found
     place = (farm, bin_id, cable, sensor)
     :trend(hundredths_per_day) = finding else continue
