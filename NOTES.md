@@ -57,10 +57,11 @@ None.
   It's withdrawn from the others, where any hotspot that it replaced is open again, and it's removed
   if none is left. The bin is then checked again.
 - Nobody is emailed when a hotspot ends, or when a reader goes silent.
-- For an address that isn't in `ALLOWED_EMAILS`, `POST /codes` answers as for any other, and `POST /join`
-  answers 403 `bad_code`, even with an earlier code. An empty entry, as after a last comma, isn't an address.
+- For an address that isn't in `ALLOWED_EMAILS`, `POST /codes` answers as for any other, and
+  `POST /join` answers 403 `bad_code`, even with an earlier code. An empty entry in the list, as after
+  a last comma, isn't an address.
 - While a reset code is unused, another is mailed at most every ten minutes. Each lasts an hour from
-  its mailing, and using one ends the others. One IP address may ask 60 times an hour, and then gets 429.
+  its mailing, and using one ends the others. An IP address may ask 60 times an hour, and then gets 429.
 - A bin's cables can't be changed. Deleting a bin or an account deletes its readings.
 - A farm may have 200 bins, 400 keys and 10 million cable readings. A bin may have 50 cables of 50
   sensors, up to 100 m high, and 10,000 fill records. A cable may be read 100 times in a UTC day, and

@@ -144,8 +144,8 @@ fn is_about_air(alert: Alert, bin: Bin, height_cm: Height, readings: [Reading]) 
 
 // ## What the claims mean
 
-// A late level puts one of the window's readings in the air, and the readings
-// of grain don't reach the threshold.
+// A late level puts one of the window's readings in the air, and the readings of grain miss a day
+// or don't reach the threshold.
 spec fn shows_air(readings: [Reading], alert: Alert, bin: Bin, height_cm: Height) -> Bool {
   opaque
   criteria = alert.criteria else bin.criteria()
