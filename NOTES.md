@@ -21,6 +21,11 @@ None.
     been recorded since it was last judged, for a time up to its own.
 11. Only someone who can read my email can reset my password.
 12. While `ALLOWED_EMAILS` is set, no other address gets a sign-up code or a new account.
+13. If a buried sensor stays silent and unmuted, I'm told, and again each week, even through restarts
+    and relay outages.
+14. A sensor in the air, or one that's being read, is never reported as silent, and no bin sends two
+    notices within 24 hours.
+15. Notices and mutes change no trend, alert or hotspot email.
 
 ## Other rules
 - A hotspot is one sensor. Those that start in the same check share an email, and a neighbor that
@@ -47,8 +52,8 @@ None.
 - A temperature is -100 to 300 °C, with at most two decimals. One bad entry refuses its whole upload,
   so a reader should send `null` for a faulty sensor.
 - A time may be up to an hour ahead of the server's, and counts once it has come.
-- A bin is checked after each upload, fill level or adjustment, at startup, and hourly. Only the
-  window that ends now is judged, so uploading old readings doesn't email about old hotspots.
+- A bin is checked after each upload, fill level, adjustment or list of mutes, at startup, and hourly.
+  Only the window that ends now is judged, so uploading old readings doesn't email about old hotspots.
 - A gap of over three hours between checks, as when the server is down, starts a calm day again.
 - An email is retried, at least hourly, until the relay takes it or the bin is deleted.
 - If a fill level is recorded for a time up to an alert's, and the email hasn't gone yet, the alert is
@@ -56,7 +61,23 @@ None.
   now on record. It keeps the sensors that still start a hotspot, with their true depths and rates.
   It's withdrawn from the others, where any hotspot that it replaced is open again, and it's removed
   if none is left. The bin is then checked again.
-- Nobody is emailed when a hotspot ends, or when a reader goes silent.
+- Nobody is emailed when a hotspot ends, or when readings return.
+- A sensor is silent if, for its bin's `silence_hours` up to now, the bin has existed, the levels on
+  record keep the sensor buried, and it has no reading. A bin saved before that setting is old enough.
+- A reading goes by its own time. A `null` is none, one exactly `silence_hours` old is too old, and a
+  future one doesn't count yet. A sensor that has long sent `null` doesn't make checks much slower.
+- A silent sensor is due, unless it's muted, or a notice named it less than 7 days ago and its
+  `last_read_at` is still the same. A check that finds one due leads to a notice, "No readings from bin
+  North". What falls due within 24 hours of the bin's last notice waits.
+- A notice names all of the bin's silent, unmuted sensors, each with its cable, depth, and latest
+  reading's time or "never". If every sensor that's buried now is silent, muted or not, it says so
+  instead, with the latest reading of any of them. That counts as naming the unmuted ones.
+- A notice is retried like an alert's email, and isn't sent again if the relay may have it. The 24
+  hours, the 7 days and `last_notice_at` go by that handover. One that the relay refuses doesn't count.
+- Each try goes by what's then on record, up to the handover. If nothing is due any more, or the bin is
+  deleted, the notice is dropped and counts for nothing. Notices aren't listed among the alerts.
+- A mute lasts until I change the list, and only keeps its sensor out of notices. The overview counts
+  a muted sensor even if it's in the air.
 - For an address that isn't in `ALLOWED_EMAILS`, `POST /codes` answers as for any other, and
   `POST /join` answers 403 `bad_code`, even with an earlier code. An empty entry in the list, as after
   a last comma, isn't an address.
