@@ -27,6 +27,9 @@ pub type WindowDays = Int where 3 <= it <= 30
 // Hundredths of a degree per day.
 pub type Threshold = Int where 1 <= it <= 10_000
 
+// How long a buried sensor may go unread before it counts as silent.
+pub type SilenceHours = Int where 6 <= it <= 24
+
 // What a sensor's trend is judged by.
 pub data Criteria { window_days: WindowDays, threshold: Threshold }
 
@@ -36,6 +39,7 @@ pub data Bin {
   window_days: WindowDays,
   threshold: Threshold,
   history: fills.History = fills.History(),
+  silence_hours: SilenceHours = 24,
 }
 
 pub fn Bin.criteria(self) -> Criteria {

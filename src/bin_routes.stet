@@ -2,7 +2,7 @@
 import json { Json }
 import server/http { Created, Reply, Request, Response, SignedIn }
 import server/verbs { Verbs }
-import ./bin { Bin, Cable, Cables, Name, Threshold, WindowDays }
+import ./bin { Bin, Cable, Cables, Name, SilenceHours, Threshold, WindowDays }
 import ./check_queue
 import ./state { BinKey, State, database }
 
@@ -19,6 +19,7 @@ data NewBin is Json {
   cables: Cables,
   window_days: WindowDays = 5,
   threshold_hundredths_per_day: Threshold = 30,
+  silence_hours: SilenceHours = 24,
 }
 
 pub data BinView is Json {
@@ -27,6 +28,7 @@ pub data BinView is Json {
   cables: List<Cable>,
   window_days: Int,
   threshold_hundredths_per_day: Int,
+  silence_hours: Int,
 }
 
 fn view(id: Str, bin: Bin) -> BinView {
@@ -36,6 +38,7 @@ fn view(id: Str, bin: Bin) -> BinView {
     cables: bin.cables,
     window_days: bin.window_days,
     threshold_hundredths_per_day: bin.threshold,
+    silence_hours: bin.silence_hours,
   }
 }
 
@@ -47,6 +50,7 @@ fn create(caller: SignedIn<Text>, request: Request, new: NewBin) -> Response {
       cables: new.cables,
       window_days: new.window_days,
       threshold: new.threshold_hundredths_per_day,
+      silence_hours: new.silence_hours,
     }
 
     state.bins.insert((tx.user_id, id), bin)
@@ -76,6 +80,7 @@ data Adjustment is Json {
   name: Name?,
   window_days: WindowDays?,
   threshold_hundredths_per_day: Threshold?,
+  silence_hours: SilenceHours?,
 }
 
 fn adjust(caller: SignedIn<Text>, request: Request, id: Str, wanted: Adjustment) -> Response {
@@ -84,6 +89,7 @@ fn adjust(caller: SignedIn<Text>, request: Request, id: Str, wanted: Adjustment)
     if wanted.name is some(name) { bin.name = name }
     if wanted.window_days is some(days) { bin.window_days = days }
     if wanted.threshold_hundredths_per_day is some(threshold) { bin.threshold = threshold }
+    if wanted.silence_hours is some(hours) { bin.silence_hours = hours }
     state.bins.put((tx.user_id, id), bin)
     http.json_of(200, view(id, bin))
   })

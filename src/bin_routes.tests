@@ -88,3 +88,26 @@ test "a farmer lists their own bins, and adjusts only what they send" {
     expect shown.json_at("cables.0.sensor_heights_cm") == "[100,500]"
   })
 }
+
+test "silence_hours is 6 to 24, and 24 if it's left out" {
+  with_server(() => {
+    ann = sign_up("ann")
+    north = add_bin(ann)
+    expect ann.get(north).int_at("silence_hours") == 24
+
+    for (hours, is_allowed) in [(5, false), (25, false), (24, true), (6, true)] {
+      created = ann.post("/bins", one_cable.replace("]}]", `]}],"silence_hours":` + "{hours}"))
+      adjusted = ann.patch(north, json.object().put("silence_hours", hours).finish())
+      for reply in [created, adjusted] {
+        expect if is_allowed {
+          reply.int_at("silence_hours") == hours
+        } else {
+          reply.status() == 400
+        }
+      }
+    }
+
+    expect ann.patch(north, `{"window_days":4}`).status() == 200
+    expect ann.get(north).int_at("silence_hours") == 6
+  })
+}
