@@ -40,6 +40,7 @@ pub data Bin {
   threshold: Threshold,
   history: fills.History = fills.History(),
   silence_hours: SilenceHours = 24,
+  added_at: Moment? = none,  // none if the bin was saved before this was kept
 }
 
 pub fn Bin.criteria(self) -> Criteria {

@@ -51,6 +51,7 @@ fn create(caller: SignedIn<Text>, request: Request, new: NewBin) -> Response {
       window_days: new.window_days,
       threshold: new.threshold_hundredths_per_day,
       silence_hours: new.silence_hours,
+      added_at: tx.now,
     }
 
     state.bins.insert((tx.user_id, id), bin)

@@ -67,6 +67,16 @@ pub fn History.buries(self, height_cm: Int, time: Moment) -> Bool {
   height_cm <= @level_at(time)
 }
 
+// The lowest level in effect at any time from `first` to `last`.
+pub fn History.lowest_level(self, first: Moment, last: Moment) -> Level {
+  var lowest = @level_at(first)
+  for fill in @fills {
+    if first < fill.at <= last { lowest = min(lowest, fill.level_cm) }
+  }
+
+  lowest
+}
+
 // The fill whose level is in effect at `time`.
 fn History.fill_at(self, time: Moment) -> Fill? {
   claim (result is none) == @fills.all(fill => fill.at > time)

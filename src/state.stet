@@ -14,6 +14,9 @@ import ./scans { Scan }
 // that builds its key from the caller can't find another farm's rows.
 pub type BinKey = (Text, Text)
 
+// The farm, the bin, and the cable's position in the bin.
+pub type CableKey = (Text, Text, Int)
+
 // The farm, the bin, the cable's position in the bin, and the time.
 pub type ScanKey = (Text, Text, Int, Moment)
 

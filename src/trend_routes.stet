@@ -3,6 +3,7 @@ import json { Json }
 import server/http { Request, SignedIn }
 import server/verbs { Verbs }
 import ./bin { Bin }
+import ./silence { Watch }
 import ./state { BinKey, State, database }
 import ./survey
 
@@ -19,6 +20,8 @@ pub data SensorView {
   depth_cm: Int?,
   status: Status,
   trend_hundredths_per_day: Int?,
+  silent: Bool,
+  last_read_at: Moment?,
 }
 
 pub data Trends { at: Moment, level_cm: Int, sensors: List<SensorView> }
@@ -32,14 +35,15 @@ fn show(caller: SignedIn<Text>, request: Request, id: Str) -> Trends {
 
 pub fn trends_of(state: State, key: BinKey, now: Moment) -> Trends {
   bin = state.bin(key)
-  view_all(bin, survey.of_bin(state, key, now), now)
+  view_all(bin, survey.of_bin(state, key, now), silence.of_bin(state, key, bin, now), now)
 }
 
-fn view_all(bin: Bin, sensors: List<survey.Sensor>, now: Moment) -> Trends {
-  Trends { at: now, level_cm: bin.history.level_at(now), sensors: sensors.map(it => view(bin, it)) }
+fn view_all(bin: Bin, sensors: List<survey.Sensor>, watches: List<Watch>, now: Moment) -> Trends {
+  views = List.filled_by(sensors.size, i => view(bin, sensors[i], watches[i]))
+  Trends { at: now, level_cm: bin.history.level_at(now), sensors: views }
 }
 
-fn view(bin: Bin, sensor: survey.Sensor) -> SensorView {
+fn view(bin: Bin, sensor: survey.Sensor, watch: Watch) -> SensorView {
   SensorView {
     cable: bin.cables[sensor.cable].name,
     height_cm: sensor.height_cm,
@@ -54,5 +58,7 @@ fn view(bin: Bin, sensor: survey.Sensor) -> SensorView {
       }
     },
     trend_hundredths_per_day: if sensor.finding is :trend(rate) { rate } else { none },
+    silent: watch.is_silent,
+    last_read_at: watch.last_read_at,
   }
 }

@@ -1,5 +1,5 @@
 import tasks
-import server/scenarios { Reply }
+import server/scenarios { Reply, wait }
 import ./scenes { add_bin, ago, fill, sign_up, upload, warming, with_server }
 
 with scenarios
@@ -52,5 +52,29 @@ test "uploads that race, and disagree, give the same trend in every order" {
     uploads = [copy warmer[..5], cooler, copy warmer[5..]]
     simulate(only: [], () => tasks.each_index(3, i => upload(ann, north, uploads[i])))
     expect ann.get("{north}/trends").int_at("sensors.0.trend_hundredths_per_day") == 80
+  })
+}
+
+fn of_each_sensor(trends: Reply, field: Str) -> List<Text> {
+  List.filled_by(trends.int_at("sensors.size"), i => trends.json_at("sensors.{i}.{field}"))
+}
+
+test "the trends say when each sensor was last read, and which buried ones are silent" {
+  with_server(() => {
+    ann = sign_up("ann")
+    north = add_bin(ann)
+    fill(ann, north, 350, ago(240h))
+    readings = warming(0)
+    upload(ann, north, readings)
+    expect ann.patch(north, `{"silence_hours":6}`).status() == 200
+    wait(6h - 1m, jumps: 3)
+    before = ann.get("{north}/trends")
+    expect of_each_sensor(before, "silent") == ["false", "false", "false"]
+
+    wait(1m)
+    (after, last) = (ann.get("{north}/trends"), json.encode(readings[0].at))
+    expect of_each_sensor(after, "silent") == ["true", "false", "true"]
+    expect of_each_sensor(after, "last_read_at") == [last, last, "null"]
+    expect statuses(after) == statuses(before)
   })
 }
