@@ -11,6 +11,7 @@ import server/saved_state { Operator }
 import server/store
 import server/work_queue
 import ./checking
+import ./last_reads
 import ./state { BinKey, database }
 
 pub locked port Checks = work_queue.Queue<BinKey, ()>
@@ -72,11 +73,27 @@ fn request_all_hourly() {
 fn check(operator: Operator, key: BinKey) {
   // This comes before the read, so a change that the read misses can queue the bin again.
   Waiting.remove(key)
+  check_trends(operator, key)
+  complete_summaries(operator, key)
+}
+
+fn check_trends(operator: Operator, key: BinKey) {
   snapshot = database.state()
   now = Clock.now().round_down(1ms)  // like the time of the change that saves it
   findings = store.read_state(snapshot, state => checking.examine(state, key, now)) else return
   database.change(rules.no_caller(), (state, tx) => {
     tx.act_for(operator, key.0)
     checking.save(edit state, edit tx, key, findings)
+  })
+}
+
+// This has work to do only at a bin's first check, or its first since summaries have been kept.
+fn complete_summaries(operator: Operator, key: BinKey) {
+  now = Clock.now().round_down(1ms)
+  found = store.read_state(database.state(), state => last_reads.find_missing(state, key, now))
+  if found.is_empty() { return }
+  database.change(rules.no_caller(), (state, tx) => {
+    tx.act_for(operator, key.0)
+    last_reads.complete(edit state, key, found)
   })
 }

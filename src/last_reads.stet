@@ -1,10 +1,15 @@
-// Finds the time of each sensor's latest reading.
+// Finds the time of each sensor's latest reading. For a dead sensor, a search would go through
+// years of scans, so uploads keep a summary of each cable, and only what's after it is searched.
 import ./bin { Bin }
 import ./scans { Scan }
 import ./state { BinKey, CableKey, State }
 
 // A time for each of a cable's sensors, or none for one that has no reading.
 pub type Times = List<Moment?>
+
+// Each sensor's latest reading up to `through`. That stops short of readings that are still in the
+// future. Until it's complete, it may leave out scans that were saved before it was begun.
+pub data Summary { times: Times, through: Moment, is_complete: Bool = false }
 
 // Each sensor's latest reading up to `now`, in grain or air, by cable.
 pub fn of_bin(state: State, key: BinKey, bin: Bin, now: Moment) -> List<Times> {
@@ -17,9 +22,24 @@ pub fn of_bin(state: State, key: BinKey, bin: Bin, now: Moment) -> List<Times> {
 }
 
 fn of_cable(state: State, key: CableKey, sensor_count: Size, now: Moment) -> Times {
+  if state.last_reads.get(key) is some(summary) and summary.holds_at(now) {
+    return merge(summary.times, search(state, key, sensor_count, summary.through, now))
+  }
+
+  search(state, key, sensor_count, none, now)
+}
+
+// It can have a reading that's later than `now`, as when the clock has been set back.
+fn Summary.holds_at(self, now: Moment) -> Bool {
+  @is_complete and not @times.any(time => time is some(at) and at > now)
+}
+
+fn search(state: State, key: CableKey, sensor_count: Size, after: Moment?, now: Moment) -> Times {
   (farm, bin, cable) = key
+  var rows = state.scans.all().under(key).through((farm, bin, cable, now))
+  if after is some(start) { rows = rows.after((farm, bin, cable, start)) }
   var times: Times = List.filled(sensor_count, none)
-  for row in state.scans.all().under(key).through((farm, bin, cable, now)).reversed() {
+  for row in rows.reversed() {
     note(edit times, row.key().3, row.value())
     if not times.has(none) { break }
   }
@@ -33,8 +53,53 @@ fn note(edit times: Times, at: Moment, scan: Scan) {
   }
 }
 
+fn merge(a: Times, b: Times) -> Times { List.filled_by(a.size, i => later(a[i], b[i])) }
+
 pub fn later(a: Moment?, b: Moment?) -> Moment? {
   first = a else return b
   second = b else return a
   max(first, second)
+}
+
+// ## Keeping the summaries
+
+// An upload begins with this, and adds its scans. It takes in those that were in the future last
+// time, so it never has far to search.
+pub fn summary_at(state: State, key: CableKey, sensor_count: Size, now: Moment) -> Summary {
+  saved = state.last_reads.get(key)
+    else return Summary { times: List.filled(sensor_count, none), through: now }
+
+  times = merge(saved.times, search(state, key, sensor_count, saved.through, now))
+  Summary { ..saved, times, through: max(saved.through, now) }
+}
+
+pub fn Summary.add(edit self, at: Moment, scan: Scan) {
+  if at <= @through { note(edit @times, at, scan) }
+}
+
+// A full summary for each cable that lacks one. This may be too slow to run in a change.
+pub fn find_missing(state: State, key: BinKey, now: Moment) -> List<(Int, Summary)> {
+  bin = state.bins.get(key) else return []
+  var found = List<(Int, Summary)>()
+  for cable, layout in bin.cables {
+    if state.last_reads.get((key.0, key.1, cable))?.is_complete == true { continue }
+    times = search(state, (key.0, key.1, cable), layout.sensor_heights_cm.size, none, now)
+    found.push((cable, Summary { times, through: now, is_complete: true }))
+  }
+
+  found
+}
+
+// What has been uploaded since the search is in the saved summary, so the two are joined.
+pub fn complete(edit state: State, key: BinKey, found: [(Int, Summary)]) {
+  if not state.bins.has(key) { return }
+  for (cable, searched) in found {
+    var summary = copy searched
+    if state.last_reads.get((key.0, key.1, cable)) is some(saved) {
+      summary.times = merge(summary.times, saved.times)
+      summary.through = min(summary.through, saved.through)
+    }
+
+    state.last_reads.put((key.0, key.1, cable), summary)
+  }
 }

@@ -2,6 +2,7 @@ import server/scenarios { TestClient, checkpoint, kill, set_peer, start, wait }
 import ./alert { Alert }
 import ./bin { Bin, Cable }
 import ./hotspot { Hotspot }
+import ./last_reads { Summary }
 import ./scans { Scan }
 import ./scenes {
   Reading, add_filled_bin, ago, count_alerts, sign_up, upload, warming, with_server,
@@ -18,14 +19,22 @@ fn add_rows(edit state: State, key: BinKey) {
     spots: [],
   })
 
+  state.last_reads.insert((farm, id, 0), Summary { times: [none], through: Moment.epoch() })
   for i in 0..2_012 {
     state.scans.insert((farm, id, 0, Moment.from_seconds(i)), Scan { celsius: [9] })
   }
 }
 
 fn row_counts(state: State) -> List<Int> {
-  State { bins, deleted_bins, scans, hotspots, alerts } = state
-  [bins.size(), deleted_bins.size(), scans.size(), hotspots.size(), alerts.size()]
+  State { bins, deleted_bins, scans, hotspots, alerts, last_reads } = state
+  [
+    bins.size(),
+    deleted_bins.size(),
+    scans.size(),
+    hotspots.size(),
+    alerts.size(),
+    last_reads.size(),
+  ]
 }
 
 test "purging removes all of a deleted bin's rows, and no others" {
@@ -35,9 +44,9 @@ test "purging removes all of a deleted bin's rows, and no others" {
   state.delete_bin(keys[0], Moment.epoch())
 
   purge_batch(edit state, edit tx, keys[0])
-  expect row_counts(state) == [2, 1, 4_036, 2, 2]
+  expect row_counts(state) == [2, 1, 4_036, 2, 2, 2]
   for _ in 0..2 { purge_batch(edit state, edit tx, keys[0]) }
-  expect row_counts(state) == [2, 0, 4_024, 2, 2]
+  expect row_counts(state) == [2, 0, 4_024, 2, 2, 2]
   expect state.scans.count_under(keys[0]) == 0
 }
 

@@ -4,6 +4,7 @@ import json { Json }
 import server/http { Request, Response, SignedIn }
 import server/verbs { Verbs }
 import ./bin { Bin, Name }
+import ./last_reads { Summary }
 import ./scans { Celsius, Scan }
 import ./check_queue
 import ./state { BinKey, ScanKey, State, database }
@@ -19,7 +20,7 @@ pub fn add_routes(edit router: http.Router<Text>) {
 // This bounds the work of fitting a window.
 const max_daily_scans = 100
 
-data NewScan is Json { cable: Name, at: Moment, celsius: List<Celsius?> }
+pub data NewScan is Json { cable: Name, at: Moment, celsius: List<Celsius?> }
 type NewScans = List<NewScan> where it.size <= 2_000, "can have at most 2,000 entries"
 data Upload is Json { readings: NewScans }
 
@@ -33,7 +34,7 @@ fn upload(caller: SignedIn<Text>, request: Request, id: Str, given: Upload) -> R
   response
 }
 
-fn save_scans(edit state: State, key: BinKey, uploaded: [NewScan], now: Moment) {
+pub fn save_scans(edit state: State, key: BinKey, uploaded: [NewScan], now: Moment) {
   claim every other: ScanKey {
     (other.0, other.1) == key or identical(state.scans.row(other), (old state.scans).row(other))
   }
@@ -46,16 +47,23 @@ fn save_scans(edit state: State, key: BinKey, uploaded: [NewScan], now: Moment) 
 
   bin = state.bin(key)
   (farm, id) = key
-  var cable_days = Set<(Int, Moment)>()
+  var cable_days = Set<(Int, Moment)>(), summaries = Map<Int, Summary>()
   for new in uploaded {
     times.check(new.at, now)
     cable = cable_of(bin, new)
     var scan = Scan { celsius: new.celsius }
     if state.scans.get((farm, id, cable, new.at)) is some(saved) { scan = scans.merge(saved, scan) }
+    summaries
+      .get_or_insert_by(cable, () => {
+        last_reads.summary_at(state, (farm, id, cable), scan.celsius.size, now)
+      })
+      .add(new.at, scan)
+
     state.scans.put((farm, id, cable, new.at), scan)
     cable_days.add((cable, new.at.round_down(24h)))
   }
 
+  for cable, summary in summaries { state.last_reads.put((farm, id, cable), summary) }
   for (cable, midnight) in cable_days {
     that_day =
       state.scans.all().from((farm, id, cable, midnight)).before((farm, id, cable, midnight + 24h))

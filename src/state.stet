@@ -8,6 +8,7 @@ import ./alert { Alert, Spot }
 import ./bin { Bin, Criteria, Height }
 import ./fills { Level }
 import ./hotspot { Hotspot, is_withdrawn }
+import ./last_reads { Summary }
 import ./scans { Scan }
 
 // A farm's id, which is its account's, and the bin's. Every row's key begins with these, so a route
@@ -38,6 +39,7 @@ pub type State {
   pub scans: store.Table<ScanKey, Scan, store.OnDisk> = store.Table(),
   pub hotspots: store.Table<SensorKey, Hotspot> = store.Table(),  // only those that are open
   pub alerts: store.Table<AlertKey, Alert, store.OnDisk> = store.Table(),
+  pub last_reads: store.Table<CableKey, Summary> = store.Table(),
 }
 
 pub State is store.Tables
@@ -227,13 +229,14 @@ pub State is saved_state.Stored {
     claim if after.scans.count_in(:under(tx.user_id)) > 10_000_000 { tx.broken_rule is not none }
 
     // A new table won't compile until it's listed here.
-    State { bins, deleted_bins, scans, hotspots, alerts } = after
+    State { bins, deleted_bins, scans, hotspots, alerts, last_reads } = after
 
     only_own_rows = bins.all_changes(before.bins, ((farm, _), _, _) => farm == tx.user_id)
       and deleted_bins.all_changes(before.deleted_bins, ((farm, _), _, _) => farm == tx.user_id)
       and scans.all_changes(before.scans, ((farm, _, _, _), _, _) => farm == tx.user_id)
       and hotspots.all_changes(before.hotspots, ((farm, _, _, _), _, _) => farm == tx.user_id)
       and alerts.all_changes(before.alerts, ((farm, _, _), _, _) => farm == tx.user_id)
+      and last_reads.all_changes(before.last_reads, ((farm, _, _), _, _) => farm == tx.user_id)
     kept_only_own_rows = tx.keeps_rule("a farm can change only its own rows", only_own_rows)
     proved require kept_only_own_rows
 

@@ -42,6 +42,12 @@ test "a farm can change only its own rows" {
   key: ScanKey = ("ann", "north", 0, Moment.epoch())
   expect is_allowed(before, "ann", state => state.scans.insert(key, scan))
   expect not is_allowed(before, "bo", state => state.scans.insert(key, scan))
+
+  summary = Summary { times: [none], through: Moment.epoch() }
+  for farm in ["ann", "bo"] {
+    expect is_allowed(before, farm, state => state.last_reads.insert(("ann", "north", 0), summary))
+      == (farm == "ann")
+  }
 }
 
 const sensor: SensorKey = ("ann", "north", 0, 0)
