@@ -21,6 +21,9 @@ pub type Cables = List<Cable>
   where 1 <= it.size <= 50 and Set.of(it.map(cable => cable.name)).size == it.size,
     "must be 1 to 50 cables with different names"
 
+// A sensor, by its cable's position in the bin, and its own on the cable.
+pub type Position = (Int, Int)
+
 // Two days would let a pair of readings, a minute apart, pass for a trend.
 pub type WindowDays = Int where 3 <= it <= 30
 
@@ -41,6 +44,7 @@ pub data Bin {
   history: fills.History = fills.History(),
   silence_hours: SilenceHours = 24,
   added_at: Moment? = none,  // none if the bin was saved before this was kept
+  muted: Set<Position> = Set(),
 }
 
 pub fn Bin.criteria(self) -> Criteria {

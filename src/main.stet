@@ -20,6 +20,7 @@ import ./check_queue
 import ./fill_routes
 import ./key_routes
 import ./mailer
+import ./mute_routes
 import ./privacy
 import ./purging
 import ./reading_routes
@@ -33,6 +34,7 @@ fn add_routes(edit router: http.Router<Text>) {
   bin_routes.add_routes(edit router)
   fill_routes.add_routes(edit router)
   reading_routes.add_routes(edit router)
+  mute_routes.add_routes(edit router)
   trend_routes.add_routes(edit router)
   sheet_routes.add_routes(edit router)
   alert_routes.add_routes(edit router)

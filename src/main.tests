@@ -4,8 +4,8 @@ import server/request_search
 import server/scenarios { anonymous, as_user }
 import server/two_worlds
 import ./scenes {
-  add_filled_bin, add_key, count_alerts, log_in, mailed_code, reset_with, sign_up, upload, warming,
-  with_server,
+  add_filled_bin, add_key, count_alerts, log_in, mailed_code, mute, reset_with, sign_up, upload,
+  warming, with_server,
 }
 
 with scenarios
@@ -18,6 +18,7 @@ fn set_up_farm(name: Str) -> Customer {
   bin = add_filled_bin(farmer, "{name}'s bin")
   upload(reader, bin, warming(80))
   expect count_alerts(farmer, bin) == 1
+  expect mute(farmer, bin, [("wall", 100)]).status() == 204
   Customer {
     people: [farmer, reader],
     refused: [(reader, "/* except /bins/:id/readings /codes /join /login /forgot /reset /healthz")],
@@ -48,6 +49,7 @@ test "no reply to Bo, his reader or a stranger depends on what Ann has" {
       anns_bin = add_filled_bin(ann, "Secret")
       upload(ann, anns_bin, warming(120))
       expect count_alerts(ann, anns_bin) == 1
+      expect mute(ann, anns_bin, [("wall", 100)]).status() == 204
       _ = add_key(ann, "ann")
       ann.get(anns_bin)
     })

@@ -73,6 +73,14 @@ pub fn upload(reader: TestClient, bin: Str, readings: List<Reading>) {
   expect reader.post("{bin}/readings", upload_body(readings)).status() == 204
 }
 
+data SensorName is Json { cable: Text, height_cm: Int }
+
+// Each sensor is a cable's name and a height.
+pub fn mute(farmer: TestClient, bin: Str, sensors: [(Str, Int)]) -> Reply {
+  names = sensors.map(((cable, height_cm)) => SensorName { cable, height_cm })
+  farmer.put("{bin}/muted", json.object().put("sensors", names).finish())
+}
+
 // Four readings a day of the center cable, for the last three days. Both of its sensors warm by
 // `hundredths_per_day`, and have reached 20 degrees.
 pub fn warming(hundredths_per_day: Int) -> List<Reading> {

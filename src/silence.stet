@@ -4,7 +4,14 @@ import ./last_reads { Times }
 import ./state { BinKey, State }
 
 // `cable` and `sensor` are positions in the bin and on the cable. The depth is negative in the air.
-pub data Watch { cable: Int, sensor: Int, depth_cm: Int, last_read_at: Moment?, is_silent: Bool }
+pub data Watch {
+  cable: Int,
+  sensor: Int,
+  depth_cm: Int,
+  last_read_at: Moment?,
+  is_silent: Bool,
+  is_muted: Bool,
+}
 
 // By cable and then by sensor, like a survey.
 pub fn of_bin(state: State, key: BinKey, bin: Bin, now: Moment) -> List<Watch> {
@@ -26,6 +33,7 @@ pub fn judge(bin: Bin, times: [Times], now: Moment) -> List<Watch> {
         depth_cm: level_cm - height_cm,
         last_read_at,
         is_silent: not is_too_new and height_cm <= lowest_cm and not is_read,
+        is_muted: bin.muted.has((cable, sensor)),
       })
     }
   }

@@ -21,6 +21,7 @@ pub data SensorView {
   status: Status,
   trend_hundredths_per_day: Int?,
   silent: Bool,
+  muted: Bool,
   last_read_at: Moment?,
 }
 
@@ -59,6 +60,7 @@ fn view(bin: Bin, sensor: survey.Sensor, watch: Watch) -> SensorView {
     },
     trend_hundredths_per_day: if sensor.finding is :trend(rate) { rate } else { none },
     silent: watch.is_silent,
+    muted: watch.is_muted,
     last_read_at: watch.last_read_at,
   }
 }
