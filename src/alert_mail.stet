@@ -25,17 +25,9 @@ Emails is jobs.Queue {
   Value = Email
 }
 
-// An open hotspot gets no other email, so this one is never given up. That includes a refusal that
-// sounds final, which is how some relays word a sending limit.
-const retrying = jobs.Options {
-  waits: jobs.doubling(1s, 1h),
-  give_up: :not_ever,
-  try_timeout: mail.try_timeout,
-}
-
 pub fn add_background_work(edit router: http.Router<Text>) {
   database.background(edit router, operator => {
-    Emails {}.run_calls(database, :one_peer, job => send(operator, job), retrying)
+    Emails {}.run_calls(database, :one_peer, job => send(operator, job), mailer.retrying)
   })
 }
 
@@ -89,9 +81,7 @@ fn compose(key: AlertKey) -> smtp.Mail? {
     if found.email is :waiting { some((alert.subject(bin), found.text(bin))) } else { none }
   })
 
-  farmer = try database.members().get(farm)
-  to = smtp.Address.parse_international(farmer.name) else panic("a code was mailed to it")
-  settings.Given<Mailer>.get().compose(to, subject, text)
+  settings.Given<Mailer>.get().compose(try mailer.address_of(farm), subject, text)
 }
 
 // This runs at the last moment, and the relay drops the email unless it returns true. If a late

@@ -12,6 +12,7 @@ import server/store
 import server/work_queue
 import ./checking
 import ./last_reads
+import ./notice_mail
 import ./state { BinKey, database }
 
 pub locked port Checks = work_queue.Queue<BinKey, ()>
@@ -75,6 +76,7 @@ fn check(operator: Operator, key: BinKey) {
   Waiting.remove(key)
   check_trends(operator, key)
   complete_summaries(operator, key)
+  notice_mail.check(operator, key)
 }
 
 fn check_trends(operator: Operator, key: BinKey) {

@@ -1,9 +1,19 @@
 // The relay and the sender for all of the server's email.
 import settings
 import smtp
+import server/jobs
 import server/mail
+import ./state { database }
 
 pub type Mailer { pub readonly relay: mail.Relay, pub readonly sender: smtp.Address }
+
+// An open hotspot gets no other email, so an alert is never given up, and nor is a notice. That
+// includes a refusal that sounds final, which is how some relays word a sending limit.
+pub const retrying = jobs.Options {
+  waits: jobs.doubling(1s, 1h),
+  give_up: :not_ever,
+  try_timeout: mail.try_timeout,
+}
 
 pub fn from_settings() -> Mailer {
   sender = settings.parsed("MAIL_FROM", text => smtp.Address.parse(text), "an email address")
@@ -21,4 +31,10 @@ pub fn Mailer.compose(self, to: smtp.Address, subject: Str, text: Str) -> smtp.M
     subject,
     text,
   }
+}
+
+// Returns none if the farm's account has been closed.
+pub fn address_of(farm: Str) -> smtp.Address? {
+  farmer = try database.members().get(farm)
+  smtp.Address.parse_international(farmer.name) else panic("a code was mailed to it")
 }

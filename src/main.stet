@@ -1,4 +1,5 @@
-// Watches the temperature cables in grain bins, and emails the farmer when a hotspot starts.
+// Watches the temperature cables in grain bins, and emails the farmer when a hotspot starts or a
+// sensor falls silent.
 // NOTES.md lists the rules that must always hold, and README.md says what checks each.
 
 import cores
@@ -21,6 +22,7 @@ import ./fill_routes
 import ./key_routes
 import ./mailer
 import ./mute_routes
+import ./notice_mail
 import ./privacy
 import ./purging
 import ./reading_routes
@@ -40,6 +42,7 @@ fn add_routes(edit router: http.Router<Text>) {
   alert_routes.add_routes(edit router)
   check_queue.add_background_work(edit router)
   alert_mail.add_background_work(edit router)
+  notice_mail.add_background_work(edit router)
   purging.add_background_work(edit router)
   router.health("/healthz", () => true)
 }

@@ -21,7 +21,8 @@ pub fn add_background_work(edit router: http.Router<Text>) {
 
 fn purge_batch(edit state: State, edit tx: Tx, key: BinKey) {
   // A new table won't compile until it's listed here.
-  State { bins: _, deleted_bins: _, scans: _, hotspots: _, alerts: _, last_reads: _ } = state
+  State { bins: _, deleted_bins: _, scans: _, hotspots: _, alerts: _, last_reads: _, notices: _ } =
+    state
 
   if state.bins.has(key) { panic("a deleted bin's id is never used again") }
   tx.allow_when_full()
@@ -31,6 +32,7 @@ fn purge_batch(edit state: State, edit tx: Tx, key: BinKey) {
     + state.last_reads.remove_range(:under(key), batch_size).size
 
   if removed == 0 {
+    state.notices.remove(key)
     state.deleted_bins.remove(key)
     tx.log_after_commit("purged a deleted bin")
   } else {

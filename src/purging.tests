@@ -3,6 +3,7 @@ import ./alert { Alert }
 import ./bin { Bin, Cable }
 import ./hotspot { Hotspot }
 import ./last_reads { Summary }
+import ./notice { Notices }
 import ./scans { Scan }
 import ./scenes {
   Reading, add_filled_bin, ago, count_alerts, sign_up, upload, warming, with_server,
@@ -20,13 +21,14 @@ fn add_rows(edit state: State, key: BinKey) {
   })
 
   state.last_reads.insert((farm, id, 0), Summary { times: [none], through: Moment.epoch() })
+  state.notices.insert(key, Notices {})
   for i in 0..2_012 {
     state.scans.insert((farm, id, 0, Moment.from_seconds(i)), Scan { celsius: [9] })
   }
 }
 
 fn row_counts(state: State) -> List<Int> {
-  State { bins, deleted_bins, scans, hotspots, alerts, last_reads } = state
+  State { bins, deleted_bins, scans, hotspots, alerts, last_reads, notices } = state
   [
     bins.size(),
     deleted_bins.size(),
@@ -34,6 +36,7 @@ fn row_counts(state: State) -> List<Int> {
     hotspots.size(),
     alerts.size(),
     last_reads.size(),
+    notices.size(),
   ]
 }
 
@@ -44,9 +47,9 @@ test "purging removes all of a deleted bin's rows, and no others" {
   state.delete_bin(keys[0], Moment.epoch())
 
   purge_batch(edit state, edit tx, keys[0])
-  expect row_counts(state) == [2, 1, 4_036, 2, 2, 2]
+  expect row_counts(state) == [2, 1, 4_036, 2, 2, 2, 3]
   for _ in 0..2 { purge_batch(edit state, edit tx, keys[0]) }
-  expect row_counts(state) == [2, 0, 4_024, 2, 2, 2]
+  expect row_counts(state) == [2, 0, 4_024, 2, 2, 2, 2]
   expect state.scans.count_under(keys[0]) == 0
 }
 

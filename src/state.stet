@@ -9,6 +9,7 @@ import ./bin { Bin, Criteria, Height }
 import ./fills { Level }
 import ./hotspot { Hotspot, is_withdrawn }
 import ./last_reads { Summary }
+import ./notice { Notices }
 import ./scans { Scan }
 
 // A farm's id, which is its account's, and the bin's. Every row's key begins with these, so a route
@@ -40,6 +41,7 @@ pub type State {
   pub hotspots: store.Table<SensorKey, Hotspot> = store.Table(),  // only those that are open
   pub alerts: store.Table<AlertKey, Alert, store.OnDisk> = store.Table(),
   pub last_reads: store.Table<CableKey, Summary> = store.Table(),
+  pub notices: store.Table<BinKey, Notices, store.OnDisk> = store.Table(),
 }
 
 pub State is store.Tables
@@ -51,6 +53,8 @@ const max_scans = 10_000_000
 
 // Another farm's bin gets 404, like one that doesn't exist.
 pub fn State.bin(self, key: BinKey) -> Bin { error.found(@bins.get(key)) }
+
+pub fn State.notices_of(self, key: BinKey) -> Notices { @notices.get(key) else Notices {} }
 
 pub fn State.bins_of(self, farm: Str) -> List<(BinKey, Bin)> {
   claim identical(result, @bins.entries().filter(row => row.0.0 == farm))
@@ -229,7 +233,7 @@ pub State is saved_state.Stored {
     claim if after.scans.count_in(:under(tx.user_id)) > 10_000_000 { tx.broken_rule is not none }
 
     // A new table won't compile until it's listed here.
-    State { bins, deleted_bins, scans, hotspots, alerts, last_reads } = after
+    State { bins, deleted_bins, scans, hotspots, alerts, last_reads, notices } = after
 
     only_own_rows = bins.all_changes(before.bins, ((farm, _), _, _) => farm == tx.user_id)
       and deleted_bins.all_changes(before.deleted_bins, ((farm, _), _, _) => farm == tx.user_id)
@@ -237,6 +241,7 @@ pub State is saved_state.Stored {
       and hotspots.all_changes(before.hotspots, ((farm, _, _, _), _, _) => farm == tx.user_id)
       and alerts.all_changes(before.alerts, ((farm, _, _), _, _) => farm == tx.user_id)
       and last_reads.all_changes(before.last_reads, ((farm, _, _), _, _) => farm == tx.user_id)
+      and notices.all_changes(before.notices, ((farm, _), _, _) => farm == tx.user_id)
     kept_only_own_rows = tx.keeps_rule("a farm can change only its own rows", only_own_rows)
     proved require kept_only_own_rows
 

@@ -47,6 +47,8 @@ test "a farm can change only its own rows" {
   for farm in ["ann", "bo"] {
     expect is_allowed(before, farm, state => state.last_reads.insert(("ann", "north", 0), summary))
       == (farm == "ann")
+    expect is_allowed(before, farm, state => state.notices.insert(north, Notices {}))
+      == (farm == "ann")
   }
 }
 
