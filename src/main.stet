@@ -23,6 +23,7 @@ import ./key_routes
 import ./mailer
 import ./mute_routes
 import ./notice_mail
+import ./overview_routes
 import ./privacy
 import ./purging
 import ./reading_routes
@@ -38,6 +39,7 @@ fn add_routes(edit router: http.Router<Text>) {
   reading_routes.add_routes(edit router)
   mute_routes.add_routes(edit router)
   trend_routes.add_routes(edit router)
+  overview_routes.add_routes(edit router)
   sheet_routes.add_routes(edit router)
   alert_routes.add_routes(edit router)
   check_queue.add_background_work(edit router)

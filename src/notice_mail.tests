@@ -87,6 +87,17 @@ fn North.shown(self, field: Str) -> Text {
   List.filled_by(4, i => trends.json_at("sensors.{i}.{field}")).join(" ")
 }
 
+fn North.overview(self) -> Text {
+  overview = @ann.get("/overview")
+  ["level_cm", "buried", "flagged", "missing_days", "silent", "muted"]
+    .map(field => "{field} {overview.int_at("bins.0.{field}")}")
+    .join(", ")
+}
+
+fn North.last_notice_at(self) -> Moment? {
+  json.decode<Moment?>(@ann.get("/overview").json_at("bins.0.last_notice_at"))
+}
+
 fn steady(_hour: Int) -> List<Int?>? { [1_000, 1_000, 1_000, 1_000] }
 
 fn stops(hour: Int) -> List<Int?>? {
@@ -104,6 +115,10 @@ test "a reader that stops leads to a notice after a day, and to another each wee
 
     north.follow_until(30)
     expect north.shown("silent") == "true true true false"
+    expect north.overview()
+      == "level_cm 350, buried 3, flagged 0, missing_days 3, silent 3, muted 0"
+    expect north.last_notice_at() is some(at) and at <= time_of(north.emails()[0]) < at + 1s
+
     north.follow_until(100)
     if each(false, true) {
       kill()
@@ -166,7 +181,7 @@ test "a notice that waits for the relay is dropped if the readings return" {
     north.follow_until(60)
     set_peer("smtp", :ok)
     north.follow_until(240)
-    expect north.emails().is_empty()
+    expect north.emails().is_empty() and north.last_notice_at() is none
   })
 }
 
@@ -180,6 +195,9 @@ test "a notice outlasts a relay that's down or refuses it, and its week counts f
     kill()
     start([])
     north.wait_until(60)
+    wait(1m)
+    expect north.last_notice_at() is none
+
     set_peer("smtp", :ok)
     later = North { ..north, since: checkpoint() }
     later.wait_until(240)
@@ -229,6 +247,8 @@ test "a muted sensor gets a hotspot email, but no notice until it's unmuted" {
     expect came_at(hotspot, north.hour(24))
     expect listed(hotspot) == "Cable center, 2.50 m deep (1.00 m above the floor): +0.31 °C a day"
 
+    expect north.overview()
+      == "level_cm 350, buried 3, flagged 1, missing_days 1, silent 1, muted 2"
     expect mute(north.ann, north.bin, [("center", 250)]).status() == 400
     expect north.shown("muted") == "true false true false"
     expect north.shown("silent") == "false false true false"
