@@ -1,7 +1,13 @@
+import tasks
 import time
 import server/scenarios {
   Checkpoint, OutgoingCall, TestClient, checkpoint, kill, set_peer, start, wait,
 }
+import ./bin { Bin, Cable, Position, SilenceHours }
+import ./fills { Fill }
+import ./last_reads
+import ./reading_routes { NewScan }
+import ./scans { Celsius }
 import ./scenes { Reading, ago, count_alerts, degrees, fill, mute, sign_up, upload, with_server }
 
 with scenarios
@@ -275,4 +281,226 @@ test "a gap in a hotspot's readings leads to a notice, and to no second hotspot 
     expect came_at(only, north.hour(24))
     expect north.emails("Hotspot in bin North").size == 1
   })
+}
+
+// ## What happens while a notice waits
+
+type Meanwhile = nothing | all_muted | emptied | hours_raised | deleted | account_closed
+
+test "a waiting notice is dropped once nothing is due" {
+  set_time_limit(120s)
+  with_server(() => {
+    north = begin(stops)
+    _ = north.ann.patch(north.bin, `{"silence_hours":6}`)
+    set_peer("smtp", :down)
+    north.wait_until(9)
+    meanwhile = each(Meanwhile.all)
+    match meanwhile {
+      :nothing => {}
+      :all_muted =>
+        _ = mute(north.ann, north.bin, [("center", 100), ("center", 200), ("center", 300)])
+      :emptied => north.record(0, 8)
+      :hours_raised => _ = north.ann.patch(north.bin, `{"silence_hours":24}`)
+      :deleted => _ = north.ann.delete(north.bin)
+      :account_closed => _ = scenes.log_in("ann").delete("/me")
+    }
+
+    set_peer("smtp", :ok)
+    north.wait_until(12)
+    expect north.emails().size == if meanwhile is :nothing { 1 } else { 0 }
+
+    // The one that was dropped doesn't hold up the next.
+    if meanwhile is :hours_raised {
+      north.wait_until(26)
+      expect north.emails().map(email => came_at(email, north.hour(24))) == [true]
+    }
+  })
+}
+
+test "a notice that waited says what's true when it goes" {
+  set_time_limit(120s)
+  with_server(() => {
+    north = begin(fails_from_the_top)
+    set_peer("smtp", :down)
+    north.follow_until(36)
+    north.record(400, 35)
+    _ = mute(north.ann, north.bin, [("center", 300)])
+    set_peer("smtp", :ok)
+    north.follow_until(38)
+    expect north.emails().map(listed) == [north.line("2.00", "2.00", 6)]
+  })
+}
+
+test "a notice that the relay may have isn't sent again, or undone by the next one's failures" {
+  set_time_limit(120s)
+  with_server(() => {
+    north = begin(stops)
+    set_peer("smtp", :drop)
+    north.wait_until(26)
+    set_peer("smtp", :ok)
+    north.wait_until(190)
+    handed_over = north.last_notice_at()
+    expect handed_over is not none and north.emails().size == 1
+
+    set_peer("smtp", each(:down, :status(451)))
+    north.wait_until(200)
+    wait(1m)
+    expect north.last_notice_at() == handed_over
+  })
+}
+
+test "whatever fails or races, one notice is handed over, and it's sent at most once" {
+  set_time_limit(5m)
+  with_server(() => {
+    north = add_north(never_reads, `"silence_hours":6,`)
+    north.wait_until(7)
+    body = json.object().put("level_cm", 350).put("at", "{north.hour(-240)}").finish()
+    simulate(() => {
+      tasks.each_index(2, _ => { _ = north.ann.post("{north.bin}/fills", body) })
+      wait(2s)
+    })
+
+    north.record(350, -240)
+    wait(2h, jumps: 10)
+    expect north.last_notice_at() is not none and north.emails().size <= 1
+  })
+}
+
+// ## Against a plain model, in whole hours
+
+const key: BinKey = ("ann", "north")
+const cable_names: List<Text> = ["center", "wall"]
+const positions: List<Position> = [(0, 0), (0, 1), (1, 0), (1, 1)]
+
+fn height_at(position: Position) -> Int { 100 + 100 * position.0 + 200 * position.1 }
+fn moment(hour: Int) -> Moment { Moment.from_seconds(1_800_000_000) + 1h * hour }
+
+data Model {
+  now: Int = 0,
+  silence_hours: Int = 24,
+  levels: Map<Int, Int> = Map.of_pairs([(-240, 350)]),  // by hour
+  readings: List<(Position, Int)> = [],
+  muted: List<Position> = [],
+  namings: List<(Int, Position, Int?)> = [],  // each notice's hour, a sensor, and its last reading
+}
+
+fn Model.is_buried(self, position: Position, hour: Int) -> Bool {
+  @levels[@levels.keys().filter(at => at <= hour).max() else -240] >= height_at(position)
+}
+
+fn Model.last_read(self, position: Position) -> Int? {
+  @readings.filter(it => it.0 == position and it.1 <= @now).map(it => it.1).max()
+}
+
+fn Model.is_silent(self, position: Position) -> Bool {
+  first = @now - @silence_hours
+  first >= 0
+    and (every hour in first..=@now { @is_buried(position, hour) })
+    and not @readings.any(it => it.0 == position and first < it.1 <= @now)
+}
+
+// The sensors that a notice would name now, if one is due.
+fn Model.to_name(self) -> List<Position>? {
+  named = positions.filter(position => @is_silent(position) and not @muted.has(position))
+  is_due = named.any(position => {
+    not @namings.any(it => @now - it.0 < 168 and it.1 == position and it.2 == @last_read(position))
+  })
+
+  if is_due and @namings.all(it => @now - it.0 >= 24) { named } else { none }
+}
+
+type HoursAgo = Int where -1 <= it <= 30
+type LevelStep = Int where 0 <= it <= 4
+type Outcome = taken | refused | unreachable
+type Pause = hour | six_hours | nearly_a_day | day | six_days
+
+type Event =
+  | read(is_wall: Bool, when: HoursAgo, is_read: [Bool; 2])
+  | level(step: LevelStep, when: HoursAgo)
+  | mute(are_muted: [Bool; 4])
+  | set_hours(SilenceHours)
+  | nothing
+
+fn apply(edit state: State, edit model: Model, event: Event) {
+  var bin = state.bin(key)
+  match event {
+    :read(is_wall, when, is_read) => {
+      (cable, hour) = (if is_wall { 1 } else { 0 }, model.now - when)
+      celsius: List<Celsius?> = [0, 1].map(i => if is_read[i] { some(degrees(900)) } else { none })
+      scan = NewScan { cable: cable_names[cable], at: moment(hour), celsius }
+      reading_routes.save_scans(edit state, key, [scan], moment(model.now))
+      for i in 0..2 {
+        if is_read[i] { model.readings.push(((cable, i), hour)) }
+      }
+    }
+    :level(step, when) => {
+      bin.history.record(Fill { at: moment(model.now - when), level_cm: 100 * step })
+      model.levels[model.now - when] = 100 * step
+    }
+    :mute(are_muted) => {
+      model.muted = positions.filter(position => are_muted[2 * position.0 + position.1])
+      bin.muted = Set.of(model.muted)
+    }
+    :set_hours(hours) => (bin.silence_hours, model.silence_hours) = (hours, hours)
+    :nothing => {}
+  }
+
+  state.bins.put(key, bin)
+}
+
+fn waiting_state() -> State {
+  cables = List.filled_by(2, cable => Cable {
+    name: cable_names[cable],
+    sensor_heights_cm: [height_at((cable, 0)), height_at((cable, 1))],
+  })
+
+  var bin = Bin { name: "North", cables, window_days: 3, threshold: 30, added_at: moment(0) }
+  bin.history.record(Fill { at: moment(-240), level_cm: 350 })
+  var state = State {}
+  state.bins.insert(key, bin)
+  state.notices.insert(key, Notices { is_waiting: true })
+  last_reads.complete(edit state, key, last_reads.find_missing(state, key, moment(0)))
+  state
+}
+
+test "each try sends what the ticket's rules say" (steps: List<(Pause, Event, Outcome)>) {
+  var state = waiting_state(), model = Model {}
+  for (pause, event, outcome) in steps {
+    model.now += [1, 6, 23, 24, 144][Int(pause)]
+    apply(edit state, edit model, event)
+    (now, previous) = (moment(model.now), state.notices_of(key).last_at())
+    expect previous == model.namings.last().map(it => moment(it.0))
+
+    due = due_notice(state, key, now)
+    expect due.map(draft => draft.named.map(it => (it.cable, it.sensor))) == model.to_name()
+    draft = due else continue
+    buried = positions.filter(position => model.is_buried(position, model.now))
+    latest = buried.filter_map(position => model.last_read(position)).max().map(moment)
+    expect draft.extent
+      == if buried.all(it => model.is_silent(it)) { :whole_bin(latest) } else { :some_sensors }
+
+    if outcome is not :unreachable { expect hand_over(edit state, key, draft, now) }
+    if outcome is :taken {
+      for position in model.to_name() else [] {
+        model.namings.push((model.now, position, model.last_read(position)))
+      }
+    } else {
+      take_back(edit state, key, previous)
+    }
+  }
+}
+
+test "an email isn't handed over if it has gone out of date since it was written" {
+  var state = waiting_state(), model = Model { now: 24 }
+  written = due_notice(state, key, moment(24)) else panic("one is due")
+  event = each<Event>(
+    :nothing,
+    :read(false, 0, [true, false]),
+    :level(2, 0),
+    :mute([true, false, false, false]),
+  )
+
+  apply(edit state, edit model, event)
+  expect hand_over(edit state, key, written, moment(24) + 1s) == (event is :nothing)
+  expect (state.notices_of(key).last_at() is not none) == (event is :nothing)
 }
