@@ -26,8 +26,9 @@ fn Notices.has_named(self, watch: Watch, now: Moment) -> Bool {
 
 // The one before it is kept however old it is, since the relay may yet refuse this one.
 pub fn Notices.add(edit self, draft: Draft, now: Moment) {
-  previous = @last_at()
-  @handed_over.retain(notice => notice.at == previous or now - notice.at < reminder_gap)
+  previous = @handed_over.pop()
+  @handed_over.retain(notice => now - notice.at < reminder_gap)
+  if previous is some(notice) { @handed_over.push(notice) }
   named = Map.of(draft.named, watch => ((watch.cable, watch.sensor), watch.last_read_at))
   @handed_over.push(Notice { at: now, named })
 }

@@ -114,6 +114,7 @@ fn hand_over(edit state: State, key: BinKey, written: Draft, now: Moment) -> Boo
 fn take_back(edit state: State, key: BinKey, previous: Moment?) {
   var notices = state.notices.get(key) else return
   if notices.last_at() == previous { return }
+  if not notices.is_waiting { panic("a bin is waiting for as long as it has a job") }
   _ = notices.handed_over.pop()
   state.notices.put(key, notices)
 }

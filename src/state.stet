@@ -375,6 +375,22 @@ pub State is saved_state.Stored {
     )
     proved require kept_stays_open
 
+    are_apart = notices.all_changes(before.notices, (key, was, is_now) => {
+      row = is_now else return not bins.has(key)
+      earlier = was else Notices {}
+      (had, has) = (earlier.handed_over, row.handed_over)
+      if has == had { return true }
+
+      // A try takes back one that the relay refused.
+      if earlier.is_waiting and not had.is_empty() and has == had[..had.size - 1] { return true }
+      row.last_at() == tx.now
+        and has.get(has.size - 2)?.at == earlier.last_at()
+        and not (earlier.last_at() is some(last) and tx.now - last < 24h)
+    })
+
+    kept_are_apart = tx.keeps_rule("a bin's notices are at least 24 hours apart", are_apart)
+    proved require kept_are_apart
+
     tx.guard_rule(
       "a farm has at most 200 bins",
       bins.count_under(tx.user_id) <= max_bins,

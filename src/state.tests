@@ -4,6 +4,7 @@ import ./alert { Delivery, Spot }
 import ./bin { Cable }
 import ./fills { Fill, Span }
 import ./hotspot { Calm }
+import ./notice { Notice }
 
 const north: BinKey = ("ann", "north")
 const criteria = Criteria { window_days: 3, threshold: 30 }
@@ -332,6 +333,31 @@ test "an alert isn't emailed once a level is recorded for a time up to its own" 
 
   email = each(Delivery.unconfirmed, Delivery.sent)
   expect is_allowed(before, "ann", state => set_email(edit state, email)) == (lead > 0s)
+}
+
+fn set_notices(edit state: State, times: [Duration], is_waiting: Bool = true) {
+  handed_over = times.map(time => Notice { at: Moment.epoch() + time, named: Map() })
+  state.notices.put(north, Notices { handed_over, is_waiting })
+}
+
+test "a bin's notices are at least 24 hours apart" {
+  var before = state_with_bin()
+  last = each(-24h, -24h + 1ms, 1h)
+  set_notices(edit before, [last])
+  expect is_allowed(before, "ann", state => set_notices(edit state, [last, 0s])) == (last == -24h)
+}
+
+test "a notice can't be backdated or forgotten, to let the next one through" {
+  var before = state_with_bin()
+  is_waiting = each(false, true)
+  set_notices(edit before, [-72h, -48h], is_waiting)
+  expect is_allowed(before, "ann", state => set_notices(edit state, [-72h])) == is_waiting
+  times: List<Duration> = each([], [0s], [-72h, -60h], [-72h, -48h, -24h])
+  expect not is_allowed(before, "ann", state => set_notices(edit state, times))
+  expect not is_allowed(before, "ann", state => state.notices.remove(north))
+
+  before.delete_bin(north, Moment.epoch())
+  expect is_allowed(before, "ann", state => state.notices.remove(north))
 }
 
 test "a bin's cables can't be changed" {
