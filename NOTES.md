@@ -77,7 +77,7 @@ None.
 - Each try goes by what's then on record, up to the handover. If nothing is due any more, or the bin is
   deleted, the notice is dropped and counts for nothing. Notices aren't listed among the alerts.
 - A mute lasts until I change the list, and only keeps its sensor out of notices. The overview counts
-  a muted sensor even if it's in the air.
+  a muted sensor even if it's in the air. It reads the bins in turn, each as of its own moment.
 - For an address that isn't in `ALLOWED_EMAILS`, `POST /codes` answers as for any other, and
   `POST /join` answers 403 `bad_code`, even with an earlier code. An empty entry in the list, as after
   a last comma, isn't an address.

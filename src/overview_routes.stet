@@ -2,12 +2,13 @@
 import json { Json }
 import server/http { Request, SignedIn }
 import server/verbs { Verbs }
-import ./state { State, database }
+import ./bin_routes
+import ./state { BinKey, State, database }
 import ./trend_routes { Trends }
 
 pub fn add_routes(edit router: http.Router<Text>) {
-  // It fits every bin's trends, which takes over a minute for the fullest farm.
-  router.with(http.Options { slow: :finish, time_limit: 10m }, group => {
+  // It fits every bin's trends, which takes about a minute for the fullest farm.
+  router.with(http.Options { time_limit: 10m, cpu: 60s }, group => {
     group.read("GET /overview", show)
   })
 }
@@ -28,17 +29,22 @@ pub data Overview { bins: List<BinOverview> }
 BinOverview is Json { writes_null = true }
 Overview is Json
 
+// Each bin has a read of its own, since the store's upkeep may end one that takes over 10 s.
 fn show(caller: SignedIn<Text>, request: Request) -> Overview {
-  now = Clock.now()
-  database.read(request, state => overview_of(state, caller.id, now))
-}
-
-pub fn overview_of(state: State, farm: Str, now: Moment) -> Overview {
-  bins = state.bins_of(farm).map(((key, bin)) => {
-    view(key.1, bin.name, state.notices_of(key).last_at(), trend_routes.trends_of(state, key, now))
-  })
+  var bins = List<BinOverview>()
+  for listed in database.read(request, state => bin_routes.list_of(state, caller.id)).bins {
+    now = Clock.now()
+    found = database.read(request, state => overview_of(state, (caller.id, listed.id), now))
+    if found is some(bin) { bins.push(bin) }
+  }
 
   Overview { bins }
+}
+
+// Returns none if the bin has been deleted.
+pub fn overview_of(state: State, key: BinKey, now: Moment) -> BinOverview? {
+  bin = try state.bins.get(key)
+  view(key.1, bin.name, state.notices_of(key).last_at(), trend_routes.trends_of(state, key, now))
 }
 
 fn view(id: Str, name: Str, last_notice_at: Moment?, trends: Trends) -> BinOverview {
