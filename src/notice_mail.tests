@@ -283,6 +283,27 @@ test "a gap in a hotspot's readings leads to a notice, and to no second hotspot 
   })
 }
 
+test "a notice can name all but one of the largest bin's sensors" {
+  set_time_limit(120s)
+  with_server(() => {
+    ann = sign_up("ann")
+    cables = List.filled_by(50, i => Cable {
+      name: "{i}".pad_end(80, 'x'),
+      sensor_heights_cm: List.filled_by(50, sensor => sensor + 1),
+    })
+
+    body = json.object().put("name", "North").put("silence_hours", 6).put("cables", cables).finish()
+    bin = "/bins/{ann.post("/bins", body).text_at("id")}"
+    north = North { ann, bin, start: ago(0s), since: checkpoint(), reader: never_reads }
+    north.wait_until(7)
+    celsius = List.filled_by(50, sensor => if sensor == 0 { some(degrees(900)) } else { none })
+    upload(ann, bin, [Reading { cable: cables[0].name, at: ago(0s), celsius }])
+    north.record(350, -240)
+    wait(5s)
+    expect north.emails().map(email => listed(email).lines().size) == [2_499]
+  })
+}
+
 // ## What happens while a notice waits
 
 type Meanwhile = nothing | all_muted | emptied | hours_raised | deleted | account_closed

@@ -93,6 +93,15 @@ try:
     assert trends == ([100] * (SENSORS - 1) + [None]) * CABLES
     report("trends")
 
+    # The list is filled with repeats, nearly to the 4 MiB that a body may have.
+    everyone = [{"cable": cable["name"], "height_cm": height} for cable in cables for height in heights]
+    call(f"{path}/muted", {"sensors": everyone * 40}, token, method="PUT")
+    report("mutes")
+    [shown] = call("/overview", token=token)["bins"]
+    counts = [shown[name] for name in ["buried", "flagged", "missing_days", "silent", "muted"]]
+    assert counts == [CABLES * (SENSORS - 1)] * 2 + [0, 0, CABLES * SENSORS]
+    report("overview")
+
     # Four days make a sheet of a million rows, which is the most.
     rows = 0
     for days_ago in range(0, DAYS + 1, 4):
