@@ -69,9 +69,33 @@ pub fn History.buries(self, height_cm: Int, time: Moment) -> Bool {
 
 // The lowest level in effect at any time from `first` to `last`.
 pub fn History.lowest_level(self, first: Moment, last: Moment) -> Level {
+  require first <= last
+
+  claim every time: Moment {
+    if first <= time <= last { result <= @level_at(time) }
+  }
+
+  claim any time: Moment { first <= time <= last and result == @level_at(time) }
+
   var lowest = @level_at(first)
-  for fill in @fills {
-    if first < fill.at <= last { lowest = min(lowest, fill.level_cm) }
+  spec var reached = first
+  for done, fill in @fills {
+    invariant first <= reached <= last and lowest == @level_at(reached)
+    invariant lowest <= @level_at(first)
+    invariant every passed in @fills[..done] {
+      if first < passed.at <= last { lowest <= passed.level_cm }
+    }
+
+    if first < fill.at <= last and fill.level_cm < lowest {
+      lowest = fill.level_cm
+      spec reached = fill.at
+    }
+  }
+
+  prove every time: Moment {
+    if first <= time <= last { lowest <= @level_at(time) }
+  } by {
+    if @fill_at(time) is some(fill) and fill.at <= first { prove @is_in_effect(fill, first) }
   }
 
   lowest

@@ -40,6 +40,20 @@ pub data Draft { bin_name: Name, silence_hours: SilenceHours, named: List<Watch>
 
 // Returns none unless a notice is due.
 pub fn draft(bin: Bin, watches: [Watch], notices: Notices, now: Moment) -> Draft? {
+  claim (result is not none)
+    == (not (notices.handed_over.last() is some(last) and now - last.at < 24h)
+      and any watch in watches { is_due(watch, notices, now) })
+  claim if result is some(found) {
+    (every watch in found.named {
+      watches.has(watch) and watch.is_silent and not watch.is_muted
+    })
+      and (every watch in watches {
+        if watch.is_silent and not watch.is_muted { found.named.has(watch) }
+      })
+      and (found.extent is :whole_bin(_))
+        == every watch in watches { watch.depth_cm < 0 or watch.is_silent }
+  }
+
   if notices.last_at() is some(last) and now - last < least_gap { return none }
   named = watches.filter(watch => watch.is_silent and not watch.is_muted)
   if named.all(watch => notices.has_named(watch, now)) { return none }
@@ -81,3 +95,13 @@ pub fn Draft.text(self, bin: Bin) -> Text {
 fn describe(last_read_at: Moment?) -> Text { time.format_http(last_read_at else return "never") }
 
 type Meters = Decimal(2)
+
+// ## What the claims mean
+
+pub spec fn is_due(watch: Watch, notices: Notices, now: Moment) -> Bool {
+  watch.is_silent and not watch.is_muted and every notice in notices.handed_over {
+    now - notice.at >= 7 * 24h
+      or not notice.named.has((watch.cable, watch.sensor))
+      or notice.named[(watch.cable, watch.sensor)] != watch.last_read_at
+  }
+}

@@ -17,7 +17,7 @@ fn first_draft(watches: [Watch]) -> Draft {
   draft(north(), watches, Notices {}, now) else panic("one is due")
 }
 
-fn is_due(watches: [Watch], notices: Notices, after: Duration) -> Bool {
+fn would_send(watches: [Watch], notices: Notices, after: Duration) -> Bool {
   draft(north(), watches, notices, now + after) is not none
 }
 
@@ -26,19 +26,19 @@ test "a sensor is due again after 7 days, or after 24 hours if it was read in be
   (same, read_since) = (watch(0, last_read_at, true), watch(0, now - 30h, true))
   var notices = Notices {}
   notices.add(first_draft([same]), now)
-  expect not is_due([same], notices, 168h - 1ms) and is_due([same], notices, 168h)
-  expect not is_due([read_since], notices, 24h - 1ms) and is_due([read_since], notices, 24h)
-  expect not is_due([read_since], notices, -200h)
+  expect not would_send([same], notices, 168h - 1ms) and would_send([same], notices, 168h)
+  expect not would_send([read_since], notices, 24h - 1ms) and would_send([read_since], notices, 24h)
+  expect not would_send([read_since], notices, -200h)
 }
 
 test "a notice that left a muted sensor out doesn't change when that sensor is due" {
   (lower, upper) = (watch(0, none, true), watch(1, none, true))
   var notices = Notices {}
   notices.add(first_draft([lower, watch(1, none, true, is_muted: true)]), now)
-  expect not is_due([lower], notices, 24h) and is_due([upper], notices, 24h)
+  expect not would_send([lower], notices, 24h) and would_send([upper], notices, 24h)
 
   for day in 1..=6 { notices.add(first_draft([upper]), now + 24h * day) }
-  expect not is_due([lower], notices, 168h - 1ms)
+  expect not would_send([lower], notices, 168h - 1ms)
   notices.add(first_draft([upper]), now + 1_000h)
   expect notices.handed_over.map(notice => notice.at) == [now + 144h, now + 1_000h]
 }
@@ -72,4 +72,4 @@ test "a notice about the whole bin goes by the muted sensors too, and not by tho
     """
 }
 
-expect not is_due([watch(0, none, true, is_muted: true), watch(2, none, false)], Notices {}, 0s)
+expect not would_send([watch(0, none, true, is_muted: true), watch(2, none, false)], Notices {}, 0s)

@@ -59,8 +59,10 @@ pub fn check(operator: Operator, key: BinKey) {
 }
 
 fn due_notice(state: State, key: BinKey, now: Moment) -> Draft? {
+  claim if result is some(draft) { names_only_silent(draft, state, key, now) }
+
   bin = try state.bins.get(key)
-  notice.draft(bin, silence.of_bin(state, key, bin, now), state.notices_of(key), now)
+  notice.draft(bin, silence.list(state, key, bin, now), state.notices_of(key), now)
 }
 
 fn send(operator: Operator, key: BinKey) {
@@ -102,6 +104,12 @@ fn send(operator: Operator, key: BinKey) {
 // This runs at the last moment, and the relay drops the email unless it returns true. If the email
 // has gone out of date while the relay was slow, the next try writes another.
 fn hand_over(edit state: State, key: BinKey, written: Draft, now: Moment) -> Bool {
+  claim if result { names_only_silent(written, old state, key, now) }
+  claim if result { state.notices.row(key)?.last_at() == now } else { identical(state, old state) }
+
+  // Nothing that a trend, an alert or a hotspot's email goes by is touched.
+  claim identical(state, State { ..old state, notices: state.notices })
+
   if due_notice(state, key, now) != written { return false }
   var notices = state.notices_of(key)
   notices.add(written, now)
@@ -117,4 +125,13 @@ fn take_back(edit state: State, key: BinKey, previous: Moment?) {
   if not notices.is_waiting { panic("a bin is waiting for as long as it has a job") }
   _ = notices.handed_over.pop()
   state.notices.put(key, notices)
+}
+
+// ## What the claims mean
+
+// No sensor that it names is muted or has been in the air lately, or has a recent `last_read_at`.
+spec fn names_only_silent(draft: Draft, state: State, key: BinKey, now: Moment) -> Bool {
+  state.bins.row(key) is some(bin) and not draft.named.is_empty() and every watch in draft.named {
+    watch.is_silent and not watch.is_muted and silence.is_true(watch, state, key, bin, now)
+  }
 }

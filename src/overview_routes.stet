@@ -42,7 +42,7 @@ fn show(caller: SignedIn<Text>, request: Request) -> Overview {
 }
 
 // Returns none if the bin has been deleted.
-pub fn overview_of(state: State, key: BinKey, now: Moment) -> BinOverview? {
+pub inline fn overview_of(state: State, key: BinKey, now: Moment) -> BinOverview? {
   bin = try state.bins.get(key)
   view(key.1, bin.name, state.notices_of(key).last_at(), trend_routes.trends_of(state, key, now))
 }

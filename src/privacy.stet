@@ -5,6 +5,8 @@
 import error
 import ./bin_routes
 import ./fill_routes
+import ./last_reads { Times }
+import ./overview_routes
 import ./state { BinKey, State }
 import ./survey { Sensor }
 import ./trend_routes
@@ -46,7 +48,22 @@ pub fn trends_are_private(a: State, b: State, key: BinKey, now: Moment) -> Proof
 
   first = outcome(() => trend_routes.trends_of(a, key, now))
   second = outcome(() => trend_routes.trends_of(b, key, now))
-  prove every from_a: List<Sensor> {
+  proof same_sensors(a, b, key, now)
+  proof_only(identical(first, second))
+}
+
+pub fn overview_is_private(a: State, b: State, key: BinKey, now: Moment) -> ProofOnly<Bool>
+    fails nothing {
+  claim if a.agrees_on(b, key.0) { result }
+
+  first = outcome(() => overview_routes.overview_of(a, key, now))
+  second = outcome(() => overview_routes.overview_of(b, key, now))
+  proof same_sensors(a, b, key, now)
+  proof_only(identical(first, second))
+}
+
+proof fn same_sensors(a: State, b: State, key: BinKey, now: Moment) {
+  claim every from_a: List<Sensor> {
     every from_b: List<Sensor> {
       if a.agrees_on(b, key.0)
           and survey.is_survey(from_a, a, key, now)
@@ -58,7 +75,20 @@ pub fn trends_are_private(a: State, b: State, key: BinKey, now: Moment) -> Proof
     survey.ignores_other_farms(a, b, key, now, from_a, from_b)
   }
 
-  proof_only(identical(first, second))
+  claim every from_a: List<Times> {
+    every from_b: List<Times> {
+      if a.agrees_on(b, key.0)
+          and a.bins.row(key) is some(bin)
+          and last_reads.are_latest(from_a, a, key, bin, now)
+          and last_reads.are_latest(from_b, b, key, bin, now) {
+        identical(from_a, from_b)
+      }
+    }
+  } by {
+    if a.bins.row(key) is some(bin) {
+      last_reads.ignores_other_farms(a, b, key, bin, now, from_a, from_b)
+    }
+  }
 }
 
 proof fn same_bins(a: State, b: State, farm: Str) {

@@ -13,16 +13,16 @@ fn buried_bin(silence_hours: SilenceHours) -> Bin {
   bin
 }
 
-fn is_silent(bin: Bin, state: State = State {}) -> Bool {
-  of_bin(state, north, bin, now)[0].is_silent
+fn is_found_silent(bin: Bin, state: State = State {}) -> Bool {
+  of_bin(state, north, bin, now)[0][0].is_silent
 }
 
 test "a bin has to have existed for its hours, unless it's older than they are" {
   hours: SilenceHours = each(6, 24)
   bin = buried_bin(hours)
-  expect is_silent(bin)
-  expect is_silent(Bin { ..bin, added_at: now - 1h * hours })
-  expect not is_silent(Bin { ..bin, added_at: now - 1h * hours + 1us })
+  expect is_found_silent(bin)
+  expect is_found_silent(Bin { ..bin, added_at: now - 1h * hours })
+  expect not is_found_silent(Bin { ..bin, added_at: now - 1h * hours + 1us })
 }
 
 test "a sensor has to have been buried throughout" {
@@ -37,7 +37,7 @@ test "a sensor has to have been buried throughout" {
 
   bin.history.record(Fill { at: now + emptied, level_cm: 99 })
   bin.history.record(Fill { at: now + refilled, level_cm: 100 })
-  expect is_silent(bin) == expected
+  expect is_found_silent(bin) == expected
 }
 
 test "a null, a reading exactly that old and a future one don't end a silence" {
@@ -51,5 +51,5 @@ test "a null, a reading exactly that old and a future one don't end a silence" {
 
   var state = State {}
   state.scans.insert(("ann", "north", 0, now + time), Scan { celsius: [celsius] })
-  expect is_silent(buried_bin(6), state) == expected
+  expect is_found_silent(buried_bin(6), state) == expected
 }

@@ -72,11 +72,16 @@ pub fn State.bins_of(self, farm: Str) -> List<(BinKey, Bin)> {
   rows
 }
 
-// Whether the two have the same bins and readings for this farm, whatever else they have.
+// Whether the two have the same bins, readings and notices for this farm, whatever else they have.
 pub spec fn State.agrees_on(self, other: State, farm: Str) -> Bool {
   (every key: BinKey {
-    key.0 != farm or identical(@bins.row(key), other.bins.row(key))
+    key.0 != farm
+      or (identical(@bins.row(key), other.bins.row(key))
+        and identical(@notices.row(key), other.notices.row(key)))
   })
+    and (every key: CableKey {
+      key.0 != farm or identical(@last_reads.row(key), other.last_reads.row(key))
+    })
     and every key: ScanKey {
       key.0 != farm or identical(@scans.row(key), other.scans.row(key))
     }

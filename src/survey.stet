@@ -174,7 +174,7 @@ spec fn is_wanted(found: ScanKey, key: BinKey, cable: Int, window: Window) -> Bo
 }
 
 // This is the store's own order of keys. A proof can't see that it goes by time, so that's tested.
-spec fn is_through(key: ScanKey, last: store.Prefix<ScanKey>) -> Bool {
+pub spec fn is_through(key: ScanKey, last: store.Prefix<ScanKey>) -> Bool {
   last.follows(key) or last.covers(key)
 }
 

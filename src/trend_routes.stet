@@ -3,7 +3,7 @@ import json { Json }
 import server/http { Request, SignedIn }
 import server/verbs { Verbs }
 import ./bin { Bin }
-import ./silence { Watch }
+import ./silence { Watch, Watches }
 import ./state { BinKey, State, database }
 import ./survey
 
@@ -39,8 +39,8 @@ pub fn trends_of(state: State, key: BinKey, now: Moment) -> Trends {
   view_all(bin, survey.of_bin(state, key, now), silence.of_bin(state, key, bin, now), now)
 }
 
-fn view_all(bin: Bin, sensors: List<survey.Sensor>, watches: List<Watch>, now: Moment) -> Trends {
-  views = List.filled_by(sensors.size, i => view(bin, sensors[i], watches[i]))
+fn view_all(bin: Bin, sensors: List<survey.Sensor>, watches: Watches, now: Moment) -> Trends {
+  views = sensors.map(it => view(bin, it, watches[it.cable][it.sensor]))
   Trends { at: now, level_cm: bin.history.level_at(now), sensors: views }
 }
 
