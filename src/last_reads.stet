@@ -187,24 +187,3 @@ spec fn is_found(
 }
 
 spec fn is_up_to(at: Moment, time: Moment?) -> Bool { time is some(latest) and at <= latest }
-
-pub proof fn ignores_other_farms(
-  a: State,
-  b: State,
-  key: BinKey,
-  bin: Bin,
-  now: Moment,
-  from_a: [Times],
-  from_b: [Times],
-) {
-  require a.agrees_on(b, key.0)
-  require are_latest(from_a, a, key, bin, now), are_latest(from_b, b, key, bin, now)
-
-  claim identical(from_a, from_b)
-
-  prove every cable in 0..from_a.size {
-    every sensor in 0..from_a[cable].size { from_a[cable][sensor] == from_b[cable][sensor] }
-  }
-
-  prove every cable in 0..from_a.size { identical(from_a[cable], from_b[cable]) }
-}

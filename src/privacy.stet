@@ -84,10 +84,6 @@ proof fn same_sensors(a: State, b: State, key: BinKey, now: Moment) {
         identical(from_a, from_b)
       }
     }
-  } by {
-    if a.bins.row(key) is some(bin) {
-      last_reads.ignores_other_farms(a, b, key, bin, now, from_a, from_b)
-    }
   }
 }
 

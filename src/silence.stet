@@ -24,13 +24,8 @@ pub fn of_bin(state: State, key: BinKey, bin: Bin, now: Moment) -> Watches {
 pub fn list(state: State, key: BinKey, bin: Bin, now: Moment) -> List<Watch> {
   claim every watch in result { is_true(watch, state, key, bin, now) }
 
-  by_cable = of_bin(state, key, bin, now)
-  prove every on_cable in by_cable {
-    every watch in on_cable { is_true(watch, state, key, bin, now) }
-  }
-
   var watches = List<Watch>()
-  for on_cable in by_cable { watches.extend(on_cable) }
+  for on_cable in of_bin(state, key, bin, now) { watches.extend(on_cable) }
   watches
 }
 
