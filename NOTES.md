@@ -1,7 +1,9 @@
 # Notes
 
 ## Open questions
-None.
+- Is it right that a trend's two temperatures skip readings of air? The ticket calls them the "earliest
+  and latest readings in the window", but for a sensor that was buried during the window, the earliest
+  is of air, which rule 1 keeps out of trends and alerts. So they're its earliest and latest of grain.
 
 ## Rules that must always hold
 1. Air never counts. A reading taken above the fill level of its time is in no trend and no alert,
@@ -26,11 +28,20 @@ None.
 14. A sensor in the air, or one that's being read, is never reported as silent, and no bin sends two
     notices within 24 hours.
 15. Notices and mutes change no trend, alert or hotspot email.
+16. Each temperature that a trend or an alert gives is one that was uploaded for that very sensor.
+17. An email gives the same temperatures as its alert in the list.
+18. Those two temperatures make no difference to whether or when I'm emailed.
 
 ## Other rules
 - A hotspot is one sensor. Those that start in the same check share an email, and a neighbor that
   starts later gets its own.
 - A window's days are 24-hour periods, counted back from now.
+- `first_celsius` and `last_celsius` are the earliest and latest of the readings that a trend is fitted
+  to, and never points on its line. A sensor that has no trend has `null` for both.
+- An alert gives them as of its own time, so an upload alone doesn't change them. Each line of its
+  email ends with them, to two decimals, as in "+0.80 °C a day, from -1.65 to -0.05 °C".
+- An alert that was saved before they were kept has `null` for both, even if it's judged again, and
+  its email's lines end at the rate.
 - When a sensor with an open hotspot is flagged, the fill levels then on record decide whether it's a
   new one. It is if they put that sensor above the grain for an unbroken 24 hours, in a spell that
   ended after the hotspot's alert. Readings, checks and downtime during the spell make no difference.
@@ -58,9 +69,9 @@ None.
 - An email is retried, at least hourly, until the relay takes it or the bin is deleted.
 - If a fill level is recorded for a time up to an alert's, and the email hasn't gone yet, the alert is
   judged again before the next try. That's as of its own time, by the levels, readings and settings
-  now on record. It keeps the sensors that still start a hotspot, with their true depths and rates.
-  It's withdrawn from the others, where any hotspot that it replaced is open again, and it's removed
-  if none is left. The bin is then checked again.
+  now on record. It keeps the sensors that still start a hotspot, with their true depths, rates and
+  temperatures. It's withdrawn from the others, where any hotspot that it replaced is open again, and
+  it's removed if none is left. The bin is then checked again.
 - Nobody is emailed when a hotspot ends, or when readings return.
 - A sensor is silent if, for its bin's `silence_hours` up to now, the bin has existed, the levels on
   record keep the sensor buried, and it has no reading. A bin saved before that setting is old enough.
