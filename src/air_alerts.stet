@@ -134,7 +134,7 @@ fn is_about_air(alert: Alert, bin: Bin, height_cm: Height, readings: [Reading]) 
   claim result == shows_air(readings, alert, bin, height_cm)
 
   window = alert.window(bin)
-  if trend.of_grain(height_cm, bin.history, readings, window) is some(rate) {
+  if trend.of_grain(height_cm, bin.history, readings, window) is some((rate, _)) {
     if rate >= alert.criteria_in(bin).threshold { return false }
   }
 

@@ -205,7 +205,7 @@ fn Round.follow_all(self, edit hotspots: Hotspots, sensors: [Sensor]) -> List<Sp
 
     place = place_of(@bin, found)
     before = hotspots.get(place)
-    if @starts(before, found) and found.finding is :trend(hundredths_per_day) {
+    if @starts(before, found) and found.finding is :trend(hundredths_per_day, _) {
       spots.push(Spot {
         cable: found.cable,
         sensor: found.sensor,
@@ -253,7 +253,7 @@ spec fn Round.has_followed(self, after: Hotspots, before: Hotspots, sensors: [Se
 spec fn Round.is_next(self, after: Hotspot?, before: Hotspot?, found: Sensor) -> Bool {
   if @starts(before, found) { return after?.alert == @alert }
   is_calm_day = before?.calm is some(calm)
-    and found.finding is :trend(rate)
+    and found.finding is :trend(rate, _)
     and rate < @threshold
     and @at - calm.buried_since() >= 24h
     and @at - calm.last_checked <= 3h
@@ -289,5 +289,5 @@ spec fn Round.lists_starts(self, spots: [Spot], before: Hotspots, sensors: [Sens
 }
 
 spec fn is_flagged(found: Sensor, threshold: Int) -> Bool {
-  found.finding is :trend(rate) and rate >= threshold
+  found.finding is :trend(rate, _) and rate >= threshold
 }

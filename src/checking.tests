@@ -3,7 +3,7 @@ import ./fills { Fill, Level }
 import ./hotspot { Calm, Hotspot }
 import ./scans { Celsius, Scan }
 import ./state { Correction }
-import ./trend { Finding }
+import ./trend { Ends, Finding }
 import ./correcting
 
 const north: BinKey = ("ann", "north")
@@ -145,8 +145,8 @@ const day = 8
 type Ticks = Int where 0 <= it <= 12
 
 table Grain | finding: Finding {
-  warming   | :trend(100)
-  steady    | :trend(0)
+  warming   | :trend(100, Ends { first: 18, last: 20 })
+  steady    | :trend(0, Ends { first: 9, last: 9 })
   unread    | :missing_days
 }
 
@@ -245,7 +245,7 @@ fn Season.is_calm_day(self, sensor: Int, end: Int) -> Bool {
   every tick in end - day..end {
     match (@found.get((sensor, tick)), @found.get((sensor, tick + 1))) {
       (some(:above_grain), some(:above_grain)) => @is_in_air(sensor, tick)
-      (some(:above_grain | :trend(0)), some(:above_grain | :trend(0))) => true
+      (some(:above_grain | :trend(0, _)), some(:above_grain | :trend(0, _))) => true
       _ => false
     }
   }

@@ -71,7 +71,7 @@ fn standing_spots(
   for found in sensors {
     Sensor { cable, sensor, depth_cm, finding, .. } = found
     place = (farm, bin_id, cable, sensor)
-    :trend(hundredths_per_day) = finding else continue
+    :trend(hundredths_per_day, _) = finding else continue
     if not (finding.is_flagged(bin.threshold) and has_spot(alert.spots, place)) { continue }
 
     // The level may also have undone what made this a new hotspot.
@@ -116,7 +116,7 @@ spec fn stands(found: Sensor, state: State, key: AlertKey, bin: Bin, alert: Aler
   is_repeat = state.hotspots.row(place) is some(open)
     and not air_alerts.leave_free(state, place, open.alerts_before(key.2), alert.at)
   has_spot(alert.spots, place)
-    and found.finding is :trend(rate)
+    and found.finding is :trend(rate, _)
     and rate >= bin.threshold
     and not is_repeat
 }

@@ -35,7 +35,10 @@ test "a reader that's silent for weeks doesn't end a hotspot" {
   expect count_starts([(:hot, 1), (:unknown, 500), (:hot, 1)]) == 1
 }
 
-expect sign_of(:trend(30), 30) == :hot and sign_of(:trend(29), 30) == :calm
+test "a trend is hot from the threshold on, whatever its temperatures" (ends: trend.Ends) {
+  expect sign_of(:trend(30, ends), 30) == :hot and sign_of(:trend(29, ends), 30) == :calm
+}
+
 expect sign_of(:above_grain, 30) == :in_air
 
 test "an alert's hotspot took the place of those before it" {

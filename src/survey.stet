@@ -102,7 +102,8 @@ pub spec fn Sensor.is_described_by(self, spot: Spot) -> Bool {
   spot.cable == @cable
     and spot.sensor == @sensor
     and spot.depth_cm == @depth_cm
-    and @finding == :trend(spot.hundredths_per_day)
+    and @finding is :trend(rate, _)
+    and spot.hundredths_per_day == rate
 }
 
 // By cable and then by sensor, so that none is listed twice.

@@ -16,38 +16,67 @@ pub fn Window.start(self) -> Moment { @end - 24h * @days }
 // Which day of the window a time is in, where 0 is the latest.
 fn Window.day_of(self, at: Moment) -> Int { (@end - at).micros().floor_div(24h.micros()) }
 
-pub type Finding = above_grain | missing_days | trend(hundredths_per_day: Int)
+// The earliest and the latest of the readings that a trend was fitted to.
+pub data Ends { first: Celsius, last: Celsius }
+
+pub type Finding = above_grain | missing_days | trend(hundredths_per_day: Int, ends: Ends)
 
 pub fn Finding.is_flagged(self, threshold: Threshold) -> Bool {
-  self is :trend(rate) and rate >= threshold
+  self is :trend(rate, _) and rate >= threshold
 }
 
 // What the readings say about the sensor at `height`, as of the window's end.
 pub fn assess(height: Height, history: History, readings: [Reading], window: Window) -> Finding {
   spec counted = in_grain_and_window(height, history, readings, window)
   claim (result is :above_grain) == (height > history.level_at(window.end))
-  claim if result is not :above_grain { (result is :trend(_)) == covers_every_day(counted, window) }
-  claim if result is :trend(rate) { rate == least_squares(counted, window.end) }
+  claim if result is not :above_grain {
+    (result is :trend(_, _)) == covers_every_day(counted, window)
+  }
+
+  claim if result is :trend(rate, _) { rate == least_squares(counted, window.end) }
+  claim if result is :trend(_, ends) { are_ends(ends, counted) }
   claim is_finding(result, height, history, readings, window)
 
   if not history.buries(height, window.end) { return :above_grain }
-  :trend(of_grain(height, history, readings, window) else return :missing_days)
+  (rate, ends) = of_grain(height, history, readings, window) else return :missing_days
+  :trend(rate, ends)
 }
 
-// The trend of the window's readings of grain, even if the sensor is in the air at its end. Returns
-// none if a day has no such reading.
-pub fn of_grain(height: Height, history: History, readings: [Reading], window: Window) -> Int? {
+// The rate and the ends of the window's readings of grain, even if the sensor is in the air now.
+// Returns none if a day has no such reading.
+pub fn of_grain(
+  height: Height,
+  history: History,
+  readings: [Reading],
+  window: Window,
+) -> (Int, Ends)? {
   spec counted = in_grain_and_window(height, history, readings, window)
   claim (result is not none) == covers_every_day(counted, window)
-  claim if result is some(rate) { rate == least_squares(counted, window.end) }
+  claim if result is some((rate, _)) { rate == least_squares(counted, window.end) }
+  claim if result is some((_, ends)) { are_ends(ends, counted) }
 
   usable = readings.filter(reading => {
     0 <= window.day_of(reading.at) < window.days and history.buries(height, reading.at)
   })
 
   if not has_every_day(usable, window) { return none }
-  slope(usable, window.end)
+  (slope(usable, window.end), ends_of(usable))
 }
+
+// Readings at the same time go by their temperatures, so that their order can't matter.
+fn ends_of(readings: [Reading]) -> Ends {
+  claim are_ends(result, readings)
+
+  var first = readings[0], last = readings[0]
+  for reading in readings {
+    if reading.precedes(first) { first = reading }
+    if last.precedes(reading) { last = reading }
+  }
+
+  Ends { first: first.celsius, last: last.celsius }
+}
+
+fn Reading.precedes(self, other: Reading) -> Bool { (@at, @celsius) < (other.at, other.celsius) }
 
 fn has_every_day(readings: [Reading], window: Window) -> Bool {
   claim result == covers_every_day(readings, window)
@@ -88,8 +117,11 @@ pub spec fn is_finding(
   match finding {
     :above_grain => not is_buried
     :missing_days => is_buried and not covers_every_day(counted, window)
-    :trend(rate) => {
-      is_buried and covers_every_day(counted, window) and rate == least_squares(counted, window.end)
+    :trend(rate, ends) => {
+      is_buried
+        and covers_every_day(counted, window)
+        and rate == least_squares(counted, window.end)
+        and are_ends(ends, counted)
     }
   }
 }
@@ -127,6 +159,19 @@ spec fn covers_every_day(readings: [Reading], window: Window) -> Bool {
       day * 24h.micros() <= age(reading, window) < (day + 1) * 24h.micros()
     }
   }
+}
+
+spec fn are_ends(ends: Ends, readings: [Reading]) -> Bool {
+  (any first in readings {
+    first.celsius == ends.first and every other in readings { are_in_order(first, other) }
+  })
+    and any last in readings {
+      last.celsius == ends.last and every other in readings { are_in_order(other, last) }
+    }
+}
+
+spec fn are_in_order(a: Reading, b: Reading) -> Bool {
+  a.at < b.at or (a.at == b.at and a.celsius <= b.celsius)
 }
 
 spec fn x(reading: Reading, origin: Moment) -> Int { reading.at.seconds() - origin.seconds() }
@@ -191,4 +236,9 @@ proof fn fit_ignores_order(a: [Reading], b: [Reading], window: Window) {
 
   claim covers_every_day(a, window) == covers_every_day(b, window)
   claim least_squares(a, window.end) == least_squares(b, window.end)
+  claim every from_a: Ends {
+    every from_b: Ends {
+      if are_ends(from_a, a) and are_ends(from_b, b) { from_a == from_b }
+    }
+  }
 }

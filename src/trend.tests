@@ -18,9 +18,13 @@ fn in_full_bin(readings: [Reading]) -> Finding {
   assess(100, history_of([(999, 800)]), readings, window)
 }
 
-expect in_full_bin(readings_of([(48, 10), (24, 10.5), (0, 11)])) == :trend(50)
-expect in_full_bin(readings_of([(48, 0), (24, -1), (0, -2)])) == :trend(-100)
-expect in_full_bin(readings_of([(48, 10), (24, 30), (0, 10)])) == :trend(0)
+fn trend_of(rate: Int, first: Celsius, last: Celsius) -> Finding {
+  :trend(rate, Ends { first, last })
+}
+
+expect in_full_bin(readings_of([(48, 10), (24, 10.5), (0, 11)])) == trend_of(50, 10, 11)
+expect in_full_bin(readings_of([(48, 0), (24, -1), (0, -2)])) == trend_of(-100, 0, -2)
+expect in_full_bin(readings_of([(48, 10), (24, 30), (0, 10)])) == trend_of(0, 10, 10)
 expect in_full_bin([]) == :missing_days
 
 test "many readings don't make up for a day without one" {
@@ -31,15 +35,27 @@ test "many readings don't make up for a day without one" {
 test "the window has its last moment, and not its first" {
   rising = readings_of([(48, 10), (24, 11), (0, 12)])
   outside = [Reading { at: now - 72h, celsius: 99 }, Reading { at: now + 1ms, celsius: 99 }]
-  expect in_full_bin(rising + outside) == :trend(100)
-  expect in_full_bin(rising + [Reading { at: now - 72h + 1ms, celsius: 99 }]) != :trend(100)
+  expect in_full_bin(rising + outside) == trend_of(100, 10, 12)
+  expect in_full_bin(rising + [Reading { at: now - 72h + 1ms, celsius: 99 }]) is :trend(rate, ends)
+    and rate != 100
+    and ends.first == 99
 }
 
 test "a cold night in the air doesn't make level grain seem to warm" {
   readings = readings_of([(70, -20), (50, 10), (30, 10), (10, 10)])
-  expect assess(100, history_of([(60, 800)]), readings, window) == :trend(0)
+  expect assess(100, history_of([(60, 800)]), readings, window) == trend_of(0, 10, 10)
   expect assess(100, history_of([(45, 800)]), readings, window) == :missing_days
   expect assess(100, history_of([(999, 800), (1, 99)]), readings, window) == :above_grain
+}
+
+test "a trend's ends are its earliest and latest readings, and not its coolest and warmest" {
+  readings = readings_of([(24, 15), (0, 14), (60, 12), (48, 11)])
+  expect in_full_bin(each(readings, readings.reversed())) == trend_of(122, 12, 14)
+}
+
+test "the ends are told apart from readings in the same second" {
+  close = [Reading { at: now - 48h + 1us, celsius: 9 }, Reading { at: now - 1us, celsius: 13 }]
+  expect in_full_bin(close + readings_of([(48, 10), (24, 11), (0, 12)])) == trend_of(150, 10, 12)
 }
 
 test "the largest window of the most extreme readings doesn't overflow" {
@@ -48,7 +64,7 @@ test "the largest window of the most extreme readings doesn't overflow" {
   })
 
   expect assess(100, history_of([(999, 800)]), readings, Window { end: now, days: 30 })
-    == :trend(2000)
+    == trend_of(2000, -100, 300)
 }
 
 type Hours = Int where -2 <= it <= 80
@@ -80,9 +96,9 @@ test "a trend agrees with the textbook" (
   var taken: List<(Int, Celsius)> = [(60, daily[0]), (36, daily[1]), (12, daily[2])]
   for (hours, celsius) in extra { taken.push((hours, celsius)) }
 
-  points = taken
-    .filter(((hours, _)) => 0 <= hours < 72 and not is_in_air(hours, emptied, refilled))
-    .map(((hours, celsius)) => (hours, F64(celsius.units) / 100.0))
+  counted =
+    taken.filter(((hours, _)) => 0 <= hours < 72 and not is_in_air(hours, emptied, refilled))
+  points = counted.map(((hours, celsius)) => (hours, F64(celsius.units) / 100.0))
 
   finding = assess(100, history, readings_of(taken), window)
   if is_in_air(0, emptied, refilled) {
@@ -90,7 +106,11 @@ test "a trend agrees with the textbook" (
   } else if Set.of(points.map(((hours, _)) => hours / 24)).size < 3 {
     expect finding == :missing_days
   } else {
-    expect finding is :trend(rate) and (F64(rate) - 100.0 * plain_slope(points)).abs() < 0.500_001
+    :trend(rate, ends) = finding else panic("there should be a trend")
+    expect (F64(rate) - 100.0 * plain_slope(points)).abs() < 0.500_001
+
+    by_time = counted.sorted_by(((hours, celsius)) => (-hours, celsius)).map(((_, it)) => it)
+    expect ends.first == by_time.first() and ends.last == by_time.last()
   }
 }
 

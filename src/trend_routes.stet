@@ -3,6 +3,7 @@ import json { Json }
 import server/http { Request, SignedIn }
 import server/verbs { Verbs }
 import ./bin { Bin }
+import ./scans { Celsius }
 import ./silence { Watch, Watches }
 import ./state { BinKey, State, database }
 import ./survey
@@ -20,6 +21,8 @@ pub data SensorView {
   depth_cm: Int?,
   status: Status,
   trend_hundredths_per_day: Int?,
+  first_celsius: Celsius?,
+  last_celsius: Celsius?,
   silent: Bool,
   muted: Bool,
   last_read_at: Moment?,
@@ -52,13 +55,15 @@ fn view(bin: Bin, sensor: survey.Sensor, watch: Watch) -> SensorView {
     status: match sensor.finding {
       :above_grain => :above_grain
       :missing_days => :missing_days
-      :trend(_) => if sensor.finding.is_flagged(bin.threshold) {
+      :trend(_, _) => if sensor.finding.is_flagged(bin.threshold) {
         :flagged
       } else {
         :below_threshold
       }
     },
-    trend_hundredths_per_day: if sensor.finding is :trend(rate) { rate } else { none },
+    trend_hundredths_per_day: if sensor.finding is :trend(rate, _) { rate } else { none },
+    first_celsius: if sensor.finding is :trend(_, ends) { ends.first } else { none },
+    last_celsius: if sensor.finding is :trend(_, ends) { ends.last } else { none },
     silent: watch.is_silent,
     muted: watch.is_muted,
     last_read_at: watch.last_read_at,

@@ -1,6 +1,6 @@
 import tasks
 import server/scenarios { Reply, wait }
-import ./scenes { add_bin, ago, fill, sign_up, upload, warming, with_server }
+import ./scenes { Reading, add_bin, ago, fill, sign_up, upload, warming, with_server }
 
 with scenarios
 
@@ -76,5 +76,28 @@ test "the trends say when each sensor was last read, and which buried ones are s
     expect of_each_sensor(after, "silent") == ["true", "false", "true"]
     expect of_each_sensor(after, "last_read_at") == [last, last, "null"]
     expect statuses(after) == statuses(before)
+  })
+}
+
+test "a trend's temperatures are its sensor's first and last readings of grain" {
+  with_server(() => {
+    ann = sign_up("ann")
+    north = add_bin(ann)
+    fill(ann, north, 350, ago(240h))
+    upload(ann, north, warming(80) + [Reading { cable: "wall", at: ago(1h), celsius: [5] }])
+    before = ann.get("{north}/trends")
+    expect statuses(before) == ["flagged", "above_grain", "missing_days"]
+    expect of_each_sensor(before, "first_celsius") == ["17.80", "null", "null"]
+    expect of_each_sensor(before, "last_celsius") == ["20.00", "null", "null"]
+
+    // The two earliest readings and the latest turn out to be of air.
+    for (level_cm, age) in [(0, 70h), (350, 57h), (0, 2h), (350, 0s)] {
+      wait(1s)
+      fill(ann, north, level_cm, ago(age))
+    }
+
+    after = ann.get("{north}/trends")
+    expect after.json_at("sensors.0.first_celsius") == "18.20"
+    expect after.json_at("sensors.0.last_celsius") == "19.80"
   })
 }
