@@ -9,7 +9,7 @@ import ./correcting
 import ./fills { Fill, History, Level }
 import ./scans { Celsius, Scan }
 import ./state { AlertKey, BinKey, ScanKey, State }
-import ./trend { Reading, Window }
+import ./trend { Ends, Reading, Window }
 
 const north: BinKey = ("ann", "north")
 const day = 4
@@ -63,6 +63,7 @@ data Told {
   level_count: Int,
   settings: Settings,
   sensors: List<Int>,
+  ends: List<Ends?>,  // for each of those sensors
   email: Delivery = :waiting,
 }
 
@@ -110,6 +111,16 @@ fn Season.was_warming(self, sensor: Int, end: Int, settings: Settings) -> Bool {
   always_full.record(Fill { at: Moment.epoch(), level_cm: 1 })
   window = Window { end: time_of(end), days: settings.window_days }
   trend.assess(1, always_full, readings, window).is_flagged(settings.threshold)
+}
+
+// Each sensor's earliest and latest readings of grain in the window.
+fn Season.ends_of(self, sensors: [Int], end: Int) -> List<Ends?> {
+  sensors.map(sensor => {
+    ticks = @ticks_read(sensor, end, @settings).filter(tick => not @is_in_air(sensor, tick))
+    first = Celsius.units(@readings[(places[sensor].0, try ticks.min())])
+    last = Celsius.units(@readings[(places[sensor].0, try ticks.max())])
+    some(Ends { first, last })
+  })
 }
 
 fn Season.is_flagged(self, sensor: Int, tick: Int) -> Bool {
@@ -162,6 +173,9 @@ fn Season.expect_same_alerts(self) {
   expect listed == @told.map(alert => {
     (time_of(alert.tick), alert.sensors.map(sensor => places[sensor]), alert.email)
   })
+
+  expect @state.alerts.all().values().map(alert => alert.spots.map(spot => spot.ends))
+    == @told.map(alert => alert.ends)
 }
 
 fn Season.record(edit self, tick: Int, level_cm: Level) {
@@ -196,7 +210,15 @@ fn Season.check(edit self, email: Delivery) {
   @change((state, tx) => checking.save(edit state, edit tx, north, findings))
   if not sensors.is_empty() {
     key = @state.alerts.all().keys().last() else panic("there should be an alert")
-    @told.push(Told { key, tick: @tick, level_count: @levels.size, settings: @settings, sensors })
+    ends = @ends_of(sensors, @tick)
+    @told.push(Told {
+      key,
+      tick: @tick,
+      level_count: @levels.size,
+      settings: @settings,
+      sensors,
+      ends,
+    })
   }
 
   @expect_same_alerts()
@@ -211,7 +233,8 @@ fn Season.try_email(edit self, position: Int, email: Delivery) {
       @is_flagged(sensor, alert.tick) and @leave_free(@told[..position], sensor, alert.tick)
     })
 
-    alert = Told { ..alert, level_count: @levels.size, settings: @settings, sensors }
+    ends = @ends_of(sensors, alert.tick)
+    alert = Told { ..alert, level_count: @levels.size, settings: @settings, sensors, ends }
   }
 
   if correcting.examine(@state, alert.key) is some(correction) {

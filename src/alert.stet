@@ -2,10 +2,17 @@
 import time
 import ./bin { Bin, Criteria }
 import ./fills { Level }
-import ./trend { Window }
+import ./trend { Ends, Window }
 
-// `cable` and `sensor` are positions in the bin and on the cable.
-pub data Spot { cable: Int, sensor: Int, depth_cm: Int, hundredths_per_day: Int }
+// `cable` and `sensor` are positions in the bin and on the cable. A spot has no ends if its alert
+// was saved before they were kept.
+pub data Spot {
+  cable: Int,
+  sensor: Int,
+  depth_cm: Int,
+  hundredths_per_day: Int,
+  ends: Ends? = none,
+}
 
 // An email is `unconfirmed` from just before the relay can have it until the relay answers. If no
 // answer comes, it stays so, and isn't sent again.

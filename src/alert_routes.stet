@@ -6,13 +6,23 @@ import server/store
 import server/verbs { Verbs }
 import ./alert { Alert, Delivery }
 import ./bin { Bin }
+import ./scans { Celsius }
 import ./state { AlertKey, BinKey, State, database }
 
 pub fn add_routes(edit router: http.Router<Text>) { router.read("GET /bins/:id/alerts", list) }
 
-data SpotView { cable: Text, height_cm: Int, depth_cm: Int, trend_hundredths_per_day: Int }
+data SpotView {
+  cable: Text,
+  height_cm: Int,
+  depth_cm: Int,
+  trend_hundredths_per_day: Int,
+  first_celsius: Celsius?,
+  last_celsius: Celsius?,
+}
+
 data AlertView { at: Moment, hotspots: List<SpotView>, email: Delivery }
 data AlertPage { alerts: List<AlertView>, next: Text? }
+SpotView is Json { writes_null = true }
 AlertPage is Json { writes_null = true }
 
 data Wanted is http.Query { from: Text = "" }
@@ -55,6 +65,8 @@ fn view(bin: Bin, alert: Alert) -> AlertView {
     height_cm: bin.cables[spot.cable].sensor_heights_cm[spot.sensor],
     depth_cm: spot.depth_cm,
     trend_hundredths_per_day: spot.hundredths_per_day,
+    first_celsius: spot.ends?.first,
+    last_celsius: spot.ends?.last,
   })
 
   AlertView { at: alert.at, hotspots, email: alert.email }

@@ -1,4 +1,6 @@
+import ./alert { Spot }
 import ./bin { Cable }
+import ./trend
 
 const north: BinKey = ("ann", "north")
 
@@ -39,4 +41,16 @@ test "another farm's cursor doesn't lead to its alerts" {
   state = state_with_alerts()
   cursor = page_of(state, ("bo", "north"), "").next else panic("there are three pages")
   expect page_of(state, north, cursor).alerts == page_of(state, north, "").alerts
+}
+
+test "a hotspot is listed with its two temperatures, which are null in an older alert" {
+  spot = Spot { cable: 0, sensor: 0, depth_cm: 250, hundredths_per_day: 80 }
+  spots: List<Spot> = [Spot { ..spot, ends: trend.Ends { first: -1.65, last: 0.05 } }, spot]
+  shown =
+    view(state_with_alerts().bin(north), Alert { at: Moment.epoch(), fills_revision: 0, spots })
+  before = `{"cable":"center","height_cm":100,"depth_cm":250,"trend_hundredths_per_day":80,`
+  expect shown.hotspots.map(hotspot => json.encode(hotspot)) == [
+    before + `"first_celsius":-1.65,"last_celsius":0.05}`,
+    before + `"first_celsius":null,"last_celsius":null}`,
+  ]
 }

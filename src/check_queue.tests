@@ -12,7 +12,8 @@ test "an upload, a fill level or a lower threshold leads to a check" {
     for (bin, rate) in [(north, 80), (south, 80), (west, 20)] { upload(ann, bin, warming(rate)) }
     expect [north, south, west].map(bin => count_alerts(ann, bin)) == [1, 0, 0]
     expect ann.get("{north}/alerts").json_at("alerts.0.hotspots")
-      == `[{"cable":"center","height_cm":100,"depth_cm":250,"trend_hundredths_per_day":80}]`
+      == `[{"cable":"center","height_cm":100,"depth_cm":250,"trend_hundredths_per_day":80,`
+        + `"first_celsius":17.80,"last_celsius":20.00}]`
 
     fill(ann, south, 350, ago(240h))
     _ = ann.patch(west, `{"threshold_hundredths_per_day":20}`)

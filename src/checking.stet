@@ -205,12 +205,13 @@ fn Round.follow_all(self, edit hotspots: Hotspots, sensors: [Sensor]) -> List<Sp
 
     place = place_of(@bin, found)
     before = hotspots.get(place)
-    if @starts(before, found) and found.finding is :trend(hundredths_per_day, _) {
+    if @starts(before, found) and found.finding is :trend(hundredths_per_day, ends) {
       spots.push(Spot {
         cable: found.cable,
         sensor: found.sensor,
         depth_cm: found.depth_cm,
         hundredths_per_day,
+        ends,
       })
     }
 

@@ -37,10 +37,11 @@ test "hotspots that start together share an alert, and checking again adds none"
   var state = warming_bin(), tx = saved_state.fake_tx("ann", now)
   findings = findings_of(state)
   for _ in 0..2 { save(edit state, edit tx, north, findings) }
+  ends = Ends { first: 18, last: 20 }
   expect state.alerts.all().values().map(alert => alert.spots) == [
     [
-      Spot { cable: 0, sensor: 0, depth_cm: 300, hundredths_per_day: 100 },
-      Spot { cable: 0, sensor: 2, depth_cm: 100, hundredths_per_day: 100 },
+      Spot { cable: 0, sensor: 0, depth_cm: 300, hundredths_per_day: 100, ends },
+      Spot { cable: 0, sensor: 2, depth_cm: 100, hundredths_per_day: 100, ends },
     ],
   ]
 }
@@ -74,6 +75,30 @@ test "an alert keeps the criteria that it was last judged by" {
   record_fill(edit state, 350, now - 100h)
   state.correct_alert(key, correcting.examine(state, key) else panic("the level is late"))
   expect state.alerts.get(key)?.criteria == Criteria { window_days: 3, threshold: 50 }
+}
+
+test "a late level takes air out of an alert's temperatures, and gives an older alert none" {
+  var state = warming_bin(), tx = saved_state.fake_tx("ann", now)
+  state.scans.insert(("ann", "north", 0, now - 60h), Scan { celsius: [-5, 9, -4] })
+  save(edit state, edit tx, north, findings_of(state))
+  [key] = state.alerts.all().keys() else panic("there should be one alert")
+  expect first_temperatures(state) == [-5, -4]
+
+  is_old = each(false, true)
+  if is_old {
+    _ = state.alerts.update(key, alert => {
+      for edit spot in alert.spots { spot.ends = none }
+    })
+  }
+
+  record_fill(edit state, 200, now - 70h)
+  record_fill(edit state, 400, now - 50h)
+  state.correct_alert(key, correcting.examine(state, key) else panic("the levels are late"))
+  expect first_temperatures(state) == if is_old { [none, none] } else { [-5, 18] }
+}
+
+fn first_temperatures(state: State) -> List<Celsius?> {
+  state.alerts.all().values().flat_map(alert => alert.spots.map(spot => spot.ends?.first))
 }
 
 type FewDays = Int where 3 <= it <= 5

@@ -6,6 +6,7 @@ import ./alert { Alert, Spot }
 import ./bin { Bin }
 import ./state { AlertKey, Correction, SensorKey, State, has_spot }
 import ./survey { Sensor }
+import ./trend { Ends }
 
 // Returns none unless the alert is waiting, and a late level may have changed it.
 pub fn examine(state: State, key: AlertKey) -> Correction? {
@@ -67,11 +68,14 @@ fn standing_spots(
   claim is_corrected(result, state, key, bin, alert, sensors)
 
   (farm, bin_id, id) = key
+
+  // An alert that was saved before ends were kept stays without them.
+  has_ends = alert.spots.any(spot => spot.ends is not none)
   var spots = List<Spot>(), verdicts = Verdicts()
   for found in sensors {
     Sensor { cable, sensor, depth_cm, finding, .. } = found
     place = (farm, bin_id, cable, sensor)
-    :trend(hundredths_per_day, _) = finding else continue
+    :trend(hundredths_per_day, fitted) = finding else continue
     if not (finding.is_flagged(bin.threshold) and has_spot(alert.spots, place)) { continue }
 
     // The level may also have undone what made this a new hotspot.
@@ -81,7 +85,8 @@ fn standing_spots(
       }
     }
 
-    spots.push(Spot { cable, sensor, depth_cm, hundredths_per_day })
+    ends: Ends? = if has_ends { fitted } else { none }
+    spots.push(Spot { cable, sensor, depth_cm, hundredths_per_day, ends })
   }
 
   spots
@@ -89,8 +94,8 @@ fn standing_spots(
 
 // ## What the claims mean
 
-// The alert keeps each of its sensors that was warming, with that sensor's true depth and rate,
-// unless that would be a second email for an earlier hotspot. It keeps no other.
+// The alert keeps each of its sensors that was warming, with that sensor's true depth, rate and
+// ends, unless that would be a second email for an earlier hotspot. It keeps no other.
 spec fn is_corrected(
   spots: [Spot],
   state: State,
@@ -101,14 +106,22 @@ spec fn is_corrected(
 ) -> Bool {
   (every spot in spots {
     any found in sensors {
-      found.is_described_by(spot) and stands(found, state, key, bin, alert)
+      describes(spot, found, alert) and stands(found, state, key, bin, alert)
     }
   })
     and every found in sensors {
       if stands(found, state, key, bin, alert) {
-        any spot in spots { found.is_described_by(spot) }
+        any spot in spots { describes(spot, found, alert) }
       }
     }
+}
+
+spec fn describes(spot: Spot, found: Sensor, alert: Alert) -> Bool {
+  had_ends = any earlier in alert.spots { earlier.ends is not none }
+  if had_ends { return found.is_described_by(spot) }
+  spot.ends is none
+    and found.finding is :trend(_, ends)
+    and found.is_described_by(Spot { ..spot, ends })
 }
 
 spec fn stands(found: Sensor, state: State, key: AlertKey, bin: Bin, alert: Alert) -> Bool {

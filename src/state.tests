@@ -5,6 +5,7 @@ import ./bin { Cable }
 import ./fills { Fill, Span }
 import ./hotspot { Calm }
 import ./notice { Notice }
+import ./trend
 
 const north: BinKey = ("ann", "north")
 const criteria = Criteria { window_days: 3, threshold: 30 }
@@ -272,7 +273,9 @@ test "it takes a level for a time up to the alert's to change it, unless its bin
   lead = each(-1ms, 0s, 1ms)
   record_fill(edit before, 350, lead)
   slower = spots_on([0, 1]).map(spot => Spot { ..spot, hundredths_per_day: 49 })
-  correction = Correction { fills_revision: 4, criteria, spots: each([], spots_on([0]), slower) }
+  warmer = spots_on([0, 1]).map(spot => Spot { ..spot, ends: trend.Ends { first: 34, last: 35 } })
+  spots = each([], spots_on([0]), slower, warmer)
+  correction = Correction { fills_revision: 4, criteria, spots }
   expect is_allowed(before, "ann", state => state.correct_alert(both, correction)) == (lead <= 0s)
 
   before.delete_bin(north, Moment.epoch())

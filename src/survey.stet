@@ -102,8 +102,9 @@ pub spec fn Sensor.is_described_by(self, spot: Spot) -> Bool {
   spot.cable == @cable
     and spot.sensor == @sensor
     and spot.depth_cm == @depth_cm
-    and @finding is :trend(rate, _)
+    and @finding is :trend(rate, ends)
     and spot.hundredths_per_day == rate
+    and spot.ends == ends
 }
 
 // By cable and then by sensor, so that none is listed twice.
