@@ -59,7 +59,9 @@ pub fn Alert.text(self, bin: Bin) -> Text {
     depth = Hundredths.units(spot.depth_cm)
     height = Hundredths.units(cable.sensor_heights_cm[spot.sensor])
     rate = Hundredths.units(spot.hundredths_per_day)
-    text.add("Cable {cable.name}, {depth} m deep ({height} m above the floor): +{rate} °C a day\n")
+    text.add("Cable {cable.name}, {depth} m deep ({height} m above the floor): +{rate} °C a day")
+    if spot.ends is some(ends) { text.add(", from {ends.first} to {ends.last} °C") }
+    text.add("\n")
   }
 
   text + "\nYou won't be emailed about a sensor again until its warming has eased for a full day.\n"

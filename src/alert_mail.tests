@@ -3,6 +3,7 @@ import time
 import server/scenarios {
   Checkpoint, OutgoingCall, Reply, TestClient, checkpoint, kill, set_peer, start, wait,
 }
+import ./scans { Celsius }
 import ./scenes {
   Reading, add_filled_bin, ago, count_alerts, degrees, fill, sign_up, upload, warming, with_server,
 }
@@ -531,13 +532,16 @@ test "a sensor that's taken out of an alert gets its own email later, and the ot
     fill(ann, north, 200, end - 100h)
     set_peer("smtp", :ok)
     wait(5m)
-    center: Text = "Cable center, 1.00 m deep (1.00 m above the floor): +2.20 °C a day"
+    center: Text =
+      "Cable center, 1.00 m deep (1.00 m above the floor): +2.20 °C a day, from 10.00 to 16.05 °C"
     expect sensor_lines(since, "North") == [center]
 
     fill(ann, north, 350, end - 100h)
     expect count_alerts(ann, north) == 2
-    expect sensor_lines(since, "North")
-      == [center, "Cable wall, 0.50 m deep (3.00 m above the floor): +2.20 °C a day"]
+    expect sensor_lines(since, "North") == [
+      center,
+      "Cable wall, 0.50 m deep (3.00 m above the floor): +2.20 °C a day, from 10.00 to 16.05 °C",
+    ]
   })
 }
 
@@ -598,12 +602,12 @@ fn Diary.emailed(self) -> List<(Int, Text)> {
   })
 }
 
-fn lower(rate: Str) -> Text {
-  "Cable center, 2.50 m deep (1.00 m above the floor): {rate} °C a day"
+fn lower(rate: Str, first: Str, last: Str) -> Text {
+  "Cable center, 2.50 m deep (1.00 m above the floor): {rate} °C a day, from {first} to {last} °C"
 }
 
-fn upper(rate: Str) -> Text {
-  "Cable center, 0.50 m deep (3.00 m above the floor): {rate} °C a day"
+fn upper(rate: Str, first: Str, last: Str) -> Text {
+  "Cable center, 0.50 m deep (3.00 m above the floor): {rate} °C a day, from {first} to {last} °C"
 }
 
 fn air_then_warming(hour: Int) -> List<Int> {
@@ -626,7 +630,8 @@ test "an email about the jump from air to grain doesn't silence the new grain" {
     }
 
     diary.follow_until(144)
-    expect diary.emailed() == [(0, lower("+2.00")), (48, lower("+1.00"))]
+    expect diary.emailed()
+      == [(0, lower("+2.00", "2.00", "15.00")), (48, lower("+1.00", "15.00", "17.00"))]
     expect diary.alerts().json_at("alerts.1") == first
   })
 }
@@ -642,7 +647,8 @@ test "nor does an email about a few hours in warm air" {
     diary.follow_until(2)
     diary.record([(0, -8), (350, 1)])
     diary.follow_until(144)
-    expect diary.emailed() == [(0, lower("+3.64")), (12, lower("+0.57"))]
+    expect diary.emailed()
+      == [(0, lower("+3.64", "10.00", "23.00")), (12, lower("+0.57", "10.00", "12.00"))]
   })
 }
 
@@ -654,7 +660,7 @@ test "an email that was true even without the air gets no second, though the win
     expect diary.story.farmer.patch(diary.story.bin, `{"window_days":5}`).status() == 200
     diary.record([(0, -8), (350, -4)])
     diary.follow_until(144)
-    expect diary.emailed() == [(0, lower("+1.00"))]
+    expect diary.emailed() == [(0, lower("+1.00", "12.25", "15.00"))]
   })
 }
 
@@ -667,7 +673,7 @@ test "an email wasn't about air if the level that said so has been corrected" {
     diary.follow_until(2)
     diary.record([(350, -96)])
     diary.follow_until(144)
-    expect diary.emailed() == [(0, lower("+2.00"))]
+    expect diary.emailed() == [(0, lower("+2.00", "2.00", "15.00"))]
   })
 }
 
@@ -680,7 +686,10 @@ test "an email can be about air for one of its sensors, and true of another" {
     diary.follow_until(1)
     diary.record([(200, -96), (350, 0)])
     diary.follow_until(144)
-    expect diary.emailed() == [(0, "{upper("+2.00")}\n{lower("+1.00")}"), (48, upper("+1.00"))]
+    expect diary.emailed() == [
+      (0, upper("+2.00", "2.00", "15.00") + "\n" + lower("+1.00", "12.25", "15.00")),
+      (48, upper("+1.00", "15.00", "17.00")),
+    ]
   })
 }
 
@@ -695,6 +704,137 @@ test "an email waits over a week for the relay, though the reader has stopped" {
 
     set_peer("smtp", :ok)
     diary.story.wait_until(202h)
-    expect diary.emailed() == [(0, lower("+1.00"))]
+    expect diary.emailed() == [(0, lower("+1.00", "12.25", "15.00"))]
+  })
+}
+
+// ## The temperatures at a trend's ends
+
+// Each pair is a time from hour 0, and what the sensor at 1 m read then.
+type Taken = List<(Duration, Celsius?)>
+
+const rising: Taken = [(-48h, 12), (-24h, 12.8), (0h, 13.6)]
+
+const rising_line =
+  "Cable center, 2.50 m deep (1.00 m above the floor): +0.80 °C a day, from 12.00 to 13.60 °C"
+
+fn set_up_north() -> Story { set_up_story([100, 200, 500]) }
+
+// The other two sensors read 10 degrees.
+fn Story.upload(self, taken: Taken) {
+  upload(@farmer, @bin, taken.map(((time, celsius)) => {
+    Reading { cable: "center", at: @start + time, celsius: [celsius, 10, 10] }
+  }))
+
+  wait(1s)
+}
+
+fn Story.lines(self) -> List<Text> { sensor_lines(@since, "North") }
+
+// Its rate, and its first and last temperatures.
+fn figures(reply: Reply, path: Str) -> Text {
+  ["trend_hundredths_per_day", "first_celsius", "last_celsius"]
+    .map(field => reply.json_at("{path}.{field}"))
+    .join(" ")
+}
+
+fn Story.trend(self, sensor: Int) -> Text {
+  figures(@farmer.get("{@bin}/trends"), "sensors.{sensor}")
+}
+
+fn Story.hotspot(self) -> Text { figures(@farmer.get("{@bin}/alerts"), "alerts.0.hotspots.0") }
+
+test "the email, the alert and the trends say how warm it was and is" {
+  with_server(() => {
+    north = set_up_north()
+    north.upload(rising)
+    expect north.lines() == [rising_line] and north.hotspot() == "80 12.00 13.60"
+    expect [0, 1, 2].map(sensor => north.trend(sensor))
+      == ["80 12.00 13.60", "0 10.00 10.00", "null null null"]
+  })
+}
+
+test "a reading before the window isn't the first, nor a future one the last until it has come" {
+  with_server(() => {
+    north = set_up_north()
+    north.upload(rising + [(-73h, 30), (30m, 14)])
+    expect north.trend(0) == "80 12.00 13.60"
+    north.wait_until(1h)
+    expect north.trend(0) == "91 12.00 14.00"
+    expect north.lines() == [rising_line] and north.hotspot() == "80 12.00 13.60"
+  })
+}
+
+test "a temperature below zero has its minus sign" {
+  with_server(() => {
+    north = set_up_north()
+    north.upload([(-48h, -1.65), (-24h, -0.85), (0h, -0.05)])
+    expect north.lines() == [lower("+0.80", "-1.65", "-0.05")]
+    expect north.hotspot() == "80 -1.65 -0.05"
+  })
+}
+
+test "a null is at neither end" {
+  with_server(() => {
+    north = set_up_north()
+    north.upload([(-60h, none), (-54h, 12), (-30h, 12.8), (-6h, 13.6), (0h, none)])
+    expect north.lines() == [rising_line]
+  })
+}
+
+test "the temperatures are real readings, and needn't be the coolest and the warmest" {
+  with_server(() => {
+    north = set_up_north()
+    north.upload([(-60h, 12), (-48h, 11), (-24h, 15), (0h, 14)])
+    expect north.lines() == [lower("+1.22", "12.00", "14.00")]
+  })
+}
+
+test "a sensor that misses a day has no temperatures" {
+  with_server(() => {
+    north = set_up_north()
+    north.upload([(-48h, 12), (0h, 13.6)])
+    expect north.farmer.get("{north.bin}/trends").text_at("sensors.0.status") == "missing_days"
+    expect north.trend(0) == "null null null" and north.count_emails() == 0
+  })
+}
+
+test "an upload doesn't change the temperatures of an email that waits, and nor does a restart" {
+  set_time_limit(120s)
+  with_server(() => {
+    north = set_up_north()
+    set_peer("smtp", :down)
+    north.upload(rising)
+    north.wait_until(6h)
+
+    // Nor does one that replaces the alert's own readings, or comes before them.
+    has_old_readings = each(false, true)
+    if has_old_readings { north.upload([(-60h, 11), (0h, 13.7)]) }
+    north.upload([(6h, 14.4)])
+    north.wait_until(8h)
+    kill()
+    start([])
+    north.wait_until(10h)
+    if not has_old_readings { expect north.trend(0) == "98 12.00 14.40" }
+
+    set_peer("smtp", :ok)
+    north.wait_until(12h)
+    expect north.count_emails() == 1
+    expect north.lines() == [rising_line] and north.hotspot() == "80 12.00 13.60"
+  })
+}
+
+test "a late level takes a reading of air out of an email that waits, and out of its alert" {
+  with_server(() => {
+    north = set_up_north()
+    set_peer("smtp", :down)
+    north.upload(rising + [(-60h, -5)])
+    expect north.hotspot().ends_with(" -5.00 13.60")
+
+    north.record(0, -70h)
+    north.record(350, -50h)
+    set_peer("smtp", :ok)
+    wait(5m)
+    expect north.lines() == [rising_line] and north.hotspot() == "80 12.00 13.60"
   })
 }

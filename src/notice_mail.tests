@@ -251,7 +251,8 @@ test "a muted sensor gets a hotspot email, but no notice until it's unmuted" {
     north.follow_until(100)
     [hotspot] = north.emails("Hotspot in bin North") else panic("there should be one")
     expect came_at(hotspot, north.hour(24))
-    expect listed(hotspot) == "Cable center, 2.50 m deep (1.00 m above the floor): +0.31 °C a day"
+    expect listed(hotspot)
+      == "Cable center, 2.50 m deep (1.00 m above the floor): +0.31 °C a day, from 10.00 to 11.00 °C"
 
     expect north.overview()
       == "level_cm 350, buried 3, flagged 1, missing_days 1, silent 1, muted 2"
