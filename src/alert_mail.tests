@@ -838,3 +838,35 @@ test "a late level takes a reading of air out of an email that waits, and out of
     expect north.lines() == [rising_line] and north.hotspot() == "80 12.00 13.60"
   })
 }
+
+// The last build without the temperatures saved this, in a scene's first seconds. Ann's bins South
+// and North each have the `rising` readings and an alert, and North's email is waiting. The zeros
+// at the end of the log were cut off.
+const older_data: [(Str, [u8])] = embed "../test/before_temperatures/"
+
+test "an older build's alerts have no temperatures, and its waiting email goes once" {
+  files = older_data.map(((name, bytes)) => ("data/{name}", bytes))
+  scenes.with_server_on(files.map(((path, bytes)) => (path[..], bytes)), () => {
+    since = checkpoint()
+    wait(3s)
+    ann = scenes.log_in("ann")
+    [south, north] =
+      [0, 1].map(i => "/bins/{ann.get("/bins").text_at("bins.{i}.id")}") else panic("there are two")
+    for bin in [south, north] {
+      expect figures(ann.get("{bin}/trends"), "sensors.0") == "80 12.00 13.60"
+    }
+
+    wait(3h, jumps: 10)
+    expect emails(since).size == 1
+    expect sensor_lines(since, "North")
+      == ["Cable center, 2.50 m deep (1.00 m above the floor): +0.80 °C a day"]
+    for (bin, at) in [(south, "09:00:00.271"), (north, "09:00:01.445")] {
+      expect ann.get("{bin}/alerts").json_at("alerts")
+        == `[{"at":"2027-03-01T`
+          + at
+          + `Z",`
+          + `"hotspots":[{"cable":"center","height_cm":100,"depth_cm":250,`
+          + `"trend_hundredths_per_day":80,"first_celsius":null,"last_celsius":null}],"email":"sent"}]`
+    }
+  })
+}

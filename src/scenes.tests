@@ -7,9 +7,12 @@ import server/scenarios {
 import ./main
 import ./scans { Celsius }
 
-pub fn with_server(scene: fn()) {
+pub fn with_server(scene: fn()) { with_server_on([], scene) }
+
+// The disk starts with these files.
+pub fn with_server_on(files: [(Str, [u8])], scene: fn()) {
   settings: List<Text> = ["SMTP={mail_relay_address("smtp")}", "MAIL_FROM=watch@example.com"]
-  scenarios.run(main.main, settings: settings, scene)
+  scenarios.run(main.main, settings: settings, files: files, scene)
 }
 
 pub fn ask_for_code(name: Str, route: Str = "/codes") -> Reply {
