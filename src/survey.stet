@@ -3,7 +3,7 @@
 import server/store
 import ./alert { Spot }
 import ./bin { Bin, Height }
-import ./scans { Scan }
+import ./scans { Celsius, Scan }
 import ./state { BinKey, ScanKey, State }
 import ./trend { Finding, Reading, Window }
 
@@ -180,6 +180,60 @@ pub spec fn is_through(key: ScanKey, last: store.Prefix<ScanKey>) -> Bool {
   last.follows(key) or last.covers(key)
 }
 
+// ## No temperature is made up, or is another sensor's, or is of air
+
+pub proof fn gives_own_readings(
+  sensors: [Sensor],
+  state: State,
+  key: BinKey,
+  now: Moment,
+  found: Sensor,
+) {
+  require is_survey(sensors, state, key, now), sensors.has(found)
+
+  claim if found.finding is :trend(_, ends) {
+    was_read_in_grain(ends.first, found, state, key, now)
+      and was_read_in_grain(ends.last, found, state, key, now)
+  }
+
+  if state.bins.row(key) is some(bin) {
+    window = Window { end: now, days: bin.window_days }
+    scans = saved_scans(state, key, found.cable, window)
+    readings = given_by(scans, found.sensor)
+    trend.ends_are_of_grain(found.finding, found.height_cm, bin.history, readings, window)
+    prove every reading in readings {
+      any row in scans {
+        row.0.3 == reading.at and row.1.celsius.get(found.sensor) == some(some(reading.celsius))
+      }
+    }
+
+    prove every reading in readings {
+      if reading.at <= now and found.height_cm <= bin.history.level_at(reading.at) {
+        was_read_in_grain(reading.celsius, found, state, key, now)
+      }
+    }
+  }
+}
+
+spec fn was_read_in_grain(
+  celsius: Celsius,
+  found: Sensor,
+  state: State,
+  key: BinKey,
+  now: Moment,
+) -> Bool {
+  bin = state.bins.row(key) else return false
+  height_cm = bin.cables.get(found.cable)?.sensor_heights_cm.get(found.sensor) else return false
+  any row in state.scans.entries() {
+    ((farm, id, cable, at), scan) = row
+    (farm, id) == key
+      and cable == found.cable
+      and scan.celsius.get(found.sensor) == some(some(celsius))
+      and at <= now
+      and height_cm <= bin.history.level_at(at)
+  }
+}
+
 // ## A survey is the same whatever other farms have saved
 
 pub proof fn ignores_other_farms(
@@ -210,6 +264,18 @@ proof fn is_in_both(a: State, b: State, key: BinKey, now: Moment, found: Sensor,
   if a.bins.row(key) is some(bin) {
     same_scans(a, b, key, found.cable, Window { end: now, days: bin.window_days })
     prove any other in from_b { other.cable == found.cable and other.sensor == found.sensor }
+
+    window = Window { end: now, days: bin.window_days }
+    readings = given_by(saved_scans(a, key, found.cable, window), found.sensor)
+    prove every other in from_b {
+      if other.cable == found.cable and other.sensor == found.sensor {
+        other.finding == found.finding
+      }
+    } by {
+      trend.finding_is_unique(
+        other.finding, found.finding, found.height_cm, bin.history, readings, window,
+      )
+    }
   }
 }
 

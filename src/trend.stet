@@ -68,7 +68,12 @@ fn ends_of(readings: [Reading]) -> Ends {
   claim are_ends(result, readings)
 
   var first = readings[0], last = readings[0]
-  for reading in readings {
+  for done, reading in readings {
+    invariant readings.has(first) and readings.has(last)
+    invariant every seen in readings[..done] {
+      are_in_order(first, seen) and are_in_order(seen, last)
+    }
+
     if reading.precedes(first) { first = reading }
     if last.precedes(reading) { last = reading }
   }
@@ -184,6 +189,42 @@ spec fn least_squares(readings: [Reading], origin: Moment) -> Int {
   rise = (readings.size * sum_xy - sum_x * sum_y) * 86_400
   run = readings.size * sum_xx - sum_x * sum_x
   if run > 0 { (2 * rise + run).floor_div(2 * run) } else { 0 }
+}
+
+// Each end is one of the readings, from under the grain and from no later than the window's end.
+pub proof fn ends_are_of_grain(
+  finding: Finding,
+  height: Height,
+  history: History,
+  readings: [Reading],
+  window: Window,
+) {
+  require is_finding(finding, height, history, readings, window)
+
+  claim if finding is :trend(_, ends) {
+    every celsius in [ends.first, ends.last] {
+      any reading in readings {
+        reading.celsius == celsius
+          and reading.at <= window.end
+          and height <= history.level_at(reading.at)
+      }
+    }
+  }
+}
+
+// The readings allow just one finding.
+pub proof fn finding_is_unique(
+  a: Finding,
+  b: Finding,
+  height: Height,
+  history: History,
+  readings: [Reading],
+  window: Window,
+) {
+  require is_finding(a, height, history, readings, window)
+  require is_finding(b, height, history, readings, window)
+
+  claim a == b
 }
 
 // Two sets of readings that differ only in what was read in the air give the same finding.
