@@ -201,11 +201,6 @@ pub proof fn gives_own_readings(
     scans = saved_scans(state, key, found.cable, window)
     readings = given_by(scans, found.sensor)
     trend.ends_are_of_grain(found.finding, found.height_cm, bin.history, readings, window)
-    prove every reading in readings {
-      any row in scans {
-        row.0.3 == reading.at and row.1.celsius.get(found.sensor) == some(some(reading.celsius))
-      }
-    }
 
     prove every reading in readings {
       if reading.at <= now and found.height_cm <= bin.history.level_at(reading.at) {
