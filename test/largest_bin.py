@@ -37,7 +37,7 @@ def wait_for(what, find):
 
 
 def logged(pattern):
-    with open("log") as log:
+    with open("log", encoding="utf-8") as log:
         return re.findall(pattern, log.read())
 
 
@@ -59,6 +59,13 @@ def scans(now):
         at = (now - datetime.timedelta(days=step / DAILY_SCANS)).isoformat()
         for cable in range(CABLES):
             yield {"cable": f"cable {cable}", "at": at, "celsius": [(4000 - step) / 100] * SENSORS}
+
+
+def ends(readings, at):
+    """The earliest and latest temperatures in the window that ends at this time."""
+    start = datetime.datetime.fromisoformat(at.replace("Z", "+00:00")) - datetime.timedelta(days=DAYS)
+    newest_first = [scan["celsius"][0] for scan in readings if datetime.datetime.fromisoformat(scan["at"]) > start]
+    return newest_first[-1], newest_first[0]
 
 
 last_report = time.monotonic()
@@ -89,8 +96,14 @@ try:
     [alert] = call(f"{path}/alerts", token=token)["alerts"]
     assert len(alert["hotspots"]) == CABLES * (SENSORS - 1)
 
-    trends = [sensor["trend_hundredths_per_day"] for sensor in call(f"{path}/trends", token=token)["sensors"]]
-    assert trends == ([100] * (SENSORS - 1) + [None]) * CABLES
+    first, last = ends(readings, alert["at"])
+    assert {(spot["first_celsius"], spot["last_celsius"]) for spot in alert["hotspots"]} == {(first, last)}
+    wait_for("the email's end", lambda: logged("You won't be emailed"))
+    assert logged(r"a day, from (\S+) to (\S+) °C") == [(f"{first:.2f}", f"{last:.2f}")] * len(alert["hotspots"])
+
+    reply = call(f"{path}/trends", token=token)
+    trends = [(it["trend_hundredths_per_day"], it["first_celsius"], it["last_celsius"]) for it in reply["sensors"]]
+    assert trends == ([(100, *ends(readings, reply["at"]))] * (SENSORS - 1) + [(None, None, None)]) * CABLES
     report("trends")
 
     # The list is filled with repeats, nearly to the 4 MiB that a body may have.
