@@ -708,6 +708,24 @@ test "an email waits over a week for the relay, though the reader has stopped" {
   })
 }
 
+fn reaches_twenty(hour: Int) -> List<Int> { [2_000 + 20 * hour / 6] }
+
+test "new settings don't lose a waiting email that a late level has judged again" {
+  set_time_limit(120s)
+  with_server(() => {
+    diary = begin_diary(reaches_twenty, first_hour: -66, is_relay_down: true)
+    diary.story.wait_until(1h)
+    change = each(`{"window_days":5}`, `{"threshold_hundredths_per_day":100}`)
+    expect diary.story.farmer.patch(diary.story.bin, change).status() == 200
+    diary.record([(360, -1)])
+    diary.story.wait_until(10h)
+
+    set_peer("smtp", :ok)
+    diary.story.wait_until(12h)
+    expect diary.emailed() == [(0, lower("+0.80", "17.80", "20.00").replace("2.50 m", "2.60 m"))]
+  })
+}
+
 // ## The temperatures at a trend's ends
 
 // Each pair is a time from hour 0, and what the sensor at 1 m read then.
