@@ -114,17 +114,17 @@ fn Season.was_warming(self, sensor: Int, end: Int, settings: Settings) -> Bool {
 }
 
 // Each sensor's earliest and latest readings of grain in the window.
-fn Season.ends_of(self, sensors: [Int], end: Int) -> List<Ends?> {
+fn Season.ends_of(self, sensors: [Int], end: Int, settings: Settings) -> List<Ends?> {
   sensors.map(sensor => {
-    ticks = @ticks_read(sensor, end, @settings).filter(tick => not @is_in_air(sensor, tick))
+    ticks = @ticks_read(sensor, end, settings).filter(tick => not @is_in_air(sensor, tick))
     first = Celsius.units(@readings[(places[sensor].0, try ticks.min())])
     last = Celsius.units(@readings[(places[sensor].0, try ticks.max())])
     some(Ends { first, last })
   })
 }
 
-fn Season.is_flagged(self, sensor: Int, tick: Int) -> Bool {
-  not @is_in_air(sensor, tick) and @was_warming(sensor, tick, @settings)
+fn Season.is_flagged(self, sensor: Int, tick: Int, settings: Settings) -> Bool {
+  not @is_in_air(sensor, tick) and @was_warming(sensor, tick, settings)
 }
 
 fn Season.was_about_air(self, alert: Told, sensor: Int) -> Bool {
@@ -151,7 +151,7 @@ fn Season.is_due(self, sensor: Int) -> Bool {
   is_awaited = @told.last_where(alert => alert.sensors.has(sensor)) is some(latest)
     and latest.email is :waiting
     and not @is_over(latest, sensor, @tick)
-  @is_flagged(sensor, @tick) and not is_awaited and @leave_free(@told, sensor, @tick)
+  @is_flagged(sensor, @tick, @settings) and not is_awaited and @leave_free(@told, sensor, @tick)
 }
 
 // ## The steps, which change both the State and the model
@@ -210,7 +210,7 @@ fn Season.check(edit self, email: Delivery) {
   @change((state, tx) => checking.save(edit state, edit tx, north, findings))
   if not sensors.is_empty() {
     key = @state.alerts.all().keys().last() else panic("there should be an alert")
-    ends = @ends_of(sensors, @tick)
+    ends = @ends_of(sensors, @tick, @settings)
     @told.push(Told {
       key,
       tick: @tick,
@@ -230,11 +230,12 @@ fn Season.try_email(edit self, position: Int, email: Delivery) {
   if alert.email is not :waiting { return }
   if @levels[alert.level_count..].any(((tick, _)) => tick <= alert.tick) {
     sensors = alert.sensors.filter(sensor => {
-      @is_flagged(sensor, alert.tick) and @leave_free(@told[..position], sensor, alert.tick)
+      @is_flagged(sensor, alert.tick, alert.settings)
+        and @leave_free(@told[..position], sensor, alert.tick)
     })
 
-    ends = @ends_of(sensors, alert.tick)
-    alert = Told { ..alert, level_count: @levels.size, settings: @settings, sensors, ends }
+    ends = @ends_of(sensors, alert.tick, alert.settings)
+    alert = Told { ..alert, level_count: @levels.size, sensors, ends }
   }
 
   if correcting.examine(@state, alert.key) is some(correction) {
@@ -286,6 +287,27 @@ test "warming is alerted exactly if each earlier email there is over, or was abo
   set_time_limit(120s)
   var season = Season()
   season.play(steps + [Step.run(14, :warming, :warming, :sent)])
+}
+
+// The alert that follows an email about air waits, whatever else the season brings.
+test "a waiting alert is corrected alike, whatever the bin's settings have become" (
+  steps: List<Step>,
+  is_first_old: Bool,
+) {
+  set_time_limit(120s)
+  var season = Season()
+  season.play([late_spell, jump(:waiting)] + steps)
+  season.record(-100, 300)
+  if is_first_old {
+    _ = season.state.alerts.update(season.told[0].key, alert => { alert.criteria = none })
+  }
+
+  keys = season.told.map(alert => alert.key)
+  expected = keys.map(key => correcting.examine(season.state, key))
+  for settings in Settings.all {
+    season.adjust(settings)
+    expect keys.map(key => correcting.examine(season.state, key)) == expected
+  }
 }
 
 // ## Seasons that are seldom drawn
