@@ -31,6 +31,7 @@
 16. Each temperature that a trend or an alert gives is one that was uploaded for that very sensor.
 17. An email gives the same temperatures as its alert in the list.
 18. Those two temperatures make no difference to whether or when I'm emailed.
+19. New settings don't cost me a waiting email that was true.
 
 ## Other rules
 - A hotspot is one sensor. Those that start in the same check share an email, and a neighbor that
@@ -68,8 +69,9 @@
 - A gap of over three hours between checks, as when the server is down, starts a calm day again.
 - An email is retried, at least hourly, until the relay takes it or the bin is deleted.
 - If a fill level is recorded for a time up to an alert's, and the email hasn't gone yet, the alert is
-  judged again before the next try. That's as of its own time, by the levels, readings and settings
-  now on record. It keeps the sensors that still start a hotspot, with their true depths, rates and
+  judged again before the next try. That's as of its own time, by the levels and readings now on record,
+  and as if the bin still had the alert's window and threshold. The present ones stand in only if it was
+  saved without them. It keeps the sensors that still start a hotspot, with their true depths, rates and
   temperatures. It's withdrawn from the others, where any hotspot that it replaced is open again, and
   it's removed if none is left. The bin is then checked again.
 - Nobody is emailed when a hotspot ends, or when readings return.

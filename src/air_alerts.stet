@@ -58,11 +58,11 @@ pub fn Verdicts.leave_free(
   alerts: [Text],
   now: Moment,
 ) -> Bool {
-  proved require @are_true(state), identical(state.bins.row((place.0, place.1)), some(bin))
+  proved require @are_true(state, bin)
   proved require state.hotspots.row(place) == open
 
-  claim @are_true(state)
-  claim result == leave_free(state, place, alerts, now)
+  claim @are_true(state, bin)
+  claim result == leave_free(state, bin, place, alerts, now)
 
   height_cm = bin.cables[place.2].sensor_heights_cm[place.3]
   for id in reverse alerts {
@@ -75,9 +75,9 @@ pub fn Verdicts.leave_free(
 }
 
 fn Verdicts.on(edit self, state: State, key: AlertKey, bin: Bin) -> Frozen<Verdict> {
-  proved require @are_true(state), identical(state.bins.row((key.0, key.1)), some(bin))
+  proved require @are_true(state, bin)
 
-  claim @are_true(state) and is_verdict(result, state, key)
+  claim @are_true(state, bin) and is_verdict(result, state, bin, key)
 
   @known.get_or_insert_by(key, () => {
     alert = state.alerts.get(key) else panic("a hotspot has its alerts")
@@ -166,30 +166,34 @@ spec fn is_air_at(state: State, bin: Bin, alert: Alert, place: SensorKey) -> Boo
     and shows_air(survey.given_by(scans, sensor), alert, bin, height_cm)
 }
 
-spec fn was_about_air(state: State, place: SensorKey, id: Str) -> Bool {
-  state.bins.row((place.0, place.1)) is some(bin)
-    and state.alerts.row((place.0, place.1, id)) is some(alert)
-    and is_air_at(state, bin, alert, place)
+spec fn was_about_air(state: State, bin: Bin, place: SensorKey, id: Str) -> Bool {
+  state.alerts.row((place.0, place.1, id)) is some(alert) and is_air_at(state, bin, alert, place)
 }
 
-spec fn holds_nothing(state: State, place: SensorKey, id: Str, now: Moment) -> Bool {
-  was_about_air(state, place, id)
+spec fn holds_nothing(state: State, bin: Bin, place: SensorKey, id: Str, now: Moment) -> Bool {
+  was_about_air(state, bin, place, id)
     or (state.hotspots.row(place) is some(open)
-      and state.bins.row((place.0, place.1)) is some(bin)
       and bin.cables.get(place.2)?.sensor_heights_cm.get(place.3) is some(height_cm)
       and state.alerts.row((place.0, place.1, id)) is some(alert)
       and open.has_ended(bin.history, height_cm, alert.at, now))
 }
 
-pub spec fn leave_free(state: State, place: SensorKey, alerts: [Text], now: Moment) -> Bool {
-  every id in alerts { holds_nothing(state, place, id, now) }
+pub spec fn leave_free(
+  state: State,
+  bin: Bin,
+  place: SensorKey,
+  alerts: [Text],
+  now: Moment,
+) -> Bool {
+  every id in alerts { holds_nothing(state, bin, place, id, now) }
 }
 
 pub spec fn is_disproved(state: State, place: SensorKey, now: Moment) -> Bool {
   state.hotspots.row(place) is some(open)
+    and state.bins.row((place.0, place.1)) is some(bin)
     and state.alerts.row((place.0, place.1, open.alert))?.email != :waiting
-    and was_about_air(state, place, open.alert)
-    and leave_free(state, place, open.replaced, now)
+    and was_about_air(state, bin, place, open.alert)
+    and leave_free(state, bin, place, open.replaced, now)
 }
 
 pub spec fn is_flagged_in(sensors: [Sensor], key: BinKey, bin: Bin, place: SensorKey) -> Bool {
@@ -198,17 +202,17 @@ pub spec fn is_flagged_in(sensors: [Sensor], key: BinKey, bin: Bin, place: Senso
   }
 }
 
-pub spec fn Verdicts.are_true(self, state: State) -> Bool {
-  every key, verdict in @known { is_verdict(verdict, state, key) }
+pub spec fn Verdicts.are_true(self, state: State, bin: Bin) -> Bool {
+  every key, verdict in @known { is_verdict(verdict, state, bin, key) }
 }
 
-spec fn is_verdict(verdict: Verdict, state: State, key: AlertKey) -> Bool {
+spec fn is_verdict(verdict: Verdict, state: State, bin: Bin, key: AlertKey) -> Bool {
   state.alerts.row(key) is some(alert)
     and verdict.at == alert.at
     and verdict.is_waiting == (alert.email is :waiting)
     and every place: SensorKey {
       verdict.about_air.has(place)
-        == ((place.0, place.1) == (key.0, key.1) and was_about_air(state, place, key.2))
+        == ((place.0, place.1) == (key.0, key.1) and was_about_air(state, bin, place, key.2))
     }
 }
 

@@ -50,3 +50,7 @@ pub data Bin {
 pub fn Bin.criteria(self) -> Criteria {
   Criteria { window_days: @window_days, threshold: @threshold }
 }
+
+pub fn Bin.with_criteria(self, criteria: Criteria) -> Bin {
+  Bin { ..self, window_days: criteria.window_days, threshold: criteria.threshold }
+}

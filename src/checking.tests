@@ -65,16 +65,22 @@ test "a check isn't judged by a threshold that came with a longer window" {
   expect state.alerts.size() == 0
 }
 
-test "an alert keeps the criteria that it was last judged by" {
+test "an alert keeps its own criteria, and takes the bin's only if it was saved without any" {
   var state = warming_bin(), tx = saved_state.fake_tx("ann", now)
   save(edit state, edit tx, north, findings_of(state))
   [key] = state.alerts.all().keys() else panic("there should be one alert")
   _ = state.bins.update(north, bin => { bin.threshold = 50 })
   expect state.alerts.get(key)?.criteria == Criteria { window_days: 3, threshold: 30 }
 
+  is_old = each(false, true)
+  if is_old {
+    _ = state.alerts.update(key, alert => { alert.criteria = none })
+  }
+
   record_fill(edit state, 350, now - 100h)
   state.correct_alert(key, correcting.examine(state, key) else panic("the level is late"))
-  expect state.alerts.get(key)?.criteria == Criteria { window_days: 3, threshold: 50 }
+  expect state.alerts.get(key)?.criteria
+    == Criteria { window_days: 3, threshold: if is_old { 50 } else { 30 } }
 }
 
 test "a late level takes air out of an alert's temperatures, and gives an older alert none" {

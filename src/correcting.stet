@@ -1,6 +1,6 @@
 // A level that's recorded late may show that an unsent alert counted readings of air. So the alert
-// is judged again, as of its own time. A check of the present wouldn't do, since the reader may
-// have stopped since then, or the grain have cooled or been taken out.
+// is judged again, as of its own time and by its own criteria. A check of the present wouldn't do,
+// since the reader may have stopped since then, or the grain have cooled or been taken out.
 import ./air_alerts { Verdicts }
 import ./alert { Alert, Spot }
 import ./bin { Bin }
@@ -21,21 +21,24 @@ pub fn examine(state: State, key: AlertKey) -> Correction? {
 
   claim if succeeds
       and result is some(correction)
-      and state.bins.row((key.0, key.1)) is some(bin)
+      and state.bins.row((key.0, key.1)) is some(present)
       and state.alerts.row(key) is some(alert) {
+    criteria = alert.criteria else present.criteria()
+    bin = Bin { ..present, window_days: criteria.window_days, threshold: criteria.threshold }
     correction.fills_revision == bin.history.revision()
-      and correction.criteria == bin.criteria()
+      and correction.criteria == criteria
       and any sensors: List<Sensor> {
-        survey.is_survey(sensors, state, (key.0, key.1), alert.at)
+        survey.is_survey_of(sensors, state, (key.0, key.1), bin, alert.at)
           and is_corrected(correction.spots, state, key, bin, alert, sensors)
       }
   }
 
-  bin = try state.bins.get((key.0, key.1))
+  present = try state.bins.get((key.0, key.1))
   alert = try state.alerts.get(key)
-  if not is_due(alert, bin) { return none }
+  if not is_due(alert, present) { return none }
 
-  sensors = survey.of_bin(state, (key.0, key.1), alert.at)
+  bin = present.with_criteria(alert.criteria_in(present))
+  sensors = survey.judge(state, (key.0, key.1), bin, alert.at)
   Correction {
     fills_revision: bin.history.revision(),
     criteria: bin.criteria(),
@@ -63,8 +66,6 @@ fn standing_spots(
   alert: Alert,
   sensors: [Sensor],
 ) -> List<Spot> {
-  proved require identical(state.bins.row((key.0, key.1)), some(bin))
-
   claim is_corrected(result, state, key, bin, alert, sensors)
 
   (farm, bin_id, id) = key
@@ -127,7 +128,7 @@ spec fn describes(spot: Spot, found: Sensor, alert: Alert) -> Bool {
 spec fn stands(found: Sensor, state: State, key: AlertKey, bin: Bin, alert: Alert) -> Bool {
   place: SensorKey = (key.0, key.1, found.cable, found.sensor)
   is_repeat = state.hotspots.row(place) is some(open)
-    and not air_alerts.leave_free(state, place, open.alerts_before(key.2), alert.at)
+    and not air_alerts.leave_free(state, bin, place, open.alerts_before(key.2), alert.at)
   has_spot(alert.spots, place)
     and found.finding is :trend(rate, _)
     and rate >= bin.threshold

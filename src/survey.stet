@@ -15,7 +15,13 @@ pub fn of_bin(state: State, key: BinKey, now: Moment) -> List<Sensor> {
   claim succeeds == (state.bins.row(key) is not none)
   claim if succeeds { is_survey(result, state, key, now) }
 
-  bin = state.bin(key)
+  judge(state, key, state.bin(key), now)
+}
+
+// This goes by the window of `bin`, which needn't be the one that's saved.
+pub fn judge(state: State, key: BinKey, bin: Bin, now: Moment) -> List<Sensor> {
+  claim is_survey_of(result, state, key, bin, now)
+
   window = Window { end: now, days: bin.window_days }
   var sensors = List<Sensor>()
   for cable in 0..bin.cables.size {
@@ -92,7 +98,16 @@ pub fn readings_of(scans: [(ScanKey, Scan)], sensor: Size) -> List<Reading> {
 
 // Every sensor of the bin is listed once, with what its own saved readings say about it.
 pub spec fn is_survey(sensors: [Sensor], state: State, key: BinKey, now: Moment) -> Bool {
-  bin = state.bins.row(key) else return false
+  state.bins.row(key) is some(bin) and is_survey_of(sensors, state, key, bin, now)
+}
+
+pub spec fn is_survey_of(
+  sensors: [Sensor],
+  state: State,
+  key: BinKey,
+  bin: Bin,
+  now: Moment,
+) -> Bool {
   is_in_order(sensors)
     and (every found in sensors { is_judged(found, state, key, bin, now) })
     and every cable in 0..bin.cables.size { has_cable(sensors, bin, cable) }
