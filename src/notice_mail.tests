@@ -1,7 +1,7 @@
 import tasks
 import time
 import server/scenarios {
-  Checkpoint, OutgoingCall, TestClient, checkpoint, kill, set_peer, start, wait,
+  Checkpoint, OutgoingCall, TestClient, checkpoint, kill, move_clock, set_peer, start, wait,
 }
 import ./bin { Bin, Cable, Position, SilenceHours }
 import ./fills { Fill }
@@ -385,6 +385,52 @@ test "whatever fails or races, one notice is handed over, and it's sent at most 
     north.record(350, -240)
     wait(2h, jumps: 10)
     expect north.last_notice_at() is not none and north.emails().size <= 1
+  })
+}
+
+// ## A clock that's wrong for a while
+
+// The server restarts with its clock ahead, which is put right ten minutes later. That may end
+// Ann's login.
+fn North.run_ahead(edit self, lead: Duration) {
+  kill()
+  move_clock(lead)
+  start([])
+  wait(10m)
+  move_clock(-lead)
+  @ann = scenes.log_in("ann")
+}
+
+fn dies_after_a_day(hour: Int) -> List<Int?>? { stops(hour - 24) }
+
+test "notices go on after the clock was briefly ahead" {
+  set_time_limit(120s)
+  with_server(() => {
+    var north = begin(dies_after_a_day)
+    north.wait_until(1)
+    north.run_ahead(24h * each(365, 30))
+    north.since = checkpoint()
+    north.wait_until(3)
+    expect north.last_notice_at() is some(at) and north.hour(1) < at <= north.hour(3)
+
+    north.follow_until(900)
+    emails = north.emails()
+    expect emails.size == 6 and came_at(emails[0], north.hour(48))
+    for i in 1..6 { expect came_at(emails[i], time_of(emails[i - 1]) + 168h) }
+  })
+}
+
+test "a clock that's set back just after a notice brings no second one before the reminder" {
+  set_time_limit(120s)
+  with_server(() => {
+    north = begin(dies_after_a_day)
+    north.follow_until(49)
+    expect north.emails().size == 1
+    move_clock(-2h)
+    north.wait_until(49 + 6 * 24)
+    expect north.emails().size == 1
+    north.wait_until(46 + 8 * 24)
+    expect north.emails().size == 2
   })
 }
 
