@@ -392,10 +392,12 @@ test "whatever fails or races, one notice is handed over, and it's sent at most 
 
 // The server restarts with its clock ahead, which is put right ten minutes later. That may end
 // Ann's login.
-fn North.run_ahead(edit self, lead: Duration) {
+fn North.run_ahead(edit self, lead: Duration, meanwhile: fn(edit North)) {
   kill()
   move_clock(lead)
   start([])
+  @ann = scenes.log_in("ann")
+  meanwhile(edit self)
   wait(10m)
   move_clock(-lead)
   @ann = scenes.log_in("ann")
@@ -408,7 +410,7 @@ test "notices go on after the clock was briefly ahead" {
   with_server(() => {
     var north = begin(dies_after_a_day)
     north.wait_until(1)
-    north.run_ahead(24h * each(365, 30))
+    north.run_ahead(24h * each(365, 30), _ => {})
     north.since = checkpoint()
     north.wait_until(3)
     expect north.last_notice_at() is some(at) and north.hour(1) < at <= north.hour(3)
@@ -431,6 +433,43 @@ test "a clock that's set back just after a notice brings no second one before th
     expect north.emails().size == 1
     north.wait_until(46 + 8 * 24)
     expect north.emails().size == 2
+  })
+}
+
+type DaysAhead = Int where 1 <= it <= 400
+type Relay = up | down | refusing
+
+test "whatever is saved while the clock is ahead, a silent bin gets its weekly notices afterward" (
+  days: DaysAhead,
+  relay: Relay,
+  is_added_meanwhile: Bool,
+  is_restarted: Bool,
+) {
+  set_time_limit(120s)
+  with_server(() => {
+    var north = begin(stops)
+    if relay is not :up {
+      set_peer("smtp", if relay is :down { :down } else { :status(451) })
+    }
+
+    north.run_ahead(24h * days, ahead => {
+      if not is_added_meanwhile { return }
+      ahead.bin = scenes.add_bin(ahead.ann, "South")
+      ahead.record(350, -240)
+    })
+
+    if is_restarted {
+      kill()
+      start([])
+    }
+
+    set_peer("smtp", :ok)
+    subject = "No readings from bin {if is_added_meanwhile { "South" } else { "North" }}"
+    north.since = checkpoint()
+    wait(168h + 3h, jumps: 60)
+    expect north.emails(subject).size == 1
+    wait(168h + 6h, jumps: 60)
+    expect north.emails(subject).size == 2
   })
 }
 
