@@ -32,6 +32,7 @@
 17. An email gives the same temperatures as its alert in the list.
 18. Those two temperatures make no difference to whether or when I'm emailed.
 19. New settings don't cost me a waiting email that was true.
+20. Once a wrong clock is put right, I go on being told of silent sensors.
 
 ## Other rules
 - A hotspot is one sensor. Those that start in the same check share an email, and a neighbor that
@@ -87,6 +88,8 @@
   instead, with the latest reading of any of them. That counts as naming the unmuted ones.
 - A notice is retried like an alert's email, and isn't sent again if the relay may have it. The 24
   hours, the 7 days and `last_notice_at` go by that handover. One that the relay refuses doesn't count.
+- When a check finds a notice dated in the future, it counts from then on as handed over at that check.
+  Likewise, a bin that was added in the future counts as added at that check.
 - Each try goes by what's then on record, up to the handover. If nothing is due any more, or the bin is
   deleted, the notice is dropped and counts for nothing. Notices aren't listed among the alerts.
 - A mute lasts until I change the list, and only keeps its sensor out of notices. The overview counts

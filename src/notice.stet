@@ -33,6 +33,13 @@ pub fn Notices.add(edit self, draft: Draft, now: Moment) {
   @handed_over.push(Notice { at: now, named })
 }
 
+// A notice that's dated in the future, by a clock that has since been set back, counts as handed
+// over now.
+pub fn Notices.redated(self, now: Moment) -> Notices {
+  handed_over = @handed_over.map(notice => Notice { ..notice, at: min(notice.at, now) })
+  Notices { ..self, handed_over }
+}
+
 pub type Extent = some_sensors | whole_bin(last_read_at: Moment?)
 
 // All that a notice's email says.

@@ -41,6 +41,7 @@ pub fn add_background_work(edit router: http.Router<Text>) {
 
 // Queues a notice if one is due. A bin has one job at most, so its tries never overlap.
 pub fn check(operator: Operator, key: BinKey) {
+  mend_dates(operator, key)
   snapshot = database.state()
   now = Clock.now()
   is_needed = store.read_state(snapshot, state => {
@@ -58,6 +59,28 @@ pub fn check(operator: Operator, key: BinKey) {
   })
 }
 
+// A clock that was ahead may have dated a notice, or the bin itself. Either would hold back notices
+// until that date came.
+fn mend_dates(operator: Operator, key: BinKey) {
+  snapshot = database.state()
+  now = Clock.now()
+  if not store.read_state(snapshot, state => has_future_date(state, key, now)) { return }
+  database.change(rules.no_caller(), (state, tx) => {
+    tx.act_for(operator, key.0)
+    redate(edit state, key, tx.now)
+  })
+}
+
+fn has_future_date(state: State, key: BinKey, now: Moment) -> Bool {
+  (state.bins.get(key)?.added_at is some(added) and added > now)
+    or state.notices_of(key).handed_over.any(notice => notice.at > now)
+}
+
+fn redate(edit state: State, key: BinKey, now: Moment) {
+  _ = state.notices.update(key, notices => { notices = notices.redated(now) })
+  _ = state.bins.update(key, bin => { bin.added_at = bin.added_at.map(added => min(added, now)) })
+}
+
 fn due_notice(state: State, key: BinKey, now: Moment) -> Draft? {
   claim if result is some(draft) { names_only_silent(draft, state, key, now) }
 
@@ -70,7 +93,7 @@ fn send(operator: Operator, key: BinKey) {
   now = Clock.now()
   (draft, text, previous) = store.read_state(snapshot, state => {
     due = try due_notice(state, key, now)
-    some((due, due.text(state.bin(key)), state.notices_of(key).last_at()))
+    some((due, due.text(state.bin(key)), state.notices_of(key)))
   }) else return
 
   to = mailer.address_of(key.0) else return
@@ -118,10 +141,11 @@ fn hand_over(edit state: State, key: BinKey, written: Draft, now: Moment) -> Boo
 }
 
 // The relay doesn't have this try's email, so it mustn't count, if it got as far as the handover.
-// `previous` is the time of the bin's last notice before the try.
-fn take_back(edit state: State, key: BinKey, previous: Moment?) {
-  var notices = state.notices.get(key) else return
-  if notices.last_at() == previous { return }
+// `previous` is the bin's notices before the try, though a check may have redated them since.
+fn take_back(edit state: State, key: BinKey, previous: Notices) {
+  var notices = state.notices_of(key)
+  last = notices.last_at() else return
+  if notices.handed_over == previous.redated(last).handed_over { return }
   if not notices.is_waiting { panic("a bin is waiting for as long as it has a job") }
   _ = notices.handed_over.pop()
   state.notices.put(key, notices)

@@ -575,8 +575,8 @@ test "each try sends what the ticket's rules say" (steps: List<(Pause, Event, Ou
   for (pause, event, outcome) in steps {
     model.now += [1, 6, 23, 24, 144][Int(pause)]
     apply(edit state, edit model, event)
-    (now, previous) = (moment(model.now), state.notices_of(key).last_at())
-    expect previous == model.namings.last().map(it => moment(it.0))
+    (now, previous) = (moment(model.now), state.notices_of(key))
+    expect previous.last_at() == model.namings.last().map(it => moment(it.0))
 
     due = due_notice(state, key, now)
     expect due.map(draft => draft.named.map(it => (it.cable, it.sensor))) == model.to_name()
@@ -610,4 +610,16 @@ test "an email isn't handed over if it has gone out of date since it was written
   apply(edit state, edit model, event)
   expect hand_over(edit state, key, written, moment(24) + 1s) == (event is :nothing)
   expect (state.notices_of(key).last_at() is not none) == (event is :nothing)
+}
+
+test "a try that fails takes back only its own notice, though a check has redated them meanwhile" {
+  var state = waiting_state()
+  first = due_notice(state, key, moment(500)) else panic("one is due")
+  expect hand_over(edit state, key, first, moment(500))
+
+  previous = state.notices_of(key)
+  if each(false, true) { expect hand_over(edit state, key, first, moment(700)) }
+  redate(edit state, key, moment(30))
+  take_back(edit state, key, previous)
+  expect state.notices_of(key).handed_over.map(notice => notice.at) == [moment(30)]
 }

@@ -386,6 +386,9 @@ pub State is saved_state.Stored {
       (had, has) = (earlier.handed_over, row.handed_over)
       if has == had { return true }
 
+      // A check brings those that are dated in the future back to the present.
+      if has == earlier.redated(tx.now).handed_over { return true }
+
       // A try takes back one that the relay refused.
       if earlier.is_waiting and not had.is_empty() and has == had[..had.size - 1] { return true }
       row.last_at() == tx.now

@@ -363,6 +363,14 @@ test "a notice can't be backdated or forgotten, to let the next one through" {
   expect is_allowed(before, "ann", state => state.notices.remove(north))
 }
 
+test "a notice that's dated in the future can be brought back to the present, and no further" {
+  var before = state_with_bin()
+  set_notices(edit before, [-48h, 100h], is_waiting: false)
+  expect is_allowed(before, "ann", state => set_notices(edit state, [-48h, 0s]))
+  times: List<Duration> = each([-48h], [-48h, -1ms], [-48h, 1ms], [0s, 0s])
+  expect not is_allowed(before, "ann", state => set_notices(edit state, times))
+}
+
 test "a bin's cables can't be changed" {
   before = state_with_bin()
   expect is_allowed(before, "ann", state => state.bins.put(north, Bin { ..small_bin(), name: "N" }))
