@@ -547,7 +547,7 @@ test "a sensor that's taken out of an alert gets its own email later, and the ot
 
 // ## Emails that turn out to be about air
 
-// What a bin's sensors read at each hour, in hundredths of a degree.
+// What a bin's sensors read at each hour, in hundredths of a degree. It's empty if nothing is read.
 type Temperatures = fn(Int) -> List<Int>
 
 // A bin that's read every six hours. The readings up to hour 0 are uploaded together, at `start`.
@@ -558,12 +558,13 @@ fn begin_diary(
   first_hour: Int = -96,
   heights_cm: List<Int> = [100],
   is_relay_down: Bool = false,
+  alerts: Int = 1,
 ) -> Diary {
   diary = Diary { story: set_up_story(heights_cm), temperatures }
   if is_relay_down { set_peer("smtp", :down) }
   readings = List.filled_by(1 - first_hour / 6, i => diary.reading(-6 * i))
   upload(diary.story.farmer, diary.story.bin, readings)
-  expect count_alerts(diary.story.farmer, diary.story.bin) == 1
+  expect count_alerts(diary.story.farmer, diary.story.bin) == alerts
   diary
 }
 
@@ -576,7 +577,7 @@ fn Diary.reading(self, hour: Int) -> Reading {
 fn Diary.follow_until(self, last_hour: Int) {
   elapsed = ago(0s) - @story.start
   for hour in 6..=last_hour by 6 {
-    if 1h * hour <= elapsed { continue }
+    if 1h * hour <= elapsed or @temperatures(hour).is_empty() { continue }
     @story.wait_until(1h * hour)
     upload(@story.farmer, @story.bin, [@reading(hour)])
   }
@@ -690,6 +691,65 @@ test "an email can be about air for one of its sensors, and true of another" {
       (0, upper("+2.00", "2.00", "15.00") + "\n" + lower("+1.00", "12.25", "15.00")),
       (48, upper("+1.00", "15.00", "17.00")),
     ]
+  })
+}
+
+// ## A refill with warmer grain
+
+fn refilled_then_heating(hour: Int) -> List<Int> {
+  [if hour <= 24 { 500 } else { 2_000 + 48 * max(hour - 72, 0) / 6 }]
+}
+
+fn Diary.status(self) -> Text {
+  @story.farmer.get("{@story.bin}/trends").text_at("sensors.0.status")
+}
+
+test "a trend starts afresh after a full day out of the grain" {
+  set_time_limit(120s)
+  with_server(() => {
+    diary = begin_diary(refilled_then_heating, alerts: 0)
+    for (level_cm, hour) in [(0, each(1, 2)), (350, 26)] {
+      diary.follow_until(hour)
+      diary.record([(level_cm, hour)])
+    }
+
+    for hour in 26..=78 {
+      diary.follow_until(hour)
+      expect diary.status() == if hour < 78 { "missing_days" } else { "below_threshold" }
+    }
+
+    diary.follow_until(300)
+    expect diary.emailed() == [(90, lower("+0.45", "20.00", "21.44"))]
+  })
+}
+
+test "after a shorter spell, the step to warmer grain is emailed, and holds back the next" {
+  set_time_limit(120s)
+  with_server(() => {
+    diary = begin_diary(refilled_then_heating, alerts: 0)
+    for (level_cm, hour) in [(0, 3), (350, 26)] {
+      diary.follow_until(hour)
+      diary.record([(level_cm, hour)])
+    }
+
+    diary.follow_until(300)
+    expect diary.emailed() == [(30, lower("+5.00", "5.00", "20.00"))]
+  })
+}
+
+fn unread_while_empty(hour: Int) -> List<Int> {
+  if 0 < hour <= 24 { [] } else { refilled_then_heating(hour) }
+}
+
+test "an email whose trend spanned a day out of the grain was about air, though none was read" {
+  set_time_limit(120s)
+  with_server(() => {
+    diary = begin_diary(unread_while_empty, alerts: 0)
+    diary.follow_until(31)
+    diary.record([(0, 1), (350, 26)])
+    diary.follow_until(300)
+    expect diary.emailed()
+      == [(30, lower("+5.00", "5.00", "20.00")), (90, lower("+0.45", "20.00", "21.44"))]
   })
 }
 
