@@ -99,13 +99,30 @@ fn Season.ticks_read(self, sensor: Int, end: Int, settings: Settings) -> List<In
     .filter(tick => @readings.has((places[sensor].0, tick)))
 }
 
+// Whether a full day in the air ended after the first tick, and by the last.
+fn Season.has_day_in_air(self, sensor: Int, first: Int, last: Int) -> Bool {
+  any end in first + 1..=last {
+    every tick in end - day..end { @is_in_air(sensor, tick) }
+  }
+}
+
+// Those that were read in the grain that the sensor is in at the end.
+fn Season.ticks_counted(self, sensor: Int, end: Int, settings: Settings) -> List<Int> {
+  in_grain = @ticks_read(sensor, end, settings).filter(tick => not @is_in_air(sensor, tick))
+  var counted = List<Int>()
+  for tick in in_grain {
+    if @has_day_in_air(sensor, tick, counted.last() else end) { break }
+    counted.push(tick)
+  }
+
+  counted
+}
+
 // Whether the readings of grain have every day of the window, and reach the threshold.
 fn Season.was_warming(self, sensor: Int, end: Int, settings: Settings) -> Bool {
-  readings = @ticks_read(sensor, end, settings)
-    .filter(tick => not @is_in_air(sensor, tick))
-    .map(tick => {
-      Reading { at: time_of(tick), celsius: Celsius.units(@readings[(places[sensor].0, tick)]) }
-    })
+  readings = @ticks_counted(sensor, end, settings).map(tick => {
+    Reading { at: time_of(tick), celsius: Celsius.units(@readings[(places[sensor].0, tick)]) }
+  })
 
   var always_full = History()
   always_full.record(Fill { at: Moment.epoch(), level_cm: 1 })
@@ -116,7 +133,7 @@ fn Season.was_warming(self, sensor: Int, end: Int, settings: Settings) -> Bool {
 // Each sensor's earliest and latest readings of grain in the window.
 fn Season.ends_of(self, sensors: [Int], end: Int, settings: Settings) -> List<Ends?> {
   sensors.map(sensor => {
-    ticks = @ticks_read(sensor, end, settings).filter(tick => not @is_in_air(sensor, tick))
+    ticks = @ticks_counted(sensor, end, settings)
     first = Celsius.units(@readings[(places[sensor].0, try ticks.min())])
     last = Celsius.units(@readings[(places[sensor].0, try ticks.max())])
     some(Ends { first, last })
@@ -130,14 +147,13 @@ fn Season.is_flagged(self, sensor: Int, tick: Int, settings: Settings) -> Bool {
 fn Season.was_about_air(self, alert: Told, sensor: Int) -> Bool {
   not @was_warming(sensor, alert.tick, alert.settings)
     and @ticks_read(sensor, alert.tick, alert.settings).any(tick => {
-      @is_in_air(sensor, tick) and @level_for(tick) >= alert.level_count
+      if @is_in_air(sensor, tick) { return @level_for(tick) >= alert.level_count }
+      @has_day_in_air(sensor, tick, alert.tick)
     })
 }
 
 fn Season.is_over(self, alert: Told, sensor: Int, now: Int) -> Bool {
-  any end in alert.tick + 1..=now {
-    every tick in end - day..end { @is_in_air(sensor, tick) }
-  }
+  @has_day_in_air(sensor, alert.tick, now)
 }
 
 fn Season.leave_free(self, alerts: [Told], sensor: Int, now: Int) -> Bool {
@@ -308,6 +324,30 @@ test "a waiting alert is corrected alike, whatever the bin's settings have becom
     season.adjust(settings)
     expect keys.map(key => correcting.examine(season.state, key)) == expected
   }
+}
+
+// The levels are recorded `delay` ticks after the refill.
+test "however the old grain and the new differ, the new grain's warming is emailed" (
+  old_grain: Grain,
+  air: Grain,
+  extra_ticks: Few,
+  delay: Few,
+) {
+  set_time_limit(120s)
+  var season = Season()
+  spell = day + extra_ticks
+  season.play([:run(4, old_grain, :steady, :sent), :run(spell, air, :steady, :sent)])
+  season.read([:jumping, :steady])
+  season.play([
+    :run(delay, :steady, :steady, :sent),
+    :record(delay + spell, :empty),
+    :record(delay, :full),
+    :run(6 - delay, :steady, :steady, :sent),
+  ])
+
+  began = season.tick
+  season.play([:run(14, :warming, :steady, :sent)])
+  expect season.told.count(alert => alert.tick > began and alert.sensors.has(0)) == 1
 }
 
 // ## Seasons that are seldom drawn
