@@ -1,9 +1,7 @@
 # Notes
 
 ## Open questions
-- Is it right that a trend's two temperatures skip readings of air? The ticket calls them the "earliest
-  and latest readings in the window", but for a sensor that was buried during the window, the earliest
-  is of air, which rule 1 keeps out of trends and alerts. So they're its earliest and latest of grain.
+None.
 
 ## Rules that must always hold
 1. Air never counts. A reading taken above the fill level of its time is in no trend and no alert,
@@ -16,7 +14,7 @@
    fast, even if the server restarts or the mail relay is down for a while.
 6. Nobody else can see or change my bins, and their backlog doesn't hold up my checks.
 7. Once a sensor has been out of the grain for a full day, warming in the grain that next buries it
-   is emailed, however late I record the levels.
+   is emailed, however late I record the levels, so long as it's still warming once they're recorded.
 8. No cable's name runs as a formula in the sheet.
 9. An email that was about air never silences real warming.
 10. Unless its bin is deleted, a waiting alert loses sensors or changes its figures only if a level has
@@ -38,6 +36,8 @@
 - A hotspot is one sensor. Those that start in the same check share an email, and a neighbor that
   starts later gets its own.
 - A window's days are 24-hour periods, counted back from now.
+- A trend starts afresh with new grain. As of any time, it leaves out the readings from before the sensor's
+  latest unbroken 24 hours out of the grain, so it's `missing_days` until the new grain covers the window.
 - `first_celsius` and `last_celsius` are the earliest and latest of the readings that a trend is fitted
   to, and never points on its line. A sensor that has no trend has `null` for both.
 - An alert gives them as of its own time, so an upload alone doesn't change them. Each line of its
@@ -54,6 +54,8 @@
   readings in its window was recorded after the alert was last judged and is below the sensor, and the
   window's readings of grain miss a day or fall under the threshold. That goes by the window and
   threshold that the alert was judged by, or the bin's present ones if it was saved without them.
+- It also counts as about air if the levels show that its trend spanned an unbroken 24 hours out of the
+  grain, even if nothing was read then. So does one that an older build sent with those levels on record.
 - The levels and readings on record when that sensor is next flagged decide. It then starts a new
   hotspot, unless an earlier one there is neither over nor about air. The old alert stays as it was.
   That goes for an `unconfirmed` email too. One that's still waiting is judged again instead.

@@ -86,15 +86,15 @@ fn Verdicts.on(edit self, state: State, key: AlertKey, bin: Bin) -> Frozen<Verdi
   })
 }
 
-// The sensors for which the alert was about air. Readings are only read where a late level calls
-// for it.
+// The sensors for which the alert was about air. Readings are only read where the levels call for
+// it.
 fn sensors_in_air(state: State, key: BinKey, bin: Bin, alert: Alert) -> Set<SensorKey> {
   claim every place: SensorKey {
     result.has(place) == ((place.0, place.1) == key and is_air_at(state, bin, alert, place))
   }
 
   var found = Set<SensorKey>()
-  lowest = alert.lowest_late_level(bin) else return found
+  doubt = alert.doubt(bin)
   for cable, layout in bin.cables {
     invariant every place: SensorKey {
       found.has(place)
@@ -102,13 +102,15 @@ fn sensors_in_air(state: State, key: BinKey, bin: Bin, alert: Alert) -> Set<Sens
     }
 
     heights_cm = layout.sensor_heights_cm
-    suspects = alert.spots.filter(spot => spot.cable == cable and heights_cm[spot.sensor] > lowest)
+    suspects = alert.spots.filter(
+      spot => spot.cable == cable and doubt.reaches(bin, heights_cm[spot.sensor])
+    )
     prove every place: SensorKey {
       if (place.0, place.1) == key and place.2 == cable and is_air_at(state, bin, alert, place) {
         has_spot(suspects, place)
       }
     } by {
-      air_takes_a_late_level(state, bin, alert, place)
+      air_is_in_doubt(state, bin, alert, place)
     }
 
     if suspects.is_empty() { continue }
@@ -140,19 +142,22 @@ fn is_about_air(alert: Alert, bin: Bin, height_cm: Height, readings: [Reading]) 
 
   times = readings.map(reading => reading.at).filter(at => window.start() < at <= window.end)
   bin.history.has_late_air(alert.fills_revision, height_cm, times)
+    or bin.history.has_old_grain(height_cm, times, window.end)
 }
 
 // ## What the claims mean
 
-// A late level puts one of the window's readings in the air, and the readings of grain miss a day
-// or don't reach the threshold.
+// A late level puts one of the window's readings in the air, or one is of grain that had been
+// replaced by the alert's time. And the readings that count miss a day, or don't reach the
+// threshold.
 spec fn shows_air(readings: [Reading], alert: Alert, bin: Bin, height_cm: Height) -> Bool {
   opaque
   criteria = alert.criteria else bin.criteria()
   window = Window { end: alert.at, days: criteria.window_days }
   (any reading in readings {
     window.start() < reading.at <= window.end
-      and bin.history.is_late_air(alert.fills_revision, height_cm, reading.at)
+      and (bin.history.is_late_air(alert.fills_revision, height_cm, reading.at)
+        or bin.history.is_old_grain(height_cm, reading.at, alert.at))
   }) and not trend.is_warming(height_cm, bin.history, readings, window, criteria.threshold)
 }
 
@@ -216,7 +221,7 @@ spec fn is_verdict(verdict: Verdict, state: State, bin: Bin, key: AlertKey) -> B
     }
 }
 
-proof fn air_takes_a_late_level(state: State, bin: Bin, alert: Alert, place: SensorKey) {
+proof fn air_is_in_doubt(state: State, bin: Bin, alert: Alert, place: SensorKey) {
   claim if is_air_at(state, bin, alert, place) {
     bin.cables.get(place.2)?.sensor_heights_cm.get(place.3) is some(height_cm)
       and alert.is_in_doubt(bin, height_cm)

@@ -417,3 +417,13 @@ test "an alert that was saved without its criteria goes by the bin's present one
   season.play([:adjust(:higher), :record_spell(0, 0, :half), jump(:sent)])
   expect season.told.size == if is_old { 2 } else { 1 }
 }
+
+// An older build could send one, though the levels were recorded on time.
+test "an email that spanned a refill holds nothing open, even if no level has come since" {
+  var season = Season()
+  season.play([:record(9, :empty), :record(9 - day, :full)])
+  _ = season.state.alerts.update(season.told[0].key, alert => { alert.fills_revision = 3 })
+  season.told[0].level_count = 3
+  season.play([:run(14, :warming, :warming, :sent)])
+  expect season.alerted() == [[0, 1, 2, 3], [0, 1, 2, 3]]
+}

@@ -1,6 +1,6 @@
 // An alert announces the hotspots that started in one check of a bin.
 import time
-import ./bin { Bin, Criteria }
+import ./bin { Bin, Criteria, Height }
 import ./fills { Level }
 import ./trend { Ends, Window }
 
@@ -35,19 +35,40 @@ pub fn Alert.window(self, bin: Bin) -> Window {
   Window { end: @at, days: @criteria_in(bin).window_days }
 }
 
-// The lowest level in its window that has been recorded since it was last judged. It can only have
-// been about air for a sensor above that.
-pub fn Alert.lowest_late_level(self, bin: Bin) -> Level? {
-  claim every height_cm: Int {
-    (result is some(level) and level < height_cm) == @is_in_doubt(bin, height_cm)
-  }
+// What the levels alone can tell about an alert. `lowest_late_level` is the lowest in its window
+// that has been recorded since it was last judged.
+pub data Doubt { window: Window, is_waiting: Bool, lowest_late_level: Level? }
 
-  bin.history.lowest_late_level(@fills_revision, @window(bin).start(), @at)
+pub fn Alert.doubt(self, bin: Bin) -> Doubt {
+  claim result.is_about(self, bin)
+
+  window = @window(bin)
+  Doubt {
+    window,
+    is_waiting: @email is :waiting,
+    lowest_late_level: bin.history.lowest_late_level(@fills_revision, window.start(), @at),
+  }
 }
 
-pub spec fn Alert.is_in_doubt(self, bin: Bin, height_cm: Int) -> Bool {
+// The alert can only have been about air for a sensor that's above a late level, or whose grain
+// came after the window's first day.
+pub fn Doubt.reaches(self, bin: Bin, height_cm: Height) -> Bool {
+  (@lowest_late_level is some(level) and level < height_cm)
+    or bin.history.has_new_grain(height_cm, @window.start() + 24h, @window.end)
+}
+
+pub spec fn Doubt.is_about(self, alert: Alert, bin: Bin) -> Bool {
+  @window == alert.window(bin)
+    and @is_waiting == (alert.email is :waiting)
+    and every height_cm: Height {
+      @reaches(bin, height_cm) == alert.is_in_doubt(bin, height_cm)
+    }
+}
+
+pub spec fn Alert.is_in_doubt(self, bin: Bin, height_cm: Height) -> Bool {
   opaque
   bin.history.has_late_air_between(@fills_revision, height_cm, @window(bin).start(), @at)
+    or bin.history.has_new_grain(height_cm, @window(bin).start() + 24h, @at)
 }
 
 pub fn subject(bin: Bin) -> Text { "Hotspot in bin {bin.name}" }

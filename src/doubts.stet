@@ -2,14 +2,8 @@
 // The readings decide, in air_alerts.stet, but they take too long to read during a change.
 part of state
 
-data Doubt { at: Moment, is_waiting: Bool, lowest_late_level: Level? }
-
 // By the alert's id. An alert is on disk, and may name every sensor.
 type Doubts = Map<Text, Doubt>
-
-fn Doubt.reaches(self, height_cm: Int) -> Bool {
-  @lowest_late_level is some(level) and level < height_cm
-}
 
 pub fn State.doubted_hotspots(self, key: BinKey, now: Moment) -> Set<SensorKey> {
   claim every place: SensorKey {
@@ -50,7 +44,7 @@ fn State.doubts_hotspot(
   claim result == @has_doubted_alerts(key, bin, open, height_cm, now)
 
   latest = @doubt_about(key, bin, open.alert, edit doubts) else return false
-  if latest.is_waiting or not latest.reaches(height_cm) { return false }
+  if latest.is_waiting or not latest.reaches(bin, height_cm) { return false }
   for done, id in open.replaced {
     invariant @agrees_with(doubts, key, bin)
     invariant every passed in open.replaced[..done] {
@@ -58,8 +52,8 @@ fn State.doubts_hotspot(
     }
 
     earlier = @doubt_about(key, bin, id, edit doubts) else return false
-    if earlier.reaches(height_cm) { continue }
-    if not open.is_over(bin.history, height_cm, earlier.at, now) { return false }
+    if earlier.reaches(bin, height_cm) { continue }
+    if not open.is_over(bin.history, height_cm, earlier.window.end, now) { return false }
   }
 
   true
@@ -77,12 +71,7 @@ fn State.doubt_about(self, key: BinKey, bin: Bin, id: Str, edit doubts: Doubts) 
 
   if doubts.get(id) is some(known) { return known }
   alert = try @alerts.get((key.0, key.1, id))
-  doubt = Doubt {
-    at: alert.at,
-    is_waiting: alert.email is :waiting,
-    lowest_late_level: alert.lowest_late_level(bin),
-  }
-
+  doubt = alert.doubt(bin)
   doubts[id] = doubt
   doubt
 }
@@ -130,10 +119,5 @@ spec fn State.agrees_with(self, doubts: Doubts, key: BinKey, bin: Bin) -> Bool {
 }
 
 spec fn State.is_doubt_about(self, doubt: Doubt, key: BinKey, bin: Bin, id: Str) -> Bool {
-  @alerts.row((key.0, key.1, id)) is some(alert)
-    and doubt.at == alert.at
-    and doubt.is_waiting == (alert.email is :waiting)
-    and every height_cm: Int {
-      doubt.reaches(height_cm) == alert.is_in_doubt(bin, height_cm)
-    }
+  @alerts.row((key.0, key.1, id)) is some(alert) and doubt.is_about(alert, bin)
 }

@@ -188,19 +188,62 @@ pub fn History.has_new_grain(self, height_cm: Height, time: Moment, now: Moment)
       and @is_in_air_for_a_day_before(height_cm, refill.at)
   }
 
-  var spell_start = 0
-  for i, fill in @fills {
-    // The fills from `spell_start` to this one left the sensor in the air.
-    invariant @is_spell(height_cm, spell_start, i)
+  @latest_new_grain(height_cm, time, now) is not none
+}
 
-    if height_cm > fill.level_cm { continue }
-    proof spell_lasts_a_day(self, height_cm, spell_start, i)
-    is_long = spell_start == 0 or fill.at - @fills[spell_start].at >= 24h
-    if is_long and time < fill.at <= now { return true }
-    spell_start = i + 1
+// When it last did so.
+pub fn History.latest_new_grain(self, height_cm: Height, time: Moment, now: Moment) -> Moment? {
+  claim if result is some(at) {
+    time < at <= now
+      and any refill in @fills { refill.at == at and @is_new_grain(height_cm, refill) }
   }
 
-  false
+  claim every refill in @fills {
+    if time < refill.at <= now and @is_new_grain(height_cm, refill) {
+      result is some(at) and refill.at <= at
+    }
+  }
+
+  first = @fills.partition_point(fill => fill.at <= time)
+  for i in reverse first..@fills.size {
+    invariant every j in i..@fills.size {
+      @fills[j].at > now or not @is_new_grain(height_cm, @fills[j])
+    }
+
+    fill = @fills[i]
+    if fill.at <= now and height_cm <= fill.level_cm and @follows_a_day_in_air(height_cm, i) {
+      return fill.at
+    }
+  }
+
+  none
+}
+
+// Whether, at any of the times, this height was in grain that has been replaced by `now`.
+pub fn History.has_old_grain(self, height_cm: Height, times: [Moment], now: Moment) -> Bool {
+  claim result == any time in times { @is_old_grain(height_cm, time, now) }
+
+  earliest = times.filter(time => @buries(height_cm, time)).min() else return false
+  @has_new_grain(height_cm, earliest, now)
+}
+
+fn History.follows_a_day_in_air(self, height_cm: Height, position: Size) -> Bool {
+  require position < @fills.size
+
+  claim result == @is_in_air_for_a_day_before(height_cm, @fills[position].at)
+
+  // The fills from `spell_start` to this one left the sensor in the air.
+  spell_start = (@fills[..position].find_last_where(fill => height_cm <= fill.level_cm) else -1) + 1
+  proof spell_lasts_a_day(self, height_cm, spell_start, position)
+  spell_start == 0 or @fills[position].at - @fills[spell_start].at >= 24h
+}
+
+spec fn History.is_new_grain(self, height_cm: Int, refill: Fill) -> Bool {
+  height_cm <= refill.level_cm and @is_in_air_for_a_day_before(height_cm, refill.at)
+}
+
+pub spec fn History.is_old_grain(self, height_cm: Height, time: Moment, now: Moment) -> Bool {
+  height_cm <= @level_at(time) and @has_new_grain(height_cm, time, now)
 }
 
 spec fn History.is_in_effect(self, fill: Fill, time: Moment) -> Bool {

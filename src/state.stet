@@ -4,9 +4,8 @@ part doubts
 import error
 import server/saved_state { Tx }
 import server/store
-import ./alert { Alert, Spot }
+import ./alert { Alert, Doubt, Spot }
 import ./bin { Bin, Criteria, Height }
-import ./fills { Level }
 import ./hotspot { Hotspot, is_withdrawn }
 import ./last_reads { Summary }
 import ./notice { Notices }

@@ -2,7 +2,7 @@
 // would notice if a rule were weakened.
 import ./alert { Delivery, Spot }
 import ./bin { Cable }
-import ./fills { Fill, Span }
+import ./fills { Fill, Level, Span }
 import ./hotspot { Calm }
 import ./notice { Notice }
 import ./trend

@@ -43,7 +43,7 @@ pub fn assess(height: Height, history: History, readings: [Reading], window: Win
 }
 
 // The rate and the ends of the window's readings of grain, even if the sensor is in the air now.
-// Returns none if a day has no such reading.
+// It starts afresh with new grain. Returns none if a day has no such reading.
 pub fn of_grain(
   height: Height,
   history: History,
@@ -55,8 +55,11 @@ pub fn of_grain(
   claim if result is some((rate, _)) { rate == least_squares(counted, window.end) }
   claim if result is some((_, ends)) { are_ends(ends, counted) }
 
+  since = history.latest_new_grain(height, window.start(), window.end) else window.start()
   usable = readings.filter(reading => {
-    0 <= window.day_of(reading.at) < window.days and history.buries(height, reading.at)
+    0 <= window.day_of(reading.at) < window.days
+      and reading.at >= since
+      and history.buries(height, reading.at)
   })
 
   if not has_every_day(usable, window) { return none }
@@ -153,6 +156,7 @@ spec fn in_grain_and_window(
   readings.filter(reading => {
     height <= history.level_at(reading.at)
       and 0 <= age(reading, window) < window.days * 24h.micros()
+      and not history.has_new_grain(height, reading.at, window.end)
   })
 }
 
@@ -249,9 +253,10 @@ pub proof fn air_never_counts(
 
 proof fn air_is_left_out(height: Height, history: History, readings: [Reading], window: Window) {
   claim in_grain_and_window(height, history, readings, window)
-    == readings
-      .filter(reading => height <= history.level_at(reading.at))
-      .filter(reading => 0 <= age(reading, window) < window.days * 24h.micros())
+    == readings.filter(reading => height <= history.level_at(reading.at)).filter(reading => {
+      0 <= age(reading, window) < window.days * 24h.micros()
+        and not history.has_new_grain(height, reading.at, window.end)
+    })
 }
 
 pub proof fn order_never_matters(

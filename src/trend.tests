@@ -96,8 +96,10 @@ test "a trend agrees with the textbook" (
   var taken: List<(Int, Celsius)> = [(60, daily[0]), (36, daily[1]), (12, daily[2])]
   for (hours, celsius) in extra { taken.push((hours, celsius)) }
 
-  counted =
-    taken.filter(((hours, _)) => 0 <= hours < 72 and not is_in_air(hours, emptied, refilled))
+  is_new_grain = refilled >= 0 and emptied - refilled >= 24
+  counted = taken
+    .filter(((hours, _)) => 0 <= hours < 72 and not is_in_air(hours, emptied, refilled))
+    .filter(((hours, _)) => not is_new_grain or hours <= refilled)
   points = counted.map(((hours, celsius)) => (hours, F64(celsius.units) / 100.0))
 
   finding = assess(100, history, readings_of(taken), window)

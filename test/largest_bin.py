@@ -124,34 +124,36 @@ try:
     assert rows == len(readings) * SENSORS
     report("sheets")
 
-    # This leaves room for just the four fill records below.
+    # This leaves room for just the five fill records below.
     assert len(logged("Hotspot in bin Largest")) == 1
-    for second in range(FILLS - 5):
+    for second in range(FILLS - 6):
         at = now - datetime.timedelta(days=2, seconds=second)
         call(f"{path}/fills", {"level_cm": 4950, "at": at.isoformat()}, token)
     report("fills")
 
-    # The bin is emptied for a day and refilled.
+    # The bin is emptied for a day and refilled, so its trends start afresh, until that's corrected.
     refilled = datetime.datetime.now(datetime.timezone.utc)
-    call(f"{path}/fills", {"level_cm": 0, "at": (refilled - datetime.timedelta(days=1)).isoformat()}, token)
+    emptied = refilled - datetime.timedelta(days=1)
+    call(f"{path}/fills", {"level_cm": 0, "at": emptied.isoformat()}, token)
     call(f"{path}/fills", {"level_cm": 4950, "at": refilled.isoformat()}, token)
     latest = [dict(scan, at=refilled.isoformat()) for scan in readings[:CABLES]]
     call(f"{path}/readings", {"readings": latest}, token)
-    wait_for("new grain's email", lambda: len(logged("Hotspot in bin Largest")) > 1)
-    report("new grain's email")
+    assert call("/overview", token=token)["bins"][0]["missing_days"] == CABLES * (SENSORS - 1)
+    call(f"{path}/fills", {"level_cm": 4950, "at": emptied.isoformat()}, token)
+    report("new grain")
 
-    # The oldest day of that email's window turns out to have been air. A shorter window has every day.
+    # The oldest day of the email's window turns out to have been air. A shorter window has every day.
     call(path, {"window_days": DAYS - 1}, token, method="PATCH")
     for level_cm, days_ago in [(0, DAYS + 1), (4950, DAYS - 1.1)]:
         at = refilled - datetime.timedelta(days=days_ago)
         call(f"{path}/fills", {"level_cm": level_cm, "at": at.isoformat()}, token)
-    wait_for("the email after one about air", lambda: len(logged("Hotspot in bin Largest")) > 2)
+    wait_for("the email after one about air", lambda: len(logged("Hotspot in bin Largest")) > 1)
     report("email after one about air")
     alerts = call(f"{path}/alerts", token=token)["alerts"]
-    assert [len(alert["hotspots"]) for alert in alerts] == [CABLES * (SENSORS - 1)] * 3
+    assert [len(alert["hotspots"]) for alert in alerts] == [CABLES * (SENSORS - 1)] * 2
 
     call(path, token=token, method="DELETE")
-    assert len(logged("Hotspot in bin Largest")) == 3
+    assert len(logged("Hotspot in bin Largest")) == 2
     server.terminate()
     assert server.wait(30) == 0
 finally:
