@@ -7,6 +7,7 @@ about air. Its email has to go at the first try. It takes a few minutes:
 import datetime, json, os, re, socket, subprocess, sys, tempfile, time, urllib.request
 
 CABLES, SENSORS, DAYS, DAILY_SCANS, STEPS_PER_UPLOAD = 50, 50, 30, 96, 40
+FULL_EMAILS = int(os.environ.get("FULL_EMAILS", 40))  # up to 95, which leaves the last day one scan
 
 
 def free_port():
@@ -121,7 +122,17 @@ def one_height_at_a_time(farm):
         farm.call(farm.bin, {"window_days": window_days}, "PATCH")
 
 
-for send_emails in [one_height_at_a_time]:
+def all_at_once(farm):
+    """Each email names every sensor, so that none could cost more to judge. The latest scans are
+    scorching, and each is put in the air in turn, which takes the trend under the last threshold."""
+    farm.set_up(lambda _, step: 300 if 1 <= step <= FULL_EMAILS else each_at_its_own_rate(20, step))
+    farm.record(5000, days_ago=0.5 / DAILY_SCANS)
+    for step in range(1, FULL_EMAILS + 1):
+        farm.get_email_at(farm.call(f"{farm.bin}/trends")["sensors"][0]["trend_hundredths_per_day"])
+        farm.record(0, days_ago=(step + 0.5) / DAILY_SCANS)
+
+
+for send_emails in [all_at_once, one_height_at_a_time]:
     with tempfile.TemporaryDirectory() as folder:
         farm = Farm(folder)
         try:
