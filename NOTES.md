@@ -29,7 +29,8 @@ None.
 16. Each temperature that a trend or an alert gives is one that was uploaded for that very sensor.
 17. An email gives the same temperatures as its alert in the list.
 18. Those two temperatures make no difference to whether or when I'm emailed.
-19. New settings don't cost me a waiting email that was true.
+19. Neither new settings nor earlier emails in doubt cost me a waiting email that was true. It goes at
+    the first try that finds the relay up.
 20. Once a wrong clock is put right, I go on being told of silent sensors.
 
 ## Other rules

@@ -1,9 +1,10 @@
 // A level that's recorded after an email has gone may show that it was about air. Such an email
 // holds no hotspot open. Nothing is saved about that, since the level may yet be corrected.
-import ./alert { Alert }
-import ./bin { Bin, Height }
+import ./alert { Alert, Digest }
+import ./bin { Bin, Height, WindowDays }
 import ./hotspot { Hotspot }
-import ./state { AlertKey, BinKey, SensorKey, State, has_spot }
+import ./scans { Scan }
+import ./state { BinKey, Digests, ScanKey, SensorKey, State }
 import ./survey { Sensor }
 import ./trend { Reading, Window }
 
@@ -23,8 +24,9 @@ pub fn disproved_hotspots(
       == (is_flagged_in(sensors, key, bin, place) and is_disproved(state, place, now))
   }
 
-  var disproved = Set<SensorKey>(), verdicts = Verdicts()
+  var disproved = Set<SensorKey>(), inquiry = Inquiry()
   for done, found in sensors {
+    invariant inquiry.is_true(state, key, bin)
     invariant every place: SensorKey {
       disproved.has(place)
         == (is_flagged_in(sensors[..done], key, bin, place) and is_disproved(state, place, now))
@@ -33,23 +35,26 @@ pub fn disproved_hotspots(
     if not found.finding.is_flagged(bin.threshold) { continue }
     place = (key.0, key.1, found.cable, found.sensor)
     open = state.hotspots.get(place) else continue
-    latest = verdicts.on(state, (key.0, key.1, open.alert), bin)
-    if latest.is_waiting or not latest.about_air.has(place) { continue }
-    if verdicts.leave_free(state, bin, place, open, open.replaced, now) { disproved.add(place) }
+    latest = inquiry.digest_of(state, key, bin, open.alert)
+    if latest.is_waiting or not inquiry.finds_air(state, bin, place, open.alert) { continue }
+    if inquiry.leave_free(state, bin, place, open, open.replaced, now) { disproved.add(place) }
   }
 
   disproved
 }
 
-data Verdict { at: Moment, is_waiting: Bool, about_air: Set<SensorKey> }
+// Keeps what has been read from disk about one bin. An alert may name every sensor, and a cable's
+// sensors may have any number of alerts. Only one cable's scans are kept at a time.
+pub type Inquiry {
+  digests: Digests = Digests(),
+  cable: Int = 0,
+  scans: Map<Window, List<(ScanKey, Scan)>> = Map(),
+}
 
-// An alert and its readings are on disk, and it may name every sensor, so each is judged only once.
-pub type Verdicts { known: Map<AlertKey, Frozen<Verdict>> = Map() }
-
-pub fn Verdicts.new() -> Verdicts { Verdicts {} }
+pub fn Inquiry.new() -> Inquiry { Inquiry {} }
 
 // Whether each of these alerts for the sensor was about air, or its hotspot is over by `now`.
-pub fn Verdicts.leave_free(
+pub fn Inquiry.leave_free(
   edit self,
   state: State,
   bin: Bin,
@@ -58,91 +63,74 @@ pub fn Verdicts.leave_free(
   alerts: [Text],
   now: Moment,
 ) -> Bool {
-  proved require @are_true(state, bin)
+  proved require @is_true(state, (place.0, place.1), bin)
   proved require state.hotspots.row(place) == open
 
-  claim @are_true(state, bin)
+  claim @is_true(state, (place.0, place.1), bin)
   claim result == leave_free(state, bin, place, alerts, now)
 
   height_cm = bin.cables[place.2].sensor_heights_cm[place.3]
   for id in reverse alerts {
-    verdict = @on(state, (place.0, place.1, id), bin)
-    if verdict.about_air.has(place) { continue }
-    if not open.is_over(bin.history, height_cm, verdict.at, now) { return false }
+    alert = @digest_of(state, (place.0, place.1), bin, id)
+    if open.is_over(bin.history, height_cm, alert.at, now) { continue }
+    if not @finds_air(state, bin, place, id) { return false }
   }
 
   true
 }
 
-fn Verdicts.on(edit self, state: State, key: AlertKey, bin: Bin) -> Frozen<Verdict> {
-  proved require @are_true(state, bin)
-
-  claim @are_true(state, bin) and is_verdict(result, state, bin, key)
-
-  @known.get_or_insert_by(key, () => {
-    alert = state.alerts.get(key) else panic("a hotspot has its alerts")
-    about_air = sensors_in_air(state, (key.0, key.1), bin, alert)
-    Frozen.of(Verdict { at: alert.at, is_waiting: alert.email is :waiting, about_air })
-  })
-}
-
-// The sensors for which the alert was about air. Readings are only read where the levels call for
+// Whether the alert was about air for this sensor. Readings are only read if the levels call for
 // it.
-fn sensors_in_air(state: State, key: BinKey, bin: Bin, alert: Alert) -> Set<SensorKey> {
-  claim every place: SensorKey {
-    result.has(place) == ((place.0, place.1) == key and is_air_at(state, bin, alert, place))
-  }
+fn Inquiry.finds_air(edit self, state: State, bin: Bin, place: SensorKey, id: Str) -> Bool {
+  proved require @is_true(state, (place.0, place.1), bin)
 
-  var found = Set<SensorKey>()
-  doubt = alert.doubt(bin)
-  for cable, layout in bin.cables {
-    invariant every place: SensorKey {
-      found.has(place)
-        == ((place.0, place.1) == key and place.2 < cable and is_air_at(state, bin, alert, place))
-    }
+  claim @is_true(state, (place.0, place.1), bin)
+  claim result == was_about_air(state, bin, place, id)
 
-    heights_cm = layout.sensor_heights_cm
-    suspects = alert.spots.filter(
-      spot => spot.cable == cable and doubt.reaches(bin, heights_cm[spot.sensor])
-    )
-    prove every place: SensorKey {
-      if (place.0, place.1) == key and place.2 == cable and is_air_at(state, bin, alert, place) {
-        has_spot(suspects, place)
-      }
-    } by {
-      air_is_in_doubt(state, bin, alert, place)
-    }
-
-    if suspects.is_empty() { continue }
-    scans = survey.scans_in(state, key, cable, alert.window(bin))
-    for done, spot in suspects {
-      invariant every place: SensorKey {
-        is_done = place.2 < cable or has_spot(suspects[..done], place)
-        found.has(place)
-          == ((place.0, place.1) == key and is_done and is_air_at(state, bin, alert, place))
-      }
-
-      readings = survey.readings_of(scans, spot.sensor)
-      if is_about_air(alert, bin, heights_cm[spot.sensor], readings) {
-        found.add((key.0, key.1, cable, spot.sensor))
-      }
-    }
-  }
-
-  found
+  proof air_is_in_doubt(state, bin, place, id)
+  alert = @digest_of(state, (place.0, place.1), bin, id)
+  height_cm = bin.cables[place.2].sensor_heights_cm[place.3]
+  if not alert.is_in_doubt(bin, height_cm) { return false }
+  readings = @readings_in(state, place, widened(alert.at, alert.criteria.window_days))
+  is_about_air(alert, bin, height_cm, readings)
 }
 
-fn is_about_air(alert: Alert, bin: Bin, height_cm: Height, readings: [Reading]) -> Bool {
-  claim result == shows_air(readings, alert, bin, height_cm)
+// Alerts of the same week and length share one wider window, so that their scans are read once.
+fn widened(end: Moment, days: WindowDays) -> Window {
+  claim result.start() <= end - 24h * days and end <= result.end
 
-  window = alert.window(bin)
+  Window { end: end.round_up(168h), days: days + 7 }
+}
+
+fn is_about_air(alert: Digest, bin: Bin, height_cm: Height, readings: [Reading]) -> Bool {
+  claim every saved: Alert {
+    if alert.is_of(saved, bin) { result == shows_air(readings, saved, bin, height_cm) }
+  }
+
+  window = alert.window()
   if trend.of_grain(height_cm, bin.history, readings, window) is some((rate, _)) {
-    if rate >= alert.criteria_in(bin).threshold { return false }
+    if rate >= alert.criteria.threshold { return false }
   }
 
   times = readings.map(reading => reading.at).filter(at => window.start() < at <= window.end)
   bin.history.has_late_air(alert.fills_revision, height_cm, times)
     or bin.history.has_old_grain(height_cm, times, window.end)
+}
+
+fn Inquiry.digest_of(edit self, state: State, key: BinKey, bin: Bin, id: Str) -> Digest {
+  state.digest_of(key, bin, id, edit @digests) else panic("a hotspot has its alerts")
+}
+
+fn Inquiry.readings_in(edit self, state: State, place: SensorKey, window: Window) -> List<Reading> {
+  proved require @has_saved_scans(state, (place.0, place.1))
+
+  claim @has_saved_scans(state, (place.0, place.1)) and identical(@digests, old @digests)
+  claim result == saved_readings(state, place, window)
+
+  (farm, bin, cable, sensor) = place
+  if cable != @cable { (@cable, @scans) = (cable, Map()) }
+  scans = @scans.get_or_insert_by(window, () => survey.scans_in(state, (farm, bin), cable, window))
+  survey.readings_of(scans, sensor)
 }
 
 // ## What the claims mean
@@ -161,18 +149,20 @@ spec fn shows_air(readings: [Reading], alert: Alert, bin: Bin, height_cm: Height
   }) and not trend.is_warming(height_cm, bin.history, readings, window, criteria.threshold)
 }
 
-// Each sensor goes by its own height and its own saved readings.
-spec fn is_air_at(state: State, bin: Bin, alert: Alert, place: SensorKey) -> Bool {
-  (farm, id, cable, sensor) = place
-  days = alert.criteria?.window_days else bin.window_days
-  scans = survey.saved_scans(state, (farm, id), cable, Window { end: alert.at, days })
-  has_spot(alert.spots, place)
-    and bin.cables.get(cable)?.sensor_heights_cm.get(sensor) is some(height_cm)
-    and shows_air(survey.given_by(scans, sensor), alert, bin, height_cm)
+spec fn saved_readings(state: State, place: SensorKey, window: Window) -> [Reading] {
+  survey.given_by(survey.saved_scans(state, (place.0, place.1), place.2, window), place.3)
 }
 
+// Each sensor goes by its own height and its own saved readings.
 spec fn was_about_air(state: State, bin: Bin, place: SensorKey, id: Str) -> Bool {
-  state.alerts.row((place.0, place.1, id)) is some(alert) and is_air_at(state, bin, alert, place)
+  state.alerts.row((place.0, place.1, id)) is some(alert)
+    and bin.cables.get(place.2)?.sensor_heights_cm.get(place.3) is some(height_cm)
+    and shows_air(
+      saved_readings(state, place, widened(alert.at, alert.criteria_in(bin).window_days)),
+      alert,
+      bin,
+      height_cm,
+    )
 }
 
 spec fn holds_nothing(state: State, bin: Bin, place: SensorKey, id: Str, now: Moment) -> Bool {
@@ -207,23 +197,20 @@ pub spec fn is_flagged_in(sensors: [Sensor], key: BinKey, bin: Bin, place: Senso
   }
 }
 
-pub spec fn Verdicts.are_true(self, state: State, bin: Bin) -> Bool {
-  every key, verdict in @known { is_verdict(verdict, state, bin, key) }
+pub spec fn Inquiry.is_true(self, state: State, key: BinKey, bin: Bin) -> Bool {
+  state.agrees_with(@digests, key, bin) and @has_saved_scans(state, key)
 }
 
-spec fn is_verdict(verdict: Verdict, state: State, bin: Bin, key: AlertKey) -> Bool {
-  state.alerts.row(key) is some(alert)
-    and verdict.at == alert.at
-    and verdict.is_waiting == (alert.email is :waiting)
-    and every place: SensorKey {
-      verdict.about_air.has(place)
-        == ((place.0, place.1) == (key.0, key.1) and was_about_air(state, bin, place, key.2))
-    }
+spec fn Inquiry.has_saved_scans(self, state: State, key: BinKey) -> Bool {
+  every window, kept in @scans {
+    identical(kept, survey.saved_scans(state, key, @cable, window))
+  }
 }
 
-proof fn air_is_in_doubt(state: State, bin: Bin, alert: Alert, place: SensorKey) {
-  claim if is_air_at(state, bin, alert, place) {
-    bin.cables.get(place.2)?.sensor_heights_cm.get(place.3) is some(height_cm)
+proof fn air_is_in_doubt(state: State, bin: Bin, place: SensorKey, id: Str) {
+  claim if was_about_air(state, bin, place, id) {
+    state.alerts.row((place.0, place.1, id)) is some(alert)
+      and bin.cables.get(place.2)?.sensor_heights_cm.get(place.3) is some(height_cm)
       and alert.is_in_doubt(bin, height_cm)
   }
 }

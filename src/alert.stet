@@ -35,33 +35,42 @@ pub fn Alert.window(self, bin: Bin) -> Window {
   Window { end: @at, days: @criteria_in(bin).window_days }
 }
 
-// What the levels alone can tell about an alert. `lowest_late_level` is the lowest in its window
-// that has been recorded since it was last judged.
-pub data Doubt { window: Window, is_waiting: Bool, lowest_late_level: Level? }
+// What later checks need to know of an alert. `lowest_late_level` is the lowest in its window that
+// has been recorded since it was last judged.
+pub data Digest {
+  at: Moment,
+  criteria: Criteria,
+  fills_revision: Size,
+  is_waiting: Bool,
+  lowest_late_level: Level?,
+}
 
-pub fn Alert.doubt(self, bin: Bin) -> Doubt {
-  claim result.is_about(self, bin)
+pub fn Alert.digest(self, bin: Bin) -> Digest {
+  claim result.is_of(self, bin)
 
-  window = @window(bin)
-  Doubt {
-    window,
+  Digest {
+    at: @at,
+    criteria: @criteria_in(bin),
+    fills_revision: @fills_revision,
     is_waiting: @email is :waiting,
-    lowest_late_level: bin.history.lowest_late_level(@fills_revision, window.start(), @at),
+    lowest_late_level: bin.history.lowest_late_level(@fills_revision, @window(bin).start(), @at),
   }
 }
 
+pub fn Digest.window(self) -> Window { Window { end: @at, days: @criteria.window_days } }
+
 // The alert can only have been about air for a sensor that's above a late level, or whose grain
 // came after the window's first day.
-pub fn Doubt.reaches(self, bin: Bin, height_cm: Height) -> Bool {
+pub fn Digest.is_in_doubt(self, bin: Bin, height_cm: Height) -> Bool {
   (@lowest_late_level is some(level) and level < height_cm)
-    or bin.history.has_new_grain(height_cm, @window.start() + 24h, @window.end)
+    or bin.history.has_new_grain(height_cm, @window().start() + 24h, @at)
 }
 
-pub spec fn Doubt.is_about(self, alert: Alert, bin: Bin) -> Bool {
-  @window == alert.window(bin)
+pub spec fn Digest.is_of(self, alert: Alert, bin: Bin) -> Bool {
+  (@at, @criteria, @fills_revision) == (alert.at, alert.criteria_in(bin), alert.fills_revision)
     and @is_waiting == (alert.email is :waiting)
     and every height_cm: Height {
-      @reaches(bin, height_cm) == alert.is_in_doubt(bin, height_cm)
+      @is_in_doubt(bin, height_cm) == alert.is_in_doubt(bin, height_cm)
     }
 }
 

@@ -1,7 +1,7 @@
 // A level that's recorded late may show that an unsent alert counted readings of air. So the alert
 // is judged again, as of its own time and by its own criteria. A check of the present wouldn't do,
 // since the reader may have stopped since then, or the grain have cooled or been taken out.
-import ./air_alerts { Verdicts }
+import ./air_alerts { Inquiry }
 import ./alert { Alert, Spot }
 import ./bin { Bin }
 import ./state { AlertKey, Correction, SensorKey, State, has_spot }
@@ -72,7 +72,7 @@ fn standing_spots(
 
   // An alert that was saved before ends were kept stays without them.
   has_ends = alert.spots.any(spot => spot.ends is not none)
-  var spots = List<Spot>(), verdicts = Verdicts()
+  var spots = List<Spot>(), inquiry = Inquiry()
   for found in sensors {
     Sensor { cable, sensor, depth_cm, finding, .. } = found
     place = (farm, bin_id, cable, sensor)
@@ -81,7 +81,7 @@ fn standing_spots(
 
     // The level may also have undone what made this a new hotspot.
     if state.hotspots.get(place) is some(open) {
-      if not verdicts.leave_free(state, bin, place, open, open.alerts_before(id), alert.at) {
+      if not inquiry.leave_free(state, bin, place, open, open.alerts_before(id), alert.at) {
         continue
       }
     }

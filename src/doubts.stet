@@ -3,7 +3,7 @@
 part of state
 
 // By the alert's id. An alert is on disk, and may name every sensor.
-type Doubts = Map<Text, Doubt>
+pub type Digests = Map<Text, Digest>
 
 pub fn State.doubted_hotspots(self, key: BinKey, now: Moment) -> Set<SensorKey> {
   claim every place: SensorKey {
@@ -11,9 +11,9 @@ pub fn State.doubted_hotspots(self, key: BinKey, now: Moment) -> Set<SensorKey> 
   }
 
   bin = @bins.get(key) else return Set()
-  var doubted = Set<SensorKey>(), doubts = Doubts()
+  var doubted = Set<SensorKey>(), digests = Digests()
   for row in @hotspots.all().under(key) {
-    invariant @agrees_with(doubts, key, bin)
+    invariant @agrees_with(digests, key, bin)
     invariant every place: SensorKey {
       doubted.has(place)
         == ((place.0, place.1) == key
@@ -23,7 +23,7 @@ pub fn State.doubted_hotspots(self, key: BinKey, now: Moment) -> Set<SensorKey> 
 
     ((_, _, cable, sensor), open) = (row.key(), row.value())
     height_cm = bin.cables[cable].sensor_heights_cm[sensor]
-    if @doubts_hotspot(key, bin, open, height_cm, now, edit doubts) { doubted.add(row.key()) }
+    if @doubts_hotspot(key, bin, open, height_cm, now, edit digests) { doubted.add(row.key()) }
   }
 
   doubted
@@ -36,44 +36,43 @@ fn State.doubts_hotspot(
   open: Hotspot,
   height_cm: Height,
   now: Moment,
-  edit doubts: Doubts,
+  edit digests: Digests,
 ) -> Bool {
-  proved require @agrees_with(doubts, key, bin)
+  proved require @agrees_with(digests, key, bin)
 
-  claim @agrees_with(doubts, key, bin)
+  claim @agrees_with(digests, key, bin)
   claim result == @has_doubted_alerts(key, bin, open, height_cm, now)
 
-  latest = @doubt_about(key, bin, open.alert, edit doubts) else return false
-  if latest.is_waiting or not latest.reaches(bin, height_cm) { return false }
+  latest = @digest_of(key, bin, open.alert, edit digests) else return false
+  if latest.is_waiting or not latest.is_in_doubt(bin, height_cm) { return false }
   for done, id in open.replaced {
-    invariant @agrees_with(doubts, key, bin)
+    invariant @agrees_with(digests, key, bin)
     invariant every passed in open.replaced[..done] {
       @is_doubted_or_over(key, bin, open, height_cm, passed, now)
     }
 
-    earlier = @doubt_about(key, bin, id, edit doubts) else return false
-    if earlier.reaches(bin, height_cm) { continue }
-    if not open.is_over(bin.history, height_cm, earlier.window.end, now) { return false }
+    earlier = @digest_of(key, bin, id, edit digests) else return false
+    if earlier.is_in_doubt(bin, height_cm) { continue }
+    if not open.is_over(bin.history, height_cm, earlier.at, now) { return false }
   }
 
   true
 }
 
-fn State.doubt_about(self, key: BinKey, bin: Bin, id: Str, edit doubts: Doubts) -> Doubt? {
-  proved require @agrees_with(doubts, key, bin)
+pub fn State.digest_of(self, key: BinKey, bin: Bin, id: Str, edit digests: Digests) -> Digest? {
+  proved require @agrees_with(digests, key, bin)
 
-  claim @agrees_with(doubts, key, bin)
-  claim if result is some(doubt) {
-    @is_doubt_about(doubt, key, bin, id)
+  claim @agrees_with(digests, key, bin)
+  claim if @alerts.row((key.0, key.1, id)) is some(alert) {
+    result is some(digest) and digest.is_of(alert, bin)
   } else {
-    @alerts.row((key.0, key.1, id)) is none
+    result is none
   }
 
-  if doubts.get(id) is some(known) { return known }
-  alert = try @alerts.get((key.0, key.1, id))
-  doubt = alert.doubt(bin)
-  doubts[id] = doubt
-  doubt
+  if digests.get(id) is some(known) { return known }
+  digest = (try @alerts.get((key.0, key.1, id))).digest(bin)
+  digests[id] = digest
+  digest
 }
 
 // ## What the claims mean
@@ -114,10 +113,8 @@ spec fn State.is_doubted_or_over(
     and (alert.is_in_doubt(bin, height_cm) or open.has_ended(bin.history, height_cm, alert.at, now))
 }
 
-spec fn State.agrees_with(self, doubts: Doubts, key: BinKey, bin: Bin) -> Bool {
-  every id, doubt in doubts { @is_doubt_about(doubt, key, bin, id) }
-}
-
-spec fn State.is_doubt_about(self, doubt: Doubt, key: BinKey, bin: Bin, id: Str) -> Bool {
-  @alerts.row((key.0, key.1, id)) is some(alert) and doubt.is_about(alert, bin)
+pub spec fn State.agrees_with(self, digests: Digests, key: BinKey, bin: Bin) -> Bool {
+  every id, digest in digests {
+    @alerts.row((key.0, key.1, id)) is some(alert) and digest.is_of(alert, bin)
+  }
 }

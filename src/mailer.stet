@@ -1,6 +1,7 @@
 // The relay and the sender for all of the server's email.
 import settings
 import smtp
+import tasks
 import server/jobs
 import server/mail
 import ./state { database }
@@ -8,11 +9,13 @@ import ./state { database }
 pub type Mailer { pub readonly relay: mail.Relay, pub readonly sender: smtp.Address }
 
 // An open hotspot gets no other email, so an alert is never given up, and nor is a notice. That
-// includes a refusal that sounds final, which is how some relays word a sending limit.
+// includes a refusal that sounds final, which is how some relays word a sending limit. Nor does a
+// try have a limit on CPU time, since the next would have just as much to do.
 pub const retrying = jobs.Options {
   waits: jobs.doubling(1s, 1h),
   give_up: :not_ever,
   try_timeout: mail.try_timeout,
+  limits: tasks.Limits { cpu: :total(forever) },
 }
 
 pub fn from_settings() -> Mailer {

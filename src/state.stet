@@ -4,7 +4,7 @@ part doubts
 import error
 import server/saved_state { Tx }
 import server/store
-import ./alert { Alert, Doubt, Spot }
+import ./alert { Alert, Digest, Spot }
 import ./bin { Bin, Criteria, Height }
 import ./hotspot { Hotspot, is_withdrawn }
 import ./last_reads { Summary }
