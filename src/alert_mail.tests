@@ -786,6 +786,67 @@ test "new settings don't lose a waiting email that a late level has judged again
   })
 }
 
+// ## A hotspot that cools unwatched
+
+// It's steady from hour 0 to `last_steady`, and then rises by `step` at each reading.
+fn heats_again(hour: Int, last_steady: Int, step: Int) -> List<Int> {
+  if hour <= 0 { reaches_twenty(hour) } else { [2_000 + step * max(hour - last_steady, 0) / 6] }
+}
+
+fn Diary.upload_at(self, hour: Int, first: Int, last: Int) {
+  @story.wait_until(1h * hour)
+  readings = List.filled_by((last - first) / 6 + 1, i => @reading(first + 6 * i))
+  upload(@story.farmer, @story.bin, readings)
+}
+
+const first_email: (Int, Text) = (0, lower("+0.80", "17.80", "20.00"))
+
+test "a hotspot ends though the server is off for four hours each night" {
+  set_time_limit(120s)
+  with_server(() => {
+    diary = begin_diary(heats_again(_, 240, 48))
+    for midnight in 0..336 by 24 {
+      diary.follow_until(midnight + 1)
+      kill()
+      diary.follow_until(midnight + 5)
+      start([])
+    }
+
+    diary.follow_until(336)
+    expect diary.emailed() == [first_email, (258, lower("+0.39", "20.00", "21.44"))]
+  })
+}
+
+test "a hotspot ends though its calm days are uploaded only with the next warming" {
+  set_time_limit(120s)
+  with_server(() => {
+    diary = begin_diary(heats_again(_, 240, 48))
+    diary.upload_at(288, 6, 288)
+    diary.follow_until(336)
+    expect diary.emailed() == [first_email, (288, lower("+1.53", "20.00", "23.84"))]
+  })
+}
+
+test "a hotspot ends though the reader uploads once a day, three hours late" {
+  set_time_limit(120s)
+  with_server(() => {
+    diary = begin_diary(heats_again(_, 240, 48))
+    for midnight in 24..=336 by 24 { diary.upload_at(midnight + 3, midnight - 18, midnight) }
+    expect diary.emailed() == [first_email, (267, lower("+0.60", "20.00", "21.92"))]
+  })
+}
+
+test "a hotspot ends if late readings show 24 calm hours, and not if they show 18" {
+  set_time_limit(120s)
+  with_server(() => {
+    last_steady = each(60, 54)
+    diary = begin_diary(heats_again(_, last_steady, 300))
+    diary.upload_at(120, 6, 120)
+    second = (120, lower("+11.54", "20.00", "50.00"))
+    expect diary.emailed() == if last_steady == 60 { [first_email, second] } else { [first_email] }
+  })
+}
+
 // ## The temperatures at a trend's ends
 
 // Each pair is a time from hour 0, and what the sensor at 1 m read then.
