@@ -1,6 +1,6 @@
 // Compares the alerts with a plain model, over seasons in which levels are recorded late. Time
-// passes in ticks of six hours. That's too long between checks for a calm day, which checking.tests
-// covers.
+// passes in ticks of six hours. That's too long for the checks to watch a calm day, which
+// checking.tests covers, so only the readings can show one.
 import server/saved_state { Tx }
 import ./alert { Delivery }
 import ./bin { Bin, Cable, Height }
@@ -9,7 +9,7 @@ import ./correcting
 import ./fills { Fill, History, Level }
 import ./scans { Celsius, Scan }
 import ./state { AlertKey, BinKey, ScanKey, State }
-import ./trend { Ends, Reading, Window }
+import ./trend { Ends, Finding, Reading, Window }
 
 const north: BinKey = ("ann", "north")
 const day = 4
@@ -51,10 +51,13 @@ type Few = Int where 0 <= it <= 3
 
 type Step =
   | run(Ticks, center: Grain, wall: Grain, email: Delivery)
+  | run_unchecked(Ticks, center: Grain, wall: Grain)
   | record(ticks_ago: Ticks, surface: Surface)
   | record_spell(ticks_ago: Ticks, length: Few, surface: Surface)
   | adjust(Settings)
   | retry(alerts_ago: Few, email: Delivery)
+
+type FewSteps = List<Step> where it.size <= 6
 
 // An alert as it was last judged, when the farmer had recorded so many levels.
 data Told {
@@ -118,8 +121,8 @@ fn Season.ticks_counted(self, sensor: Int, end: Int, settings: Settings) -> List
   counted
 }
 
-// Whether the readings of grain have every day of the window, and reach the threshold.
-fn Season.was_warming(self, sensor: Int, end: Int, settings: Settings) -> Bool {
+// This goes by the readings that count, even if the sensor is in the air at the end.
+fn Season.finding(self, sensor: Int, end: Int, settings: Settings) -> Finding {
   readings = @ticks_counted(sensor, end, settings).map(tick => {
     Reading { at: time_of(tick), celsius: Celsius.units(@readings[(places[sensor].0, tick)]) }
   })
@@ -127,7 +130,11 @@ fn Season.was_warming(self, sensor: Int, end: Int, settings: Settings) -> Bool {
   var always_full = History()
   always_full.record(Fill { at: Moment.epoch(), level_cm: 1 })
   window = Window { end: time_of(end), days: settings.window_days }
-  trend.assess(1, always_full, readings, window).is_flagged(settings.threshold)
+  trend.assess(1, always_full, readings, window)
+}
+
+fn Season.was_warming(self, sensor: Int, end: Int, settings: Settings) -> Bool {
+  @finding(sensor, end, settings).is_flagged(settings.threshold)
 }
 
 // Each sensor's earliest and latest readings of grain in the window.
@@ -152,22 +159,42 @@ fn Season.was_about_air(self, alert: Told, sensor: Int) -> Bool {
     })
 }
 
-fn Season.is_over(self, alert: Told, sensor: Int, now: Int) -> Bool {
-  @has_day_in_air(sensor, alert.tick, now)
+// Whether it had a trend under the threshold at each tick of a day, since the alert and in the last
+// 14 days. Nothing changes between ticks.
+fn Season.has_cooled(self, alert: Told, sensor: Int, now: Int, settings: Settings) -> Bool {
+  threshold = min(settings.threshold, alert.settings.threshold)
+  var start = max(alert.tick, now - 14 * day)
+  while start + day <= now {
+    last_unsettled = List.filled_by(day, i => start + i).last_where(tick => {
+      @is_in_air(sensor, tick)
+        or not (@finding(sensor, tick, settings) is :trend(rate, _) and rate < threshold)
+    }) else return true
+
+    start = last_unsettled + 1
+  }
+
+  false
 }
 
-fn Season.leave_free(self, alerts: [Told], sensor: Int, now: Int) -> Bool {
-  alerts.all(alert => {
-    not alert.sensors.has(sensor) or @is_over(alert, sensor, now) or @was_about_air(alert, sensor)
-  })
+fn Season.is_over(self, alert: Told, sensor: Int, now: Int, settings: Settings) -> Bool {
+  @has_day_in_air(sensor, alert.tick, now) or @has_cooled(alert, sensor, now, settings)
+}
+
+// An email about air leaves it to the one before.
+fn Season.leave_free(self, alerts: [Told], sensor: Int, now: Int, settings: Settings) -> Bool {
+  latest = alerts.find_last_where(alert => alert.sensors.has(sensor)) else return true
+  @is_over(alerts[latest], sensor, now, settings)
+    or (@was_about_air(alerts[latest], sensor)
+      and @leave_free(alerts[..latest], sensor, now, settings))
 }
 
 // An alert that's still waiting is left to be corrected.
 fn Season.is_due(self, sensor: Int) -> Bool {
+  if not @is_flagged(sensor, @tick, @settings) { return false }
   is_awaited = @told.last_where(alert => alert.sensors.has(sensor)) is some(latest)
     and latest.email is :waiting
-    and not @is_over(latest, sensor, @tick)
-  @is_flagged(sensor, @tick, @settings) and not is_awaited and @leave_free(@told, sensor, @tick)
+    and not @is_over(latest, sensor, @tick, @settings)
+  not is_awaited and @leave_free(@told, sensor, @tick, @settings)
 }
 
 // ## The steps, which change both the State and the model
@@ -247,7 +274,7 @@ fn Season.try_email(edit self, position: Int, email: Delivery) {
   if @levels[alert.level_count..].any(((tick, _)) => tick <= alert.tick) {
     sensors = alert.sensors.filter(sensor => {
       @is_flagged(sensor, alert.tick, alert.settings)
-        and @leave_free(@told[..position], sensor, alert.tick)
+        and @leave_free(@told[..position], sensor, alert.tick, alert.settings)
     })
 
     ends = @ends_of(sensors, alert.tick, alert.settings)
@@ -286,6 +313,7 @@ fn Season.play(edit self, steps: [Step]) {
         @read([center, wall])
         @check(email)
       }
+      :run_unchecked(ticks, center, wall) => for _ in 0..ticks { @read([center, wall]) }
       :record(ticks_ago, surface) => @record(@tick - ticks_ago, surface.level_cm)
       :record_spell(ticks_ago, length, surface) => {
         @record(@tick - ticks_ago, surface.level_cm)
@@ -348,6 +376,19 @@ test "however the old grain and the new differ, the new grain's warming is email
   began = season.tick
   season.play([:run(14, :warming, :steady, :sent)])
   expect season.told.count(alert => alert.tick > began and alert.sensors.has(0)) == 1
+}
+
+test "after steady days that no check saw, warming gets one email, whatever came before" (
+  steps: FewSteps,
+) {
+  set_time_limit(120s)
+  var season = Season()
+  season.play(steps + [:run_unchecked(day, :steady, :steady), :record(0, :full), :adjust(:usual)])
+  season.play([:run_unchecked(14, :steady, :steady), :run_unchecked(day, :steady, :steady)])
+
+  began = season.tick
+  season.play([:run(14, :warming, :steady, :sent)])
+  expect season.told.filter(alert => alert.tick > began).map(alert => alert.sensors) == [[0, 1]]
 }
 
 // ## Seasons that are seldom drawn
@@ -426,4 +467,56 @@ test "an email that spanned a refill holds nothing open, even if no level has co
   season.told[0].level_count = 3
   season.play([:run(14, :warming, :warming, :sent)])
   expect season.alerted() == [[0, 1, 2, 3], [0, 1, 2, 3]]
+}
+
+// The center cable is calm for a day and a half, and then jumps, which raises an alert that waits.
+fn cooled_and_heated() -> Season {
+  var season = Season()
+  season.play([
+    :run_unchecked(14, :steady, :warming),
+    :run_unchecked(2, :steady, :warming),
+    jump(:waiting),
+  ])
+  expect season.alerted() == [[0, 1, 2, 3], [0, 1]]
+  season
+}
+
+test "the alert that follows a calm day outlasts a late level, new settings and a long wait" {
+  var season = cooled_and_heated()
+  season.play(List.filled(each(0, 6), Step.run_unchecked(14, :warming, :warming)))
+  season.adjust(each(Settings.all))
+  season.record(-100, 300)
+  season.play([:retry(0, :sent)])
+  expect season.alerted() == [[0, 1, 2, 3], [0, 1]]
+}
+
+test "it's withdrawn from a sensor whose calm day turns out to be broken by a spell in the air" {
+  var season = cooled_and_heated()
+  season.play([:record_spell(3, 0, :half), :retry(0, :sent)])
+  expect season.alerted() == [[0, 1, 2, 3], [0]]
+}
+
+test "an email about air doesn't bring back a hotspot that had cooled before it" {
+  var season = cooled_and_heated()
+  season.play([:retry(0, :sent), :record_spell(0, 0, :half), jump(:sent)])
+  expect season.alerted() == [[0, 1, 2, 3], [0, 1], [1]]
+}
+
+test "steady warming isn't a calm day just because the threshold was or is above it" {
+  var season = Season()
+  season.play([
+    :adjust(:higher),
+    :run_unchecked(14, :steady, :warming),
+    :run_unchecked(day, :steady, :warming),
+  ])
+  (then, later) = each((Settings.usual, Settings.higher), (Settings.higher, Settings.usual))
+  season.play([:adjust(then), jump(:sent), jump(:sent), jump(:sent)])
+
+  // Half a degree a day is between the two thresholds.
+  for _ in 0..10 {
+    season.play([:run_unchecked(1, :warming, :warming), :run_unchecked(1, :steady, :warming)])
+  }
+
+  season.play([:adjust(later), jump(:sent), jump(:sent)])
+  expect season.is_flagged(0, season.tick, later) and season.alerted() == [[0, 1, 2, 3], [0, 1]]
 }
