@@ -48,7 +48,11 @@ None.
 - When a sensor with an open hotspot is flagged, the fill levels then on record decide whether it's a
   new one. It is if they put that sensor above the grain for an unbroken 24 hours, in a spell that
   ended after the hotspot's alert. Readings, checks and downtime during the spell make no difference.
-- A hotspot also ends after a calm day, in which every check finds it below the threshold or above
+- It's also a new one if the readings and levels then on record give that sensor a trend under the threshold
+  at every moment of an unbroken 24 hours, after the hotspot's alert and within the last 14 days. That goes
+  by the bin's present window, and the lower of its present threshold and the alert's. Upload times and
+  downtime make no difference, but a moment in the air or short of readings breaks the day.
+- A hotspot also ends after a watched calm day, in which every check finds it below the threshold or above
   the grain. Missing readings start the day again. Its time above the grain counts only as far as the
   levels on record still show it when the sensor is next flagged.
 - An email was about air, for one of its sensors, if the level now in effect for one of that sensor's
@@ -58,7 +62,7 @@ None.
 - It also counts as about air if the levels show that its trend spanned an unbroken 24 hours out of the
   grain, even if nothing was read then. So does one that an older build sent with those levels on record.
 - The levels and readings on record when that sensor is next flagged decide. It then starts a new
-  hotspot, unless an earlier one there is neither over nor about air. The old alert stays as it was.
+  hotspot, unless the one before is neither over nor about air, and so on. The old alert stays as it was.
   That goes for an `unconfirmed` email too. One that's still waiting is judged again instead.
 - An email that the relay may have taken isn't sent again. The bin's alerts show it as `unconfirmed`.
 - A sensor exactly at the fill level is buried. Until a bin's first fill level, it counts as empty.
@@ -70,7 +74,7 @@ None.
 - A time may be up to an hour ahead of the server's, and counts once it has come.
 - A bin is checked after each upload, fill level, adjustment or list of mutes, at startup, and hourly.
   Only the window that ends now is judged, so uploading old readings doesn't email about old hotspots.
-- A gap of over three hours between checks, as when the server is down, starts a calm day again.
+- A gap of over three hours between checks, as when the server is down, starts a watched calm day again.
 - An email is retried, at least hourly, until the relay takes it or the bin is deleted.
 - If a fill level is recorded for a time up to an alert's, and the email hasn't gone yet, the alert is
   judged again before the next try. That's as of its own time, by the levels and readings now on record,

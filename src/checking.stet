@@ -4,19 +4,18 @@ import server/saved_state { Tx }
 import server/store
 import ./alert { Alert, Spot }
 import ./alert_mail
-import ./bin { Criteria, Threshold }
+import ./bin { Bin, Criteria, Threshold }
 import ./hotspot { Hotspot }
-import ./state { AlertKey, BinKey, SensorKey, State }
+import ./state { AlertKey, BinKey, Digests, SensorKey, State }
 import ./survey { Sensor }
-import ./air_alerts
+import ./earlier_alerts { Releases }
 
 pub type Findings {
   at: Moment,
   fills_revision: Size,
   criteria: Criteria,
   sensors: List<Sensor>,
-  ended: Set<SensorKey>,      // the open hotspots that the fill levels show to be over
-  disproved: Set<SensorKey>,  // those that only emails about air hold open
+  releases: Releases,  // the flagged sensors whose open hotspots don't hold them back
 }
   claim survey.is_in_order(@sensors)
 
@@ -28,17 +27,10 @@ pub fn examine(state: State, key: BinKey, now: Moment) -> Findings? {
       and findings.fills_revision == state.bins.row(key)?.history.revision()
       and findings.criteria == state.bins.row(key)?.criteria()
       and survey.is_survey(findings.sensors, state, key, now)
-      and every place: SensorKey {
-        findings.ended.has(place) == ((place.0, place.1) == key and state.has_ended(place, now))
-      }
   }
 
   claim if succeeds and result is some(findings) and state.bins.row(key) is some(bin) {
-    every place: SensorKey {
-      findings.disproved.has(place)
-        == (air_alerts.is_flagged_in(findings.sensors, key, bin, place)
-          and air_alerts.is_disproved(state, place, now))
-    }
+    earlier_alerts.are_releases(findings.releases, state, key, bin, findings.sensors, now)
   }
 
   bin = try state.bins.get(key)
@@ -47,9 +39,8 @@ pub fn examine(state: State, key: BinKey, now: Moment) -> Findings? {
     at: now,
     fills_revision: bin.history.revision(),
     criteria: bin.criteria(),
-    disproved: air_alerts.disproved_hotspots(state, key, bin, sensors, now),
+    releases: earlier_alerts.releases(state, key, bin, sensors, now),
     sensors,
-    ended: state.ended_hotspots(key, now),
   }
 }
 
@@ -65,9 +56,7 @@ pub fn save(edit state: State, edit tx: Tx, key: BinKey, findings: Findings) {
   claim if succeeds and is_current {
     every found in findings.sensors {
       place = place_of(key, found)
-      is_free = was.hotspots.row(place) is none
-        or (findings.ended.has(place) and was.has_ended(place, tx.now))
-        or findings.disproves(place, was, tx.now)
+      is_free = was.hotspots.row(place) is none or findings.frees(place, was, tx.now)
       if is_flagged(found, threshold) and is_free {
         any alert_mail.queue(_, queued) returned _ {
           (queued.0, queued.1) == key
@@ -90,9 +79,7 @@ pub fn save(edit state: State, edit tx: Tx, key: BinKey, findings: Findings) {
           place = place_of(key, found)
           found.is_described_by(spot)
             and is_flagged(found, threshold)
-            and (was.hotspots.row(place) is none
-              or was.has_ended(place, tx.now)
-              or findings.disproves(place, was, tx.now))
+            and (was.hotspots.row(place) is none or findings.frees(place, was, tx.now))
         }
       }
     }
@@ -104,9 +91,7 @@ pub fn save(edit state: State, edit tx: Tx, key: BinKey, findings: Findings) {
       (before, after) =
         (was.hotspots.row(place_of(key, found)), state.hotspots.row(place_of(key, found)))
       is_flagged(found, threshold)
-          and (before is none
-            or was.has_ended(place_of(key, found), tx.now)
-            or findings.disproves(place_of(key, found), was, tx.now))
+          and (before is none or findings.frees(place_of(key, found), was, tx.now))
         or is_followed(after, before, found, threshold, min(findings.at, tx.now))
     }
   }
@@ -130,8 +115,7 @@ pub fn save(edit state: State, edit tx: Tx, key: BinKey, findings: Findings) {
     bin: key,
     at: min(findings.at, tx.now),  // The clock may have been set back.
     threshold: bin.threshold,
-    ended: still_ended(state, key, findings, bin.threshold, tx.now)
-      .union(still_disproved(state, key, findings, tx.now)),
+    releases: still_released(state, key, bin, findings, tx.now),
     alert: alert_id,
   }
 
@@ -148,46 +132,37 @@ pub fn save(edit state: State, edit tx: Tx, key: BinKey, findings: Findings) {
   alert_mail.queue(edit tx, (key.0, key.1, alert_id))
 }
 
-// An alert may have been withdrawn since the bin was examined, so the search is made again before
-// any hotspot is replaced.
-fn still_ended(
+// An alert may have been withdrawn or judged again since the bin was examined, so each hotspot is
+// looked at again before it's replaced.
+fn still_released(
   state: State,
   key: BinKey,
+  bin: Bin,
   findings: Findings,
-  threshold: Threshold,
   now: Moment,
-) -> Set<SensorKey> {
-  claim every place in result { state.has_ended(place, now) }
-  claim every found in findings.sensors {
-    place = place_of(key, found)
-    if found.finding.is_flagged(threshold)
-        and findings.ended.has(place)
-        and state.has_ended(place, now) {
-      result.has(place)
-    }
-  }
+) -> Releases {
+  proved require identical(state.bins.row(key), some(bin))
 
-  may_replace = findings.sensors.any(found => {
-    found.finding.is_flagged(threshold) and findings.ended.has(place_of(key, found))
-  })
-
-  if may_replace { state.ended_hotspots(key, now) } else { Set() }
-}
-
-// Likewise, an alert may have been judged again.
-fn still_disproved(state: State, key: BinKey, findings: Findings, now: Moment) -> Set<SensorKey> {
   claim every place: SensorKey {
-    result.has(place) == ((place.0, place.1) == key and findings.disproves(place, state, now))
+    is_kept = (place.0, place.1) == key and findings.frees(place, state, now)
+    result.get(place) == if is_kept { findings.releases.get(place) } else { none }
   }
 
-  if findings.disproved.is_empty() { return Set() }
-  findings.disproved.intersection(state.doubted_hotspots(key, now))
+  var kept = Releases(), digests = Digests()
+  for place, release in findings.releases {
+    invariant state.agrees_with(digests, key, bin)
+
+    if (place.0, place.1) != key { continue }
+    if state.may_replace(bin, place, release.calm_day, now, edit digests) { kept[place] = release }
+  }
+
+  kept
 }
 
 fn place_of(key: BinKey, found: Sensor) -> SensorKey { (key.0, key.1, found.cable, found.sensor) }
 
 // What a check applies to all of a bin's sensors. `alert` is for any hotspots that start.
-data Round { bin: BinKey, at: Moment, threshold: Threshold, ended: Set<SensorKey>, alert: Text }
+data Round { bin: BinKey, at: Moment, threshold: Threshold, releases: Releases, alert: Text }
 
 type Hotspots = store.Table<SensorKey, Hotspot>
 
@@ -224,20 +199,23 @@ fn Round.follow_all(self, edit hotspots: Hotspots, sensors: [Sensor]) -> List<Sp
 }
 
 fn Round.starts(self, before: Hotspot?, found: Sensor) -> Bool {
-  found.finding.is_flagged(@threshold) and (before is none or @ended.has(place_of(@bin, found)))
+  found.finding.is_flagged(@threshold) and (before is none or @releases.has(place_of(@bin, found)))
 }
 
 fn Round.follow(self, before: Hotspot?, found: Sensor) -> Hotspot? {
   claim @is_next(result, before, found)
 
-  if @starts(before, found) and before is some(open) { return open.replaced_by(@alert) }
+  if @starts(before, found) and before is some(open) {
+    return open.replaced_by(@alert, @releases[place_of(@bin, found)].calm_day)
+  }
+
   hotspot.follow(before, hotspot.sign_of(found.finding, @threshold), @at, @alert)
 }
 
 // ## What the claims mean
 
-spec fn Findings.disproves(self, place: SensorKey, state: State, now: Moment) -> Bool {
-  @disproved.has(place) and state.is_doubted(place, now)
+spec fn Findings.frees(self, place: SensorKey, state: State, now: Moment) -> Bool {
+  @releases.get(place) is some(release) and state.is_replaceable(place, release.calm_day, now)
 }
 
 spec fn Round.has_followed(self, after: Hotspots, before: Hotspots, sensors: [Sensor]) -> Bool {
@@ -252,7 +230,12 @@ spec fn Round.has_followed(self, after: Hotspots, before: Hotspots, sensors: [Se
 }
 
 spec fn Round.is_next(self, after: Hotspot?, before: Hotspot?, found: Sensor) -> Bool {
-  if @starts(before, found) { return after?.alert == @alert }
+  if @starts(before, found) {
+    return after?.alert == @alert
+      and (before is none
+        or after?.after_calm_day == @releases.get(place_of(@bin, found))?.calm_day)
+  }
+
   is_calm_day = before?.calm is some(calm)
     and found.finding is :trend(rate, _)
     and rate < @threshold

@@ -38,6 +38,15 @@ test "a calm day takes a full 24 hours, without a moment in the air or short of 
   expect calm_day(readings, hour(24)) is none
 }
 
+test "new grain isn't calm until it covers the window" {
+  (emptied, expected) = each((hour(-25), hour(47)), (hour(-25) + 1us, hour(0)))
+  var history = full_bin()
+  history.record(Fill { at: emptied, level_cm: 0 })
+  history.record(Fill { at: hour(-1), level_cm: 100 })
+  readings = steady([-73, -49, -25, -1, 0, 23, 47, 71])
+  expect calm_day(readings, hour(80), history) == expected
+}
+
 test "a slope that rounds up to the threshold isn't under it" {
   rise = each(58, 59)
   readings = [(-48, 0), (-24, 29), (0, rise)].map(((n, hundredths)) => reading(hour(n), hundredths))

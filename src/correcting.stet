@@ -1,7 +1,7 @@
 // A level that's recorded late may show that an unsent alert counted readings of air. So the alert
 // is judged again, as of its own time and by its own criteria. A check of the present wouldn't do,
 // since the reader may have stopped since then, or the grain have cooled or been taken out.
-import ./air_alerts { Inquiry }
+import ./earlier_alerts { Inquiry }
 import ./alert { Alert, Spot }
 import ./bin { Bin }
 import ./state { AlertKey, Correction, SensorKey, State, has_spot }
@@ -81,7 +81,7 @@ fn standing_spots(
 
     // The level may also have undone what made this a new hotspot.
     if state.hotspots.get(place) is some(open) {
-      if not inquiry.leave_free(state, bin, place, open, open.alerts_before(id), alert.at) {
+      if inquiry.release(state, bin, place, open, open.alerts_before(id), alert.at) is none {
         continue
       }
     }
@@ -128,7 +128,7 @@ spec fn describes(spot: Spot, found: Sensor, alert: Alert) -> Bool {
 spec fn stands(found: Sensor, state: State, key: AlertKey, bin: Bin, alert: Alert) -> Bool {
   place: SensorKey = (key.0, key.1, found.cable, found.sensor)
   is_repeat = state.hotspots.row(place) is some(open)
-    and not air_alerts.leave_free(state, bin, place, open.alerts_before(key.2), alert.at)
+    and earlier_alerts.is_verdict(none, state, bin, place, open.alerts_before(key.2), alert.at)
   has_spot(alert.spots, place)
     and found.finding is :trend(rate, _)
     and rate >= bin.threshold

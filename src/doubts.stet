@@ -1,116 +1,90 @@
-// The hotspots that may be held open only by emails about air, as far as the levels alone can tell.
-// The readings decide, in air_alerts.stet, but they take too long to read during a change.
+// Whether a hotspot may be replaced, as far as the levels and the dates alone can tell. The
+// readings decide, in earlier_alerts.stet, but they take too long to read during a change.
 part of state
 
 // By the alert's id. An alert is on disk, and may name every sensor.
 pub type Digests = Map<Text, Digest>
 
-pub fn State.doubted_hotspots(self, key: BinKey, now: Moment) -> Set<SensorKey> {
-  claim every place: SensorKey {
-    result.has(place) == ((place.0, place.1) == key and @is_doubted(place, now))
-  }
-
-  bin = @bins.get(key) else return Set()
-  var doubted = Set<SensorKey>(), digests = Digests()
-  for row in @hotspots.all().under(key) {
-    invariant @agrees_with(digests, key, bin)
-    invariant every place: SensorKey {
-      doubted.has(place)
-        == ((place.0, place.1) == key
-          and not _rest.rows_left().has(place)
-          and @is_doubted(place, now))
-    }
-
-    ((_, _, cable, sensor), open) = (row.key(), row.value())
-    height_cm = bin.cables[cable].sensor_heights_cm[sensor]
-    if @doubts_hotspot(key, bin, open, height_cm, now, edit digests) { doubted.add(row.key()) }
-  }
-
-  doubted
-}
-
-fn State.doubts_hotspot(
+// `calm_day` is the start of one that the readings are said to show.
+pub fn State.may_replace(
   self,
-  key: BinKey,
   bin: Bin,
-  open: Hotspot,
-  height_cm: Height,
+  place: SensorKey,
+  calm_day: Moment?,
   now: Moment,
   edit digests: Digests,
 ) -> Bool {
-  proved require @agrees_with(digests, key, bin)
+  proved require identical(@bins.row((place.0, place.1)), some(bin))
+  proved require @agrees_with(digests, (place.0, place.1), bin)
 
-  claim @agrees_with(digests, key, bin)
-  claim result == @has_doubted_alerts(key, bin, open, height_cm, now)
+  claim @agrees_with(digests, (place.0, place.1), bin)
+  claim result == @is_replaceable(place, calm_day, now)
 
-  latest = @digest_of(key, bin, open.alert, edit digests) else return false
-  if latest.is_waiting or not latest.is_in_doubt(bin, height_cm) { return false }
-  for done, id in open.replaced {
-    invariant @agrees_with(digests, key, bin)
-    invariant every passed in open.replaced[..done] {
-      @is_doubted_or_over(key, bin, open, height_cm, passed, now)
+  open = @hotspots.get(place) else return false
+  height_cm = bin.cables.get(place.2)?.sensor_heights_cm.get(place.3) else return false
+  var times = List<Moment>()
+  for id in reverse open.replaced + [open.alert] {
+    alert = @digest_of((place.0, place.1), bin, id, edit digests)
+    times.push(alert.at)
+    if alert.is_in_doubt(bin, height_cm) and not (id == open.alert and alert.is_waiting) {
+      continue
     }
 
-    earlier = @digest_of(key, bin, id, edit digests) else return false
-    if earlier.is_in_doubt(bin, height_cm) { continue }
-    if not open.is_over(bin.history, height_cm, earlier.at, now) { return false }
+    return times.any(at => {
+      hotspot.is_day_between(calm_day, at, now) or open.is_over(bin.history, height_cm, at, now)
+    })
   }
 
   true
 }
 
-pub fn State.digest_of(self, key: BinKey, bin: Bin, id: Str, edit digests: Digests) -> Digest? {
+pub fn State.digest_of(self, key: BinKey, bin: Bin, id: Str, edit digests: Digests) -> Digest {
   proved require @agrees_with(digests, key, bin)
 
   claim @agrees_with(digests, key, bin)
-  claim if @alerts.row((key.0, key.1, id)) is some(alert) {
-    result is some(digest) and digest.is_of(alert, bin)
-  } else {
-    result is none
-  }
+  claim @alerts.row((key.0, key.1, id)) is some(alert) and result.is_of(alert, bin)
 
   if digests.get(id) is some(known) { return known }
-  digest = (try @alerts.get((key.0, key.1, id))).digest(bin)
+  digest = @alerts.get((key.0, key.1, id))?.digest(bin) else panic("a hotspot has its alerts")
   digests[id] = digest
   digest
 }
 
 // ## What the claims mean
 
-// Its latest alert has gone and is in doubt, and each earlier one is in doubt too, or else over.
-pub spec fn State.is_doubted(self, place: SensorKey, now: Moment) -> Bool {
-  (farm, id, cable, sensor) = place
-  @hotspots.row(place) is some(open)
-    and @bins.row((farm, id)) is some(bin)
-    and bin.cables.get(cable)?.sensor_heights_cm.get(sensor) is some(height_cm)
-    and @has_doubted_alerts((farm, id), bin, open, height_cm, now)
+// Each of its alerts is in doubt, or else that one's hotspot or a later one is over.
+pub spec fn State.is_replaceable(self, place: SensorKey, calm_day: Moment?, now: Moment) -> Bool {
+  open = @hotspots.row(place) else return false
+  bin = @bins.row((place.0, place.1)) else return false
+  alerts = open.replaced + [open.alert]
+  every i in 0..alerts.size {
+    @is_doubted(bin, place, alerts[i])
+      or any j in i..alerts.size { @is_over(bin, place, alerts[j], calm_day, now) }
+  }
 }
 
-spec fn State.has_doubted_alerts(
-  self,
-  key: BinKey,
-  bin: Bin,
-  open: Hotspot,
-  height_cm: Height,
-  now: Moment,
-) -> Bool {
-  @alerts.row((key.0, key.1, open.alert)) is some(latest)
-    and latest.email is not :waiting
-    and latest.is_in_doubt(bin, height_cm)
-    and every id in open.replaced { @is_doubted_or_over(key, bin, open, height_cm, id, now) }
+// The sensor's latest alert isn't in doubt until its email has gone.
+pub spec fn State.is_doubted(self, bin: Bin, place: SensorKey, id: Str) -> Bool {
+  @alerts.row((place.0, place.1, id)) is some(alert)
+    and bin.cables.get(place.2)?.sensor_heights_cm.get(place.3) is some(height_cm)
+    and alert.is_in_doubt(bin, height_cm)
+    and not (@hotspots.row(place)?.alert == id and alert.email is :waiting)
 }
 
-spec fn State.is_doubted_or_over(
+// Each hotspot goes by its own bin's levels, its own sensor's height and its own alert's time.
+pub spec fn State.is_over(
   self,
-  key: BinKey,
   bin: Bin,
-  open: Hotspot,
-  height_cm: Height,
+  place: SensorKey,
   id: Str,
+  calm_day: Moment?,
   now: Moment,
 ) -> Bool {
-  @alerts.row((key.0, key.1, id)) is some(alert)
-    and (alert.is_in_doubt(bin, height_cm) or open.has_ended(bin.history, height_cm, alert.at, now))
+  @hotspots.row(place) is some(open)
+    and bin.cables.get(place.2)?.sensor_heights_cm.get(place.3) is some(height_cm)
+    and @alerts.row((place.0, place.1, id)) is some(alert)
+    and (open.has_ended(bin.history, height_cm, alert.at, now)
+      or (calm_day is some(start) and alert.at <= start and now - start >= 24h))
 }
 
 pub spec fn State.agrees_with(self, digests: Digests, key: BinKey, bin: Bin) -> Bool {

@@ -86,6 +86,9 @@ pub data Hotspot {
   // The alerts of the hotspots whose place it took, oldest first. One of those is open again if the
   // later alerts are withdrawn.
   replaced: List<Text> = [],
+  // The start of the calm day in the readings, if that's what let it take their place. It's kept
+  // for the store's rules, which have no time to search for one.
+  after_calm_day: Moment? = none,
 }
 
 // The same hotspot, once its run of calm checks has been broken.
@@ -112,9 +115,14 @@ pub fn Hotspot.is_over(
   })
 }
 
+// Whether there's a start, and its 24 hours lie between these times.
+pub fn is_day_between(start: Moment?, alerted: Moment, now: Moment) -> Bool {
+  start is some(at) and alerted <= at and now - at >= 24h
+}
+
 // The hotspot that starts when the sensor is flagged, and this one turns out to be over.
-pub fn Hotspot.replaced_by(self, new_alert: Str) -> Hotspot {
-  Hotspot { ..@interrupted(), alert: new_alert, replaced: @replaced + [@alert] }
+pub fn Hotspot.replaced_by(self, new_alert: Str, after_calm_day: Moment? = none) -> Hotspot {
+  Hotspot { ..@interrupted(), alert: new_alert, replaced: @replaced + [@alert], after_calm_day }
 }
 
 // The alerts of the hotspots that came before this alert's, oldest first.

@@ -5,7 +5,7 @@ import error
 import server/saved_state { Tx }
 import server/store
 import ./alert { Alert, Digest, Spot }
-import ./bin { Bin, Criteria, Height }
+import ./bin { Bin, Criteria }
 import ./hotspot { Hotspot, is_withdrawn }
 import ./last_reads { Summary }
 import ./notice { Notices }
@@ -84,47 +84,6 @@ pub spec fn State.agrees_on(self, other: State, farm: Str) -> Bool {
     and every key: ScanKey {
       key.0 != farm or identical(@scans.row(key), other.scans.row(key))
     }
-}
-
-// The sensors whose open hotspots are over by `now`, going by the fill levels on record.
-pub fn State.ended_hotspots(self, key: BinKey, now: Moment) -> Set<SensorKey> {
-  claim every place: SensorKey {
-    result.has(place) == ((place.0, place.1) == key and @has_ended(place, now))
-  }
-
-  bin = @bins.get(key) else return Set()
-  var ended = Set<SensorKey>()
-  var alert_times = Map<Text, Moment>()  // An alert is on disk, and may name every sensor.
-  for row in @hotspots.all().under(key) {
-    invariant every id, at in alert_times { @alerts.row((key.0, key.1, id))?.at == at }
-    invariant every place: SensorKey {
-      ended.has(place)
-        == ((place.0, place.1) == key
-          and not _rest.rows_left().has(place)
-          and @has_ended(place, now))
-    }
-
-    ((farm, id, cable, sensor), open) = (row.key(), row.value())
-    alerted = alert_times.get_or_insert_by(open.alert, () => {
-      @alerts.get((farm, id, open.alert))?.at else panic("an open hotspot has its alert")
-    })
-
-    height_cm = bin.cables[cable].sensor_heights_cm[sensor]
-    if open.is_over(bin.history, height_cm, alerted, now) { ended.add(row.key()) }
-  }
-
-  ended
-}
-
-// Each hotspot goes by its own bin's levels, its own sensor's height and its own alert's time.
-pub spec fn State.has_ended(self, place: SensorKey, now: Moment) -> Bool {
-  (farm, id, cable, sensor) = place
-  @hotspots.row(place) is some(open)
-    and @bins.row((farm, id)) is some(bin)
-    and bin.cables.get(cable) is some(layout)
-    and layout.sensor_heights_cm.get(sensor) is some(height_cm)
-    and @alerts.row((farm, id, open.alert)) is some(alert)
-    and open.has_ended(bin.history, height_cm, alert.at, now)
 }
 
 // What's left of an alert, once it has been judged again by this revision of its bin's history, and
@@ -370,7 +329,7 @@ pub State is saved_state.Stored {
     })
       and alerts.all_changes(before.alerts, ((farm, bin, _), was, is_now) => {
         alert = is_now else return true
-        was is not none or before.may_start((farm, bin), alert.spots, tx.now)
+        was is not none or before.may_start((farm, bin), alert.spots, after, tx.now)
       })
 
     kept_stays_open = tx.keeps_rule(
@@ -424,32 +383,31 @@ fn State.has_withdrawn(self, before: State, place: SensorKey, open: Hotspot) -> 
   before.alerts.has((place.0, place.1, open.alert)) and not @is_named(place, open.alert)
 }
 
-// Whether each of these sensors has no hotspot, or one that's over or in doubt. This guards the
-// code that calls `ended_hotspots`, so it does its own looking up.
-fn State.may_start(self, key: BinKey, spots: [Spot], now: Moment) -> Bool {
-  claim result == every spot in spots { @is_free((key.0, key.1, spot.cable, spot.sensor), now) }
+// Whether each of these sensors has no hotspot, or one that its hotspot in `after` may replace.
+fn State.may_start(self, key: BinKey, spots: [Spot], after: State, now: Moment) -> Bool {
+  claim result == every spot in spots {
+    @is_free((key.0, key.1, spot.cable, spot.sensor), after, now)
+  }
 
-  (bin, doubted) = (@bins.get(key), @doubted_hotspots(key, now))
-  var alert_times = Map<Text, Moment?>()
+  saved = @bins.get(key)
+  var digests = Digests()
   for done, spot in spots {
-    invariant every id, at in alert_times { @alerts.row((key.0, key.1, id))?.at == at }
+    invariant if saved is some(bin) { @agrees_with(digests, key, bin) }
     invariant every earlier in spots[..done] {
-      @is_free((key.0, key.1, earlier.cable, earlier.sensor), now)
+      @is_free((key.0, key.1, earlier.cable, earlier.sensor), after, now)
     }
 
     place = (key.0, key.1, spot.cable, spot.sensor)
-    open = @hotspots.get(place) else continue
-    if doubted.has(place) { continue }
-    some(Bin { cables, history, .. }) = bin else return false
-    height_cm = cables.get(spot.cable)?.sensor_heights_cm.get(spot.sensor) else return false
-    alerted =
-      alert_times.get_or_insert_by(open.alert, () => @alerts.get((key.0, key.1, open.alert))?.at)
-    if not (alerted is some(at) and open.is_over(history, height_cm, at, now)) { return false }
+    if not @hotspots.has(place) { continue }
+    bin = saved else return false
+    calm_day = after.hotspots.get(place)?.after_calm_day
+    if not @may_replace(bin, place, calm_day, now, edit digests) { return false }
   }
 
   true
 }
 
-spec fn State.is_free(self, place: SensorKey, now: Moment) -> Bool {
-  @hotspots.row(place) is none or @has_ended(place, now) or @is_doubted(place, now)
+spec fn State.is_free(self, place: SensorKey, after: State, now: Moment) -> Bool {
+  @hotspots.row(place) is none
+    or @is_replaceable(place, after.hotspots.row(place)?.after_calm_day, now)
 }

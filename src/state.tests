@@ -144,6 +144,19 @@ test "or after a level that's recorded late puts its sensor in the air, in its s
     == (email != :waiting and revision == 1 and level_cm == 99 and refilled == -71h)
 }
 
+test "or after a calm day in the readings, which has to lie between its alert and now" {
+  start = each(-48h - 1ms, -48h, -24h, -24h + 1ms)
+  is_replaced = is_allowed(refilled_after(1h), "ann", state => {
+    add_alert(edit state, "second")
+    state.hotspots.put(
+      sensor,
+      Hotspot { alert: "first" }.replaced_by("second", Moment.epoch() + start),
+    )
+  })
+
+  expect is_replaced == (start == -48h or start == -24h)
+}
+
 // It changes nothing, but the rules take any alert since then to need judging again.
 fn record_late_level(edit state: State) { record_fill(edit state, 350, -240h) }
 

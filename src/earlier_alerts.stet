@@ -1,46 +1,42 @@
-// A level that's recorded after an email has gone may show that it was about air. Such an email
-// holds no hotspot open. Nothing is saved about that, since the level may yet be corrected.
+// Whether a sensor's earlier alerts hold back another. One doesn't if its hotspot is over, or if a
+// level that came after its email shows that it was about air. That's worked out afresh each time,
+// since more readings and levels may yet come.
 import ./alert { Alert, Digest }
-import ./bin { Bin, Height, WindowDays }
+import ./bin { Bin, Criteria, Height, WindowDays }
+import ./cooling
+import ./fills { Span }
 import ./hotspot { Hotspot }
 import ./scans { Scan }
 import ./state { BinKey, Digests, ScanKey, SensorKey, State }
 import ./survey { Sensor }
 import ./trend { Reading, Window }
 
-// The flagged sensors whose latest email was about air, and that no earlier hotspot holds either.
-// An alert that's still waiting is left for correcting.stet, which may keep it.
-pub fn disproved_hotspots(
-  state: State,
-  key: BinKey,
-  bin: Bin,
-  sensors: [Sensor],
-  now: Moment,
-) -> Set<SensorKey> {
-  proved require identical(state.bins.row(key), some(bin))
+// How far back the readings are searched for a calm day.
+const lookback_days = 14
 
-  claim every place: SensorKey {
-    result.has(place)
-      == (is_flagged_in(sensors, key, bin, place) and is_disproved(state, place, now))
-  }
+// A sensor is free to start a new hotspot. If that rests on a calm day in its readings, this says
+// when the day began.
+pub data Release { calm_day: Moment? = none }
 
-  var disproved = Set<SensorKey>(), inquiry = Inquiry()
+pub type Releases = Map<SensorKey, Release>
+
+// The flagged sensors whose open hotspots don't hold them back.
+pub fn releases(state: State, key: BinKey, bin: Bin, sensors: [Sensor], now: Moment) -> Releases {
+  claim are_releases(result, state, key, bin, sensors, now)
+
+  var released = Releases(), inquiry = Inquiry()
   for done, found in sensors {
     invariant inquiry.is_true(state, key, bin)
-    invariant every place: SensorKey {
-      disproved.has(place)
-        == (is_flagged_in(sensors[..done], key, bin, place) and is_disproved(state, place, now))
-    }
+    invariant are_releases(released, state, key, bin, sensors[..done], now)
 
     if not found.finding.is_flagged(bin.threshold) { continue }
     place = (key.0, key.1, found.cable, found.sensor)
     open = state.hotspots.get(place) else continue
-    latest = inquiry.digest_of(state, key, bin, open.alert)
-    if latest.is_waiting or not inquiry.finds_air(state, bin, place, open.alert) { continue }
-    if inquiry.leave_free(state, bin, place, open, open.replaced, now) { disproved.add(place) }
+    released[place] =
+      inquiry.release(state, bin, place, open, open.replaced + [open.alert], now) else continue
   }
 
-  disproved
+  released
 }
 
 // Keeps what has been read from disk about one bin. An alert may name every sensor, and a cable's
@@ -53,8 +49,9 @@ pub type Inquiry {
 
 pub fn Inquiry.new() -> Inquiry { Inquiry {} }
 
-// Whether each of these alerts for the sensor was about air, or its hotspot is over by `now`.
-pub fn Inquiry.leave_free(
+// Returns none if these alerts, which are oldest first, hold the sensor back as of `now`. The
+// latest decides, unless it was about air, which leaves that to the one before.
+pub fn Inquiry.release(
   edit self,
   state: State,
   bin: Bin,
@@ -62,21 +59,55 @@ pub fn Inquiry.leave_free(
   open: Hotspot,
   alerts: [Text],
   now: Moment,
-) -> Bool {
+) -> Release? {
   proved require @is_true(state, (place.0, place.1), bin)
   proved require state.hotspots.row(place) == open
 
   claim @is_true(state, (place.0, place.1), bin)
-  claim result == leave_free(state, bin, place, alerts, now)
+  claim is_verdict(result, state, bin, place, alerts, now)
 
   height_cm = bin.cables[place.2].sensor_heights_cm[place.3]
   for id in reverse alerts {
-    alert = @digest_of(state, (place.0, place.1), bin, id)
-    if open.is_over(bin.history, height_cm, alert.at, now) { continue }
-    if not @finds_air(state, bin, place, id) { return false }
+    alert = state.digest_of((place.0, place.1), bin, id, edit @digests)
+    if open.is_over(bin.history, height_cm, alert.at, now) { return Release {} }
+    if @find_calm_day(state, bin, place, alert, now) is some(calm_day) {
+      return Release { calm_day }
+    }
+
+    // If the sensor's latest alert is still waiting, it's left for correcting.stet, which may keep
+    // it.
+    if id == open.alert and alert.is_waiting { return none }
+    if not @finds_air(state, bin, place, id) { return none }
   }
 
-  true
+  Release {}
+}
+
+fn Inquiry.find_calm_day(
+  edit self,
+  state: State,
+  bin: Bin,
+  place: SensorKey,
+  alert: Digest,
+  now: Moment,
+) -> Moment? {
+  proved require @is_true(state, (place.0, place.1), bin)
+
+  claim @is_true(state, (place.0, place.1), bin)
+  claim if result is not none { hotspot.is_day_between(result, alert.at, now) }
+
+  if now - alert.at < 24h { return none }
+  readings = @readings_in(state, place, Window { end: now, days: bin.window_days + lookback_days })
+  cooling.find_calm_day(
+    bin.cables[place.2].sensor_heights_cm[place.3],
+    bin.history,
+    readings,
+    Criteria {
+      window_days: bin.window_days,
+      threshold: min(bin.threshold, alert.criteria.threshold),
+    },
+    Span { from: max(alert.at, now - 24h * lookback_days), until: now },
+  )
 }
 
 // Whether the alert was about air for this sensor. Readings are only read if the levels call for
@@ -88,7 +119,7 @@ fn Inquiry.finds_air(edit self, state: State, bin: Bin, place: SensorKey, id: St
   claim result == was_about_air(state, bin, place, id)
 
   proof air_is_in_doubt(state, bin, place, id)
-  alert = @digest_of(state, (place.0, place.1), bin, id)
+  alert = state.digest_of((place.0, place.1), bin, id, edit @digests)
   height_cm = bin.cables[place.2].sensor_heights_cm[place.3]
   if not alert.is_in_doubt(bin, height_cm) { return false }
   readings = @readings_in(state, place, widened(alert.at, alert.criteria.window_days))
@@ -115,10 +146,6 @@ fn is_about_air(alert: Digest, bin: Bin, height_cm: Height, readings: [Reading])
   times = readings.map(reading => reading.at).filter(at => window.start() < at <= window.end)
   bin.history.has_late_air(alert.fills_revision, height_cm, times)
     or bin.history.has_old_grain(height_cm, times, window.end)
-}
-
-fn Inquiry.digest_of(edit self, state: State, key: BinKey, bin: Bin, id: Str) -> Digest {
-  state.digest_of(key, bin, id, edit @digests) else panic("a hotspot has its alerts")
 }
 
 fn Inquiry.readings_in(edit self, state: State, place: SensorKey, window: Window) -> List<Reading> {
@@ -165,33 +192,57 @@ spec fn was_about_air(state: State, bin: Bin, place: SensorKey, id: Str) -> Bool
     )
 }
 
-spec fn holds_nothing(state: State, bin: Bin, place: SensorKey, id: Str, now: Moment) -> Bool {
-  was_about_air(state, bin, place, id)
-    or (state.hotspots.row(place) is some(open)
-      and bin.cables.get(place.2)?.sensor_heights_cm.get(place.3) is some(height_cm)
-      and state.alerts.row((place.0, place.1, id)) is some(alert)
-      and open.has_ended(bin.history, height_cm, alert.at, now))
+spec fn is_passed_over(state: State, bin: Bin, place: SensorKey, id: Str) -> Bool {
+  is_awaited = state.hotspots.row(place)?.alert == id
+    and state.alerts.row((place.0, place.1, id))?.email == :waiting
+  not is_awaited and was_about_air(state, bin, place, id)
 }
 
-pub spec fn leave_free(
+// Each alert was about air, or else its hotspot or a later one is over.
+spec fn leave_free(
+  state: State,
+  bin: Bin,
+  place: SensorKey,
+  alerts: [Text],
+  calm_day: Moment?,
+  now: Moment,
+) -> Bool {
+  every i in 0..alerts.size {
+    is_passed_over(state, bin, place, alerts[i])
+      or any j in i..alerts.size { state.is_over(bin, place, alerts[j], calm_day, now) }
+  }
+}
+
+// This takes the search's word for a calm day.
+pub spec fn is_verdict(
+  verdict: Release?,
   state: State,
   bin: Bin,
   place: SensorKey,
   alerts: [Text],
   now: Moment,
 ) -> Bool {
-  every id in alerts { holds_nothing(state, bin, place, id, now) }
+  (verdict is not none) == leave_free(state, bin, place, alerts, verdict?.calm_day, now)
 }
 
-pub spec fn is_disproved(state: State, place: SensorKey, now: Moment) -> Bool {
-  state.hotspots.row(place) is some(open)
-    and state.bins.row((place.0, place.1)) is some(bin)
-    and state.alerts.row((place.0, place.1, open.alert))?.email != :waiting
-    and was_about_air(state, bin, place, open.alert)
-    and leave_free(state, bin, place, open.replaced, now)
+pub spec fn are_releases(
+  found: Releases,
+  state: State,
+  key: BinKey,
+  bin: Bin,
+  sensors: [Sensor],
+  now: Moment,
+) -> Bool {
+  every place: SensorKey {
+    if is_flagged_in(sensors, key, bin, place) and state.hotspots.row(place) is some(open) {
+      is_verdict(found.get(place), state, bin, place, open.replaced + [open.alert], now)
+    } else {
+      not found.has(place)
+    }
+  }
 }
 
-pub spec fn is_flagged_in(sensors: [Sensor], key: BinKey, bin: Bin, place: SensorKey) -> Bool {
+spec fn is_flagged_in(sensors: [Sensor], key: BinKey, bin: Bin, place: SensorKey) -> Bool {
   any found in sensors {
     place == (key.0, key.1, found.cable, found.sensor) and found.finding.is_flagged(bin.threshold)
   }
@@ -216,6 +267,15 @@ proof fn air_is_in_doubt(state: State, bin: Bin, place: SensorKey, id: Str) {
 }
 
 // So the look at the levels, as a check is saved, doesn't hold back any of these.
-pub proof fn disproved_is_doubted(state: State, place: SensorKey, now: Moment) {
-  claim if is_disproved(state, place, now) { state.is_doubted(place, now) }
+pub proof fn released_is_replaceable(
+  state: State,
+  place: SensorKey,
+  release: Release,
+  now: Moment,
+) {
+  claim if state.bins.row((place.0, place.1)) is some(bin)
+      and state.hotspots.row(place) is some(open)
+      and is_verdict(release, state, bin, place, open.replaced + [open.alert], now) {
+    state.is_replaceable(place, release.calm_day, now)
+  }
 }
