@@ -92,7 +92,16 @@ fn Reading.precedes(self, other: Reading) -> Bool { (@at, @celsius) < (other.at,
 fn has_every_day(readings: [Reading], window: Window) -> Bool {
   claim result == covers_every_day(readings, window)
 
-  every day in 0..window.days { readings.any(reading => window.day_of(reading.at) == day) }
+  var is_read = List.filled(window.days, false)
+  for done, reading in readings {
+    invariant every day in 0..window.days {
+      is_read[day] == any seen in readings[..done] { window.day_of(seen.at) == day }
+    }
+
+    is_read[window.day_of(reading.at)] = true
+  }
+
+  not is_read.has(false)
 }
 
 // The least-squares slope, to the nearest hundredth of a degree per day.
