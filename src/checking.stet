@@ -151,6 +151,11 @@ fn still_released(
   var kept = Releases(), digests = Digests()
   for place, release in findings.releases {
     invariant state.agrees_with(digests, key, bin)
+    invariant every other: SensorKey {
+      is_kept =
+        (other.0, other.1) == key and not _rest.has(other) and findings.frees(other, state, now)
+      kept.get(other) == if is_kept { findings.releases.get(other) } else { none }
+    }
 
     if (place.0, place.1) != key { continue }
     if state.may_replace(bin, place, release.calm_day, now, edit digests) { kept[place] = release }

@@ -128,7 +128,7 @@ spec fn describes(spot: Spot, found: Sensor, alert: Alert) -> Bool {
 spec fn stands(found: Sensor, state: State, key: AlertKey, bin: Bin, alert: Alert) -> Bool {
   place: SensorKey = (key.0, key.1, found.cable, found.sensor)
   is_repeat = state.hotspots.row(place) is some(open)
-    and earlier_alerts.is_verdict(none, state, bin, place, open.alerts_before(key.2), alert.at)
+    and not earlier_alerts.leave_free(state, bin, place, open.alerts_before(key.2), alert.at)
   has_spot(alert.spots, place)
     and found.finding is :trend(rate, _)
     and rate >= bin.threshold

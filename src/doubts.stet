@@ -22,16 +22,24 @@ pub fn State.may_replace(
 
   open = @hotspots.get(place) else return false
   height_cm = bin.cables.get(place.2)?.sensor_heights_cm.get(place.3) else return false
+  alerts = open.replaced + [open.alert]
   var times = List<Moment>()
-  for id in reverse open.replaced + [open.alert] {
+  for at, id in reverse alerts {
+    invariant @agrees_with(digests, (place.0, place.1), bin) and times.size == alerts.size - at
+    invariant every j in at..alerts.size {
+      @is_doubted(bin, place, alerts[j])
+        and @alerts.row((place.0, place.1, alerts[j]))?.at == times[alerts.size - 1 - j]
+    }
+
     alert = @digest_of((place.0, place.1), bin, id, edit digests)
     times.push(alert.at)
     if alert.is_in_doubt(bin, height_cm) and not (id == open.alert and alert.is_waiting) {
       continue
     }
 
-    return times.any(at => {
-      hotspot.is_day_between(calm_day, at, now) or open.is_over(bin.history, height_cm, at, now)
+    return times.any(alerted => {
+      (calm_day is some(start) and alerted <= start and now - start >= 24h)
+        or open.is_over(bin.history, height_cm, alerted, now)
     })
   }
 
@@ -52,11 +60,23 @@ pub fn State.digest_of(self, key: BinKey, bin: Bin, id: Str, edit digests: Diges
 
 // ## What the claims mean
 
-// Each of its alerts is in doubt, or else that one's hotspot or a later one is over.
 pub spec fn State.is_replaceable(self, place: SensorKey, calm_day: Moment?, now: Moment) -> Bool {
   open = @hotspots.row(place) else return false
   bin = @bins.row((place.0, place.1)) else return false
-  alerts = open.replaced + [open.alert]
+  @alerts.row((place.0, place.1, open.alert)) is not none
+    and @may_leave_free(bin, place, open.replaced + [open.alert], calm_day, now)
+}
+
+// Each alert is in doubt, or else its hotspot or a later one is over.
+pub spec fn State.may_leave_free(
+  self,
+  bin: Bin,
+  place: SensorKey,
+  alerts: [Text],
+  calm_day: Moment?,
+  now: Moment,
+) -> Bool {
+  opaque
   every i in 0..alerts.size {
     @is_doubted(bin, place, alerts[i])
       or any j in i..alerts.size { @is_over(bin, place, alerts[j], calm_day, now) }

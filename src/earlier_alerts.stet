@@ -67,17 +67,23 @@ pub fn Inquiry.release(
   claim is_verdict(result, state, bin, place, alerts, now)
 
   height_cm = bin.cables[place.2].sensor_heights_cm[place.3]
-  for id in reverse alerts {
+  for at, id in reverse alerts {
+    invariant @is_true(state, (place.0, place.1), bin)
+    invariant every j in at..alerts.size {
+      is_passed_over(state, bin, place, alerts[j])
+        and state.is_doubted(bin, place, alerts[j])
+        and not is_over(state, bin, place, alerts[j], now)
+    }
+
     alert = state.digest_of((place.0, place.1), bin, id, edit @digests)
     if open.is_over(bin.history, height_cm, alert.at, now) { return Release {} }
-    if @find_calm_day(state, bin, place, alert, now) is some(calm_day) {
-      return Release { calm_day }
-    }
+    if @find_calm_day(state, bin, place, id, now) is some(calm_day) { return Release { calm_day } }
 
     // If the sensor's latest alert is still waiting, it's left for correcting.stet, which may keep
     // it.
     if id == open.alert and alert.is_waiting { return none }
     if not @finds_air(state, bin, place, id) { return none }
+    proof air_is_in_doubt(state, bin, place, id)
   }
 
   Release {}
@@ -88,14 +94,20 @@ fn Inquiry.find_calm_day(
   state: State,
   bin: Bin,
   place: SensorKey,
-  alert: Digest,
+  id: Str,
   now: Moment,
 ) -> Moment? {
   proved require @is_true(state, (place.0, place.1), bin)
 
   claim @is_true(state, (place.0, place.1), bin)
-  claim if result is not none { hotspot.is_day_between(result, alert.at, now) }
+  claim (result is not none) == has_cooled(state, bin, place, id, now)
+  claim if result is some(start) {
+    state.alerts.row((place.0, place.1, id)) is some(saved)
+      and saved.at <= start
+      and now - start >= 24h
+  }
 
+  alert = state.digest_of((place.0, place.1), bin, id, edit @digests)
   if now - alert.at < 24h { return none }
   readings = @readings_in(state, place, Window { end: now, days: bin.window_days + lookback_days })
   cooling.find_calm_day(
@@ -182,6 +194,7 @@ spec fn saved_readings(state: State, place: SensorKey, window: Window) -> [Readi
 
 // Each sensor goes by its own height and its own saved readings.
 spec fn was_about_air(state: State, bin: Bin, place: SensorKey, id: Str) -> Bool {
+  opaque
   state.alerts.row((place.0, place.1, id)) is some(alert)
     and bin.cables.get(place.2)?.sensor_heights_cm.get(place.3) is some(height_cm)
     and shows_air(
@@ -198,23 +211,42 @@ spec fn is_passed_over(state: State, bin: Bin, place: SensorKey, id: Str) -> Boo
   not is_awaited and was_about_air(state, bin, place, id)
 }
 
+// The sensor's own readings show a calm day since this alert, and in the last 14 days.
+spec fn has_cooled(state: State, bin: Bin, place: SensorKey, id: Str, now: Moment) -> Bool {
+  opaque
+  alert = state.alerts.row((place.0, place.1, id)) else return false
+  height_cm = bin.cables.get(place.2)?.sensor_heights_cm.get(place.3) else return false
+  readings = saved_readings(state, place, Window { end: now, days: bin.window_days + 14 })
+  threshold = min(bin.threshold, alert.criteria?.threshold else bin.threshold)
+  criteria = Criteria { window_days: bin.window_days, threshold }
+  any start: Moment {
+    alert.at <= start
+      and 24h <= now - start <= 14 * 24h
+      and cooling.is_calm_day(height_cm, bin.history, readings, criteria, start)
+  }
+}
+
 // Each alert was about air, or else its hotspot or a later one is over.
-spec fn leave_free(
+pub spec fn leave_free(
   state: State,
   bin: Bin,
   place: SensorKey,
   alerts: [Text],
-  calm_day: Moment?,
   now: Moment,
 ) -> Bool {
+  opaque
   every i in 0..alerts.size {
     is_passed_over(state, bin, place, alerts[i])
-      or any j in i..alerts.size { state.is_over(bin, place, alerts[j], calm_day, now) }
+      or any j in i..alerts.size { is_over(state, bin, place, alerts[j], now) }
   }
 }
 
-// This takes the search's word for a calm day.
-pub spec fn is_verdict(
+spec fn is_over(state: State, bin: Bin, place: SensorKey, id: Str, now: Moment) -> Bool {
+  state.is_over(bin, place, id, none, now) or has_cooled(state, bin, place, id, now)
+}
+
+// A release also passes the look at the levels and dates, so saving a check doesn't hold it back.
+spec fn is_verdict(
   verdict: Release?,
   state: State,
   bin: Bin,
@@ -222,7 +254,12 @@ pub spec fn is_verdict(
   alerts: [Text],
   now: Moment,
 ) -> Bool {
-  (verdict is not none) == leave_free(state, bin, place, alerts, verdict?.calm_day, now)
+  (verdict is not none) == leave_free(state, bin, place, alerts, now)
+    and if verdict is some(release) {
+      state.may_leave_free(bin, place, alerts, release.calm_day, now)
+    } else {
+      true
+    }
 }
 
 pub spec fn are_releases(
@@ -263,19 +300,5 @@ proof fn air_is_in_doubt(state: State, bin: Bin, place: SensorKey, id: Str) {
     state.alerts.row((place.0, place.1, id)) is some(alert)
       and bin.cables.get(place.2)?.sensor_heights_cm.get(place.3) is some(height_cm)
       and alert.is_in_doubt(bin, height_cm)
-  }
-}
-
-// So the look at the levels, as a check is saved, doesn't hold back any of these.
-pub proof fn released_is_replaceable(
-  state: State,
-  place: SensorKey,
-  release: Release,
-  now: Moment,
-) {
-  claim if state.bins.row((place.0, place.1)) is some(bin)
-      and state.hotspots.row(place) is some(open)
-      and is_verdict(release, state, bin, place, open.replaced + [open.alert], now) {
-    state.is_replaceable(place, release.calm_day, now)
   }
 }

@@ -115,11 +115,6 @@ pub fn Hotspot.is_over(
   })
 }
 
-// Whether there's a start, and its 24 hours lie between these times.
-pub fn is_day_between(start: Moment?, alerted: Moment, now: Moment) -> Bool {
-  start is some(at) and alerted <= at and now - at >= 24h
-}
-
 // The hotspot that starts when the sensor is flagged, and this one turns out to be over.
 pub fn Hotspot.replaced_by(self, new_alert: Str, after_calm_day: Moment? = none) -> Hotspot {
   Hotspot { ..@interrupted(), alert: new_alert, replaced: @replaced + [@alert], after_calm_day }

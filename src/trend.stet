@@ -159,7 +159,7 @@ pub spec fn is_warming(
   covers_every_day(counted, window) and least_squares(counted, window.end) >= threshold
 }
 
-spec fn in_grain_and_window(
+pub spec fn in_grain_and_window(
   height: Height,
   history: History,
   readings: [Reading],
@@ -174,7 +174,7 @@ spec fn in_grain_and_window(
 
 spec fn age(reading: Reading, window: Window) -> Int { window.end.micros() - reading.at.micros() }
 
-spec fn covers_every_day(readings: [Reading], window: Window) -> Bool {
+pub spec fn covers_every_day(readings: [Reading], window: Window) -> Bool {
   every day in 0..window.days {
     any reading in readings {
       day * 24h.micros() <= age(reading, window) < (day + 1) * 24h.micros()
@@ -195,9 +195,9 @@ spec fn are_in_order(a: Reading, b: Reading) -> Bool {
   a.at < b.at or (a.at == b.at and a.celsius <= b.celsius)
 }
 
-spec fn x(reading: Reading, origin: Moment) -> Int { reading.at.seconds() - origin.seconds() }
+pub spec fn x(reading: Reading, origin: Moment) -> Int { reading.at.seconds() - origin.seconds() }
 
-spec fn least_squares(readings: [Reading], origin: Moment) -> Int {
+pub spec fn least_squares(readings: [Reading], origin: Moment) -> Int {
   sum_x = readings.sum(reading => x(reading, origin))
   sum_y = readings.sum(reading => reading.celsius.units)
   sum_xx = readings.sum(reading => x(reading, origin) * x(reading, origin))
@@ -299,4 +299,25 @@ proof fn fit_ignores_order(a: [Reading], b: [Reading], window: Window) {
       if are_ends(from_a, a) and are_ends(from_b, b) { from_a == from_b }
     }
   }
+}
+
+pub proof fn origin_never_matters(readings: [Reading], a: Moment, b: Moment) {
+  claim least_squares(readings, a) == least_squares(readings, b)
+
+  sums_shift(readings, a, b)
+}
+
+proof fn sums_shift(readings: [Reading], a: Moment, b: Moment) {
+  spec shift = b.seconds() - a.seconds()
+  spec sum_x = readings.sum(reading => x(reading, b))
+  claim readings.sum(reading => x(reading, a)) == sum_x + readings.size * shift
+  claim readings.sum(reading => x(reading, a) * x(reading, a))
+    == readings.sum(reading => x(reading, b) * x(reading, b))
+      + 2 * shift * sum_x
+      + readings.size * shift * shift
+  claim readings.sum(reading => x(reading, a) * reading.celsius.units)
+    == readings.sum(reading => x(reading, b) * reading.celsius.units)
+      + shift * readings.sum(reading => reading.celsius.units)
+
+  if not readings.is_empty() { sums_shift(readings[..readings.size - 1], a, b) }
 }
