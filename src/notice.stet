@@ -36,6 +36,11 @@ pub fn Notices.add(edit self, draft: Draft, now: Moment) {
 // A notice that's dated in the future, by a clock that has since been set back, counts as handed
 // over now.
 pub fn Notices.redated(self, now: Moment) -> Notices {
+  claim result.handed_over.size == @handed_over.size
+  claim every i, was in @handed_over {
+    result.handed_over[i] == if was.at > now { Notice { ..was, at: now } } else { was }
+  }
+
   handed_over = @handed_over.map(notice => Notice { ..notice, at: min(notice.at, now) })
   Notices { ..self, handed_over }
 }

@@ -77,6 +77,20 @@ fn has_future_date(state: State, key: BinKey, now: Moment) -> Bool {
 }
 
 fn redate(edit state: State, key: BinKey, now: Moment) {
+  claim not (state.bins.row(key)?.added_at is some(added) and added > now)
+
+  // Whatever their dates were, none of the notices holds a silent sensor back for over a week.
+  claim if state.notices.row(key) is some(notices) {
+    every later: Moment {
+      if later - now >= 7 * 24h {
+        not (notices.last_at() is some(last) and later - last < 24h)
+          and every watch: silence.Watch {
+            notice.is_due(watch, notices, later) == (watch.is_silent and not watch.is_muted)
+          }
+      }
+    }
+  }
+
   _ = state.notices.update(key, notices => { notices = notices.redated(now) })
   _ = state.bins.update(key, bin => { bin.added_at = bin.added_at.map(added => min(added, now)) })
 }
