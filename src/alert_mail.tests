@@ -983,9 +983,13 @@ test "a late level takes a reading of air out of an email that waits, and out of
 // at the end of the log were cut off.
 const older_data: [(Str, [u8])] = embed "../test/before_temperatures/"
 
-test "an older build's alerts have no temperatures, and its waiting email goes once" {
+fn with_older_data(scene: fn()) {
   files = older_data.map(((name, bytes)) => ("data/{name}", bytes))
-  scenes.with_server_on(files.map(((path, bytes)) => (path[..], bytes)), () => {
+  scenes.with_server_on(files.map(((path, bytes)) => (path[..], bytes)), scene)
+}
+
+test "an older build's alerts have no temperatures, and its waiting email goes once" {
+  with_older_data(() => {
     since = checkpoint()
     wait(3s)
     ann = scenes.log_in("ann")
@@ -1007,5 +1011,20 @@ test "an older build's alerts have no temperatures, and its waiting email goes o
           + `"hotspots":[{"cable":"center","height_cm":100,"depth_cm":250,`
           + `"trend_hundredths_per_day":80,"first_celsius":null,"last_celsius":null}],"email":"sent"}]`
     }
+  })
+}
+
+test "a hotspot that an older build saved ends at a calm day in its readings" {
+  set_time_limit(120s)
+  with_older_data(() => {
+    wait(3s)
+    ann = scenes.log_in("ann")
+    bin = "/bins/{ann.get("/bins").text_at("bins.0.id")}"
+    south = Story { farmer: ann, bin, sensor_count: 3, start: ago(0s), since: checkpoint() }
+    south.wait_until(120h)
+    south.upload(
+      List.filled_by(20, i => (6h * (i + 1), some(degrees(if i < 19 { 1_360 } else { 2_000 }))))
+    )
+    expect sensor_lines(south.since, "South") == [lower("+0.98", "13.60", "20.00")]
   })
 }
