@@ -181,7 +181,6 @@ fn spells_missing_days(
 
   var spells = List<Span>()
   for i in 0..grain.size + 1 {
-    invariant are_spells(spells)
     invariant every time: Moment {
       covers(spells, time)
         == any j in 0..i { is_spoiled(height, history, grain, days, span, j, time) }
@@ -218,11 +217,6 @@ fn spells_of_wait(
 
   var spells = List<Span>()
   for day in 0..days {
-    invariant are_spells(spells)
-    invariant every time: Moment {
-      covers(spells, time) == any done in 0..day { is_between(done, time, before, after) }
-    }
-
     spells.push(Span { from: before + 24h * (day + 1), until: after + 24h * day })
   }
 

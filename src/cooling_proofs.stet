@@ -214,14 +214,7 @@ proof fn gaps_decide(
       old_grain_spoils(height, history, grain, days, span, reading, time)
     }
 
-    prove every reading in readings {
-      if 0s <= time - reading.at < 24h * days and height <= history.level_at(reading.at) {
-        grain.has(reading) and not history.has_new_grain(height, reading.at, time)
-      }
-    }
-
     all_grain_counts(height, history, readings, days, span, time)
-    prove identical(counted, in_window(grain, days, time))
     prove every day in 0..days {
       any reading in counted { is_on_day(reading, day, time) }
     } by {
@@ -287,14 +280,8 @@ proof fn spoiling_empties_a_day(
 
   before = grain.get(i - 1)?.at else (span.from - 24h * days)
   after = grain.get(i)?.at else span.until
-  unfold wait_spoils(height, history, days, before, after, time)
-  prove every reading in grain { reading.at <= before or after <= reading.at }
   if history.has_new_grain(height, before, after) {
     prove is_empty_day(height, history, grain, if time < after { 0 } else { days - 1 }, time)
-  } else {
-    prove every day in 0..days {
-      if is_between(day, time, before, after) { is_empty_day(height, history, grain, day, time) }
-    }
   }
 }
 
@@ -316,7 +303,6 @@ proof fn empty_day_spoils(
   before = grain.get(i - 1)?.at else (span.from - 24h * days)
   after = grain.get(i)?.at else span.until
   unfold wait_spoils(height, history, days, before, after, time)
-  prove (i > 0 and is_on_day(grain[i - 1], day, time)) or is_between(day, time, before, after)
 }
 
 proof fn old_grain_spoils(

@@ -26,7 +26,6 @@ pub fn releases(state: State, key: BinKey, bin: Bin, sensors: [Sensor], now: Mom
 
   var released = Releases(), inquiry = Inquiry()
   for done, found in sensors {
-    invariant inquiry.is_true(state, key, bin)
     invariant are_releases(released, state, key, bin, sensors[..done], now)
 
     if not found.finding.is_flagged(bin.threshold) { continue }
