@@ -1,7 +1,9 @@
 # Notes
 
 ## Open questions
-None.
+- Should an older build's email about a refill count as about air, though its levels were recorded on
+  time? The ticket only speaks of late levels, but such an email would go on silencing the new grain,
+  against rule 7. So it counts. If that grain was really warming already, it gets one spare email.
 
 ## Rules that must always hold
 1. Air never counts. A reading taken above the fill level of its time is in no trend and no alert,
@@ -31,7 +33,9 @@ None.
 18. Those two temperatures make no difference to whether or when I'm emailed.
 19. Neither new settings nor earlier emails in doubt cost me a waiting email that was true. It goes at
     the first try that finds the relay up.
-20. Once a wrong clock is put right, I go on being told of silent sensors.
+20. Once my readings show a full calm day, that sensor's next warming is emailed, if it's flagged within
+    14 days of that day's start.
+21. Once a wrong clock is put right, I go on being told of silent sensors.
 
 ## Other rules
 - A hotspot is one sensor. Those that start in the same check share an email, and a neighbor that

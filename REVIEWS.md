@@ -1,4 +1,6 @@
 # Reviews
+The three bugs below have since been fixed, and so have points 1, 2 and 11. The owner accepted points 3
+to 10, which README.md gives as limits.
 
 ## 2027-01-07, at a1552c3
 Below, the bin has a 3-day window and a threshold of 30, unless it says otherwise. Its sensor at 100 cm
