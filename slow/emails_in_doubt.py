@@ -1,6 +1,6 @@
 #!/usr/bin/env python3
 """Has a late level correct a waiting alert on the largest bin, after many emails that turned out to be
-about air. Its email has to go at the first try. It takes a few minutes:
+about air. Its email has to go at the first try. It takes about five minutes:
 
     stet build && slow/emails_in_doubt.py tmp/main
 """
