@@ -58,11 +58,6 @@ pub fn overview_is_private(a: State, b: State, key: BinKey, now: Moment) -> Proo
 
   first = outcome(() => overview_routes.overview_of(a, key, now))
   second = outcome(() => overview_routes.overview_of(b, key, now))
-  prove if a.agrees_on(b, key.0) {
-    identical(a.bins.row(key), b.bins.row(key))
-      and identical(a.notices.row(key), b.notices.row(key))
-  }
-
   proof same_sensors(a, b, key, now)
   proof_only(identical(first, second))
 }
