@@ -1,9 +1,7 @@
 # Notes
 
 ## Open questions
-- Should an older build's email about a refill count as about air, though its levels were recorded on
-  time? The ticket only speaks of late levels, but such an email would go on silencing the new grain,
-  against rule 7. So it counts. If that grain was really warming already, it gets one spare email.
+None.
 
 ## Rules that must always hold
 1. Air never counts. A reading taken above the fill level of its time is in no trend and no alert,
