@@ -1,18 +1,14 @@
-import json
-import time
 import server/scenarios {
   Checkpoint, OutgoingCall, Reply, TestClient, checkpoint, kill, set_peer, start, wait,
 }
 import ./scans { Celsius }
 import ./scenes {
-  Reading, add_filled_bin, ago, count_alerts, degrees, fill, sign_up, upload, warming, with_server,
+  Reading, add_filled_bin, ago, count_alerts, degrees, fill, hotspot_emails, sign_up, upload,
+  warming, with_server,
 }
+import ./stories { Story, emailed_north, filled_north, line_at_1m, never_reads, read_north }
 
 with scenarios
-
-fn emails(since: Checkpoint) -> List<OutgoingCall> {
-  since.outgoing_calls("MAIL").filter(call => call.header("subject").starts_with("Hotspot"))
-}
 
 fn delivery(farmer: TestClient, bin: Str) -> Text {
   farmer.get("{bin}/alerts").text_at("alerts.0.email")
@@ -29,7 +25,7 @@ test "the farmer gets one email, which leaves out the sensor in the air" {
     start([])
     wait(3h, jumps: 10)
 
-    [email] = emails(since) else panic("there should be one email")
+    [email] = hotspot_emails(since) else panic("there should be one email")
     expect since.places_reached("m deep") == [:mail("ann@example.com")]
     expect email.header("subject") == "Hotspot in bin North"
     expect email.contains("Cable center, 2.50 m deep (1.00 m above the floor): +0.80 °C a day")
@@ -63,10 +59,10 @@ test "a second email takes a calm day in between" {
     level_days = each(2, 3)
     follow_grain(ann, north, edit hundredths, 0, level_days)
     expect ann.get("{north}/trends").text_at("sensors.0.status") == "below_threshold"
-    expect emails(since).size == 1
+    expect hotspot_emails(since).size == 1
 
     follow_grain(ann, north, edit hundredths, 300, 1)
-    expect emails(since).size == if level_days == 2 { 1 } else { 2 }
+    expect hotspot_emails(since).size == if level_days == 2 { 1 } else { 2 }
   })
 }
 
@@ -85,7 +81,7 @@ test "new grain gets its own email, but a reader that comes back doesn't" {
     fill(ann, north, 350, ago(80h))
     upload(ann, north, warming(80))
     wait(1m)
-    expect emails(since).size == if is_emptied { 2 } else { 1 }
+    expect hotspot_emails(since).size == if is_emptied { 2 } else { 1 }
   })
 }
 
@@ -105,7 +101,7 @@ test "the email outlasts a relay that's down or refuses it, and a restart" {
     since = checkpoint()
     set_peer("smtp", :ok)
     wait(3h, jumps: 20)
-    expect emails(since).size == 1 and delivery(ann, north) == "sent"
+    expect hotspot_emails(since).size == 1 and delivery(ann, north) == "sent"
   })
 }
 
@@ -123,9 +119,9 @@ test "an email that's still waiting follows a fill level that's recorded late" {
     set_peer("smtp", :ok)
     wait(5m)
     is_buried = level_cm == 200
-    expect emails(since).map(email => email.contains("1.00 m deep"))
+    expect hotspot_emails(since).map(email => email.contains("1.00 m deep"))
       == if is_buried { [true] } else { [] }
-    expect count_alerts(ann, north) == emails(since).size
+    expect count_alerts(ann, north) == hotspot_emails(since).size
   })
 }
 
@@ -143,7 +139,7 @@ test "a late level doesn't lose a waiting email, though the reader has since gon
     wait(25h, jumps: 26)
     set_peer("smtp", :ok)
     wait(2h, jumps: 10)
-    expect emails(since).map(email => email.contains("Cable center, 1.00 m deep")) == [true]
+    expect hotspot_emails(since).map(email => email.contains("Cable center, 1.00 m deep")) == [true]
     expect count_alerts(ann, north) == 1 and delivery(ann, north) == "sent"
   })
 }
@@ -160,7 +156,7 @@ test "taking grain out after a hotspot has started doesn't withdraw its email" {
     fill(ann, north, 0, ago(0s))
     set_peer("smtp", :ok)
     wait(5m)
-    expect emails(since).size == 1
+    expect hotspot_emails(since).size == 1
   })
 }
 
@@ -180,161 +176,117 @@ test "whatever fails, the email is sent at most once, and one that's lost is sho
     wait(2h, jumps: 10)
     expect ann.get("{north}/alerts").int_at("alerts.size") == 1
     match delivery(ann, north) {
-      "sent" => expect emails(since).size == 1
-      else => expect delivery(ann, north) == "unconfirmed" and emails(since).size <= 1
+      "sent" => expect hotspot_emails(since).size == 1
+      else => expect delivery(ann, north) == "unconfirmed" and hotspot_emails(since).size <= 1
     }
   })
 }
 
 // ## Fill levels that are recorded late
 
-// A bin whose first hotspot was emailed at `start`. Its sensors all read alike.
-data Story { farmer: TestClient, bin: Text, sensor_count: Size, start: Moment, since: Checkpoint }
-
-fn set_up_story(heights_cm: List<Int>) -> Story {
-  farmer = sign_up("ann")
-  body = `{"name":"North","window_days":3,"cables":[{"name":"center","sensor_heights_cm":HEIGHTS}]}`
-  added = farmer.post("/bins", body.replace("HEIGHTS", json.encode(heights_cm)))
-  bin = "/bins/{added.text_at("id")}"
-  story = Story { farmer, bin, sensor_count: heights_cm.size, start: ago(0s), since: checkpoint() }
-  story.record(350, -240h)
-  story
+// The old grain reaches 20 degrees at hour 0. The new grain warms by a degree a day from hour 80.
+fn old_then_new(hour: Int, sensor_count: Size) -> List<Int?>? {
+  hundredths = if hour <= 0 { 2_000 + 20 * hour / 6 } else { 1_025 + 25 * (hour - 80) / 6 }
+  List.filled(sensor_count, some(hundredths))
 }
 
-fn begin_story(heights_cm: List<Int> = [100]) -> Story {
-  story = set_up_story(heights_cm)
-  upload(story.farmer, story.bin, List.filled_by(12, i => story.reading(-6h * i, 2_000 - 20 * i)))
-  expect story.count_emails() == 1
-  story
-}
-
-fn Story.reading(self, time: Duration, hundredths: Int) -> Reading {
-  celsius = List.filled(@sensor_count, some(degrees(hundredths)))
-  Reading { cable: "center", at: @start + time, celsius }
-}
-
-fn Story.record(self, level_cm: Int, time: Duration) {
-  fill(@farmer, @bin, level_cm, @start + time)
-}
-
-fn Story.wait_until(self, time: Duration) {
-  left = @start + time - ago(0s)
-  if left > 0s { wait(left, jumps: left.seconds() / 3_600 + 1) }
-}
-
-// Uploads the new grain's readings as they're taken, up to `time`. It's read every six hours from
-// 80h on, and warms by a degree a day.
-fn Story.follow_until(self, time: Duration) {
-  elapsed = ago(0s) - @start
-  for i in 0..24 {
-    due = 80h + 6h * i
-    if elapsed < due <= time {
-      @wait_until(due)
-      upload(@farmer, @bin, [@reading(due, 1_025 + 25 * i)])
-    }
-  }
-
-  @wait_until(time)
-}
-
-// Every alert that's listed has had its email.
-fn Story.count_emails(self) -> Int {
-  alerts = count_alerts(@farmer, @bin)
-  expect emails(@since).size == alerts
-  alerts
+// The old grain's hotspot is emailed at hour 0, and nothing more is read until hour 80.
+fn emailed_old_grain(heights_cm: List<Int> = [100]) -> Story {
+  north = emailed_north(old_then_new(_, heights_cm.size), heights_cm, first_hour: -66)
+  Story { ..north, first_followed: 80 }
 }
 
 test "new grain gets its own email when the levels are recorded late, in either order" {
   set_time_limit(120s)
   with_server(() => {
-    story = begin_story()
-    story.follow_until(74h)
-    for (level_cm, time) in each([(0, 2h), (350, 74h)], [(350, 74h), (0, 2h)]) {
-      story.record(level_cm, time)
+    north = emailed_old_grain()
+    north.follow_until(74)
+    for (level_cm, hour) in each([(0, 2), (350, 74)], [(350, 74), (0, 2)]) {
+      north.record(level_cm, hour)
       wait(1m)
     }
 
-    story.follow_until(127h)
-    expect story.count_emails() == 1
-    story.follow_until(128h)
-    expect story.count_emails() == 2
-    expect emails(story.since)[1]
+    north.follow_until(127)
+    expect north.count_emails() == 1
+    north.follow_until(128)
+    expect north.count_emails() == 2
+    expect north.hotspot_emails()[1]
       .contains("Cable center, 2.50 m deep (1.00 m above the floor): +1.00 °C a day")
-    story.follow_until(218h)
-    expect story.count_emails() == 2
+    north.follow_until(218)
+    expect north.count_emails() == 2
 
     // Neither the same spell nor one before the alert counts for a third.
-    for (level_cm, time) in [(0, 2h), (350, 74h), (0, -200h), (350, -150h)] {
-      story.record(level_cm, time)
+    for (level_cm, hour) in [(0, 2), (350, 74), (0, -200), (350, -150)] {
+      north.record(level_cm, hour)
       wait(1m)
     }
 
     kill()
     start([])
     wait(2h)
-    expect story.count_emails() == 2
+    expect north.count_emails() == 2
   })
 }
 
 test "new grain that's already flagged is emailed as soon as the levels are recorded" {
   set_time_limit(120s)
   with_server(() => {
-    story = begin_story()
-    story.follow_until(200h)
-    story.record(0, 2h)
+    north = emailed_old_grain()
+    north.follow_until(200)
+    north.record(0, 2)
     wait(1m)
-    expect story.count_emails() == 1
-    story.record(350, 74h)
-    expect story.count_emails() == 2
-    story.follow_until(218h)
-    expect story.count_emails() == 2
+    expect north.count_emails() == 1
+    north.record(350, 74)
+    expect north.count_emails() == 2
+    north.follow_until(218)
+    expect north.count_emails() == 2
   })
 }
 
 test "a spell above the grain has to last a full day, even if the server was down for it" {
   set_time_limit(120s)
   with_server(() => {
-    story = begin_story()
+    north = emailed_old_grain()
     is_down = each(false, true)
     if is_down { kill() }
-    story.follow_until(74h)
+    north.follow_until(74)
     if is_down { start([]) }
-    (refilled, expected) = each((26h, 2), (26h - 1m, 1))
-    story.record(0, 2h)
+    (early_by, expected) = each((0m, 2), (1m, 1))
+    north.record(0, 2)
     wait(1m)
-    story.record(350, refilled)
-    story.follow_until(218h)
-    expect story.count_emails() == expected
+    north.record(350, 26, early_by)
+    north.follow_until(218)
+    expect north.count_emails() == expected
   })
 }
 
 test "an emptying that's corrected doesn't end a hotspot" {
   set_time_limit(120s)
   with_server(() => {
-    story = begin_story()
-    story.follow_until(74h)
-    story.record(0, 2h)
+    north = emailed_old_grain()
+    north.follow_until(74)
+    north.record(0, 2)
     wait(1m)
-    story.record(350, 74h)
-    story.follow_until(75h)
-    story.record(350, 2h)
-    story.follow_until(218h)
-    expect story.count_emails() == 1
+    north.record(350, 74)
+    north.follow_until(75)
+    north.record(350, 2)
+    north.follow_until(218)
+    expect north.count_emails() == 1
   })
 }
 
 test "a sensor that stayed buried keeps its hotspot" {
   set_time_limit(120s)
   with_server(() => {
-    story = begin_story([100, 300])
-    story.follow_until(74h)
-    story.record(200, 2h)
+    north = emailed_old_grain([100, 300])
+    north.follow_until(74)
+    north.record(200, 2)
     wait(1m)
-    story.record(350, 74h)
-    story.follow_until(218h)
-    expect story.count_emails() == 2
+    north.record(350, 74)
+    north.follow_until(218)
+    expect north.count_emails() == 2
 
-    [first, second] = emails(story.since) else panic("there are two")
+    [first, second] = north.hotspot_emails() else panic("there are two")
     expect first.contains("2.50 m deep") and first.contains("0.50 m deep")
     expect second.contains("0.50 m deep (3.00 m above the floor)")
     expect not second.contains("2.50 m deep")
@@ -371,7 +323,7 @@ test "new grain on a second cable is emailed, and the next bin's old hotspot isn
     for bin in [north, south] { warm_wall(ann, bin) }
     expect [north, south].map(bin => count_alerts(ann, bin)) == [2, 1]
 
-    [email] = emails(since) else panic("there should be one email")
+    [email] = hotspot_emails(since) else panic("there should be one email")
     expect email.header("subject") == "Hotspot in bin North"
     expect email.contains("Cable wall, 0.50 m deep (3.00 m above the floor): +1.00 °C a day")
   })
@@ -389,7 +341,7 @@ test "a hotspot on a second cable starts again when its alert is withdrawn" {
     fill(ann, north, 500, ago(100h))
     set_peer("smtp", :ok)
     wait(5m)
-    expect emails(since).map(email => email.contains("Cable wall, 2.00 m deep")) == [true]
+    expect hotspot_emails(since).map(email => email.contains("Cable wall, 2.00 m deep")) == [true]
     expect count_alerts(ann, north) == 1
   })
 }
@@ -397,47 +349,47 @@ test "a hotspot on a second cable starts again when its alert is withdrawn" {
 test "new grain's email waits for the relay, and is withdrawn if the emptying is corrected" {
   set_time_limit(120s)
   with_server(() => {
-    story = begin_story()
-    story.follow_until(128h)
+    north = emailed_old_grain()
+    north.follow_until(128)
     set_peer("smtp", :down)
-    story.record(0, 2h)
-    story.record(350, 74h)
-    expect count_alerts(story.farmer, story.bin) == 2
+    north.record(0, 2)
+    north.record(350, 74)
+    expect north.count_alerts() == 2
 
     (level_cm, expected) = each((350, 1), (50, 2))
-    story.record(level_cm, 2h)
+    north.record(level_cm, 2)
     set_peer("smtp", :ok)
-    story.follow_until(134h)
-    expect story.count_emails() == expected
+    north.follow_until(134)
+    expect north.count_emails() == expected
   })
 }
 
 test "a spell that only seemed long to the checks doesn't end a hotspot" {
   set_time_limit(120s)
   with_server(() => {
-    story = begin_story()
-    story.follow_until(2h)
-    story.record(0, 2h)
-    story.follow_until(28h)
-    (refilled, expected) = each((26h, 2), (26h - 1m, 1), (2h, 1))
-    story.record(350, refilled)
-    story.follow_until(134h)
-    expect story.count_emails() == expected
+    north = emailed_old_grain()
+    north.follow_until(2)
+    north.record(0, 2)
+    north.follow_until(28)
+    (refilled, early_by, expected) = each((26, 0m, 2), (26, 1m, 1), (2, 0m, 1))
+    north.record(350, refilled, early_by)
+    north.follow_until(134)
+    expect north.count_emails() == expected
   })
 }
 
 test "time in the air completes a calm day, unless it turns out not to have been" {
   set_time_limit(120s)
   with_server(() => {
-    story = begin_story()
-    _ = story.farmer.patch(story.bin, `{"threshold_hundredths_per_day":90}`)
-    story.follow_until(14h)
-    story.record(0, 14h)
-    story.follow_until(28h)
-    (refilled, expected) = each((26h, 2), (22h, 1))
-    story.record(350, refilled)
-    story.follow_until(134h)
-    expect story.count_emails() == expected
+    north = emailed_old_grain()
+    north.adjust(`{"threshold_hundredths_per_day":90}`)
+    north.follow_until(14)
+    north.record(0, 14)
+    north.follow_until(28)
+    (refilled, expected) = each((26, 2), (22, 1))
+    north.record(350, refilled)
+    north.follow_until(134)
+    expect north.count_emails() == expected
   })
 }
 
@@ -450,7 +402,7 @@ type Sequel = nothing | reader_stops | grain_cools | bin_is_emptied
 
 // What the emails about this bin have said of each sensor.
 fn sensor_lines(since: Checkpoint, name: Str) -> List<Text> {
-  emails(since)
+  hotspot_emails(since)
     .filter(email => email.header("subject") == "Hotspot in bin {name}")
     .flat_map(email => email.body.lines().map(line => "{line}"))
     .filter(line => line.starts_with("Cable"))
@@ -515,7 +467,7 @@ test "a late level has an alert's own window judged again, and not those that fo
     fill(ann, north, 100, end - 30h)
     set_peer("smtp", :ok)
     wait(2h, jumps: 3)
-    expect emails(since).is_empty() and count_alerts(ann, north) == 0
+    expect hotspot_emails(since).is_empty() and count_alerts(ann, north) == 0
   })
 }
 
@@ -547,209 +499,157 @@ test "a sensor that's taken out of an alert gets its own email later, and the ot
 
 // ## Emails that turn out to be about air
 
-// What a bin's sensors read at each hour, in hundredths of a degree. It's empty if nothing is read.
-type Temperatures = fn(Int) -> List<Int>
-
-// A bin that's read every six hours. The readings up to hour 0 are uploaded together, at `start`.
-data Diary { story: Story, temperatures: Temperatures }
-
-fn begin_diary(
-  take temperatures: Temperatures,
-  first_hour: Int = -96,
-  heights_cm: List<Int> = [100],
-  is_relay_down: Bool = false,
-  alerts: Int = 1,
-) -> Diary {
-  diary = Diary { story: set_up_story(heights_cm), temperatures }
-  if is_relay_down { set_peer("smtp", :down) }
-  readings = List.filled_by(1 - first_hour / 6, i => diary.reading(-6 * i))
-  upload(diary.story.farmer, diary.story.bin, readings)
-  expect count_alerts(diary.story.farmer, diary.story.bin) == alerts
-  diary
-}
-
-fn Diary.reading(self, hour: Int) -> Reading {
-  celsius = @temperatures(hour).map(hundredths => some(degrees(hundredths)))
-  Reading { cable: "center", at: @story.start + 1h * hour, celsius }
-}
-
-// Uploads the readings as they're taken.
-fn Diary.follow_until(self, last_hour: Int) {
-  elapsed = ago(0s) - @story.start
-  for hour in 6..=last_hour by 6 {
-    if 1h * hour <= elapsed or @temperatures(hour).is_empty() { continue }
-    @story.wait_until(1h * hour)
-    upload(@story.farmer, @story.bin, [@reading(hour)])
-  }
-
-  @story.wait_until(1h * last_hour)
-}
-
-// Each level is in centimeters, and from an hour.
-fn Diary.record(self, levels: [(Int, Int)]) {
-  for (level_cm, hour) in levels { @story.record(level_cm, 1h * hour) }
-}
-
-fn Diary.alerts(self) -> Reply { @story.farmer.get("{@story.bin}/alerts") }
-
-// The hour of each email, and what it said of each sensor.
-fn Diary.emailed(self) -> List<(Int, Text)> {
-  count = @story.count_emails()
-  alerts = @alerts()
-  List.filled_by(count, i => {
-    at = time.parse_moment(alerts.text_at("alerts.{count - 1 - i}.at")) else panic("it's a time")
-    lines = emails(@story.since)[i].body.lines().filter(line => line.starts_with("Cable"))
-    ((at - @story.start).seconds() / 3_600, lines.join("\n"))
-  })
-}
-
-fn lower(rate: Str, first: Str, last: Str) -> Text {
-  "Cable center, 2.50 m deep (1.00 m above the floor): {rate} °C a day, from {first} to {last} °C"
-}
-
-fn upper(rate: Str, first: Str, last: Str) -> Text {
+fn line_at_3m(rate: Str, first: Str, last: Str) -> Text {
   "Cable center, 0.50 m deep (3.00 m above the floor): {rate} °C a day, from {first} to {last} °C"
 }
 
-fn air_then_warming(hour: Int) -> List<Int> {
+fn air_then_warming(hour: Int) -> List<Int?>? {
   [if hour < 0 { 200 } else { 1_500 + 25 * hour / 6 }]
 }
 
-fn always_warming(hour: Int) -> List<Int> { [1_500 + 25 * hour / 6] }
+fn always_warming(hour: Int) -> List<Int?>? { [1_500 + 25 * hour / 6] }
 
 test "an email about the jump from air to grain doesn't silence the new grain" {
   set_time_limit(120s)
   with_server(() => {
-    diary = begin_diary(air_then_warming)
-    first = diary.alerts().json_at("alerts.0")
-    diary.follow_until(1)
-    diary.record([(0, -96), (350, 0)])
-    diary.follow_until(24)
+    north = emailed_north(air_then_warming)
+    first = north.alerts().json_at("alerts.0")
+    north.follow_until(1)
+    north.record(0, -96)
+    north.record(350, 0)
+    north.follow_until(24)
     if each(false, true) {
       kill()
       start([])
     }
 
-    diary.follow_until(144)
-    expect diary.emailed()
-      == [(0, lower("+2.00", "2.00", "15.00")), (48, lower("+1.00", "15.00", "17.00"))]
-    expect diary.alerts().json_at("alerts.1") == first
+    north.follow_until(144)
+    expect north.emailed()
+      == [(0, line_at_1m("+2.00", "2.00", "15.00")), (48, line_at_1m("+1.00", "15.00", "17.00"))]
+    expect north.alerts().json_at("alerts.1") == first
   })
 }
 
-fn warm_air_then_warming(hour: Int) -> List<Int> {
+fn warm_air_then_warming(hour: Int) -> List<Int?>? {
   [if hour < -6 { 1_000 } else if hour <= 0 { 2_300 } else { 1_000 + 100 * hour / 6 }]
 }
 
 test "nor does an email about a few hours in warm air" {
   set_time_limit(120s)
   with_server(() => {
-    diary = begin_diary(warm_air_then_warming)
-    diary.follow_until(2)
-    diary.record([(0, -8), (350, 1)])
-    diary.follow_until(144)
-    expect diary.emailed()
-      == [(0, lower("+3.64", "10.00", "23.00")), (12, lower("+0.57", "10.00", "12.00"))]
+    north = emailed_north(warm_air_then_warming)
+    north.follow_until(2)
+    north.record(0, -8)
+    north.record(350, 1)
+    north.follow_until(144)
+    expect north.emailed()
+      == [(0, line_at_1m("+3.64", "10.00", "23.00")), (12, line_at_1m("+0.57", "10.00", "12.00"))]
   })
 }
 
 test "an email that was true even without the air gets no second, though the window has changed" {
   set_time_limit(120s)
   with_server(() => {
-    diary = begin_diary(always_warming, first_hour: -66)
-    diary.follow_until(1)
-    expect diary.story.farmer.patch(diary.story.bin, `{"window_days":5}`).status() == 200
-    diary.record([(0, -8), (350, -4)])
-    diary.follow_until(144)
-    expect diary.emailed() == [(0, lower("+1.00", "12.25", "15.00"))]
+    north = emailed_north(always_warming, first_hour: -66)
+    north.follow_until(1)
+    north.adjust(`{"window_days":5}`)
+    north.record(0, -8)
+    north.record(350, -4)
+    north.follow_until(144)
+    expect north.emailed() == [(0, line_at_1m("+1.00", "12.25", "15.00"))]
   })
 }
 
 test "an email wasn't about air if the level that said so has been corrected" {
   set_time_limit(120s)
   with_server(() => {
-    diary = begin_diary(air_then_warming)
-    diary.follow_until(1)
-    diary.record([(0, -96), (350, 0)])
-    diary.follow_until(2)
-    diary.record([(350, -96)])
-    diary.follow_until(144)
-    expect diary.emailed() == [(0, lower("+2.00", "2.00", "15.00"))]
+    north = emailed_north(air_then_warming)
+    north.follow_until(1)
+    north.record(0, -96)
+    north.record(350, 0)
+    north.follow_until(2)
+    north.record(350, -96)
+    north.follow_until(144)
+    expect north.emailed() == [(0, line_at_1m("+2.00", "2.00", "15.00"))]
   })
 }
 
-fn air_above_warming(hour: Int) -> List<Int> { always_warming(hour) + air_then_warming(hour) }
+fn air_above_warming(hour: Int) -> List<Int?>? {
+  (try always_warming(hour)) + (try air_then_warming(hour))
+}
 
 test "an email can be about air for one of its sensors, and true of another" {
   set_time_limit(120s)
   with_server(() => {
-    diary = begin_diary(air_above_warming, heights_cm: [100, 300])
-    diary.follow_until(1)
-    diary.record([(200, -96), (350, 0)])
-    diary.follow_until(144)
-    expect diary.emailed() == [
-      (0, upper("+2.00", "2.00", "15.00") + "\n" + lower("+1.00", "12.25", "15.00")),
-      (48, upper("+1.00", "15.00", "17.00")),
+    north = emailed_north(air_above_warming, heights_cm: [100, 300])
+    north.follow_until(1)
+    north.record(200, -96)
+    north.record(350, 0)
+    north.follow_until(144)
+    expect north.emailed() == [
+      (0, line_at_3m("+2.00", "2.00", "15.00") + "\n" + line_at_1m("+1.00", "12.25", "15.00")),
+      (48, line_at_3m("+1.00", "15.00", "17.00")),
     ]
   })
 }
 
 // ## A refill with warmer grain
 
-fn refilled_then_heating(hour: Int) -> List<Int> {
+fn refilled_then_heating(hour: Int) -> List<Int?>? {
   [if hour <= 24 { 500 } else { 2_000 + 48 * max(hour - 72, 0) / 6 }]
-}
-
-fn Diary.status(self) -> Text {
-  @story.farmer.get("{@story.bin}/trends").text_at("sensors.0.status")
 }
 
 test "a trend starts afresh after a full day out of the grain" {
   set_time_limit(120s)
   with_server(() => {
-    diary = begin_diary(refilled_then_heating, alerts: 0)
+    north = read_north(refilled_then_heating)
+    expect north.count_alerts() == 0
     for (level_cm, hour) in [(0, each(1, 2)), (350, 26)] {
-      diary.follow_until(hour)
-      diary.record([(level_cm, hour)])
+      north.follow_until(hour)
+      north.record(level_cm, hour)
     }
 
     for hour in 26..=78 {
-      diary.follow_until(hour)
-      expect diary.status() == if hour < 78 { "missing_days" } else { "below_threshold" }
+      north.follow_until(hour)
+      expect north.trends().text_at("sensors.0.status")
+        == if hour < 78 { "missing_days" } else { "below_threshold" }
     }
 
-    diary.follow_until(300)
-    expect diary.emailed() == [(90, lower("+0.45", "20.00", "21.44"))]
+    north.follow_until(300)
+    expect north.emailed() == [(90, line_at_1m("+0.45", "20.00", "21.44"))]
   })
 }
 
 test "after a shorter spell, the step to warmer grain is emailed, and holds back the next" {
   set_time_limit(120s)
   with_server(() => {
-    diary = begin_diary(refilled_then_heating, alerts: 0)
+    north = read_north(refilled_then_heating)
+    expect north.count_alerts() == 0
     for (level_cm, hour) in [(0, 3), (350, 26)] {
-      diary.follow_until(hour)
-      diary.record([(level_cm, hour)])
+      north.follow_until(hour)
+      north.record(level_cm, hour)
     }
 
-    diary.follow_until(300)
-    expect diary.emailed() == [(30, lower("+5.00", "5.00", "20.00"))]
+    north.follow_until(300)
+    expect north.emailed() == [(30, line_at_1m("+5.00", "5.00", "20.00"))]
   })
 }
 
-fn unread_while_empty(hour: Int) -> List<Int> {
-  if 0 < hour <= 24 { [] } else { refilled_then_heating(hour) }
+fn unread_while_empty(hour: Int) -> List<Int?>? {
+  if 0 < hour <= 24 { none } else { refilled_then_heating(hour) }
 }
 
 test "an email whose trend spanned a day out of the grain was about air, though none was read" {
   set_time_limit(120s)
   with_server(() => {
-    diary = begin_diary(unread_while_empty, alerts: 0)
-    diary.follow_until(31)
-    diary.record([(0, 1), (350, 26)])
-    diary.follow_until(300)
-    expect diary.emailed()
-      == [(30, lower("+5.00", "5.00", "20.00")), (90, lower("+0.45", "20.00", "21.44"))]
+    north = read_north(unread_while_empty)
+    expect north.count_alerts() == 0
+    north.follow_until(31)
+    north.record(0, 1)
+    north.record(350, 26)
+    north.follow_until(300)
+    expect north.emailed()
+      == [(30, line_at_1m("+5.00", "5.00", "20.00")), (90, line_at_1m("+0.45", "20.00", "21.44"))]
   })
 }
 
@@ -758,81 +658,89 @@ test "an email whose trend spanned a day out of the grain was about air, though 
 test "an email waits over a week for the relay, though the reader has stopped" {
   set_time_limit(120s)
   with_server(() => {
-    diary = begin_diary(always_warming, first_hour: -66, is_relay_down: true)
-    diary.story.wait_until(200h)
-    expect emails(diary.story.since).is_empty()
+    north = filled_north(always_warming)
+    set_peer("smtp", :down)
+    north.upload(-66, 0)
+    expect north.count_alerts() == 1
+
+    north.wait_until(200)
+    expect north.hotspot_emails().is_empty()
 
     set_peer("smtp", :ok)
-    diary.story.wait_until(202h)
-    expect diary.emailed() == [(0, lower("+1.00", "12.25", "15.00"))]
+    north.wait_until(202)
+    expect north.emailed() == [(0, line_at_1m("+1.00", "12.25", "15.00"))]
   })
 }
 
-fn reaches_twenty(hour: Int) -> List<Int> { [2_000 + 20 * hour / 6] }
+fn reaches_twenty(hour: Int) -> List<Int?>? { [2_000 + 20 * hour / 6] }
 
 test "new settings don't lose a waiting email that a late level has judged again" {
   set_time_limit(120s)
   with_server(() => {
-    diary = begin_diary(reaches_twenty, first_hour: -66, is_relay_down: true)
-    diary.story.wait_until(1h)
+    north = filled_north(reaches_twenty)
+    set_peer("smtp", :down)
+    north.upload(-66, 0)
+    expect north.count_alerts() == 1
+
+    north.wait_until(1)
     change = each(`{"window_days":5}`, `{"threshold_hundredths_per_day":100}`)
-    expect diary.story.farmer.patch(diary.story.bin, change).status() == 200
-    diary.record([(360, -1)])
-    diary.story.wait_until(10h)
+    north.adjust(change)
+    north.record(360, -1)
+    north.wait_until(10)
 
     set_peer("smtp", :ok)
-    diary.story.wait_until(12h)
-    expect diary.emailed() == [(0, lower("+0.80", "17.80", "20.00").replace("2.50 m", "2.60 m"))]
+    north.wait_until(12)
+    expect north.emailed()
+      == [(0, line_at_1m("+0.80", "17.80", "20.00").replace("2.50 m", "2.60 m"))]
   })
 }
 
 // ## A hotspot that cools unwatched
 
 // It's steady from hour 0 to `last_steady`, and then rises by `step` at each reading.
-fn heats_again(hour: Int, last_steady: Int, step: Int) -> List<Int> {
+fn heats_again(hour: Int, last_steady: Int, step: Int) -> List<Int?>? {
   if hour <= 0 { reaches_twenty(hour) } else { [2_000 + step * max(hour - last_steady, 0) / 6] }
 }
 
-fn Diary.upload_at(self, hour: Int, first: Int, last: Int) {
-  @story.wait_until(1h * hour)
-  readings = List.filled_by((last - first) / 6 + 1, i => @reading(first + 6 * i))
-  upload(@story.farmer, @story.bin, readings)
-}
-
-const first_email: (Int, Text) = (0, lower("+0.80", "17.80", "20.00"))
+const first_email: (Int, Text) = (0, line_at_1m("+0.80", "17.80", "20.00"))
 
 test "a hotspot ends though the server is off for four hours each night" {
   set_time_limit(120s)
   with_server(() => {
-    diary = begin_diary(heats_again(_, 240, 48))
+    north = emailed_north(heats_again(_, 240, 48))
     for midnight in 0..336 by 24 {
-      diary.follow_until(midnight + 1)
+      north.follow_until(midnight + 1)
       kill()
-      diary.follow_until(midnight + 5)
+      north.follow_until(midnight + 5)
       start([])
     }
 
-    diary.follow_until(336)
-    expect diary.emailed() == [first_email, (258, lower("+0.39", "20.00", "21.44"))]
+    north.follow_until(336)
+    expect north.emailed() == [first_email, (258, line_at_1m("+0.39", "20.00", "21.44"))]
   })
 }
 
 test "a hotspot ends though its calm days are uploaded only with the next warming" {
   set_time_limit(120s)
   with_server(() => {
-    diary = begin_diary(heats_again(_, 240, 48))
-    diary.upload_at(288, 6, 288)
-    diary.follow_until(336)
-    expect diary.emailed() == [first_email, (288, lower("+1.53", "20.00", "23.84"))]
+    north = emailed_north(heats_again(_, 240, 48))
+    north.wait_until(288)
+    north.upload(6, 288)
+    north.follow_until(336)
+    expect north.emailed() == [first_email, (288, line_at_1m("+1.53", "20.00", "23.84"))]
   })
 }
 
 test "a hotspot ends though the reader uploads once a day, three hours late" {
   set_time_limit(120s)
   with_server(() => {
-    diary = begin_diary(heats_again(_, 240, 48))
-    for midnight in 24..=336 by 24 { diary.upload_at(midnight + 3, midnight - 18, midnight) }
-    expect diary.emailed() == [first_email, (267, lower("+0.60", "20.00", "21.92"))]
+    north = emailed_north(heats_again(_, 240, 48))
+    for midnight in 24..=336 by 24 {
+      north.wait_until(midnight + 3)
+      north.upload(midnight - 18, midnight)
+    }
+
+    expect north.emailed() == [first_email, (267, line_at_1m("+0.60", "20.00", "21.92"))]
   })
 }
 
@@ -840,10 +748,11 @@ test "a hotspot ends if late readings show 24 calm hours, and not if they show 1
   set_time_limit(120s)
   with_server(() => {
     last_steady = each(60, 54)
-    diary = begin_diary(heats_again(_, last_steady, 300))
-    diary.upload_at(120, 6, 120)
-    second = (120, lower("+11.54", "20.00", "50.00"))
-    expect diary.emailed() == if last_steady == 60 { [first_email, second] } else { [first_email] }
+    north = emailed_north(heats_again(_, last_steady, 300))
+    north.wait_until(120)
+    north.upload(6, 120)
+    second = (120, line_at_1m("+11.54", "20.00", "50.00"))
+    expect north.emailed() == if last_steady == 60 { [first_email, second] } else { [first_email] }
   })
 }
 
@@ -857,10 +766,10 @@ const rising: Taken = [(-48h, 12), (-24h, 12.8), (0h, 13.6)]
 const rising_line =
   "Cable center, 2.50 m deep (1.00 m above the floor): +0.80 °C a day, from 12.00 to 13.60 °C"
 
-fn set_up_north() -> Story { set_up_story([100, 200, 500]) }
+fn set_up_north() -> Story { filled_north(never_reads, [100, 200, 500]) }
 
 // The other two sensors read 10 degrees.
-fn Story.upload(self, taken: Taken) {
+fn Story.upload_taken(self, taken: Taken) {
   upload(@farmer, @bin, taken.map(((time, celsius)) => {
     Reading { cable: "center", at: @start + time, celsius: [celsius, 10, 10] }
   }))
@@ -877,16 +786,14 @@ fn figures(reply: Reply, path: Str) -> Text {
     .join(" ")
 }
 
-fn Story.trend(self, sensor: Int) -> Text {
-  figures(@farmer.get("{@bin}/trends"), "sensors.{sensor}")
-}
+fn Story.trend(self, sensor: Int) -> Text { figures(@trends(), "sensors.{sensor}") }
 
-fn Story.hotspot(self) -> Text { figures(@farmer.get("{@bin}/alerts"), "alerts.0.hotspots.0") }
+fn Story.hotspot(self) -> Text { figures(@alerts(), "alerts.0.hotspots.0") }
 
 test "the email, the alert and the trends say how warm it was and is" {
   with_server(() => {
     north = set_up_north()
-    north.upload(rising)
+    north.upload_taken(rising)
     expect north.lines() == [rising_line] and north.hotspot() == "80 12.00 13.60"
     expect [0, 1, 2].map(sensor => north.trend(sensor))
       == ["80 12.00 13.60", "0 10.00 10.00", "null null null"]
@@ -896,9 +803,9 @@ test "the email, the alert and the trends say how warm it was and is" {
 test "a reading before the window isn't the first, nor a future one the last until it has come" {
   with_server(() => {
     north = set_up_north()
-    north.upload(rising + [(-73h, 30), (30m, 14)])
+    north.upload_taken(rising + [(-73h, 30), (30m, 14)])
     expect north.trend(0) == "80 12.00 13.60"
-    north.wait_until(1h)
+    north.wait_until(1)
     expect north.trend(0) == "91 12.00 14.00"
     expect north.lines() == [rising_line] and north.hotspot() == "80 12.00 13.60"
   })
@@ -907,8 +814,8 @@ test "a reading before the window isn't the first, nor a future one the last unt
 test "a temperature below zero has its minus sign" {
   with_server(() => {
     north = set_up_north()
-    north.upload([(-48h, -1.65), (-24h, -0.85), (0h, -0.05)])
-    expect north.lines() == [lower("+0.80", "-1.65", "-0.05")]
+    north.upload_taken([(-48h, -1.65), (-24h, -0.85), (0h, -0.05)])
+    expect north.lines() == [line_at_1m("+0.80", "-1.65", "-0.05")]
     expect north.hotspot() == "80 -1.65 -0.05"
   })
 }
@@ -916,7 +823,7 @@ test "a temperature below zero has its minus sign" {
 test "a null is at neither end" {
   with_server(() => {
     north = set_up_north()
-    north.upload([(-60h, none), (-54h, 12), (-30h, 12.8), (-6h, 13.6), (0h, none)])
+    north.upload_taken([(-60h, none), (-54h, 12), (-30h, 12.8), (-6h, 13.6), (0h, none)])
     expect north.lines() == [rising_line]
   })
 }
@@ -924,16 +831,16 @@ test "a null is at neither end" {
 test "the temperatures are real readings, and needn't be the coolest and the warmest" {
   with_server(() => {
     north = set_up_north()
-    north.upload([(-60h, 12), (-48h, 11), (-24h, 15), (0h, 14)])
-    expect north.lines() == [lower("+1.22", "12.00", "14.00")]
+    north.upload_taken([(-60h, 12), (-48h, 11), (-24h, 15), (0h, 14)])
+    expect north.lines() == [line_at_1m("+1.22", "12.00", "14.00")]
   })
 }
 
 test "a sensor that misses a day has no temperatures" {
   with_server(() => {
     north = set_up_north()
-    north.upload([(-48h, 12), (0h, 13.6)])
-    expect north.farmer.get("{north.bin}/trends").text_at("sensors.0.status") == "missing_days"
+    north.upload_taken([(-48h, 12), (0h, 13.6)])
+    expect north.trends().text_at("sensors.0.status") == "missing_days"
     expect north.trend(0) == "null null null" and north.count_emails() == 0
   })
 }
@@ -943,21 +850,21 @@ test "an upload doesn't change the temperatures of an email that waits, and nor 
   with_server(() => {
     north = set_up_north()
     set_peer("smtp", :down)
-    north.upload(rising)
-    north.wait_until(6h)
+    north.upload_taken(rising)
+    north.wait_until(6)
 
     // Nor does one that replaces the alert's own readings, or comes before them.
     has_old_readings = each(false, true)
-    if has_old_readings { north.upload([(-60h, 11), (0h, 13.7)]) }
-    north.upload([(6h, 14.4)])
-    north.wait_until(8h)
+    if has_old_readings { north.upload_taken([(-60h, 11), (0h, 13.7)]) }
+    north.upload_taken([(6h, 14.4)])
+    north.wait_until(8)
     kill()
     start([])
-    north.wait_until(10h)
+    north.wait_until(10)
     if not has_old_readings { expect north.trend(0) == "98 12.00 14.40" }
 
     set_peer("smtp", :ok)
-    north.wait_until(12h)
+    north.wait_until(12)
     expect north.count_emails() == 1
     expect north.lines() == [rising_line] and north.hotspot() == "80 12.00 13.60"
   })
@@ -967,11 +874,11 @@ test "a late level takes a reading of air out of an email that waits, and out of
   with_server(() => {
     north = set_up_north()
     set_peer("smtp", :down)
-    north.upload(rising + [(-60h, -5)])
+    north.upload_taken(rising + [(-60h, -5)])
     expect north.hotspot().ends_with(" -5.00 13.60")
 
-    north.record(0, -70h)
-    north.record(350, -50h)
+    north.record(0, -70)
+    north.record(350, -50)
     set_peer("smtp", :ok)
     wait(5m)
     expect north.lines() == [rising_line] and north.hotspot() == "80 12.00 13.60"
@@ -1000,7 +907,7 @@ test "an older build's alerts have no temperatures, and its waiting email goes o
     }
 
     wait(3h, jumps: 10)
-    expect emails(since).size == 1
+    expect hotspot_emails(since).size == 1
     expect sensor_lines(since, "North")
       == ["Cable center, 2.50 m deep (1.00 m above the floor): +0.80 °C a day"]
     for (bin, at) in [(south, "09:00:00.271"), (north, "09:00:01.445")] {
@@ -1014,17 +921,20 @@ test "an older build's alerts have no temperatures, and its waiting email goes o
   })
 }
 
+fn steady_then_jumping(hour: Int) -> List<Int?>? {
+  [if hour < 120 { 1_360 } else { 2_000 }, 1_000, 1_000]
+}
+
 test "a hotspot that an older build saved ends at a calm day in its readings" {
   set_time_limit(120s)
   with_older_data(() => {
     wait(3s)
     ann = scenes.log_in("ann")
     bin = "/bins/{ann.get("/bins").text_at("bins.0.id")}"
-    south = Story { farmer: ann, bin, sensor_count: 3, start: ago(0s), since: checkpoint() }
-    south.wait_until(120h)
-    south.upload(
-      List.filled_by(20, i => (6h * (i + 1), some(degrees(if i < 19 { 1_360 } else { 2_000 }))))
-    )
-    expect sensor_lines(south.since, "South") == [lower("+0.98", "13.60", "20.00")]
+    south = Story(ann, bin, steady_then_jumping)
+    south.wait_until(120)
+    south.upload(6, 120)
+    wait(1s)
+    expect sensor_lines(south.since, "South") == [line_at_1m("+0.98", "13.60", "20.00")]
   })
 }

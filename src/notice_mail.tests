@@ -8,66 +8,16 @@ import ./fills { Fill }
 import ./last_reads
 import ./reading_routes { NewScan }
 import ./scans { Celsius }
-import ./scenes { Reading, ago, count_alerts, degrees, fill, mute, sign_up, upload, with_server }
+import ./scenes { Reading, ago, degrees, listed, mute, sign_up, upload, with_server }
+import ./stories { Reader, Story, empty_north, never_reads }
 
 with scenarios
 
-// What the sensors at 1, 2, 3 and 5 m read at an hour, in hundredths of a degree. It's none while
-// the reader is off.
-type Reader = fn(Int) -> List<Int?>?
+const heights_cm: List<Int> = [100, 200, 300, 500]
 
-// Ann's bin North, whose hour 0 is `start`.
-data North { ann: TestClient, bin: Text, start: Moment, since: Checkpoint, reader: Reader }
+fn begin(take reader: Reader) -> Story { stories.read_north(reader, heights_cm) }
 
-fn add_north(take reader: Reader, settings: Str = "") -> North {
-  ann = sign_up("ann")
-  body = `{"name":"North","window_days":3,`
-    + settings
-    + `"cables":[{"name":"center","sensor_heights_cm":[100,200,300,500]}]}`
-
-  bin = "/bins/{ann.post("/bins", body).text_at("id")}"
-  North { ann, bin, start: ago(0s), since: checkpoint(), reader }
-}
-
-// It has long been filled to 3.5 m, and has been read up to hour 0.
-fn begin(take reader: Reader) -> North {
-  north = add_north(reader)
-  north.record(350, -240)
-  north.upload(-96, 0)
-  north
-}
-
-fn North.hour(self, hour: Int) -> Moment { @start + 1h * hour }
-fn North.record(self, level_cm: Int, hour: Int) { fill(@ann, @bin, level_cm, @hour(hour)) }
-
-fn North.upload(self, first: Int, last: Int) {
-  var readings = List<Reading>()
-  for hour in first..=last by 6 {
-    given = @reader(hour) else continue
-    celsius = given.map(hundredths => hundredths.map(it => degrees(it)))
-    readings.push(Reading { cable: "center", at: @hour(hour), celsius })
-  }
-
-  if not readings.is_empty() { upload(@ann, @bin, readings) }
-}
-
-fn North.wait_until(self, hour: Int) {
-  left = @hour(hour) - ago(0s)
-  if left > 0s { wait(left, jumps: left.seconds() / 3_600 + 1) }
-}
-
-// Uploads the readings as they're taken.
-fn North.follow_until(self, last: Int) {
-  for hour in 6..=last by 6 {
-    if @hour(hour) <= ago(0s) or @reader(hour) is none { continue }
-    @wait_until(hour)
-    @upload(hour, hour)
-  }
-
-  @wait_until(last)
-}
-
-fn North.emails(self, subject: Str = "No readings from bin North") -> List<OutgoingCall> {
+fn Story.emails(self, subject: Str = "No readings from bin North") -> List<OutgoingCall> {
   @since.outgoing_calls("MAIL ann@example.com").filter(call => call.header("subject") == subject)
 }
 
@@ -77,31 +27,27 @@ fn time_of(email: OutgoingCall) -> Moment { ago(1ms * (checkpoint().since - emai
 // Whether it was sent by the first check from `due` on.
 fn came_at(email: OutgoingCall, due: Moment) -> Bool { due <= time_of(email) <= due + 1h + 1s }
 
-fn North.last_read(self, hour: Int) -> Text { "Last read: {time.format_http(@hour(hour))}" }
+fn Story.last_read(self, hour: Int) -> Text { "Last read: {time.format_http(@hour(hour))}" }
 
-fn listed(email: OutgoingCall) -> Text {
-  email.body.lines().filter(line => line.starts_with("Cable")).join("\n")
-}
-
-fn North.line(self, depth: Str, height: Str, hour: Int) -> Text {
+fn Story.line(self, depth: Str, height: Str, hour: Int) -> Text {
   "Cable center, {depth} m deep ({height} m above the floor). {@last_read(hour)}"
 }
 
 // The trends' value for each sensor.
-fn North.shown(self, field: Str) -> Text {
-  trends = @ann.get("{@bin}/trends")
+fn Story.shown(self, field: Str) -> Text {
+  trends = @trends()
   List.filled_by(4, i => trends.json_at("sensors.{i}.{field}")).join(" ")
 }
 
-fn North.overview(self) -> Text {
-  overview = @ann.get("/overview")
+fn Story.overview(self) -> Text {
+  overview = @farmer.get("/overview")
   ["level_cm", "buried", "flagged", "missing_days", "silent", "muted"]
     .map(field => "{field} {overview.int_at("bins.0.{field}")}")
     .join(", ")
 }
 
-fn North.last_notice_at(self) -> Moment? {
-  json.decode<Moment?>(@ann.get("/overview").json_at("bins.0.last_notice_at"))
+fn Story.last_notice_at(self) -> Moment? {
+  json.decode<Moment?>(@farmer.get("/overview").json_at("bins.0.last_notice_at"))
 }
 
 fn steady(_hour: Int) -> List<Int?>? { [1_000, 1_000, 1_000, 1_000] }
@@ -109,8 +55,6 @@ fn steady(_hour: Int) -> List<Int?>? { [1_000, 1_000, 1_000, 1_000] }
 fn stops(hour: Int) -> List<Int?>? {
   if hour <= 0 { steady(hour) } else { none }
 }
-
-fn never_reads(_hour: Int) -> List<Int?>? { none }
 
 test "a reader that stops leads to a notice after a day, and to another each week" {
   set_time_limit(120s)
@@ -136,7 +80,7 @@ test "a reader that stops leads to a notice after a day, and to another each wee
     expect came_at(first, north.hour(24)) and came_at(second, time_of(first) + 168h)
     expect first.contains("Every buried sensor") and first.contains(north.last_read(0))
     expect listed(first) == "" and second.body == first.body
-    expect count_alerts(north.ann, north.bin) == 0
+    expect north.count_alerts() == 0
   })
 }
 
@@ -205,7 +149,7 @@ test "a notice outlasts a relay that's down or refuses it, and its week counts f
     expect north.last_notice_at() is none
 
     set_peer("smtp", :ok)
-    later = North { ..north, since: checkpoint() }
+    later = Story { ..north, since: checkpoint() }
     later.wait_until(240)
     [first, second] = later.emails() else panic("there should be two")
     expect time_of(first) <= north.hour(62) and came_at(second, time_of(first) + 168h)
@@ -216,9 +160,9 @@ test "a bin that's never read has its first notice once it's old enough, if it h
   set_time_limit(120s)
   with_server(() => {
     (settings, hours) = each(("", 24), (`"silence_hours":6,`, 6))
-    north = add_north(never_reads, settings)
+    north = empty_north(never_reads, heights_cm, settings)
     north.record(350, -240)
-    _ = scenes.add_bin(north.ann)
+    _ = scenes.add_bin(north.farmer)
     north.wait_until(60)
     [first] = north.emails() else panic("there should be one")
     expect came_at(first, north.hour(hours)) and first.contains("Last read: never")
@@ -247,7 +191,7 @@ test "a muted sensor gets a hotspot email, but no notice until it's unmuted" {
   set_time_limit(120s)
   with_server(() => {
     north = begin(one_warms_and_one_fails)
-    expect mute(north.ann, north.bin, [("center", 100), ("center", 300)]).status() == 204
+    expect mute(north.farmer, north.bin, [("center", 100), ("center", 300)]).status() == 204
     north.follow_until(100)
     [hotspot] = north.emails("Hotspot in bin North") else panic("there should be one")
     expect came_at(hotspot, north.hour(24))
@@ -256,13 +200,13 @@ test "a muted sensor gets a hotspot email, but no notice until it's unmuted" {
 
     expect north.overview()
       == "level_cm 350, buried 3, flagged 1, missing_days 1, silent 1, muted 2"
-    expect mute(north.ann, north.bin, [("center", 250)]).status() == 400
+    expect mute(north.farmer, north.bin, [("center", 250)]).status() == 400
     expect north.shown("muted") == "true false true false"
     expect north.shown("silent") == "false false true false"
     north.follow_until(200)
     expect north.emails().is_empty()
 
-    expect mute(north.ann, north.bin, []).status() == 204
+    expect mute(north.farmer, north.bin, []).status() == 204
     wait(5s)
     expect north.emails().map(listed) == [north.line("0.50", "3.00", 0)]
   })
@@ -276,7 +220,7 @@ test "a gap in a hotspot's readings leads to a notice, and to no second hotspot 
   set_time_limit(120s)
   with_server(() => {
     north = begin(warms_through_a_gap)
-    expect count_alerts(north.ann, north.bin) == 1
+    expect north.count_alerts() == 1
     north.follow_until(240)
     [only] = north.emails() else panic("there should be one")
     expect came_at(only, north.hour(24))
@@ -295,7 +239,7 @@ test "a notice can name all but one of the largest bin's sensors" {
 
     body = json.object().put("name", "North").put("silence_hours", 6).put("cables", cables).finish()
     bin = "/bins/{ann.post("/bins", body).text_at("id")}"
-    north = North { ann, bin, start: ago(0s), since: checkpoint(), reader: never_reads }
+    north = Story(ann, bin, never_reads)
     north.wait_until(7)
     celsius = List.filled_by(50, sensor => if sensor == 0 { some(degrees(900)) } else { none })
     upload(ann, bin, [Reading { cable: cables[0].name, at: ago(0s), celsius }])
@@ -313,17 +257,17 @@ test "a waiting notice is dropped once nothing is due" {
   set_time_limit(120s)
   with_server(() => {
     north = begin(stops)
-    _ = north.ann.patch(north.bin, `{"silence_hours":6}`)
+    north.adjust(`{"silence_hours":6}`)
     set_peer("smtp", :down)
     north.wait_until(9)
     meanwhile = each(Meanwhile.all)
     match meanwhile {
       :nothing => {}
       :all_muted =>
-        _ = mute(north.ann, north.bin, [("center", 100), ("center", 200), ("center", 300)])
+        _ = mute(north.farmer, north.bin, [("center", 100), ("center", 200), ("center", 300)])
       :emptied => north.record(0, 8)
-      :hours_raised => _ = north.ann.patch(north.bin, `{"silence_hours":24}`)
-      :deleted => _ = north.ann.delete(north.bin)
+      :hours_raised => north.adjust(`{"silence_hours":24}`)
+      :deleted => _ = north.farmer.delete(north.bin)
       :account_closed => _ = scenes.log_in("ann").delete("/me")
     }
 
@@ -346,7 +290,7 @@ test "a notice that waited says what's true when it goes" {
     set_peer("smtp", :down)
     north.follow_until(36)
     north.record(400, 35)
-    _ = mute(north.ann, north.bin, [("center", 300)])
+    _ = mute(north.farmer, north.bin, [("center", 300)])
     set_peer("smtp", :ok)
     north.follow_until(38)
     expect north.emails().map(listed) == [north.line("2.00", "2.00", 6)]
@@ -374,11 +318,11 @@ test "a notice that the relay may have isn't sent again, or undone by the next o
 test "whatever fails or races, one notice is handed over, and it's sent at most once" {
   set_time_limit(5m)
   with_server(() => {
-    north = add_north(never_reads, `"silence_hours":6,`)
+    north = empty_north(never_reads, heights_cm, `"silence_hours":6,`)
     north.wait_until(7)
     body = json.object().put("level_cm", 350).put("at", "{north.hour(-240)}").finish()
     simulate(() => {
-      tasks.each_index(2, _ => { _ = north.ann.post("{north.bin}/fills", body) })
+      tasks.each_index(2, _ => { _ = north.farmer.post("{north.bin}/fills", body) })
       wait(2s)
     })
 
@@ -392,15 +336,15 @@ test "whatever fails or races, one notice is handed over, and it's sent at most 
 
 // The server restarts with its clock ahead, which is put right ten minutes later. That may end
 // Ann's login.
-fn North.run_ahead(edit self, lead: Duration, meanwhile: fn(edit North)) {
+fn Story.run_ahead(edit self, lead: Duration, meanwhile: fn(edit Story)) {
   kill()
   move_clock(lead)
   start([])
-  @ann = scenes.log_in("ann")
+  @farmer = scenes.log_in("ann")
   meanwhile(edit self)
   wait(10m)
   move_clock(-lead)
-  @ann = scenes.log_in("ann")
+  @farmer = scenes.log_in("ann")
 }
 
 fn dies_after_a_day(hour: Int) -> List<Int?>? { stops(hour - 24) }
@@ -454,7 +398,7 @@ test "whatever is saved while the clock is ahead, a silent bin gets its weekly n
 
     north.run_ahead(24h * days, ahead => {
       if not is_added_meanwhile { return }
-      ahead.bin = scenes.add_bin(ahead.ann, "South")
+      ahead.bin = scenes.add_bin(ahead.farmer, "South")
       ahead.record(350, -240)
     })
 

@@ -1,8 +1,8 @@
 // Steps for the tests that run the real server on a simulated network, disk and clock.
 import json { Json }
 import server/scenarios {
-  Reply, TestClient, anonymous, as_user, checkpoint, last_as_reply, mail_relay_address, wait,
-  wait_for,
+  Checkpoint, OutgoingCall, Reply, TestClient, anonymous, as_user, checkpoint, last_as_reply,
+  mail_relay_address, wait, wait_for,
 }
 import ./main
 import ./scans { Celsius }
@@ -106,4 +106,13 @@ pub fn add_filled_bin(farmer: TestClient, name: Str = "North") -> Text {
 pub fn count_alerts(farmer: TestClient, bin: Str) -> Int {
   wait(1s)
   farmer.get("{bin}/alerts").int_at("alerts.size")
+}
+
+pub fn hotspot_emails(since: Checkpoint) -> List<OutgoingCall> {
+  since.outgoing_calls("MAIL").filter(call => call.header("subject").starts_with("Hotspot"))
+}
+
+// An email's lines about its sensors.
+pub fn listed(email: OutgoingCall) -> Text {
+  email.body.lines().filter(line => line.starts_with("Cable")).join("\n")
 }
