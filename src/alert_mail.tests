@@ -1,18 +1,14 @@
-import server/scenarios {
-  Checkpoint, OutgoingCall, Reply, TestClient, checkpoint, kill, set_peer, start, wait,
-}
-import ./scans { Celsius }
+import server/scenarios { Checkpoint, Reply, TestClient, checkpoint, kill, set_peer, start, wait }
 import ./scenes {
-  Reading, add_filled_bin, ago, count_alerts, degrees, fill, hotspot_emails, sign_up, upload,
-  warming, with_server,
+  Reading, add_filled_bin, add_two_cable_bin, ago, count_alerts, degrees, delivery, figures, fill,
+  hotspot_emails, sensor_lines, sign_up, upload, warm_wall, warming, with_server,
 }
-import ./stories { Story, emailed_north, filled_north, line_at_1m, never_reads, read_north }
+import ./stories {
+  Story, always_warming, emailed_north, filled_north, line_at_1m, never_reads, reaches_twenty,
+  read_north,
+}
 
 with scenarios
-
-fn delivery(farmer: TestClient, bin: Str) -> Text {
-  farmer.get("{bin}/alerts").text_at("alerts.0.email")
-}
 
 test "the farmer gets one email, which leaves out the sensor in the air" {
   with_server(() => {
@@ -293,22 +289,6 @@ test "a sensor that stayed buried keeps its hotspot" {
   })
 }
 
-// Only the second cable is read. Its sensor is at 3 m, and the first cable's is at 1 m.
-fn add_two_cable_bin(farmer: TestClient, name: Str) -> Text {
-  body = `{"name":"NAME","window_days":3,"cables":[`
-    + `{"name":"center","sensor_heights_cm":[100]},{"name":"wall","sensor_heights_cm":[300]}]}`
-
-  bin = "/bins/{farmer.post("/bins", body.replace("NAME", name)).text_at("id")}"
-  fill(farmer, bin, 350, ago(240h))
-  bin
-}
-
-fn warm_wall(farmer: TestClient, bin: Str) {
-  upload(farmer, bin, List.filled_by(3, day => {
-    Reading { cable: "wall", at: ago(24h * day), celsius: [degrees(2_000 - 100 * day)] }
-  }))
-}
-
 test "new grain on a second cable is emailed, and the next bin's old hotspot isn't" {
   set_time_limit(120s)
   with_server(() => {
@@ -399,15 +379,6 @@ type HoursAgo = Int where 0 <= it <= 80
 type LevelStep = Int where 0 <= it <= 4
 type LateLevels = List<(HoursAgo, LevelStep)> where it.size <= 4
 type Sequel = nothing | reader_stops | grain_cools | bin_is_emptied
-
-// What the emails about this bin have said of each sensor.
-fn sensor_lines(since: Checkpoint, name: Str) -> List<Text> {
-  hotspot_emails(since)
-    .filter(email => email.header("subject") == "Hotspot in bin {name}")
-    .flat_map(email => email.body.lines().map(line => "{line}"))
-    .filter(line => line.starts_with("Cable"))
-    .sorted()
-}
 
 // Both cables warm ever faster, so each reading that's left out changes the rate.
 fn quickening(end: Moment) -> List<Reading> {
@@ -506,8 +477,6 @@ fn line_at_3m(rate: Str, first: Str, last: Str) -> Text {
 fn air_then_warming(hour: Int) -> List<Int?>? {
   [if hour < 0 { 200 } else { 1_500 + 25 * hour / 6 }]
 }
-
-fn always_warming(hour: Int) -> List<Int?>? { [1_500 + 25 * hour / 6] }
 
 test "an email about the jump from air to grain doesn't silence the new grain" {
   set_time_limit(120s)
@@ -672,8 +641,6 @@ test "an email waits over a week for the relay, though the reader has stopped" {
   })
 }
 
-fn reaches_twenty(hour: Int) -> List<Int?>? { [2_000 + 20 * hour / 6] }
-
 test "new settings don't lose a waiting email that a late level has judged again" {
   set_time_limit(120s)
   with_server(() => {
@@ -753,188 +720,5 @@ test "a hotspot ends if late readings show 24 calm hours, and not if they show 1
     north.upload(6, 120)
     second = (120, line_at_1m("+11.54", "20.00", "50.00"))
     expect north.emailed() == if last_steady == 60 { [first_email, second] } else { [first_email] }
-  })
-}
-
-// ## The temperatures at a trend's ends
-
-// Each pair is a time from hour 0, and what the sensor at 1 m read then.
-type Taken = List<(Duration, Celsius?)>
-
-const rising: Taken = [(-48h, 12), (-24h, 12.8), (0h, 13.6)]
-
-const rising_line =
-  "Cable center, 2.50 m deep (1.00 m above the floor): +0.80 °C a day, from 12.00 to 13.60 °C"
-
-fn set_up_north() -> Story { filled_north(never_reads, [100, 200, 500]) }
-
-// The other two sensors read 10 degrees.
-fn Story.upload_taken(self, taken: Taken) {
-  upload(@farmer, @bin, taken.map(((time, celsius)) => {
-    Reading { cable: "center", at: @start + time, celsius: [celsius, 10, 10] }
-  }))
-
-  wait(1s)
-}
-
-fn Story.lines(self) -> List<Text> { sensor_lines(@since, "North") }
-
-// Its rate, and its first and last temperatures.
-fn figures(reply: Reply, path: Str) -> Text {
-  ["trend_hundredths_per_day", "first_celsius", "last_celsius"]
-    .map(field => reply.json_at("{path}.{field}"))
-    .join(" ")
-}
-
-fn Story.trend(self, sensor: Int) -> Text { figures(@trends(), "sensors.{sensor}") }
-
-fn Story.hotspot(self) -> Text { figures(@alerts(), "alerts.0.hotspots.0") }
-
-test "the email, the alert and the trends say how warm it was and is" {
-  with_server(() => {
-    north = set_up_north()
-    north.upload_taken(rising)
-    expect north.lines() == [rising_line] and north.hotspot() == "80 12.00 13.60"
-    expect [0, 1, 2].map(sensor => north.trend(sensor))
-      == ["80 12.00 13.60", "0 10.00 10.00", "null null null"]
-  })
-}
-
-test "a reading before the window isn't the first, nor a future one the last until it has come" {
-  with_server(() => {
-    north = set_up_north()
-    north.upload_taken(rising + [(-73h, 30), (30m, 14)])
-    expect north.trend(0) == "80 12.00 13.60"
-    north.wait_until(1)
-    expect north.trend(0) == "91 12.00 14.00"
-    expect north.lines() == [rising_line] and north.hotspot() == "80 12.00 13.60"
-  })
-}
-
-test "a temperature below zero has its minus sign" {
-  with_server(() => {
-    north = set_up_north()
-    north.upload_taken([(-48h, -1.65), (-24h, -0.85), (0h, -0.05)])
-    expect north.lines() == [line_at_1m("+0.80", "-1.65", "-0.05")]
-    expect north.hotspot() == "80 -1.65 -0.05"
-  })
-}
-
-test "a null is at neither end" {
-  with_server(() => {
-    north = set_up_north()
-    north.upload_taken([(-60h, none), (-54h, 12), (-30h, 12.8), (-6h, 13.6), (0h, none)])
-    expect north.lines() == [rising_line]
-  })
-}
-
-test "the temperatures are real readings, and needn't be the coolest and the warmest" {
-  with_server(() => {
-    north = set_up_north()
-    north.upload_taken([(-60h, 12), (-48h, 11), (-24h, 15), (0h, 14)])
-    expect north.lines() == [line_at_1m("+1.22", "12.00", "14.00")]
-  })
-}
-
-test "a sensor that misses a day has no temperatures" {
-  with_server(() => {
-    north = set_up_north()
-    north.upload_taken([(-48h, 12), (0h, 13.6)])
-    expect north.trends().text_at("sensors.0.status") == "missing_days"
-    expect north.trend(0) == "null null null" and north.count_emails() == 0
-  })
-}
-
-test "an upload doesn't change the temperatures of an email that waits, and nor does a restart" {
-  set_time_limit(120s)
-  with_server(() => {
-    north = set_up_north()
-    set_peer("smtp", :down)
-    north.upload_taken(rising)
-    north.wait_until(6)
-
-    // Nor does one that replaces the alert's own readings, or comes before them.
-    has_old_readings = each(false, true)
-    if has_old_readings { north.upload_taken([(-60h, 11), (0h, 13.7)]) }
-    north.upload_taken([(6h, 14.4)])
-    north.wait_until(8)
-    kill()
-    start([])
-    north.wait_until(10)
-    if not has_old_readings { expect north.trend(0) == "98 12.00 14.40" }
-
-    set_peer("smtp", :ok)
-    north.wait_until(12)
-    expect north.count_emails() == 1
-    expect north.lines() == [rising_line] and north.hotspot() == "80 12.00 13.60"
-  })
-}
-
-test "a late level takes a reading of air out of an email that waits, and out of its alert" {
-  with_server(() => {
-    north = set_up_north()
-    set_peer("smtp", :down)
-    north.upload_taken(rising + [(-60h, -5)])
-    expect north.hotspot().ends_with(" -5.00 13.60")
-
-    north.record(0, -70)
-    north.record(350, -50)
-    set_peer("smtp", :ok)
-    wait(5m)
-    expect north.lines() == [rising_line] and north.hotspot() == "80 12.00 13.60"
-  })
-}
-
-// The last build without the temperatures saved this, in a scene's first seconds. Ann's bins South
-// and North each have the `rising` readings and an alert, and North's email is waiting. The zeros
-// at the end of the log were cut off.
-const older_data: [(Str, [u8])] = embed "../test/before_temperatures/"
-
-fn with_older_data(scene: fn()) {
-  files = older_data.map(((name, bytes)) => ("data/{name}", bytes))
-  scenes.with_server_on(files.map(((path, bytes)) => (path[..], bytes)), scene)
-}
-
-test "an older build's alerts have no temperatures, and its waiting email goes once" {
-  with_older_data(() => {
-    since = checkpoint()
-    wait(3s)
-    ann = scenes.log_in("ann")
-    [south, north] =
-      [0, 1].map(i => "/bins/{ann.get("/bins").text_at("bins.{i}.id")}") else panic("there are two")
-    for bin in [south, north] {
-      expect figures(ann.get("{bin}/trends"), "sensors.0") == "80 12.00 13.60"
-    }
-
-    wait(3h, jumps: 10)
-    expect hotspot_emails(since).size == 1
-    expect sensor_lines(since, "North")
-      == ["Cable center, 2.50 m deep (1.00 m above the floor): +0.80 °C a day"]
-    for (bin, at) in [(south, "09:00:00.271"), (north, "09:00:01.445")] {
-      expect ann.get("{bin}/alerts").json_at("alerts")
-        == `[{"at":"2027-03-01T`
-          + at
-          + `Z",`
-          + `"hotspots":[{"cable":"center","height_cm":100,"depth_cm":250,`
-          + `"trend_hundredths_per_day":80,"first_celsius":null,"last_celsius":null}],"email":"sent"}]`
-    }
-  })
-}
-
-fn steady_then_jumping(hour: Int) -> List<Int?>? {
-  [if hour < 120 { 1_360 } else { 2_000 }, 1_000, 1_000]
-}
-
-test "a hotspot that an older build saved ends at a calm day in its readings" {
-  set_time_limit(120s)
-  with_older_data(() => {
-    wait(3s)
-    ann = scenes.log_in("ann")
-    bin = "/bins/{ann.get("/bins").text_at("bins.0.id")}"
-    south = Story(ann, bin, steady_then_jumping)
-    south.wait_until(120)
-    south.upload(6, 120)
-    wait(1s)
-    expect sensor_lines(south.since, "South") == [line_at_1m("+0.98", "13.60", "20.00")]
   })
 }

@@ -102,6 +102,22 @@ pub fn add_filled_bin(farmer: TestClient, name: Str = "North") -> Text {
   bin
 }
 
+// Adds a filled bin whose center cable has a sensor at 1 m, and whose wall cable has one at 3 m.
+pub fn add_two_cable_bin(farmer: TestClient, name: Str) -> Text {
+  body = `{"name":"NAME","window_days":3,"cables":[`
+    + `{"name":"center","sensor_heights_cm":[100]},{"name":"wall","sensor_heights_cm":[300]}]}`
+
+  bin = "/bins/{farmer.post("/bins", body.replace("NAME", name)).text_at("id")}"
+  fill(farmer, bin, 350, ago(240h))
+  bin
+}
+
+pub fn warm_wall(farmer: TestClient, bin: Str) {
+  upload(farmer, bin, List.filled_by(3, day => {
+    Reading { cable: "wall", at: ago(24h * day), celsius: [degrees(2_000 - 100 * day)] }
+  }))
+}
+
 // Gives the background work a moment first.
 pub fn count_alerts(farmer: TestClient, bin: Str) -> Int {
   wait(1s)
@@ -115,4 +131,24 @@ pub fn hotspot_emails(since: Checkpoint) -> List<OutgoingCall> {
 // An email's lines about its sensors.
 pub fn listed(email: OutgoingCall) -> Text {
   email.body.lines().filter(line => line.starts_with("Cable")).join("\n")
+}
+
+// What the emails about this bin have said of each sensor.
+pub fn sensor_lines(since: Checkpoint, name: Str) -> List<Text> {
+  hotspot_emails(since)
+    .filter(email => email.header("subject") == "Hotspot in bin {name}")
+    .flat_map(email => email.body.lines().map(line => "{line}"))
+    .filter(line => line.starts_with("Cable"))
+    .sorted()
+}
+
+pub fn delivery(farmer: TestClient, bin: Str) -> Text {
+  farmer.get("{bin}/alerts").text_at("alerts.0.email")
+}
+
+// Its rate, and its first and last temperatures.
+pub fn figures(reply: Reply, path: Str) -> Text {
+  ["trend_hundredths_per_day", "first_celsius", "last_celsius"]
+    .map(field => reply.json_at("{path}.{field}"))
+    .join(" ")
 }

@@ -10,6 +10,10 @@ pub type Reader = fn(Int) -> List<Int?>?
 
 pub fn never_reads(_hour: Int) -> List<Int?>? { none }
 
+pub fn always_warming(hour: Int) -> List<Int?>? { [1_500 + 25 * hour / 6] }
+
+pub fn reaches_twenty(hour: Int) -> List<Int?>? { [2_000 + 20 * hour / 6] }
+
 // The cable is read every six hours. `follow_until` begins with the reading at `first_followed`.
 pub data Story {
   farmer: TestClient,
