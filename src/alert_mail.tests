@@ -67,6 +67,29 @@ test "an email waits over a week for the relay, though the reader has stopped" {
   })
 }
 
+fn read_daily(hour: Int) -> List<Int?>? {
+  if hour % 24 == 0 { [1_360 + 80 * hour / 24] } else { none }
+}
+
+test "an email that waited has its bin's new name" {
+  with_server(() => {
+    north = filled_north(read_daily)
+    set_peer("smtp", :down)
+    north.upload(-48, 0)
+    expect north.count_alerts() == 1 and delivery(north.farmer, north.bin) == "waiting"
+
+    north.adjust(`{"name":"Old north"}`)
+    kill()
+    set_peer("smtp", :ok)
+    start([])
+    wait(5m)
+    expect north.emailed() == [(0, line_at_1m("+0.80", "12.00", "13.60"))]
+    email = north.hotspot_emails()[0]
+    expect email.header("subject") == "Hotspot in bin Old north"
+    expect email.body.contains("Grain is warming in bin Old north")
+  })
+}
+
 test "whatever fails, the email is sent at most once, and one that's lost is shown as unconfirmed" {
   set_time_limit(5m)
   with_server(() => {

@@ -103,3 +103,29 @@ test "a hotspot ends if late readings show 24 calm hours, and not if they show 1
     expect north.emailed() == if last_steady == 60 { [first_email, second] } else { [first_email] }
   })
 }
+
+test "a calm day in late readings ends a hotspot only if it began in the last 14 days" {
+  set_time_limit(120s)
+  with_server(() => {
+    north = emailed_north(heats_again(_, 48, 48))
+    uploaded = each(372, 384)
+    north.wait_until(uploaded)
+    north.upload(6, uploaded)
+    second = (372, line_at_1m("+1.92", "40.64", "45.92"))
+    expect north.emailed() == if uploaded == 372 { [first_email, second] } else { [first_email] }
+  })
+}
+
+fn warms_slowly(hour: Int) -> List<Int?>? { [1_000 + 10 * max(hour, 0) / 6] }
+
+test "a wider window can find a calm day in grain that never stopped warming" {
+  set_time_limit(120s)
+  with_server(() => {
+    north = read_north(warms_slowly)
+    north.follow_until(151)
+    north.adjust(`{"window_days":7}`)
+    north.follow_until(240)
+    expect north.emailed()
+      == [(48, line_at_1m("+0.32", "10.00", "10.80")), (151, line_at_1m("+0.39", "10.00", "12.50"))]
+  })
+}

@@ -1,6 +1,6 @@
-import server/scenarios { as_user }
+import server/scenarios { as_user, wait }
 import ./scenes {
-  add_filled_bin, add_key, count_alerts, sign_up, upload, upload_body, warming, with_server,
+  add_filled_bin, add_key, count_alerts, log_in, sign_up, upload, upload_body, warming, with_server,
 }
 
 with scenarios
@@ -20,6 +20,31 @@ test "a reader's key can only upload to its own farm's bins, until it's revoked"
 
     expect ann.delete("/keys/{ann.get("/keys").text_at("keys.0.id")}").status() == 204
     expect reader.post("{anns_bin}/readings", upload_body(warming(80))).status() == 401
+  })
+}
+
+test "logging out ends only that login, and not the key that it made" {
+  with_server(() => {
+    first = sign_up("ann")
+    north = add_filled_bin(first)
+    second = log_in("ann")
+    reader = as_user("reader").with_login(add_key(second, "ann"), token_at: "key")
+    expect second.post("/logout", "").status() == 204
+    expect second.get("/bins").status() == 401 and first.get("/bins").status() == 200
+    upload(reader, north, warming(80))
+  })
+}
+
+test "a login lasts 30 days even if it's used, and a key outlasts it" {
+  set_time_limit(120s)
+  with_server(() => {
+    ann = sign_up("ann")
+    reader = as_user("reader").with_login(add_key(ann, "ann"), token_at: "key")
+    wait(30 * 24h - 1h, jumps: 3)
+    north = add_filled_bin(ann)
+    wait(2h)
+    expect ann.get("/bins").status() == 401
+    upload(reader, north, warming(80))
   })
 }
 

@@ -57,3 +57,7 @@ test "no reply to Bo, his reader or a stranger depends on what Ann has" {
     worlds.also_get(["{bos_bin}/readings.csv?from=2027-02-28"])
   })
 }
+
+test "anyone can ask whether the server is up" {
+  with_server(() => { expect scenarios.anonymous().get("/healthz").status() == 200 })
+}

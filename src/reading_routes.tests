@@ -2,6 +2,7 @@ import random
 import server/scenarios
 import ./bin { Cable }
 import ./scenes { Reading, add_bin, ago, sign_up, upload_body, with_server }
+import ./stories { filled_north, never_reads }
 
 const north: BinKey = ("ann", "north")
 
@@ -58,6 +59,17 @@ test "an upload with a reading that doesn't fit is refused" with scenarios {
     ] {
       expect ann.post(readings, good.replace(part, mistake)).status() == 400
     }
+  })
+}
+
+test "an upload that's refused saves none of its good entries" with scenarios {
+  with_server(() => {
+    story = filled_north(never_reads)
+    entries = ["center", "roof"].map(cable => Reading { cable, at: story.hour(0), celsius: [12] })
+    refusal = story.farmer.post("{story.bin}/readings", upload_body(entries))
+    expect refusal.status() == 400 and refusal.contains("unknown_cable")
+    expect story.farmer.get("{story.bin}/readings.csv").body.lines().size == 1
+    expect story.trends().json_at("sensors.0.last_read_at") == "null"
   })
 }
 

@@ -3,6 +3,7 @@ import json
 import server/scenarios { Reply, TestClient }
 import ./bin { Cable }
 import ./scenes { Reading, add_bin, fill, sign_up, upload, with_server }
+import ./stories { Story, empty_north, never_reads }
 
 const header = "time,cable,height_cm,celsius,fill_level_cm,in_grain"
 
@@ -42,6 +43,27 @@ test "the sheet has each reading once, with the fill level of its time" with sce
     expect lines(ann.get("{north}/readings.csv?from=2027-02-02")) == [header, rows[1], rows[2]]
     expect lines(ann.get("{north}/readings.csv?from=2027-02-03&to=2027-02-01")) == [header]
     expect sign_up("bo").get("{north}/readings.csv").status() == 404
+  })
+}
+
+test "two spellings of one time share a row, which goes by UTC and the latest levels"
+    with scenarios {
+  with_server(() => {
+    Story { farmer, bin, .. } = empty_north(never_reads, [100])
+    fill(farmer, bin, 350, moment("2026-01-01T00:00:00Z"))
+    for body in [
+      `{"readings":[{"cable":"center","at":"2026-12-01T18:30:00-06:00","celsius":[12.50]}]}`,
+      `{"readings":[{"cable":"center","at":"2026-12-02T00:30:00Z","celsius":[12.00]}]}`,
+    ] {
+      expect farmer.post("{bin}/readings", body).status() == 204
+    }
+
+    reading = "2026-12-02T00:30:00.000Z,center,100,12.50"
+    expect lines(farmer.get("{bin}/readings.csv")) == [header, "{reading},350,yes"]
+    expect lines(farmer.get("{bin}/readings.csv?to=2026-12-01")) == [header]
+
+    fill(farmer, bin, 99, moment("2026-12-02T00:00:00Z"))
+    expect lines(farmer.get("{bin}/readings.csv")) == [header, "{reading},99,no"]
   })
 }
 
