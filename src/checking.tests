@@ -5,8 +5,8 @@ import ./scans { Celsius, Scan }
 import ./state { Correction }
 import ./trend { Ends, Finding }
 import ./correcting
+import ./fixtures { bin_with, crossed_cables, heights, north, places, state_with_bin }
 
-const north: BinKey = ("ann", "north")
 const now = Moment.from_seconds(1_800_000_000)
 
 fn record_fill(edit state: State, level_cm: Level, at: Moment) {
@@ -15,9 +15,7 @@ fn record_fill(edit state: State, level_cm: Level, at: Moment) {
 
 // Its sensors are at 1, 2 and 3 m, and all but the middle one warm by a degree a day.
 fn warming_bin() -> State {
-  var state = State {}
-  cable = Cable { name: "center", sensor_heights_cm: [100, 200, 300] }
-  state.bins.insert(north, Bin { name: "North", cables: [cable], window_days: 3, threshold: 30 })
+  var state = state_with_bin([Cable { name: "center", sensor_heights_cm: [100, 200, 300] }])
   record_fill(edit state, 400, now - 240h)
   for days in 0..3 {
     warming = Celsius.units(2_000 - 100 * days)
@@ -193,16 +191,6 @@ type Step =
   | record(ticks_ago: Ticks, surface: Surface)
   | withdraw(alerts_ago: Ticks)
 
-// Half a bin buries the first sensor of one cable, and the second of the other.
-const cables: List<Cable> = [
-  Cable { name: "center", sensor_heights_cm: [100, 300] },
-  Cable { name: "wall", sensor_heights_cm: [300, 100] },
-]
-
-// Each sensor's cable, and its position on that. The model numbers them in this order.
-const places: List<(Int, Int)> = [(0, 0), (0, 1), (1, 0), (1, 1)]
-const heights: List<Height> = [100, 300, 300, 100]
-
 const south: BinKey = ("ann", "south")
 
 // It has a cable that the season's bin doesn't, and hotspots that nothing there may touch.
@@ -210,7 +198,7 @@ fn add_second_bin(edit state: State) {
   extra = Cable { name: "door", sensor_heights_cm: [50] }
   state.bins.insert(south, Bin {
     name: "South",
-    cables: cables + [extra],
+    cables: crossed_cables + [extra],
     window_days: 3,
     threshold: 30,
   })
@@ -235,8 +223,7 @@ data Season {
 fn time_of(tick: Int) -> Moment { now + 3h * tick }
 
 fn Season.new() -> Season {
-  var season = Season { state: State {} }
-  season.state.bins.insert(north, Bin { name: "North", cables, window_days: 3, threshold: 30 })
+  var season = Season { state: state_with_bin(crossed_cables) }
   add_second_bin(edit season.state)
   season.record(-day, 400)
   season.check(:warming)

@@ -10,20 +10,11 @@ import ./fills { Fill, History, Level }
 import ./scans { Celsius, Scan }
 import ./state { AlertKey, BinKey, ScanKey, State }
 import ./trend { Ends, Finding, Reading, Window }
+import ./fixtures { bin_with, crossed_cables, heights, north, places, state_with_bin }
 
-const north: BinKey = ("ann", "north")
 const day = 4
 
 fn time_of(tick: Int) -> Moment { Moment.from_seconds(1_800_000_000) + 6h * tick }
-
-const cables: List<Cable> = [
-  Cable { name: "center", sensor_heights_cm: [100, 300] },
-  Cable { name: "wall", sensor_heights_cm: [300, 100] },
-]
-
-// Each sensor's cable, and its position on that. The model numbers them in this order.
-const places: List<(Int, Int)> = [(0, 0), (0, 1), (1, 0), (1, 1)]
-const heights: List<Height> = [100, 300, 300, 100]
 
 // How much a cable's temperature changes in a tick.
 table Grain | hundredths: Int {
@@ -296,8 +287,7 @@ fn Season.try_email(edit self, position: Int, email: Delivery) {
 
 // It begins with an alert for a jump on the center cable, and for steady warming on the wall.
 fn Season.new(email: Delivery = :sent) -> Season {
-  var season = Season { state: State {} }
-  season.state.bins.insert(north, Bin { name: "North", cables, window_days: 3, threshold: 30 })
+  var season = Season { state: state_with_bin(crossed_cables) }
   season.record(-100, 300)
   for _ in 0..4 * day { season.read([:steady, :warming]) }
   season.read([:jumping, :warming])

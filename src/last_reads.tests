@@ -1,22 +1,12 @@
 import ./bin { Cable }
 import ./reading_routes { NewScan, save_scans }
 import ./scans { Celsius }
+import ./fixtures { bin_with, north, state_with_bin }
 
-const north: BinKey = ("ann", "north")
 const names: List<Text> = ["center", "wall"]
+const cables = names.map(name => Cable { name, sensor_heights_cm: [100, 200] })
 
 fn minute(n: Int) -> Moment { Moment.from_seconds(1_800_000_000) + 1m * n }
-
-fn two_cables() -> Bin {
-  cables = names.map(name => Cable { name, sensor_heights_cm: [100, 200] })
-  Bin { name: "North", cables, window_days: 3, threshold: 30 }
-}
-
-fn state_with_bin() -> State {
-  var state = State {}
-  state.bins.insert(north, two_cables())
-  state
-}
 
 // In minutes from now.
 type Offset = Int where -3 <= it <= 3
@@ -50,7 +40,7 @@ test "the latest readings are those that a look at every scan would find" (
   from_older_build: Few,
   steps: List<Step>,
 ) {
-  var state = state_with_bin(), clock = 0, found = List<(Int, Summary)>()
+  var state = state_with_bin(cables), clock = 0, found = List<(Int, Summary)>()
   for sent in from_older_build {
     key = ("ann", "north", sent.cable(), minute(sent.offset))
     state.scans.put(key, Scan { celsius: sent.celsius() })
@@ -73,7 +63,7 @@ test "the latest readings are those that a look at every scan would find" (
     }
 
     for asked in clock - 3..=clock + 3 {
-      expect of_bin(state, north, two_cables(), minute(asked))
+      expect of_bin(state, north, bin_with(cables), minute(asked))
         == plain_last_reads(state, minute(asked))
     }
   }
@@ -81,7 +71,7 @@ test "the latest readings are those that a look at every scan would find" (
 
 // The old scans are taken away, so only the summary can give the answer.
 test "a dead sensor's old scans are searched once, even when its next reading is in the future" {
-  var state = state_with_bin()
+  var state = state_with_bin(cables)
   state.scans.put(("ann", "north", 0, minute(-500_000)), Scan { celsius: [9, 9] })
   complete(edit state, north, find_missing(state, north, minute(0)))
   expect find_missing(state, north, minute(1)).is_empty()
@@ -89,12 +79,13 @@ test "a dead sensor's old scans are searched once, even when its next reading is
   state.scans.remove(("ann", "north", 0, minute(-500_000)))
   ahead = NewScan { cable: "center", at: minute(30), celsius: [9, none] }
   save_scans(edit state, north, [ahead], minute(1))
-  expect of_bin(state, north, two_cables(), minute(29))[0] == [minute(-500_000), minute(-500_000)]
-  expect of_bin(state, north, two_cables(), minute(30))[0] == [minute(30), minute(-500_000)]
+  expect of_bin(state, north, bin_with(cables), minute(29))[0]
+    == [minute(-500_000), minute(-500_000)]
+  expect of_bin(state, north, bin_with(cables), minute(30))[0] == [minute(30), minute(-500_000)]
 }
 
 test "a bin that's deleted during the search gets no summary" {
-  var state = state_with_bin()
+  var state = state_with_bin(cables)
   found = find_missing(state, north, minute(0))
   state.delete_bin(north, minute(0))
   complete(edit state, north, found)

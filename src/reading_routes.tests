@@ -3,15 +3,9 @@ import server/scenarios
 import ./bin { Cable }
 import ./scenes { Reading, add_bin, ago, sign_up, upload_body, with_server }
 import ./stories { filled_north, never_reads }
+import ./fixtures { bin_with, north, state_with_bin }
 
-const north: BinKey = ("ann", "north")
-
-fn state_with_bin() -> State {
-  cable = Cable { name: "center", sensor_heights_cm: [100, 200] }
-  var state = State {}
-  state.bins.insert(north, Bin { name: "North", cables: [cable], window_days: 3, threshold: 30 })
-  state
-}
+const cables: List<Cable> = [Cable { name: "center", sensor_heights_cm: [100, 200] }]
 
 fn scan_at(minute: Int, lower: Celsius? = 10, upper: Celsius? = 10) -> NewScan {
   NewScan { cable: "center", at: Moment.epoch() + 1m * minute, celsius: [lower, upper] }
@@ -27,7 +21,7 @@ test "what's saved doesn't depend on the order, grouping or repeats of uploads" 
   seed: u64,
 ) {
   in_order = sent.map(((minute, lower, upper)) => scan_at(minute, lower, upper))
-  var together = state_with_bin(), one_by_one = state_with_bin()
+  var together = state_with_bin(cables), one_by_one = state_with_bin(cables)
   save_scans(edit together, north, in_order, later)
 
   var shuffled = in_order + in_order, rng = random.new(seed)
@@ -37,7 +31,7 @@ test "what's saved doesn't depend on the order, grouping or repeats of uploads" 
 }
 
 test "a cable can be read 100 times a day, not counting repeats" {
-  var state = state_with_bin()
+  var state = state_with_bin(cables)
   save_scans(edit state, north, List.filled_by(100, minute => scan_at(minute)), later)
   save_scans(edit state, north, [scan_at(0), scan_at(-1), scan_at(24 * 60)], later)
   expect save_scans(edit state, north, [scan_at(100)], later) fails error.Error { status: 409, .. }
@@ -88,7 +82,7 @@ test "an upload may have 2,000 entries, of -100 to 300 degrees" with scenarios {
 }
 
 test "a time may be up to an hour ahead" {
-  var state = state_with_bin()
+  var state = state_with_bin(cables)
   save_scans(edit state, north, [scan_at(60)], Moment.epoch())
   expect save_scans(edit state, north, [scan_at(60)], Moment.epoch() - 1ms) fails error.Error {
     status: 400,

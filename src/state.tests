@@ -6,20 +6,10 @@ import ./fills { Fill, Level, Span }
 import ./hotspot { Calm }
 import ./notice { Notice }
 import ./trend
+import ./fixtures { bin_with, north, state_with_bin }
 
-const north: BinKey = ("ann", "north")
+const one_sensor: List<Cable> = [Cable { name: "center", sensor_heights_cm: [100] }]
 const criteria = Criteria { window_days: 3, threshold: 30 }
-
-fn small_bin() -> Bin {
-  cable = Cable { name: "center", sensor_heights_cm: [100] }
-  Bin { name: "North", cables: [cable], window_days: 3, threshold: 30 }
-}
-
-fn state_with_bin() -> State {
-  var state = State {}
-  state.bins.insert(north, small_bin())
-  state
-}
 
 fn record_fill(edit state: State, level_cm: Level, time: Duration) {
   fill = Fill { at: Moment.epoch() + time, level_cm }
@@ -35,10 +25,14 @@ fn is_allowed(before: State, farm: Str, make_edit: fn(edit State)) -> Bool {
 }
 
 test "a farm can change only its own rows" {
-  before = state_with_bin()
+  before = state_with_bin(one_sensor)
   expect is_allowed(before, "ann", state => state.bins.remove(north))
   expect not is_allowed(before, each("bo", ""), state => state.bins.remove(north))
-  expect not is_allowed(before, "bo", state => state.bins.insert(("ann", "south"), small_bin()))
+  expect not is_allowed(
+    before,
+    "bo",
+    state => state.bins.insert(("ann", "south"), bin_with(one_sensor)),
+  )
 
   scan = Scan { celsius: [10] }
   key: ScanKey = ("ann", "north", 0, Moment.epoch())
@@ -71,7 +65,7 @@ fn start_hotspot(edit state: State, alert: Str) {
 }
 
 test "an alert is only for hotspots that start with it" {
-  var before = state_with_bin()
+  var before = state_with_bin(one_sensor)
   expect is_allowed(before, "ann", state => start_hotspot(edit state, "first"))
   expect not is_allowed(before, "bo", state => start_hotspot(edit state, "first"))
   expect not is_allowed(before, "ann", state => add_alert(edit state, "first"))
@@ -82,7 +76,7 @@ test "an alert is only for hotspots that start with it" {
 }
 
 test "a hotspot stays open until it has been calm for a day" {
-  var before = state_with_bin()
+  var before = state_with_bin(one_sensor)
   start_hotspot(edit before, "first")
   expect not is_allowed(before, "ann", state => state.hotspots.remove(sensor))
 
@@ -93,7 +87,7 @@ test "a hotspot stays open until it has been calm for a day" {
 }
 
 test "a day that rests on time in the air doesn't remove a hotspot" {
-  var before = state_with_bin()
+  var before = state_with_bin(one_sensor)
   start_hotspot(edit before, "first")
   spell = Span { from: Moment.epoch() - 30h, until: Moment.epoch() - 23h }
   calm = Calm { since: spell.from, last_checked: Moment.epoch(), in_air: [spell] }
@@ -103,7 +97,7 @@ test "a day that rests on time in the air doesn't remove a hotspot" {
 
 // The first alert is from `ago`, and the bin has just been refilled after being empty for so long.
 fn refilled_after(empty_for: Duration, ago: Duration = 48h) -> State {
-  var state = state_with_bin()
+  var state = state_with_bin(one_sensor)
   start_hotspot(edit state, "first")
   _ = state.alerts.update(("ann", "north", "first"), alert => { alert.at -= ago })
   for (level_cm, age) in [(350, 240h), (0, empty_for), (350, 0s)] {
@@ -128,7 +122,7 @@ test "a hotspot is replaced after a day in the air, which ended after its alert"
 }
 
 test "or after a level that's recorded late puts its sensor in the air, in its sent alert's window" {
-  var before = state_with_bin()
+  var before = state_with_bin(one_sensor)
   record_fill(edit before, 350, -240h)
   start_hotspot(edit before, "first")
   email = each(Delivery.all)
@@ -186,7 +180,7 @@ fn add_wall_alert(edit state: State, id: Str, at: Moment) {
 
 // The center's sensor is at 1 m, and the wall's at 3 m. For the last day the grain was at 2 m.
 fn half_emptied() -> State {
-  var bin = small_bin(), state = State {}
+  var bin = bin_with(one_sensor), state = State {}
   bin.cables = bin.cables + [Cable { name: "wall", sensor_heights_cm: [300] }]
   for (level_cm, age) in [(350, 240h), (200, 24h), (350, 0s)] {
     bin.history.record(Fill { at: Moment.epoch() - age, level_cm })
@@ -323,7 +317,7 @@ fn set_email(edit state: State, email: Delivery) {
 }
 
 test "an alert that was sent isn't withdrawn or sent again" {
-  var before = state_with_bin()
+  var before = state_with_bin(one_sensor)
   start_hotspot(edit before, "first")
   email = each(Delivery.all)
   set_email(edit before, email)
@@ -339,7 +333,7 @@ test "an alert that was sent isn't withdrawn or sent again" {
 }
 
 test "an alert isn't emailed once a level is recorded for a time up to its own" {
-  var before = state_with_bin()
+  var before = state_with_bin(one_sensor)
   start_hotspot(edit before, "first")
   lead = each(-1ms, 0s, 1ms)
   _ = before.bins.update(north, bin => bin.history.record(Fill {
@@ -357,14 +351,14 @@ fn set_notices(edit state: State, times: [Duration], is_waiting: Bool = true) {
 }
 
 test "a bin's notices are at least 24 hours apart" {
-  var before = state_with_bin()
+  var before = state_with_bin(one_sensor)
   last = each(-24h, -24h + 1ms, 1h)
   set_notices(edit before, [last])
   expect is_allowed(before, "ann", state => set_notices(edit state, [last, 0s])) == (last == -24h)
 }
 
 test "a notice can't be backdated or forgotten, to let the next one through" {
-  var before = state_with_bin()
+  var before = state_with_bin(one_sensor)
   is_waiting = each(false, true)
   set_notices(edit before, [-72h, -48h], is_waiting)
   expect is_allowed(before, "ann", state => set_notices(edit state, [-72h])) == is_waiting
@@ -377,7 +371,7 @@ test "a notice can't be backdated or forgotten, to let the next one through" {
 }
 
 test "a notice that's dated in the future can be brought back to the present, and no further" {
-  var before = state_with_bin()
+  var before = state_with_bin(one_sensor)
   set_notices(edit before, [-48h, 100h], is_waiting: false)
   expect is_allowed(before, "ann", state => set_notices(edit state, [-48h, 0s]))
   times: List<Duration> = each([-48h], [-48h, -1ms], [-48h, 1ms], [0s, 0s])
@@ -385,18 +379,19 @@ test "a notice that's dated in the future can be brought back to the present, an
 }
 
 test "a bin's cables can't be changed" {
-  before = state_with_bin()
-  expect is_allowed(before, "ann", state => state.bins.put(north, Bin { ..small_bin(), name: "N" }))
-  moved = Cable { name: "center", sensor_heights_cm: [200] }
-  expect not is_allowed(before, "ann", state => state.bins.put(north, Bin {
-    ..small_bin(),
-    cables: [moved],
+  before = state_with_bin(one_sensor)
+  expect is_allowed(before, "ann", state => state.bins.put(north, Bin {
+    ..bin_with(one_sensor),
+    name: "N",
   }))
+
+  moved = Cable { name: "center", sensor_heights_cm: [200] }
+  expect not is_allowed(before, "ann", state => state.bins.put(north, bin_with([moved])))
 }
 
 test "a reading only gives way to a warmer one, until its bin is deleted" {
   key: ScanKey = ("ann", "north", 0, Moment.epoch())
-  var before = state_with_bin()
+  var before = state_with_bin(one_sensor)
   before.scans.insert(key, Scan { celsius: [none, 10] })
   expect is_allowed(before, "ann", state => state.scans.put(key, Scan { celsius: [-5, 10.01] }))
   lost = each(Scan { celsius: [20, 9.99] }, Scan { celsius: [20, none] }, Scan { celsius: [20] })
@@ -408,7 +403,7 @@ test "a reading only gives way to a warmer one, until its bin is deleted" {
 }
 
 fn add_bins(edit state: State, count: Int) {
-  for i in 0..count { state.bins.insert(("ann", "{i}"), small_bin()) }
+  for i in 0..count { state.bins.insert(("ann", "{i}"), bin_with(one_sensor)) }
 }
 
 test "a farm has at most 200 bins" {
@@ -420,8 +415,8 @@ test "a farm has at most 200 bins" {
 expect max_scans == 10_000_000
 
 test "a closed account's bins are deleted, and nobody else's are" {
-  var state = state_with_bin(), tx = saved_state.fake_tx("ann", Moment.epoch())
-  state.bins.insert(("bo", "north"), small_bin())
+  var state = state_with_bin(one_sensor), tx = saved_state.fake_tx("ann", Moment.epoch())
+  state.bins.insert(("bo", "north"), bin_with(one_sensor))
   state.remove_farm(edit tx, "ann")
   expect state.bins.all().keys() == [("bo", "north")]
 }
