@@ -21,7 +21,7 @@ fn two_decimals(celsius: Celsius) -> Text {
   "{sign}{size / 100}.{(size % 100).zero_pad(2)}"
 }
 
-test "each line ends with its own two temperatures, which don't change the lines' order" (
+test "each line of an email ends with its own two temperatures, which don't change the lines' order" (
   slow: Ends,
   fast: Ends,
 ) {

@@ -1,4 +1,4 @@
-test "the list ignores case and surrounding spaces, and nothing else" {
+test "ALLOWED_EMAILS ignores case and surrounding spaces, and nothing else" {
   allowed = AllowedEmails {
     addresses: parse(" Kim@Example.com ,zoë@example.com") else panic("it's valid"),
   }
@@ -9,7 +9,7 @@ test "the list ignores case and surrounding spaces, and nothing else" {
   expect not (strangers[..] + look_alikes).any(email => allowed.has(email))
 }
 
-test "every entry has to be an address" {
+test "every entry in ALLOWED_EMAILS has to be an address" {
   entry = each(
     "ann",
     "",

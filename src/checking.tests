@@ -323,12 +323,12 @@ fn play(steps: [Step]) {
   season.check(:warming)
 }
 
-test "a second alert comes exactly after a day in the air or a calm day" (steps: List<Step>) {
+test "a second alert comes exactly after a day in the air or a watched day" (steps: List<Step>) {
   play(steps)
 }
 
 // Few drawn seasons are calm for long, so this tries each place for a late level in one that is.
-test "so it does when a level is recorded under a day of calm checks" {
+test "a late level under a day of calm checks allows a second alert exactly when the model does" {
   set_time_limit(120s)
   var steps: List<Step> = [:run(each(0, 5), :steady)]
   spells: List<Ticks> = each([3, 4], [9])

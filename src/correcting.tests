@@ -66,7 +66,7 @@ test "taking grain out after a hotspot has started doesn't withdraw its email" {
   })
 }
 
-test "a hotspot on a second cable starts again when its alert is withdrawn" {
+test "a late level corrects the depth of a waiting alert on a second cable" {
   with_server(() => {
     ann = sign_up("ann")
     north = add_two_cable_bin(ann, "North")

@@ -480,7 +480,7 @@ test "the alert that follows a calm day outlasts a late level, new settings and 
   expect season.alerted() == [[0, 1, 2, 3], [0, 1]]
 }
 
-test "it's withdrawn from a sensor whose calm day turns out to be broken by a spell in the air" {
+test "an alert is withdrawn from a sensor whose calm day turns out to have a spell in the air" {
   var season = cooled_and_heated()
   season.play([:record_spell(3, 0, :half), :retry(0, :sent)])
   expect season.alerted() == [[0, 1, 2, 3], [0]]

@@ -44,7 +44,7 @@ fn warm_air_then_warming(hour: Int) -> List<Int?>? {
   [if hour < -6 { 1_000 } else if hour <= 0 { 2_300 } else { 1_000 + 100 * hour / 6 }]
 }
 
-test "nor does an email about a few hours in warm air" {
+test "an email about a few hours in warm air doesn't silence later warming" {
   set_time_limit(120s)
   with_server(() => {
     north = emailed_north(warm_air_then_warming)

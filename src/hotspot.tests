@@ -16,18 +16,18 @@ fn count_starts(runs: [(Sign?, Int)]) -> Int {
 expect count_starts([(:calm, 50), (:unknown, 50)]) == 0
 expect count_starts([(:hot, 100)]) == 1
 
-test "it takes 24 hours from the first calm check to the last" {
+test "a watched day takes 24 hours from the first calm check to the last" {
   expect count_starts([(:hot, 1), (:calm, 24), (:hot, 1)]) == 1
   expect count_starts([(:hot, 1), (:calm, 25), (:hot, 1)]) == 2
 }
 
-test "heat, missing readings or a long gap in the checks start the day again" {
+test "heat, missing readings or a long gap in the checks start a watched day again" {
   interruption: (Sign?, Int) = each((some(Sign.hot), 1), (some(Sign.unknown), 1), (none, 3))
   expect count_starts([(:hot, 1), (:calm, 20), interruption, (:calm, 24), (:hot, 1)]) == 1
   expect count_starts([(:hot, 1), (:calm, 20), interruption, (:calm, 25), (:hot, 1)]) == 2
 }
 
-test "a short gap in the checks doesn't" {
+test "a short gap in the checks doesn't start a watched day again" {
   expect count_starts([(:hot, 1), (:calm, 20), (none, 2), (:calm, 3), (:hot, 1)]) == 2
 }
 

@@ -193,7 +193,7 @@ test "a spell that only seemed long to the checks doesn't end a hotspot" {
   })
 }
 
-test "time in the air completes a calm day, unless it turns out not to have been" {
+test "time in the air completes a watched day, unless a late level buries the sensor then" {
   set_time_limit(120s)
   with_server(() => {
     north = emailed_old_grain()
@@ -235,7 +235,7 @@ test "a trend starts afresh after a full day out of the grain" {
   })
 }
 
-test "after a shorter spell, the step to warmer grain is emailed, and holds back the next" {
+test "after under a day in the air, the step to warmer grain is emailed, and holds back the next" {
   set_time_limit(120s)
   with_server(() => {
     north = read_north(refilled_then_heating)

@@ -514,7 +514,9 @@ fn waiting_state() -> State {
   state
 }
 
-test "each try sends what the ticket's rules say" (steps: List<(Pause, Event, Outcome)>) {
+test "each try's notice names the silent, unmuted sensors, exactly when the model has one due" (
+  steps: List<(Pause, Event, Outcome)>,
+) {
   var state = waiting_state(), model = Model {}
   for (pause, event, outcome) in steps {
     model.now += [1, 6, 23, 24, 144][Int(pause)]
@@ -541,7 +543,7 @@ test "each try sends what the ticket's rules say" (steps: List<(Pause, Event, Ou
   }
 }
 
-test "an email isn't handed over if it has gone out of date since it was written" {
+test "a notice isn't handed over if it has gone out of date since it was written" {
   var state = waiting_state(), model = Model { now: 24 }
   written = due_notice(state, key, moment(24)) else panic("one is due")
   event = each<Event>(

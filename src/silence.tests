@@ -17,7 +17,7 @@ fn is_found_silent(bin: Bin, state: State = State {}) -> Bool {
   of_bin(state, north, bin, now)[0][0].is_silent
 }
 
-test "a bin has to have existed for its hours, unless it's older than they are" {
+test "a sensor is silent only once its bin has existed for silence_hours, or has no date" {
   hours: SilenceHours = each(6, 24)
   bin = buried_bin(hours)
   expect is_found_silent(bin)
@@ -25,7 +25,7 @@ test "a bin has to have existed for its hours, unless it's older than they are" 
   expect not is_found_silent(Bin { ..bin, added_at: now - 1h * hours + 1us })
 }
 
-test "a sensor has to have been buried throughout" {
+test "a sensor is silent only if it has been buried for all of silence_hours" {
   var bin = buried_bin(6)
   (emptied, refilled, expected) = each(
     (-7h, -6h, true),

@@ -121,7 +121,7 @@ test "a hotspot is replaced after a day in the air, which ended after its alert"
   expect not is_allowed(refilled_after(24h - 1ms), "ann", replace_hotspot)
 }
 
-test "or after a level that's recorded late puts its sensor in the air, in its sent alert's window" {
+test "a hotspot is replaced after a late level puts its sensor in the air in its sent alert's window" {
   var before = state_with_bin(one_sensor)
   record_fill(edit before, 350, -240h)
   start_hotspot(edit before, "first")
@@ -138,7 +138,7 @@ test "or after a level that's recorded late puts its sensor in the air, in its s
     == (email != :waiting and revision == 1 and level_cm == 99 and refilled == -71h)
 }
 
-test "or after a calm day in the readings, which has to lie between its alert and now" {
+test "a hotspot is replaced after a calm day in the readings, if that's between its alert and now" {
   start = each(-48h - 1ms, -48h, -24h, -24h + 1ms)
   is_replaced = is_allowed(refilled_after(1h), "ann", state => {
     add_alert(edit state, "second")
@@ -275,7 +275,7 @@ test "a waiting alert isn't dropped when no level has been recorded" {
   expect not is_allowed(before, "ann", state => state.correct_alert(both, correction))
 }
 
-test "it takes a level for a time up to the alert's to change it, unless its bin is deleted" {
+test "an alert changes only after a level for a time up to its own, unless its bin is deleted" {
   var before = alerted_on([0, 1])
   lead = each(-1ms, 0s, 1ms)
   record_fill(edit before, 350, lead)

@@ -37,7 +37,7 @@ fn Story.trend(self, sensor: Int) -> Text { figures(@trends(), "sensors.{sensor}
 
 fn Story.hotspot(self) -> Text { figures(@alerts(), "alerts.0.hotspots.0") }
 
-test "the email, the alert and the trends say how warm it was and is" {
+test "the email, the alert and the trends say how warm the grain was and is" {
   with_server(() => {
     north = set_up_north()
     north.upload_taken(rising)
@@ -67,7 +67,7 @@ test "a temperature below zero has its minus sign" {
   })
 }
 
-test "a null is at neither end" {
+test "a null is neither the first nor the last temperature of an email" {
   with_server(() => {
     north = set_up_north()
     north.upload_taken([(-60h, none), (-54h, 12), (-30h, 12.8), (-6h, 13.6), (0h, none)])

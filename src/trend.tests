@@ -53,7 +53,7 @@ test "a trend's ends are its earliest and latest readings, and not its coolest a
   expect in_full_bin(each(readings, readings.reversed())) == trend_of(122, 12, 14)
 }
 
-test "the ends are told apart from readings in the same second" {
+test "a trend's ends are told apart from readings in the same second" {
   close = [Reading { at: now - 48h + 1us, celsius: 9 }, Reading { at: now - 1us, celsius: 13 }]
   expect in_full_bin(close + readings_of([(48, 10), (24, 11), (0, 12)])) == trend_of(150, 10, 12)
 }
