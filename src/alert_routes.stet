@@ -62,7 +62,7 @@ fn build(
 fn view(bin: Bin, alert: Alert) -> AlertView {
   hotspots = alert.spots.map(spot => SpotView {
     cable: bin.cables[spot.cable].name,
-    height_cm: bin.cables[spot.cable].sensor_heights_cm[spot.sensor],
+    height_cm: bin.height_of(spot.cable, spot.sensor),
     depth_cm: spot.depth_cm,
     trend_hundredths_per_day: spot.hundredths_per_day,
     first_celsius: spot.ends?.first,

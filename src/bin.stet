@@ -47,6 +47,22 @@ pub data Bin {
   muted: Set<Position> = Set(),
 }
 
+// `cable` and `sensor` are positions in the bin and on the cable.
+pub fn Bin.height_of(self, cable: Int, sensor: Int) -> Height {
+  @cables[cable].sensor_heights_cm[sensor]
+}
+
+// Returns none if the bin has no such sensor, which claims and the store's rules have to allow for.
+pub fn Bin.find_height(self, cable: Int, sensor: Int) -> Height? {
+  claim if 0 <= cable < @cables.size and 0 <= sensor < @cables[cable].sensor_heights_cm.size {
+    result == @cables[cable].sensor_heights_cm[sensor]
+  } else {
+    result is none
+  }
+
+  @cables.get(cable)?.sensor_heights_cm.get(sensor)
+}
+
 pub fn Bin.criteria(self) -> Criteria {
   Criteria { window_days: @window_days, threshold: @threshold }
 }

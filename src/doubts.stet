@@ -21,8 +21,8 @@ pub fn State.may_replace(
   claim result == @is_replaceable(place, calm_day, now)
 
   open = @hotspots.get(place) else return false
-  height_cm = bin.cables.get(place.2)?.sensor_heights_cm.get(place.3) else return false
-  alerts = open.replaced + [open.alert]
+  height_cm = bin.find_height(place.2, place.3) else return false
+  alerts = open.alerts()
   var times = List<Moment>()
   for at, id in reverse alerts {
     invariant @agrees_with(digests, (place.0, place.1), bin) and times.size == alerts.size - at
@@ -64,7 +64,7 @@ pub spec fn State.is_replaceable(self, place: SensorKey, calm_day: Moment?, now:
   open = @hotspots.row(place) else return false
   bin = @bins.row((place.0, place.1)) else return false
   @alerts.row((place.0, place.1, open.alert)) is not none
-    and @may_leave_free(bin, place, open.replaced + [open.alert], calm_day, now)
+    and @may_leave_free(bin, place, open.alerts(), calm_day, now)
 }
 
 // Each alert is in doubt, or else its hotspot or a later one is over.
@@ -86,7 +86,7 @@ pub spec fn State.may_leave_free(
 // The sensor's latest alert isn't in doubt until its email has gone.
 pub spec fn State.is_doubted(self, bin: Bin, place: SensorKey, id: Str) -> Bool {
   @alerts.row((place.0, place.1, id)) is some(alert)
-    and bin.cables.get(place.2)?.sensor_heights_cm.get(place.3) is some(height_cm)
+    and bin.find_height(place.2, place.3) is some(height_cm)
     and alert.is_in_doubt(bin, height_cm)
     and not (@hotspots.row(place)?.alert == id and alert.email is :waiting)
 }
@@ -101,7 +101,7 @@ pub spec fn State.is_over(
   now: Moment,
 ) -> Bool {
   @hotspots.row(place) is some(open)
-    and bin.cables.get(place.2)?.sensor_heights_cm.get(place.3) is some(height_cm)
+    and bin.find_height(place.2, place.3) is some(height_cm)
     and @alerts.row((place.0, place.1, id)) is some(alert)
     and (open.has_ended(bin.history, height_cm, alert.at, now)
       or (calm_day is some(start) and alert.at <= start and now - start >= 24h))

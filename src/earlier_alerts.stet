@@ -31,8 +31,7 @@ pub fn releases(state: State, key: BinKey, bin: Bin, sensors: [Sensor], now: Mom
     if not found.finding.is_flagged(bin.threshold) { continue }
     place = (key.0, key.1, found.cable, found.sensor)
     open = state.hotspots.get(place) else continue
-    released[place] =
-      inquiry.release(state, bin, place, open, open.replaced + [open.alert], now) else continue
+    released[place] = inquiry.release(state, bin, place, open, open.alerts(), now) else continue
   }
 
   released
@@ -65,7 +64,7 @@ pub fn Inquiry.release(
   claim @is_true(state, (place.0, place.1), bin)
   claim is_verdict(result, state, bin, place, alerts, now)
 
-  height_cm = bin.cables[place.2].sensor_heights_cm[place.3]
+  height_cm = bin.height_of(place.2, place.3)
   for at, id in reverse alerts {
     invariant @is_true(state, (place.0, place.1), bin)
     invariant every j in at..alerts.size {
@@ -110,7 +109,7 @@ fn Inquiry.find_calm_day(
   if now - alert.at < 24h { return none }
   readings = @readings_in(state, place, Window { end: now, days: bin.window_days + lookback_days })
   cooling.find_calm_day(
-    bin.cables[place.2].sensor_heights_cm[place.3],
+    bin.height_of(place.2, place.3),
     bin.history,
     readings,
     Criteria {
@@ -131,7 +130,7 @@ fn Inquiry.finds_air(edit self, state: State, bin: Bin, place: SensorKey, id: St
 
   proof air_is_in_doubt(state, bin, place, id)
   alert = state.digest_of((place.0, place.1), bin, id, edit @digests)
-  height_cm = bin.cables[place.2].sensor_heights_cm[place.3]
+  height_cm = bin.height_of(place.2, place.3)
   if not alert.is_in_doubt(bin, height_cm) { return false }
   readings = @readings_in(state, place, widened(alert.at, alert.criteria.window_days))
   is_about_air(alert, bin, height_cm, readings)
@@ -195,7 +194,7 @@ spec fn saved_readings(state: State, place: SensorKey, window: Window) -> [Readi
 spec fn was_about_air(state: State, bin: Bin, place: SensorKey, id: Str) -> Bool {
   opaque
   state.alerts.row((place.0, place.1, id)) is some(alert)
-    and bin.cables.get(place.2)?.sensor_heights_cm.get(place.3) is some(height_cm)
+    and bin.find_height(place.2, place.3) is some(height_cm)
     and shows_air(
       saved_readings(state, place, widened(alert.at, alert.criteria_in(bin).window_days)),
       alert,
@@ -214,7 +213,7 @@ spec fn is_passed_over(state: State, bin: Bin, place: SensorKey, id: Str) -> Boo
 spec fn has_cooled(state: State, bin: Bin, place: SensorKey, id: Str, now: Moment) -> Bool {
   opaque
   alert = state.alerts.row((place.0, place.1, id)) else return false
-  height_cm = bin.cables.get(place.2)?.sensor_heights_cm.get(place.3) else return false
+  height_cm = bin.find_height(place.2, place.3) else return false
   readings = saved_readings(state, place, Window { end: now, days: bin.window_days + 14 })
   threshold = min(bin.threshold, alert.criteria?.threshold else bin.threshold)
   criteria = Criteria { window_days: bin.window_days, threshold }
@@ -271,7 +270,7 @@ pub spec fn are_releases(
 ) -> Bool {
   every place: SensorKey {
     if is_flagged_in(sensors, key, bin, place) and state.hotspots.row(place) is some(open) {
-      is_verdict(found.get(place), state, bin, place, open.replaced + [open.alert], now)
+      is_verdict(found.get(place), state, bin, place, open.alerts(), now)
     } else {
       not found.has(place)
     }
@@ -297,7 +296,7 @@ spec fn Inquiry.has_saved_scans(self, state: State, key: BinKey) -> Bool {
 proof fn air_is_in_doubt(state: State, bin: Bin, place: SensorKey, id: Str) {
   claim if was_about_air(state, bin, place, id) {
     state.alerts.row((place.0, place.1, id)) is some(alert)
-      and bin.cables.get(place.2)?.sensor_heights_cm.get(place.3) is some(height_cm)
+      and bin.find_height(place.2, place.3) is some(height_cm)
       and alert.is_in_doubt(bin, height_cm)
   }
 }

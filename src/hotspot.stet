@@ -91,6 +91,13 @@ pub data Hotspot {
   after_calm_day: Moment? = none,
 }
 
+// The alerts of the hotspots that it replaced, oldest first, and then its own.
+pub fn Hotspot.alerts(self) -> List<Text> {
+  claim result.last() == @alert and result[..result.size - 1] == @replaced
+
+  @replaced + [@alert]
+}
+
 // The same hotspot, once its run of calm checks has been broken.
 fn Hotspot.interrupted(self) -> Hotspot {
   var long_calms = copy @long_calms
@@ -117,12 +124,12 @@ pub fn Hotspot.is_over(
 
 // The hotspot that starts when the sensor is flagged, and this one turns out to be over.
 pub fn Hotspot.replaced_by(self, new_alert: Str, after_calm_day: Moment? = none) -> Hotspot {
-  Hotspot { ..@interrupted(), alert: new_alert, replaced: @replaced + [@alert], after_calm_day }
+  Hotspot { ..@interrupted(), alert: new_alert, replaced: @alerts(), after_calm_day }
 }
 
 // The alerts of the hotspots that came before this alert's, oldest first.
 pub fn Hotspot.alerts_before(self, alert: Str) -> List<Text> {
-  spec all = @replaced + [@alert]
+  spec all = @alerts()
   claim if all.has(alert) {
     result.size < all.size
       and all[result.size] == alert
@@ -132,7 +139,7 @@ pub fn Hotspot.alerts_before(self, alert: Str) -> List<Text> {
     result.is_empty()
   }
 
-  alerts = @replaced + [@alert]
+  alerts = @alerts()
   position = alerts.find_where(id => id == alert) else return []
   copy alerts[..position]
 }
@@ -241,11 +248,9 @@ spec fn ends_hotspot(run: Calm, history: History, height_cm: Height, alerted: Mo
 pub spec fn is_withdrawn(after: Hotspot?, before: Hotspot?, alert: Str) -> Bool {
   opaque
   was = before else return after is none
-  kept = (was.replaced + [was.alert]).filter(id => id != alert)
+  kept = was.alerts().filter(id => id != alert)
   open = after else return kept.is_empty()
-  open.replaced + [open.alert] == kept
-    and open.calm == was.calm
-    and open.long_calms == was.long_calms
+  open.alerts() == kept and open.calm == was.calm and open.long_calms == was.long_calms
 }
 
 pub proof fn withdrawing_again_changes_nothing(a: Hotspot?, b: Hotspot?, c: Hotspot?, alert: Str) {

@@ -67,7 +67,7 @@ fn judge(bin: Bin, times: [Times], now: Moment) -> Watches {
 
 pub spec fn is_true(watch: Watch, state: State, key: BinKey, bin: Bin, now: Moment) -> Bool {
   Watch { cable, sensor, last_read_at, .. } = watch
-  bin.cables.get(cable)?.sensor_heights_cm.get(sensor) is some(height_cm)
+  bin.find_height(cable, sensor) is some(height_cm)
     and last_reads.is_latest(last_read_at, state, (key.0, key.1, cable), sensor, now)
     and watch.is_silent == is_silent(bin, height_cm, last_read_at, now)
     and watch.is_muted == bin.muted.has((cable, sensor))

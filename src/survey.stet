@@ -233,7 +233,7 @@ spec fn was_read_in_grain(
   now: Moment,
 ) -> Bool {
   bin = state.bins.row(key) else return false
-  height_cm = bin.cables.get(found.cable)?.sensor_heights_cm.get(found.sensor) else return false
+  height_cm = bin.find_height(found.cable, found.sensor) else return false
   any row in state.scans.entries() {
     ((farm, id, cable, at), scan) = row
     (farm, id) == key
