@@ -241,12 +241,12 @@ spec fn Round.is_next(self, after: Hotspot?, before: Hotspot?, found: Sensor) ->
         or after?.after_calm_day == @releases.get(place_of(@bin, found))?.calm_day)
   }
 
-  is_calm_day = before?.calm is some(calm)
+  is_watched_day = before?.watched_run is some(run)
     and found.finding is :trend(rate, _)
     and rate < @threshold
-    and @at - calm.buried_since() >= 24h
-    and @at - calm.last_checked <= 3h
-  (if is_calm_day { after is none } else { after?.alert == before?.alert })
+    and @at - run.buried_since() >= 24h
+    and @at - run.last_checked <= 3h
+  (if is_watched_day { after is none } else { after?.alert == before?.alert })
     and is_followed(after, before, found, @threshold, @at)
 }
 

@@ -1,6 +1,6 @@
 import ./bin { Bin, Cable, Height }
 import ./fills { Fill, Level }
-import ./hotspot { Calm, Hotspot }
+import ./hotspot { WatchedRun, Hotspot }
 import ./scans { Celsius, Scan }
 import ./state { Correction }
 import ./trend { Ends, Finding }
@@ -120,12 +120,12 @@ fn interrupt(edit state: State, interruption: Interruption) {
 }
 
 // Each sensor's alert, and how calm each open hotspot is, once these findings have been saved.
-fn outcome(before: State, findings: Findings?) -> (List<List<Spot>>, List<Calm?>) {
+fn outcome(before: State, findings: Findings?) -> (List<List<Spot>>, List<WatchedRun?>) {
   var state = copy before, tx = saved_state.fake_tx("ann", now)
   if findings is some(found) { save(edit state, edit tx, north, found) }
   (
     state.alerts.all().values().map(alert => alert.spots),
-    state.hotspots.all().values().map(open => open.calm),
+    state.hotspots.all().values().map(open => open.watched_run),
   )
 }
 
@@ -251,7 +251,7 @@ fn Season.last_alert(self, sensor: Int) -> Int? {
 
 fn Season.has_no_hotspot(self, sensor: Int) -> Bool {
   alerted = @last_alert(sensor) else return true
-  any end in alerted + 1..=@tick { @is_day_in_air(sensor, end) or @is_calm_day(sensor, end) }
+  any end in alerted + 1..=@tick { @is_day_in_air(sensor, end) or @is_watched_day(sensor, end) }
 }
 
 fn Season.is_day_in_air(self, sensor: Int, end: Int) -> Bool {
@@ -259,7 +259,7 @@ fn Season.is_day_in_air(self, sensor: Int, end: Int) -> Bool {
 }
 
 // Each check found it steady or in the air, and the levels still agree about its time in the air.
-fn Season.is_calm_day(self, sensor: Int, end: Int) -> Bool {
+fn Season.is_watched_day(self, sensor: Int, end: Int) -> Bool {
   every tick in end - day..end {
     match (@found.get((sensor, tick)), @found.get((sensor, tick + 1))) {
       (some(:above_grain), some(:above_grain)) => @is_in_air(sensor, tick)

@@ -1,6 +1,6 @@
 // Whether a sensor's earlier alerts hold back another. One doesn't if its hotspot is over, or if a
-// level that came after its email shows that it was about air. That's worked out afresh each time,
-// since more readings and levels may yet come.
+// level that came after its email shows that it was a false alarm. That's worked out afresh each
+// time, since more readings and levels may yet come.
 import ./alert { Alert, Digest }
 import ./bin { Bin, Criteria, Height, WindowDays }
 import ./cooling
@@ -48,7 +48,7 @@ pub type Inquiry {
 pub fn Inquiry.new() -> Inquiry { Inquiry {} }
 
 // Returns none if these alerts, which are oldest first, hold the sensor back as of `now`. The
-// latest decides, unless it was about air, which leaves that to the one before.
+// latest decides, unless it was a false alarm, which leaves that to the one before.
 pub fn Inquiry.release(
   edit self,
   state: State,
@@ -80,8 +80,8 @@ pub fn Inquiry.release(
     // If the sensor's latest alert is still waiting, it's left for correcting.stet, which may keep
     // it.
     if id == open.alert and alert.is_waiting { return none }
-    if not @finds_air(state, bin, place, id) { return none }
-    proof air_is_in_doubt(state, bin, place, id)
+    if not @finds_false_alarm(state, bin, place, id) { return none }
+    proof false_alarm_is_in_doubt(state, bin, place, id)
   }
 
   Release {}
@@ -120,20 +120,20 @@ fn Inquiry.find_calm_day(
   )
 }
 
-// Whether the alert was about air for this sensor. Readings are only read if the levels call for
-// it.
-fn Inquiry.finds_air(edit self, state: State, bin: Bin, place: SensorKey, id: Str) -> Bool {
+// Whether the alert was a false alarm for this sensor. Readings are only read if the levels call
+// for it.
+fn Inquiry.finds_false_alarm(edit self, state: State, bin: Bin, place: SensorKey, id: Str) -> Bool {
   proved require @is_true(state, (place.0, place.1), bin)
 
   claim @is_true(state, (place.0, place.1), bin)
-  claim result == was_about_air(state, bin, place, id)
+  claim result == was_false_alarm(state, bin, place, id)
 
-  proof air_is_in_doubt(state, bin, place, id)
+  proof false_alarm_is_in_doubt(state, bin, place, id)
   alert = state.digest_of((place.0, place.1), bin, id, edit @digests)
   height_cm = bin.height_of(place.2, place.3)
   if not alert.is_in_doubt(bin, height_cm) { return false }
   readings = @readings_in(state, place, widened(alert.at, alert.criteria.window_days))
-  is_about_air(alert, bin, height_cm, readings)
+  is_false_alarm(alert, bin, height_cm, readings)
 }
 
 // Alerts of the same week and length share one wider window, so that their scans are read once.
@@ -143,9 +143,9 @@ fn widened(end: Moment, days: WindowDays) -> Window {
   Window { end: end.round_up(168h), days: days + 7 }
 }
 
-fn is_about_air(alert: Digest, bin: Bin, height_cm: Height, readings: [Reading]) -> Bool {
+fn is_false_alarm(alert: Digest, bin: Bin, height_cm: Height, readings: [Reading]) -> Bool {
   claim every saved: Alert {
-    if alert.is_of(saved, bin) { result == shows_air(readings, saved, bin, height_cm) }
+    if alert.is_of(saved, bin) { result == shows_false_alarm(readings, saved, bin, height_cm) }
   }
 
   window = alert.window()
@@ -175,7 +175,7 @@ fn Inquiry.readings_in(edit self, state: State, place: SensorKey, window: Window
 // A late level puts one of the window's readings in the air, or one is of grain that had been
 // replaced by the alert's time. And the readings that count miss a day, or don't reach the
 // threshold.
-spec fn shows_air(readings: [Reading], alert: Alert, bin: Bin, height_cm: Height) -> Bool {
+spec fn shows_false_alarm(readings: [Reading], alert: Alert, bin: Bin, height_cm: Height) -> Bool {
   opaque
   criteria = alert.criteria else bin.criteria()
   window = Window { end: alert.at, days: criteria.window_days }
@@ -191,11 +191,11 @@ spec fn saved_readings(state: State, place: SensorKey, window: Window) -> [Readi
 }
 
 // Each sensor goes by its own height and its own saved readings.
-spec fn was_about_air(state: State, bin: Bin, place: SensorKey, id: Str) -> Bool {
+spec fn was_false_alarm(state: State, bin: Bin, place: SensorKey, id: Str) -> Bool {
   opaque
   state.alerts.row((place.0, place.1, id)) is some(alert)
     and bin.find_height(place.2, place.3) is some(height_cm)
-    and shows_air(
+    and shows_false_alarm(
       saved_readings(state, place, widened(alert.at, alert.criteria_in(bin).window_days)),
       alert,
       bin,
@@ -206,7 +206,7 @@ spec fn was_about_air(state: State, bin: Bin, place: SensorKey, id: Str) -> Bool
 spec fn is_passed_over(state: State, bin: Bin, place: SensorKey, id: Str) -> Bool {
   is_awaited = state.hotspots.row(place)?.alert == id
     and state.alerts.row((place.0, place.1, id))?.email == :waiting
-  not is_awaited and was_about_air(state, bin, place, id)
+  not is_awaited and was_false_alarm(state, bin, place, id)
 }
 
 // The sensor's own readings show a calm day since this alert, and in the last 14 days.
@@ -224,7 +224,7 @@ spec fn has_cooled(state: State, bin: Bin, place: SensorKey, id: Str, now: Momen
   }
 }
 
-// Each alert was about air, or else its hotspot or a later one is over.
+// Each alert was a false alarm, or else its hotspot or a later one is over.
 pub spec fn leave_free(
   state: State,
   bin: Bin,
@@ -293,8 +293,8 @@ spec fn Inquiry.has_saved_scans(self, state: State, key: BinKey) -> Bool {
   }
 }
 
-proof fn air_is_in_doubt(state: State, bin: Bin, place: SensorKey, id: Str) {
-  claim if was_about_air(state, bin, place, id) {
+proof fn false_alarm_is_in_doubt(state: State, bin: Bin, place: SensorKey, id: Str) {
+  claim if was_false_alarm(state, bin, place, id) {
     state.alerts.row((place.0, place.1, id)) is some(alert)
       and bin.find_height(place.2, place.3) is some(height_cm)
       and alert.is_in_doubt(bin, height_cm)

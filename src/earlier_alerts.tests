@@ -1,6 +1,6 @@
 // Compares the alerts with a plain model, over seasons in which levels are recorded late. Time
-// passes in ticks of six hours. That's too long for the checks to watch a calm day, which
-// checking.tests covers, so only the readings can show one.
+// passes in ticks of six hours. That's too long a gap for a watched day, which checking.tests
+// covers.
 import server/saved_state { Tx }
 import ./alert { Delivery }
 import ./bin { Bin, Cable, Height }
@@ -142,7 +142,7 @@ fn Season.is_flagged(self, sensor: Int, tick: Int, settings: Settings) -> Bool {
   not @is_in_air(sensor, tick) and @was_warming(sensor, tick, settings)
 }
 
-fn Season.was_about_air(self, alert: Told, sensor: Int) -> Bool {
+fn Season.was_false_alarm(self, alert: Told, sensor: Int) -> Bool {
   not @was_warming(sensor, alert.tick, alert.settings)
     and @ticks_read(sensor, alert.tick, alert.settings).any(tick => {
       if @is_in_air(sensor, tick) { return @level_for(tick) >= alert.level_count }
@@ -171,11 +171,11 @@ fn Season.is_over(self, alert: Told, sensor: Int, now: Int, settings: Settings) 
   @has_day_in_air(sensor, alert.tick, now) or @has_cooled(alert, sensor, now, settings)
 }
 
-// An email about air leaves it to the one before.
+// A false alarm leaves it to the one before.
 fn Season.leave_free(self, alerts: [Told], sensor: Int, now: Int, settings: Settings) -> Bool {
   latest = alerts.find_last_where(alert => alert.sensors.has(sensor)) else return true
   @is_over(alerts[latest], sensor, now, settings)
-    or (@was_about_air(alerts[latest], sensor)
+    or (@was_false_alarm(alerts[latest], sensor)
       and @leave_free(alerts[..latest], sensor, now, settings))
 }
 
@@ -315,7 +315,7 @@ fn Season.play(edit self, steps: [Step]) {
   }
 }
 
-test "warming is alerted exactly if each earlier email there is over, or was about air" (
+test "warming is alerted exactly if each earlier email there is over, or was a false alarm" (
   steps: List<Step>,
 ) {
   set_time_limit(120s)
@@ -406,7 +406,7 @@ test "a second email about air leaves an earlier hotspot open, if that turns out
   season.play([late_spell, :adjust(:higher), jump(:sent), :record_spell(0, 0, :half)])
   is_first_true = each(false, true)
   if is_first_true { season.play([:record(2, :full), :record(1, :half)]) }
-  expect season.told.map(alert => season.was_about_air(alert, 1)) == [not is_first_true, true]
+  expect season.told.map(alert => season.was_false_alarm(alert, 1)) == [not is_first_true, true]
 
   season.play([jump(:sent)])
   expect season.told.size == if is_first_true { 2 } else { 3 }

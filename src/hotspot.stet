@@ -1,4 +1,5 @@
 // When one sensor's hotspot starts and ends. Only a start leads to an email.
+import server/store
 import ./bin { Height, Threshold }
 import ./fills { History, Span }
 import ./trend { Finding }
@@ -22,12 +23,13 @@ pub fn sign_of(finding: Finding, threshold: Threshold) -> Sign {
 // knows that a sensor stayed calm.
 const max_gap = 3h
 
-// An unbroken run of checks that found the sensor calm or in the air. `in_air` has the first and
-// last check of each spell in the air, since a fill level may yet show that it was buried then.
-pub data Calm { since: Moment, last_checked: Moment, in_air: List<Span> = [] }
+// An unbroken run of checks that found the sensor calm or in the air. 24 hours of that is a
+// *watched day*. `in_air` has the first and last check of each spell in the air, since a fill level
+// may yet show that it was buried then.
+pub data WatchedRun { since: Moment, last_checked: Moment, in_air: List<Span> = [] }
 
 // The start of the last part of the run, which doesn't rest on time in the air.
-pub fn Calm.buried_since(self) -> Moment {
+pub fn WatchedRun.buried_since(self) -> Moment {
   claim result == @since or any spell in @in_air { result == spell.until }
   claim result >= @since
     and if @is_in_order() {
@@ -37,7 +39,7 @@ pub fn Calm.buried_since(self) -> Moment {
   max(@since, @in_air.last()?.until else @since)
 }
 
-fn Calm.add_check(edit self, sign: Sign, now: Moment) {
+fn WatchedRun.add_check(edit self, sign: Sign, now: Moment) {
   if sign is :in_air {
     if edit @in_air.last() is some(spell) and spell.until == @last_checked {
       spell.until = now
@@ -50,7 +52,7 @@ fn Calm.add_check(edit self, sign: Sign, now: Moment) {
 }
 
 // Whether it has an unbroken day without the time in the air that `history` doesn't bear out.
-fn Calm.has_full_day(self, history: History, height_cm: Height) -> Bool {
+fn WatchedRun.has_full_day(self, history: History, height_cm: Height) -> Bool {
   claim if @is_in_order() {
     result == any start: Moment { @has_day_from(start, history, height_cm) }
   }
@@ -80,15 +82,22 @@ fn Calm.has_full_day(self, history: History, height_cm: Height) -> Bool {
 pub data Hotspot {
   // The id of the alert that announced it.
   alert: Text,
-  calm: Calm? = none,
+  // The run that the latest check is part of.
+  watched_run: WatchedRun? = none,
   // Earlier runs that lasted a day, but only with their time in the air.
-  long_calms: List<Calm> = [],
+  long_runs: List<WatchedRun> = [],
   // The alerts of the hotspots whose place it took, oldest first. One of those is open again if the
   // later alerts are withdrawn.
   replaced: List<Text> = [],
   // The start of the calm day in the readings, if that's what let it take their place. It's kept
   // for the store's rules, which have no time to search for one.
   after_calm_day: Moment? = none,
+}
+
+// These are the names that the fields are saved under.
+pub Hotspot is store.Row {
+  watched_run as "calm"
+  long_runs as "long_calms"
 }
 
 // The alerts of the hotspots that it replaced, oldest first, and then its own.
@@ -100,9 +109,9 @@ pub fn Hotspot.alerts(self) -> List<Text> {
 
 // The same hotspot, once its run of calm checks has been broken.
 fn Hotspot.interrupted(self) -> Hotspot {
-  var long_calms = copy @long_calms
-  if @calm is some(run) and run.last_checked - run.since >= 24h { long_calms.push(run) }
-  Hotspot { ..self, calm: none, long_calms }
+  var long_runs = copy @long_runs
+  if @watched_run is some(run) and run.last_checked - run.since >= 24h { long_runs.push(run) }
+  Hotspot { ..self, watched_run: none, long_runs }
 }
 
 // Whether the fill levels show that it has ended since its alert. A day that rests on time in the
@@ -117,7 +126,7 @@ pub fn Hotspot.is_over(
   claim if history.has_new_grain(height_cm, alerted, now) { result }
   claim result == @has_ended(history, height_cm, alerted, now)
 
-  history.has_new_grain(height_cm, alerted, now) or @interrupted().long_calms.any(run => {
+  history.has_new_grain(height_cm, alerted, now) or @interrupted().long_runs.any(run => {
     run.last_checked > alerted and run.has_full_day(history, height_cm)
   })
 }
@@ -160,9 +169,9 @@ pub fn follow(open: Hotspot?, sign: Sign, now: Moment, new_alert: Str) -> Hotspo
   claim if open is some(before) {
     (result is none)
       == (sign is :calm
-        and before.calm is some(calm)
-        and now - calm.buried_since() >= 24h
-        and now - calm.last_checked <= 3h)
+        and before.watched_run is some(run)
+        and now - run.buried_since() >= 24h
+        and now - run.last_checked <= 3h)
   }
 
   hotspot = open else {
@@ -170,18 +179,18 @@ pub fn follow(open: Hotspot?, sign: Sign, now: Moment, new_alert: Str) -> Hotspo
   }
 
   if sign is :hot | :unknown { return hotspot.interrupted() }
-  is_unbroken = hotspot.calm is some(run) and now - run.last_checked <= max_gap
+  is_unbroken = hotspot.watched_run is some(earlier) and now - earlier.last_checked <= max_gap
   var next = if is_unbroken { copy hotspot } else { hotspot.interrupted() }
-  var calm = next.calm.take() else Calm { since: now, last_checked: now }
-  calm.add_check(sign, now)
-  if now - calm.buried_since() >= 24h { return none }
-  Hotspot { ..next, calm }
+  var run = next.watched_run.take() else WatchedRun { since: now, last_checked: now }
+  run.add_check(sign, now)
+  if now - run.buried_since() >= 24h { return none }
+  Hotspot { ..next, watched_run: run }
 }
 
 // ## What the claims mean
 
 // This is so unless the clock was set back during the run.
-spec fn Calm.is_in_order(self) -> Bool {
+spec fn WatchedRun.is_in_order(self) -> Bool {
   @since <= @last_checked
     and (every spell in @in_air { @since <= spell.from <= spell.until <= @last_checked })
     and every j in 0..@in_air.size {
@@ -190,17 +199,17 @@ spec fn Calm.is_in_order(self) -> Bool {
 }
 
 // Whether the checks took the sensor to be in the air at this time, and the levels now bury it.
-spec fn Calm.is_undone(self, time: Moment, history: History, height_cm: Height) -> Bool {
+spec fn WatchedRun.is_undone(self, time: Moment, history: History, height_cm: Height) -> Bool {
   height_cm <= history.level_at(time) and any spell in @in_air { spell.from <= time < spell.until }
 }
 
-spec fn Calm.has_day_from(self, start: Moment, history: History, height_cm: Height) -> Bool {
+spec fn WatchedRun.has_day_from(self, start: Moment, history: History, height_cm: Height) -> Bool {
   @since <= start and @last_checked - start >= 24h and every time: Moment {
     if start <= time and time - start < 24h { not @is_undone(time, history, height_cm) }
   }
 }
 
-spec fn Calm.is_clear(
+spec fn WatchedRun.is_clear(
   self,
   from: Moment,
   until: Moment,
@@ -213,7 +222,7 @@ spec fn Calm.is_clear(
 }
 
 // No day starts before `since`, and nothing is undone from then to `until`.
-spec fn Calm.is_first_try(
+spec fn WatchedRun.is_first_try(
   self,
   since: Moment,
   until: Moment,
@@ -234,13 +243,18 @@ pub spec fn Hotspot.has_ended(
   now: Moment,
 ) -> Bool {
   history.has_new_grain(height_cm, alerted, now)
-    or (any run in @long_calms { ends_hotspot(run, history, height_cm, alerted) })
-    or (@calm is some(run)
+    or (any run in @long_runs { ends_hotspot(run, history, height_cm, alerted) })
+    or (@watched_run is some(run)
       and run.last_checked - run.since >= 24h
       and ends_hotspot(run, history, height_cm, alerted))
 }
 
-spec fn ends_hotspot(run: Calm, history: History, height_cm: Height, alerted: Moment) -> Bool {
+spec fn ends_hotspot(
+  run: WatchedRun,
+  history: History,
+  height_cm: Height,
+  alerted: Moment,
+) -> Bool {
   run.last_checked > alerted and run.has_full_day(history, height_cm)
 }
 
@@ -250,7 +264,7 @@ pub spec fn is_withdrawn(after: Hotspot?, before: Hotspot?, alert: Str) -> Bool 
   was = before else return after is none
   kept = was.alerts().filter(id => id != alert)
   open = after else return kept.is_empty()
-  open.alerts() == kept and open.calm == was.calm and open.long_calms == was.long_calms
+  open.alerts() == kept and open.watched_run == was.watched_run and open.long_runs == was.long_runs
 }
 
 pub proof fn withdrawing_again_changes_nothing(a: Hotspot?, b: Hotspot?, c: Hotspot?, alert: Str) {
@@ -265,7 +279,7 @@ spec fn all_calm_after(time: Moment, checks: [Check]) -> Bool {
   every check in checks { check.at <= time or check.sign is :calm | :in_air }
 }
 
-spec fn is_calm_day(run: Calm, checks: [Check]) -> Bool {
+spec fn is_watched_day(run: WatchedRun, checks: [Check]) -> Bool {
   run.last_checked - run.since >= 24h and every check in checks {
     if run.since < check.at < run.last_checked { check.sign is :calm | :in_air }
   }
@@ -275,10 +289,10 @@ spec fn is_calm_day(run: Calm, checks: [Check]) -> Bool {
 // so.
 pub spec fn agrees_with(open: Hotspot?, checks: [Check], now: Moment) -> Bool {
   hotspot = open else return true
-  (every run in hotspot.long_calms {
-    run.is_in_order() and run.last_checked <= now and is_calm_day(run, checks)
+  (every run in hotspot.long_runs {
+    run.is_in_order() and run.last_checked <= now and is_watched_day(run, checks)
   })
-    and if hotspot.calm is some(run) {
+    and if hotspot.watched_run is some(run) {
       run.is_in_order() and run.last_checked <= now and all_calm_after(run.since, checks)
     } else {
       true
@@ -286,7 +300,12 @@ pub spec fn agrees_with(open: Hotspot?, checks: [Check], now: Moment) -> Bool {
 }
 
 // A check never removes a hotspot within a day of one that found it hot or couldn't tell.
-pub proof fn ends_only_after_a_calm_day(open: Hotspot?, past: [Check], check: Check, alert: Str) {
+pub proof fn ends_only_after_a_watched_day(
+  open: Hotspot?,
+  past: [Check],
+  check: Check,
+  alert: Str,
+) {
   require agrees_with(open, past, check.at), every earlier in past { earlier.at <= check.at }
 
   claim agrees_with(follow(open, check.sign, check.at, alert), past + [check], check.at)
@@ -310,11 +329,10 @@ pub proof fn is_replaced_only_after_a_day(
 
   claim agrees_with(open.replaced_by(alert), past + [check], check.at)
   claim if open.is_over(history, height_cm, alerted, check.at) {
-    history.has_new_grain(height_cm, alerted, check.at)
-      or any run in open.interrupted().long_calms {
-        run.last_checked > alerted
-          and is_calm_day(run, past)
-          and any start: Moment { run.has_day_from(start, history, height_cm) }
-      }
+    history.has_new_grain(height_cm, alerted, check.at) or any run in open.interrupted().long_runs {
+      run.last_checked > alerted
+        and is_watched_day(run, past)
+        and any start: Moment { run.has_day_from(start, history, height_cm) }
+    }
   }
 }

@@ -254,7 +254,7 @@ fn unread_while_empty(hour: Int) -> List<Int?>? {
   if 0 < hour <= 24 { none } else { refilled_then_heating(hour) }
 }
 
-test "an email whose trend spanned a day out of the grain was about air, though none was read" {
+test "an email whose trend spanned a day out of the grain was a false alarm, with no air read" {
   set_time_limit(120s)
   with_server(() => {
     north = read_north(unread_while_empty)

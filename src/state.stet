@@ -320,7 +320,7 @@ pub State is saved_state.Stored {
             and alerts.has((place.0, place.1, next.alert)) {
           return true
         }
-      } else if open.calm is some(calm) and tx.now - calm.buried_since() >= 24h {
+      } else if open.watched_run is some(run) and tx.now - run.buried_since() >= 24h {
         return true
       }
 

@@ -3,7 +3,7 @@
 import ./alert { Delivery, Spot }
 import ./bin { Cable }
 import ./fills { Fill, Level, Span }
-import ./hotspot { Calm }
+import ./hotspot { WatchedRun }
 import ./notice { Notice }
 import ./trend
 import ./fixtures { bin_with, north, state_with_bin }
@@ -81,8 +81,8 @@ test "a hotspot stays open until it has been calm for a day" {
   expect not is_allowed(before, "ann", state => state.hotspots.remove(sensor))
 
   calm_for = each(24h - 1ms, 24h)
-  calm = Calm { since: Moment.epoch() - calm_for, last_checked: Moment.epoch() }
-  before.hotspots.put(sensor, Hotspot { alert: "first", calm })
+  watched_run = WatchedRun { since: Moment.epoch() - calm_for, last_checked: Moment.epoch() }
+  before.hotspots.put(sensor, Hotspot { alert: "first", watched_run })
   expect is_allowed(before, "ann", state => state.hotspots.remove(sensor)) == (calm_for == 24h)
 }
 
@@ -90,8 +90,8 @@ test "a day that rests on time in the air doesn't remove a hotspot" {
   var before = state_with_bin(one_sensor)
   start_hotspot(edit before, "first")
   spell = Span { from: Moment.epoch() - 30h, until: Moment.epoch() - 23h }
-  calm = Calm { since: spell.from, last_checked: Moment.epoch(), in_air: [spell] }
-  before.hotspots.put(sensor, Hotspot { alert: "first", calm })
+  watched_run = WatchedRun { since: spell.from, last_checked: Moment.epoch(), in_air: [spell] }
+  before.hotspots.put(sensor, Hotspot { alert: "first", watched_run })
   expect not is_allowed(before, "ann", state => state.hotspots.remove(sensor))
 }
 
