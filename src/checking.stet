@@ -30,7 +30,9 @@ pub fn examine(state: State, key: BinKey, now: Moment) -> Findings? {
   }
 
   claim if succeeds and result is some(findings) and state.bins.row(key) is some(bin) {
-    earlier_alerts.are_releases(findings.releases, state, key, bin, findings.sensors, now)
+    earlier_alerts.are_releases_by_readings(
+      findings.releases, state, key, bin, findings.sensors, now,
+    )
   }
 
   bin = try state.bins.get(key)
@@ -39,7 +41,7 @@ pub fn examine(state: State, key: BinKey, now: Moment) -> Findings? {
     at: now,
     fills_revision: bin.history.revision(),
     criteria: bin.criteria(),
-    releases: earlier_alerts.releases(state, key, bin, sensors, now),
+    releases: earlier_alerts.releases_by_readings(state, key, bin, sensors, now),
     sensors,
   }
 }
@@ -56,8 +58,9 @@ pub fn save(edit state: State, edit tx: Tx, key: BinKey, findings: Findings) {
   claim if succeeds and is_current {
     every found in findings.sensors {
       place = place_of(key, found)
-      is_free = was.hotspots.row(place) is none or findings.frees(place, was, tx.now)
-      if is_flagged(found, threshold) and is_free {
+      is_not_held =
+        was.hotspots.row(place) is none or findings.is_released_by_both(place, was, tx.now)
+      if is_flagged(found, threshold) and is_not_held {
         any alert_mail.queue(_, queued) returned _ {
           (queued.0, queued.1) == key
             and state.hotspots.row(place)?.alert == queued.2
@@ -79,7 +82,8 @@ pub fn save(edit state: State, edit tx: Tx, key: BinKey, findings: Findings) {
           place = place_of(key, found)
           found.is_described_by(spot)
             and is_flagged(found, threshold)
-            and (was.hotspots.row(place) is none or findings.frees(place, was, tx.now))
+            and (was.hotspots.row(place) is none
+              or findings.is_released_by_both(place, was, tx.now))
         }
       }
     }
@@ -91,7 +95,7 @@ pub fn save(edit state: State, edit tx: Tx, key: BinKey, findings: Findings) {
       (before, after) =
         (was.hotspots.row(place_of(key, found)), state.hotspots.row(place_of(key, found)))
       is_flagged(found, threshold)
-          and (before is none or findings.frees(place_of(key, found), was, tx.now))
+          and (before is none or findings.is_released_by_both(place_of(key, found), was, tx.now))
         or is_followed(after, before, found, threshold, min(findings.at, tx.now))
     }
   }
@@ -115,7 +119,7 @@ pub fn save(edit state: State, edit tx: Tx, key: BinKey, findings: Findings) {
     bin: key,
     at: min(findings.at, tx.now),  // The clock may have been set back.
     threshold: bin.threshold,
-    releases: still_released(state, key, bin, findings, tx.now),
+    releases: confirm_by_levels(state, key, bin, findings, tx.now),
     alert: alert_id,
   }
 
@@ -134,7 +138,7 @@ pub fn save(edit state: State, edit tx: Tx, key: BinKey, findings: Findings) {
 
 // An alert may have been withdrawn or judged again since the bin was examined, so each hotspot is
 // looked at again before it's replaced.
-fn still_released(
+fn confirm_by_levels(
   state: State,
   key: BinKey,
   bin: Bin,
@@ -144,7 +148,7 @@ fn still_released(
   proved require identical(state.bins.row(key), some(bin))
 
   claim every place: SensorKey {
-    is_kept = (place.0, place.1) == key and findings.frees(place, state, now)
+    is_kept = (place.0, place.1) == key and findings.is_released_by_both(place, state, now)
     result.get(place) == if is_kept { findings.releases.get(place) } else { none }
   }
 
@@ -152,13 +156,16 @@ fn still_released(
   for place, release in findings.releases {
     invariant state.agrees_with(digests, key, bin)
     invariant every other: SensorKey {
-      is_kept =
-        (other.0, other.1) == key and not _rest.has(other) and findings.frees(other, state, now)
+      is_kept = (other.0, other.1) == key
+        and not _rest.has(other)
+        and findings.is_released_by_both(other, state, now)
       kept.get(other) == if is_kept { findings.releases.get(other) } else { none }
     }
 
     if (place.0, place.1) != key { continue }
-    if state.may_replace(bin, place, release.calm_day, now, edit digests) { kept[place] = release }
+    if state.may_replace_by_levels(bin, place, release.calm_day, now, edit digests) {
+      kept[place] = release
+    }
   }
 
   kept
@@ -219,8 +226,9 @@ fn Round.follow(self, before: Hotspot?, found: Sensor) -> Hotspot? {
 
 // ## What the claims mean
 
-spec fn Findings.frees(self, place: SensorKey, state: State, now: Moment) -> Bool {
-  @releases.get(place) is some(release) and state.is_replaceable(place, release.calm_day, now)
+spec fn Findings.is_released_by_both(self, place: SensorKey, state: State, now: Moment) -> Bool {
+  @releases.get(place) is some(release)
+    and state.is_replaceable_by_levels(place, release.calm_day, now)
 }
 
 spec fn Round.has_followed(self, after: Hotspots, before: Hotspots, sensors: [Sensor]) -> Bool {

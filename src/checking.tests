@@ -302,7 +302,8 @@ fn Season.check(edit self, grain: Grain) {
     sensors[sensor].finding.is_flagged(30) and @has_no_hotspot(sensor)
   })
 
-  releases = earlier_alerts.releases(@state, north, @state.bin(north), sensors, time_of(@tick))
+  releases =
+    earlier_alerts.releases_by_readings(@state, north, @state.bin(north), sensors, time_of(@tick))
   findings = Findings { ..findings_of(@state, time_of(@tick)), sensors, releases }
   @change((state, tx) => save(edit state, edit tx, north, findings))
   expect List.filled_by(sensors.size, sensor => @last_alert(sensor) == @tick) == is_due

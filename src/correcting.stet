@@ -81,7 +81,8 @@ fn standing_spots(
 
     // The level may also have undone what made this a new hotspot.
     if state.hotspots.get(place) is some(open) {
-      if inquiry.release(state, bin, place, open, open.alerts_before(id), alert.at) is none {
+      if inquiry.release_by_readings(state, bin, place, open, open.alerts_before(id), alert.at)
+          is none {
         continue
       }
     }
@@ -128,7 +129,13 @@ spec fn describes(spot: Spot, found: Sensor, alert: Alert) -> Bool {
 spec fn stands(found: Sensor, state: State, key: AlertKey, bin: Bin, alert: Alert) -> Bool {
   place: SensorKey = (key.0, key.1, found.cable, found.sensor)
   is_repeat = state.hotspots.row(place) is some(open)
-    and not earlier_alerts.leave_free(state, bin, place, open.alerts_before(key.2), alert.at)
+    and not earlier_alerts.is_released_by_readings(
+      state,
+      bin,
+      place,
+      open.alerts_before(key.2),
+      alert.at,
+    )
   has_spot(alert.spots, place)
     and found.finding is :trend(rate, _)
     and rate >= bin.threshold

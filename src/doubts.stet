@@ -6,7 +6,7 @@ part of state
 pub type Digests = Map<Text, Digest>
 
 // `calm_day` is the start of one that the readings are said to show.
-pub fn State.may_replace(
+pub fn State.may_replace_by_levels(
   self,
   bin: Bin,
   place: SensorKey,
@@ -18,7 +18,7 @@ pub fn State.may_replace(
   proved require @agrees_with(digests, (place.0, place.1), bin)
 
   claim @agrees_with(digests, (place.0, place.1), bin)
-  claim result == @is_replaceable(place, calm_day, now)
+  claim result == @is_replaceable_by_levels(place, calm_day, now)
 
   open = @hotspots.get(place) else return false
   height_cm = bin.find_height(place.2, place.3) else return false
@@ -39,7 +39,7 @@ pub fn State.may_replace(
 
     return times.any(alerted => {
       (calm_day is some(start) and alerted <= start and now - start >= 24h)
-        or open.is_over(bin.history, height_cm, alerted, now)
+        or open.finds_new_grain_or_watched_day(bin.history, height_cm, alerted, now)
     })
   }
 
@@ -60,15 +60,20 @@ pub fn State.digest_of(self, key: BinKey, bin: Bin, id: Str, edit digests: Diges
 
 // ## What the claims mean
 
-pub spec fn State.is_replaceable(self, place: SensorKey, calm_day: Moment?, now: Moment) -> Bool {
+pub spec fn State.is_replaceable_by_levels(
+  self,
+  place: SensorKey,
+  calm_day: Moment?,
+  now: Moment,
+) -> Bool {
   open = @hotspots.row(place) else return false
   bin = @bins.row((place.0, place.1)) else return false
   @alerts.row((place.0, place.1, open.alert)) is not none
-    and @may_leave_free(bin, place, open.alerts(), calm_day, now)
+    and @is_released_by_levels(bin, place, open.alerts(), calm_day, now)
 }
 
 // Each alert is in doubt, or else its hotspot or a later one is over.
-pub spec fn State.may_leave_free(
+pub spec fn State.is_released_by_levels(
   self,
   bin: Bin,
   place: SensorKey,
@@ -78,8 +83,9 @@ pub spec fn State.may_leave_free(
 ) -> Bool {
   opaque
   every i in 0..alerts.size {
-    @is_doubted(bin, place, alerts[i])
-      or any j in i..alerts.size { @is_over(bin, place, alerts[j], calm_day, now) }
+    @is_doubted(bin, place, alerts[i]) or any j in i..alerts.size {
+      @may_have_ended_by_levels(bin, place, alerts[j], calm_day, now)
+    }
   }
 }
 
@@ -92,7 +98,7 @@ pub spec fn State.is_doubted(self, bin: Bin, place: SensorKey, id: Str) -> Bool 
 }
 
 // Each hotspot goes by its own bin's levels, its own sensor's height and its own alert's time.
-pub spec fn State.is_over(
+pub spec fn State.may_have_ended_by_levels(
   self,
   bin: Bin,
   place: SensorKey,
@@ -103,7 +109,7 @@ pub spec fn State.is_over(
   @hotspots.row(place) is some(open)
     and bin.find_height(place.2, place.3) is some(height_cm)
     and @alerts.row((place.0, place.1, id)) is some(alert)
-    and (open.has_ended(bin.history, height_cm, alert.at, now)
+    and (open.has_new_grain_or_watched_day(bin.history, height_cm, alert.at, now)
       or (calm_day is some(start) and alert.at <= start and now - start >= 24h))
 }
 

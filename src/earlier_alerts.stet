@@ -21,17 +21,24 @@ pub data Release { calm_day: Moment? = none }
 pub type Releases = Map<SensorKey, Release>
 
 // The flagged sensors whose open hotspots don't hold them back.
-pub fn releases(state: State, key: BinKey, bin: Bin, sensors: [Sensor], now: Moment) -> Releases {
-  claim are_releases(result, state, key, bin, sensors, now)
+pub fn releases_by_readings(
+  state: State,
+  key: BinKey,
+  bin: Bin,
+  sensors: [Sensor],
+  now: Moment,
+) -> Releases {
+  claim are_releases_by_readings(result, state, key, bin, sensors, now)
 
   var released = Releases(), inquiry = Inquiry()
   for done, found in sensors {
-    invariant are_releases(released, state, key, bin, sensors[..done], now)
+    invariant are_releases_by_readings(released, state, key, bin, sensors[..done], now)
 
     if not found.finding.is_flagged(bin.threshold) { continue }
     place = (key.0, key.1, found.cable, found.sensor)
     open = state.hotspots.get(place) else continue
-    released[place] = inquiry.release(state, bin, place, open, open.alerts(), now) else continue
+    released[place] =
+      inquiry.release_by_readings(state, bin, place, open, open.alerts(), now) else continue
   }
 
   released
@@ -49,7 +56,7 @@ pub fn Inquiry.new() -> Inquiry { Inquiry {} }
 
 // Returns none if these alerts, which are oldest first, hold the sensor back as of `now`. The
 // latest decides, unless it was a false alarm, which leaves that to the one before.
-pub fn Inquiry.release(
+pub fn Inquiry.release_by_readings(
   edit self,
   state: State,
   bin: Bin,
@@ -70,11 +77,14 @@ pub fn Inquiry.release(
     invariant every j in at..alerts.size {
       is_passed_over(state, bin, place, alerts[j])
         and state.is_doubted(bin, place, alerts[j])
-        and not is_over(state, bin, place, alerts[j], now)
+        and not has_ended_by_readings(state, bin, place, alerts[j], now)
     }
 
     alert = state.digest_of((place.0, place.1), bin, id, edit @digests)
-    if open.is_over(bin.history, height_cm, alert.at, now) { return Release {} }
+    if open.finds_new_grain_or_watched_day(bin.history, height_cm, alert.at, now) {
+      return Release {}
+    }
+
     if @find_calm_day(state, bin, place, id, now) is some(calm_day) { return Release { calm_day } }
 
     // If the sensor's latest alert is still waiting, it's left for correcting.stet, which may keep
@@ -98,7 +108,7 @@ fn Inquiry.find_calm_day(
   proved require @is_true(state, (place.0, place.1), bin)
 
   claim @is_true(state, (place.0, place.1), bin)
-  claim (result is not none) == has_cooled(state, bin, place, id, now)
+  claim (result is not none) == has_calm_day(state, bin, place, id, now)
   claim if result is some(start) {
     state.alerts.row((place.0, place.1, id)) is some(saved)
       and saved.at <= start
@@ -210,7 +220,7 @@ spec fn is_passed_over(state: State, bin: Bin, place: SensorKey, id: Str) -> Boo
 }
 
 // The sensor's own readings show a calm day since this alert, and in the last 14 days.
-spec fn has_cooled(state: State, bin: Bin, place: SensorKey, id: Str, now: Moment) -> Bool {
+spec fn has_calm_day(state: State, bin: Bin, place: SensorKey, id: Str, now: Moment) -> Bool {
   opaque
   alert = state.alerts.row((place.0, place.1, id)) else return false
   height_cm = bin.find_height(place.2, place.3) else return false
@@ -225,7 +235,7 @@ spec fn has_cooled(state: State, bin: Bin, place: SensorKey, id: Str, now: Momen
 }
 
 // Each alert was a false alarm, or else its hotspot or a later one is over.
-pub spec fn leave_free(
+pub spec fn is_released_by_readings(
   state: State,
   bin: Bin,
   place: SensorKey,
@@ -235,12 +245,19 @@ pub spec fn leave_free(
   opaque
   every i in 0..alerts.size {
     is_passed_over(state, bin, place, alerts[i])
-      or any j in i..alerts.size { is_over(state, bin, place, alerts[j], now) }
+      or any j in i..alerts.size { has_ended_by_readings(state, bin, place, alerts[j], now) }
   }
 }
 
-spec fn is_over(state: State, bin: Bin, place: SensorKey, id: Str, now: Moment) -> Bool {
-  state.is_over(bin, place, id, none, now) or has_cooled(state, bin, place, id, now)
+spec fn has_ended_by_readings(
+  state: State,
+  bin: Bin,
+  place: SensorKey,
+  id: Str,
+  now: Moment,
+) -> Bool {
+  state.may_have_ended_by_levels(bin, place, id, none, now)
+    or has_calm_day(state, bin, place, id, now)
 }
 
 // A release also passes the look at the levels and dates, so saving a check doesn't hold it back.
@@ -252,15 +269,15 @@ spec fn is_verdict(
   alerts: [Text],
   now: Moment,
 ) -> Bool {
-  (verdict is not none) == leave_free(state, bin, place, alerts, now)
+  (verdict is not none) == is_released_by_readings(state, bin, place, alerts, now)
     and if verdict is some(release) {
-      state.may_leave_free(bin, place, alerts, release.calm_day, now)
+      state.is_released_by_levels(bin, place, alerts, release.calm_day, now)
     } else {
       true
     }
 }
 
-pub spec fn are_releases(
+pub spec fn are_releases_by_readings(
   found: Releases,
   state: State,
   key: BinKey,

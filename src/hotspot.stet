@@ -114,9 +114,9 @@ fn Hotspot.interrupted(self) -> Hotspot {
   Hotspot { ..self, watched_run: none, long_runs }
 }
 
-// Whether the fill levels show that it has ended since its alert. A day that rests on time in the
-// air is only judged when the sensor is flagged again, so that late levels count.
-pub fn Hotspot.is_over(
+// Whether either has come since its alert. A watched day that rests on time in the air is only
+// judged here, when the sensor is flagged again, so that late levels count.
+pub fn Hotspot.finds_new_grain_or_watched_day(
   self,
   history: History,
   height_cm: Height,
@@ -124,7 +124,7 @@ pub fn Hotspot.is_over(
   now: Moment,
 ) -> Bool {
   claim if history.has_new_grain(height_cm, alerted, now) { result }
-  claim result == @has_ended(history, height_cm, alerted, now)
+  claim result == @has_new_grain_or_watched_day(history, height_cm, alerted, now)
 
   history.has_new_grain(height_cm, alerted, now) or @interrupted().long_runs.any(run => {
     run.last_checked > alerted and run.has_full_day(history, height_cm)
@@ -234,8 +234,8 @@ spec fn WatchedRun.is_first_try(
   }
 }
 
-// What `is_over` decides.
-pub spec fn Hotspot.has_ended(
+// What `finds_new_grain_or_watched_day` decides.
+pub spec fn Hotspot.has_new_grain_or_watched_day(
   self,
   history: History,
   height_cm: Height,
@@ -328,7 +328,7 @@ pub proof fn is_replaced_only_after_a_day(
   require agrees_with(open, past, check.at)
 
   claim agrees_with(open.replaced_by(alert), past + [check], check.at)
-  claim if open.is_over(history, height_cm, alerted, check.at) {
+  claim if open.finds_new_grain_or_watched_day(history, height_cm, alerted, check.at) {
     history.has_new_grain(height_cm, alerted, check.at) or any run in open.interrupted().long_runs {
       run.last_checked > alerted
         and is_watched_day(run, past)

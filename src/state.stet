@@ -329,7 +329,7 @@ pub State is saved_state.Stored {
     })
       and alerts.all_changes(before.alerts, ((farm, bin, _), was, is_now) => {
         alert = is_now else return true
-        was is not none or before.may_start((farm, bin), alert.spots, after, tx.now)
+        was is not none or before.may_start_by_levels((farm, bin), alert.spots, after, tx.now)
       })
 
     kept_stays_open = tx.keeps_rule(
@@ -384,9 +384,9 @@ fn State.has_withdrawn(self, before: State, place: SensorKey, open: Hotspot) -> 
 }
 
 // Whether each of these sensors has no hotspot, or one that its hotspot in `after` may replace.
-fn State.may_start(self, key: BinKey, spots: [Spot], after: State, now: Moment) -> Bool {
+fn State.may_start_by_levels(self, key: BinKey, spots: [Spot], after: State, now: Moment) -> Bool {
   claim result == every spot in spots {
-    @is_free((key.0, key.1, spot.cable, spot.sensor), after, now)
+    @is_startable_by_levels((key.0, key.1, spot.cable, spot.sensor), after, now)
   }
 
   saved = @bins.get(key)
@@ -394,20 +394,20 @@ fn State.may_start(self, key: BinKey, spots: [Spot], after: State, now: Moment) 
   for done, spot in spots {
     invariant if saved is some(bin) { @agrees_with(digests, key, bin) }
     invariant every earlier in spots[..done] {
-      @is_free((key.0, key.1, earlier.cable, earlier.sensor), after, now)
+      @is_startable_by_levels((key.0, key.1, earlier.cable, earlier.sensor), after, now)
     }
 
     place = (key.0, key.1, spot.cable, spot.sensor)
     if not @hotspots.has(place) { continue }
     bin = saved else return false
     calm_day = after.hotspots.get(place)?.after_calm_day
-    if not @may_replace(bin, place, calm_day, now, edit digests) { return false }
+    if not @may_replace_by_levels(bin, place, calm_day, now, edit digests) { return false }
   }
 
   true
 }
 
-spec fn State.is_free(self, place: SensorKey, after: State, now: Moment) -> Bool {
+spec fn State.is_startable_by_levels(self, place: SensorKey, after: State, now: Moment) -> Bool {
   @hotspots.row(place) is none
-    or @is_replaceable(place, after.hotspots.row(place)?.after_calm_day, now)
+    or @is_replaceable_by_levels(place, after.hotspots.row(place)?.after_calm_day, now)
 }
