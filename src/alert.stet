@@ -59,7 +59,7 @@ pub fn Alert.digest(self, bin: Bin) -> Digest {
 
 pub fn Digest.window(self) -> Window { Window { end: @at, days: @criteria.window_days } }
 
-// The alert can only have been about air for a sensor that's above a late level, or whose grain
+// The alert can only have been a false alarm for a sensor that's above a late level, or whose grain
 // came after the window's first day.
 pub fn Digest.is_in_doubt(self, bin: Bin, height_cm: Height) -> Bool {
   (@lowest_late_level is some(level) and level < height_cm)

@@ -6,9 +6,9 @@ import ./alert { Alert, Spot }
 import ./alert_mail
 import ./bin { Bin, Criteria, Threshold }
 import ./hotspot { Hotspot }
-import ./state { AlertKey, BinKey, Digests, SensorKey, State }
+import ./state { AlertKey, BinKey, SensorKey, State }
 import ./survey { Sensor }
-import ./earlier_alerts { Releases }
+import ./earlier_alerts { Releases, is_released_by_both }
 
 pub type Findings {
   at: Moment,
@@ -58,8 +58,8 @@ pub fn save(edit state: State, edit tx: Tx, key: BinKey, findings: Findings) {
   claim if succeeds and is_current {
     every found in findings.sensors {
       place = place_of(key, found)
-      is_not_held =
-        was.hotspots.row(place) is none or findings.is_released_by_both(place, was, tx.now)
+      is_not_held = was.hotspots.row(place) is none
+        or is_released_by_both(findings.releases, place, was, tx.now)
       if is_flagged(found, threshold) and is_not_held {
         any alert_mail.queue(_, queued) returned _ {
           (queued.0, queued.1) == key
@@ -83,7 +83,7 @@ pub fn save(edit state: State, edit tx: Tx, key: BinKey, findings: Findings) {
           found.is_described_by(spot)
             and is_flagged(found, threshold)
             and (was.hotspots.row(place) is none
-              or findings.is_released_by_both(place, was, tx.now))
+              or is_released_by_both(findings.releases, place, was, tx.now))
         }
       }
     }
@@ -95,7 +95,8 @@ pub fn save(edit state: State, edit tx: Tx, key: BinKey, findings: Findings) {
       (before, after) =
         (was.hotspots.row(place_of(key, found)), state.hotspots.row(place_of(key, found)))
       is_flagged(found, threshold)
-          and (before is none or findings.is_released_by_both(place_of(key, found), was, tx.now))
+          and (before is none
+            or is_released_by_both(findings.releases, place_of(key, found), was, tx.now))
         or is_followed(after, before, found, threshold, min(findings.at, tx.now))
     }
   }
@@ -119,7 +120,7 @@ pub fn save(edit state: State, edit tx: Tx, key: BinKey, findings: Findings) {
     bin: key,
     at: min(findings.at, tx.now),  // The clock may have been set back.
     threshold: bin.threshold,
-    releases: confirm_by_levels(state, key, bin, findings, tx.now),
+    releases: earlier_alerts.confirm_by_levels(state, key, bin, findings.releases, tx.now),
     alert: alert_id,
   }
 
@@ -134,41 +135,6 @@ pub fn save(edit state: State, edit tx: Tx, key: BinKey, findings: Findings) {
 
   state.alerts.insert((key.0, key.1, alert_id), alert)
   alert_mail.queue(edit tx, (key.0, key.1, alert_id))
-}
-
-// An alert may have been withdrawn or judged again since the bin was examined, so each hotspot is
-// looked at again before it's replaced.
-fn confirm_by_levels(
-  state: State,
-  key: BinKey,
-  bin: Bin,
-  findings: Findings,
-  now: Moment,
-) -> Releases {
-  proved require identical(state.bins.row(key), some(bin))
-
-  claim every place: SensorKey {
-    is_kept = (place.0, place.1) == key and findings.is_released_by_both(place, state, now)
-    result.get(place) == if is_kept { findings.releases.get(place) } else { none }
-  }
-
-  var kept = Releases(), digests = Digests()
-  for place, release in findings.releases {
-    invariant state.agrees_with(digests, key, bin)
-    invariant every other: SensorKey {
-      is_kept = (other.0, other.1) == key
-        and not _rest.has(other)
-        and findings.is_released_by_both(other, state, now)
-      kept.get(other) == if is_kept { findings.releases.get(other) } else { none }
-    }
-
-    if (place.0, place.1) != key { continue }
-    if state.may_replace_by_levels(bin, place, release.calm_day, now, edit digests) {
-      kept[place] = release
-    }
-  }
-
-  kept
 }
 
 fn place_of(key: BinKey, found: Sensor) -> SensorKey { (key.0, key.1, found.cable, found.sensor) }
@@ -226,11 +192,6 @@ fn Round.follow(self, before: Hotspot?, found: Sensor) -> Hotspot? {
 
 // ## What the claims mean
 
-spec fn Findings.is_released_by_both(self, place: SensorKey, state: State, now: Moment) -> Bool {
-  @releases.get(place) is some(release)
-    and state.is_replaceable_by_levels(place, release.calm_day, now)
-}
-
 spec fn Round.has_followed(self, after: Hotspots, before: Hotspots, sensors: [Sensor]) -> Bool {
   after.has_same_origin(before)
     and (every found in sensors {
@@ -258,7 +219,7 @@ spec fn Round.is_next(self, after: Hotspot?, before: Hotspot?, found: Sensor) ->
     and is_followed(after, before, found, @threshold, @at)
 }
 
-// This is the step that the lemmas on a calm day are about.
+// This is the step that the lemmas on a watched day are about.
 spec fn is_followed(
   after: Hotspot?,
   before: Hotspot?,

@@ -1,13 +1,34 @@
-// Whether a sensor's earlier alerts hold back another. One doesn't if its hotspot is over, or if a
-// level that came after its email shows that it was a false alarm. That's worked out afresh each
-// time, since more readings and levels may yet come.
-import ./alert { Alert, Digest }
+// Whether a flagged sensor's earlier alerts hold back another email.
+//
+// Its latest alert holds it back until that hotspot has ended, which takes one of these:
+// 1. *New grain*: the levels put the sensor above the grain for a full day, and then bury it again.
+//    fills.stet finds that.
+// 2. A *watched day*: for 24 hours, every check found it calm or in the air. hotspot.stet keeps
+//    track, and removes the hotspot at once if none of that day was in the air.
+// 3. A *calm day*: its readings give it a trend under the threshold for 24 hours of the last 14
+//    days, whether or not a check saw that. cooling.stet searches for one.
+//
+// In two cases an alert doesn't count, and the one before it decides instead:
+// 4. A *false alarm*: its email has gone, but the levels now show that its trend came of air, or of
+//    the step from old grain to new.
+// 5. A *withdrawal*: a late level took the sensor out of it while its email waited. That's done by
+//    correcting.stet, so this module never sees such an alert.
+//
+// The answer is worked out afresh each time, since more readings and levels may yet come. It's
+// asked twice:
+// - `…_by_readings` decides. It reads too much to run during a change.
+// - `…_by_levels` goes only by the levels and dates, so it can run as a check is saved, and in the
+//   store's rules. It takes a calm day on trust if the dates fit, and passes over any alert that
+//   the levels put *in doubt*. So it allows all that the readings do, and more.
+part earlier_alerts_proofs
+
+import ./alert { Alert, Digest, Spot }
 import ./bin { Bin, Criteria, Height, WindowDays }
 import ./cooling
 import ./fills { Span }
 import ./hotspot { Hotspot }
 import ./scans { Scan }
-import ./state { BinKey, Digests, ScanKey, SensorKey, State }
+import ./state { BinKey, ScanKey, SensorKey, State }
 import ./survey { Sensor }
 import ./trend { Reading, Window }
 
@@ -19,6 +40,8 @@ const lookback_days = 14
 pub data Release { calm_day: Moment? = none }
 
 pub type Releases = Map<SensorKey, Release>
+
+// ## By the readings
 
 // The flagged sensors whose open hotspots don't hold them back.
 pub fn releases_by_readings(
@@ -76,11 +99,11 @@ pub fn Inquiry.release_by_readings(
     invariant @is_true(state, (place.0, place.1), bin)
     invariant every j in at..alerts.size {
       is_passed_over(state, bin, place, alerts[j])
-        and state.is_doubted(bin, place, alerts[j])
+        and is_doubted(state, bin, place, alerts[j])
         and not has_ended_by_readings(state, bin, place, alerts[j], now)
     }
 
-    alert = state.digest_of((place.0, place.1), bin, id, edit @digests)
+    alert = digest_of(state, (place.0, place.1), bin, id, edit @digests)
     if open.finds_new_grain_or_watched_day(bin.history, height_cm, alert.at, now) {
       return Release {}
     }
@@ -115,7 +138,7 @@ fn Inquiry.find_calm_day(
       and now - start >= 24h
   }
 
-  alert = state.digest_of((place.0, place.1), bin, id, edit @digests)
+  alert = digest_of(state, (place.0, place.1), bin, id, edit @digests)
   if now - alert.at < 24h { return none }
   readings = @readings_in(state, place, Window { end: now, days: bin.window_days + lookback_days })
   cooling.find_calm_day(
@@ -139,7 +162,7 @@ fn Inquiry.finds_false_alarm(edit self, state: State, bin: Bin, place: SensorKey
   claim result == was_false_alarm(state, bin, place, id)
 
   proof false_alarm_is_in_doubt(state, bin, place, id)
-  alert = state.digest_of((place.0, place.1), bin, id, edit @digests)
+  alert = digest_of(state, (place.0, place.1), bin, id, edit @digests)
   height_cm = bin.height_of(place.2, place.3)
   if not alert.is_in_doubt(bin, height_cm) { return false }
   readings = @readings_in(state, place, widened(alert.at, alert.criteria.window_days))
@@ -180,140 +203,128 @@ fn Inquiry.readings_in(edit self, state: State, place: SensorKey, window: Window
   survey.readings_of(scans, sensor)
 }
 
-// ## What the claims mean
+// ## By the levels and dates alone
 
-// A late level puts one of the window's readings in the air, or one is of grain that had been
-// replaced by the alert's time. And the readings that count miss a day, or don't reach the
-// threshold.
-spec fn shows_false_alarm(readings: [Reading], alert: Alert, bin: Bin, height_cm: Height) -> Bool {
-  opaque
-  criteria = alert.criteria else bin.criteria()
-  window = Window { end: alert.at, days: criteria.window_days }
-  (any reading in readings {
-    window.start() < reading.at <= window.end
-      and (bin.history.is_late_air(alert.fills_revision, height_cm, reading.at)
-        or bin.history.is_old_grain(height_cm, reading.at, alert.at))
-  }) and not trend.is_warming(height_cm, bin.history, readings, window, criteria.threshold)
-}
-
-spec fn saved_readings(state: State, place: SensorKey, window: Window) -> [Reading] {
-  survey.given_by(survey.saved_scans(state, (place.0, place.1), place.2, window), place.3)
-}
-
-// Each sensor goes by its own height and its own saved readings.
-spec fn was_false_alarm(state: State, bin: Bin, place: SensorKey, id: Str) -> Bool {
-  opaque
-  state.alerts.row((place.0, place.1, id)) is some(alert)
-    and bin.find_height(place.2, place.3) is some(height_cm)
-    and shows_false_alarm(
-      saved_readings(state, place, widened(alert.at, alert.criteria_in(bin).window_days)),
-      alert,
-      bin,
-      height_cm,
-    )
-}
-
-spec fn is_passed_over(state: State, bin: Bin, place: SensorKey, id: Str) -> Bool {
-  is_awaited = state.hotspots.row(place)?.alert == id
-    and state.alerts.row((place.0, place.1, id))?.email == :waiting
-  not is_awaited and was_false_alarm(state, bin, place, id)
-}
-
-// The sensor's own readings show a calm day since this alert, and in the last 14 days.
-spec fn has_calm_day(state: State, bin: Bin, place: SensorKey, id: Str, now: Moment) -> Bool {
-  opaque
-  alert = state.alerts.row((place.0, place.1, id)) else return false
-  height_cm = bin.find_height(place.2, place.3) else return false
-  readings = saved_readings(state, place, Window { end: now, days: bin.window_days + 14 })
-  threshold = min(bin.threshold, alert.criteria?.threshold else bin.threshold)
-  criteria = Criteria { window_days: bin.window_days, threshold }
-  any start: Moment {
-    alert.at <= start
-      and 24h <= now - start <= 14 * 24h
-      and cooling.is_calm_day(height_cm, bin.history, readings, criteria, start)
-  }
-}
-
-// Each alert was a false alarm, or else its hotspot or a later one is over.
-pub spec fn is_released_by_readings(
-  state: State,
-  bin: Bin,
-  place: SensorKey,
-  alerts: [Text],
-  now: Moment,
-) -> Bool {
-  opaque
-  every i in 0..alerts.size {
-    is_passed_over(state, bin, place, alerts[i])
-      or any j in i..alerts.size { has_ended_by_readings(state, bin, place, alerts[j], now) }
-  }
-}
-
-spec fn has_ended_by_readings(
-  state: State,
-  bin: Bin,
-  place: SensorKey,
-  id: Str,
-  now: Moment,
-) -> Bool {
-  state.may_have_ended_by_levels(bin, place, id, none, now)
-    or has_calm_day(state, bin, place, id, now)
-}
-
-// A release also passes the look at the levels and dates, so saving a check doesn't hold it back.
-spec fn is_verdict(
-  verdict: Release?,
-  state: State,
-  bin: Bin,
-  place: SensorKey,
-  alerts: [Text],
-  now: Moment,
-) -> Bool {
-  (verdict is not none) == is_released_by_readings(state, bin, place, alerts, now)
-    and if verdict is some(release) {
-      state.is_released_by_levels(bin, place, alerts, release.calm_day, now)
-    } else {
-      true
-    }
-}
-
-pub spec fn are_releases_by_readings(
-  found: Releases,
+// An alert may have been withdrawn or judged again since the bin was examined, so each hotspot is
+// looked at again before it's replaced.
+pub fn confirm_by_levels(
   state: State,
   key: BinKey,
   bin: Bin,
-  sensors: [Sensor],
+  releases: Releases,
   now: Moment,
-) -> Bool {
-  every place: SensorKey {
-    if is_flagged_in(sensors, key, bin, place) and state.hotspots.row(place) is some(open) {
-      is_verdict(found.get(place), state, bin, place, open.alerts(), now)
-    } else {
-      not found.has(place)
+) -> Releases {
+  proved require identical(state.bins.row(key), some(bin))
+
+  claim every place: SensorKey {
+    is_kept = (place.0, place.1) == key and is_released_by_both(releases, place, state, now)
+    result.get(place) == if is_kept { releases.get(place) } else { none }
+  }
+
+  var kept = Releases(), digests = Digests()
+  for place, release in releases {
+    invariant are_digests(digests, state, key, bin)
+    invariant every other: SensorKey {
+      is_kept = (other.0, other.1) == key
+        and not _rest.has(other)
+        and is_released_by_both(releases, other, state, now)
+      kept.get(other) == if is_kept { releases.get(other) } else { none }
+    }
+
+    if (place.0, place.1) != key { continue }
+    if may_replace_by_levels(state, bin, place, release.calm_day, now, edit digests) {
+      kept[place] = release
     }
   }
+
+  kept
 }
 
-spec fn is_flagged_in(sensors: [Sensor], key: BinKey, bin: Bin, place: SensorKey) -> Bool {
-  any found in sensors {
-    place == (key.0, key.1, found.cable, found.sensor) and found.finding.is_flagged(bin.threshold)
+// Whether each of these sensors has no hotspot, or one that its hotspot in `after` may replace.
+pub fn may_start_by_levels(
+  state: State,
+  key: BinKey,
+  spots: [Spot],
+  after: State,
+  now: Moment,
+) -> Bool {
+  claim result == every spot in spots {
+    is_startable_by_levels(state, (key.0, key.1, spot.cable, spot.sensor), after, now)
   }
-}
 
-pub spec fn Inquiry.is_true(self, state: State, key: BinKey, bin: Bin) -> Bool {
-  state.agrees_with(@digests, key, bin) and @has_saved_scans(state, key)
-}
+  saved = state.bins.get(key)
+  var digests = Digests()
+  for done, spot in spots {
+    invariant if saved is some(bin) { are_digests(digests, state, key, bin) }
+    invariant every earlier in spots[..done] {
+      is_startable_by_levels(state, (key.0, key.1, earlier.cable, earlier.sensor), after, now)
+    }
 
-spec fn Inquiry.has_saved_scans(self, state: State, key: BinKey) -> Bool {
-  every window, kept in @scans {
-    identical(kept, survey.saved_scans(state, key, @cable, window))
+    place = (key.0, key.1, spot.cable, spot.sensor)
+    if not state.hotspots.has(place) { continue }
+    bin = saved else return false
+    calm_day = after.hotspots.get(place)?.after_calm_day
+    if not may_replace_by_levels(state, bin, place, calm_day, now, edit digests) { return false }
   }
+
+  true
 }
 
-proof fn false_alarm_is_in_doubt(state: State, bin: Bin, place: SensorKey, id: Str) {
-  claim if was_false_alarm(state, bin, place, id) {
-    state.alerts.row((place.0, place.1, id)) is some(alert)
-      and bin.find_height(place.2, place.3) is some(height_cm)
-      and alert.is_in_doubt(bin, height_cm)
+// `calm_day` is the start of one that the readings are said to show.
+fn may_replace_by_levels(
+  state: State,
+  bin: Bin,
+  place: SensorKey,
+  calm_day: Moment?,
+  now: Moment,
+  edit digests: Digests,
+) -> Bool {
+  proved require identical(state.bins.row((place.0, place.1)), some(bin))
+  proved require are_digests(digests, state, (place.0, place.1), bin)
+
+  claim are_digests(digests, state, (place.0, place.1), bin)
+  claim result == is_replaceable_by_levels(state, place, calm_day, now)
+
+  open = state.hotspots.get(place) else return false
+  height_cm = bin.find_height(place.2, place.3) else return false
+  alerts = open.alerts()
+  var times = List<Moment>()
+  for at, id in reverse alerts {
+    invariant are_digests(digests, state, (place.0, place.1), bin)
+      and times.size == alerts.size - at
+    invariant every j in at..alerts.size {
+      is_doubted(state, bin, place, alerts[j])
+        and state.alerts.row((place.0, place.1, alerts[j]))?.at == times[alerts.size - 1 - j]
+    }
+
+    alert = digest_of(state, (place.0, place.1), bin, id, edit digests)
+    times.push(alert.at)
+    if alert.is_in_doubt(bin, height_cm) and not (id == open.alert and alert.is_waiting) {
+      continue
+    }
+
+    return times.any(alerted => {
+      (calm_day is some(start) and alerted <= start and now - start >= 24h)
+        or open.finds_new_grain_or_watched_day(bin.history, height_cm, alerted, now)
+    })
   }
+
+  true
+}
+
+// ## What both know of an alert
+
+// By the alert's id. An alert is on disk, and may name every sensor.
+type Digests = Map<Text, Digest>
+
+fn digest_of(state: State, key: BinKey, bin: Bin, id: Str, edit digests: Digests) -> Digest {
+  proved require are_digests(digests, state, key, bin)
+
+  claim are_digests(digests, state, key, bin)
+  claim state.alerts.row((key.0, key.1, id)) is some(alert) and result.is_of(alert, bin)
+
+  if digests.get(id) is some(known) { return known }
+  digest = state.alerts.get((key.0, key.1, id))?.digest(bin) else panic("a hotspot has its alerts")
+  digests[id] = digest
+  digest
 }

@@ -1,4 +1,5 @@
-// When one sensor's hotspot starts and ends. Only a start leads to an email.
+// One sensor's open hotspot, and what the checks have watched of it. Only its start leads to an
+// email. earlier_alerts.stet lists all of the ways in which it can end.
 import server/store
 import ./bin { Height, Threshold }
 import ./fills { History, Span }

@@ -1,11 +1,10 @@
 // The stored data, and the rules that every change has to follow.
-part doubts
-
 import error
 import server/saved_state { Tx }
 import server/store
 import ./alert { Alert, Digest, Spot }
 import ./bin { Bin, Criteria }
+import ./earlier_alerts
 import ./hotspot { Hotspot, is_withdrawn }
 import ./last_reads { Summary }
 import ./notice { Notices }
@@ -329,7 +328,8 @@ pub State is saved_state.Stored {
     })
       and alerts.all_changes(before.alerts, ((farm, bin, _), was, is_now) => {
         alert = is_now else return true
-        was is not none or before.may_start_by_levels((farm, bin), alert.spots, after, tx.now)
+        was is not none
+          or earlier_alerts.may_start_by_levels(before, (farm, bin), alert.spots, after, tx.now)
       })
 
     kept_stays_open = tx.keeps_rule(
@@ -381,33 +381,4 @@ fn State.is_named(self, place: SensorKey, alert: Str) -> Bool {
 // Whether this hotspot's alert was there `before`, and is now gone or leaves its sensor out.
 fn State.has_withdrawn(self, before: State, place: SensorKey, open: Hotspot) -> Bool {
   before.alerts.has((place.0, place.1, open.alert)) and not @is_named(place, open.alert)
-}
-
-// Whether each of these sensors has no hotspot, or one that its hotspot in `after` may replace.
-fn State.may_start_by_levels(self, key: BinKey, spots: [Spot], after: State, now: Moment) -> Bool {
-  claim result == every spot in spots {
-    @is_startable_by_levels((key.0, key.1, spot.cable, spot.sensor), after, now)
-  }
-
-  saved = @bins.get(key)
-  var digests = Digests()
-  for done, spot in spots {
-    invariant if saved is some(bin) { @agrees_with(digests, key, bin) }
-    invariant every earlier in spots[..done] {
-      @is_startable_by_levels((key.0, key.1, earlier.cable, earlier.sensor), after, now)
-    }
-
-    place = (key.0, key.1, spot.cable, spot.sensor)
-    if not @hotspots.has(place) { continue }
-    bin = saved else return false
-    calm_day = after.hotspots.get(place)?.after_calm_day
-    if not @may_replace_by_levels(bin, place, calm_day, now, edit digests) { return false }
-  }
-
-  true
-}
-
-spec fn State.is_startable_by_levels(self, place: SensorKey, after: State, now: Moment) -> Bool {
-  @hotspots.row(place) is none
-    or @is_replaceable_by_levels(place, after.hotspots.row(place)?.after_calm_day, now)
 }
