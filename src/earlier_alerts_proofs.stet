@@ -91,7 +91,7 @@ pub spec fn are_releases_by_readings(
 ) -> Bool {
   every place: SensorKey {
     if is_flagged_in(sensors, key, bin, place) and state.hotspots.row(place) is some(open) {
-      is_verdict(found.get(place), state, bin, place, open.alerts(), now)
+      is_verdict(found.get(place), state, bin, place, open.all_alerts(), now)
     } else {
       not found.has(place)
     }
@@ -133,7 +133,7 @@ pub spec fn is_replaceable_by_levels(
   open = state.hotspots.row(place) else return false
   bin = state.bins.row((place.0, place.1)) else return false
   state.alerts.row((place.0, place.1, open.alert)) is not none
-    and is_released_by_levels(state, bin, place, open.alerts(), calm_day, now)
+    and is_released_by_levels(state, bin, place, open.all_alerts(), calm_day, now)
 }
 
 // Each alert is in doubt, or else its hotspot or a later one is over.

@@ -103,7 +103,7 @@ pub Hotspot is store.Row {
 
 // The alerts of the hotspots that it replaced, oldest first, and then its own.
 pub fn Hotspot.alerts(self) -> List<Text> {
-  claim result.last() == @alert and result[..result.size - 1] == @replaced
+  claim identical(result, @all_alerts())
 
   @replaced + [@alert]
 }
@@ -139,7 +139,7 @@ pub fn Hotspot.replaced_by(self, new_alert: Str, after_calm_day: Moment? = none)
 
 // The alerts of the hotspots that came before this alert's, oldest first.
 pub fn Hotspot.alerts_before(self, alert: Str) -> List<Text> {
-  spec all = @alerts()
+  spec all = @all_alerts()
   claim if all.has(alert) {
     result.size < all.size
       and all[result.size] == alert
@@ -189,6 +189,9 @@ pub fn follow(open: Hotspot?, sign: Sign, now: Moment, new_alert: Str) -> Hotspo
 }
 
 // ## What the claims mean
+
+// A claim can't use `alerts`, since a proof doesn't assume that building a list succeeds.
+pub spec fn Hotspot.all_alerts(self) -> [Text] { @replaced + [@alert] }
 
 // This is so unless the clock was set back during the run.
 spec fn WatchedRun.is_in_order(self) -> Bool {
@@ -263,9 +266,11 @@ spec fn ends_hotspot(
 pub spec fn is_withdrawn(after: Hotspot?, before: Hotspot?, alert: Str) -> Bool {
   opaque
   was = before else return after is none
-  kept = was.alerts().filter(id => id != alert)
+  kept = was.all_alerts().filter(id => id != alert)
   open = after else return kept.is_empty()
-  open.alerts() == kept and open.watched_run == was.watched_run and open.long_runs == was.long_runs
+  open.all_alerts() == kept
+    and open.watched_run == was.watched_run
+    and open.long_runs == was.long_runs
 }
 
 pub proof fn withdrawing_again_changes_nothing(a: Hotspot?, b: Hotspot?, c: Hotspot?, alert: Str) {
