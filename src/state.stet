@@ -1,4 +1,6 @@
 // The stored data, and the rules that every change has to follow.
+part state_rules
+
 import error
 import server/saved_state { Tx }
 import server/store
@@ -190,195 +192,88 @@ pub State is saved_state.Stored {
   keeps_members = true
   keeps_jobs = true
 
+  // state_rules.stet has a function for each rule that's proved.
   fn rules(before: State, after: State, edit tx: Tx) {
     // This limit is too large for a test to reach quickly.
     claim if after.scans.count_in(:under(tx.user_id)) > 10_000_000 { tx.broken_rule is not none }
 
-    // A new table won't compile until it's listed here.
-    State { bins, deleted_bins, scans, hotspots, alerts, last_reads, notices } = after
-
-    only_own_rows = bins.all_changes(before.bins, ((farm, _), _, _) => farm == tx.user_id)
-      and deleted_bins.all_changes(before.deleted_bins, ((farm, _), _, _) => farm == tx.user_id)
-      and scans.all_changes(before.scans, ((farm, _, _, _), _, _) => farm == tx.user_id)
-      and hotspots.all_changes(before.hotspots, ((farm, _, _, _), _, _) => farm == tx.user_id)
-      and alerts.all_changes(before.alerts, ((farm, _, _), _, _) => farm == tx.user_id)
-      and last_reads.all_changes(before.last_reads, ((farm, _, _), _, _) => farm == tx.user_id)
-      and notices.all_changes(before.notices, ((farm, _), _, _) => farm == tx.user_id)
-    kept_only_own_rows = tx.keeps_rule("a farm can change only its own rows", only_own_rows)
-    proved require kept_only_own_rows
-
-    same_cables = bins.all_changes(before.bins, (_, was, is_now) => {
-      was is none or is_now is none or was?.cables == is_now?.cables
-    })
-
-    kept_same_cables = tx.keeps_rule("a bin's cables can't be changed", same_cables)
-    proved require kept_same_cables
-
-    stay_saved = scans.all_changes(before.scans, ((farm, bin, _, _), was, is_now) => {
-      saved = was else return true
-      if is_now is some(scan) { scan.keeps(saved) } else { not bins.has((farm, bin)) }
-    })
-
-    kept_stay_saved = tx.keeps_rule("a reading only gives way to a warmer one", stay_saved)
-    proved require kept_stay_saved
-
-    only_new_hotspots = alerts.all_changes(before.alerts, ((farm, bin, id), was, is_now) => {
-      alert = is_now else return true
-      if was is some(earlier) {
-        return earlier.spots == alert.spots
-          or (earlier.email is :waiting and names_only(alert.spots, earlier.spots))
-      }
-
-      alert.spots.all(spot => {
-        place = (farm, bin, spot.cable, spot.sensor)
-        before.hotspots.get(place)?.alert != id and hotspots.get(place)?.alert == id
-      })
-    })
-
-    kept_only_new_hotspots =
-      tx.keeps_rule("an alert is only for hotspots that start with it", only_new_hotspots)
-    proved require kept_only_new_hotspots
-
-    stays_as_judged = alerts.all_changes(before.alerts, ((farm, bin, _), was, is_now) => {
-      earlier = was else return true
-      if is_now is some(alert) {
-        if (Alert { ..alert, email: earlier.email }) == earlier { return true }
-
-        // Otherwise a later change could pass off an old level as a late one.
-        if alert.at != earlier.at or alert.fills_revision <= earlier.fills_revision { return false }
-      }
-
-      not bins.has((farm, bin))
-        or bins.read((farm, bin), found => {
-          earlier.email is :waiting and found.history.is_revised(earlier.fills_revision, earlier.at)
-        }) == true
-    })
-
-    kept_stays_as_judged =
-      tx.keeps_rule("an alert is changed or withdrawn only for a late level", stays_as_judged)
-    proved require kept_stays_as_judged
-
-    stays_sent = alerts.all_changes(before.alerts, ((farm, bin, _), was, is_now) => {
-      match (was?.email, is_now?.email) {
-        (none, _) | (some(:waiting), _) | (some(:unconfirmed), some(_)) | (_, some(:sent)) => true
-        _ => not bins.has((farm, bin))
-      }
-    })
-
-    kept_stays_sent =
-      tx.keeps_rule("an alert that was sent isn't withdrawn or sent again", stays_sent)
-    proved require kept_stays_sent
-
-    goes_by_levels = alerts.all_changes(before.alerts, ((farm, bin, _), was, is_now) => {
-      alert = is_now else return true
-      was?.email != :waiting
-        or alert.email is :waiting
-        or bins.read((farm, bin), found => {
-          not found.history.is_revised(alert.fills_revision, alert.at)
-        }) == true
-    })
-
-    kept_goes_by_levels =
-      tx.keeps_rule("an alert isn't emailed if a late level may undo it", goes_by_levels)
-    proved require kept_goes_by_levels
-
-    are_announced = hotspots.all_changes(before.hotspots, (place, was, is_now) => {
-      open = is_now else return true
-      if was?.alert == open.alert { return true }
-      if not before.alerts.has((place.0, place.1, open.alert)) {
-        if after.is_named(place, open.alert) { return true }
-      }
-
-      was is some(earlier) and after.has_withdrawn(before, place, earlier)
-    })
-
-    kept_are_announced =
-      tx.keeps_rule("a hotspot starts only with a new alert that names it", are_announced)
-    proved require kept_are_announced
-
-    leaves_none = alerts.all_changes(before.alerts, ((farm, bin, id), was, is_now) => {
-      earlier = was else return true
-      is_now?.spots == earlier.spots or not bins.has((farm, bin)) or earlier.spots.all(spot => {
-        place = (farm, bin, spot.cable, spot.sensor)
-        if is_now is some(alert) and has_spot(alert.spots, place) { return true }
-        open = hotspots.get(place) else return true
-        open.alert != id and not open.replaced.has(id)
-      })
-    })
-
-    kept_leaves_none =
-      tx.keeps_rule("a withdrawn alert leaves none of its hotspots open", leaves_none)
-    proved require kept_leaves_none
-
-    stays_open = hotspots.all_changes(before.hotspots, (place, was, is_now) => {
-      open = was else return true
-      if is_now?.alert == open.alert or not bins.has((place.0, place.1)) { return true }
-      if is_now is some(next) {
-        // One that's replaced has a new alert, which the second half of this rule looks at.
-        if not before.alerts.has((place.0, place.1, next.alert))
-            and alerts.has((place.0, place.1, next.alert)) {
-          return true
-        }
-      } else if open.watched_run is some(run) and tx.now - run.buried_since() >= 24h {
-        return true
-      }
-
-      after.has_withdrawn(before, place, open)
-        and is_now?.alert == open.replaced.last_where(id => id != open.alert)
-    })
-      and alerts.all_changes(before.alerts, ((farm, bin, _), was, is_now) => {
-        alert = is_now else return true
-        was is not none
-          or earlier_alerts.may_start_by_levels(before, (farm, bin), alert.spots, after, tx.now)
-      })
-
-    kept_stays_open = tx.keeps_rule(
-      "a hotspot stays open until a day calm or in the air, or until a late level shows air",
-      stays_open,
+    kept_own_rows = tx.keeps_rule(
+      "a farm can change only its own rows",
+      touches_only_own_rows(before, after, tx.user_id),
     )
-    proved require kept_stays_open
+    proved require kept_own_rows
 
-    are_apart = notices.all_changes(before.notices, (key, was, is_now) => {
-      row = is_now else return not bins.has(key)
-      earlier = was else Notices {}
-      (had, has) = (earlier.handed_over, row.handed_over)
-      if has == had { return true }
+    kept_cables = tx.keeps_rule("a bin's cables can't be changed", keeps_cables(before, after))
+    proved require kept_cables
 
-      // A check brings those that are dated in the future back to the present.
-      if has == earlier.redated(tx.now).handed_over { return true }
+    kept_readings =
+      tx.keeps_rule("a reading only gives way to a warmer one", keeps_readings(before, after))
+    proved require kept_readings
 
-      // A try takes back one that the relay refused.
-      if earlier.is_waiting and not had.is_empty() and has == had[..had.size - 1] { return true }
-      row.last_at() == tx.now
-        and has.get(has.size - 2)?.at == earlier.last_at()
-        and not (earlier.last_at() is some(last) and tx.now - last < 24h)
-    })
+    kept_new_spots = tx.keeps_rule(
+      "an alert is only for hotspots that start with it",
+      alerts_only_new_hotspots(before, after),
+    )
+    proved require kept_new_spots
 
-    kept_are_apart = tx.keeps_rule("a bin's notices are at least 24 hours apart", are_apart)
-    proved require kept_are_apart
+    kept_as_judged = tx.keeps_rule(
+      "an alert is changed or withdrawn only for a late level",
+      keeps_alerts_as_judged(before, after),
+    )
+    proved require kept_as_judged
+
+    kept_sent = tx.keeps_rule(
+      "an alert that was sent isn't withdrawn or sent again",
+      keeps_sent_alerts(before, after),
+    )
+    proved require kept_sent
+
+    kept_current = tx.keeps_rule(
+      "an alert isn't emailed if a late level may undo it",
+      emails_only_current_alerts(before, after),
+    )
+    proved require kept_current
+
+    kept_announced = tx.keeps_rule(
+      "a hotspot starts only with a new alert that names it",
+      announces_new_hotspots(before, after),
+    )
+    proved require kept_announced
+
+    kept_withdrawn = tx.keeps_rule(
+      "a withdrawn alert leaves none of its hotspots open",
+      closes_withdrawn_hotspots(before, after),
+    )
+    proved require kept_withdrawn
+
+    kept_open = tx.keeps_rule(
+      "a hotspot stays until a watched day, a new alert or a withdrawal",
+      keeps_hotspots_open(before, after, tx.now),
+    )
+    proved require kept_open
+
+    kept_released = tx.keeps_rule(
+      "a new alert names no sensor that the levels and dates hold back",
+      alerts_only_released_sensors(before, after, tx.now),
+    )
+    proved require kept_released
+
+    kept_apart = tx.keeps_rule(
+      "a bin's notices are at least 24 hours apart",
+      keeps_notices_apart(before, after, tx.now),
+    )
+    proved require kept_apart
 
     tx.guard_rule(
       "a farm has at most 200 bins",
-      bins.count_under(tx.user_id) <= max_bins,
+      after.bins.count_under(tx.user_id) <= max_bins,
       message: "You have too many bins.",
     )
 
     tx.guard_rule(
       "a farm has at most 10,000,000 scans",
-      scans.count_under(tx.user_id) <= max_scans,
+      after.scans.count_under(tx.user_id) <= max_scans,
       message: "You have too many readings.",
     )
   }
-}
-
-// ## What only the rules use
-
-// This reads the whole alert from disk, so the rules ask it last.
-fn State.is_named(self, place: SensorKey, alert: Str) -> Bool {
-  @alerts.read((place.0, place.1, alert), found => has_spot(found.spots, place)) == true
-}
-
-// Whether this hotspot's alert was there `before`, and is now gone or leaves its sensor out.
-fn State.has_withdrawn(self, before: State, place: SensorKey, open: Hotspot) -> Bool {
-  before.alerts.has((place.0, place.1, open.alert)) and not @is_named(place, open.alert)
 }
