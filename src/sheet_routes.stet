@@ -103,26 +103,40 @@ fn write_scan(edit sheet: csv.Writer, bin: Bin, cable: Int, label: Label, at: Mo
   }
 }
 
-// How a cable's name is written.
+// How a cable's name is written. In any format, the library puts an apostrophe before a formula
+// that doesn't follow spaces.
 data Label { text: Text, format: csv.ColumnFormat }
 
+// Each kind of name takes one branch, which decides what else gets an apostrophe in front.
 fn label_of(name: Str) -> Label {
-  Label { text: mark_spaced_formulas(name), format: name_format(name) }
+  text = mark_after_semicolons(name)
+  bare = unicode.trim(name).lower_ascii()
+  if is_spaced_formula(name) and not has_digit(name) {
+    // Like " =SUM(A:A)". No format marks it, so that's done here.
+    Label { text: "'{text}", format: :general }
+  } else if is_spaced_formula(name) or bare.get(0) is some('=' | '+' | '-' | '@') {
+    // Like " =A1" or "-1". :codes marks any name with a digit. A mark of our own would be doubled.
+    Label { text, format: :codes }
+  } else if (bare.starts_with("e") or bare.ends_with("e")) and has_digit(name) {
+    // Like "E1" or "1E", which is left alone. :words would take its E for an exponent.
+    Label { text, format: :general }
+  } else {
+    // :words marks a name that would become a number, like "007" or "3-4".
+    Label { text, format: :words }
+  }
 }
 
-// The library doesn't mark a formula that follows spaces, which some spreadsheets drop. One that's
-// set to semicolons starts a cell after each of those too.
-fn mark_spaced_formulas(name: Str) -> Text {
+// A spreadsheet that's set to semicolons starts a cell after each one.
+fn mark_after_semicolons(name: Str) -> Text {
   var cells = name.split(';').map(cell => "{cell}")
-  for i, edit cell in cells {
-    // :codes marks the start of such a name, and would double a mark that was there already.
-    if i == 0 and has_digit(name) { continue }
+  for edit cell in cells[1..] {
     if is_spaced_formula(cell) { cell.insert(0, "'") }
   }
 
   cells.join(";")
 }
 
+// Some spreadsheets drop the spaces before a formula, and run it.
 fn is_spaced_formula(cell: Str) -> Bool {
   var is_spaced = false
   for c in cell.chars {
@@ -134,17 +148,6 @@ fn is_spaced_formula(cell: Str) -> Bool {
   }
 
   false
-}
-
-// Every format marks a formula. :words also marks what would become a number, and :codes marks any
-// name with a digit.
-fn name_format(name: Str) -> csv.ColumnFormat {
-  bare = unicode.trim(name).lower_ascii()
-  if bare.get(0) is some('=' | '+' | '-' | '@') or is_spaced_formula(name) { return :codes }
-
-  // :words takes any E for an exponent, even in E1 or 1E.
-  is_lettered = bare.starts_with("e") or bare.ends_with("e")
-  if is_lettered and has_digit(name) { :general } else { :words }
 }
 
 fn has_digit(name: Str) -> Bool { name.bytes.any(byte => byte.is_digit()) }
