@@ -158,13 +158,13 @@ fn Round.follow_all(self, edit hotspots: Hotspots, sensors: [Sensor]) -> List<Sp
 
     place = place_of(@bin, found)
     before = hotspots.get(place)
-    if @starts(before, found) and found.finding is :trend(hundredths_per_day, ends) {
+    if @starts(before, found) and found.finding is :trend(fitted) {
       spots.push(Spot {
         cable: found.cable,
         sensor: found.sensor,
         depth_cm: found.depth_cm,
-        hundredths_per_day,
-        ends,
+        hundredths_per_day: fitted.hundredths_per_day,
+        ends: fitted.ends,
       })
     }
 
@@ -211,8 +211,8 @@ spec fn Round.is_next(self, after: Hotspot?, before: Hotspot?, found: Sensor) ->
   }
 
   is_watched_day = before?.watched_run is some(run)
-    and found.finding is :trend(rate, _)
-    and rate < @threshold
+    and found.finding is :trend(fitted)
+    and fitted.hundredths_per_day < @threshold
     and @at - run.buried_since() >= 24h
     and @at - run.last_checked <= 3h
   (if is_watched_day { after is none } else { after?.alert == before?.alert })
@@ -247,5 +247,5 @@ spec fn Round.lists_starts(self, spots: [Spot], before: Hotspots, sensors: [Sens
 }
 
 spec fn is_flagged(found: Sensor, threshold: Int) -> Bool {
-  found.finding is :trend(rate, _) and rate >= threshold
+  found.finding is :trend(fitted) and fitted.hundredths_per_day >= threshold
 }

@@ -3,7 +3,7 @@ import ./fills { Fill, Level }
 import ./hotspot { WatchedRun, Hotspot }
 import ./scans { Celsius, Scan }
 import ./state { Correction }
-import ./trend { Ends, Finding }
+import ./trend { Ends, Finding, Trend }
 import ./correcting
 import ./fixtures { bin_with, crossed_cables, heights, north, places, state_with_bin }
 
@@ -174,8 +174,8 @@ const day = 8
 type Ticks = Int where 0 <= it <= 12
 
 table Grain | finding: Finding {
-  warming   | :trend(100, Ends { first: 18, last: 20 })
-  steady    | :trend(0, Ends { first: 9, last: 9 })
+  warming   | :trend(Trend { hundredths_per_day: 100, ends: Ends { first: 18, last: 20 } })
+  steady    | :trend(Trend { hundredths_per_day: 0, ends: Ends { first: 9, last: 9 } })
   unread    | :missing_days
 }
 
@@ -263,7 +263,10 @@ fn Season.is_watched_day(self, sensor: Int, end: Int) -> Bool {
   every tick in end - day..end {
     match (@found.get((sensor, tick)), @found.get((sensor, tick + 1))) {
       (some(:above_grain), some(:above_grain)) => @is_in_air(sensor, tick)
-      (some(:above_grain | :trend(0, _)), some(:above_grain | :trend(0, _))) => true
+      (
+        some(:above_grain | :trend(Trend { hundredths_per_day: 0, .. })),
+        some(:above_grain | :trend(Trend { hundredths_per_day: 0, .. })),
+      ) => true
       _ => false
     }
   }

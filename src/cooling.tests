@@ -112,7 +112,10 @@ fn Diary.plain_calm_day(self, criteria: Criteria, from: Int) -> Moment? {
   for n in from..@now {
     window = Window { end: hour(n), days: criteria.window_days }
     finding = trend.assess(100, @history, @readings, window)
-    if not (finding is :trend(rate, _) and rate < criteria.threshold) { since = n + 1 }
+    if not (finding is :trend(fitted) and fitted.hundredths_per_day < criteria.threshold) {
+      since = n + 1
+    }
+
     if n + 1 - since == 24 { return hour(since) }
   }
 

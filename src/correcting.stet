@@ -76,7 +76,7 @@ fn standing_spots(
   for found in sensors {
     Sensor { cable, sensor, depth_cm, finding, .. } = found
     place = (farm, bin_id, cable, sensor)
-    :trend(hundredths_per_day, fitted) = finding else continue
+    :trend(fitted) = finding else continue
     if not (finding.is_flagged(bin.threshold) and has_spot(alert.spots, place)) { continue }
 
     // The level may also have undone what made this a new hotspot.
@@ -87,8 +87,14 @@ fn standing_spots(
       }
     }
 
-    ends: Ends? = if has_ends { fitted } else { none }
-    spots.push(Spot { cable, sensor, depth_cm, hundredths_per_day, ends })
+    ends: Ends? = if has_ends { fitted.ends } else { none }
+    spots.push(Spot {
+      cable,
+      sensor,
+      depth_cm,
+      hundredths_per_day: fitted.hundredths_per_day,
+      ends,
+    })
   }
 
   spots
@@ -122,8 +128,8 @@ spec fn describes(spot: Spot, found: Sensor, alert: Alert) -> Bool {
   had_ends = any earlier in alert.spots { earlier.ends is not none }
   if had_ends { return found.is_described_by(spot) }
   spot.ends is none
-    and found.finding is :trend(_, ends)
-    and found.is_described_by(Spot { ..spot, ends })
+    and found.finding is :trend(fitted)
+    and found.is_described_by(Spot { ..spot, ends: fitted.ends })
 }
 
 spec fn stands(found: Sensor, state: State, key: AlertKey, bin: Bin, alert: Alert) -> Bool {
@@ -137,7 +143,7 @@ spec fn stands(found: Sensor, state: State, key: AlertKey, bin: Bin, alert: Aler
       alert.at,
     )
   has_spot(alert.spots, place)
-    and found.finding is :trend(rate, _)
-    and rate >= bin.threshold
+    and found.finding is :trend(fitted)
+    and fitted.hundredths_per_day >= bin.threshold
     and not is_repeat
 }

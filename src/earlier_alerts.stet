@@ -182,8 +182,8 @@ fn is_false_alarm(alert: Digest, bin: Bin, height_cm: Height, readings: [Reading
   }
 
   window = alert.window()
-  if trend.of_grain(height_cm, bin.history, readings, window) is some((rate, _)) {
-    if rate >= alert.criteria.threshold { return false }
+  if trend.of_grain(height_cm, bin.history, readings, window) is some(fitted) {
+    if fitted.hundredths_per_day >= alert.criteria.threshold { return false }
   }
 
   times = readings.map(reading => reading.at).filter(at => window.start() < at <= window.end)

@@ -158,7 +158,8 @@ fn Season.has_cooled(self, alert: Told, sensor: Int, now: Int, settings: Setting
   while start + day <= now {
     last_unsettled = List.filled_by(day, i => start + i).last_where(tick => {
       @is_in_air(sensor, tick)
-        or not (@finding(sensor, tick, settings) is :trend(rate, _) and rate < threshold)
+        or not (@finding(sensor, tick, settings) is :trend(fitted)
+          and fitted.hundredths_per_day < threshold)
     }) else return true
 
     start = last_unsettled + 1

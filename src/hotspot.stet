@@ -9,14 +9,14 @@ import ./trend { Finding }
 pub type Sign = hot | calm | in_air | unknown
 
 pub fn sign_of(finding: Finding, threshold: Threshold) -> Sign {
-  claim (result is :hot) == (finding is :trend(rate, _) and rate >= threshold)
+  claim (result is :hot) == (finding is :trend(fitted) and fitted.hundredths_per_day >= threshold)
   claim (result is :in_air) == (finding is :above_grain)
   claim (result is :unknown) == (finding is :missing_days)
 
   match finding {
     :above_grain => :in_air
     :missing_days => :unknown
-    :trend(_, _) => if finding.is_flagged(threshold) { :hot } else { :calm }
+    :trend(_) => if finding.is_flagged(threshold) { :hot } else { :calm }
   }
 }
 

@@ -1,3 +1,5 @@
+import ./trend { Ends, Trend }
+
 // Each run is a sign and how many hourly checks find it. None is hours with no check.
 fn count_starts(runs: [(Sign?, Int)]) -> Int {
   var open: Hotspot? = none, now = Moment.epoch(), starts = 0
@@ -35,8 +37,9 @@ test "a reader that's silent for weeks doesn't end a hotspot" {
   expect count_starts([(:hot, 1), (:unknown, 500), (:hot, 1)]) == 1
 }
 
-test "a trend is hot from the threshold on, whatever its temperatures" (ends: trend.Ends) {
-  expect sign_of(:trend(30, ends), 30) == :hot and sign_of(:trend(29, ends), 30) == :calm
+test "a trend is hot from the threshold on, whatever its temperatures" (ends: Ends) {
+  expect sign_of(:trend(Trend { hundredths_per_day: 30, ends: ends }), 30) == :hot
+  expect sign_of(:trend(Trend { hundredths_per_day: 29, ends: ends }), 30) == :calm
 }
 
 expect sign_of(:above_grain, 30) == :in_air

@@ -117,9 +117,9 @@ pub spec fn Sensor.is_described_by(self, spot: Spot) -> Bool {
   spot.cable == @cable
     and spot.sensor == @sensor
     and spot.depth_cm == @depth_cm
-    and @finding is :trend(rate, ends)
-    and spot.hundredths_per_day == rate
-    and spot.ends == ends
+    and @finding is :trend(fitted)
+    and spot.hundredths_per_day == fitted.hundredths_per_day
+    and spot.ends == fitted.ends
 }
 
 // By cable and then by sensor, so that none is listed twice.
@@ -206,9 +206,9 @@ pub proof fn gives_own_readings(
 ) {
   require is_survey(sensors, state, key, now), sensors.has(found)
 
-  claim if found.finding is :trend(_, ends) {
-    was_read_in_grain(ends.first, found, state, key, now)
-      and was_read_in_grain(ends.last, found, state, key, now)
+  claim if found.finding is :trend(fitted) {
+    was_read_in_grain(fitted.ends.first, found, state, key, now)
+      and was_read_in_grain(fitted.ends.last, found, state, key, now)
   }
 
   if state.bins.row(key) is some(bin) {

@@ -1,7 +1,7 @@
 import ./bin { Bin, Cable, WindowDays }
 import ./fills { Fill }
 import ./scans { Celsius, Scan }
-import ./trend { Ends }
+import ./trend { Ends, Trend }
 
 const now = Moment.from_seconds(1_800_000_000)
 
@@ -43,7 +43,10 @@ test "every day of the bin's own window needs a reading" {
   }
 
   put_scan(edit state, :north, 0, now - 24h * days, [99, 9, 9])
-  expect findings(state)[0] == :trend(50, Ends { first: Celsius.units(-50 * (days - 1)), last: 0 })
+  expect findings(state)[0] == :trend(Trend {
+    hundredths_per_day: 50,
+    ends: Ends { first: Celsius.units(-50 * (days - 1)), last: 0 },
+  })
 }
 
 test "a null is no reading, and the sensors after it still count" {
@@ -55,8 +58,8 @@ test "a null is no reading, and the sensors after it still count" {
     put_scan(edit state, :north, 1, now - 24h * day - 1h, [none, none, none])
   }
 
-  rising = Finding.trend(100, Ends { first: 18, last: 20 })
-  level = Finding.trend(0, Ends { first: 9, last: 9 })
+  rising = Finding.trend(Trend { hundredths_per_day: 100, ends: Ends { first: 18, last: 20 } })
+  level = Finding.trend(Trend { hundredths_per_day: 0, ends: Ends { first: 9, last: 9 } })
   expect findings(state) == [:missing_days, rising, :above_grain, level, :above_grain, rising]
 }
 

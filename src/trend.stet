@@ -22,41 +22,41 @@ fn Window.day_of(self, at: Moment) -> Int { (@end - at).micros().floor_div(24h.m
 // The earliest and the latest of the readings that a trend was fitted to.
 pub data Ends { first: Celsius, last: Celsius }
 
-pub type Finding = above_grain | missing_days | trend(hundredths_per_day: Int, ends: Ends)
+pub data Trend { hundredths_per_day: Int, ends: Ends }
+
+pub type Finding = above_grain | missing_days | trend(Trend)
 
 pub fn Finding.is_flagged(self, threshold: Threshold) -> Bool {
-  self is :trend(rate, _) and rate >= threshold
+  self is :trend(fitted) and fitted.hundredths_per_day >= threshold
 }
 
 // What the readings say about the sensor at `height`, as of the window's end.
 pub fn assess(height: Height, history: History, readings: [Reading], window: Window) -> Finding {
   spec counted = in_grain_and_window(height, history, readings, window)
   claim (result is :above_grain) == (height > history.level_at(window.end))
-  claim if result is not :above_grain {
-    (result is :trend(_, _)) == covers_every_day(counted, window)
+  claim if result is not :above_grain { (result is :trend(_)) == covers_every_day(counted, window) }
+
+  claim if result is :trend(fitted) {
+    fitted.hundredths_per_day == least_squares(counted, window.end)
   }
 
-  claim if result is :trend(rate, _) { rate == least_squares(counted, window.end) }
-  claim if result is :trend(_, ends) { are_ends(ends, counted) }
+  claim if result is :trend(fitted) { are_ends(fitted.ends, counted) }
   claim is_finding(result, height, history, readings, window)
 
   if not history.buries(height, window.end) { return :above_grain }
-  (rate, ends) = of_grain(height, history, readings, window) else return :missing_days
-  :trend(rate, ends)
+  :trend(of_grain(height, history, readings, window) else return :missing_days)
 }
 
-// The rate and the ends of the window's readings of grain, even if the sensor is in the air now.
+// The trend of the window's readings of grain, even if the sensor is in the air now.
 // It starts afresh with new grain. Returns none if a day has no such reading.
-pub fn of_grain(
-  height: Height,
-  history: History,
-  readings: [Reading],
-  window: Window,
-) -> (Int, Ends)? {
+pub fn of_grain(height: Height, history: History, readings: [Reading], window: Window) -> Trend? {
   spec counted = in_grain_and_window(height, history, readings, window)
   claim (result is not none) == covers_every_day(counted, window)
-  claim if result is some((rate, _)) { rate == least_squares(counted, window.end) }
-  claim if result is some((_, ends)) { are_ends(ends, counted) }
+  claim if result is some(fitted) {
+    fitted.hundredths_per_day == least_squares(counted, window.end)
+  }
+
+  claim if result is some(fitted) { are_ends(fitted.ends, counted) }
 
   since = history.latest_new_grain(height, window.start(), window.end) else window.start()
   usable = readings.filter(reading => {
@@ -66,7 +66,7 @@ pub fn of_grain(
   })
 
   if not has_every_day(usable, window) { return none }
-  (slope(usable, window.end), ends_of(usable))
+  Trend { hundredths_per_day: slope(usable, window.end), ends: ends_of(usable) }
 }
 
 // Readings at the same time go by their temperatures, so that their order can't matter.
@@ -137,11 +137,11 @@ pub spec fn is_finding(
   match finding {
     :above_grain => not is_buried
     :missing_days => is_buried and not covers_every_day(counted, window)
-    :trend(rate, ends) => {
+    :trend(fitted) => {
       is_buried
         and covers_every_day(counted, window)
-        and rate == least_squares(counted, window.end)
-        and are_ends(ends, counted)
+        and fitted.hundredths_per_day == least_squares(counted, window.end)
+        and are_ends(fitted.ends, counted)
     }
   }
 }
@@ -217,7 +217,7 @@ pub proof fn ends_are_of_grain(
 ) {
   require is_finding(finding, height, history, readings, window)
 
-  claim if finding is :trend(_, ends) {
+  claim if finding is :trend(Trend { ends, .. }) {
     every celsius in [ends.first, ends.last] {
       any reading in readings {
         reading.celsius == celsius

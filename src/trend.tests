@@ -19,7 +19,7 @@ fn in_full_bin(readings: [Reading]) -> Finding {
 }
 
 fn trend_of(rate: Int, first: Celsius, last: Celsius) -> Finding {
-  :trend(rate, Ends { first, last })
+  :trend(Trend { hundredths_per_day: rate, ends: Ends { first, last } })
 }
 
 expect in_full_bin(readings_of([(48, 10), (24, 10.5), (0, 11)])) == trend_of(50, 10, 11)
@@ -36,9 +36,9 @@ test "the window has its last moment, and not its first" {
   rising = readings_of([(48, 10), (24, 11), (0, 12)])
   outside = [Reading { at: now - 72h, celsius: 99 }, Reading { at: now + 1ms, celsius: 99 }]
   expect in_full_bin(rising + outside) == trend_of(100, 10, 12)
-  expect in_full_bin(rising + [Reading { at: now - 72h + 1ms, celsius: 99 }]) is :trend(rate, ends)
-    and rate != 100
-    and ends.first == 99
+  expect in_full_bin(rising + [Reading { at: now - 72h + 1ms, celsius: 99 }]) is :trend(fitted)
+    and fitted.hundredths_per_day != 100
+    and fitted.ends.first == 99
 }
 
 test "a cold night in the air doesn't make level grain seem to warm" {
@@ -108,11 +108,11 @@ test "a trend agrees with the textbook" (
   } else if Set.of(points.map(((hours, _)) => hours / 24)).size < 3 {
     expect finding == :missing_days
   } else {
-    :trend(rate, ends) = finding else panic("there should be a trend")
-    expect (F64(rate) - 100.0 * plain_slope(points)).abs() < 0.500_001
+    :trend(fitted) = finding else panic("there should be a trend")
+    expect (F64(fitted.hundredths_per_day) - 100.0 * plain_slope(points)).abs() < 0.500_001
 
     by_time = counted.sorted_by(((hours, celsius)) => (-hours, celsius)).map(((_, it)) => it)
-    expect ends.first == by_time.first() and ends.last == by_time.last()
+    expect fitted.ends.first == by_time.first() and fitted.ends.last == by_time.last()
   }
 }
 

@@ -48,6 +48,7 @@ fn view_all(bin: Bin, sensors: List<survey.Sensor>, watches: Watches, now: Momen
 }
 
 fn view(bin: Bin, sensor: survey.Sensor, watch: Watch) -> SensorView {
+  fitted = if sensor.finding is :trend(found) { some(found) } else { none }
   SensorView {
     cable: bin.cables[sensor.cable].name,
     height_cm: sensor.height_cm,
@@ -55,15 +56,15 @@ fn view(bin: Bin, sensor: survey.Sensor, watch: Watch) -> SensorView {
     status: match sensor.finding {
       :above_grain => :above_grain
       :missing_days => :missing_days
-      :trend(_, _) => if sensor.finding.is_flagged(bin.threshold) {
+      :trend(_) => if sensor.finding.is_flagged(bin.threshold) {
         :flagged
       } else {
         :below_threshold
       }
     },
-    trend_hundredths_per_day: if sensor.finding is :trend(rate, _) { rate } else { none },
-    first_celsius: if sensor.finding is :trend(_, ends) { ends.first } else { none },
-    last_celsius: if sensor.finding is :trend(_, ends) { ends.last } else { none },
+    trend_hundredths_per_day: fitted?.hundredths_per_day,
+    first_celsius: fitted?.ends.first,
+    last_celsius: fitted?.ends.last,
     silent: watch.is_silent,
     muted: watch.is_muted,
     last_read_at: watch.last_read_at,
