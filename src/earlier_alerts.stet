@@ -27,7 +27,7 @@ import ./bin { Bin, Criteria, Height, WindowDays }
 import ./cooling
 import ./fills { Span }
 import ./hotspot { Hotspot }
-import ./scans { Scan }
+import ./scans { Scan, TimeRange }
 import ./state { BinKey, ScanKey, SensorKey, State }
 import ./survey { Sensor }
 import ./trend { Reading, Window }
@@ -72,7 +72,7 @@ pub fn releases_by_readings(
 pub type Inquiry {
   digests: Digests = Digests(),
   cable: Int = 0,
-  scans: Map<Window, List<(ScanKey, Scan)>> = Map(),
+  scans: Map<TimeRange, List<(ScanKey, Scan)>> = Map(),
 }
 
 pub fn Inquiry.new() -> Inquiry { Inquiry {} }
@@ -140,7 +140,7 @@ fn Inquiry.find_calm_day(
 
   alert = digest_of(state, (place.0, place.1), bin, id, edit @digests)
   if now - alert.at < 24h { return none }
-  readings = @readings_in(state, place, Window { end: now, days: bin.window_days + lookback_days })
+  readings = @readings_in(state, place, TimeRange.days_up_to(now, bin.window_days + lookback_days))
   cooling.find_calm_day(
     bin.height_of(place.2, place.3),
     bin.history,
@@ -169,11 +169,11 @@ fn Inquiry.finds_false_alarm(edit self, state: State, bin: Bin, place: SensorKey
   is_false_alarm(alert, bin, height_cm, readings)
 }
 
-// Alerts of the same week and length share one wider window, so that their scans are read once.
-fn widened(end: Moment, days: WindowDays) -> Window {
-  claim result.start() <= end - 24h * days and end <= result.end
+// Alerts of the same week and length share one wider range, so that their scans are read once.
+fn widened(end: Moment, days: WindowDays) -> TimeRange {
+  claim result.after <= end - 24h * days and end <= result.through
 
-  Window { end: end.round_up(168h), days: days + 7 }
+  TimeRange.days_up_to(end.round_up(168h), days + 7)
 }
 
 fn is_false_alarm(alert: Digest, bin: Bin, height_cm: Height, readings: [Reading]) -> Bool {
@@ -191,15 +191,20 @@ fn is_false_alarm(alert: Digest, bin: Bin, height_cm: Height, readings: [Reading
     or bin.history.has_old_grain(height_cm, times, window.end)
 }
 
-fn Inquiry.readings_in(edit self, state: State, place: SensorKey, window: Window) -> List<Reading> {
+fn Inquiry.readings_in(
+  edit self,
+  state: State,
+  place: SensorKey,
+  range: TimeRange,
+) -> List<Reading> {
   proved require @has_saved_scans(state, (place.0, place.1))
 
   claim @has_saved_scans(state, (place.0, place.1)) and identical(@digests, old @digests)
-  claim result == saved_readings(state, place, window)
+  claim result == saved_readings(state, place, range)
 
   (farm, bin, cable, sensor) = place
   if cable != @cable { (@cable, @scans) = (cable, Map()) }
-  scans = @scans.get_or_insert_by(window, () => survey.scans_in(state, (farm, bin), cable, window))
+  scans = @scans.get_or_insert_by(range, () => survey.scans_in(state, (farm, bin), cable, range))
   survey.readings_of(scans, sensor)
 }
 

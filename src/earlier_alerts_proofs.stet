@@ -17,8 +17,8 @@ spec fn shows_false_alarm(readings: [Reading], alert: Alert, bin: Bin, height_cm
   }) and not trend.is_warming(height_cm, bin.history, readings, window, criteria.threshold)
 }
 
-spec fn saved_readings(state: State, place: SensorKey, window: Window) -> [Reading] {
-  survey.given_by(survey.saved_scans(state, (place.0, place.1), place.2, window), place.3)
+spec fn saved_readings(state: State, place: SensorKey, range: TimeRange) -> [Reading] {
+  survey.given_by(survey.saved_scans(state, (place.0, place.1), place.2, range), place.3)
 }
 
 // Each sensor goes by its own height and its own saved readings.
@@ -45,7 +45,7 @@ spec fn has_calm_day(state: State, bin: Bin, place: SensorKey, id: Str, now: Mom
   opaque
   alert = state.alerts.row((place.0, place.1, id)) else return false
   height_cm = bin.find_height(place.2, place.3) else return false
-  readings = saved_readings(state, place, Window { end: now, days: bin.window_days + 14 })
+  readings = saved_readings(state, place, TimeRange.days_up_to(now, bin.window_days + 14))
   threshold = min(bin.threshold, alert.criteria?.threshold else bin.threshold)
   criteria = Criteria { window_days: bin.window_days, threshold }
   any start: Moment {
@@ -214,8 +214,8 @@ pub spec fn Inquiry.is_true(self, state: State, key: BinKey, bin: Bin) -> Bool {
 }
 
 spec fn Inquiry.has_saved_scans(self, state: State, key: BinKey) -> Bool {
-  every window, kept in @scans {
-    identical(kept, survey.saved_scans(state, key, @cable, window))
+  every range, kept in @scans {
+    identical(kept, survey.saved_scans(state, key, @cable, range))
   }
 }
 

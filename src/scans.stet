@@ -5,6 +5,15 @@ pub type Celsius = Decimal(2) where -100 <= it <= 300
 // It has a place for each of the cable's sensors, which is none if that sensor gave no reading.
 pub data Scan { celsius: List<Celsius?> }
 
+// The times to fetch scans for. Like a trend's window, it has its last moment, and not its first.
+pub data TimeRange { after: Moment, through: Moment }
+
+pub fn TimeRange.days_up_to(end: Moment, days: Int) -> TimeRange {
+  claim result.through == end and result.after == end - 24h * days
+
+  TimeRange { after: end - 24h * days, through: end }
+}
+
 // Combines two uploads for the same cable and time. Keeping the first or the last would make a
 // trend depend on which of them arrived first, so each sensor keeps its warmer reading.
 pub fn merge(a: Scan, b: Scan) -> Scan {

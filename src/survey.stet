@@ -3,7 +3,7 @@
 import server/store
 import ./alert { Spot }
 import ./bin { Bin, Height }
-import ./scans { Celsius, Scan }
+import ./scans { Celsius, Scan, TimeRange }
 import ./state { BinKey, ScanKey, State }
 import ./trend { Finding, Reading, Window }
 
@@ -23,13 +23,14 @@ pub fn judge(state: State, key: BinKey, bin: Bin, now: Moment) -> List<Sensor> {
   claim is_survey_of(result, state, key, bin, now)
 
   window = Window { end: now, days: bin.window_days }
+  range = TimeRange.days_up_to(now, bin.window_days)
   var sensors = List<Sensor>()
   for cable in 0..bin.cables.size {
     invariant every found in sensors {
       found.cable < cable and is_judged(found, state, key, bin, now)
     }
 
-    judged = of_cable(bin, cable, scans_in(state, key, cable, window), window)
+    judged = of_cable(bin, cable, scans_in(state, key, cable, range), window)
 
     // This spares the prover a long search.
     proof appending_keeps_cables(sensors, judged, bin, cable)
@@ -39,21 +40,21 @@ pub fn judge(state: State, key: BinKey, bin: Bin, now: Moment) -> List<Sensor> {
   sensors
 }
 
-pub fn scans_in(state: State, key: BinKey, cable: Int, window: Window) -> List<(ScanKey, Scan)> {
-  claim identical(result, saved_scans(state, key, cable, window))
+pub fn scans_in(state: State, key: BinKey, cable: Int, range: TimeRange) -> List<(ScanKey, Scan)> {
+  claim identical(result, saved_scans(state, key, cable, range))
 
   (farm, id) = key
   rows = state.scans.all()
     .under((farm, id, cable))
-    .after((farm, id, cable, window.start()))
-    .through((farm, id, cable, window.end))
+    .after((farm, id, cable, range.after))
+    .through((farm, id, cable, range.through))
     .to_list()
-  spec saved = saved_scans(state, key, cable, window)
-  prove every row in rows { is_wanted(row.0, key, cable, window) }
+  spec saved = saved_scans(state, key, cable, range)
+  prove every row in rows { is_wanted(row.0, key, cable, range) }
   prove every row in rows { state.scans.entries().has(row) }
   prove every row in rows { saved.has(row) }
   prove every row in saved {
-    is_wanted(row.0, key, cable, window) and state.scans.row(row.0) == row.1
+    is_wanted(row.0, key, cable, range) and state.scans.row(row.0) == row.1
   }
 
   prove every row in saved {
@@ -146,8 +147,8 @@ proof fn appending_keeps_cables(earlier: [Sensor], judged: [Sensor], bin: Bin, c
 }
 
 spec fn is_judged(found: Sensor, state: State, key: BinKey, bin: Bin, now: Moment) -> Bool {
-  window = Window { end: now, days: bin.window_days }
-  is_judged_by(found, bin, saved_scans(state, key, found.cable, window), window)
+  scans = saved_scans(state, key, found.cable, TimeRange.days_up_to(now, bin.window_days))
+  is_judged_by(found, bin, scans, Window { end: now, days: bin.window_days })
 }
 
 spec fn is_judged_by(found: Sensor, bin: Bin, scans: [(ScanKey, Scan)], window: Window) -> Bool {
@@ -178,16 +179,16 @@ pub spec fn saved_scans(
   state: State,
   key: BinKey,
   cable: Int,
-  window: Window,
+  range: TimeRange,
 ) -> [(ScanKey, Scan)] {
-  state.scans.entries().filter(row => is_wanted(row.0, key, cable, window))
+  state.scans.entries().filter(row => is_wanted(row.0, key, cable, range))
 }
 
-spec fn is_wanted(found: ScanKey, key: BinKey, cable: Int, window: Window) -> Bool {
+spec fn is_wanted(found: ScanKey, key: BinKey, cable: Int, range: TimeRange) -> Bool {
   (found.0, found.1) == key
     and found.2 == cable
-    and not is_through(found, (key.0, key.1, cable, window.end - 24h * window.days))
-    and is_through(found, (key.0, key.1, cable, window.end))
+    and not is_through(found, (key.0, key.1, cable, range.after))
+    and is_through(found, (key.0, key.1, cable, range.through))
 }
 
 // This is the store's own order of keys. A proof can't see that it goes by time, so that's tested.
@@ -213,7 +214,7 @@ pub proof fn gives_own_readings(
 
   if state.bins.row(key) is some(bin) {
     window = Window { end: now, days: bin.window_days }
-    scans = saved_scans(state, key, found.cable, window)
+    scans = saved_scans(state, key, found.cable, TimeRange.days_up_to(now, bin.window_days))
     readings = given_by(scans, found.sensor)
     trend.ends_are_of_grain(found.finding, found.height_cm, bin.history, readings, window)
 
@@ -272,11 +273,12 @@ proof fn is_in_both(a: State, b: State, key: BinKey, now: Moment, found: Sensor,
   claim from_b.has(found)
 
   if a.bins.row(key) is some(bin) {
-    same_scans(a, b, key, found.cable, Window { end: now, days: bin.window_days })
+    range = TimeRange.days_up_to(now, bin.window_days)
+    same_scans(a, b, key, found.cable, range)
     prove any other in from_b { other.cable == found.cable and other.sensor == found.sensor }
 
     window = Window { end: now, days: bin.window_days }
-    readings = given_by(saved_scans(a, key, found.cable, window), found.sensor)
+    readings = given_by(saved_scans(a, key, found.cable, range), found.sensor)
     prove every other in from_b {
       if other.cable == found.cable and other.sensor == found.sensor {
         other.finding == found.finding
@@ -289,20 +291,20 @@ proof fn is_in_both(a: State, b: State, key: BinKey, now: Moment, found: Sensor,
   }
 }
 
-proof fn same_scans(a: State, b: State, key: BinKey, cable: Int, window: Window) {
+proof fn same_scans(a: State, b: State, key: BinKey, cable: Int, range: TimeRange) {
   require a.agrees_on(b, key.0)
 
-  claim identical(saved_scans(a, key, cable, window), saved_scans(b, key, cable, window))
+  claim identical(saved_scans(a, key, cable, range), saved_scans(b, key, cable, range))
 
-  (in_a, in_b) = (saved_scans(a, key, cable, window), saved_scans(b, key, cable, window))
+  (in_a, in_b) = (saved_scans(a, key, cable, range), saved_scans(b, key, cable, range))
   prove every row in in_a {
-    is_wanted(row.0, key, cable, window) and b.scans.row(row.0) == row.1
+    is_wanted(row.0, key, cable, range) and b.scans.row(row.0) == row.1
   }
 
   prove every row in in_a { b.scans.entries().has(row) }
   prove every row in in_a { in_b.has(row) }
   prove every row in in_b {
-    is_wanted(row.0, key, cable, window) and a.scans.row(row.0) == row.1
+    is_wanted(row.0, key, cable, range) and a.scans.row(row.0) == row.1
   }
 
   prove every row in in_b { a.scans.entries().has(row) }

@@ -1,6 +1,6 @@
 // Fits a trend to one sensor's readings. It's all in whole numbers, so the order in which they're
 // added up can't change the answer.
-import ./bin { Height, Threshold }
+import ./bin { Height, Threshold, WindowDays }
 import ./fills { History }
 import ./scans { Celsius }
 
@@ -8,11 +8,8 @@ const seconds_per_day = 86_400
 
 pub data Reading { at: Moment, celsius: Celsius }
 
-// Readings are sometimes fetched for more days than any trend has.
-pub type Days = Int where 3 <= it <= 60
-
 // Periods of 24 hours, counted back from `end`. Each has its last moment, and not its first.
-pub data Window { end: Moment, days: Days }
+pub data Window { end: Moment, days: WindowDays }
 
 pub fn Window.start(self) -> Moment { @end - 24h * @days }
 
