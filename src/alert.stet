@@ -1,6 +1,6 @@
 // An alert announces the hotspots that started in one check of a bin.
 import time
-import ./bin { Bin, Criteria, Height }
+import ./bin { Bin, Criteria, Height, Hundredths }
 import ./fills { Level }
 import ./trend { Ends, Window }
 
@@ -85,16 +85,12 @@ pub fn subject(bin: Bin) -> Text { "Hotspot in bin {bin.name}" }
 pub fn Alert.text(self, bin: Bin) -> Text {
   var text = "Grain is warming in bin {bin.name}, as of {time.format_http(@at)}.\n\n"
   for spot in @spots.sorted_by(spot => -spot.hundredths_per_day) {
-    cable = bin.cables[spot.cable]
-    depth = Hundredths.units(spot.depth_cm)
-    height = Hundredths.units(cable.sensor_heights_cm[spot.sensor])
+    sensor = bin.describe_sensor(spot.cable, spot.sensor, spot.depth_cm)
     rate = Hundredths.units(spot.hundredths_per_day)
-    text.add("Cable {cable.name}, {depth} m deep ({height} m above the floor): +{rate} °C a day")
+    text.add("{sensor}: +{rate} °C a day")
     if spot.ends is some(ends) { text.add(", from {ends.first} to {ends.last} °C") }
     text.add("\n")
   }
 
   text + "\nYou won't be emailed about a sensor again until its warming has eased for a full day.\n"
 }
-
-type Hundredths = Decimal(2)

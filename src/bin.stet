@@ -63,6 +63,15 @@ pub fn Bin.find_height(self, cable: Int, sensor: Int) -> Height? {
   @cables.get(cable)?.sensor_heights_cm.get(sensor)
 }
 
+// Shows centimeters as meters, and hundredths of a degree as degrees.
+pub type Hundredths = Decimal(2)
+
+// How an email says where a sensor is.
+pub fn Bin.describe_sensor(self, cable: Int, sensor: Int, depth_cm: Int) -> Text {
+  (depth, height) = (Hundredths.units(depth_cm), Hundredths.units(@height_of(cable, sensor)))
+  "Cable {@cables[cable].name}, {depth} m deep ({height} m above the floor)"
+}
+
 pub fn Bin.criteria(self) -> Criteria {
   Criteria { window_days: @window_days, threshold: @threshold }
 }

@@ -94,19 +94,14 @@ pub fn Draft.text(self, bin: Bin) -> Text {
   var text =
     "These sensors in bin {@bin_name} have been silent for {@silence_hours} hours or more.\n\n"
   for watch in @named {
-    cable = bin.cables[watch.cable]
-    depth = Meters.units(watch.depth_cm)
-    height = Meters.units(cable.sensor_heights_cm[watch.sensor])
-    text.add("Cable {cable.name}, {depth} m deep ({height} m above the floor). ")
-    text.add("Last read: {describe(watch.last_read_at)}\n")
+    sensor = bin.describe_sensor(watch.cable, watch.sensor, watch.depth_cm)
+    text.add("{sensor}. Last read: {describe(watch.last_read_at)}\n")
   }
 
   text + "\nYou'll be reminded each week, unless you mute them.\n"
 }
 
 fn describe(last_read_at: Moment?) -> Text { time.format_http(last_read_at else return "never") }
-
-type Meters = Decimal(2)
 
 // ## What the claims mean
 
