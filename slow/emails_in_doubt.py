@@ -1,76 +1,37 @@
 #!/usr/bin/env python3
 """Has a late level correct a waiting alert on the largest bin, after many emails that turned out to be
-about air. Its email has to go at the first try. It takes about five minutes:
+false alarms. Its email has to go at the first try. It takes about five minutes:
 
     stet build && slow/emails_in_doubt.py tmp/main
 """
-import datetime, json, os, re, socket, subprocess, sys, tempfile, time, urllib.request
+import datetime, os, sys, time
+
+sys.path.insert(0, os.path.join(os.path.dirname(__file__), "..", "test"))
+from built_server import free_port, running, wait_for
 
 CABLES, SENSORS, DAYS, DAILY_SCANS, STEPS_PER_UPLOAD = 50, 50, 30, 96, 40
 FULL_EMAILS = int(os.environ.get("FULL_EMAILS", 40))  # up to 95, which leaves the last day one scan
 
 
-def free_port():
-    with socket.socket() as free:
-        free.bind(("127.0.0.1", 0))
-        return free.getsockname()[1]
-
-
-def wait_for(what, find):
-    deadline = time.monotonic() + 240
-    while not (found := find()):
-        assert time.monotonic() < deadline, f"gave up waiting for {what}"
-        time.sleep(0.05)
-    return found
-
-
 class Farm:
     """A server of its own, with one account and one bin."""
 
-    def __init__(self, folder):
-        self.folder, self.port, self.server, self.token = folder, free_port(), None, ""
+    def __init__(self, server):
+        self.server, self.farmer = server, server.sign_up("ann")
         self.now = datetime.datetime.now(datetime.timezone.utc).replace(microsecond=0)
 
-    def restart(self, relay):
-        self.stop()
-        settings = dict(os.environ, SMTP=relay, MAIL_FROM="watch@example.com", PORT=str(self.port))
-        with open(f"{self.folder}/log", "wb") as log:
-            program = os.path.abspath(sys.argv[1])
-            self.server = subprocess.Popen([program], cwd=self.folder, env=settings, stdout=subprocess.PIPE, stderr=log)
-        assert self.server.stdout.readline(), "the server didn't start"
-
-    def stop(self):
-        if self.server:
-            self.server.kill()
-            self.server.wait()
-
-    def logged(self, pattern):
-        """The log starts afresh with each restart."""
-        with open(f"{self.folder}/log", encoding="utf-8", errors="replace") as log:
-            return re.findall(pattern, log.read())
-
-    def call(self, path, body=None, method=None):
-        headers = {"content-type": "application/json"}
-        if self.token:
-            headers["authorization"] = f"Bearer {self.token}"
-        data = None if body is None else json.dumps(body).encode()
-        request = urllib.request.Request(f"http://127.0.0.1:{self.port}{path}", data, headers, method=method)
-        return json.loads(urllib.request.urlopen(request, timeout=600).read() or "null")
+    def wait_for_log(self, what, pattern, earlier=0):
+        """Returns the matches that follow the earlier ones."""
+        return wait_for(what, lambda: self.server.logged(pattern)[earlier:], seconds=240)
 
     def ago(self, days):
         return (self.now - datetime.timedelta(days=days)).isoformat()
 
     def set_up(self, celsius):
         """`celsius` gives a sensor's temperature, so many scans ago."""
-        self.restart("log")
-        self.call("/codes", {"email": "ann@example.com"})
-        [code] = wait_for("the code", lambda: self.logged(r"Your code is ([\w-]+)"))
-        self.token = self.call("/join", {"email": "ann@example.com", "password": "a long password", "code": code})["token"]
-
         heights = [100 * (sensor + 1) for sensor in range(SENSORS)]
         cables = [{"name": f"{cable}", "sensor_heights_cm": heights} for cable in range(CABLES)]
-        new_bin = {"name": "Largest", "cables": cables, "window_days": DAYS, "threshold_hundredths_per_day": 500}
-        self.bin = "/bins/" + self.call("/bins", new_bin)["id"]
+        self.bin = self.farmer.add_bin(name="Largest", cables=cables, window_days=DAYS, threshold_hundredths_per_day=500)
         self.record(5000, days_ago=400)
         for first in range(0, DAYS * DAILY_SCANS, STEPS_PER_UPLOAD):
             scans = [
@@ -78,32 +39,32 @@ class Farm:
                 for step in range(first, first + STEPS_PER_UPLOAD)
             ]
             readings = [dict(scan, cable=cable["name"]) for scan in scans for cable in cables]
-            self.call(f"{self.bin}/readings", {"readings": readings})
+            self.farmer.call(f"{self.bin}/readings", {"readings": readings})
 
     def record(self, level_cm, days_ago):
-        self.call(f"{self.bin}/fills", {"level_cm": level_cm, "at": self.ago(days_ago)})
+        self.farmer.call(f"{self.bin}/fills", {"level_cm": level_cm, "at": self.ago(days_ago)})
 
     def set_threshold(self, threshold):
-        self.call(self.bin, {"threshold_hundredths_per_day": threshold}, "PATCH")
+        self.farmer.call(self.bin, {"threshold_hundredths_per_day": threshold}, "PATCH")
 
     def get_email_at(self, threshold):
-        earlier = len(self.logged("Hotspot in bin"))
+        earlier = len(self.server.logged("Hotspot in bin"))
         self.set_threshold(threshold)
-        wait_for(f"email {earlier + 1}", lambda: len(self.logged("Hotspot in bin")) > earlier)
+        self.wait_for_log(f"email {earlier + 1}", "Hotspot in bin", earlier)
 
     def expect_email_at_first_try(self):
-        self.restart(f"127.0.0.1:{free_port()}")
+        self.server.restart(f"127.0.0.1:{free_port()}")
         self.set_threshold(30)
-        wait_for("a try while the relay is down", lambda: self.logged("alert_emails"))
+        self.wait_for_log("a try while the relay is down", "alert_emails")
         self.record(5100, days_ago=90 / 24)
 
-        self.restart("log")
+        self.server.restart("log")
         began = time.monotonic()
-        outcome = wait_for("the next try", lambda: self.logged("Hotspot in bin|alert_emails.*"))
+        outcome = self.wait_for_log("the next try", "Hotspot in bin|alert_emails.*")
         print(f"the next try took {time.monotonic() - began:.1f} s", flush=True)
         assert outcome == ["Hotspot in bin"], outcome
-        wait_for("the email's end", lambda: self.logged("You won't be emailed"))
-        assert len(self.logged("m deep")) == CABLES * SENSORS
+        self.wait_for_log("the email's end", "You won't be emailed")
+        assert len(self.server.logged("m deep")) == CABLES * SENSORS
 
 
 def each_at_its_own_rate(sensor, step):
@@ -119,7 +80,7 @@ def one_height_at_a_time(farm):
         farm.set_threshold(500)
         farm.record(0, days_ago=emptied)
         farm.record(5000, days_ago=window_days - 0.5)
-        farm.call(farm.bin, {"window_days": window_days}, "PATCH")
+        farm.farmer.call(farm.bin, {"window_days": window_days}, "PATCH")
 
 
 def all_at_once(farm):
@@ -128,16 +89,13 @@ def all_at_once(farm):
     farm.set_up(lambda _, step: 300 if 1 <= step <= FULL_EMAILS else each_at_its_own_rate(20, step))
     farm.record(5000, days_ago=0.5 / DAILY_SCANS)
     for step in range(1, FULL_EMAILS + 1):
-        farm.get_email_at(farm.call(f"{farm.bin}/trends")["sensors"][0]["trend_hundredths_per_day"])
+        farm.get_email_at(farm.farmer.call(f"{farm.bin}/trends")["sensors"][0]["trend_hundredths_per_day"])
         farm.record(0, days_ago=(step + 0.5) / DAILY_SCANS)
 
 
 for send_emails in [all_at_once, one_height_at_a_time]:
-    with tempfile.TemporaryDirectory() as folder:
-        farm = Farm(folder)
-        try:
-            send_emails(farm)
-            farm.expect_email_at_first_try()
-        finally:
-            farm.stop()
+    with running(sys.argv[1]) as server:
+        farm = Farm(server)
+        send_emails(farm)
+        farm.expect_email_at_first_try()
 print("passed")
