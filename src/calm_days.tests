@@ -1,13 +1,9 @@
 // Scenes in which a hotspot ends because its grain stops warming.
-import server/scenarios { Checkpoint, Reply, TestClient, checkpoint, kill, set_peer, start, wait }
+import server/scenarios { TestClient, checkpoint, kill, start, wait }
 import ./scenes {
-  Reading, add_filled_bin, add_two_cable_bin, ago, count_alerts, degrees, delivery, figures, fill,
-  hotspot_emails, sensor_lines, sign_up, upload, warm_wall, warming, with_server,
+  Reading, add_filled_bin, ago, degrees, hotspot_emails, sign_up, upload, warming, with_server,
 }
-import ./stories {
-  Story, always_warming, emailed_north, filled_north, line_at_1m, never_reads, reaches_twenty,
-  read_north,
-}
+import ./stories { emailed_north, line_at_1m, reaches_twenty, read_north }
 
 with scenarios
 

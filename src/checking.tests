@@ -1,11 +1,11 @@
-import ./bin { Bin, Cable, Height }
+import ./bin { Bin, Cable }
 import ./fills { Fill, Level }
 import ./hotspot { WatchedRun, Hotspot }
 import ./scans { Celsius, Scan }
 import ./state { Correction }
 import ./trend { Ends, Finding, Trend }
 import ./correcting
-import ./fixtures { bin_with, crossed_cables, heights, north, places, state_with_bin }
+import ./fixtures { crossed_cables, heights, north, places, state_with_bin }
 
 const now = Moment.from_seconds(1_800_000_000)
 

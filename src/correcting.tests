@@ -1,13 +1,10 @@
 // Scenes in which a level is recorded while an email waits for the relay.
-import server/scenarios { Checkpoint, Reply, TestClient, checkpoint, kill, set_peer, start, wait }
+import server/scenarios { checkpoint, set_peer, wait }
 import ./scenes {
-  Reading, add_filled_bin, add_two_cable_bin, ago, count_alerts, degrees, delivery, figures, fill,
+  Reading, add_filled_bin, add_two_cable_bin, ago, count_alerts, degrees, delivery, fill,
   hotspot_emails, sensor_lines, sign_up, upload, warm_wall, warming, with_server,
 }
-import ./stories {
-  Story, always_warming, emailed_north, filled_north, line_at_1m, never_reads, reaches_twenty,
-  read_north,
-}
+import ./stories { filled_north, line_at_1m, reaches_twenty }
 
 with scenarios
 

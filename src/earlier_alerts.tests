@@ -3,14 +3,14 @@
 // covers.
 import server/saved_state { Tx }
 import ./alert { Delivery }
-import ./bin { Bin, Cable, Height }
+import ./bin { Bin }
 import ./checking
 import ./correcting
 import ./fills { Fill, History, Level }
 import ./scans { Celsius, Scan }
-import ./state { AlertKey, BinKey, ScanKey, State }
+import ./state { AlertKey, ScanKey, State }
 import ./trend { Ends, Finding, Reading, Window }
-import ./fixtures { bin_with, crossed_cables, heights, north, places, state_with_bin }
+import ./fixtures { crossed_cables, heights, north, places, state_with_bin }
 
 const day = 4
 

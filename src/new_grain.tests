@@ -1,13 +1,10 @@
 // Scenes in which a sensor comes out of the grain, and is buried again.
-import server/scenarios { Checkpoint, Reply, TestClient, checkpoint, kill, set_peer, start, wait }
+import server/scenarios { checkpoint, kill, set_peer, start, wait }
 import ./scenes {
-  Reading, add_filled_bin, add_two_cable_bin, ago, count_alerts, degrees, delivery, figures, fill,
-  hotspot_emails, sensor_lines, sign_up, upload, warm_wall, warming, with_server,
+  add_filled_bin, add_two_cable_bin, ago, count_alerts, fill, hotspot_emails, sign_up, upload,
+  warm_wall, warming, with_server,
 }
-import ./stories {
-  Story, always_warming, emailed_north, filled_north, line_at_1m, never_reads, reaches_twenty,
-  read_north,
-}
+import ./stories { Story, emailed_north, line_at_1m, read_north }
 
 with scenarios
 

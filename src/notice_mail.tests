@@ -1,8 +1,6 @@
 import tasks
 import time
-import server/scenarios {
-  Checkpoint, OutgoingCall, TestClient, checkpoint, kill, move_clock, set_peer, start, wait,
-}
+import server/scenarios { OutgoingCall, checkpoint, kill, move_clock, set_peer, start, wait }
 import ./bin { Bin, Cable, Position, SilenceHours }
 import ./fills { Fill }
 import ./last_reads

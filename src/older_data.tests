@@ -1,13 +1,7 @@
 // Scenes that start on data that an older build saved.
-import server/scenarios { Checkpoint, Reply, TestClient, checkpoint, kill, set_peer, start, wait }
-import ./scenes {
-  Reading, add_filled_bin, add_two_cable_bin, ago, count_alerts, degrees, delivery, figures, fill,
-  hotspot_emails, sensor_lines, sign_up, upload, warm_wall, warming, with_server,
-}
-import ./stories {
-  Story, always_warming, emailed_north, filled_north, line_at_1m, never_reads, reaches_twenty,
-  read_north,
-}
+import server/scenarios { checkpoint, wait }
+import ./scenes { figures, hotspot_emails, sensor_lines }
+import ./stories { Story, line_at_1m }
 
 with scenarios
 

@@ -3,7 +3,7 @@ import server/scenarios
 import ./bin { Cable }
 import ./scenes { Reading, add_bin, ago, sign_up, upload_body, with_server }
 import ./stories { filled_north, never_reads }
-import ./fixtures { bin_with, north, state_with_bin }
+import ./fixtures { north, state_with_bin }
 
 const cables: List<Cable> = [Cable { name: "center", sensor_heights_cm: [100, 200] }]
 

@@ -4,7 +4,7 @@ part state_rules
 import error
 import server/saved_state { Tx }
 import server/store
-import ./alert { Alert, Digest, Spot }
+import ./alert { Alert, Spot }
 import ./bin { Bin, Criteria }
 import ./earlier_alerts
 import ./hotspot { Hotspot, is_withdrawn }

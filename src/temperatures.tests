@@ -1,14 +1,8 @@
 // Scenes about the first and last temperatures that a trend, an alert and its email give.
-import server/scenarios { Checkpoint, Reply, TestClient, checkpoint, kill, set_peer, start, wait }
+import server/scenarios { kill, set_peer, start, wait }
 import ./scans { Celsius }
-import ./scenes {
-  Reading, add_filled_bin, add_two_cable_bin, ago, count_alerts, degrees, delivery, figures, fill,
-  hotspot_emails, sensor_lines, sign_up, upload, warm_wall, warming, with_server,
-}
-import ./stories {
-  Story, always_warming, emailed_north, filled_north, line_at_1m, never_reads, reaches_twenty,
-  read_north,
-}
+import ./scenes { Reading, figures, sensor_lines, upload, with_server }
+import ./stories { Story, filled_north, line_at_1m, never_reads }
 
 with scenarios
 
